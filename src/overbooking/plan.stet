@@ -1,0 +1,39 @@
+// What the library decides.
+import json { Json }
+import time { Date }
+import ./situation { Money }
+
+pub data Plan {
+  outcomes: List<Outcome>,  // One for each stay, in the same order.
+  total_cost: Money,
+}
+
+pub data Outcome {
+  booking: Text,
+  placement: Placement,
+  change: Change?,  // This is none if the guest keeps what they booked.
+}
+
+pub type Placement = housed(OwnRoom) | relocated(NearbyRoom) | unresolved
+
+pub data OwnRoom { room_type: Text }
+pub data NearbyRoom { hotel: Text, room_type: Text }
+
+// What a change costs, and the night that forced it, on which `full_room_type` has no room left.
+pub data Change { cost: Money, night: Date, full_room_type: Text, cause: Cause }
+
+pub type Cause =
+  | oversold  // More rooms of the guest's type were sold than are open.
+  | chain     // The guest makes room for somebody who's upgraded into their type.
+  | party     // The guest's own room is free, but not that of another member of their party.
+
+pub Placement is Json { tag = :member("status") }
+Plan is Json
+
+pub fn Placement.is_housed_in(self, room_type: Str) -> Bool {
+  self is :housed(room) and room.room_type == room_type
+}
+
+pub fn Placement.is_relocated_to(self, hotel: Str, room_type: Str) -> Bool {
+  self is :relocated(room) and room.hotel == hotel and room.room_type == room_type
+}

@@ -1,0 +1,141 @@
+// The rules that every plan keeps, and the check that a plan has to pass before it's returned.
+// They're stated on the names and dates that staff see, and share nothing with the search.
+import ./plan { Outcome, Placement }
+import ./situation { Hotel, Offer, RoomType, Situation, Stay }
+
+// Each booking has exactly one outcome.
+pub spec fn lists_each_booking_once(situation: Situation, outcomes: [Outcome]) -> Bool {
+  outcomes.size == situation.stays.size
+    and every at, stay in situation.stays { outcomes[at].booking == stay.id }
+    and every at in 0..outcomes.size {
+      every earlier in 0..at { outcomes[earlier].booking != outcomes[at].booking }
+    }
+}
+
+pub spec fn respects_guest(situation: Situation, stay: Stay, placement: Placement) -> Bool {
+  match placement {
+    :housed(room) => any given in situation.room_types {
+      given.name == room.room_type
+        and (given.accessible or not stay.needs_accessible)
+        and (given.name == stay.room_type or any booked in situation.room_types {
+          booked.name == stay.room_type
+            and any upgrade in booked.upgrades { upgrade.to == given.name }
+        })
+    }
+    :relocated(room) => not stay.checked_in and any hotel in situation.nearby {
+      hotel.name == room.hotel and any offer in hotel.offers {
+        offer.room_type == room.room_type
+          and (offer.accessible or not stay.needs_accessible)
+          and if offer.replaces is some(names) { names.has(stay.room_type) }
+      }
+    }
+    :unresolved => true
+  }
+}
+
+// If one member of a party is relocated, all those with a night left go to the same hotel.
+pub spec fn keeps_parties_together(situation: Situation, outcomes: [Outcome]) -> Bool {
+  outcomes.size == situation.stays.size and every at, stay in situation.stays {
+    every other_at, other in situation.stays {
+      if stay.party is not none
+          and stay.party == other.party
+          and situation.today < stay.departure
+          and situation.today < other.departure
+          and outcomes[at].placement is :relocated(room) {
+        outcomes[other_at].placement is :relocated(other_room) and other_room.hotel == room.hotel
+      }
+    }
+  }
+}
+
+pub spec fn keeps_the_rules(situation: Situation, outcomes: [Outcome]) -> Bool {
+  lists_each_booking_once(situation, outcomes)
+    and every at, stay in situation.stays {
+      respects_guest(situation, stay, outcomes[at].placement)
+    }
+    and keeps_parties_together(situation, outcomes)
+}
+
+pub fn passes(situation: Situation, outcomes: [Outcome]) -> Bool {
+  claim if result { keeps_the_rules(situation, outcomes) }
+
+  if not has_each_booking_once(situation, outcomes) { return false }
+  for at, stay in situation.stays {
+    if not suits(situation, stay, outcomes[at].placement) { return false }
+  }
+
+  has_parties_together(situation, outcomes)
+}
+
+fn has_each_booking_once(situation: Situation, outcomes: [Outcome]) -> Bool {
+  claim if result { lists_each_booking_once(situation, outcomes) }
+
+  if outcomes.size != situation.stays.size { return false }
+  var seen = Set<Text>()
+  for at, outcome in outcomes {
+    if outcome.booking != situation.stays[at].id or seen.has(outcome.booking) { return false }
+    seen.add(outcome.booking)
+  }
+
+  true
+}
+
+fn suits(situation: Situation, stay: Stay, placement: Placement) -> Bool {
+  claim if result { respects_guest(situation, stay, placement) }
+
+  match placement {
+    :housed(room) => {
+      given =
+        situation.room_types.first_where(each => each.name == room.room_type) else return false
+      booked =
+        situation.room_types.first_where(each => each.name == stay.room_type) else return false
+      (given.accessible or not stay.needs_accessible)
+        and (given.name == booked.name or booked.upgrades.any(upgrade => upgrade.to == given.name))
+    }
+    :relocated(room) => {
+      hotel = situation.nearby.first_where(each => each.name == room.hotel) else return false
+      offer = hotel.offers.first_where(each => each.room_type == room.room_type) else return false
+      not stay.checked_in
+        and (offer.accessible or not stay.needs_accessible)
+        and offer.may_replace(stay.room_type)
+    }
+    :unresolved => true
+  }
+}
+
+fn has_parties_together(situation: Situation, outcomes: [Outcome]) -> Bool {
+  require outcomes.size == situation.stays.size
+  claim if result { keeps_parties_together(situation, outcomes) }
+
+  var hotels = Map<Text, Text>()
+  for at, stay in situation.stays {
+    invariant every done in 0..at {
+      if party_to_keep(situation, situation.stays[done]) is some(party)
+          and outcomes[done].placement is :relocated(_) {
+        hotels.has(party)
+      }
+    }
+
+    party = party_to_keep(situation, stay) else continue
+    if outcomes[at].placement is :relocated(room) { hotels[party] = room.hotel }
+  }
+
+  for at, stay in situation.stays {
+    invariant every done in 0..at {
+      if party_to_keep(situation, situation.stays[done]) is some(party)
+          and hotels.get(party) is some(hotel) {
+        outcomes[done].placement is :relocated(room) and room.hotel == hotel
+      }
+    }
+
+    party = party_to_keep(situation, stay) else continue
+    hotel = hotels.get(party) else continue
+    if not (outcomes[at].placement is :relocated(room) and room.hotel == hotel) { return false }
+  }
+
+  true
+}
+
+fn party_to_keep(situation: Situation, stay: Stay) -> Text? {
+  if stay.is_over(situation.today) { none } else { stay.party }
+}

@@ -1,0 +1,73 @@
+import ./plan { NearbyRoom, OwnRoom }
+import ./samples { day, hotel_with, inn, rooms, spare, stay, upgrade }
+
+fn housed(room_type: Str) -> Placement { :housed(OwnRoom { room_type }) }
+
+fn sent_to(hotel: Str) -> Placement { :relocated(NearbyRoom { hotel, room_type: "double" }) }
+
+fn outcome(booking: Str, placement: Placement) -> Outcome {
+  Outcome { booking, placement, change: none }
+}
+
+fn allows(situation: Situation, placements: [Placement]) -> Bool {
+  passes(
+    situation,
+    List.filled_by(placements.size, at => outcome(situation.stays[at].id, placements[at])),
+  )
+}
+
+fn roomy(stays: [Stay]) -> Situation {
+  suites_only = Offer { room_type: "double", replaces: ["suite"], spare: [spare(9, 1, 31, 300)] }
+  hotel_with(
+    [
+      rooms("single", 9, [upgrade("double")], accessible: true),
+      rooms("double", 9, [upgrade("suite")]),
+      rooms("suite", 9),
+    ],
+    stays,
+    [
+      inn("Inn", 9, 80),
+      inn("Lodge", 9, 90, accessible: true),
+      Hotel { name: "Palace", offers: [suites_only] },
+    ],
+  )
+}
+
+test "a booking can't be left out, repeated or made up" {
+  situation = roomy([stay("a", "single", 1, 2), stay("b", "single", 1, 2)])
+  (a, b) = (outcome("a", :unresolved), outcome("b", :unresolved))
+  expect passes(situation, [a, b])
+  expect not passes(situation, [a])
+  expect not passes(situation, [a, a])
+  expect not passes(situation, [a, b, outcome("c", :unresolved)])
+}
+
+test "a guest only gets a room that's permitted" {
+  situation = roomy([stay("a", "single", 1, 2)])
+  expect allows(situation, [each(housed("single"), housed("double"), sent_to("Inn"))])
+  expect not allows(situation, [
+    each(housed("suite"), housed("loft"), sent_to("Palace"), sent_to("Motel")),
+  ])
+}
+
+test "a guest who has checked in may be upgraded, but not relocated" {
+  situation = roomy([stay("a", "single", 1, 2, checked_in: true)])
+  expect allows(situation, [housed("double")])
+  expect not allows(situation, [sent_to("Inn")])
+}
+
+test "an accessible room is only replaced by another" {
+  situation = roomy([stay("a", "single", 1, 2, needs_accessible: true)])
+  expect allows(situation, [sent_to("Lodge")])
+  expect not allows(situation, [each(housed("double"), sent_to("Inn"))])
+}
+
+test "a party is relocated to one hotel, apart from members who have left" {
+  situation = roomy([stay("a", "single", 1, 2, party: "p"), stay("b", "single", 1, 4, party: "p")])
+  expect allows(situation, [sent_to("Inn"), sent_to("Inn")])
+  expect not allows(situation, [
+    each(housed("single"), sent_to("Lodge"), Placement.unresolved),
+    sent_to("Inn"),
+  ])
+  expect allows(Situation { ..situation, today: day(2) }, [housed("single"), sent_to("Inn")])
+}
