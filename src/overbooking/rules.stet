@@ -1,5 +1,6 @@
 // The rules that every plan keeps, and the check that a plan has to pass before it's returned.
 // They're stated on the names and dates that staff see, and share nothing with the search.
+import ./capacity
 import ./plan { Outcome, Placement }
 import ./situation { Hotel, Offer, RoomType, Situation, Stay }
 
@@ -54,6 +55,7 @@ pub spec fn keeps_the_rules(situation: Situation, outcomes: [Outcome]) -> Bool {
       respects_guest(situation, stay, outcomes[at].placement)
     }
     and keeps_parties_together(situation, outcomes)
+    and capacity.overfills_nothing(situation, outcomes)
 }
 
 pub fn passes(situation: Situation, outcomes: [Outcome]) -> Bool {
@@ -64,7 +66,7 @@ pub fn passes(situation: Situation, outcomes: [Outcome]) -> Bool {
     if not suits(situation, stay, outcomes[at].placement) { return false }
   }
 
-  has_parties_together(situation, outcomes)
+  has_parties_together(situation, outcomes) and capacity.has_room_for_all(situation, outcomes)
 }
 
 fn has_each_booking_once(situation: Situation, outcomes: [Outcome]) -> Bool {

@@ -1,5 +1,5 @@
 import ./plan { NearbyRoom, OwnRoom }
-import ./samples { day, hotel_with, inn, rooms, spare, stay, upgrade }
+import ./samples { closed, day, hotel_with, inn, rooms, spare, stay, upgrade }
 
 fn housed(room_type: Str) -> Placement { :housed(OwnRoom { room_type }) }
 
@@ -70,4 +70,26 @@ test "a party is relocated to one hotel, apart from members who have left" {
     sent_to("Inn"),
   ])
   expect allows(Situation { ..situation, today: day(2) }, [housed("single"), sent_to("Inn")])
+}
+
+test "a room is free again on the day its guest departs" {
+  both = [housed("single"), housed("single")]
+  first = stay("a", "single", 1, 3)
+  expect allows(hotel_with([rooms("single", 1)], [first, stay("b", "single", 3, 5)]), both)
+  expect not allows(hotel_with([rooms("single", 1)], [first, stay("b", "single", 2, 5)]), both)
+}
+
+test "a closure takes a room on each of its nights, unless they're over" (night: u8) {
+  closure = closed(1, night, night)
+  situation = hotel_with([rooms("single", 1, closures: [closure])], [stay("a", "single", 0, 4)])
+  expect allows(situation, [housed("single")]) == not 1 <= night <= 3
+}
+
+test "a nearby room has to be spare on every night of the stay" {
+  offer = Offer { room_type: "double", spare: [spare(1, 1, 2, 80), spare(1, 4, 5, 80)] }
+  (arrival, nights) = (each(1..7), each(1..6))
+  guest = stay("a", "single", arrival, arrival + nights)
+  situation = hotel_with([rooms("single", 0)], [guest], [Hotel { name: "Inn", offers: [offer] }])
+  expect allows(situation, [sent_to("Inn")])
+    == ((arrival, nights) is (1, 1) | (1, 2) | (2, 1) | (4, 1) | (4, 2) | (5, 1))
 }
