@@ -112,32 +112,28 @@ fn has_parties_together(situation: Situation, outcomes: [Outcome]) -> Bool {
   var hotels = Map<Text, Text>()
   for at, stay in situation.stays {
     invariant every done in 0..at {
-      if party_to_keep(situation, situation.stays[done]) is some(party)
+      if situation.stays[done].party_on(situation.today) is some(party)
           and outcomes[done].placement is :relocated(_) {
         hotels.has(party)
       }
     }
 
-    party = party_to_keep(situation, stay) else continue
+    party = stay.party_on(situation.today) else continue
     if outcomes[at].placement is :relocated(room) { hotels[party] = room.hotel }
   }
 
   for at, stay in situation.stays {
     invariant every done in 0..at {
-      if party_to_keep(situation, situation.stays[done]) is some(party)
+      if situation.stays[done].party_on(situation.today) is some(party)
           and hotels.get(party) is some(hotel) {
         outcomes[done].placement is :relocated(room) and room.hotel == hotel
       }
     }
 
-    party = party_to_keep(situation, stay) else continue
+    party = stay.party_on(situation.today) else continue
     hotel = hotels.get(party) else continue
     if not (outcomes[at].placement is :relocated(room) and room.hotel == hotel) { return false }
   }
 
   true
-}
-
-fn party_to_keep(situation: Situation, stay: Stay) -> Text? {
-  if stay.is_over(situation.today) { none } else { stay.party }
 }

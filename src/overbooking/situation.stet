@@ -56,16 +56,16 @@ pub data Spare { rooms: u32, first_night: Date, last_night: Date, price_per_nigh
 
 Situation is Json
 
-// Whether the guest still needs a room on this night.
-pub fn Stay.covers(self, night: Date, today: Date) -> Bool {
-  today <= night and @arrival <= night < @departure
-}
-
 pub fn Stay.is_over(self, today: Date) -> Bool { @departure <= today }
 
-pub fn Closure.covers(self, night: Date) -> Bool { @first_night <= night <= @last_night }
+// A guest who has left is no longer part of their party.
+pub fn Stay.party_on(self, today: Date) -> Text? {
+  if @is_over(today) { none } else { @party }
+}
 
-pub fn Spare.covers(self, night: Date) -> Bool { @first_night <= night <= @last_night }
+fn Closure.covers(self, night: Date) -> Bool { @first_night <= night <= @last_night }
+
+fn Spare.covers(self, night: Date) -> Bool { @first_night <= night <= @last_night }
 
 pub fn RoomType.open_rooms(self, night: Date) -> Int {
   Int(@rooms) - @closures.sum(closure => if closure.covers(night) { Int(closure.rooms) } else { 0 })

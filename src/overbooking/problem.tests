@@ -1,0 +1,69 @@
+import ./samples { closed, day, hotel_with, inn, rooms, spare, stay, upgrade }
+import ./situation { Hotel }
+
+test "periods begin today, and break wherever something changes" {
+  problem = Problem(
+    hotel_with(
+      [rooms("single", 3, closures: [closed(2, 4, 900)])],
+      [stay("over", "single", -5, 1), stay("a", "single", -2, 3), stay("b", "single", 2, 400)],
+    )
+  )
+
+  expect problem.periods.map(period => (period.first_night, period.nights))
+    == [(day(1), 1), (day(2), 1), (day(3), 1), (day(4), 396)]
+  expect problem.periods.map(period => period.bookings) == [[1], [1, 2], [2], [2]]
+  expect problem.rooms == [3, 3, 3, 1]
+}
+
+test "a choice costs the price of each night that's left" {
+  twin = Offer { room_type: "twin", spare: [spare(1, 1, 1, 100), spare(1, 2, 9, 70.50)] }
+  cot = Offer { room_type: "cot", spare: [spare(1, 1, 9, 20)] }
+  gone = Offer { room_type: "gone", spare: [spare(1, 1, 2, 1), spare(0, 3, 3, 1)] }
+  problem = Problem(
+    hotel_with(
+      [rooms("single", 1, [upgrade("suite", 15)]), rooms("suite", 1)],
+      [stay("a", "single", -1, 4)],
+      [Hotel { name: "Inn", offers: [twin, cot, gone] }],
+    )
+  )
+
+  expect problem.bookings[0].choices.map(choice => (choice.pool, choice.cents))
+    == [(0, 0), (1, 4500), (3, 6000), (2, 24100), (none, 0)]
+}
+
+test "a party may go to the hotels that suit all its members, until one checks in" {
+  problem = Problem(
+    hotel_with(
+      [rooms("single", 9, accessible: true)],
+      [
+        stay("a", "single", 1, 2, party: "coming"),
+        stay("b", "single", 1, 2, party: "coming", needs_accessible: true),
+        stay("c", "single", 2, 3, party: "arrived"),
+        stay("d", "single", 1, 2, party: "arrived", checked_in: true),
+      ],
+      [inn("Inn", 9, 80), inn("Lodge", 9, 90, accessible: true)],
+    )
+  )
+
+  expect problem.groups == [
+    Group { members: [0, 1], sites: [:here, :nearby(1), :nowhere] },
+    Group { members: [2], sites: [:here, :nowhere] },
+    Group { members: [3], sites: [:here, :nowhere] },
+  ]
+}
+
+test "checking in ranks above an accessible room, and that above any priority" {
+  problem = Problem(
+    hotel_with(
+      [rooms("single", 9, accessible: true)],
+      [
+        stay("a", "single", 1, 2, priority: -3),
+        stay("b", "single", 1, 2, priority: 99),
+        stay("c", "single", 1, 2, needs_accessible: true),
+        stay("d", "single", 1, 2, checked_in: true),
+      ],
+    )
+  )
+
+  expect problem.bookings.map(booking => booking.rank) == [3, 2, 1, 0]
+}
