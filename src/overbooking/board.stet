@@ -1,0 +1,102 @@
+// A plan in the making. It may overfill cells for a while, and its moves can be undone.
+import ./harm { Harm }
+import ./problem { Choice, Problem, Site }
+
+pub type Move =
+  | shift(booking: Int, choice: Int)  // To another room at the same site.
+  | send(group: Int, site: Site)      // Each member takes their first choice at the site.
+
+pub type Board {
+  pub readonly chosen: List<Int>,         // For each booking, which of its choices it has.
+  pub readonly free: List<Int>,           // For each cell. It's negative if the cell is overfull.
+  pub readonly overfull: List<Int> = [],  // Those cells, in no order.
+  pub readonly harm: Harm = Harm.zero(),  // What the moves since the last `keep` have added.
+  history: List<Step> = [],
+}
+
+data Step { booking: Int, former_choice: Int }
+
+// Begins with every booking unresolved.
+pub fn Board.new(problem: Problem) -> Board {
+  Board { chosen: problem.bookings.map(booking => booking.choices.size - 1), free: problem.rooms }
+}
+
+pub fn Board.choice_of(self, problem: Problem, booking: Int) -> read Choice {
+  problem.bookings[booking].choices[@chosen[booking]]
+}
+
+// Every way to give a booking another room, or none.
+pub fn Board.moves_of(self, problem: Problem, booking: Int) -> List<Move> {
+  var moves = List<Move>()
+  site = @choice_of(problem, booking).site
+  for at, choice in problem.bookings[booking].choices {
+    if choice.site == site and at != @chosen[booking] { moves.push(:shift(booking, at)) }
+  }
+
+  group = problem.bookings[booking].group
+  for other in problem.groups[group].sites {
+    if other != site { moves.push(:send(group, other)) }
+  }
+
+  moves
+}
+
+pub fn Board.play(edit self, problem: Problem, move: Move) {
+  match move {
+    :shift(booking, choice) => @choose(problem, booking, choice)
+    :send(group, site) => for member in problem.groups[group].members {
+      first = problem.bookings[member].choices.find_where(choice => choice.site == site)
+        else panic("a group's site has a choice for each member")
+      @choose(problem, member, first)
+    }
+  }
+}
+
+pub fn Board.choose(edit self, problem: Problem, booking: Int, choice: Int) {
+  @history.push(Step { booking, former_choice: @chosen[booking] })
+  @place(problem, booking, choice)
+}
+
+// The present state, for `undo_to`.
+pub fn Board.mark(self) -> Int { @history.size }
+
+pub fn Board.undo_to(edit self, problem: Problem, mark: Int) {
+  while @history.size > mark and @history.pop() is some(step) {
+    @place(problem, step.booking, step.former_choice)
+  }
+}
+
+// Makes the present state the one that mark 0 returns to, and that harm is measured from.
+pub fn Board.keep(edit self) {
+  require @overfull.is_empty()
+
+  @history.clear()
+  @harm = Harm.zero()
+}
+
+fn Board.place(edit self, problem: Problem, at: Int, choice: Int) {
+  booking = problem.bookings[at]
+  if booking.choices[@chosen[at]].pool is some(pool) {
+    for period in booking.first_period..booking.end_period { @vacate(problem.cell(pool, period)) }
+  }
+
+  if booking.choices[choice].pool is some(pool) {
+    for period in booking.first_period..booking.end_period { @occupy(problem.cell(pool, period)) }
+  }
+
+  @harm.add(problem, booking, @chosen[at], -1)
+  @harm.add(problem, booking, choice, 1)
+  @chosen[at] = choice
+}
+
+fn Board.occupy(edit self, cell: Int) {
+  @free[cell] -= 1
+  if @free[cell] == -1 { @overfull.push(cell) }
+}
+
+fn Board.vacate(edit self, cell: Int) {
+  @free[cell] += 1
+  if @free[cell] == 0 {
+    _ = @overfull.swap_remove(@overfull.find(cell) else panic("an overfull cell is listed"))
+  }
+}

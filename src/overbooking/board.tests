@@ -1,0 +1,44 @@
+import ./samples { hotel_with, inn, rooms, stay, upgrade }
+
+fn small_problem() -> Problem {
+  Problem(
+    hotel_with(
+      [rooms("single", 1, [upgrade("suite", 10)]), rooms("suite", 1)],
+      [
+        stay("a", "single", 1, 3, party: "p"),
+        stay("b", "single", 2, 4, party: "p"),
+        stay("c", "suite", 1, 4, priority: 1),
+      ],
+      [inn("Inn", 1, 80)],
+    )
+  )
+}
+
+test "a party is sent as one, and its members are upgraded one by one" {
+  problem = small_problem()
+  var board = Board(problem)
+  board.play(problem, :send(0, :here))
+  expect board.overfull == [problem.cell(0, 1)]
+  expect board.moves_of(problem, 1) == [:shift(1, 1), :send(0, :nearby(0)), :send(0, :nowhere)]
+
+  board.play(problem, :shift(1, 1))
+  expect board.overfull.is_empty() and board.harm.is_less_than(Harm.zero())
+}
+
+test "the counts follow any moves, and undoing them restores the board" (picks: [(u8, u8)]) {
+  problem = small_problem()
+  var board = Board(problem)
+  for (booking, pick) in picks {
+    moves = board.moves_of(problem, booking % 3)
+    board.play(problem, moves[Int(pick) % moves.size])
+    for cell, free in board.free {
+      present = problem.periods[problem.period_of(cell)].bookings
+      guests = present.count(at => board.choice_of(problem, at).pool == problem.pool_of(cell))
+      expect free == problem.rooms[cell] - guests and board.overfull.has(cell) == (free < 0)
+    }
+  }
+
+  board.undo_to(problem, 0)
+  expect board.chosen == Board(problem).chosen and board.free == problem.rooms
+  expect not board.harm.is_less_than(Harm.zero()) and not Harm.zero().is_less_than(board.harm)
+}

@@ -1,0 +1,74 @@
+// How bad a plan is, or how much worse it is than another. Each measure outweighs any amount of
+// those below it.
+import ./problem { Booking, Problem }
+
+pub type Harm {
+  // Guests who lose their room, by tier: the unresolved of each rank, and then the relocated. It's
+  // in order, and leaves out zeros, since there can be as many ranks as guests.
+  losses: List<Loss> = [],
+  checked_in_upgrades: Int = 0,
+  cents: Int = 0,
+  upgrades: Int = 0,
+  priorities_passed_over: Int = 0,  // So that upgrades go to the guests of highest priority.
+}
+
+data Loss { tier: Int, guests: Int }
+
+pub fn Harm.zero() -> Harm { Harm {} }
+
+// Adds the harm of a booking's choice, or takes it away if `times` is -1.
+pub fn Harm.add(edit self, problem: Problem, booking: Booking, choice: Int, times: Int) {
+  if choice == 0 { return }
+  @cents += times * booking.choices[choice].cents
+  match booking.choices[choice].site {
+    :nowhere => @add_loss(booking.rank, times)
+    :nearby(_) => @add_loss(problem.rank_count + booking.rank, times)
+    :here => {
+      if booking.checked_in { @checked_in_upgrades += times }
+      @upgrades += times
+      @priorities_passed_over += times * booking.priorities_above
+    }
+  }
+}
+
+fn Harm.add_loss(edit self, tier: Int, guests: Int) {
+  at = @losses.partition_point(loss => loss.tier < tier)
+  if at == @losses.size or @losses[at].tier != tier {
+    @losses.insert(at, Loss { tier, guests })
+    return
+  }
+
+  @losses[at].guests += guests
+  if @losses[at].guests == 0 { _ = @losses.remove(at) }
+}
+
+pub fn Harm.is_less_than(self, other: Harm) -> Bool {
+  for at, loss in @losses {
+    rival = other.losses.get(at) else return loss.guests < 0
+    if loss.tier < rival.tier { return loss.guests < 0 }
+    if rival.tier < loss.tier { return rival.guests > 0 }
+    if loss.guests != rival.guests { return loss.guests < rival.guests }
+  }
+
+  if other.losses.get(@losses.size) is some(rival) { return rival.guests > 0 }
+  @lesser_measures() < other.lesser_measures()
+}
+
+fn Harm.lesser_measures(self) -> (Int, Int, Int, Int) {
+  (@checked_in_upgrades, @cents, @upgrades, @priorities_passed_over)
+}
+
+type Tier = Int where 0 <= it < 4
+
+test "losses compare as a full list of counts does" (mine: [(Tier, Bool)], theirs: [(Tier, Bool)]) {
+  var harms = [Harm {}, Harm {}], counts = [List.filled(4, 0), List.filled(4, 0)]
+  for side in 0..2 {
+    for (tier, is_added) in if side == 0 { mine } else { theirs } {
+      guests = if is_added { 1 } else { -1 }
+      harms[side].add_loss(tier, guests)
+      counts[side][tier] += guests
+    }
+  }
+
+  expect harms[0].is_less_than(harms[1]) == (counts[0] < counts[1])
+}
