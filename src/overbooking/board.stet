@@ -25,6 +25,12 @@ pub fn Board.choice_of(self, problem: Problem, booking: Int) -> read Choice {
   problem.bookings[booking].choices[@chosen[booking]]
 }
 
+pub fn Board.occupants(self, problem: Problem, cell: Int) -> List<Int> {
+  pool = problem.pool_of(cell)
+  present = problem.periods[problem.period_of(cell)].bookings
+  present.filter(booking => @choice_of(problem, booking).pool == pool)
+}
+
 // Every way to give a booking another room, or none.
 pub fn Board.moves_of(self, problem: Problem, booking: Int) -> List<Move> {
   var moves = List<Move>()

@@ -1,0 +1,21 @@
+// Decides which guests keep their room type, which are upgraded and which move to another hotel.
+// overbooking/situation has the types that go in, and overbooking/plan those that come out.
+import ./overbooking/explain
+import ./overbooking/mistakes { Mistake }
+import ./overbooking/plan { Plan }
+import ./overbooking/problem { Problem }
+import ./overbooking/rules
+import ./overbooking/search
+import ./overbooking/situation { Situation }
+
+// The same situation always gets the same plan.
+pub fn resolve(situation: Situation) -> Plan fails Mistake uses nothing {
+  claim if succeeds { rules.keeps_the_rules(situation, result.outcomes) }
+
+  mistakes.check(situation)
+  problem = Problem(situation)
+  outcomes = explain.outcomes(situation, problem, search.solve(problem))
+  if not rules.passes(situation, outcomes) { panic("the search made a plan that breaks a rule") }
+  total_cost = outcomes.sum(outcome => outcome.change?.cost else 0)
+  Plan { outcomes, total_cost }
+}

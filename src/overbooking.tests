@@ -1,0 +1,99 @@
+import ./overbooking/samples { closed, day, hotel_with, inn, rooms, spare, stay, upgrade }
+import ./overbooking/situation { Hotel, Offer }
+
+// Each change, as "booking destination cost", with the day, room type and cause that forced it.
+fn changes(situation: Situation) -> List<Text> {
+  resolve(situation).outcomes.filter_map(outcome => {
+    change = try outcome.change
+    destination = match outcome.placement {
+      :housed(room) => room.room_type
+      :relocated(room) => "{room.hotel}/{room.room_type}"
+      :unresolved => "unresolved"
+    }
+
+    forced_by = "{change.night.day} {change.full_room_type} {change.cause.name}"
+    "{outcome.booking} {destination} {change.cost}: {forced_by}"
+  })
+}
+
+test "nothing changes if everybody fits" {
+  expect resolve(hotel_with([], [])).outcomes.is_empty()
+  stays = [stay("a", "single", 1, 3), stay("b", "single", 3, 5)]
+  expect changes(hotel_with([rooms("single", 1)], stays, [inn("Inn", 1, 0)])).is_empty()
+}
+
+test "a mistake is refused" {
+  expect resolve(hotel_with([], [stay("a", "loft", 1, 2)])) fails :unknown_room_type(_, "loft")
+}
+
+test "a closure forces an upgrade, even where another hotel is cheaper" {
+  room_types = [rooms("single", 1, [upgrade("suite", 50)], [closed(1, 3, 3)]), rooms("suite", 1)]
+  situation = hotel_with(room_types, [stay("a", "single", 1, 5)], [inn("Inn", 1, 10)])
+  expect changes(situation) == ["a suite 200.00: 3 single oversold"]
+  expect resolve(situation).total_cost == 200
+}
+
+test "the guest of lowest priority goes to the cheapest hotel" {
+  stays = [stay("a", "single", 2, 4), stay("b", "single", 3, 4, priority: 1)]
+  expect changes(hotel_with([rooms("single", 1)], stays, [inn("Inn", 1, 90), inn("Lodge", 1, 80)]))
+    == ["a Lodge/double 160.00: 3 single oversold"]
+}
+
+test "a guest who has checked in stays, whatever another's priority" {
+  stays = [stay("a", "single", 1, 2, priority: 9), stay("b", "single", -3, 2, checked_in: true)]
+  expect changes(hotel_with([rooms("single", 1)], stays, [inn("Inn", 1, 90)]))
+    == ["a Inn/double 90.00: 1 single oversold"]
+}
+
+test "a guest who has checked in is unresolved, and not relocated, if their floor closes" {
+  room_types = [rooms("single", 1, closures: [closed(1, 2, 9)])]
+  stays = [stay("a", "single", 0, 4, checked_in: true)]
+  expect changes(hotel_with(room_types, stays, [inn("Inn", 1, 90)]))
+    == ["a unresolved 0.00: 2 single oversold"]
+}
+
+test "nights that are over need no room and cost nothing" {
+  room_types = [rooms("single", 0, [upgrade("suite", 10)]), rooms("suite", 1)]
+  stays = [stay("left", "single", -4, 1), stay("a", "single", -4, 3, checked_in: true)]
+  expect changes(hotel_with(room_types, stays)) == ["a suite 20.00: 1 single oversold"]
+}
+
+test "an accessible room is replaced by another, or the booking is unresolved" {
+  room_types = [rooms("step-free", 0, [upgrade("suite")], accessible: true), rooms("suite", 1)]
+  stays = [stay("a", "step-free", 1, 2, needs_accessible: true)]
+  expect changes(hotel_with(room_types, stays, [inn("Inn", 1, 10), inn("Lodge", 1, 90, true)]))
+    == ["a Lodge/double 90.00: 1 step-free oversold"]
+  expect changes(hotel_with(room_types, stays, [inn("Inn", 1, 10)]))
+    == ["a unresolved 0.00: 1 step-free oversold"]
+}
+
+test "a party goes to a hotel that has room for all of it, or is unresolved as a whole" {
+  room_types = [rooms("single", 1, closures: [closed(1, 2, 2)]), rooms("suite", 1)]
+  stays = [stay("a", "single", 1, 3, party: "p"), stay("b", "suite", 1, 2, party: "p")]
+  expect changes(hotel_with(room_types, stays, [inn("Inn", 1, 10), inn("Lodge", 2, 90)]))
+    == ["a Lodge/double 180.00: 2 single oversold", "b Lodge/double 90.00: 2 single party"]
+  expect changes(hotel_with(room_types, stays, [inn("Inn", 1, 10)]))
+    == ["a unresolved 0.00: 2 single oversold", "b unresolved 0.00: 2 single party"]
+}
+
+test "a party stays here once a member has checked in" {
+  stays = [
+    stay("a", "single", 1, 3, party: "p"),
+    stay("b", "single", 1, 3, party: "p", checked_in: true),
+  ]
+
+  expect changes(hotel_with([rooms("single", 1)], stays, [inn("Inn", 2, 10)]))
+    == ["a unresolved 0.00: 1 single oversold"]
+}
+
+test "a relocation names the night on which an upgrade couldn't help" {
+  room_types = [rooms("single", 0, [upgrade("suite")]), rooms("suite", 1, [], [closed(1, 3, 3)])]
+  expect changes(hotel_with(room_types, [stay("a", "single", 1, 5)], [inn("Inn", 1, 10)]))
+    == ["a Inn/double 40.00: 3 single oversold"]
+}
+
+test "a stay of thousands of years is planned like any other" {
+  room_types = [rooms("single", 1, [upgrade("suite", 1)], [closed(1, 9, 9)]), rooms("suite", 1)]
+  expect changes(hotel_with(room_types, [stay("a", "single", 1, 2_900_001)]))
+    == ["a suite 2900000.00: 9 single oversold"]
+}

@@ -1,0 +1,117 @@
+// Turns a finished board into outcomes, and finds the night that forced each change.
+import ./board { Board }
+import ./plan { Cause, Change, NearbyRoom, Outcome, OwnRoom, Placement }
+import ./problem { Booking, Choice, Problem }
+import ./situation { Money, Situation }
+
+// Nobody on the board may be able to go straight back to the room that they booked.
+pub fn outcomes(situation: Situation, problem: Problem, board: Board) -> List<Outcome> {
+  var outcomes = List.filled_by(situation.stays.size, at => Outcome {
+    booking: situation.stays[at].id,
+    placement: placement_of(situation, problem, board.choice_of(problem, at)),
+    change: none,
+  })
+
+  sold = rooms_booked(problem, List.filled_by(problem.bookings.size, at => at))
+  for moved in moved_together(problem, board) {
+    needed = rooms_booked(problem, moved)
+    shortages = moved.map(at => shortage_for(problem, board, problem.bookings[at], sold, needed))
+    first_shortage = shortages.filter_map(shortage => shortage).min()
+      else panic("the search leaves nobody out of a booked room that's free")
+
+    for member, at in moved {
+      cell = shortages[member] else first_shortage
+      cause: Cause = if shortages[member] is none {
+        :party
+      } else if is_oversold(problem, sold, cell) {
+        :oversold
+      } else {
+        :chain
+      }
+
+      outcomes[at].change = Change {
+        cost: Money.units(board.choice_of(problem, at).cents),
+        night: problem.periods[problem.period_of(cell)].first_night,
+        full_room_type: problem.pools[problem.pool_of(cell)].room_type,
+        cause,
+      }
+    }
+  }
+
+  outcomes
+}
+
+fn placement_of(situation: Situation, problem: Problem, choice: Choice) -> Placement {
+  pool = choice.pool else return :unresolved
+  room_type = problem.pools[pool].room_type
+  if choice.site is :nearby(hotel) {
+    :relocated(NearbyRoom { hotel: situation.nearby[hotel].name, room_type })
+  } else {
+    :housed(OwnRoom { room_type })
+  }
+}
+
+// The bookings that have changed, in the sets that would have to change back together.
+fn moved_together(problem: Problem, board: Board) -> List<List<Int>> {
+  var sets = List<List<Int>>()
+  for group in problem.groups {
+    if board.choice_of(problem, group.members[0]).site is not :here {
+      sets.push(group.members)
+      continue
+    }
+
+    for member in group.members {
+      if board.chosen[member] != 0 { sets.push([member]) }
+    }
+  }
+
+  sets
+}
+
+// How many rooms these bookings booked in each cell.
+fn rooms_booked(problem: Problem, bookings: [Int]) -> Map<Int, Int> {
+  var counts = Map<Int, Int>()
+  for at in bookings {
+    booking = problem.bookings[at]
+    for period in booking.first_period..booking.end_period {
+      counts.increment(problem.cell(booking.booked_pool(), period))
+    }
+  }
+
+  counts
+}
+
+fn is_oversold(problem: Problem, sold: Map<Int, Int>, cell: Int) -> Bool {
+  (sold.get(cell) else 0) > problem.rooms[cell]
+}
+
+// A cell of the booked room that has fewer rooms free than are needed. If there are several, a
+// night on which no upgrade is free either explains the most, and then one that's oversold.
+fn shortage_for(
+  problem: Problem,
+  board: Board,
+  booking: Booking,
+  sold: Map<Int, Int>,
+  needed: Map<Int, Int>,
+) -> Int? {
+  var cells = List<Int>()
+  for period in booking.first_period..booking.end_period {
+    cell = problem.cell(booking.booked_pool(), period)
+    if board.free[cell] < (needed.get(cell) else 0) { cells.push(cell) }
+  }
+
+  cells.min_by(
+    cell => (
+      has_free_upgrade(problem, board, booking, problem.period_of(cell)),
+      not is_oversold(problem, sold, cell),
+    )
+  )
+}
+
+fn has_free_upgrade(problem: Problem, board: Board, booking: Booking, period: Int) -> Bool {
+  booking.choices[1..].any(choice => {
+    choice.site is :here
+      and choice.pool is some(pool)
+      and board.free[problem.cell(pool, period)] > 0
+  })
+}
