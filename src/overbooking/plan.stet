@@ -30,10 +30,6 @@ pub type Cause =
 pub Placement is Json { tag = :member("status") }
 Plan is Json
 
-pub fn Placement.is_housed_in(self, room_type: Str) -> Bool {
-  self is :housed(room) and room.room_type == room_type
-}
-
-pub fn Placement.is_relocated_to(self, hotel: Str, room_type: Str) -> Bool {
-  self is :relocated(room) and room.hotel == hotel and room.room_type == room_type
+pub fn Plan.unresolved_count(self) -> Int {
+  @outcomes.count(outcome => outcome.placement is :unresolved)
 }
