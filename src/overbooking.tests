@@ -1,5 +1,5 @@
 import ./overbooking/samples { closed, day, hotel_with, inn, rooms, spare, stay, upgrade }
-import ./overbooking/situation { Hotel, Offer }
+import ./overbooking/situation { Hotel, Offer, RoomType, Stay }
 
 // Each change, as "booking destination cost", with the day, room type and cause that forced it.
 fn changes(situation: Situation) -> List<Text> {
@@ -96,4 +96,65 @@ test "a stay of thousands of years is planned like any other" {
   room_types = [rooms("single", 1, [upgrade("suite", 1)], [closed(1, 9, 9)]), rooms("suite", 1)]
   expect changes(hotel_with(room_types, [stay("a", "single", 1, 2_900_001)]))
     == ["a suite 2900000.00: 9 single oversold"]
+}
+
+test "a chain of upgrades runs through any number of room types" {
+  top = each(1, 2, 80)
+  var room_types: List<RoomType> = [rooms("t0", 0, [upgrade("t1")])]
+  var stays = List<Stay>()
+  for level in 1..top {
+    room_types.push(rooms("t{level}", 1, [upgrade("t{level + 1}")]))
+  }
+
+  room_types.push(rooms("t{top}", 1))
+  for level in reverse 0..top {
+    stays.push(stay("g{level}", "t{level}", 1, 2, priority: level))
+  }
+
+  plan = resolve(hotel_with(room_types, stays, [inn("Inn", 9, 0)]))
+  for at, outcome in plan.outcomes {
+    expect outcome.placement is :housed(room) and room.room_type == "t{top - at}"
+  }
+}
+
+test "one upgrade may need a different chain on each of its nights" {
+  room_types = [
+    rooms("single", 0, [upgrade("double", 1)]),
+    rooms("double", 1, [upgrade("loft", 2), upgrade("suite", 3)]),
+    rooms("loft", 1, closures: [closed(1, 3, 4)]),
+    rooms("suite", 1, [upgrade("villa", 4)]),
+    rooms("villa", 1),
+  ]
+
+  stays = [
+    stay("long", "single", 1, 5),
+    stay("early", "double", 1, 3),
+    stay("late", "double", 3, 6),
+    stay("later", "suite", 5, 7),
+  ]
+
+  expect changes(hotel_with(room_types, stays, [inn("Inn", 9, 0)])) == [
+    "long double 4.00: 1 single oversold",
+    "early loft 4.00: 1 double chain",
+    "late suite 9.00: 3 double chain",
+    "later villa 8.00: 5 suite chain",
+  ]
+}
+
+test "an upgrade goes to the guest of highest priority who hasn't checked in" {
+  room_types = [rooms("single", 2, [upgrade("suite")]), rooms("suite", 1)]
+  stays = [
+    stay("a", "single", 1, 2, priority: 9, checked_in: true),
+    stay("b", "single", 1, 2, priority: 1),
+    stay("c", "single", 1, 2),
+  ]
+
+  expect changes(hotel_with(room_types, stays)) == ["b suite 0.00: 1 single oversold"]
+}
+
+test "a large party is spread over a nearby hotel's room types" {
+  stays = List.filled_by(60, at => stay("g{at}", "single", 1, 4, party: "tour"))
+  offers = List.filled_by(3, at => Offer { room_type: "t{at}", spare: [spare(20, 1, 3, 10)] })
+  plan = resolve(hotel_with([rooms("single", 59)], stays, [Hotel { name: "Inn", offers }]))
+  expect plan.unresolved_count() == 0 and plan.total_cost == 1800
 }

@@ -23,7 +23,8 @@ pub data Booking {
   first_period: Int,
   end_period: Int,
   group: Int,
-  rank: Int,              // Rank 0 is the last to lose a room.
+  kind: Int,  // Bookings of one kind can stand in for each other, so only one has to be tried.
+  rank: Int,  // Rank 0 is the last to lose a room.
   priorities_above: Int,  // How many different priorities are higher than the guest's.
   checked_in: Bool,
   // The booked room comes first, and being unresolved last. Each nearby hotel's rooms are in order
@@ -71,6 +72,7 @@ pub fn Problem.new(situation: Situation) -> Problem {
   }
 
   problem.add_bookings(situation, offers)
+  problem.find_kinds()
   problem
 }
 
@@ -144,11 +146,31 @@ fn Problem.add_bookings(edit self, situation: Situation, offers: [Offer]) {
       first_period,
       end_period,
       group,
+      kind: at,
       rank: standings.partition_point(other => other > standing(stay)),
       priorities_above: priorities.partition_point(other => other > stay.priority),
       checked_in: stay.checked_in,
       choices,
     })
+  }
+}
+
+// A kind is named after its first booking. Members of a group are each of their own kind.
+fn Problem.find_kinds(edit self) {
+  var kinds = Map<(Int, Int, Int, Int, Int), Int>()
+  for at in 0..@bookings.size {
+    edit booking = @bookings[at]
+    if @groups[booking.group].members.size > 1 { continue }
+
+    // The number of choices sets apart a guest whose party keeps them here.
+    traits = (
+      booking.booked_pool(),
+      booking.first_period,
+      booking.end_period,
+      booking.rank,
+      booking.choices.size,
+    )
+    booking.kind = kinds.get_or_insert(traits, at)
   }
 }
 

@@ -1,14 +1,19 @@
 // Looks for the plan that does the least harm.
-import ./board { Board, Move }
-import ./harm { Harm }
+import ./board { Board }
+import ./chains { Reach }
 import ./problem { Group, Problem }
 
 // On the board that's returned, no single move does less harm without overfilling a cell.
 pub fn solve(problem: Problem) -> Board {
   var board = Board(problem)
   order = housing_order(problem)
-  for group in order { _ = try_move(problem, edit board, :send(group, :here)) }
-  while improve_each(problem, edit board, order) {}
+  reach = Reach { steps: 50 + problem.pools.size }
+  upgrades_only = Reach { ..reach, may_relocate: false }
+  for group in order {
+    _ = chains.try_opening(problem, edit board, [:send(group, :here)], upgrades_only)
+  }
+
+  while improve_each(problem, edit board, order, reach) {}
   board
 }
 
@@ -30,13 +35,13 @@ fn precedence(problem: Problem, group: Group) -> (Int, Int) {
 }
 
 // Tries to do better for each booking that hasn't got what was booked. Returns whether any did.
-fn improve_each(problem: Problem, edit board: Board, order: [Int]) -> Bool {
+fn improve_each(problem: Problem, edit board: Board, order: [Int], reach: Reach) -> Bool {
   var has_improved = false
   for group in order {
     for member in problem.groups[group].members {
       if board.chosen[member] == 0 { continue }
       for move in board.moves_of(problem, member) {
-        if try_move(problem, edit board, move) {
+        if chains.try_opening(problem, edit board, [move], reach) {
           has_improved = true
           break
         }
@@ -45,27 +50,4 @@ fn improve_each(problem: Problem, edit board: Board, order: [Int]) -> Bool {
   }
 
   has_improved
-}
-
-// Plays the move, with one more if that overfills a cell, provided that they lessen the harm.
-fn try_move(problem: Problem, edit board: Board, move: Move) -> Bool {
-  board.play(problem, move)
-  if keep_if_better(edit board) { return true }
-  if board.overfull.min() is some(cell) {
-    mark = board.mark()
-    for way_out in board.occupants(problem, cell).flat_map(at => board.moves_of(problem, at)) {
-      board.play(problem, way_out)
-      if keep_if_better(edit board) { return true }
-      board.undo_to(problem, mark)
-    }
-  }
-
-  board.undo_to(problem, 0)
-  false
-}
-
-fn keep_if_better(edit board: Board) -> Bool {
-  is_better = board.overfull.is_empty() and board.harm.is_less_than(Harm.zero())
-  if is_better { board.keep() }
-  is_better
 }
