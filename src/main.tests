@@ -46,7 +46,7 @@ test "JSON has every booking" with scenarios {
     expected = `{"outcomes":[{"booking":"a","placement":{"status":"housed","room_type":"single"}},`
       + `{"booking":"b","placement":{"status":"relocated","hotel":"Inn","room_type":"twin"},`
       + `"change":{"cost":160.50,"night":"2027-03-02","full_room_type":"single","cause":"oversold"}}`
-      + `],"total_cost":160.50}`
+      + `],"total_cost":160.50,"is_surely_best":true}`
     expect run_command("in.json --json") == CommandResult { stdout: "{json.pretty(expected)}\n" }
   })
 }

@@ -14,8 +14,9 @@ pub fn resolve(situation: Situation) -> Plan fails Mistake uses nothing {
 
   mistakes.check(situation)
   problem = Problem(situation)
-  outcomes = explain.outcomes(situation, problem, search.solve(problem))
+  solution = search.solve(problem)
+  outcomes = explain.outcomes(situation, problem, solution.board)
   if not rules.passes(situation, outcomes) { panic("the search made a plan that breaks a rule") }
   total_cost = outcomes.sum(outcome => outcome.change?.cost else 0)
-  Plan { outcomes, total_cost }
+  Plan { outcomes, total_cost, is_surely_best: solution.is_surely_best }
 }

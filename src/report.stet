@@ -46,5 +46,10 @@ fn totals(plan: Plan) -> Text {
   upgraded = plan.outcomes.count(each => each.placement is :housed(_) and each.change is not none)
   relocated = plan.outcomes.count(outcome => outcome.placement is :relocated(_))
   counts = "{housed} housed ({upgraded} upgraded), {relocated} relocated"
-  "{counts}, {plan.unresolved_count()} unresolved. Total cost: {plan.total_cost}\n"
+  var lines = "{counts}, {plan.unresolved_count()} unresolved. Total cost: {plan.total_cost}\n"
+  if not plan.is_surely_best {
+    lines.add("This is the best plan that was found. There were too many to try them all.\n")
+  }
+
+  lines
 }

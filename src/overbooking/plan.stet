@@ -6,6 +6,7 @@ import ./situation { Money }
 pub data Plan {
   outcomes: List<Outcome>,  // One for each stay, in the same order.
   total_cost: Money,
+  is_surely_best: Bool,  // It's false if there were too many plans to rule them all out.
 }
 
 pub data Outcome {

@@ -1,10 +1,13 @@
 // Looks for the plan that does the least harm.
 import ./board { Board }
 import ./chains { Reach }
+import ./exhaustive
 import ./problem { Group, Problem }
 
-// On the board that's returned, no single move does less harm without overfilling a cell.
-pub fn solve(problem: Problem) -> Board {
+// On the board, no single move does less harm without overfilling a cell.
+pub data Solution { board: Board, is_surely_best: Bool }
+
+pub fn solve(problem: Problem) -> Solution {
   var board = Board(problem)
   order = housing_order(problem)
   reach = Reach { steps: 50 + problem.pools.size }
@@ -14,7 +17,9 @@ pub fn solve(problem: Problem) -> Board {
   }
 
   while improve_each(problem, edit board, order, reach) {}
-  board
+  is_surely_best = exhaustive.improve(problem, edit board)
+  while not is_surely_best and improve_each(problem, edit board, order, reach) {}
+  Solution { board, is_surely_best }
 }
 
 // Within a rank, taking the earliest departures first leaves room for the most guests.

@@ -1,0 +1,151 @@
+// A slow and obvious planner, which works night by night and calls nothing of the library's.
+import time { Date }
+import ./plan { NearbyRoom, OwnRoom, Placement }
+import ./situation { Situation, Stay }
+
+pub fn nights_left(situation: Situation, stay: Stay) -> List<Date> {
+  stay.arrival.through(stay.departure).filter(night => situation.today <= night < stay.departure)
+}
+
+pub fn as_booked(stay: Stay) -> Placement { :housed(OwnRoom { room_type: stay.room_type }) }
+
+// How many rooms a placement has on a night.
+pub fn rooms_for(situation: Situation, placement: Placement, night: Date) -> Int {
+  var total = 0
+  for room_type in situation.room_types {
+    if placement != :housed(OwnRoom { room_type: room_type.name }) { continue }
+    total += room_type.rooms
+    for closure in room_type.closures {
+      if closure.first_night <= night <= closure.last_night { total -= closure.rooms }
+    }
+  }
+
+  for hotel in situation.nearby {
+    for offer in hotel.offers {
+      if placement != :relocated(NearbyRoom { hotel: hotel.name, room_type: offer.room_type }) {
+        continue
+      }
+
+      for spare in offer.spare {
+        if spare.first_night <= night <= spare.last_night { total += spare.rooms }
+      }
+    }
+  }
+
+  total
+}
+
+// How many rooms are left on a night, once the first few stays have these placements.
+pub fn rooms_left(
+  situation: Situation,
+  placed: [Placement],
+  placement: Placement,
+  night: Date,
+) -> Int {
+  var left = rooms_for(situation, placement, night)
+  for at, other in placed {
+    stay = situation.stays[at]
+    if stay.arrival <= night < stay.departure and other == placement { left -= 1 }
+  }
+
+  left
+}
+
+// Each placement that a guest may have, with its cost in cents.
+pub fn options(situation: Situation, stay: Stay) -> List<(Placement, Int)> {
+  nights = nights_left(situation, stay)
+  var found: List<(Placement, Int)> = [(as_booked(stay), 0), (:unresolved, 0)]
+  for booked in situation.room_types.filter(each => each.name == stay.room_type) {
+    for upgrade in booked.upgrades {
+      is_accessible = situation.room_types.any(each => each.name == upgrade.to and each.accessible)
+      if stay.needs_accessible and not is_accessible { continue }
+      found.push(
+        (:housed(OwnRoom { room_type: upgrade.to }), upgrade.cost_per_night.units * nights.size)
+      )
+    }
+  }
+
+  if stay.checked_in { return found }
+  for hotel in situation.nearby {
+    for offer in hotel.offers {
+      if stay.needs_accessible and not offer.accessible { continue }
+      if offer.replaces is some(names) and not names.has(stay.room_type) { continue }
+      cents = offer.spare.sum(spare => {
+        spare.price_per_night.units
+          * nights.count(night => spare.first_night <= night <= spare.last_night)
+      })
+
+      found.push((:relocated(NearbyRoom { hotel: hotel.name, room_type: offer.room_type }), cents))
+    }
+  }
+
+  found
+}
+
+pub fn cents_for(situation: Situation, stay: Stay, placement: Placement) -> Int {
+  (options(situation, stay).first_where(option => option.0 == placement)
+    else panic("it's permitted")).1
+}
+
+pub fn travel_together(situation: Situation, a: Stay, b: Stay) -> Bool {
+  a.party is not none and a.party == b.party and situation.today < min(a.departure, b.departure)
+}
+
+fn whereabouts(placement: Placement) -> Text {
+  match placement {
+    :housed(_) => "here"
+    :relocated(room) => "at {room.hotel}"
+    :unresolved => "nowhere"
+  }
+}
+
+// Whether the next stay may have a placement, once those before it have theirs.
+pub fn may_add(situation: Situation, placed: [Placement], placement: Placement) -> Bool {
+  stay = situation.stays[placed.size]
+  if situation.stays.any(other => other.checked_in and travel_together(situation, stay, other)) {
+    if placement is :relocated(_) { return false }
+  } else {
+    for at, other in placed {
+      is_together = travel_together(situation, stay, situation.stays[at])
+      if is_together and whereabouts(other) != whereabouts(placement) { return false }
+    }
+  }
+
+  placement is :unresolved
+    or nights_left(situation, stay)
+      .all(night => rooms_left(situation, placed, placement, night) > 0)
+}
+
+// The order of preference in README.md, as a list in which less is better.
+pub fn badness(situation: Situation, placed: [Placement]) -> List<Int> {
+  stays = situation.stays
+  standings = stays.map(stay => (stay.checked_in, stay.needs_accessible, stay.priority))
+  priorities = Set.of(stays.map(stay => stay.priority))
+  var unresolved = List.filled(stays.size, 0), relocated = List.filled(stays.size, 0)
+  var repacking = 0, cents = 0, upgrades = 0, passed_over = 0
+  for at, placement in placed {
+    if placement == as_booked(stays[at]) { continue }
+    ahead = standings.count(other => other > standings[at])
+    cents += cents_for(situation, stays[at], placement)
+    match placement {
+      :unresolved => unresolved[ahead] += 1
+      :relocated(_) => relocated[ahead] += 1
+      :housed(_) => {
+        if stays[at].checked_in { repacking += 1 }
+        upgrades += 1
+        passed_over += priorities.count(other => other > stays[at].priority)
+      }
+    }
+  }
+
+  unresolved + relocated + [repacking, cents, upgrades, passed_over]
+}
+
+// The badness of the best plan that begins with `placed`, if there's one.
+pub fn least_badness(situation: Situation, placed: [Placement] = []) -> List<Int>? {
+  stay = situation.stays.get(placed.size) else return badness(situation, placed)
+  options(situation, stay)
+    .filter(option => may_add(situation, placed, option.0))
+    .filter_map(option => least_badness(situation, placed + [option.0]))
+    .min()
+}
