@@ -1,16 +1,18 @@
 // A plan in the making. It may overfill cells for a while, and its moves can be undone.
 import ./harm { Harm }
-import ./problem { Choice, Problem, Site }
+import ./problem { Booking, Choice, Problem, Site }
 
 pub type Move =
   | shift(booking: Int, choice: Int)  // To another room at the same site.
   | send(group: Int, site: Site)      // Each member takes their first choice at the site.
 
 pub type Board {
-  pub readonly chosen: List<Int>,         // For each booking, which of its choices it has.
-  pub readonly free: List<Int>,           // For each cell. It's negative if the cell is overfull.
+  pub readonly chosen: List<Int>,  // For each booking, which of its choices it has.
+  pub readonly free: List<Int>,  // For each cell. It's negative if the cell is overfull.
   pub readonly overfull: List<Int> = [],  // Those cells, in no order.
   pub readonly harm: Harm = Harm.zero(),  // What the moves since the last `keep` have added.
+  pub readonly version: Int = 0,  // How many times a change has been kept.
+  changed_at: List<Int>,  // For each period, the last version that moved one of its bookings.
   history: List<Step> = [],
 }
 
@@ -18,7 +20,11 @@ data Step { booking: Int, former_choice: Int }
 
 // Begins with every booking unresolved.
 pub fn Board.new(problem: Problem) -> Board {
-  Board { chosen: problem.bookings.map(booking => booking.choices.size - 1), free: problem.rooms }
+  Board {
+    chosen: problem.bookings.map(booking => booking.choices.size - 1),
+    free: problem.rooms,
+    changed_at: List.filled(problem.periods.size, 0),
+  }
 }
 
 pub fn Board.choice_of(self, problem: Problem, booking: Int) -> read Choice {
@@ -73,11 +79,21 @@ pub fn Board.undo_to(edit self, problem: Problem, mark: Int) {
 }
 
 // Makes the present state the one that mark 0 returns to, and that harm is measured from.
-pub fn Board.keep(edit self) {
+pub fn Board.keep(edit self, problem: Problem) {
   require @overfull.is_empty()
+
+  @version += 1
+  for step in @history {
+    booking = problem.bookings[step.booking]
+    for period in booking.first_period..booking.end_period { @changed_at[period] = @version }
+  }
 
   @history.clear()
   @harm = Harm.zero()
+}
+
+pub fn Board.has_changed_around(self, booking: Booking, since_version: Int) -> Bool {
+  @changed_at[booking.first_period..booking.end_period].any(version => version > since_version)
 }
 
 fn Board.place(edit self, problem: Problem, at: Int, choice: Int) {

@@ -6,8 +6,11 @@ import ./problem { Problem }
 
 pub data Reach {
   steps: Int,  // How many unfinished chains to extend, beyond two for each room that's lacking.
-  may_relocate: Bool = true,
+  may_relocate: Bool,
 }
+
+// Once a chain fits, the search only looks a little further for a better one.
+const steps_after_success = 3
 
 // Moves that lessen the harm, but leave cells short of `lacking` rooms in all.
 data Chain { moves: List<Move>, lacking: Int, harm: Harm }
@@ -23,18 +26,42 @@ type Search {
 pub fn try_opening(problem: Problem, edit board: Board, opening: [Move], reach: Reach) -> Bool {
   var search = Search {}
   for move in opening { board.play(problem, move) }
-  search.consider(board, opening)
-  steps = reach.steps + 2 * rooms_lacking(board)
-  board.undo_to(problem, 0)
-
-  for _ in 0..steps {
-    chain = search.next_chain() else break
-    search.extend(problem, edit board, chain, reach)
+  if board.harm.is_less_than(Harm.zero())
+      and (reach.may_relocate
+        or not board.overfull.any(cell => is_hopeless(problem, board, cell))) {
+    search.consider(board, opening)
   }
 
+  var steps_left = reach.steps + 2 * rooms_lacking(board)
+  board.undo_to(problem, 0)
+
+  while steps_left > 0 and search.next_chain() is some(chain) {
+    search.extend(problem, edit board, chain, reach)
+    steps_left -= 1
+    if not search.best_moves.is_empty() { steps_left = min(steps_left, steps_after_success) }
+  }
+
+  if search.best_moves.is_empty() { return false }
   for move in search.best_moves { board.play(problem, move) }
-  board.keep()
-  not search.best_moves.is_empty()
+  board.keep(problem)
+  true
+}
+
+// Whether the pools that upgrades could lead to from this cell have too few rooms between them.
+fn is_hopeless(problem: Problem, board: Board, cell: Int) -> Bool {
+  period = problem.period_of(cell)
+  var pools: List<Int> = [problem.pool_of(cell)], done = 0
+  while done < pools.size {
+    for occupant in board.occupants(problem, problem.cell(pools[done], period)) {
+      for choice in problem.bookings[occupant].choices {
+        if choice.site is :here and choice.pool is some(pool) { pools.push_unique(pool) }
+      }
+    }
+
+    done += 1
+  }
+
+  pools.sum(pool => board.free[problem.cell(pool, period)]) < 0
 }
 
 fn is_more_promising(a: Chain, b: Chain) -> Bool {

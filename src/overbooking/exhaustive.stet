@@ -30,8 +30,12 @@ pub fn improve(problem: Problem, edit board: Board) -> Bool {
   for booking in 0..problem.bookings.size { board.choose(problem, booking, 0) }
   var is_complete = true
   search.explore(problem, edit board, 0) catch _ { is_complete = false }
-  for booking, choice in search.best { board.choose(problem, booking, choice) }
-  board.keep()
+  board.undo_to(problem, 0)
+  for booking, choice in search.best {
+    if choice != board.chosen[booking] { board.choose(problem, booking, choice) }
+  }
+
+  board.keep(problem)
   is_complete
 }
 

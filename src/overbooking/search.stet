@@ -1,5 +1,5 @@
 // Looks for the plan that does the least harm.
-import ./board { Board }
+import ./board { Board, Move }
 import ./chains { Reach }
 import ./exhaustive
 import ./problem { Group, Problem }
@@ -7,18 +7,22 @@ import ./problem { Group, Problem }
 // On the board, no single move does less harm without overfilling a cell.
 pub data Solution { board: Board, is_surely_best: Bool }
 
+// The search looks furthest where a guest's room is at stake, and least where only money is.
+const keeping_a_guest = Reach { steps: 2000, may_relocate: false }
+const choosing_who_leaves = Reach { steps: 40, may_relocate: true }
+const saving_an_upgrade = Reach { steps: 10, may_relocate: false }
+
 pub fn solve(problem: Problem) -> Solution {
   var board = Board(problem)
   order = housing_order(problem)
-  reach = Reach { steps: 50 + problem.pools.size }
-  upgrades_only = Reach { ..reach, may_relocate: false }
   for group in order {
-    _ = chains.try_opening(problem, edit board, [:send(group, :here)], upgrades_only)
+    _ = chains.try_opening(problem, edit board, [:send(group, :here)], keeping_a_guest)
   }
 
-  while improve_each(problem, edit board, order, reach) {}
+  var tried_at = List.filled(problem.groups.size, -1)
+  while improve_each(problem, edit board, order, edit tried_at) {}
   is_surely_best = exhaustive.improve(problem, edit board)
-  while not is_surely_best and improve_each(problem, edit board, order, reach) {}
+  while not is_surely_best and improve_each(problem, edit board, order, edit tried_at) {}
   Solution { board, is_surely_best }
 }
 
@@ -39,20 +43,39 @@ fn precedence(problem: Problem, group: Group) -> (Int, Int) {
   (rank, end_period)
 }
 
-// Tries to do better for each booking that hasn't got what was booked. Returns whether any did.
-fn improve_each(problem: Problem, edit board: Board, order: [Int], reach: Reach) -> Bool {
-  var has_improved = false
+// Tries to do better for each group that hasn't got what was booked, unless nothing has changed
+// on its nights since the version in `tried_at`. Returns whether any did better.
+fn improve_each(
+  problem: Problem,
+  edit board: Board,
+  order: [Int],
+  edit tried_at: List<Int>,
+) -> Bool {
+  version = board.version
   for group in order {
-    for member in problem.groups[group].members {
-      if board.chosen[member] == 0 { continue }
-      for move in board.moves_of(problem, member) {
-        if chains.try_opening(problem, edit board, [move], reach) {
-          has_improved = true
-          break
-        }
-      }
+    members = problem.groups[group].members
+    if members.all(member => board.chosen[member] == 0) { continue }
+    if members.any(member => board.has_changed_around(problem.bookings[member], tried_at[group])) {
+      tried_at[group] = board.version
+      improve(problem, edit board, problem.groups[group])
     }
   }
 
-  has_improved
+  board.version != version
+}
+
+fn improve(problem: Problem, edit board: Board, group: Group) {
+  is_here = board.choice_of(problem, group.members[0]).site is :here
+  reach = if is_here { saving_an_upgrade } else { choosing_who_leaves }
+  for at, member in group.members {
+    for move in board.moves_of(problem, member) {
+      if move is :send(_, _) and at > 0 { continue }  // It was tried for the first member.
+      if move is :send(_, :here)
+          and chains.try_opening(problem, edit board, [move], keeping_a_guest) {
+        return
+      }
+
+      if chains.try_opening(problem, edit board, [move], reach) { return }
+    }
+  }
 }
