@@ -2,6 +2,7 @@
 import ./board { Board, Move }
 import ./chains { Reach }
 import ./exhaustive
+import ./pairs
 import ./problem { Group, Problem }
 
 // On the board, no single move does less harm without overfilling a cell.
@@ -12,6 +13,8 @@ const keeping_a_guest = Reach { steps: 2000, may_relocate: false }
 const choosing_who_leaves = Reach { steps: 40, may_relocate: true }
 const saving_an_upgrade = Reach { steps: 10, may_relocate: false }
 
+const rounds_of_pairs = 2  // Further rounds take as long, and gain little.
+
 pub fn solve(problem: Problem) -> Solution {
   var board = Board(problem)
   order = housing_order(problem)
@@ -20,7 +23,11 @@ pub fn solve(problem: Problem) -> Solution {
   }
 
   var tried_at = List.filled(problem.groups.size, -1)
-  while improve_each(problem, edit board, order, edit tried_at) {}
+  for _ in 0..rounds_of_pairs {
+    while improve_each(problem, edit board, order, edit tried_at) {}
+    if not pairs.improve(problem, edit board) { break }
+  }
+
   is_surely_best = exhaustive.improve(problem, edit board)
   while not is_surely_best and improve_each(problem, edit board, order, edit tried_at) {}
   Solution { board, is_surely_best }
