@@ -79,5 +79,17 @@ def a_closed_floor_moves_guests_of_low_priority_and_no_more_than_it_must():
     assert run(situation).endswith("There were too many to try them all.\n")
 
 
+def a_conference_moves_as_one_party():
+    situation = full_hotel(rooms=300, nights=7, undersold_share=0)
+    situation["room_types"][0]["closures"] = [
+        {"rooms": 25, "first_night": day(6), "last_night": day(6)}
+    ]
+    situation["nearby"][1]["offers"][0]["spare"][0]["rooms"] = 300
+    for stay in situation["stays"]:
+        stay["party"] = None if stay["checked_in"] else "conference"
+    assert relocated(situation) == [stay for stay in situation["stays"] if stay["party"]]
+
+
 chains_of_upgrades_keep_everybody()
 a_closed_floor_moves_guests_of_low_priority_and_no_more_than_it_must()
+a_conference_moves_as_one_party()

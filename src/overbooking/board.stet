@@ -37,20 +37,27 @@ pub fn Board.occupants(self, problem: Problem, cell: Int) -> List<Int> {
   present.filter(booking => @choice_of(problem, booking).pool == pool)
 }
 
-// Every way to give a booking another room, or none.
-pub fn Board.moves_of(self, problem: Problem, booking: Int) -> List<Move> {
+pub fn Board.site_of(self, problem: Problem, group: Int) -> Site {
+  @choice_of(problem, problem.groups[group].members[0]).site
+}
+
+pub fn Board.shifts_of(self, problem: Problem, booking: Int) -> List<Move> {
   var moves = List<Move>()
   site = @choice_of(problem, booking).site
   for at, choice in problem.bookings[booking].choices {
     if choice.site == site and at != @chosen[booking] { moves.push(:shift(booking, at)) }
   }
 
-  group = problem.bookings[booking].group
-  for other in problem.groups[group].sites {
-    if other != site { moves.push(:send(group, other)) }
-  }
-
   moves
+}
+
+pub fn Board.sends_of(self, problem: Problem, group: Int) -> List<Move> {
+  present_site = @site_of(problem, group)
+  problem.groups[group].sites.filter_map(site => if site == present_site {
+    none
+  } else {
+    Move.send(group, site)
+  })
 }
 
 pub fn Board.play(edit self, problem: Problem, move: Move) {

@@ -19,7 +19,8 @@ test "a party is sent as one, and its members are upgraded one by one" {
   var board = Board(problem)
   board.play(problem, :send(0, :here))
   expect board.overfull == [problem.cell(0, 1)]
-  expect board.moves_of(problem, 1) == [:shift(1, 1), :send(0, :nearby(0)), :send(0, :nowhere)]
+  expect board.shifts_of(problem, 1) == [:shift(1, 1)]
+  expect board.sends_of(problem, 0) == [:send(0, :nearby(0)), :send(0, :nowhere)]
 
   board.play(problem, :shift(1, 1))
   expect board.overfull.is_empty() and board.harm.is_less_than(Harm.zero())
@@ -29,7 +30,8 @@ test "the counts follow any moves, and undoing them restores the board" (picks: 
   problem = small_problem()
   var board = Board(problem)
   for (booking, pick) in picks {
-    moves = board.moves_of(problem, booking % 3)
+    moves = board.shifts_of(problem, booking % 3)
+      + board.sends_of(problem, problem.bookings[booking % 3].group)
     board.play(problem, moves[Int(pick) % moves.size])
     for cell, free in board.free {
       present = problem.periods[problem.period_of(cell)].bookings

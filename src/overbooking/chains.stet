@@ -12,49 +12,58 @@ pub data Reach {
 // Once a chain fits, the search only looks a little further for a better one.
 const steps_after_success = 3
 
+// A move, and the link before it. Chains share their earlier links, since a party's are long.
+data Link { move: Move, previous: Int? }
+
 // Moves that lessen the harm, but leave cells short of `lacking` rooms in all.
-data Chain { moves: List<Move>, lacking: Int, harm: Harm }
+data Chain { last_link: Int, lacking: Int, harm: Harm }
 
 type Search {
+  links: List<Link> = [],
   unfinished: Heap<Chain> = Heap(),
   least_harm_by_shortage: Map<u64, Harm> = Map(),
-  best_moves: List<Move> = [],
+  best_last_link: Int? = none,
   best_harm: Harm = Harm.zero(),
 }
 
 // Keeps the best chain that's found to begin with `opening`, if one lessens the harm and fits.
 pub fn try_opening(problem: Problem, edit board: Board, opening: [Move], reach: Reach) -> Bool {
-  var search = Search {}
+  require not opening.is_empty()
+
+  var search = Search {}, previous: Int? = none
+  for move in opening[..opening.size - 1] { previous = search.add_link(Link { move, previous }) }
   for move in opening { board.play(problem, move) }
-  if board.harm.is_less_than(Harm.zero())
-      and (reach.may_relocate
-        or not board.overfull.any(cell => is_hopeless(problem, board, cell))) {
-    search.consider(board, opening)
+  if is_worth_following(problem, board, reach) {
+    search.consider(board, Link { move: opening[opening.size - 1], previous })
   }
 
   var steps_left = reach.steps + 2 * rooms_lacking(board)
   board.undo_to(problem, 0)
-
   while steps_left > 0 and search.next_chain() is some(chain) {
     search.extend(problem, edit board, chain, reach)
     steps_left -= 1
-    if not search.best_moves.is_empty() { steps_left = min(steps_left, steps_after_success) }
+    if search.best_last_link is not none { steps_left = min(steps_left, steps_after_success) }
   }
 
-  if search.best_moves.is_empty() { return false }
-  for move in search.best_moves { board.play(problem, move) }
+  search.replay(problem, edit board, search.best_last_link else return false)
   board.keep(problem)
   true
 }
 
-// Whether the pools that upgrades could lead to from this cell have too few rooms between them.
+fn is_worth_following(problem: Problem, board: Board, reach: Reach) -> Bool {
+  if not board.harm.is_less_than(Harm.zero()) { return false }
+  reach.may_relocate or not board.overfull.any(cell => is_hopeless(problem, board, cell))
+}
+
+// Whether the pools that shifts could lead to from this cell have too few rooms between them.
 fn is_hopeless(problem: Problem, board: Board, cell: Int) -> Bool {
   period = problem.period_of(cell)
+  site = problem.pools[problem.pool_of(cell)].site
   var pools: List<Int> = [problem.pool_of(cell)], done = 0
   while done < pools.size {
     for occupant in board.occupants(problem, problem.cell(pools[done], period)) {
       for choice in problem.bookings[occupant].choices {
-        if choice.site is :here and choice.pool is some(pool) { pools.push_unique(pool) }
+        if choice.site == site and choice.pool is some(pool) { pools.push_unique(pool) }
       }
     }
 
@@ -76,23 +85,38 @@ fn Search.next_chain(edit self) -> Chain? {
   none
 }
 
+fn Search.add_link(edit self, link: Link) -> Int {
+  @links.push(link)
+  @links.size - 1
+}
+
+fn Search.replay(self, problem: Problem, edit board: Board, last_link: Int) {
+  var moves = List<Move>(), next: Int? = last_link
+  while next is some(at) {
+    moves.push(@links[at].move)
+    next = @links[at].previous
+  }
+
+  for move in reverse moves { board.play(problem, move) }
+}
+
 // Somebody has to leave the earliest overfull cell, so this tries each way that anybody can.
 fn Search.extend(edit self, problem: Problem, edit board: Board, chain: Chain, reach: Reach) {
-  var moves = chain.moves
-  for move in moves { board.play(problem, move) }
+  @replay(problem, edit board, chain.last_link)
   mark = board.mark()
   cell = board.overfull.min() else panic("an unfinished chain overfills a cell")
-  var kinds_tried = Set<Int>()
+  var kinds_tried = Set<Int>(), groups_sent = Set<Int>()
   for occupant in board.occupants(problem, cell) {
-    kind = problem.bookings[occupant].kind
-    if kinds_tried.has(kind) { continue }
-    kinds_tried.add(kind)
-    for move in board.moves_of(problem, occupant) {
-      if move is :send(_, _) and not reach.may_relocate { continue }
+    booking = problem.bookings[occupant]
+    if not kinds_tried.add(booking.kind) { continue }
+    var moves = board.shifts_of(problem, occupant)
+    if reach.may_relocate and groups_sent.add(booking.group) {
+      moves.append(board.sends_of(problem, booking.group))
+    }
+
+    for move in moves {
       board.play(problem, move)
-      moves.push(move)
-      @consider(board, moves)
-      _ = moves.pop()
+      @consider(board, Link { move, previous: chain.last_link })
       board.undo_to(problem, mark)
     }
   }
@@ -101,12 +125,11 @@ fn Search.extend(edit self, problem: Problem, edit board: Board, chain: Chain, r
 }
 
 // Notes the chain that's on the board. Of those that leave the same shortage, only the least
-// harmful is followed. That keeps the search small, though another might have freed more useful
-// rooms.
-fn Search.consider(edit self, board: Board, moves: [Move]) {
+// harmful is followed. That keeps the search small, though another might free more useful rooms.
+fn Search.consider(edit self, board: Board, last_link: Link) {
   if not board.harm.is_less_than(@best_harm) { return }
   if board.overfull.is_empty() {
-    @best_moves = moves
+    @best_last_link = @add_link(last_link)
     @best_harm = board.harm
     return
   }
@@ -117,10 +140,8 @@ fn Search.consider(edit self, board: Board, moves: [Move]) {
   }
 
   @least_harm_by_shortage[shortage] = board.harm
-  @unfinished.push(
-    Chain { moves, lacking: rooms_lacking(board), harm: board.harm },
-    is_more_promising,
-  )
+  chain = Chain { last_link: @add_link(last_link), lacking: rooms_lacking(board), harm: board.harm }
+  @unfinished.push(chain, is_more_promising)
 }
 
 fn rooms_lacking(board: Board) -> Int { board.overfull.sum(cell => -board.free[cell]) }

@@ -56,8 +56,7 @@ fn Search.explore(edit self, problem: Problem, edit board: Board, depth: Int) fa
   var kinds_tried = Set<Int>()
   for at, booking in candidates {
     if candidates.size - at < -board.free[cell] { break }
-    if not kinds_tried.has(problem.bookings[booking].kind) {
-      kinds_tried.add(problem.bookings[booking].kind)
+    if kinds_tried.add(problem.bookings[booking].kind) {
       @try_moves(problem, edit board, booking, depth)
     }
 
@@ -74,12 +73,11 @@ fn Search.explore(edit self, problem: Problem, edit board: Board, depth: Int) fa
 fn Search.try_moves(edit self, problem: Problem, edit board: Board, booking: Int, depth: Int)
     fails GaveUp {
   group = problem.bookings[booking].group
-  may_leave = not @has_final_site[group]
+  var moves = board.shifts_of(problem, booking)
+  if not @has_final_site[group] { moves.append(board.sends_of(problem, group)) }
   mark = board.mark()
   @has_final_site[group] = true
-  for move in board.moves_of(problem, booking) {
-    if move is :send(_, _) and not may_leave { continue }
-
+  for move in moves {
     // A guest who is sent takes a hotel's cheapest room, and may yet be shifted to another there.
     @has_final_room[booking] = move is :shift(_, _)
     board.play(problem, move)

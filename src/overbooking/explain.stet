@@ -54,8 +54,8 @@ fn placement_of(situation: Situation, problem: Problem, choice: Choice) -> Place
 // The bookings that have changed, in the sets that would have to change back together.
 fn moved_together(problem: Problem, board: Board) -> List<List<Int>> {
   var sets = List<List<Int>>()
-  for group in problem.groups {
-    if board.choice_of(problem, group.members[0]).site is not :here {
+  for at, group in problem.groups {
+    if board.site_of(problem, at) is not :here {
       sets.push(group.members)
       continue
     }

@@ -48,8 +48,7 @@ pub fn check(situation: Situation) {
 fn check_distinct(what: Str, names: [Text]) {
   var seen = Set<Text>()
   for name in names {
-    if seen.has(name) { fail Mistake.repeated(what, name) }
-    seen.add(name)
+    if not seen.add(name) { fail Mistake.repeated(what, name) }
   }
 }
 

@@ -13,7 +13,7 @@ pub fn improve(problem: Problem, edit board: Board) -> Bool {
   var upgraded = List.filled(problem.pools.size, List<Int>()), displaced = List<Int>()
   for at, booking in problem.bookings {
     if board.choice_of(problem, at).site is not :here {
-      displaced.push(at)
+      if at == problem.groups[booking.group].members[0] { displaced.push(at) }
     } else if board.chosen[at] != 0 {
       upgraded[booking.booked_pool()].push(at)
     }

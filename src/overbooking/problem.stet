@@ -155,21 +155,28 @@ fn Problem.add_bookings(edit self, situation: Situation, offers: [Offer]) {
   }
 }
 
-// A kind is named after its first booking. Members of a group are each of their own kind.
+// What two bookings of one kind have in common.
+data Traits {
+  booked_pool: Int,
+  periods: (Int, Int),
+  rank: Int,
+  choice_count: Int,  // This sets apart a guest whose party keeps them here.
+  shared_group: Int?,
+}
+
+// A kind is named after its first booking.
 fn Problem.find_kinds(edit self) {
-  var kinds = Map<(Int, Int, Int, Int, Int), Int>()
+  var kinds = Map<Traits, Int>()
   for at in 0..@bookings.size {
     edit booking = @bookings[at]
-    if @groups[booking.group].members.size > 1 { continue }
+    traits = Traits {
+      booked_pool: booking.booked_pool(),
+      periods: (booking.first_period, booking.end_period),
+      rank: booking.rank,
+      choice_count: booking.choices.size,
+      shared_group: if @groups[booking.group].members.size > 1 { booking.group } else { none },
+    }
 
-    // The number of choices sets apart a guest whose party keeps them here.
-    traits = (
-      booking.booked_pool(),
-      booking.first_period,
-      booking.end_period,
-      booking.rank,
-      booking.choices.size,
-    )
     booking.kind = kinds.get_or_insert(traits, at)
   }
 }

@@ -11,7 +11,7 @@ pub data Solution { board: Board, is_surely_best: Bool }
 // The search looks furthest where a guest's room is at stake, and least where only money is.
 const keeping_a_guest = Reach { steps: 2000, may_relocate: false }
 const choosing_who_leaves = Reach { steps: 40, may_relocate: true }
-const saving_an_upgrade = Reach { steps: 10, may_relocate: false }
+const saving_money = Reach { steps: 10, may_relocate: false }
 
 const rounds_of_pairs = 2  // Further rounds take as long, and gain little.
 
@@ -64,25 +64,26 @@ fn improve_each(
     if members.all(member => board.chosen[member] == 0) { continue }
     if members.any(member => board.has_changed_around(problem.bookings[member], tried_at[group])) {
       tried_at[group] = board.version
-      improve(problem, edit board, problem.groups[group])
+      improve(problem, edit board, group)
     }
   }
 
   board.version != version
 }
 
-fn improve(problem: Problem, edit board: Board, group: Group) {
-  is_here = board.choice_of(problem, group.members[0]).site is :here
-  reach = if is_here { saving_an_upgrade } else { choosing_who_leaves }
-  for at, member in group.members {
-    for move in board.moves_of(problem, member) {
-      if move is :send(_, _) and at > 0 { continue }  // It was tried for the first member.
-      if move is :send(_, :here)
-          and chains.try_opening(problem, edit board, [move], keeping_a_guest) {
-        return
-      }
+fn improve(problem: Problem, edit board: Board, group: Int) {
+  if board.site_of(problem, group) is not :here
+      and not chains.try_opening(problem, edit board, [:send(group, :here)], keeping_a_guest) {
+    try_until_better(problem, edit board, board.sends_of(problem, group), choosing_who_leaves)
+  }
 
-      if chains.try_opening(problem, edit board, [move], reach) { return }
-    }
+  for member in problem.groups[group].members {
+    try_until_better(problem, edit board, board.shifts_of(problem, member), saving_money)
+  }
+}
+
+fn try_until_better(problem: Problem, edit board: Board, openings: [Move], reach: Reach) {
+  for opening in openings {
+    if chains.try_opening(problem, edit board, [opening], reach) { return }
   }
 }
