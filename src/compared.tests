@@ -1,9 +1,12 @@
 // Compares the library with the model, on small hotels that are made at random.
 import random { Rng }
 import ./overbooking
+import ./overbooking/explain
 import ./overbooking/model
 import ./overbooking/plan { OwnRoom, Placement, Plan }
+import ./overbooking/problem { Problem }
 import ./overbooking/samples { closed, day, rooms, spare, stay, upgrade }
+import ./overbooking/search
 import ./overbooking/situation { Hotel, Offer, Price, RoomType, Situation, Stay }
 
 fn some_price(edit rng: Rng) -> Price { Price.units(250 * rng.below(4)) }
@@ -111,4 +114,13 @@ test "a hotel with too many plans to try still gets a sound one" {
   set_time_limit(120s)
   situation = some_situation(u32(each(0..12)), 70, 9)
   expect_sound(situation, overbooking.resolve(situation))
+}
+
+test "a search that has run out of work still ends with a sound plan" {
+  set_time_limit(120s)
+  situation = some_situation(u32(each(0..6)), 70, 9)
+  problem = Problem(situation)
+  outcomes = explain.outcomes(situation, problem, search.solve(problem, max_work: 0).board)
+  total_cost = outcomes.sum(outcome => outcome.change?.cost else 0)
+  expect_sound(situation, Plan { outcomes, total_cost, is_surely_best: false })
 }

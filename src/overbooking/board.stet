@@ -13,6 +13,7 @@ pub type Board {
   pub readonly harm: Harm = Harm.zero(),  // What the moves since the last `keep` have added.
   pub readonly version: Int = 0,  // How many times a change has been kept.
   changed_at: List<Int>,  // For each period, the last version that moved one of its bookings.
+  pub readonly work: Int = 0,  // How many times a booking has been moved, even if only to try it.
   history: List<Step> = [],
 }
 
@@ -116,6 +117,7 @@ fn Board.place(edit self, problem: Problem, at: Int, choice: Int) {
   @harm.add(problem, booking, @chosen[at], -1)
   @harm.add(problem, booking, choice, 1)
   @chosen[at] = choice
+  @work += 1
 }
 
 fn Board.occupy(edit self, cell: Int) {

@@ -1,4 +1,5 @@
-// Looks for the plan that does the least harm.
+// Looks for the plan that does the least harm. It houses all the guests that chains of upgrades
+// can, and only then relocates the rest and refines the plan.
 import ./board { Board, Move }
 import ./chains { Reach }
 import ./exhaustive
@@ -13,31 +14,42 @@ const keeping_a_guest = Reach { steps: 2000, may_relocate: false }
 const choosing_who_leaves = Reach { steps: 40, may_relocate: true }
 const saving_money = Reach { steps: 10, may_relocate: false }
 
-const rounds_of_pairs = 2  // Further rounds take as long, and gain little.
+const rounds_of_pairs = 2           // Further rounds take as long, and gain little.
+const usual_max_work = 200_000_000  // This takes ten seconds or so.
 
-pub fn solve(problem: Problem) -> Solution {
-  var board = Board(problem)
-  order = housing_order(problem)
-  for group in order {
-    _ = chains.try_opening(problem, edit board, [:send(group, :here)], keeping_a_guest)
+type Search {
+  board: Board,
+  order: List<Int>,
+  tried_at: List<Int>,  // For each group, the board's version when it was last tried.
+  max_work: Int,
+}
+
+// Once the board's work passes `max_work`, the plan is only refined by short chains. The search
+// still looks as far as ever for a way to keep a guest here.
+pub fn solve(problem: Problem, max_work: Int = usual_max_work) -> Solution {
+  var search = Search {
+    board: Board(problem),
+    order: housing_order(problem),
+    tried_at: List.filled(problem.groups.size, -1),
+    max_work,
   }
 
-  var tried_at = List.filled(problem.groups.size, -1)
+  for at in 0..search.order.size { _ = search.house(problem, search.order[at]) }
+  search.refine(problem)
   for _ in 0..rounds_of_pairs {
-    while improve_each(problem, edit board, order, edit tried_at) {}
-    if not pairs.improve(problem, edit board) { break }
+    if search.board.work > max_work or not pairs.improve(problem, edit search.board) { break }
+    search.refine(problem)
   }
 
-  is_surely_best = exhaustive.improve(problem, edit board)
-  while not is_surely_best and improve_each(problem, edit board, order, edit tried_at) {}
-  Solution { board, is_surely_best }
+  is_surely_best = exhaustive.improve(problem, edit search.board)
+  if not is_surely_best { search.refine(problem) }
+  Solution { board: search.board, is_surely_best }
 }
 
 // Within a rank, taking the earliest departures first leaves room for the most guests.
 fn housing_order(problem: Problem) -> List<Int> {
-  List
-    .filled_by(problem.groups.size, at => at)
-    .sorted_by(at => precedence(problem, problem.groups[at]))
+  groups = List.filled_by(problem.groups.size, at => at)
+  groups.sorted_by(at => precedence(problem, problem.groups[at]))
 }
 
 fn precedence(problem: Problem, group: Group) -> (Int, Int) {
@@ -50,40 +62,43 @@ fn precedence(problem: Problem, group: Group) -> (Int, Int) {
   (rank, end_period)
 }
 
-// Tries to do better for each group that hasn't got what was booked, unless nothing has changed
-// on its nights since the version in `tried_at`. Returns whether any did better.
-fn improve_each(
-  problem: Problem,
-  edit board: Board,
-  order: [Int],
-  edit tried_at: List<Int>,
-) -> Bool {
-  version = board.version
-  for group in order {
-    members = problem.groups[group].members
-    if members.all(member => board.chosen[member] == 0) { continue }
-    if members.any(member => board.has_changed_around(problem.bookings[member], tried_at[group])) {
-      tried_at[group] = board.version
-      improve(problem, edit board, group)
-    }
-  }
-
-  board.version != version
+// Brings a group into the hotel, if a chain of upgrades can make room for it.
+fn Search.house(edit self, problem: Problem, group: Int) -> Bool {
+  chains.try_opening(problem, edit @board, [:send(group, :here)], keeping_a_guest)
 }
 
-fn improve(problem: Problem, edit board: Board, group: Int) {
-  if board.site_of(problem, group) is not :here
-      and not chains.try_opening(problem, edit board, [:send(group, :here)], keeping_a_guest) {
-    try_until_better(problem, edit board, board.sends_of(problem, group), choosing_who_leaves)
+// Improves one group after another, until none does any better.
+fn Search.refine(edit self, problem: Problem) {
+  loop {
+    version = @board.version
+    for at in 0..@order.size {
+      if @is_worth_trying(problem, @order[at]) { @improve(problem, @order[at]) }
+    }
+
+    if @board.version == version { return }
+  }
+}
+
+fn Search.is_worth_trying(self, problem: Problem, group: Int) -> Bool {
+  members = problem.groups[group].members
+  members.any(member => @board.chosen[member] != 0)
+    and members.any(member => @board.has_changed_around(problem.bookings[member], @tried_at[group]))
+}
+
+fn Search.improve(edit self, problem: Problem, group: Int) {
+  @tried_at[group] = @board.version
+  if @board.site_of(problem, group) is not :here and not @house(problem, group) {
+    @try_until_better(problem, @board.sends_of(problem, group), choosing_who_leaves)
   }
 
   for member in problem.groups[group].members {
-    try_until_better(problem, edit board, board.shifts_of(problem, member), saving_money)
+    @try_until_better(problem, @board.shifts_of(problem, member), saving_money)
   }
 }
 
-fn try_until_better(problem: Problem, edit board: Board, openings: [Move], reach: Reach) {
+fn Search.try_until_better(edit self, problem: Problem, openings: [Move], full_reach: Reach) {
+  reach = if @board.work > @max_work { Reach { ..full_reach, steps: 0 } } else { full_reach }
   for opening in openings {
-    if chains.try_opening(problem, edit board, [opening], reach) { return }
+    if chains.try_opening(problem, edit @board, [opening], reach) { return }
   }
 }
