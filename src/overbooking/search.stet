@@ -11,6 +11,7 @@ pub data Solution { board: Board, is_surely_best: Bool }
 
 // The search looks furthest where a guest's room is at stake, and least where only money is.
 const keeping_a_guest = Reach { steps: 2000, may_relocate: false }
+const finding_any_room = Reach { steps: 200, may_relocate: true }
 const choosing_who_leaves = Reach { steps: 40, may_relocate: true }
 const saving_money = Reach { steps: 10, may_relocate: false }
 
@@ -87,8 +88,10 @@ fn Search.is_worth_trying(self, problem: Problem, group: Int) -> Bool {
 
 fn Search.improve(edit self, problem: Problem, group: Int) {
   @tried_at[group] = @board.version
-  if @board.site_of(problem, group) is not :here and not @house(problem, group) {
-    @try_until_better(problem, @board.sends_of(problem, group), choosing_who_leaves)
+  site = @board.site_of(problem, group)
+  if site is not :here and not @house(problem, group) {
+    reach = if site is :nowhere { finding_any_room } else { choosing_who_leaves }
+    @try_until_better(problem, @board.sends_of(problem, group), reach)
   }
 
   for member in problem.groups[group].members {
