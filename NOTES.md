@@ -15,3 +15,15 @@
 5. A party is never split between hotels.
 6. A guest only gets the room type that they booked, or one that staff permitted in its place.
 7. Nobody is moved without need: chains of upgrades are tried first, and each change names a night that forced it.
+
+## Other rules
+- Upgrades don't add up: permitting standard to superior and superior to suite doesn't let a standard guest have a suite. It lets a superior guest move up to make room.
+- Nights before `today` need no room and cost nothing. A stay that's over is listed as housed, unchanged, and no longer counts as part of its party.
+- A change costs its price for each night that's left. No refund or lost revenue is counted, and an unresolved booking costs nothing.
+- Rooms are counted by type. Room numbers aren't assigned.
+- A guest who doesn't need an accessible room may have one, but yields it to one who does, unless they've checked in.
+- The night that forced a change is one on which the booked type has too few rooms left in the final plan. If there are several, it's the earliest of those that explain most: with no upgrade free either, and then oversold. For a guest who only moves with their party, it's another member's night.
+- Closures that overlap add up.
+- The whole input is refused for an unknown or repeated field, a repeated name, an unknown room type, an upgrade to the same type, more rooms closed than exist, two entries of spare rooms for one night, a guest who needs an accessible room but booked another kind, or prices so large that a total could overflow.
+- Prices are in one currency, with at most two decimal places. Names are compared exactly.
+- The same input always gets the same plan.
