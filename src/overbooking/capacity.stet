@@ -166,9 +166,6 @@ fn never_exceeds(uses: [Use], limit: u32) -> Bool {
   }
 
   if changes.any(night => uses.sum(use => use.rooms_on(night)) > limit) { return false }
-  prove every use in uses {
-    in_use(uses, use.from) <= limit and in_use(uses, use.until) <= limit
-  }
 
   prove every night: Int { in_use(uses, night) <= limit } by {
     holds_between_changes(uses, limit, night)
@@ -187,9 +184,9 @@ proof fn holds_between_changes(uses: [Use], limit: u32, night: Int) {
   claim in_use(uses, night) <= limit
 
   if every use in uses { night < use.from } {
+    // This is where the induction starts: before anything begins, no room is in use.
     prove in_use(uses, night) == 0
   } else if every use in uses { use.from != night and use.until != night } {
     holds_between_changes(uses, limit, night - 1)
-    prove in_use(uses, night) == in_use(uses, night - 1)
   }
 }

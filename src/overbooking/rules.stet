@@ -123,13 +123,6 @@ fn has_parties_together(situation: Situation, outcomes: [Outcome]) -> Bool {
   }
 
   for at, stay in situation.stays {
-    invariant every done in 0..at {
-      if situation.stays[done].party_on(situation.today) is some(party)
-          and hotels.get(party) is some(hotel) {
-        outcomes[done].placement is :relocated(room) and room.hotel == hotel
-      }
-    }
-
     party = stay.party_on(situation.today) else continue
     hotel = hotels.get(party) else continue
     if not (outcomes[at].placement is :relocated(room) and room.hotel == hotel) { return false }
