@@ -1,9 +1,4 @@
-import ./plan { NearbyRoom, OwnRoom }
-import ./samples { closed, day, hotel_with, inn, rooms, spare, stay, upgrade }
-
-fn housed(room_type: Str) -> Placement { :housed(OwnRoom { room_type }) }
-
-fn sent_to(hotel: Str) -> Placement { :relocated(NearbyRoom { hotel, room_type: "double" }) }
+import ./samples { closed, day, hotel_with, housed, inn, rooms, sent_to, spare, stay, upgrade }
 
 fn outcome(booking: Str, placement: Placement) -> Outcome {
   Outcome { booking, placement, change: none }

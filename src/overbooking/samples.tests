@@ -1,5 +1,6 @@
 // Short ways to write a situation in a test. Day 1 is March 1, 2027.
 import time { Date }
+import ./plan { NearbyRoom, OwnRoom, Placement }
 import ./situation { Closure, Hotel, Offer, Price, RoomType, Situation, Spare, Stay, Upgrade }
 
 pub fn day(number: Int) -> Date {
@@ -59,3 +60,7 @@ pub fn inn(name: Str, count: u32, price: Price, accessible: Bool = false) -> Hot
     offers: [Offer { room_type: "double", accessible, spare: [spare(count, 1, 31, price)] }],
   }
 }
+
+pub fn housed(room_type: Str) -> Placement { :housed(OwnRoom { room_type }) }
+
+pub fn sent_to(hotel: Str) -> Placement { :relocated(NearbyRoom { hotel, room_type: "double" }) }

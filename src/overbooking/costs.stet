@@ -1,0 +1,98 @@
+// The rule that a plan lists just the bookings that move, each at the right cost, and its check.
+// The prices are worked out afresh from what staff supplied, and not taken from the search.
+import ./plan { Outcome, Placement, Plan }
+import ./situation { Situation, Spare, Stay }
+
+pub spec fn are_right(situation: Situation, plan: Plan) -> Bool {
+  plan.outcomes.size == situation.stays.size
+    and every at, stay in situation.stays { is_priced(situation, stay, plan.outcomes[at]) }
+    and plan.total_cost.units == plan.outcomes.sum(outcome => cents_in(outcome))
+}
+
+spec fn cents_in(outcome: Outcome) -> Int {
+  if outcome.change is some(change) { change.cost.units } else { 0 }
+}
+
+// A booking has a change exactly if it isn't housed in the room type that was booked.
+spec fn is_priced(situation: Situation, stay: Stay, outcome: Outcome) -> Bool {
+  is_as_booked = outcome.placement is :housed(room) and room.room_type == stay.room_type
+  change = outcome.change else return is_as_booked
+  not is_as_booked and is_price_of(situation, stay, outcome.placement, change.cost.units)
+}
+
+spec fn is_price_of(situation: Situation, stay: Stay, placement: Placement, cents: Int) -> Bool {
+  first = max(situation.today.day_number(), stay.arrival.day_number())
+  last = stay.departure.day_number() - 1
+  match placement {
+    :housed(room) => any booked in situation.room_types {
+      booked.name == stay.room_type and any upgrade in booked.upgrades {
+        upgrade.to == room.room_type and cents == upgrade.cost_per_night.units * nights(first, last)
+      }
+    }
+    :relocated(room) => any hotel in situation.nearby {
+      hotel.name == room.hotel and any offer in hotel.offers {
+        offer.room_type == room.room_type
+          and cents == offer.spare.sum(spare => cents_within(spare, first, last))
+      }
+    }
+    :unresolved => cents == 0
+  }
+}
+
+spec fn cents_within(spare: Spare, first: Int, last: Int) -> Int {
+  spare.price_per_night.units
+    * nights(max(first, spare.first_night.day_number()), min(last, spare.last_night.day_number()))
+}
+
+spec fn nights(first: Int, last: Int) -> Int { max(last - first + 1, 0) }
+
+pub fn pass(situation: Situation, plan: Plan) -> Bool {
+  claim if result { are_right(situation, plan) }
+
+  if plan.outcomes.size != situation.stays.size { return false }
+  for at, stay in situation.stays {
+    if not has_its_price(situation, stay, plan.outcomes[at]) { return false }
+  }
+
+  plan.total_cost.units == plan.outcomes.sum(outcome => outcome.change?.cost.units else 0)
+}
+
+fn has_its_price(situation: Situation, stay: Stay, outcome: Outcome) -> Bool {
+  claim if result { is_priced(situation, stay, outcome) }
+
+  if outcome.placement is :housed(room) and room.room_type == stay.room_type {
+    return outcome.change is none
+  }
+
+  change = outcome.change else return false
+  price_of(situation, stay, outcome.placement) == change.cost.units
+}
+
+// Returns the price in cents, or none if staff listed no such upgrade or nearby room.
+fn price_of(situation: Situation, stay: Stay, placement: Placement) -> Int? {
+  claim if result is some(cents) { is_price_of(situation, stay, placement, cents) }
+
+  from = max(situation.today.day_number(), stay.arrival.day_number())
+  until = stay.departure.day_number()
+  match placement {
+    :housed(room) => {
+      booked = try situation.room_types.first_where(each => each.name == stay.room_type)
+      upgrade = try booked.upgrades.first_where(each => each.to == room.room_type)
+      upgrade.cost_per_night.units * max(until - from, 0)
+    }
+    :relocated(room) => {
+      hotel = try situation.nearby.first_where(each => each.name == room.hotel)
+      offer = try hotel.offers.first_where(each => each.room_type == room.room_type)
+      offer.spare.sum(spare => price_within(spare, from, until))
+    }
+    :unresolved => 0
+  }
+}
+
+fn price_within(spare: Spare, from: Int, until: Int) -> Int {
+  claim result == cents_within(spare, from, until - 1)
+
+  start = max(from, spare.first_night.day_number())
+  end = min(until, spare.last_night.day_number() + 1)
+  spare.price_per_night.units * max(end - start, 0)
+}
