@@ -1,27 +1,28 @@
-// The rule that no room type is overfilled, and its check. Nights are day numbers here.
-import ./plan { Outcome, Placement }
+// The rule that no room type is overfilled, and its check. Nights are day numbers here, and
+// `placed` has a placement for each stay.
+import ./plan { Placement }
 import ./situation { Closure, Offer, RoomType, Situation, Spare, Stay }
 
-pub spec fn overfills_nothing(situation: Situation, outcomes: [Outcome]) -> Bool {
-  outcomes.size == situation.stays.size
-    and every room_type in situation.room_types { fits_here(situation, outcomes, room_type) }
+pub spec fn overfills_nothing(situation: Situation, placed: [Placement]) -> Bool {
+  placed.size == situation.stays.size
+    and every room_type in situation.room_types { fits_here(situation, placed, room_type) }
     and every hotel in situation.nearby {
-      every offer in hotel.offers { fits_nearby(situation, outcomes, hotel.name, offer) }
+      every offer in hotel.offers { fits_nearby(situation, placed, hotel.name, offer) }
     }
 }
 
-spec fn fits_here(situation: Situation, outcomes: [Outcome], room_type: RoomType) -> Bool {
+spec fn fits_here(situation: Situation, placed: [Placement], room_type: RoomType) -> Bool {
   every night: Int {
-    guests(situation, outcomes, :housed(plan.OwnRoom { room_type: room_type.name }), night)
+    guests(situation, placed, :housed(plan.OwnRoom { room_type: room_type.name }), night)
       <= room_type.rooms - room_type.closures.sum(closure => closed_rooms(closure, night))
   }
 }
 
-spec fn fits_nearby(situation: Situation, outcomes: [Outcome], hotel: Text, offer: Offer) -> Bool {
+spec fn fits_nearby(situation: Situation, placed: [Placement], hotel: Text, offer: Offer) -> Bool {
   every night: Int {
     guests(
       situation,
-      outcomes,
+      placed,
       :relocated(plan.NearbyRoom { hotel, room_type: offer.room_type }),
       night,
     ) <= offer.spare.sum(spare => spare_rooms(spare, night))
@@ -29,26 +30,33 @@ spec fn fits_nearby(situation: Situation, outcomes: [Outcome], hotel: Text, offe
 }
 
 // How many bookings have this placement on this night.
-spec fn guests(situation: Situation, outcomes: [Outcome], placement: Placement, night: Int) -> Int {
-  range_list(0, outcomes.size).count(at => sleeps(situation, outcomes, at, placement, night))
+pub spec fn guests(
+  situation: Situation,
+  placed: [Placement],
+  placement: Placement,
+  night: Int,
+) -> Int {
+  range_list(0, placed.size).count(at => sleeps(situation, placed, at, placement, night))
 }
 
-spec fn sleeps(
+pub spec fn sleeps(
   situation: Situation,
-  outcomes: [Outcome],
+  placed: [Placement],
   at: Int,
   placement: Placement,
   night: Int,
 ) -> Bool {
-  0 <= at < min(outcomes.size, situation.stays.size)
-    and outcomes[at].placement == placement
-    and situation.today.day_number() <= night
-    and situation.stays[at].arrival.day_number()
-      <= night
-      < situation.stays[at].departure.day_number()
+  0 <= at < min(placed.size, situation.stays.size)
+    and placed[at] == placement
+    and needs_room(situation, situation.stays[at], night)
 }
 
-spec fn closed_rooms(closure: Closure, night: Int) -> Int {
+pub spec fn needs_room(situation: Situation, stay: Stay, night: Int) -> Bool {
+  situation.today.day_number() <= night
+    and stay.arrival.day_number() <= night < stay.departure.day_number()
+}
+
+pub spec fn closed_rooms(closure: Closure, night: Int) -> Int {
   if closure.first_night.day_number() <= night <= closure.last_night.day_number() {
     closure.rooms
   } else {
@@ -56,7 +64,7 @@ spec fn closed_rooms(closure: Closure, night: Int) -> Int {
   }
 }
 
-spec fn spare_rooms(spare: Spare, night: Int) -> Int {
+pub spec fn spare_rooms(spare: Spare, night: Int) -> Int {
   if spare.first_night.day_number() <= night <= spare.last_night.day_number() {
     spare.rooms
   } else {
@@ -64,21 +72,21 @@ spec fn spare_rooms(spare: Spare, night: Int) -> Int {
   }
 }
 
-pub fn has_room_for_all(situation: Situation, outcomes: [Outcome]) -> Bool {
-  require outcomes.size == situation.stays.size
-  claim if result { overfills_nothing(situation, outcomes) }
+pub fn has_room_for_all(situation: Situation, placed: [Placement]) -> Bool {
+  require placed.size == situation.stays.size
+  claim if result { overfills_nothing(situation, placed) }
 
-  situation.room_types.all(room_type => has_room_here(situation, outcomes, room_type))
+  situation.room_types.all(room_type => has_room_here(situation, placed, room_type))
     and situation.nearby.all(hotel => {
-      hotel.offers.all(offer => has_room_nearby(situation, outcomes, hotel.name, offer))
+      hotel.offers.all(offer => has_room_nearby(situation, placed, hotel.name, offer))
     })
 }
 
-fn has_room_here(situation: Situation, outcomes: [Outcome], room_type: RoomType) -> Bool {
-  require outcomes.size == situation.stays.size
-  claim if result { fits_here(situation, outcomes, room_type) }
+fn has_room_here(situation: Situation, placed: [Placement], room_type: RoomType) -> Bool {
+  require placed.size == situation.stays.size
+  claim if result { fits_here(situation, placed, room_type) }
 
-  var uses = stays_in(situation, outcomes, :housed(plan.OwnRoom { room_type: room_type.name }))
+  var uses = stays_in(situation, placed, :housed(plan.OwnRoom { room_type: room_type.name }))
   spec stays = uses
   for at, closure in room_type.closures {
     invariant every night: Int {
@@ -96,12 +104,12 @@ fn has_room_here(situation: Situation, outcomes: [Outcome], room_type: RoomType)
   never_exceeds(uses, room_type.rooms)
 }
 
-fn has_room_nearby(situation: Situation, outcomes: [Outcome], hotel: Text, offer: Offer) -> Bool {
-  require outcomes.size == situation.stays.size
-  claim if result { fits_nearby(situation, outcomes, hotel, offer) }
+fn has_room_nearby(situation: Situation, placed: [Placement], hotel: Text, offer: Offer) -> Bool {
+  require placed.size == situation.stays.size
+  claim if result { fits_nearby(situation, placed, hotel, offer) }
 
   var uses =
-    stays_in(situation, outcomes, :relocated(plan.NearbyRoom { hotel, room_type: offer.room_type }))
+    stays_in(situation, placed, :relocated(plan.NearbyRoom { hotel, room_type: offer.room_type }))
   spec stays = uses
   for at, spare in offer.spare {
     invariant every night: Int {
@@ -120,30 +128,30 @@ fn has_room_nearby(situation: Situation, outcomes: [Outcome], hotel: Text, offer
 }
 
 // Rooms that are taken on the nights `from..until`, or that are offered if the number is negative.
-data Use { from: Int, until: Int, rooms: Int }
+pub data Use { from: Int, until: Int, rooms: Int }
 
-fn Use.rooms_on(self, night: Int) -> Int {
+pub fn Use.rooms_on(self, night: Int) -> Int {
   if @from <= night < @until { @rooms } else { 0 }
 }
 
-spec fn in_use(uses: [Use], night: Int) -> Int {
+pub spec fn in_use(uses: [Use], night: Int) -> Int {
   uses.sum(use => if use.from <= night < use.until { use.rooms } else { 0 })
 }
 
-fn stays_in(situation: Situation, outcomes: [Outcome], placement: Placement) -> List<Use> {
-  require outcomes.size == situation.stays.size
+pub fn stays_in(situation: Situation, placed: [Placement], placement: Placement) -> List<Use> {
+  require placed.size == situation.stays.size
   claim every night: Int {
-    in_use(result, night) == guests(situation, outcomes, placement, night)
+    in_use(result, night) == guests(situation, placed, placement, night)
   }
 
   var uses = List<Use>()
   for at, stay in situation.stays {
     invariant every night: Int {
       in_use(uses, night)
-        == range_list(0, at).count(done => sleeps(situation, outcomes, done, placement, night))
+        == range_list(0, at).count(done => sleeps(situation, placed, done, placement, night))
     }
 
-    if outcomes[at].placement != placement { continue }
+    if placed[at] != placement { continue }
     from = max(situation.today.day_number(), stay.arrival.day_number())
     uses.push(Use { from, until: stay.departure.day_number(), rooms: 1 })
   }

@@ -55,7 +55,7 @@ pub spec fn keeps_the_rules(situation: Situation, outcomes: [Outcome]) -> Bool {
       respects_guest(situation, stay, outcomes[at].placement)
     }
     and keeps_parties_together(situation, outcomes)
-    and capacity.overfills_nothing(situation, outcomes)
+    and capacity.overfills_nothing(situation, outcomes.map(outcome => outcome.placement))
 }
 
 pub fn passes(situation: Situation, outcomes: [Outcome]) -> Bool {
@@ -66,7 +66,8 @@ pub fn passes(situation: Situation, outcomes: [Outcome]) -> Bool {
     if not suits(situation, stay, outcomes[at].placement) { return false }
   }
 
-  has_parties_together(situation, outcomes) and capacity.has_room_for_all(situation, outcomes)
+  has_parties_together(situation, outcomes)
+    and capacity.has_room_for_all(situation, outcomes.map(outcome => outcome.placement))
 }
 
 fn has_each_booking_once(situation: Situation, outcomes: [Outcome]) -> Bool {

@@ -1,0 +1,32 @@
+import ./samples { closed, day, hotel_with, housed, inn, rooms, sent_to, stay }
+
+fn two_guests() -> Situation {
+  hotel_with(
+    [rooms("single", 2, closures: [closed(1, 3, 6)])],
+    [stay("a", "single", -2, 4), stay("b", "single", 2, 9)],
+    [inn("Inn", 1, 80)],
+  )
+}
+
+fn nights() -> List<Int> { List.filled_by(10, number => day(number).day_number()) }
+
+test "rooms are counted on any night, whether or not something changes on it" {
+  situation = two_guests()
+  placed = [housed("single"), sent_to("Inn")]
+  ledger = Ledger(situation, placed)
+  expect nights().map(night => ledger.left_on(housed("single"), night))
+    == [2, 1, 1, 0, 1, 1, 1, 2, 2, 2]
+  expect nights().map(night => ledger.left_on(sent_to("Inn"), night))
+    == [0, 1, 0, 0, 0, 0, 0, 0, 0, 1]
+}
+
+test "guests who move free their rooms and take others" {
+  situation = two_guests()
+  placed = [housed("single"), sent_to("Inn")]
+  ledger = Ledger(situation, placed)
+  expect nights().map(night => ledger.left_after([1], :as_booked, housed("single"), night))
+    == [2, 1, 0, -1, 0, 0, 0, 1, 1, 2]
+  inn_room = sent_to("Inn")
+  expect nights().map(night => ledger.left_after([0, 1], :all_in(inn_room), inn_room, night))
+    == [0, 0, -1, -1, 0, 0, 0, 0, 0, 1]
+}
