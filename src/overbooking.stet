@@ -1,18 +1,16 @@
 // Decides which guests keep their room type, which are upgraded and which move to another hotel.
 // overbooking/situation has the types that go in, and overbooking/plan those that come out.
-import ./overbooking/costs
+import ./overbooking/audit
 import ./overbooking/explain
 import ./overbooking/mistakes { Mistake }
 import ./overbooking/plan { Plan }
 import ./overbooking/problem { Problem }
-import ./overbooking/rules
 import ./overbooking/search
 import ./overbooking/situation { Situation }
 
 // The same situation always gets the same plan.
 pub fn resolve(situation: Situation) -> Plan fails Mistake uses nothing {
-  claim if succeeds { rules.keeps_the_rules(situation, result.outcomes) }
-  claim if succeeds { costs.are_right(situation, result) }
+  claim if succeeds { audit.is_sound(situation, result) }
 
   mistakes.check(situation)
   problem = Problem(situation)
@@ -20,7 +18,9 @@ pub fn resolve(situation: Situation) -> Plan fails Mistake uses nothing {
   outcomes = explain.outcomes(situation, problem, solution.board)
   total_cost = outcomes.sum(outcome => outcome.change?.cost else 0)
   plan = Plan { outcomes, total_cost, is_surely_best: solution.is_surely_best }
-  if not rules.passes(situation, outcomes) { panic("the search made a plan that breaks a rule") }
-  if not costs.pass(situation, plan) { panic("a change is missing, or has the wrong cost") }
+  if audit.find_flaw(situation, plan) is some(flaw) {
+    panic("the search made a plan with a flaw: {flaw}")
+  }
+
   plan
 }

@@ -1,0 +1,27 @@
+// All that a plan has to pass before it's returned. Each rule is stated in the module that checks
+// it.
+import ./costs
+import ./parties
+import ./plan { Plan }
+import ./rules
+import ./situation { Situation }
+
+pub spec fn is_sound(situation: Situation, plan: Plan) -> Bool {
+  placed = plan.outcomes.map(outcome => outcome.placement)
+  rules.keeps_the_rules(situation, plan.outcomes)
+    and costs.are_right(situation, plan)
+    and parties.are_unresolved_whole(situation, placed)
+}
+
+pub type Flaw = broken_rule | wrong_cost | party_partly_unresolved
+
+pub fn find_flaw(situation: Situation, plan: Plan) -> Flaw? {
+  claim if result is none { is_sound(situation, plan) }
+
+  if not rules.passes(situation, plan.outcomes) { return :broken_rule }
+  if not costs.pass(situation, plan) { return :wrong_cost }
+  placed = plan.outcomes.map(outcome => outcome.placement)
+  companions = parties.list_companions(situation)
+  if not parties.pass(situation, placed, companions) { return :party_partly_unresolved }
+  none
+}

@@ -1,0 +1,113 @@
+// Which bookings move as one, and the rule that they're unresolved as one.
+import ./ledger { are_bookings }
+import ./plan { Placement }
+import ./situation { Situation, Stay }
+
+// The bookings that come and go with the one at this position, including itself. Once a member of
+// a party has checked in, the party stays here, and each member has a room or not on their own.
+pub spec fn companions(situation: Situation, at: Int) -> [Int] {
+  require 0 <= at < situation.stays.size
+
+  party = situation.stays[at].party_on(situation.today) else return [at]
+  if has_arrived(situation, party) { [at] } else { members(situation, party, situation.stays.size) }
+}
+
+spec fn has_arrived(situation: Situation, party: Text) -> Bool {
+  any stay in situation.stays { stay.checked_in and belongs(situation, stay, party) }
+}
+
+// The members among the first `count` stays.
+spec fn members(situation: Situation, party: Text, count: Int) -> [Int] {
+  require 0 <= count <= situation.stays.size
+
+  range_list(0, count).filter(at => belongs(situation, situation.stays[at], party))
+}
+
+spec fn belongs(situation: Situation, stay: Stay, party: Text) -> Bool {
+  stay.party == party and situation.today < stay.departure
+}
+
+pub spec fn are_unresolved_whole(situation: Situation, placed: [Placement]) -> Bool {
+  placed.size == situation.stays.size and every at, placement in placed {
+    every other in companions(situation, at) {
+      0 <= other < placed.size and (placed[other] is :unresolved) == (placement is :unresolved)
+    }
+  }
+}
+
+// The members of a party share one list.
+pub type Companions = List<Frozen<List<Int>>>
+
+pub spec fn lists_companions(situation: Situation, lists: Companions) -> Bool {
+  lists.size == situation.stays.size and every at, list in lists {
+    list == companions(situation, at) and are_bookings(situation, list) and list.has(at)
+  }
+}
+
+pub fn list_companions(situation: Situation) -> Companions {
+  claim lists_companions(situation, result)
+
+  var by_party = Map<Text, List<Int>>(), arrived = Set<Text>()
+  for at, stay in situation.stays {
+    invariant every party: Text {
+      (by_party.get(party) else []) == members(situation, party, at)
+    }
+
+    invariant every _, list in by_party {
+      are_bookings(situation, list) and every each in list { each < at }
+    }
+
+    invariant every party: Text {
+      arrived.has(party)
+        == any done in situation.stays[..at] { done.checked_in and belongs(situation, done, party) }
+    }
+
+    party = stay.party_on(situation.today) else continue
+    by_party.get_or_insert(party, []).push(at)
+    if stay.checked_in { arrived.add(party) }
+  }
+
+  var shared = Map<Text, Frozen<List<Int>>>()
+  var lists = Companions()
+  for at, stay in situation.stays {
+    invariant every party, list in shared { by_party.get(party) is some(all) and list == all }
+    invariant lists.size == at
+    invariant every done, list in lists {
+      list == companions(situation, done) and are_bookings(situation, list) and list.has(done)
+    }
+
+    if stay.party_on(situation.today) is some(party) and not arrived.has(party) {
+      if not shared.has(party) { shared[party] = Frozen.of(by_party[party]) }
+      lists.push(shared[party])
+    } else {
+      lists.push(Frozen.of([at]))
+    }
+  }
+
+  lists
+}
+
+pub fn pass(situation: Situation, placed: [Placement], lists: Companions) -> Bool {
+  require placed.size == situation.stays.size
+  proved require lists_companions(situation, lists)
+  claim if result { are_unresolved_whole(situation, placed) }
+
+  for at, placement in placed {
+    if (placement is :unresolved) != (placed[lists[at][0]] is :unresolved) { return false }
+  }
+
+  prove every at, list in lists {
+    every other in list { lists[other] == list }
+  } by {
+    are_mutual(situation, at)
+  }
+
+  true
+}
+
+pub proof fn are_mutual(situation: Situation, at: Int) {
+  require 0 <= at < situation.stays.size
+  claim every other in companions(situation, at) {
+    0 <= other < situation.stays.size and companions(situation, other) == companions(situation, at)
+  }
+}
