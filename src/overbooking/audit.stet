@@ -1,6 +1,8 @@
 // All that a plan has to pass before it's returned. Each rule is stated in the module that checks
 // it.
 import ./costs
+import ./forced
+import ./ledger { Ledger }
 import ./parties
 import ./plan { Plan }
 import ./rules
@@ -11,9 +13,10 @@ pub spec fn is_sound(situation: Situation, plan: Plan) -> Bool {
   rules.keeps_the_rules(situation, plan.outcomes)
     and costs.are_right(situation, plan)
     and parties.are_unresolved_whole(situation, placed)
+    and forced.explains_each_change(situation, plan.outcomes)
 }
 
-pub type Flaw = broken_rule | wrong_cost | party_partly_unresolved
+pub type Flaw = broken_rule | wrong_cost | party_partly_unresolved | wrong_night
 
 pub fn find_flaw(situation: Situation, plan: Plan) -> Flaw? {
   claim if result is none { is_sound(situation, plan) }
@@ -23,5 +26,7 @@ pub fn find_flaw(situation: Situation, plan: Plan) -> Flaw? {
   placed = plan.outcomes.map(outcome => outcome.placement)
   companions = parties.list_companions(situation)
   if not parties.pass(situation, placed, companions) { return :party_partly_unresolved }
+  ledger = Ledger(situation, placed)
+  if not forced.pass(ledger, plan.outcomes, companions) { return :wrong_night }
   none
 }

@@ -1,0 +1,81 @@
+// The rule that each change names a night that forced it, and its check.
+import ./capacity { needs_room }
+import ./ledger { Ledger, booked_room, is_staying, moved, rooms_left }
+import ./parties { Companions, companions, lists_companions }
+import ./plan { Change, Outcome, OwnRoom, Placement }
+import ./situation { Situation, Stay }
+
+pub spec fn explains_each_change(situation: Situation, outcomes: [Outcome]) -> Bool {
+  placed = outcomes.map(outcome => outcome.placement)
+  outcomes.size == situation.stays.size and every at, outcome in outcomes {
+    if outcome.change is some(change) { explains(situation, placed, at, change) }
+  }
+}
+
+// Taking the change back would overfill the room type that it names, on the night that it names.
+// A guest who isn't housed could only come back with their companions.
+spec fn explains(situation: Situation, placed: [Placement], at: Int, change: Change) -> Bool {
+  require 0 <= at < placed.size, placed.size == situation.stays.size
+
+  night = change.night.day_number()
+  full: Placement = :housed(OwnRoom { room_type: change.full_room_type })
+  returning = if placed[at] is :housed(_) { [at] } else { companions(situation, at) }
+  is_oversold = rooms_left(situation, situation.stays.map(booked_room), full, night) < 0
+  rooms_left(situation, moved(situation, placed, returning, :as_booked), full, night) < 0
+    and match change.cause {
+      :oversold => booked_that(situation, at, change) and is_oversold
+      :chain => booked_that(situation, at, change) and not is_oversold
+      :party => any other in returning { other != at and booked_that(situation, other, change) }
+    }
+}
+
+// Whether this booking is for the room type and the night that the change names.
+spec fn booked_that(situation: Situation, at: Int, change: Change) -> Bool {
+  0 <= at < situation.stays.size
+    and situation.stays[at].room_type == change.full_room_type
+    and needs_room(situation, situation.stays[at], change.night.day_number())
+}
+
+pub fn pass(ledger: Ledger, outcomes: [Outcome], lists: Companions) -> Bool {
+  proved require ledger.placed == outcomes.map(outcome => outcome.placement)
+  proved require lists_companions(ledger.situation, lists)
+  claim if result { explains_each_change(ledger.situation, outcomes) }
+
+  booked =
+    ledger.situation.stays.map(stay => Placement.housed(OwnRoom { room_type: stay.room_type }))
+  sold = Ledger(ledger.situation, booked)
+  for at, outcome in outcomes {
+    if outcome.change is some(change) and not is_explained(ledger, sold, lists, at, change) {
+      return false
+    }
+  }
+
+  true
+}
+
+fn is_explained(ledger: Ledger, sold: Ledger, lists: Companions, at: Int, change: Change) -> Bool {
+  require 0 <= at < ledger.placed.size
+  proved require sold.situation == ledger.situation
+  proved require sold.placed == ledger.situation.stays.map(booked_room)
+  proved require lists_companions(ledger.situation, lists)
+  claim if result { explains(ledger.situation, ledger.placed, at, change) }
+
+  situation = ledger.situation
+  night = change.night.day_number()
+  full: Placement = :housed(OwnRoom { room_type: change.full_room_type })
+  alone = [at]
+  returning: [Int] = if ledger.placed[at] is :housed(_) { alone[..] } else { lists[at][..] }
+  if ledger.left_after(returning, :as_booked, full, night) >= 0 { return false }
+  if change.cause is :party {
+    return returning.any(
+      other => other != at and is_named(situation, situation.stays[other], change)
+    )
+  }
+
+  is_named(situation, situation.stays[at], change)
+    and (change.cause is :oversold) == (sold.left_on(full, night) < 0)
+}
+
+fn is_named(situation: Situation, stay: Stay, change: Change) -> Bool {
+  stay.room_type == change.full_room_type and is_staying(situation, stay, change.night.day_number())
+}
