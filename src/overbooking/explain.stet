@@ -6,11 +6,10 @@ import ./situation { Money, Situation }
 
 // Nobody on the board may be able to go straight back to the room that they booked.
 pub fn outcomes(situation: Situation, problem: Problem, board: Board) -> List<Outcome> {
-  var outcomes = List.filled_by(situation.stays.size, at => Outcome {
-    booking: situation.stays[at].id,
-    placement: placement_of(situation, problem, board.choice_of(problem, at)),
-    change: none,
-  })
+  var outcomes = List<Outcome>()
+  for at, placement in placements(situation, problem, board) {
+    outcomes.push(Outcome { booking: situation.stays[at].id, placement, change: none })
+  }
 
   sold = rooms_booked(problem, List.filled_by(problem.bookings.size, at => at))
   for moved in moved_together(problem, board) {
@@ -39,6 +38,13 @@ pub fn outcomes(situation: Situation, problem: Problem, board: Board) -> List<Ou
   }
 
   outcomes
+}
+
+pub fn placements(situation: Situation, problem: Problem, board: Board) -> List<Placement> {
+  List.filled_by(
+    situation.stays.size,
+    at => placement_of(situation, problem, board.choice_of(problem, at)),
+  )
 }
 
 fn placement_of(situation: Situation, problem: Problem, choice: Choice) -> Placement {

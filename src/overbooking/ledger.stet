@@ -61,7 +61,8 @@ pub spec fn are_bookings(situation: Situation, movers: [Int]) -> Bool {
 pub type Ledger {
   pub readonly situation: read Situation,
   pub readonly placed: [Placement],
-  left: Map<Placement, Map<Int, Int>>,  // For each room type, on the nights when something changes.
+  nights: List<Int>,                    // The turning nights, in order.
+  left: Map<Placement, Map<Int, Int>>,  // For each room type, on those nights.
 }
   claim @placed.size == @situation.stays.size
   claim every room, by_night in @left {
@@ -75,7 +76,20 @@ pub fn Ledger.new(situation: Situation, placed: [Placement]) -> Ledger {
   nights = turning_nights(situation)
   var left = Map<Placement, Map<Int, Int>>()
   for room in all_rooms(situation) { left[room] = count_left(situation, placed, room, nights) }
-  Ledger { situation, placed, left }
+  Ledger { situation, placed, nights, left }
+}
+
+// The turning nights from the first of these bookings' arrivals to the last of their departures.
+pub fn Ledger.nights_of(self, bookings: [Int]) -> [Int] {
+  from self
+
+  arrival = bookings.map(at => @situation.stays[at].arrival.day_number()).min() else return []
+  departure = bookings.map(at => @situation.stays[at].departure.day_number()).max() else return []
+  @nights[
+    @nights.partition_point(night => night < arrival)..@nights.partition_point(
+      night => night < departure
+    )
+  ]
 }
 
 pub fn Ledger.left_on(self, room: Placement, night: Int) -> Int {
@@ -152,7 +166,14 @@ pub fn leads_to(destination: Destination, stay: Stay, room: Placement) -> Bool {
   }
 }
 
-fn all_rooms(situation: Situation) -> List<Placement> {
+pub fn all_rooms(situation: Situation) -> List<Placement> {
+  claim every each in situation.room_types { result.has(:housed(OwnRoom { room_type: each.name })) }
+  claim every hotel in situation.nearby {
+    every offer in hotel.offers {
+      result.has(:relocated(NearbyRoom { hotel: hotel.name, room_type: offer.room_type }))
+    }
+  }
+
   var rooms = situation.room_types.map(each => Placement.housed(OwnRoom { room_type: each.name }))
   for hotel in situation.nearby {
     for offer in hotel.offers {

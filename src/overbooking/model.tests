@@ -149,3 +149,54 @@ pub fn least_badness(situation: Situation, placed: [Placement] = []) -> List<Int
     .filter_map(option => least_badness(situation, placed + [option.0]))
     .min()
 }
+
+pub fn is_possible(situation: Situation, placed: [Placement]) -> Bool {
+  positions(situation).all(at => may_add(situation, placed[..at], placed[at]))
+}
+
+fn positions(situation: Situation) -> List<Int> { List.filled_by(situation.stays.size, at => at) }
+
+// The stays that can only have a room, or lose it, together with this one.
+pub fn bound_to(situation: Situation, at: Int) -> List<Int> {
+  stays = situation.stays
+  party = positions(situation).filter(other => travel_together(situation, stays[at], stays[other]))
+  if party.is_empty() or party.any(member => stays[member].checked_in) { [at] } else { party }
+}
+
+fn top_standing(situation: Situation, at: Int) -> (Bool, Bool, Int) {
+  stays = bound_to(situation, at).map(member => situation.stays[member])
+  stays.map(stay => (stay.checked_in, stay.needs_accessible, stay.priority)).max()
+    else panic("a stay is bound to itself")
+}
+
+// The plans in which a stay and those bound to it get what they booked, or all get one room type.
+// They may not be possible.
+fn offers_to(situation: Situation, placed: [Placement], at: Int) -> List<List<Placement>> {
+  members = bound_to(situation, at)
+  var as_they_booked = copy placed
+  for member in members { as_they_booked[member] = as_booked(situation.stays[member]) }
+  var plans: List<List<Placement>> = [as_they_booked]
+  for (room, _) in options(situation, situation.stays[at]) {
+    suits_all =
+      members.all(member => options(situation, situation.stays[member]).any(each => each.0 == room))
+    if room is :unresolved or not suits_all { continue }
+    plans.push(positions(situation)
+      .map(each => if members.has(each) { room } else { placed[each] }))
+  }
+
+  plans
+}
+
+// Whether somebody is unresolved who would fit if the guests of lower rank were turned out.
+pub fn ignores_rank(situation: Situation, placed: [Placement]) -> Bool {
+  standings = positions(situation).map(at => top_standing(situation, at))
+  positions(situation).filter(at => placed[at] is :unresolved).any(at => {
+    cleared = positions(situation).map(other => if standings[other] < standings[at] {
+      Placement.unresolved
+    } else {
+      placed[other]
+    })
+
+    offers_to(situation, cleared, at).any(plan => is_possible(situation, plan))
+  })
+}

@@ -12,6 +12,19 @@ pub spec fn companions(situation: Situation, at: Int) -> [Int] {
   if has_arrived(situation, party) { [at] } else { members(situation, party, situation.stays.size) }
 }
 
+pub spec fn is_held_here(situation: Situation, stay: Stay) -> Bool {
+  stay.party_on(situation.today) is some(party) and has_arrived(situation, party)
+}
+
+pub fn must_stay(situation: Situation, stay: Stay) -> Bool {
+  claim result == is_held_here(situation, stay)
+
+  party = stay.party_on(situation.today) else return false
+  situation.stays.any(
+    other => other.checked_in and other.party == party and not other.is_over(situation.today)
+  )
+}
+
 spec fn has_arrived(situation: Situation, party: Text) -> Bool {
   any stay in situation.stays { stay.checked_in and belongs(situation, stay, party) }
 }

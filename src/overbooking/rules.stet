@@ -83,25 +83,26 @@ fn has_each_booking_once(situation: Situation, outcomes: [Outcome]) -> Bool {
   true
 }
 
-fn suits(situation: Situation, stay: Stay, placement: Placement) -> Bool {
-  claim if result { respects_guest(situation, stay, placement) }
+pub fn suits(situation: Situation, stay: Stay, placement: Placement) -> Bool {
+  claim result == respects_guest(situation, stay, placement)
 
   match placement {
     :housed(room) => {
-      given =
-        situation.room_types.first_where(each => each.name == room.room_type) else return false
-      booked =
-        situation.room_types.first_where(each => each.name == stay.room_type) else return false
-      (given.accessible or not stay.needs_accessible)
-        and (given.name == booked.name or booked.upgrades.any(upgrade => upgrade.to == given.name))
+      is_permitted = room.room_type == stay.room_type or situation.room_types.any(booked => {
+        booked.name == stay.room_type and booked.upgrades.any(each => each.to == room.room_type)
+      })
+
+      is_permitted and situation.room_types.any(given => {
+        given.name == room.room_type and (given.accessible or not stay.needs_accessible)
+      })
     }
-    :relocated(room) => {
-      hotel = situation.nearby.first_where(each => each.name == room.hotel) else return false
-      offer = hotel.offers.first_where(each => each.room_type == room.room_type) else return false
-      not stay.checked_in
-        and (offer.accessible or not stay.needs_accessible)
-        and offer.may_replace(stay.room_type)
-    }
+    :relocated(room) => not stay.checked_in and situation.nearby.any(hotel => {
+      hotel.name == room.hotel and hotel.offers.any(offer => {
+        offer.room_type == room.room_type
+          and (offer.accessible or not stay.needs_accessible)
+          and offer.may_replace(stay.room_type)
+      })
+    })
     :unresolved => true
   }
 }

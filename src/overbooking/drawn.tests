@@ -1,0 +1,74 @@
+// Hotels and plans that are drawn at random.
+import random { Rng }
+import ./board { Board }
+import ./problem { Problem }
+import ./samples { closed, day, rooms, spare, stay, upgrade }
+import ./situation { Hotel, Offer, Price, RoomType, Situation, Stay }
+
+fn some_price(edit rng: Rng) -> Price { Price.units(250 * rng.below(4)) }
+
+fn some_room_type(edit rng: Rng, number: Int, size: Int) -> RoomType {
+  count = rng.below(size + 1)
+  var room_type = rooms("t{number}", u32(count), accessible: rng.chance(0.4))
+  first = rng.below(6)
+  room_type.closures.push(closed(u32(rng.below(count + 1)), first, first + rng.below(2)))
+  for other in 0..3 {
+    if other != number and rng.chance(0.45) {
+      room_type.upgrades.push(upgrade("t{other}", some_price(edit rng)))
+    }
+  }
+
+  room_type
+}
+
+fn some_offer(edit rng: Rng, number: Int, size: Int) -> Offer {
+  middle = 1 + rng.below(4)
+  Offer {
+    room_type: "t{number}",
+    accessible: rng.chance(0.4),
+    replaces: if rng.chance(0.3) { ["t{rng.below(3)}"] } else { none },
+    spare: [
+      spare(u32(rng.below(size + 1)), middle + 1, 7, some_price(edit rng)),
+      spare(u32(1 + rng.below(size)), rng.below(2), middle, some_price(edit rng)),
+    ],
+  }
+}
+
+fn some_stay(edit rng: Rng, number: Int, room_types: [RoomType], party_count: Int) -> Stay {
+  room_type = room_types[rng.below(3)]
+  arrival = rng.below(5)
+  var made = stay("g{number}", room_type.name, arrival, arrival + 1 + rng.below(3), rng.below(2))
+  made.checked_in = arrival <= 1 and rng.chance(0.4)
+  made.needs_accessible = room_type.accessible and rng.chance(0.3)
+  if rng.chance(0.4) { made.party = "p{rng.below(party_count)}" }
+  made
+}
+
+// `size` is the most rooms that a room type has.
+pub fn some_situation(seed: u32, stay_count: Int, size: Int) -> Situation {
+  var rng = random.new(seed)
+  room_types = List.filled_by(3, number => some_room_type(edit rng, number, size))
+  stays = List.filled_by(stay_count, number => some_stay(edit rng, number, room_types, size))
+  nearby = List.filled_by(rng.below(3), hotel => Hotel {
+    name: "h{hotel}",
+    offers: List.filled_by(1 + rng.below(2), number => some_offer(edit rng, number, size)),
+  })
+
+  Situation { today: day(1), room_types, stays, nearby }
+}
+
+// A plan that overfills nothing, but is made with no regard for harm.
+pub fn some_board(problem: Problem, seed: u32) -> Board {
+  var rng = random.new(seed), board = Board(problem)
+  for _ in 0..8 * problem.bookings.size {
+    booking = rng.below(problem.bookings.size)
+    moves =
+      board.shifts_of(problem, booking) + board.sends_of(problem, problem.bookings[booking].group)
+    move = moves[rng.below(moves.size)]
+    if move is :send(_, :nowhere) { continue }
+    board.play(problem, move)
+    if board.overfull.is_empty() { board.keep(problem) } else { board.undo_to(problem, 0) }
+  }
+
+  board
+}

@@ -1,0 +1,78 @@
+import ./drawn { some_board, some_situation }
+import ./explain
+import ./model
+import ./problem { Problem }
+import ./samples { hotel_with, housed, inn, rooms, sent_to, stay, upgrade }
+
+fn allows(situation: Situation, placed: [Placement]) -> Bool {
+  pass(Ledger(situation, placed), parties.list_companions(situation))
+}
+
+test "nobody is unresolved while a room that they may have is free" {
+  (singles, suites, nearby) = (each(0, 1), each(0, 1), each(0, 1))
+  situation = hotel_with(
+    [
+      rooms("single", u32(singles), [upgrade("suite")]),
+      rooms("suite", u32(suites)),
+      rooms("loft", 1),
+    ],
+    [stay("a", "single", 1, 3)],
+    [inn("Inn", u32(nearby), 80)],
+  )
+
+  expect allows(situation, [:unresolved]) == (singles + suites + nearby == 0)
+}
+
+test "checking in outranks needing an accessible room, and that outranks any priority" {
+  by_rank = [
+    stay("a", "step-free", 1, 3, priority: Int.min_value(), checked_in: true),
+    stay("b", "step-free", 1, 3, priority: -1, needs_accessible: true),
+    stay("c", "step-free", 1, 3, priority: Int.max_value()),
+    stay("d", "step-free", 1, 3),
+  ]
+
+  (keeps, loses) = (each(0..4), each(0..4))
+  stays = [by_rank[keeps], Stay { ..by_rank[loses], id: "other" }]
+  situation = hotel_with([rooms("step-free", 1, accessible: true)], stays)
+  expect allows(situation, [housed("step-free"), :unresolved]) == (keeps <= loses)
+}
+
+test "any number of guests give way, unless one travels with somebody of as high a rank" {
+  priority = each(0, 1)
+  stays = [
+    stay("long", "single", 1, 4, priority: 1),
+    stay("a", "single", 1, 2),
+    stay("b", "single", 2, 3),
+    stay("c", "single", 3, 4, party: "p"),
+    stay("d", "single", 8, 9, priority, party: "p"),
+  ]
+
+  placed = [Placement.unresolved] + List.filled(4, housed("single"))
+  expect allows(hotel_with([rooms("single", 1)], stays), placed) == (priority == 1)
+}
+
+test "a nearby room is given up too, but not to a guest who has to stay here" {
+  checked_in = each(false, true)
+  stays = [
+    stay("a", "single", 1, 2, priority: 1, party: "p"),
+    stay("b", "single", 1, 2, party: "p", checked_in: checked_in),
+    stay("c", "single", 1, 2),
+  ]
+
+  situation = hotel_with([rooms("single", 0)], stays, [inn("Inn", 2, 80)])
+  expect allows(situation, [:unresolved, :unresolved, sent_to("Inn")]) == checked_in
+}
+
+test "the check agrees with the model on careless plans" {
+  set_time_limit(120s)
+  var allowed = 0
+  for seed in 0..300 {
+    situation = some_situation(u32(seed), 7, 2)
+    problem = Problem(situation)
+    placed = explain.placements(situation, problem, some_board(problem, u32(seed)))
+    expect allows(situation, placed) == not model.ignores_rank(situation, placed)
+    if allows(situation, placed) { allowed += 1 }
+  }
+
+  expect 50 < allowed < 250
+}
