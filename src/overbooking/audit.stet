@@ -5,6 +5,7 @@ import ./forced
 import ./ledger { Ledger }
 import ./parties
 import ./plan { Plan }
+import ./ranks
 import ./rules
 import ./situation { Situation }
 
@@ -14,9 +15,10 @@ pub spec fn is_sound(situation: Situation, plan: Plan) -> Bool {
     and costs.are_right(situation, plan)
     and parties.are_unresolved_whole(situation, placed)
     and forced.explains_each_change(situation, plan.outcomes)
+    and ranks.are_respected(situation, placed)
 }
 
-pub type Flaw = broken_rule | wrong_cost | party_partly_unresolved | wrong_night
+pub type Flaw = broken_rule | wrong_cost | party_partly_unresolved | wrong_night | rank_ignored
 
 pub fn find_flaw(situation: Situation, plan: Plan) -> Flaw? {
   claim if result is none { is_sound(situation, plan) }
@@ -28,5 +30,6 @@ pub fn find_flaw(situation: Situation, plan: Plan) -> Flaw? {
   if not parties.pass(situation, placed, companions) { return :party_partly_unresolved }
   ledger = Ledger(situation, placed)
   if not forced.pass(ledger, plan.outcomes, companions) { return :wrong_night }
+  if not ranks.pass(ledger, companions) { return :rank_ignored }
   none
 }

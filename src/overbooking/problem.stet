@@ -43,6 +43,12 @@ pub fn Problem.pool_of(self, cell: Int) -> Int { cell % @pools.size }
 
 pub fn Problem.period_of(self, cell: Int) -> Int { cell / @pools.size }
 
+// A group ranks as its highest member does.
+pub fn Problem.rank_of(self, group: Int) -> Int {
+  @groups[group].members.map(member => @bookings[member].rank).min()
+    else panic("a group has a member")
+}
+
 pub fn Booking.booked_pool(self) -> Int {
   @choices[0].pool else panic("the first choice is the booked room")
 }

@@ -4,7 +4,8 @@ import ./board { Board, Move }
 import ./chains { Reach }
 import ./exhaustive
 import ./pairs
-import ./problem { Group, Problem }
+import ./problem { Problem }
+import ./remedies
 
 // On the board, no single move does less harm without overfilling a cell.
 pub data Solution { board: Board, is_surely_best: Bool }
@@ -44,23 +45,23 @@ pub fn solve(problem: Problem, max_work: Int = usual_max_work) -> Solution {
 
   is_surely_best = exhaustive.improve(problem, edit search.board)
   if not is_surely_best { search.refine(problem) }
+  while remedies.improve(problem, edit search.board) { search.refine(problem) }
   Solution { board: search.board, is_surely_best }
 }
 
 // Within a rank, taking the earliest departures first leaves room for the most guests.
 fn housing_order(problem: Problem) -> List<Int> {
   groups = List.filled_by(problem.groups.size, at => at)
-  groups.sorted_by(at => precedence(problem, problem.groups[at]))
+  groups.sorted_by(at => precedence(problem, at))
 }
 
-fn precedence(problem: Problem, group: Group) -> (Int, Int) {
-  var rank = problem.rank_count, end_period = 0
-  for member in group.members {
-    rank = min(rank, problem.bookings[member].rank)
+fn precedence(problem: Problem, group: Int) -> (Int, Int) {
+  var end_period = 0
+  for member in problem.groups[group].members {
     end_period = max(end_period, problem.bookings[member].end_period)
   }
 
-  (rank, end_period)
+  (problem.rank_of(group), end_period)
 }
 
 // Brings a group into the hotel, if a chain of upgrades can make room for it.
