@@ -13,12 +13,12 @@ pub spec fn is_sound(situation: Situation, plan: Plan) -> Bool {
   placed = plan.outcomes.map(outcome => outcome.placement)
   rules.keeps_the_rules(situation, plan.outcomes)
     and costs.are_right(situation, plan)
-    and parties.are_unresolved_whole(situation, placed)
+    and parties.fare_alike(situation, placed)
     and forced.explains_each_change(situation, plan.outcomes)
     and ranks.are_respected(situation, placed)
 }
 
-pub type Flaw = broken_rule | wrong_cost | party_partly_unresolved | wrong_night | rank_ignored
+pub type Flaw = broken_rule | wrong_cost | divided_party | wrong_night | rank_ignored
 
 pub fn find_flaw(situation: Situation, plan: Plan) -> Flaw? {
   claim if result is none { is_sound(situation, plan) }
@@ -27,7 +27,7 @@ pub fn find_flaw(situation: Situation, plan: Plan) -> Flaw? {
   if not costs.pass(situation, plan) { return :wrong_cost }
   placed = plan.outcomes.map(outcome => outcome.placement)
   companions = parties.list_companions(situation)
-  if not parties.pass(situation, placed, companions) { return :party_partly_unresolved }
+  if not parties.pass(situation, placed, companions) { return :divided_party }
   ledger = Ledger(situation, placed)
   if not forced.pass(ledger, plan.outcomes, companions) { return :wrong_night }
   if not ranks.pass(ledger, companions) { return :rank_ignored }

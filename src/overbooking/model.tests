@@ -200,3 +200,27 @@ pub fn ignores_rank(situation: Situation, placed: [Placement]) -> Bool {
     offers_to(situation, cleared, at).any(plan => is_possible(situation, plan))
   })
 }
+
+// Whether somebody who isn't housed would do better if they moved, and at most one other stay did.
+pub fn overlooks_a_way_back(situation: Situation, placed: [Placement]) -> Bool {
+  for at, placement in placed {
+    if placement is :housed(_) { continue }
+    for plan in offers_to(situation, placed, at) {
+      if placement is :relocated(_) and plan[at] is :relocated(_) { continue }
+      if is_possible(situation, plan) { return true }
+      for other, stay in situation.stays {
+        is_outranked = top_standing(situation, other) < top_standing(situation, at)
+        may_leave = stay.party is none and (placement is :unresolved or is_outranked)
+        for (room, _) in options(situation, stay) {
+          if room is :unresolved { continue }
+          if not may_leave and whereabouts(room) != whereabouts(plan[other]) { continue }
+          var changed = copy plan
+          changed[other] = room
+          if is_possible(situation, changed) { return true }
+        }
+      }
+    }
+  }
+
+  false
+}

@@ -1,4 +1,4 @@
-// Which bookings move as one, and the rule that they're unresolved as one.
+// Which bookings move as one, and the rule that they're housed, relocated or unresolved as one.
 import ./ledger { are_bookings }
 import ./plan { Placement }
 import ./situation { Situation, Stay }
@@ -40,10 +40,12 @@ spec fn belongs(situation: Situation, stay: Stay, party: Text) -> Bool {
   stay.party == party and situation.today < stay.departure
 }
 
-pub spec fn are_unresolved_whole(situation: Situation, placed: [Placement]) -> Bool {
+pub spec fn fare_alike(situation: Situation, placed: [Placement]) -> Bool {
   placed.size == situation.stays.size and every at, placement in placed {
     every other in companions(situation, at) {
-      0 <= other < placed.size and (placed[other] is :unresolved) == (placement is :unresolved)
+      0 <= other < placed.size
+        and (placed[other] is :unresolved) == (placement is :unresolved)
+        and (placed[other] is :housed(_)) == (placement is :housed(_))
     }
   }
 }
@@ -103,10 +105,12 @@ pub fn list_companions(situation: Situation) -> Companions {
 pub fn pass(situation: Situation, placed: [Placement], lists: Companions) -> Bool {
   require placed.size == situation.stays.size
   proved require lists_companions(situation, lists)
-  claim if result { are_unresolved_whole(situation, placed) }
+  claim if result { fare_alike(situation, placed) }
 
   for at, placement in placed {
-    if (placement is :unresolved) != (placed[lists[at][0]] is :unresolved) { return false }
+    first = placed[lists[at][0]]
+    if (placement is :unresolved) != (first is :unresolved) { return false }
+    if (placement is :housed(_)) != (first is :housed(_)) { return false }
   }
 
   prove every at, list in lists {

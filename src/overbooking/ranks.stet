@@ -50,7 +50,7 @@ spec fn gives_way(situation: Situation, at: Int, movers: [Int]) -> Bool {
 
 pub fn pass(ledger: Ledger, lists: Companions) -> Bool {
   proved require lists_companions(ledger.situation, lists)
-  proved require parties.are_unresolved_whole(ledger.situation, ledger.placed)
+  proved require parties.fare_alike(ledger.situation, ledger.placed)
   claim if result { are_respected(ledger.situation, ledger.placed) }
 
   for at, placement in ledger.placed {

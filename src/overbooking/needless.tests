@@ -1,0 +1,71 @@
+import ./drawn { some_board, some_situation }
+import ./explain
+import ./model
+import ./problem { Problem }
+import ./samples { closed, hotel_with, housed, inn, rooms, sent_to, stay, upgrade }
+
+fn allows(situation: Situation, placed: [Placement]) -> Bool {
+  pass(Ledger(situation, placed), parties.list_companions(situation))
+}
+
+test "nobody is relocated while an upgrade is free on all their nights" {
+  night = each(0..5)
+  room_types = [
+    rooms("single", 0, [upgrade("suite")]),
+    rooms("suite", 1, [], [closed(1, night, night)]),
+  ]
+  situation = hotel_with(room_types, [stay("a", "single", 1, 4)], [inn("Inn", 1, 80)])
+  expect allows(situation, [sent_to("Inn")]) == (1 <= night <= 3)
+}
+
+test "nobody is relocated if upgrading one other guest would make room" {
+  suites = each(0, 1)
+  room_types = [
+    rooms("single", 0, [upgrade("double")]),
+    rooms("double", 1, [upgrade("suite")]),
+    rooms("suite", u32(suites)),
+  ]
+
+  stays = [stay("a", "single", 1, 4), stay("b", "double", 0, 3, checked_in: true)]
+  situation = hotel_with(room_types, stays, [inn("Inn", 1, 80)])
+  expect allows(situation, [sent_to("Inn"), housed("double")]) == (suites == 0)
+}
+
+test "a party isn't relocated if upgrading one member would keep it" {
+  suites = each(0, 1)
+  room_types = [rooms("single", 1, [upgrade("suite")]), rooms("suite", u32(suites))]
+  stays = [stay("a", "single", 1, 4, party: "p"), stay("b", "single", 1, 4, party: "p")]
+  situation = hotel_with(room_types, stays, [inn("Inn", 2, 80)])
+  expect allows(situation, [sent_to("Inn"), sent_to("Inn")]) == (suites == 0)
+}
+
+test "nobody is relocated if they could change places with a guest of lower rank" {
+  priority = each(-1, 0, 1)
+  stays = [stay("a", "single", 1, 4), stay("b", "single", 1, 4, priority)]
+  situation = hotel_with([rooms("single", 1)], stays, [inn("Inn", 1, 80)])
+  expect allows(situation, [sent_to("Inn"), housed("single")]) == (priority >= 0)
+}
+
+test "nobody is unresolved if a guest of any priority could be relocated for them" {
+  checked_in = each(false, true)
+  stays = [
+    stay("a", "single", 1, 40),
+    stay("b", "single", 1, 4, priority: 9, checked_in: checked_in),
+  ]
+  situation = hotel_with([rooms("single", 1)], stays, [inn("Inn", 1, 80)])
+  expect allows(situation, [:unresolved, housed("single")]) == checked_in
+}
+
+test "the check agrees with the model on careless plans" {
+  set_time_limit(120s)
+  var allowed = 0
+  for seed in 0..600 {
+    situation = some_situation(u32(seed), 7, 2)
+    problem = Problem(situation)
+    placed = explain.placements(situation, problem, some_board(problem, u32(seed)))
+    expect allows(situation, placed) == not model.overlooks_a_way_back(situation, placed)
+    if allows(situation, placed) { allowed += 1 }
+  }
+
+  expect 100 < allowed < 500
+}
