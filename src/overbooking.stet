@@ -18,9 +18,6 @@ pub fn resolve(situation: Situation) -> Plan fails Mistake uses nothing {
   outcomes = explain.outcomes(situation, problem, solution.board)
   total_cost = outcomes.sum(outcome => outcome.change?.cost else 0)
   plan = Plan { outcomes, total_cost, is_surely_best: solution.is_surely_best }
-  if audit.find_flaw(situation, plan) is some(flaw) {
-    panic("the search made a plan with a flaw: {flaw}")
-  }
-
+  audit.confirm(situation, plan)
   plan
 }

@@ -3,6 +3,7 @@
 import ./costs
 import ./forced
 import ./ledger { Ledger }
+import ./needless
 import ./parties
 import ./plan { Plan }
 import ./ranks
@@ -16,20 +17,20 @@ pub spec fn is_sound(situation: Situation, plan: Plan) -> Bool {
     and parties.fare_alike(situation, placed)
     and forced.explains_each_change(situation, plan.outcomes)
     and ranks.are_respected(situation, placed)
+    and needless.sends_nobody_away_lightly(situation, placed)
 }
 
-pub type Flaw = broken_rule | wrong_cost | divided_party | wrong_night | rank_ignored
+// Panics if the plan isn't sound, which would be a bug in the search or in explain.stet.
+pub fn confirm(situation: Situation, plan: Plan) {
+  claim is_sound(situation, plan)
 
-pub fn find_flaw(situation: Situation, plan: Plan) -> Flaw? {
-  claim if result is none { is_sound(situation, plan) }
-
-  if not rules.passes(situation, plan.outcomes) { return :broken_rule }
-  if not costs.pass(situation, plan) { return :wrong_cost }
+  if not rules.passes(situation, plan.outcomes) { panic("the plan breaks a rule") }
+  if not costs.pass(situation, plan) { panic("a change is missing, or has the wrong cost") }
   placed = plan.outcomes.map(outcome => outcome.placement)
   companions = parties.list_companions(situation)
-  if not parties.pass(situation, placed, companions) { return :divided_party }
+  if not parties.pass(situation, placed, companions) { panic("a party is divided") }
   ledger = Ledger(situation, placed)
-  if not forced.pass(ledger, plan.outcomes, companions) { return :wrong_night }
-  if not ranks.pass(ledger, companions) { return :rank_ignored }
-  none
+  if not forced.pass(ledger, plan.outcomes, companions) { panic("a change names the wrong night") }
+  if not ranks.pass(ledger, companions) { panic("a guest is unresolved in favor of lower ranks") }
+  if not needless.pass(ledger, companions) { panic("a guest is sent away without need") }
 }

@@ -65,9 +65,7 @@ pub fn Board.play(edit self, problem: Problem, move: Move) {
   match move {
     :shift(booking, choice) => @choose(problem, booking, choice)
     :send(group, site) => for member in problem.groups[group].members {
-      first = problem.bookings[member].choices.find_where(choice => choice.site == site)
-        else panic("a group's site has a choice for each member")
-      @choose(problem, member, first)
+      @choose(problem, member, problem.bookings[member].first_choice_at(site))
     }
   }
 }

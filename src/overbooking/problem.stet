@@ -53,6 +53,11 @@ pub fn Booking.booked_pool(self) -> Int {
   @choices[0].pool else panic("the first choice is the booked room")
 }
 
+pub fn Booking.first_choice_at(self, site: Site) -> Int {
+  @choices.find_where(choice => choice.site == site)
+    else panic("a group's site has a choice for each member")
+}
+
 // The situation has to be free of mistakes.
 pub fn Problem.new(situation: Situation) -> Problem {
   var problem = Problem {

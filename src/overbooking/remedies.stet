@@ -1,23 +1,27 @@
 // The simple ways to give guests a room back. The rest of the search gives up after so many steps,
 // but these are always tried in full, since the audit refuses a plan that leaves one of them open.
 import ./board { Board }
-import ./problem { Problem }
+import ./harm { Harm }
+import ./problem { Group, Problem }
 
 // Returns whether it has lessened the harm.
 pub fn improve(problem: Problem, edit board: Board) -> Bool {
   version = board.version
   ranks = List.filled_by(problem.groups.size, group => problem.rank_of(group))
   for group in 0..problem.groups.size {
-    if board.site_of(problem, group) is :nowhere { remedy(problem, edit board, ranks, group) }
+    if board.site_of(problem, group) is not :here { remedy(problem, edit board, ranks, group) }
   }
 
   board.version != version
 }
 
 fn remedy(problem: Problem, edit board: Board, ranks: [Int], group: Int) {
-  for choices in ways_back(problem, group) {
+  is_unresolved = board.site_of(problem, group) is :nowhere
+  for choices in ways_back(problem, problem.groups[group], is_unresolved) {
     for at, member in problem.groups[group].members { board.choose(problem, member, choices[at]) }
-    if turn_out_lower_ranks(problem, edit board, ranks, group) {
+    if board.overfull.is_empty()
+        or move_one_aside(problem, edit board)
+        or (is_unresolved and turn_out_lower_ranks(problem, edit board, ranks, group)) {
       board.keep(problem)
       return
     }
@@ -27,18 +31,38 @@ fn remedy(problem: Problem, edit board: Board, ranks: [Int], group: Int) {
 }
 
 // Each way has a choice for each member: the rooms that they booked, or else one pool for them all.
-fn ways_back(problem: Problem, group: Int) -> List<List<Int>> {
-  members = problem.groups[group].members
-  var ways: List<List<Int>> = [List.filled(members.size, 0)]
-  for choice in problem.bookings[members[0]].choices {
-    pool = choice.pool else continue
-    way = members.filter_map(
-      member => problem.bookings[member].choices.find_where(each => each.pool == pool)
-    )
-    if way.size == members.size { ways.push_unique(way) }
+// A member who can't have that pool takes their first choice at its site.
+fn ways_back(problem: Problem, group: Group, may_be_nearby: Bool) -> List<List<Int>> {
+  var ways: List<List<Int>> = [List.filled(group.members.size, 0)]
+  for at, pool in problem.pools {
+    if pool.site is not :here and not (may_be_nearby and group.sites.has(pool.site)) { continue }
+    ways.push_unique(group.members.map(member => {
+      booking = problem.bookings[member]
+      booking.choices.find_where(choice => choice.pool == at)
+        else booking.first_choice_at(pool.site)
+    }))
   }
 
   ways
+}
+
+// Gives one booking another room, if that makes everybody fit and leaves the harm less than it was.
+fn move_one_aside(problem: Problem, edit board: Board) -> Bool {
+  if board.overfull.any(cell => board.free[cell] < -1) { return false }
+  mark = board.mark()
+  for occupant in board.occupants(problem, board.overfull[0]) {
+    booking = problem.bookings[occupant]
+    site = board.choice_of(problem, occupant).site
+    is_alone = problem.groups[booking.group].members.size == 1
+    for at, choice in booking.choices {
+      if choice.site is :nowhere or (choice.site != site and not is_alone) { continue }
+      board.choose(problem, occupant, at)
+      if board.overfull.is_empty() and board.harm.is_less_than(Harm.zero()) { return true }
+      board.undo_to(problem, mark)
+    }
+  }
+
+  false
 }
 
 // Leaves groups that rank below this one unresolved, the lowest first, until everybody else fits.

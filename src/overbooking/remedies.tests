@@ -2,8 +2,11 @@ import ./drawn { some_board, some_situation }
 import ./explain
 import ./ledger { Ledger }
 import ./model
+import ./needless
 import ./parties
 import ./ranks
+import ./samples { hotel_with, rooms, spare, stay }
+import ./situation { Hotel, Offer }
 
 // resolve would panic if the remedies left anything that the audit looks for. The rest of the
 // search seldom leaves them any work, so this starts from a careless plan.
@@ -19,5 +22,21 @@ test "the remedies make any plan less harmful until the audit accepts it" (seed:
   }
 
   expect model.is_possible(situation, placed)
-  expect ranks.pass(Ledger(situation, placed), parties.list_companions(situation))
+  ledger = Ledger(situation, placed)
+  companions = parties.list_companions(situation)
+  expect ranks.pass(ledger, companions)
+  expect needless.pass(ledger, companions)
+}
+
+test "a party is relocated although one member can't have the room type that the others get" {
+  twins = Offer { room_type: "twin", spare: [spare(2, 1, 1, 80)] }
+  cot = Offer { room_type: "cot", spare: [spare(1, 1, 2, 10)] }
+  long = each(0..3)
+  stays =
+    List.filled_by(3, at => stay("g{at}", "single", 1, if at == long { 3 } else { 2 }, party: "p"))
+  problem =
+    Problem(hotel_with([rooms("single", 0)], stays, [Hotel { name: "Inn", offers: [twins, cot] }]))
+  var board = Board(problem)
+  expect improve(problem, edit board)
+  expect board.site_of(problem, 0) == :nearby(0)
 }
