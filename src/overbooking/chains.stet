@@ -26,17 +26,21 @@ type Search {
   best_harm: Harm = Harm.zero(),
 }
 
+pub type Attempt = improved | hopeless | not_found
+
 // Keeps the best chain that's found to begin with `opening`, if one lessens the harm and fits.
-pub fn try_opening(problem: Problem, edit board: Board, opening: [Move], reach: Reach) -> Bool {
+pub fn try_opening(problem: Problem, edit board: Board, opening: [Move], reach: Reach) -> Attempt {
   require not opening.is_empty()
 
   var search = Search {}, previous: Int? = none
   for move in opening[..opening.size - 1] { previous = search.add_link(Link { move, previous }) }
   for move in opening { board.play(problem, move) }
-  if is_worth_following(problem, board, reach) {
-    search.consider(board, Link { move: opening[opening.size - 1], previous })
+  if not is_worth_following(problem, board, reach) {
+    board.undo_to(problem, 0)
+    return :hopeless
   }
 
+  search.consider(board, Link { move: opening[opening.size - 1], previous })
   var steps_left = reach.steps + 2 * rooms_lacking(board)
   board.undo_to(problem, 0)
   while steps_left > 0 and search.next_chain() is some(chain) {
@@ -45,9 +49,9 @@ pub fn try_opening(problem: Problem, edit board: Board, opening: [Move], reach: 
     if search.best_last_link is not none { steps_left = min(steps_left, steps_after_success) }
   }
 
-  search.replay(problem, edit board, search.best_last_link else return false)
+  search.replay(problem, edit board, search.best_last_link else return :not_found)
   board.keep(problem)
-  true
+  :improved
 }
 
 fn is_worth_following(problem: Problem, board: Board, reach: Reach) -> Bool {

@@ -2,7 +2,7 @@
 import random { Rng }
 import ./board { Board }
 import ./problem { Problem }
-import ./samples { closed, day, rooms, spare, stay, upgrade }
+import ./samples { closed, day, inn, rooms, spare, stay, upgrade }
 import ./situation { Hotel, Offer, Price, RoomType, Situation, Stay }
 
 fn some_price(edit rng: Rng) -> Price { Price.units(250 * rng.below(4)) }
@@ -55,6 +55,32 @@ pub fn some_situation(seed: u32, stay_count: Int, size: Int) -> Situation {
   })
 
   Situation { today: day(1), room_types, stays, nearby }
+}
+
+// Five types of five rooms, each upgradable to the next. Every room is taken on each of 14 nights,
+// but 40% of the guests above the lowest type booked the type below. So upgrades can keep
+// everybody.
+pub fn full_hotel(seed: u32) -> Situation {
+  var rng = random.new(seed), room_types = List<RoomType>(), stays = List<Stay>()
+  for level in 0..5 {
+    room_types.push(rooms("t{level}", 5))
+    if level < 4 { room_types[level].upgrades.push(upgrade("t{level + 1}", 10)) }
+    for _ in 0..5 {
+      var arrival = 1 - rng.below(3)
+      while arrival <= 14 {
+        departure = arrival + [1, 1, 2, 2, 3, 3, 4, 5, 7][rng.below(9)]
+        booked = if level > 0 and rng.chance(0.4) { level - 1 } else { level }
+        priority = max(rng.below(5) - 2, 0)
+        stays.push(
+          stay("g{stays.size}", "t{booked}", arrival, departure, priority, checked_in: arrival < 1)
+        )
+        arrival = departure
+      }
+    }
+  }
+
+  rng.shuffle(edit stays)
+  Situation { today: day(1), room_types, stays, nearby: [inn("Inn", 5, 80)] }
 }
 
 // A plan that overfills nothing, but is made with no regard for harm.

@@ -6,6 +6,7 @@ import ./exhaustive
 import ./pairs
 import ./problem { Problem }
 import ./remedies
+import ./reshuffle
 
 // On the board, no single move does less harm without overfilling a cell.
 pub data Solution { board: Board, is_surely_best: Bool }
@@ -29,6 +30,15 @@ type Search {
 // Once the board's work passes `max_work`, the plan is only refined by short chains. The search
 // still looks as far as ever for a way to keep a guest here.
 pub fn solve(problem: Problem, max_work: Int = usual_max_work) -> Solution {
+  var search = limited_search(problem, max_work)
+  is_surely_best = exhaustive.improve(problem, edit search.board)
+  if not is_surely_best { search.refine(problem) }
+  while remedies.improve(problem, edit search.board) { search.refine(problem) }
+  Solution { board: search.board, is_surely_best }
+}
+
+// The part of the search that a hotel of a real size relies on.
+fn limited_search(problem: Problem, max_work: Int = usual_max_work) -> Search {
   var search = Search {
     board: Board(problem),
     order: housing_order(problem),
@@ -43,10 +53,7 @@ pub fn solve(problem: Problem, max_work: Int = usual_max_work) -> Solution {
     search.refine(problem)
   }
 
-  is_surely_best = exhaustive.improve(problem, edit search.board)
-  if not is_surely_best { search.refine(problem) }
-  while remedies.improve(problem, edit search.board) { search.refine(problem) }
-  Solution { board: search.board, is_surely_best }
+  search
 }
 
 // Within a rank, taking the earliest departures first leaves room for the most guests.
@@ -66,7 +73,11 @@ fn precedence(problem: Problem, group: Int) -> (Int, Int) {
 
 // Brings a group into the hotel, if a chain of upgrades can make room for it.
 fn Search.house(edit self, problem: Problem, group: Int) -> Bool {
-  chains.try_opening(problem, edit @board, [:send(group, :here)], keeping_a_guest)
+  match chains.try_opening(problem, edit @board, [:send(group, :here)], keeping_a_guest) {
+    :improved => true
+    :hopeless => false
+    :not_found => reshuffle.try_housing(problem, edit @board, group)
+  }
 }
 
 // Improves one group after another, until none does any better.
@@ -103,6 +114,6 @@ fn Search.improve(edit self, problem: Problem, group: Int) {
 fn Search.try_until_better(edit self, problem: Problem, openings: [Move], full_reach: Reach) {
   reach = if @board.work > @max_work { Reach { ..full_reach, steps: 0 } } else { full_reach }
   for opening in openings {
-    if chains.try_opening(problem, edit @board, [opening], reach) { return }
+    if chains.try_opening(problem, edit @board, [opening], reach) is :improved { return }
   }
 }
