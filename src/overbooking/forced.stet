@@ -1,9 +1,9 @@
 // The rule that each change names a night that forced it, and its check.
 import ./capacity { needs_room }
-import ./ledger { Ledger, booked_room, is_staying, moved, rooms_left }
+import ./ledger { Ledger, booked_room, moved, rooms_left }
 import ./parties { Companions, companions, lists_companions }
 import ./plan { Change, Outcome, OwnRoom, Placement }
-import ./situation { Situation, Stay }
+import ./situation { Situation }
 
 pub spec fn explains_each_change(situation: Situation, outcomes: [Outcome]) -> Bool {
   placed = outcomes.map(outcome => outcome.placement)
@@ -60,22 +60,19 @@ fn is_explained(ledger: Ledger, sold: Ledger, lists: Companions, at: Int, change
   proved require lists_companions(ledger.situation, lists)
   claim if result { explains(ledger.situation, ledger.placed, at, change) }
 
-  situation = ledger.situation
   night = change.night.day_number()
   full: Placement = :housed(OwnRoom { room_type: change.full_room_type })
   alone = [at]
   returning: [Int] = if ledger.placed[at] is :housed(_) { alone[..] } else { lists[at][..] }
   if ledger.left_after(returning, :as_booked, full, night) >= 0 { return false }
   if change.cause is :party {
-    return returning.any(
-      other => other != at and is_named(situation, situation.stays[other], change)
-    )
+    return returning.any(other => other != at and is_named(ledger, other, change))
   }
 
-  is_named(situation, situation.stays[at], change)
-    and (change.cause is :oversold) == (sold.left_on(full, night) < 0)
+  is_named(ledger, at, change) and (change.cause is :oversold) == (sold.left_on(full, night) < 0)
 }
 
-fn is_named(situation: Situation, stay: Stay, change: Change) -> Bool {
-  stay.room_type == change.full_room_type and is_staying(situation, stay, change.night.day_number())
+fn is_named(ledger: Ledger, at: Int, change: Change) -> Bool {
+  ledger.situation.stays[at].room_type == change.full_room_type
+    and ledger.is_staying(at, change.night.day_number())
 }

@@ -58,13 +58,22 @@ pub spec fn are_bookings(situation: Situation, movers: [Int]) -> Bool {
   }
 }
 
+// The nights `from..until`, on which a stay still needs a room.
+data Span { from: Int, until: Int }
+
 pub type Ledger {
   pub readonly situation: read Situation,
   pub readonly placed: [Placement],
+  spans: List<Span>,                    // For each stay.
   nights: List<Int>,                    // The turning nights, in order.
   left: Map<Placement, Map<Int, Int>>,  // For each room type, on those nights.
 }
-  claim @placed.size == @situation.stays.size
+  claim @placed.size == @situation.stays.size and @spans.size == @situation.stays.size
+  claim every at, span in @spans {
+    every night: Int {
+      (span.from <= night < span.until) == needs_room(@situation, @situation.stays[at], night)
+    }
+  }
   claim every room, by_night in @left {
     every night, count in by_night { count == rooms_left(@situation, @placed, room, night) }
   }
@@ -76,20 +85,30 @@ pub fn Ledger.new(situation: Situation, placed: [Placement]) -> Ledger {
   nights = turning_nights(situation)
   var left = Map<Placement, Map<Int, Int>>()
   for room in all_rooms(situation) { left[room] = count_left(situation, placed, room, nights) }
-  Ledger { situation, placed, nights, left }
+  today = situation.today.day_number()
+  spans = situation.stays.map(stay => Span {
+    from: max(today, stay.arrival.day_number()),
+    until: stay.departure.day_number(),
+  })
+
+  Ledger { situation, placed, spans, nights, left }
 }
 
 // The turning nights from the first of these bookings' arrivals to the last of their departures.
 pub fn Ledger.nights_of(self, bookings: [Int]) -> [Int] {
   from self
 
-  arrival = bookings.map(at => @situation.stays[at].arrival.day_number()).min() else return []
-  departure = bookings.map(at => @situation.stays[at].departure.day_number()).max() else return []
-  @nights[
-    @nights.partition_point(night => night < arrival)..@nights.partition_point(
-      night => night < departure
-    )
-  ]
+  first = bookings.map(at => @spans[at].from).min() else return []
+  end = bookings.map(at => @spans[at].until).max() else return []
+  later = @nights[@nights.partition_point(night => night < first)..]
+  later[..later.partition_point(night => night < end)]
+}
+
+pub fn Ledger.is_staying(self, at: Int, night: Int) -> Bool {
+  require 0 <= at < @placed.size
+  claim result == needs_room(@situation, @situation.stays[at], night)
+
+  @spans[at].from <= night < @spans[at].until
 }
 
 pub fn Ledger.left_on(self, room: Placement, night: Int) -> Int {
@@ -116,7 +135,7 @@ pub fn Ledger.left_after(self, movers: [Int], to: Destination, room: Placement, 
     prove moved(@situation, @placed, movers[..done + 1], to)
       == before.with_item_at(mover, room_at(to, stay))
     proof one_moves(@situation, before, mover, room_at(to, stay), room, night)
-    if not is_staying(@situation, stay, night) { continue }
+    if not @is_staying(mover, night) { continue }
     if @placed[mover] == room { left += 1 }
     if leads_to(to, stay, room) { left -= 1 }
   }
@@ -148,13 +167,6 @@ pub proof fn one_moves(
     at => sleeps(situation, placed, at, room, night),
     at => sleeps(situation, placed.with_item_at(mover, to), at, room, night),
   )
-}
-
-pub fn is_staying(situation: Situation, stay: Stay, night: Int) -> Bool {
-  claim result == needs_room(situation, stay, night)
-
-  night < stay.departure.day_number()
-    and max(stay.arrival.day_number(), situation.today.day_number()) <= night
 }
 
 pub fn leads_to(destination: Destination, stay: Stay, room: Placement) -> Bool {

@@ -2,7 +2,7 @@
 // relocated or unresolved if moving at most one other booking would make room for them.
 import ./capacity
 import ./ledger {
-  Destination, Ledger, all_rooms, are_bookings, is_staying, leads_to, moved, one_moves, rooms_left,
+  Destination, Ledger, all_rooms, are_bookings, leads_to, moved, one_moves, rooms_left,
 }
 import ./options { Shortage, may_go, overfills_a_room }
 import ./parties { Companions, companions, lists_companions }
@@ -216,13 +216,10 @@ fn would_end(ledger: Ledger, trial: Trial, other: Int, shortage: Shortage) -> Bo
         shortage.night,
       ))
 
-  stay = ledger.situation.stays[other]
-  if shortage.lacking != 1 or not is_staying(ledger.situation, stay, shortage.night) {
-    return false
-  }
+  if shortage.lacking != 1 or not ledger.is_staying(other, shortage.night) { return false }
 
   if trial.movers.has(other) {
-    leads_to(trial.to, stay, shortage.room)
+    leads_to(trial.to, ledger.situation.stays[other], shortage.room)
   } else {
     ledger.placed[other] == shortage.room
   }
@@ -259,8 +256,7 @@ fn is_full_for(ledger: Ledger, trial: Trial, other: Int, room: Placement) -> Boo
   }
 
   night = ledger.nights_of([other]).first_where(each => {
-    is_staying(ledger.situation, ledger.situation.stays[other], each)
-      and ledger.left_after(trial.movers, trial.to, room, each) <= 0
+    ledger.is_staying(other, each) and ledger.left_after(trial.movers, trial.to, room, each) <= 0
   }) else return false
 
   proof one_moves(ledger.situation, trial.placed(ledger), other, room, room, night)

@@ -1,6 +1,6 @@
 // The rule that nobody goes without a room that guests of lower rank are keeping, and its check.
 import ./capacity { sleeps }
-import ./ledger { Destination, Ledger, are_bookings, is_staying, moved, rooms_left }
+import ./ledger { Destination, Ledger, are_bookings, moved, rooms_left }
 import ./options { Shortage, may_go, overfills_a_room }
 import ./parties { Companions, companions, lists_companions }
 import ./plan { Placement }
@@ -140,8 +140,8 @@ fn count_giving_way(ledger: Ledger, lists: Companions, highest: Stay, shortage: 
       done => would_free(situation, ledger.placed, highest, done, shortage.room, shortage.night)
     )
 
-    if placement == shortage.room
-        and is_staying(situation, situation.stays[at], shortage.night)
+    if ledger.is_staying(at, shortage.night)
+        and placement == shortage.room
         and lists[at].all(other => is_above(highest, situation.stays[other])) {
       count += 1
     }
