@@ -10,6 +10,7 @@ import ./overbooking/situation { Situation }
 
 // The same situation always gets the same plan.
 pub fn resolve(situation: Situation) -> Plan fails Mistake uses nothing {
+  claim if succeeds { mistakes.names_are_distinct(situation) }
   claim if succeeds { audit.is_sound(situation, result) }
 
   mistakes.check(situation)

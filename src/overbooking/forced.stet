@@ -1,6 +1,7 @@
 // The rule that each change names a night that forced it, and its check.
 import ./capacity { needs_room }
-import ./ledger { Ledger, booked_room, moved, rooms_left }
+import ./ledger { Ledger, all_rooms, booked_room, moved, rooms_left }
+import ./options { overfills_a_room }
 import ./parties { Companions, companions, lists_companions }
 import ./plan { Change, Outcome, OwnRoom, Placement }
 import ./situation { Situation }
@@ -12,6 +13,12 @@ pub spec fn explains_each_change(situation: Situation, outcomes: [Outcome]) -> B
   }
 }
 
+// If everybody fits in the room that they booked, nobody moves.
+pub spec fn only_changes_if_oversold(situation: Situation, outcomes: [Outcome]) -> Bool {
+  overfills_a_room(situation, situation.stays.map(booked_room))
+    or every outcome in outcomes { outcome.change is none }
+}
+
 // Taking the change back would overfill the room type that it names, on the night that it names.
 // A guest who isn't housed could only come back with their companions.
 spec fn explains(situation: Situation, placed: [Placement], at: Int, change: Change) -> Bool {
@@ -20,11 +27,11 @@ spec fn explains(situation: Situation, placed: [Placement], at: Int, change: Cha
   night = change.night.day_number()
   full: Placement = :housed(OwnRoom { room_type: change.full_room_type })
   returning = if placed[at] is :housed(_) { [at] } else { companions(situation, at) }
-  is_oversold = rooms_left(situation, situation.stays.map(booked_room), full, night) < 0
+  was_oversold = rooms_left(situation, situation.stays.map(booked_room), full, night) < 0
   rooms_left(situation, moved(situation, placed, returning, :as_booked), full, night) < 0
     and match change.cause {
-      :oversold => booked_that(situation, at, change) and is_oversold
-      :chain => booked_that(situation, at, change) and not is_oversold
+      :oversold => booked_that(situation, at, change) and was_oversold
+      :chain => booked_that(situation, at, change) and not was_oversold
       :party => any other in returning { other != at and booked_that(situation, other, change) }
     }
 }
@@ -40,6 +47,7 @@ pub fn pass(ledger: Ledger, outcomes: [Outcome], lists: Companions) -> Bool {
   proved require ledger.placed == outcomes.map(outcome => outcome.placement)
   proved require lists_companions(ledger.situation, lists)
   claim if result { explains_each_change(ledger.situation, outcomes) }
+  claim if result { only_changes_if_oversold(ledger.situation, outcomes) }
 
   booked =
     ledger.situation.stays.map(stay => Placement.housed(OwnRoom { room_type: stay.room_type }))
@@ -50,7 +58,13 @@ pub fn pass(ledger: Ledger, outcomes: [Outcome], lists: Companions) -> Bool {
     }
   }
 
-  true
+  outcomes.all(outcome => outcome.change is none) or is_oversold(sold)
+}
+
+fn is_oversold(sold: Ledger) -> Bool {
+  claim if result { overfills_a_room(sold.situation, sold.placed) }
+
+  all_rooms(sold.situation).any(room => sold.nights.any(night => sold.left_on(room, night) < 0))
 }
 
 fn is_explained(ledger: Ledger, sold: Ledger, lists: Companions, at: Int, change: Change) -> Bool {

@@ -64,3 +64,13 @@ test "no night explains a change if the booked room is free" {
     any_change(),
   )
 }
+
+test "two guests who fit as they booked can't force each other to move" {
+  situation = hotel_with(
+    [rooms("single", 1, [upgrade("double")]), rooms("double", 1, [upgrade("single")])],
+    [stay("a", "single", 1, 2), stay("b", "double", 1, 2)],
+  )
+
+  change = Change { cost: 0, night: day(1), full_room_type: "single", cause: :chain }
+  expect not allows(situation, [housed("double"), housed("single")], 0, change)
+}

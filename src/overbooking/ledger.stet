@@ -14,7 +14,7 @@ pub spec fn rooms_left(
   rooms_open(situation, room, night) - guests(situation, placed, room, night)
 }
 
-spec fn rooms_open(situation: Situation, room: Placement, night: Int) -> Int {
+pub spec fn rooms_open(situation: Situation, room: Placement, night: Int) -> Int {
   match room {
     :housed(own) => {
       room_type = situation.room_types.first_where(each => each.name == own.room_type) else return 0
@@ -65,7 +65,7 @@ pub type Ledger {
   pub readonly situation: read Situation,
   pub readonly placed: [Placement],
   spans: List<Span>,                    // For each stay.
-  nights: List<Int>,                    // The turning nights, in order.
+  pub readonly nights: List<Int>,       // The turning nights, in order.
   left: Map<Placement, Map<Int, Int>>,  // For each room type, on those nights.
 }
   claim @placed.size == @situation.stays.size and @spans.size == @situation.stays.size

@@ -28,8 +28,26 @@ Mistake is Shown {
   }
 }
 
+// The rules find a room type or an upgrade by its name, so a name has to mean just one.
+pub spec fn names_are_distinct(situation: Situation) -> Bool {
+  are_distinct(situation.room_types.map(room_type => room_type.name))
+    and are_distinct(situation.nearby.map(hotel => hotel.name))
+    and every room_type in situation.room_types {
+      are_distinct(room_type.upgrades.map(each => each.to))
+    }
+    and every hotel in situation.nearby { are_distinct(hotel.offers.map(offer => offer.room_type)) }
+}
+
+spec fn are_distinct(names: [Text]) -> Bool {
+  every at, name in names {
+    every earlier in 0..at { names[earlier] != name }
+  }
+}
+
 // Fails with the first mistake, if there is one.
 pub fn check(situation: Situation) {
+  claim if succeeds { names_are_distinct(situation) }
+
   check_distinct("room type", situation.room_types.map(room_type => room_type.name))
   check_distinct("booking", situation.stays.map(stay => stay.id))
   check_distinct("hotel", situation.nearby.map(hotel => hotel.name))
@@ -46,6 +64,8 @@ pub fn check(situation: Situation) {
 }
 
 fn check_distinct(what: Str, names: [Text]) {
+  claim succeeds == are_distinct(names)
+
   var seen = Set<Text>()
   for name in names {
     if not seen.add(name) { fail Mistake.repeated(what, name) }
@@ -58,6 +78,8 @@ fn find_room_type(situation: Situation, name: Str, named_by: Str) -> read RoomTy
 }
 
 fn check_room_type(situation: Situation, room_type: RoomType) {
+  claim if succeeds { are_distinct(room_type.upgrades.map(each => each.to)) }
+
   check_distinct("the upgrade from '{room_type.name}' to", room_type.upgrades.map(each => each.to))
   for upgrade in room_type.upgrades {
     if upgrade.to == room_type.name { fail Mistake.upgrade_to_itself(room_type.name) }
@@ -72,6 +94,8 @@ fn check_room_type(situation: Situation, room_type: RoomType) {
 }
 
 fn check_hotel(situation: Situation, hotel: Hotel) {
+  claim if succeeds { are_distinct(hotel.offers.map(offer => offer.room_type)) }
+
   check_distinct("in '{hotel.name}', room type", hotel.offers.map(offer => offer.room_type))
   for offer in hotel.offers {
     if offer.replaces is some(names) {

@@ -1,6 +1,6 @@
 // The rule that nobody goes without a room that guests of lower rank are keeping, and its check.
-import ./capacity { sleeps }
-import ./ledger { Destination, Ledger, are_bookings, moved, rooms_left }
+import ./capacity { needs_room, sleeps }
+import ./ledger { Destination, Ledger, are_bookings, booked_room, moved, rooms_left, rooms_open }
 import ./options { Shortage, may_go, overfills_a_room }
 import ./parties { Companions, companions, lists_companions }
 import ./plan { Placement }
@@ -179,5 +179,70 @@ proof fn clearing_frees(
       sleeps(situation, after, at, room, night)
         or would_free(situation, placed, highest, at, room, night)
     }
+  }
+}
+
+// Whether this is one of the stay's nights, and guests who have checked in fill its booked type.
+pub spec fn is_full_of_checked_in_guests(
+  situation: Situation,
+  placed: [Placement],
+  stay: Stay,
+  night: Int,
+) -> Bool {
+  needs_room(situation, stay, night)
+    and rooms_open(situation, booked_room(stay), night)
+      <= range_list(0, placed.size).count(other => {
+        sleeps(situation, placed, other, booked_room(stay), night)
+          and situation.stays[other].checked_in
+      })
+}
+
+pub proof fn only_yields_to_checked_in_guests(situation: Situation, placed: [Placement], at: Int) {
+  require are_respected(situation, placed), not overfills_a_room(situation, placed)
+  require 0 <= at < placed.size, situation.stays[at].checked_in, placed[at] is :unresolved
+  claim any night: Int {
+    is_full_of_checked_in_guests(situation, placed, situation.stays[at], night)
+  }
+
+  stay = situation.stays[at]
+  cleared = cleared_for(situation, placed, [at])
+  trial = moved(situation, cleared, [at], :as_booked)
+  prove companions(situation, at) == [at]
+  prove may_go(situation, [at], :as_booked)
+  prove overfills_a_room(situation, trial)
+  prove trial == cleared.with_item_at(at, booked_room(stay))
+  prove every room: Placement {
+    every night: Int {
+      if rooms_left(situation, trial, room, night) < 0 {
+        is_full_of_checked_in_guests(situation, placed, stay, night)
+      }
+    }
+  } by {
+    ledger.one_moves(situation, cleared, at, booked_room(stay), room, night)
+    clearing_leaves_checked_in_guests(situation, placed, at, room, night)
+    prove rooms_left(situation, placed, room, night) >= 0
+  }
+}
+
+proof fn clearing_leaves_checked_in_guests(
+  situation: Situation,
+  placed: [Placement],
+  at: Int,
+  room: Placement,
+  night: Int,
+) {
+  require placed.size == situation.stays.size, 0 <= at < placed.size, situation.stays[at].checked_in
+
+  spec staying = range_list(0, placed.size).count(
+    other => sleeps(situation, placed, other, room, night) and situation.stays[other].checked_in
+  )
+  claim if room is not :unresolved {
+    capacity.guests(situation, cleared_for(situation, placed, [at]), room, night)
+      <= staying
+      <= capacity.guests(situation, placed, room, night)
+  }
+
+  prove every other, stay in situation.stays {
+    stay.checked_in or gives_way(situation, other, [at])
   }
 }
