@@ -2,11 +2,16 @@
 """Runs the built program on hotels of a real size, where it can't try every plan."""
 import collections
 import datetime
+import decimal
 import json
 import os
 import random
 import subprocess
+import sys
 import time
+
+sys.path.insert(0, os.path.join(os.path.dirname(__file__), "helpers"))
+import recount
 
 SHARES = {"standard": 50, "superior": 25, "deluxe": 13, "junior": 7, "suite": 5}
 TYPES = list(SHARES)
@@ -16,12 +21,12 @@ def day(number):
     return str(datetime.date(2027, 3, 1) + datetime.timedelta(number))
 
 
-def full_hotel(rooms, nights, undersold_share):
+def full_hotel(rooms, nights, undersold_share, shares=SHARES, seed=None):
     """Every room is taken on every night, but a share of its guests booked the type below."""
-    rng = random.Random(rooms)
+    rng = random.Random(rooms if seed is None else seed)
     room_types, stays = [], []
     for level, name in enumerate(TYPES):
-        count = rooms * SHARES[name] // 100
+        count = rooms * shares[name] // 100
         upgrades = [{"to": to, "cost_per_night": 10} for to in TYPES[level + 1 : level + 2]]
         room_types.append({"name": name, "rooms": count, "upgrades": upgrades})
         for _ in range(count):
@@ -49,24 +54,38 @@ def full_hotel(rooms, nights, undersold_share):
     return {"today": day(0), "room_types": room_types, "stays": stays, "nearby": nearby}
 
 
-def run(situation, *options):
+def run(situation, *options, exit_code=0):
     started = time.monotonic()
     command = [os.environ["PROGRAM"], *options]
     ended = subprocess.run(command, input=json.dumps(situation), capture_output=True, text=True)
     print(f"{len(situation['stays'])} bookings took {time.monotonic() - started:.1f} s")
-    assert ended.returncode == 0, (ended.returncode, ended.stderr)
+    assert ended.returncode == exit_code, (ended.returncode, ended.stderr)
     return ended.stdout
 
 
+def checked_plan(situation, exit_code=0):
+    plan = json.loads(run(situation, "--json", exit_code=exit_code), parse_float=decimal.Decimal)
+    recount.check_plan(situation, plan)
+    return plan
+
+
+def with_status(situation, plan, status):
+    pairs = zip(situation["stays"], plan["outcomes"])
+    return [stay for stay, outcome in pairs if outcome["placement"]["status"] == status]
+
+
 def relocated(situation):
-    outcomes = json.loads(run(situation, "--json"))["outcomes"]
-    assert [each["booking"] for each in outcomes] == [stay["id"] for stay in situation["stays"]]
-    pairs = zip(situation["stays"], outcomes)
-    return [stay for stay, outcome in pairs if outcome["placement"]["status"] == "relocated"]
+    return with_status(situation, checked_plan(situation), "relocated")
 
 
 def chains_of_upgrades_keep_everybody():
     assert relocated(full_hotel(rooms=500, nights=30, undersold_share=0.3)) == []
+
+
+def small_hotels_with_no_room_to_spare_keep_everybody():
+    for seed in range(20):
+        shares = dict.fromkeys(TYPES, 20)
+        assert relocated(full_hotel(25, 14, undersold_share=0.4, shares=shares, seed=seed)) == []
 
 
 def a_closed_floor_moves_guests_of_low_priority_and_no_more_than_it_must():
@@ -90,6 +109,30 @@ def a_conference_moves_as_one_party():
     assert relocated(situation) == [stay for stay in situation["stays"] if stay["party"]]
 
 
+def with_too_few_rooms_nearby_the_lowest_ranks_go_without():
+    situation = full_hotel(rooms=200, nights=10, undersold_share=0.1)
+    standard = situation["room_types"][0]
+    standard["accessible"] = True
+    standard["closures"] = [{"rooms": 30, "first_night": day(1), "last_night": day(5)}]
+    for hotel in situation["nearby"]:
+        spare = hotel["offers"][0]["spare"][0]
+        hotel["offers"][0]["spare"] = [
+            {**spare, "rooms": 4, "last_night": day(2)},
+            {**spare, "rooms": 5, "first_night": day(3), "price_per_night": 101.25},
+        ]
+    for stay in situation["stays"][::10]:
+        stay["needs_accessible"] = stay["room_type"] == "standard"
+
+    plan = checked_plan(situation, exit_code=1)
+    recount.check_table(situation, plan, run(situation, exit_code=1))
+    assert len(with_status(situation, plan, "relocated")) >= 10
+    for stay in with_status(situation, plan, "unresolved"):
+        assert not stay["checked_in"] and not stay.get("needs_accessible"), stay
+        assert stay["priority"] == 0, stay
+
+
 chains_of_upgrades_keep_everybody()
+small_hotels_with_no_room_to_spare_keep_everybody()
 a_closed_floor_moves_guests_of_low_priority_and_no_more_than_it_must()
 a_conference_moves_as_one_party()
+with_too_few_rooms_nearby_the_lowest_ranks_go_without()

@@ -1,0 +1,128 @@
+"""Works a printed plan out again, night by night, from the situation alone."""
+import collections
+import datetime
+import decimal
+import re
+
+
+def nights(first, last):
+    first, last = map(datetime.date.fromisoformat, (first, last))
+    return [str(first + datetime.timedelta(days)) for days in range((last - first).days + 1)]
+
+
+def nights_left(situation, stay):
+    return nights(max(situation["today"], stay["arrival"]), stay["departure"])[:-1]
+
+
+def rooms_and_prices(situation):
+    """Both are keyed by hotel, room type and night. Our own hotel is None."""
+    rooms, prices = collections.Counter(), {}
+    last_night = max(stay["departure"] for stay in situation["stays"])
+    for room_type in situation["room_types"]:
+        for night in nights(situation["today"], last_night):
+            rooms[None, room_type["name"], night] = room_type["rooms"]
+        for closure in room_type.get("closures", []):
+            for night in nights(closure["first_night"], closure["last_night"]):
+                rooms[None, room_type["name"], night] -= closure["rooms"]
+
+    for hotel in situation["nearby"]:
+        for offer in hotel["offers"]:
+            for spare in offer["spare"]:
+                for night in nights(spare["first_night"], spare["last_night"]):
+                    cell = hotel["name"], offer["room_type"], night
+                    rooms[cell] = spare["rooms"]
+                    prices[cell] = decimal.Decimal(str(spare["price_per_night"]))
+
+    return rooms, prices
+
+
+def cells(situation, stay, placement=None):
+    """The rooms that a stay takes in a placement, or as it was booked."""
+    placement = placement or {"status": "housed", "room_type": stay["room_type"]}
+    if placement["status"] == "unresolved":
+        return []
+    room = placement.get("hotel"), placement["room_type"]
+    return [(*room, night) for night in nights_left(situation, stay)]
+
+
+def companions(situation, stay):
+    """The stays that can only be housed together with this one."""
+    staying = (each for each in situation["stays"] if each["departure"] > situation["today"])
+    party = [each for each in staying if each["party"] == stay["party"]] if stay["party"] else []
+    return [stay] if not party or any(each["checked_in"] for each in party) else party
+
+
+def cost_of(situation, prices, stay, placement):
+    taken = cells(situation, stay, placement)
+    if placement["status"] != "housed":
+        return sum(prices[cell] for cell in taken)
+    [booked] = [each for each in situation["room_types"] if each["name"] == stay["room_type"]]
+    [upgrade] = [each for each in booked["upgrades"] if each["to"] == placement["room_type"]]
+    return upgrade["cost_per_night"] * len(taken)
+
+
+def check_plan(situation, plan):
+    stays, outcomes = situation["stays"], plan["outcomes"]
+    assert [each["booking"] for each in outcomes] == [stay["id"] for stay in stays]
+    placed = {each["booking"]: each["placement"] for each in outcomes}
+    booked = {stay["id"]: cells(situation, stay) for stay in stays}
+    rooms, prices = rooms_and_prices(situation)
+    sold = collections.Counter(cell for each in booked.values() for cell in each)
+    taken = collections.Counter(
+        cell for stay in stays for cell in cells(situation, stay, placed[stay["id"]])
+    )
+    assert all(count <= rooms[cell] for cell, count in taken.items())
+
+    total = 0
+    for stay, outcome in zip(stays, outcomes):
+        placement, change = outcome["placement"], outcome.get("change")
+        is_as_booked = placement == {"status": "housed", "room_type": stay["room_type"]}
+        assert (change is None) == is_as_booked, outcome
+        if is_as_booked:
+            continue
+
+        assert change["cost"] == cost_of(situation, prices, stay, placement), outcome
+        total += change["cost"]
+        returning = [stay] if placement["status"] == "housed" else companions(situation, stay)
+        hotels = {(placed[each["id"]]["status"], placed[each["id"]].get("hotel")) for each in returning}
+        assert len(hotels) == 1, outcome
+
+        named = None, change["full_room_type"], change["night"]
+        needed = sum(named in booked[each["id"]] for each in returning)
+        assert taken[named] + needed > rooms[named], outcome
+        if named in booked[stay["id"]]:
+            assert change["cause"] == ("oversold" if sold[named] > rooms[named] else "chain"), outcome
+        else:
+            assert change["cause"] == "party", outcome
+
+    assert plan["total_cost"] == total
+
+
+def check_table(situation, plan, text):
+    """The table for staff has to say just what the JSON does."""
+    destinations = {
+        "housed": "upgraded to {room_type}",
+        "relocated": "relocated to {hotel} ({room_type})",
+        "unresolved": "UNRESOLVED",
+    }
+    reasons = {
+        "oversold": "{} is oversold",
+        "chain": "{} is needed for an upgrade",
+        "party": "its party is short of {}",
+    }
+    rows, upgraded = [], 0
+    for stay, outcome in zip(situation["stays"], plan["outcomes"]):
+        placement, change = outcome["placement"], outcome.get("change")
+        if change:
+            upgraded += placement["status"] == "housed"
+            now = destinations[placement["status"]].format(**placement)
+            why = reasons[change["cause"]].format(change["full_room_type"])
+            rows.append([stay["id"], stay["room_type"], now, str(change["cost"]), change["night"], why])
+
+    table, totals = text.split("\n\n")
+    assert [re.split(" {2,}", line) for line in table.splitlines()[1:]] == rows
+    count = collections.Counter(each["placement"]["status"] for each in plan["outcomes"])
+    assert totals.splitlines()[0] == (
+        f"{count['housed']} housed ({upgraded} upgraded), {count['relocated']} relocated, "
+        f"{count['unresolved']} unresolved. Total cost: {plan['total_cost']}"
+    )
