@@ -1,14 +1,32 @@
 // Compares the library with the model, on small hotels that are made at random.
+import time { Date }
 import ./overbooking
+import ./overbooking/audit
 import ./overbooking/drawn { some_situation }
 import ./overbooking/explain
 import ./overbooking/model
 import ./overbooking/plan { OwnRoom, Placement, Plan }
 import ./overbooking/problem { Problem }
 import ./overbooking/search
-import ./overbooking/situation { Situation }
+import ./overbooking/situation { Situation, Stay }
 
 fn placements(plan: Plan) -> List<Placement> { plan.outcomes.map(outcome => outcome.placement) }
+
+// How little a night explains, by the rule in NOTES.md.
+fn doubt(
+  situation: Situation,
+  placed: [Placement],
+  guest: Stay,
+  night: Date,
+) -> (Bool, Bool, Date) {
+  booked = model.as_booked(guest)
+  has_free_upgrade = model.options(situation, guest).any(((room, _)) => {
+    room is :housed(_) and room != booked and model.rooms_left(situation, placed, room, night) > 0
+  })
+
+  unsold = model.rooms_left(situation, situation.stays.map(model.as_booked), booked, night)
+  (has_free_upgrade, unsold >= 0, night)
+}
 
 fn expect_sound(situation: Situation, plan: Plan) {
   placed = placements(plan)
@@ -36,12 +54,16 @@ fn expect_sound(situation: Situation, plan: Plan) {
     }
 
     expect model.rooms_left(situation, restored, full, change.night) < 0
+    short_nights = model.nights_left(situation, guest)
+      .filter(night => model.rooms_left(situation, restored, model.as_booked(guest), night) < 0)
+    expect (change.cause is :party) == short_nights.is_empty()
     if change.cause is :party {
       expect guest.party is not none
       continue
     }
 
     expect full == model.as_booked(guest) and model.nights_left(situation, guest).has(change.night)
+    expect change.night == short_nights.min_by(night => doubt(situation, placed, guest, night))
     unsold = model.rooms_left(situation, situation.stays.map(model.as_booked), full, change.night)
     expect (change.cause is :oversold) == (unsold < 0)
   }
@@ -69,5 +91,7 @@ test "a search that has run out of work still ends with a sound plan" {
   problem = Problem(situation)
   outcomes = explain.outcomes(situation, problem, search.solve(problem, max_work: 0).board)
   total_cost = outcomes.sum(outcome => outcome.change?.cost else 0)
-  expect_sound(situation, Plan { outcomes, total_cost, is_surely_best: false })
+  plan = Plan { outcomes, total_cost, is_surely_best: false }
+  expect_sound(situation, plan)
+  audit.confirm(situation, plan)
 }
