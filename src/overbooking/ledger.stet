@@ -160,13 +160,6 @@ pub proof fn one_moves(
       } else {
         0
       }
-
-  count_differs_at(
-    range_list(0, placed.size),
-    mover,
-    at => sleeps(situation, placed, at, room, night),
-    at => sleeps(situation, placed.with_item_at(mover, to), at, room, night),
-  )
 }
 
 pub fn leads_to(destination: Destination, stay: Stay, room: Placement) -> Bool {

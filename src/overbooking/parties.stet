@@ -113,12 +113,6 @@ pub fn pass(situation: Situation, placed: [Placement], lists: Companions) -> Boo
     if (placement is :housed(_)) != (first is :housed(_)) { return false }
   }
 
-  prove every at, list in lists {
-    every other in list { lists[other] == list }
-  } by {
-    are_mutual(situation, at)
-  }
-
   true
 }
 

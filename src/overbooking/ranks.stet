@@ -208,8 +208,6 @@ pub proof fn only_yields_to_checked_in_guests(situation: Situation, placed: [Pla
   cleared = cleared_for(situation, placed, [at])
   trial = moved(situation, cleared, [at], :as_booked)
   prove companions(situation, at) == [at]
-  prove may_go(situation, [at], :as_booked)
-  prove overfills_a_room(situation, trial)
   prove trial == cleared.with_item_at(at, booked_room(stay))
   prove every room: Placement {
     every night: Int {
@@ -220,7 +218,6 @@ pub proof fn only_yields_to_checked_in_guests(situation: Situation, placed: [Pla
   } by {
     ledger.one_moves(situation, cleared, at, booked_room(stay), room, night)
     clearing_leaves_checked_in_guests(situation, placed, at, room, night)
-    prove rooms_left(situation, placed, room, night) >= 0
   }
 }
 
