@@ -8,12 +8,16 @@ import ./situation { Situation, Stay }
 pub spec fn companions(situation: Situation, at: Int) -> [Int] {
   require 0 <= at < situation.stays.size
 
-  party = situation.stays[at].party_on(situation.today) else return [at]
-  if has_arrived(situation, party) { [at] } else { members(situation, party, situation.stays.size) }
+  party = situation.stays[at].party else return [at]
+  if not belongs(situation, situation.stays[at], party) or has_arrived(situation, party) {
+    return [at]
+  }
+
+  members(situation, party, situation.stays.size)
 }
 
 pub spec fn is_held_here(situation: Situation, stay: Stay) -> Bool {
-  stay.party_on(situation.today) is some(party) and has_arrived(situation, party)
+  stay.party is some(party) and belongs(situation, stay, party) and has_arrived(situation, party)
 }
 
 pub fn must_stay(situation: Situation, stay: Stay) -> Bool {
@@ -36,6 +40,7 @@ spec fn members(situation: Situation, party: Text, count: Int) -> [Int] {
   range_list(0, count).filter(at => belongs(situation, situation.stays[at], party))
 }
 
+// A guest who has left is no longer part of their party.
 spec fn belongs(situation: Situation, stay: Stay, party: Text) -> Bool {
   stay.party == party and situation.today < stay.departure
 }
