@@ -30,3 +30,11 @@ test "guests who move free their rooms and take others" {
   expect nights().map(night => ledger.left_after([0, 1], :all_in(inn_room), inn_room, night))
     == [0, 0, -1, -1, 0, 0, 0, 0, 0, 1]
 }
+
+// A check that missed one of these nights would refuse a sound plan.
+test "the turning nights are today, and each later one on which something begins or has ended" {
+  expect turning_nights(Situation { ..two_guests(), nearby: [] })
+    == [1, 2, 3, 4, 7, 9].map(number => day(number).day_number())
+  expect turning_nights(Situation { ..two_guests(), today: day(0), stays: [] })
+    == [0, 1, 3, 7, 32].map(number => day(number).day_number())
+}

@@ -22,6 +22,8 @@ fn remedy(problem: Problem, edit board: Board, ranks: [Int], group: Int) {
     if board.overfull.is_empty()
         or move_one_aside(problem, edit board)
         or (is_unresolved and turn_out_lower_ranks(problem, edit board, ranks, group)) {
+      // The search would never end if a remedy could undo another.
+      if not board.harm.is_less_than(Harm.zero()) { panic("a remedy lessens the harm") }
       board.keep(problem)
       return
     }

@@ -5,7 +5,7 @@ import ./drawn { full_hotel, some_situation }
 import ./explain
 import ./model
 import ./plan { OwnRoom, Placement }
-import ./samples { day, inn }
+import ./samples { day, hotel_with, inn, rooms, stay }
 import ./situation { Situation, Stay }
 
 fn placements(situation: Situation) -> List<Placement> {
@@ -19,20 +19,49 @@ test "upgrades keep everybody in a hotel that's full on every night" {
   expect placements(full_hotel(u32(each(0..150)))).all(placement => placement is :housed(_))
 }
 
-// It's a limited search, and as of now it misses in 1 of these 500.
-test "the limited search nearly always loses the same ranks as the best plan does" {
+// The limits are what it achieves today, so that a change which makes it worse is noticed.
+test "the limited search nearly always finds the best plan" {
   set_time_limit(120s)
-  var missed = List<Int>()
+  var worse = List<Int>(), worse_losses = List<Int>()
   for seed in 0..500 {
     situation = some_situation(u32(seed), 6, 2)
     best = model.least_badness(situation) else panic("everybody can be unresolved")
-    losses = 2 * situation.stays.size
-    if model.badness(situation, placements(situation))[..losses] != best[..losses] {
-      missed.push(seed)
-    }
+    found = model.badness(situation, placements(situation))
+    losses = 2 * situation.stays.size  // The unresolved and the relocated, by rank.
+    if found != best { worse.push(seed) }
+    if found[..losses] != best[..losses] { worse_losses.push(seed) }
   }
 
-  expect missed.size <= 1
+  expect worse_losses.size <= 1
+  expect worse.size <= 2
+}
+
+test "guests are housed by their party's highest rank, and then by its last departure" {
+  stays = [
+    stay("late", "single", 1, 9),
+    stay("early", "single", 1, 3),
+    stay("aide", "single", 1, 2, priority: -1, party: "p"),
+    stay("envoy", "single", 1, 9, priority: 1, party: "p"),
+    stay("in", "single", 0, 9, priority: -1, checked_in: true),
+  ]
+
+  problem = Problem(hotel_with([rooms("single", 1)], stays))
+  expect housing_order(problem).map(group => problem.groups[group].members)
+    == [[4], [2, 3], [1], [0]]
+}
+
+test "a relocated guest changes places with one of the same rank who costs less to relocate" {
+  stays = [stay("long", "single", 1, 9), stay("short", "single", 2, 3)]
+  problem = Problem(hotel_with([rooms("single", 1)], stays, [inn("Inn", 1, 80)]))
+
+  // Choice 0 is the booked room, and choice 1 the inn.
+  var board = Board(problem)
+  for booking, choice in [1, 0] { board.choose(problem, booking, choice) }
+  board.keep(problem)
+
+  var search = Search { board, order: [0, 1], tried_at: [-1, -1], max_work: usual_max_work }
+  search.refine(problem)
+  expect search.board.chosen == [0, 1]
 }
 
 // If no two guests have the same rank, the best plan serves them one by one from the highest down.
@@ -56,8 +85,8 @@ test "with no upgrades, guests and parties keep their rooms strictly in order of
   set_time_limit(120s)
   var situation = ranked_hotel(u32(each(0..8)), 200, 40)
   for edit room_type in situation.room_types { room_type.upgrades.clear() }
-  for edit stay in situation.stays {
-    if stay.checked_in { stay.party = none }
+  for edit guest in situation.stays {
+    if guest.checked_in { guest.party = none }
   }
 
   situation.nearby = [inn("Inn", each(0, 200), 80, accessible: true)]
@@ -83,8 +112,8 @@ fn has_room(situation: Situation, placed: [Placement], at: Int) -> Bool {
 test "on one night, guests are housed and then relocated strictly in order of rank" {
   set_time_limit(120s)
   var situation = ranked_hotel(u32(each(0..12)), 150, 50)
-  for edit stay in situation.stays {
-    stay = Stay { ..stay, arrival: day(1), departure: day(2), party: none }
+  for edit guest in situation.stays {
+    guest = Stay { ..guest, arrival: day(1), departure: day(2), party: none }
   }
 
   spare_rooms = each(0, 20)
@@ -92,11 +121,11 @@ test "on one night, guests are housed and then relocated strictly in order of ra
   var housed = List<Stay>(), relocated = 0
   found = placements(situation)
   for at in highest_first(situation.stays) {
-    stay = situation.stays[at]
-    if all_fit(situation, housed + [stay]) {
-      housed.push(stay)
+    guest = situation.stays[at]
+    if all_fit(situation, housed + [guest]) {
+      housed.push(guest)
       expect found[at] is :housed(_)
-    } else if relocated < spare_rooms and not stay.checked_in {
+    } else if relocated < spare_rooms and not guest.checked_in {
       relocated += 1
       expect found[at] is :relocated(_)
     } else {
@@ -114,7 +143,7 @@ fn all_fit(situation: Situation, guests: [Stay]) -> Bool {
   var sets: List<List<Placement>> = [[]]
   for room in types { sets.append(sets.map(set => set + [room])) }
   sets.all(set => {
-    permitted.count(rooms => rooms.all(room => set.has(room)))
+    permitted.count(mine => mine.all(room => set.has(room)))
       <= set.sum(room => model.rooms_for(situation, room, day(1)))
   })
 }
