@@ -1,6 +1,7 @@
 # Notes
 
 ## Open questions about the spec
+- **How far must the search go before it relocates a guest?** Ruling out every chain of upgrades can take too long in a large hotel. So rules 7 and 8 say what has to hold at every size. Beyond that the search does its best, here and in the answers below, and `is_surely_best` says whether it ruled out every better plan.
 - **May a required accessible room be lost when there is none to give?** If no accessible room can be found here or nearby, the booking is unresolved. It's never put in another kind of room. A guest who has checked in isn't turned out to free one, even if they don't need it.
 - **May part of a party be unresolved?** No: a party is housed, relocated or unresolved as a whole, even if that leaves rooms empty. But once a member has checked in, the party stays here, and only the members who don't fit are unresolved.
 - **May a guest who has checked in be upgraded, or unresolved?** Upgraded, yes, since their own floor may be the one that closes. Unresolved only if the guests who have checked in don't fit even by themselves.
@@ -12,9 +13,14 @@
 2. A guest who has checked in is never sent to another hotel.
 3. A guest who needs an accessible room is never given any other kind.
 4. Every booking appears exactly once, as housed, relocated or unresolved.
-5. A party is never split between hotels.
+5. A party is never split between hotels, and is only unresolved in part once a member has checked in.
 6. A guest only gets the room type that they booked, or one that staff permitted in its place.
-7. Nobody is moved without need: chains of upgrades are tried first, and each change names a night that forced it.
+7. Nobody is moved without need: chains of upgrades are tried first, and each change names a night that forced it. At every size:
+   - Nobody moves if everybody fits as booked.
+   - Taking any change back would overfill the room type that it names, on the night that it names.
+   - Nobody is relocated or unresolved if a room is free for them, or if moving one other booking would free one. README.md lists the moves that count.
+8. Nobody is unresolved who would have a room if the guests of lower rank gave up theirs. A party ranks as its highest member, and has room if it fits as booked or all in one room type.
+9. Every booking that's moved has a change, and no other has. Each cost is the listed price, and the total is their sum.
 
 ## Other rules
 - Upgrades don't add up: permitting standard to superior and superior to suite doesn't let a standard guest have a suite. It lets a superior guest move up to make room.

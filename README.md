@@ -45,22 +45,42 @@ Guests are ranked by whether they've checked in, then by whether they need an ac
 4. The lowest cost.
 5. The fewest upgrades, given to the guests of highest priority.
 
-If only a few guests have to move, it rules out every better plan. Otherwise its search is limited, and the output says so (`is_surely_best` is false): a better plan may exist, even one that moves fewer guests. With a floor closed, 200 rooms over two weeks take a few seconds, 500 rooms over a month about ten, and 3,000 rooms over a week about half a minute.
+If only a few guests have to move, it rules out every better plan. Otherwise its search is limited, and the output says so (`is_surely_best` is false): a better plan may exist, even one that moves fewer guests, though never by one of the simple moves below. With a floor closed, 200 rooms over two weeks take a few seconds, 500 rooms over a month about ten, and 3,000 rooms over a week about half a minute.
 
 ## What's proved, and what's tested
 
-These rules are **checked on every call**. It's proved that `resolve` only returns a plan that passed the check, and that such a plan keeps them. The search itself isn't proved: if it broke one, `resolve` would panic.
+The rules below are **checked on every call**, at every size. It's proved that `resolve` only returns a plan that passed [the check](src/overbooking/audit.stet), and that such a plan keeps them. The search itself isn't proved: if it broke one, `resolve` would panic.
+
+Rooms and guests:
 
 - No room type, here or nearby, holds more bookings than it has rooms open or spare, on any night from `today` on.
 - A guest who has checked in is never relocated.
 - A guest who needs an accessible room is never given another kind.
 - Every booking appears exactly once, as housed, relocated or unresolved.
-- If one member of a party is relocated, all who have a night left go to the same hotel.
+- If one member of a party is relocated, all who have a night left go to the same hotel. Until one of those has checked in, they're also only unresolved together.
 - A guest only gets the type that they booked, a permitted upgrade, or a nearby room that may replace it.
 
-A plan that left everybody unresolved would keep those rules too. The rest is **only tested**:
+The changes:
 
-- That the plan is the best, by comparing it with every possible plan for small random hotels.
-- That chains of upgrades come before relocation in large ones, on a full hotel of 500 rooms in which everybody can be kept.
-- The costs, the nights that forced each change, and that a party is unresolved as a whole, against a night-by-night model.
-- Reading the input, refusing mistakes in it, and printing the plan.
+- A booking has a change exactly if it isn't housed in the type that was booked.
+- Each cost is the listed price for the nights that are left, or nothing if the booking is unresolved. `total_cost` is their sum.
+- Taking a change back would overfill the room type that it names, on the night that it names. A party that was sent away is taken back together.
+- If the cause is `oversold` or `chain`, those are the guest's own type and night, and it's `oversold` exactly if more of that type were sold than are open. If it's `party`, they're another member's.
+
+Who moves:
+
+- If everybody fits in the room that they booked, nobody moves.
+- Nobody is relocated if a room that they may have is free here for their whole stay, or would be once **one** other booking had moved. That booking may take another permitted room here. If it has no party and is of lower rank, it may also go nearby.
+- Nobody is unresolved if such a room is free here or nearby, or would be once one other booking had moved: within its hotel, or to another hotel if it has no party, whatever its rank.
+- Nobody is unresolved who would fit, here or nearby, if all the guests of lower rank gave up their rooms. So a guest who has checked in is only unresolved if, on one of their nights, others who have checked in fill the type that they booked.
+
+In the last three, a party that hasn't begun to check in counts as one guest, with the rank of its highest member. It fits if its members all fit in the types that they booked, or all in one type, and the one other booking may be a member. The proof stops there: it doesn't cover other mixes of rooms for a party, or chains that move two or more other bookings.
+
+The rest is **only tested**:
+
+- That valid input gets a plan, with no panic. The search ends by trying each of the moves above, and that step is tested from careless plans of random hotels. The checks on who moves are also compared with a night-by-night model.
+- Longer chains of upgrades, on 170 small hotels that are full on every night and on one of 500 rooms, in all of which everybody can be kept. The search for these is limited, so it may miss one elsewhere.
+- That the plan is the best when `is_surely_best` says so, by comparing it with every possible plan for random hotels of six stays.
+- The order of ranks in the limited search that large hotels rely on, run by itself. It's exact on hotels of 150 to 200 stays that have one night or no upgrades, and it finds the best plan for 498 of 500 hotels of six stays.
+- Which night is named if several are short, and that a `party` guest's own room is free.
+- Reading the input, refusing mistakes in it, and printing the plan. test/large.py works out each printed change again for hotels of up to 5,000 bookings.
