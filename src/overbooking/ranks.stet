@@ -207,7 +207,6 @@ pub proof fn only_yields_to_checked_in_guests(situation: Situation, placed: [Pla
   stay = situation.stays[at]
   cleared = cleared_for(situation, placed, [at])
   trial = moved(situation, cleared, [at], :as_booked)
-  prove companions(situation, at) == [at]
   prove trial == cleared.with_item_at(at, booked_room(stay))
   prove every room: Placement {
     every night: Int {
