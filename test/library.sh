@@ -7,11 +7,18 @@ stet new caller tool empty
 cd caller
 stet add "$project/src" hotel/overbooking
 
-# Runs one of this project's programs with the package in place of the source.
-run_as_user() {
-  sed 's|^import /src/|import hotel/|' "$project/$1" > src/main.stet
-  stet run src/main.stet
-}
-
-printed=$(run_as_user examples/library.stet)
+sed 's|^import /src/|import hotel/|' "$project/examples/library.stet" > src/main.stet
+printed=$(stet run src/main.stet)
 [ "$printed" = 'Berg moves because of 2027-03-03, which costs 80.00' ] || { echo "$printed"; exit 1; }
+
+# A caller can name every type that goes into resolve or comes out of it.
+{
+  echo 'import hotel/overbooking'
+  for module in situation plan mistakes; do
+    sed -nE 's/^pub (data|type) ([A-Za-z]+).*/pub type \2 = overbooking.\2/p' \
+      "$project/src/overbooking/$module.stet"
+  done
+  echo 'fn main() {}'
+} > src/main.stet
+grep -q overbooking.Situation src/main.stet
+stet check --fix
