@@ -33,6 +33,8 @@ The input is JSON, as in [the example](examples/floor-closure.json). Fields in b
 
 ## The library
 
+In your own project, run `stet add THIS_FOLDER/src hotel/overbooking`, and write `import hotel/overbooking`. That one module names all the types.
+
 `overbooking.resolve(situation)` takes a [Situation](src/overbooking/situation.stet) and returns a [Plan](src/overbooking/plan.stet), or fails with a [Mistake](src/overbooking/mistakes.stet). It does no input or output. [examples/library.stet](examples/library.stet) calls it.
 
 ## Which plan it prefers

@@ -1,7 +1,6 @@
 // Calls the library without the command: two guests have booked the only single room.
 import time { Date }
-import /src/overbooking
-import /src/overbooking/situation { RoomType, Situation, Stay, Upgrade }
+import /src/overbooking { RoomType, Situation, Stay, Upgrade }
 
 fn march(day: Int) -> Date { Date.of(2027, 3, day) else panic("March has that day") }
 

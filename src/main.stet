@@ -3,8 +3,7 @@ import cli
 import io
 import json
 import system
-import ./overbooking
-import ./overbooking/situation { Situation }
+import ./overbooking { Situation }
 import ./report
 
 // Decides who is upgraded and who is relocated when a hotel is overbooked. Reads the situation as

@@ -1,8 +1,7 @@
 // Writes a plan for staff to read.
 import printf
 import unicode
-import ./overbooking/plan { Change, Placement, Plan }
-import ./overbooking/situation { Situation }
+import ./overbooking { Change, Placement, Plan, Situation }
 
 // A table of the changes, in the order of the stays, and then the totals.
 pub fn text(situation: Situation, plan: Plan) -> Text {
