@@ -83,6 +83,27 @@ pub fn full_hotel(seed: u32) -> Situation {
   Situation { today: day(1), room_types, stays, nearby: [inn("Inn", 5, 80)] }
 }
 
+// A party whose rooms here are all closed. Each member was dealt one of a nearby hotel's four room
+// types, and that hotel has just those rooms to spare. So they can all be relocated.
+pub fn stranded_party(seed: u32, size: Int) -> Situation {
+  var rng = random.new(seed), stays = List<Stay>(), dealt = List.filled(4, List.filled(8, u32(0)))
+  for number in 0..size {
+    arrival = 1 + rng.below(4)
+    departure = arrival + 1 + rng.below(4)
+    stays.push(stay("g{number}", "single", arrival, departure, party: "p"))
+    level = rng.below(dealt.size)
+    for night in arrival..departure { dealt[level][night] += 1 }
+  }
+
+  offers = List.filled_by(dealt.size, level => Offer {
+    room_type: "t{level}",
+    spare: List.filled_by(8, night => spare(dealt[level][night], night, night, some_price(edit rng))),
+  })
+
+  nearby = [Hotel { name: "Inn", offers }]
+  Situation { today: day(1), room_types: [rooms("single", 0)], stays, nearby }
+}
+
 // A plan that overfills nothing, but is made with no regard for harm.
 pub fn some_board(problem: Problem, seed: u32) -> Board {
   var rng = random.new(seed), board = Board(problem)

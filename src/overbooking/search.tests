@@ -1,7 +1,7 @@
 // These try the limited search alone, since the exhaustive search and the remedies would cover for
 // its slips in a hotel that's small enough to test.
 import random
-import ./drawn { full_hotel, some_situation }
+import ./drawn { full_hotel, some_situation, stranded_party }
 import ./explain
 import ./model
 import ./plan { OwnRoom, Placement }
@@ -51,6 +51,20 @@ test "a search that's out of work still finds the one hotel that a tour fits in"
   room_types = [rooms("bunk", 0), rooms("single", 1)]
   problem = Problem(hotel_with(room_types, tour + others, [Hotel { name: "Inn", offers }]))
   expect solve(problem, max_work: 0).board.site_of(problem, 0) == :nearby(0)
+}
+
+test "a party that just fits in a nearby hotel goes there, however much work is left" {
+  set_time_limit(120s)
+  max_work = each(usual_max_work, 0)
+  var unresolved = List<Int>()
+  for seed in 0..300 {
+    problem = Problem(stranded_party(u32(seed), 10 + seed % 60))
+    if limited_search(problem, max_work).board.site_of(problem, 0) != :nearby(0) {
+      unresolved.push(seed)
+    }
+  }
+
+  expect unresolved == []
 }
 
 // The limits are what it achieves today, so that a change which makes it worse is noticed.
