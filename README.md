@@ -82,6 +82,7 @@ The rest is **only tested**:
 
 - That valid input gets a plan, with no panic. The search ends by trying each of the moves above, and that step is tested from careless plans of random hotels. The checks on who moves are also compared with a night-by-night model.
 - Longer chains of upgrades, on 170 small hotels that are full on every night and on one of 500 rooms, in all of which everybody can be kept. The search for these is limited, so it may miss one elsewhere.
+- That a party is relocated if it only fits in a mix of a nearby hotel's room types, on 300 parties of up to 69 bookings.
 - That the plan is the best when `is_surely_best` says so, by comparing it with every possible plan for random hotels of six stays.
 - The order of ranks in the limited search that large hotels rely on, run by itself. It keeps just the right guests in hotels of 150 to 200 stays where no two have the same rank, and that have one night or no upgrades. It finds the best plan for 498 of 500 hotels of six stays.
 - Which night is named if several are short, and that a `party` guest's own room is free.

@@ -97,7 +97,10 @@ pub fn stranded_party(seed: u32, size: Int) -> Situation {
 
   offers = List.filled_by(dealt.size, level => Offer {
     room_type: "t{level}",
-    spare: List.filled_by(8, night => spare(dealt[level][night], night, night, some_price(edit rng))),
+    spare: List.filled_by(
+      8,
+      night => spare(dealt[level][night], night, night, some_price(edit rng)),
+    ),
   })
 
   nearby = [Hotel { name: "Inn", offers }]

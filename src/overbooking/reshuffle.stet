@@ -5,14 +5,14 @@
 // each time that it works on it, and now and then makes a move at random.
 import random
 import ./board { Board, Move }
-import ./problem { Problem }
+import ./problem { Problem, Site }
 
 const max_steps = 3000
 const share_of_random_moves = 0.25
 
-// Houses the group, if moving guests between this hotel's room types makes everybody fit.
-pub fn try_housing(problem: Problem, edit board: Board, group: Int) -> Bool {
-  board.play(problem, :send(group, :here))
+// Sends the group to a hotel, if moving guests between its room types makes everybody fit.
+pub fn try_fitting(problem: Problem, edit board: Board, group: Int, site: Site) -> Bool {
+  board.play(problem, :send(group, site))
   walk(problem, edit board)
   if not board.overfull.is_empty() {
     board.undo_to(problem, 0)

@@ -4,7 +4,7 @@ import ./board { Board, Move }
 import ./chains { Reach }
 import ./exhaustive
 import ./pairs
-import ./problem { Problem }
+import ./problem { Problem, Site }
 import ./remedies
 import ./reshuffle
 
@@ -46,7 +46,7 @@ fn limited_search(problem: Problem, max_work: Int = usual_max_work) -> Search {
     max_work,
   }
 
-  for at in 0..search.order.size { _ = search.house(problem, search.order[at]) }
+  for at in 0..search.order.size { _ = search.fit_in(problem, search.order[at], :here) }
   search.refine(problem)
   for _ in 0..rounds_of_pairs {
     if search.board.work > max_work or not pairs.improve(problem, edit search.board) { break }
@@ -71,12 +71,12 @@ fn precedence(problem: Problem, group: Int) -> (Int, Int) {
   (problem.rank_of(group), end_period)
 }
 
-// Brings a group into the hotel, if a chain of upgrades can make room for it.
-fn Search.house(edit self, problem: Problem, group: Int) -> Bool {
-  match chains.try_opening(problem, edit @board, [:send(group, :here)], keeping_a_guest) {
+// Brings a group into a hotel, if moves between that hotel's room types can make room for it.
+fn Search.fit_in(edit self, problem: Problem, group: Int, site: Site) -> Bool {
+  match chains.try_opening(problem, edit @board, [:send(group, site)], keeping_a_guest) {
     :improved => true
     :hopeless => false
-    :not_found => reshuffle.try_housing(problem, edit @board, group)
+    :not_found => reshuffle.try_fitting(problem, edit @board, group, site)
   }
 }
 
@@ -101,9 +101,15 @@ fn Search.is_worth_trying(self, problem: Problem, group: Int) -> Bool {
 fn Search.improve(edit self, problem: Problem, group: Int) {
   @tried_at[group] = @board.version
   site = @board.site_of(problem, group)
-  if site is not :here and not @house(problem, group) {
+  if site is not :here and not @fit_in(problem, group, :here) {
     reach = if site is :nowhere { finding_any_room } else { choosing_who_leaves }
     @try_until_better(problem, @board.sends_of(problem, group), reach)
+  }
+
+  if @board.site_of(problem, group) is :nowhere {
+    for other in problem.groups[group].sites {
+      if other is :nearby(_) and @fit_in(problem, group, other) { break }
+    }
   }
 
   for member in problem.groups[group].members {
