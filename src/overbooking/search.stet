@@ -53,6 +53,8 @@ fn limited_search(problem: Problem, max_work: Int = usual_max_work) -> Search {
     search.refine(problem)
   }
 
+  for at in 0..search.order.size { search.rescue(problem, search.order[at]) }
+  search.refine(problem)
   search
 }
 
@@ -77,6 +79,14 @@ fn Search.fit_in(edit self, problem: Problem, group: Int, site: Site) -> Bool {
     :improved => true
     :hopeless => false
     :not_found => reshuffle.try_fitting(problem, edit @board, group, site)
+  }
+}
+
+// If the group is unresolved, looks as far for room in each nearby hotel as for room here.
+fn Search.rescue(edit self, problem: Problem, group: Int) {
+  if @board.site_of(problem, group) is not :nowhere { return }
+  for site in problem.groups[group].sites {
+    if site is :nearby(_) and @fit_in(problem, group, site) { return }
   }
 }
 
@@ -106,11 +116,8 @@ fn Search.improve(edit self, problem: Problem, group: Int) {
     @try_until_better(problem, @board.sends_of(problem, group), reach)
   }
 
-  if @board.site_of(problem, group) is :nowhere {
-    for other in problem.groups[group].sites {
-      if other is :nearby(_) and @fit_in(problem, group, other) { break }
-    }
-  }
+  // Short chains can't spread a party over a hotel, and by the end lower ranks may have its rooms.
+  if @board.work > @max_work and problem.groups[group].members.size > 1 { @rescue(problem, group) }
 
   for member in problem.groups[group].members {
     @try_until_better(problem, @board.shifts_of(problem, member), saving_money)

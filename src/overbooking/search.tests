@@ -67,6 +67,14 @@ test "a party that just fits in a nearby hotel goes there, however much work is 
   expect unresolved == []
 }
 
+test "a search that's out of work relocates a party before lower ranks take its rooms" {
+  seed = each(23, 55, 58, 97, 101)
+  var situation = stranded_party(u32(seed), 10 + seed % 60)
+  situation.stays.push(stay("low", "single", 3, 4, priority: -1))
+  problem = Problem(situation)
+  expect limited_search(problem, max_work: 0).board.site_of(problem, 0) == :nearby(0)
+}
+
 // The limits are what it achieves today, so that a change which makes it worse is noticed.
 test "the limited search nearly always finds the best plan" {
   set_time_limit(120s)
