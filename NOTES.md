@@ -1,12 +1,15 @@
 # Notes
 
 ## Open questions about the spec
-- **How far must the search go before it relocates a guest?** Ruling out every chain of upgrades can take too long in a large hotel. So rules 7 and 8 say what has to hold at every size. Beyond that the search does its best, here and in the answers below, and `is_surely_best` says whether it ruled out every better plan.
+- **How far must the search go before it relocates a guest?** Ruling out every chain of upgrades can take too long in a large hotel. So rules 7 and 8 say what has to hold at every size. Beyond that the search does its best, here and in the answers below, and `is_surely_best` says whether it ruled out every better plan. In a hotel that's full on every night, it does sometimes relocate a guest who could stay, or leave one unresolved who could have a room (REVIEWS.md).
+- **Is a guest's room worth minutes of waiting?** Yes: the search for upgrades has no overall limit. With one, the slowest hotels would take about a minute in place of three, and now and then one more guest would be relocated.
 - **May a required accessible room be lost when there is none to give?** If no accessible room can be found here or nearby, the booking is unresolved. It's never put in another kind of room. A guest who has checked in isn't turned out to free one, even if they don't need it.
-- **May part of a party be unresolved?** No: a party is housed, relocated or unresolved as a whole, even if that leaves rooms empty. But once a member has checked in, the party stays here, and only the members who don't fit are unresolved.
+- **May part of a party be unresolved?** No: a party is housed, relocated or unresolved as a whole, even if that leaves rooms empty, as when one member can't get an accessible room. But once a member has checked in, the party stays here, and only the members who don't fit are unresolved, even if they arrive after the others have left and there's room nearby.
 - **May a guest who has checked in be upgraded, or unresolved?** Upgraded, yes, since their own floor may be the one that closes. Unresolved only if the guests who have checked in don't fit even by themselves.
 - **Does priority outweigh numbers?** Yes: any number of guests move before one of higher priority does. But anybody who may be relocated is, if that saves another guest from having no room at all.
 - **May a stay be split?** No: a booking has one room type in one hotel for all the nights that it has left.
+- **Does an unresolved guest who has checked in keep their room until the night that's short?** No: an unresolved booking holds no room on any night. So the plan may give tonight's arrival a room that's still occupied. Holding it would send that arrival nearby.
+- **May a guest be checked in before the day that they arrive?** Yes: `checked_in` is believed, so they're never relocated. It could be refused as a mistake instead.
 
 ## Rules that must always hold
 1. No room type, here or nearby, holds more bookings than it has rooms on any night.

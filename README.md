@@ -47,7 +47,7 @@ Guests are ranked by whether they've checked in, then by whether they need an ac
 4. The lowest cost.
 5. The fewest upgrades, given to the guests of highest priority.
 
-If only a few guests have to move, it rules out every better plan. Otherwise its search is limited, and the output says so (`is_surely_best` is false): a better plan may exist, even one that moves fewer guests, though never by one of the simple moves below. With a floor closed, 200 rooms over two weeks take a few seconds, 500 rooms over a month about ten, and 3,000 rooms over a week about half a minute.
+If only a few guests have to move, it rules out every better plan. Otherwise its search is limited, and the output says so (`is_surely_best` is false): a better plan may exist, even one that moves fewer guests, though never by one of the simple moves below. With a floor closed, 200 rooms over two weeks take a few seconds, 500 rooms over a month about ten, and 3,000 rooms over a week about half a minute. Closures that move from one room type to the next are much slower, and can take 500 rooms about three minutes.
 
 ## What's proved, and what's tested
 
@@ -76,7 +76,9 @@ Who moves:
 - Nobody is unresolved if such a room is free here or nearby, or would be once one other booking had moved: within its hotel, or to another hotel if it has no party, whatever its rank.
 - Nobody is unresolved who would fit, here or nearby, if all the guests of lower rank gave up their rooms. So a guest who has checked in is only unresolved if, on one of their nights, others who have checked in fill the type that they booked.
 
-In the last three, a party that hasn't begun to check in counts as one guest, with the rank of its highest member. It fits if its members all fit in the types that they booked, or all in one type, and the one other booking may be a member. The proof stops there: it doesn't cover other mixes of rooms for a party, or chains that move two or more other bookings.
+Nearby rooms don't count for a guest who has checked in, or whose party has begun to.
+
+In the last three rules, a party that hasn't begun to check in counts as one guest, with the rank of its highest member. It fits if its members all fit in the types that they booked, or all in one type, and the one other booking may be a member. The proof stops there: it doesn't cover other mixes of rooms for a party, or chains that move two or more other bookings.
 
 The rest is **only tested**:
 
