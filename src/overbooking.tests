@@ -216,3 +216,58 @@ test "a guest is relocated, and not unresolved, if another can change hotels to 
   expect outcomes.count(outcome => outcome.placement is :unresolved) == 2
   expect outcomes.any(outcome => outcome.booking == "b102" and outcome.placement is :relocated(_))
 }
+
+test "an arrival isn't given the room that an unresolved guest is sleeping in" {
+  room_types = [rooms("standard", 1, closures: [closed(1, 7, 7)])]
+  stays = [stay("A", "standard", 0, 9, checked_in: true), stay("B", "standard", 1, 3)]
+  expect changes(hotel_with(room_types, stays, [inn("Inn", 1, 100)]))
+    == ["A unresolved 0.00: 7 standard oversold", "B Inn/double 200.00: 1 standard oversold"]
+}
+
+test "a room is still held after the night that's short, until its guest departs" {
+  stays = [
+    stay("A", "standard", 0, 6, priority: 1, checked_in: true),
+    stay("B", "standard", 0, 7, checked_in: true),
+    stay("C", "standard", 4, 5, priority: 9),
+    stay("D", "standard", 6, 8),
+    stay("E", "standard", 7, 8),
+  ]
+
+  expect changes(hotel_with([rooms("standard", 2, closures: [closed(1, 3, 3)])], stays))
+    == ["B unresolved 0.00: 3 standard oversold", "C unresolved 0.00: 4 standard oversold"]
+}
+
+test "an upgrade only gets a room beyond those that are held" {
+  room_types = [
+    rooms("standard", 1, [upgrade("suite", 20)]),
+    rooms("suite", 2, closures: [closed(2, 5, 5)]),
+  ]
+
+  stays = [
+    stay("A", "suite", 0, 7, checked_in: true),
+    stay("B", "standard", 1, 4, priority: 1),
+    stay("C", "standard", 1, 3, priority: 1),
+    stay("D", "standard", 1, 3),
+  ]
+
+  expect changes(hotel_with(room_types, stays, [inn("Inn", 1, 100)])) == [
+    "A unresolved 0.00: 5 suite oversold",
+    "C suite 40.00: 1 standard oversold",
+    "D Inn/double 200.00: 1 standard oversold",
+  ]
+}
+
+test "a held room isn't an upgrade even for a checked-in guest of higher priority" {
+  room_types = [
+    rooms("standard", 1, [upgrade("suite", 20)], [closed(1, 2, 2)]),
+    rooms("suite", 1, closures: [closed(1, 7, 7)]),
+  ]
+
+  stays = [
+    stay("A", "standard", 0, 3, priority: 5, checked_in: true),
+    stay("B", "suite", 0, 9, checked_in: true),
+  ]
+
+  expect changes(hotel_with(room_types, stays, [inn("Inn", 1, 100)]))
+    == ["A unresolved 0.00: 2 standard oversold", "B unresolved 0.00: 7 suite oversold"]
+}
