@@ -2,7 +2,7 @@
 import time { Date }
 import ./overbooking
 import ./overbooking/audit
-import ./overbooking/drawn { some_situation }
+import ./overbooking/drawn { Sort }
 import ./overbooking/explain
 import ./overbooking/model
 import ./overbooking/plan { OwnRoom, Placement, Plan }
@@ -18,14 +18,18 @@ fn doubt(
   placed: [Placement],
   guest: Stay,
   night: Date,
-) -> (Bool, Bool, Date) {
+) -> (Bool, Bool, Bool, Date) {
   booked = model.as_booked(guest)
+  is_only_held = guest.checked_in and model.rooms_left(situation, placed, booked, night) > 0
   has_free_upgrade = model.options(situation, guest).any(((room, _)) => {
-    room is :housed(_) and room != booked and model.rooms_left(situation, placed, room, night) > 0
+    room is :housed(_)
+      and room != booked
+      and model.rooms_left(situation, placed, room, night)
+        > model.holders(situation, placed, room, night)
   })
 
   unsold = model.rooms_left(situation, situation.stays.map(model.as_booked), booked, night)
-  (has_free_upgrade, unsold >= 0, night)
+  (is_only_held, has_free_upgrade, unsold >= 0, night)
 }
 
 fn expect_sound(situation: Situation, plan: Plan) {
@@ -53,9 +57,9 @@ fn expect_sound(situation: Situation, plan: Plan) {
       }
     }
 
-    expect model.rooms_left(situation, restored, full, change.night) < 0
+    expect model.is_overfilled(situation, restored, full, change.night)
     short_nights = model.nights_left(situation, guest)
-      .filter(night => model.rooms_left(situation, restored, model.as_booked(guest), night) < 0)
+      .filter(night => model.is_overfilled(situation, restored, model.as_booked(guest), night))
     expect (change.cause is :party) == short_nights.is_empty()
     if change.cause is :party {
       expect guest.party is not none
@@ -72,7 +76,8 @@ fn expect_sound(situation: Situation, plan: Plan) {
 }
 
 test "a small hotel gets the best plan there is" (seed: u32) {
-  situation = some_situation(seed, 6, 2)
+  set_time_limit(120s)
+  situation = each(Sort.all).draw(seed, 6, 2)
   plan = overbooking.resolve(situation)
   expect_sound(situation, plan)
   expect plan.is_surely_best
@@ -81,13 +86,13 @@ test "a small hotel gets the best plan there is" (seed: u32) {
 
 test "a hotel with too many plans to try still gets a sound one" {
   set_time_limit(120s)
-  situation = some_situation(u32(each(0..12)), 70, 9)
+  situation = each(Sort.all).draw(u32(each(0..12)), 70, 9)
   expect_sound(situation, overbooking.resolve(situation))
 }
 
 test "a search that has run out of work still ends with a sound plan" {
   set_time_limit(120s)
-  situation = some_situation(u32(each(0..6)), 70, 9)
+  situation = each(Sort.all).draw(u32(each(0..6)), 70, 9)
   problem = Problem(situation)
   outcomes = explain.outcomes(situation, problem, search.solve(problem, max_work: 0).board)
   total_cost = outcomes.sum(outcome => outcome.change?.cost else 0)

@@ -57,6 +57,22 @@ pub fn some_situation(seed: u32, stay_count: Int, size: Int) -> Situation {
   Situation { today: day(1), room_types, stays, nearby }
 }
 
+// A hotel in which so many guests have checked in that closures leave some of them unresolved.
+pub fn occupied_hotel(seed: u32, stay_count: Int, size: Int) -> Situation {
+  var situation = some_situation(seed, stay_count, size), rng = random.new(~seed)
+  for edit guest in situation.stays { guest.checked_in = rng.chance(0.6) }
+  situation
+}
+
+pub type Sort = usual | occupied
+
+pub fn Sort.draw(self, seed: u32, stay_count: Int, size: Int) -> Situation {
+  match self {
+    :usual => some_situation(seed, stay_count, size)
+    :occupied => occupied_hotel(seed, stay_count, size)
+  }
+}
+
 // Five types of five rooms, each upgradable to the next. Every room is taken on each of 14 nights,
 // but 40% of the guests above the lowest type booked the type below. So upgrades can keep
 // everybody.

@@ -51,6 +51,41 @@ pub fn rooms_left(
   left
 }
 
+pub fn has_checked_into(stay: Stay, room: Placement) -> Bool {
+  stay.checked_in and as_booked(stay) == room
+}
+
+// How many unresolved guests hold a room of this type on a night.
+pub fn holders(situation: Situation, placed: [Placement], room: Placement, night: Date) -> Int {
+  var count = 0
+  for at, placement in placed {
+    stay = situation.stays[at]
+    is_staying = stay.arrival <= night < stay.departure
+    if placement is :unresolved and is_staying and has_checked_into(stay, room) { count += 1 }
+  }
+
+  count
+}
+
+// Whether there are too many guests, or one has a held room who didn't check into that type.
+pub fn is_overfilled(
+  situation: Situation,
+  placed: [Placement],
+  room: Placement,
+  night: Date,
+) -> Bool {
+  left = rooms_left(situation, placed, room, night)
+  if left < 0 { return true }
+  if left >= holders(situation, placed, room, night) { return false }
+  for at, placement in placed {
+    stay = situation.stays[at]
+    is_staying = stay.arrival <= night < stay.departure
+    if placement == room and is_staying and not has_checked_into(stay, room) { return true }
+  }
+
+  false
+}
+
 // Each placement that a guest may have, with its cost in cents.
 pub fn options(situation: Situation, stay: Stay) -> List<(Placement, Int)> {
   nights = nights_left(situation, stay)
@@ -111,9 +146,10 @@ pub fn may_add(situation: Situation, placed: [Placement], placement: Placement) 
     }
   }
 
-  placement is :unresolved
-    or nights_left(situation, stay)
-      .all(night => rooms_left(situation, placed, placement, night) > 0)
+  if placement is :unresolved and not stay.checked_in { return true }
+  room = if placement is :unresolved { as_booked(stay) } else { placement }
+  after = placed + [placement]
+  not nights_left(situation, stay).any(night => is_overfilled(situation, after, room, night))
 }
 
 // The order of preference in README.md, as a list in which less is better.
@@ -187,18 +223,23 @@ fn offers_to(situation: Situation, placed: [Placement], at: Int) -> List<List<Pl
   plans
 }
 
-// Whether somebody is unresolved who would fit if the guests of lower rank were turned out.
+// Whether somebody is unresolved who would fit if the guests of lower rank were turned out: all of
+// them, or all but the upgraded ones who have checked in, and so would hold another room.
 pub fn ignores_rank(situation: Situation, placed: [Placement]) -> Bool {
   standings = positions(situation).map(at => top_standing(situation, at))
-  positions(situation).filter(at => placed[at] is :unresolved).any(at => {
-    cleared = positions(situation).map(other => if standings[other] < standings[at] {
-      Placement.unresolved
-    } else {
-      placed[other]
-    })
+  for at in positions(situation).filter(each => placed[each] is :unresolved) {
+    for spares_upgraded in [false, true] {
+      var cleared = copy placed
+      for other, stay in situation.stays {
+        if spares_upgraded and stay.checked_in and placed[other] != as_booked(stay) { continue }
+        if standings[other] < standings[at] { cleared[other] = :unresolved }
+      }
 
-    offers_to(situation, cleared, at).any(plan => is_possible(situation, plan))
-  })
+      if offers_to(situation, cleared, at).any(plan => is_possible(situation, plan)) { return true }
+    }
+  }
+
+  false
 }
 
 // Whether somebody who isn't housed would do better if they moved, and at most one other stay did.
