@@ -2,6 +2,7 @@
 // it.
 import ./costs
 import ./forced
+import ./holds
 import ./ledger { Ledger }
 import ./mistakes
 import ./needless
@@ -15,6 +16,7 @@ import ./situation { Situation }
 pub spec fn is_sound(situation: Situation, plan: Plan) -> Bool {
   placed = plan.outcomes.map(outcome => outcome.placement)
   rules.keeps_the_rules(situation, plan.outcomes)
+    and holds.are_honored(situation, placed)
     and costs.are_right(situation, plan)
     and parties.fare_alike(situation, placed)
     and forced.explains_each_change(situation, plan.outcomes)
@@ -33,6 +35,7 @@ pub fn confirm(situation: Situation, plan: Plan) {
   companions = parties.list_companions(situation)
   if not parties.pass(situation, placed, companions) { panic("a party is divided") }
   ledger = Ledger(situation, placed)
+  if not holds.pass(ledger) { panic("an occupied room is given away") }
   if not forced.pass(ledger, plan.outcomes, companions) {
     panic("a change wasn't forced as it says")
   }

@@ -151,12 +151,15 @@ pub fn stays_in(situation: Situation, placed: [Placement], placement: Placement)
         == range_list(0, at).count(done => sleeps(situation, placed, done, placement, night))
     }
 
-    if placed[at] != placement { continue }
-    from = max(situation.today.day_number(), stay.arrival.day_number())
-    uses.push(Use { from, until: stay.departure.day_number(), rooms: 1 })
+    if placed[at] == placement { uses.push(use_by(situation, stay)) }
   }
 
   uses
+}
+
+pub fn use_by(situation: Situation, stay: Stay) -> Use {
+  from = max(situation.today.day_number(), stay.arrival.day_number())
+  Use { from, until: stay.departure.day_number(), rooms: 1 }
 }
 
 // Only looks at the nights on which something begins or ends, so a long stay costs no extra time.

@@ -1,17 +1,48 @@
 // How many rooms a plan leaves on each night, and how many it would leave if some guests moved.
 // The checks use this, and not the search's board. Nights are day numbers, as in capacity.stet.
-import ./capacity { closed_rooms, guests, needs_room, sleeps, spare_rooms }
+//
+// A room type's *residents* are the guests who booked it and have checked in. One who is unresolved
+// is a *holder*: they still hold a room, which only another resident may have in their place.
+import ./capacity { Use, closed_rooms, guests, in_use, needs_room, sleeps, spare_rooms }
 import ./plan { NearbyRoom, OwnRoom, Placement }
 import ./situation { Closure, Situation, Spare, Stay }
 
-// This is negative if the room type is overfilled.
+// The rooms that are neither taken nor held. This is negative if the room type is overfilled, as it
+// is if a held room has been given away.
 pub spec fn rooms_left(
   situation: Situation,
   placed: [Placement],
   room: Placement,
   night: Int,
 ) -> Int {
-  rooms_open(situation, room, night) - guests(situation, placed, room, night)
+  rooms_open(situation, room, night)
+    - guests(situation, placed, room, night)
+    - rooms_held(situation, placed, room, night)
+}
+
+// Each holder has a room, for as long as the residents who are housed leave any open.
+spec fn rooms_held(situation: Situation, placed: [Placement], room: Placement, night: Int) -> Int {
+  min(
+    residents(situation, placed, room, :unresolved, night),
+    max(rooms_open(situation, room, night) - residents(situation, placed, room, room, night), 0),
+  )
+}
+
+// How many of a room type's residents have this placement on this night.
+pub spec fn residents(
+  situation: Situation,
+  placed: [Placement],
+  room: Placement,
+  placement: Placement,
+  night: Int,
+) -> Int {
+  range_list(0, placed.size).count(at => {
+    sleeps(situation, placed, at, placement, night) and is_resident(situation.stays[at], room)
+  })
+}
+
+pub spec fn is_resident(stay: Stay, room: Placement) -> Bool {
+  stay.checked_in and booked_room(stay) == room
 }
 
 pub spec fn rooms_open(situation: Situation, room: Placement, night: Int) -> Int {
@@ -61,12 +92,42 @@ pub spec fn are_bookings(situation: Situation, movers: [Int]) -> Bool {
 // The nights `from..until`, on which a stay still needs a room.
 data Span { from: Int, until: Int }
 
+// One room type on one night.
+pub data Tally { open: Int, guests: Int, housed_residents: Int, holders: Int }
+
+pub spec fn Tally.is_of(
+  self,
+  situation: Situation,
+  placed: [Placement],
+  room: Placement,
+  night: Int,
+) -> Bool {
+  @open == rooms_open(situation, room, night)
+    and @guests == guests(situation, placed, room, night)
+    and @housed_residents == residents(situation, placed, room, room, night)
+    and @holders == residents(situation, placed, room, :unresolved, night)
+}
+
+pub fn Tally.left(self) -> Int {
+  @open - @guests - min(@holders, max(@open - @housed_residents, 0))
+}
+
+// Counts a move by a guest who is staying on the tally's night.
+pub fn Tally.move(edit self, room: Placement, stay: Stay, now: Placement, to: Destination) {
+  arriving = Int(leads_to(to, stay, room)) - Int(now == room)
+  @guests += arriving
+  if stay.checked_in and leads_to(:as_booked, stay, room) {
+    @housed_residents += arriving
+    @holders += Int(to is :all_in(:unresolved)) - Int(now is :unresolved)
+  }
+}
+
 pub type Ledger {
   pub readonly situation: read Situation,
   pub readonly placed: [Placement],
-  spans: List<Span>,                    // For each stay.
-  pub readonly nights: List<Int>,       // The turning nights, in order.
-  left: Map<Placement, Map<Int, Int>>,  // For each room type, on those nights.
+  spans: List<Span>,                         // For each stay.
+  pub readonly nights: List<Int>,            // The turning nights, in order.
+  tallies: Map<Placement, Map<Int, Tally>>,  // For each room type, on those nights.
 }
   claim @placed.size == @situation.stays.size and @spans.size == @situation.stays.size
   claim every at, span in @spans {
@@ -74,24 +135,25 @@ pub type Ledger {
       (span.from <= night < span.until) == needs_room(@situation, @situation.stays[at], night)
     }
   }
-  claim every room, by_night in @left {
-    every night, count in by_night { count == rooms_left(@situation, @placed, room, night) }
+  claim every room, by_night in @tallies {
+    every night, tally in by_night { tally.is_of(@situation, @placed, room, night) }
   }
+  claim has_turning_nights(@situation, @nights)
 
 pub fn Ledger.new(situation: Situation, placed: [Placement]) -> Ledger {
   require placed.size == situation.stays.size
   claim result.situation == situation and result.placed == placed
 
   nights = turning_nights(situation)
-  var left = Map<Placement, Map<Int, Int>>()
-  for room in all_rooms(situation) { left[room] = count_left(situation, placed, room, nights) }
+  var tallies = Map<Placement, Map<Int, Tally>>()
+  for room in all_rooms(situation) { tallies[room] = count_rooms(situation, placed, room, nights) }
   today = situation.today.day_number()
   spans = situation.stays.map(stay => Span {
     from: max(today, stay.arrival.day_number()),
     until: stay.departure.day_number(),
   })
 
-  Ledger { situation, placed, spans, nights, left }
+  Ledger { situation, placed, spans, nights, tallies }
 }
 
 // The turning nights from the first of these bookings' arrivals to the last of their departures.
@@ -114,19 +176,61 @@ pub fn Ledger.is_staying(self, at: Int, night: Int) -> Bool {
 pub fn Ledger.left_on(self, room: Placement, night: Int) -> Int {
   claim result == rooms_left(@situation, @placed, room, night)
 
-  if @left.get(room) is some(by_night) and by_night.get(night) is some(count) { return count }
-  count_left(@situation, @placed, room, [night])[night]
+  @tally_on(room, night).left()
+}
+
+fn Ledger.tally_on(self, room: Placement, night: Int) -> Tally {
+  claim result.is_of(@situation, @placed, room, night)
+
+  if @tallies.get(room) is some(by_night) and by_night.get(night) is some(tally) { return tally }
+  count_rooms(@situation, @placed, room, [night])[night]
+}
+
+pub fn Ledger.is_never_short(self, room: Placement) -> Bool {
+  claim if result and room is :housed(_) {
+    every night: Int {
+      if @situation.today.day_number() <= night {
+        rooms_left(@situation, @placed, room, night) >= 0
+      }
+    }
+  }
+
+  for night in @nights {
+    if @left_on(room, night) < 0 { return false }
+  }
+
+  prove every night: Int {
+    if room is :housed(_) and @situation.today.day_number() <= night {
+      rooms_left(@situation, @placed, room, night) >= 0
+    }
+  } by {
+    lasts_between_turns(@situation, @placed, @nights, room, night)
+  }
+
+  true
 }
 
 pub fn Ledger.left_after(self, movers: [Int], to: Destination, room: Placement, night: Int) -> Int {
   proved require are_bookings(@situation, movers)
   claim result == rooms_left(@situation, moved(@situation, @placed, movers, to), room, night)
 
-  var left = @left_on(room, night)
+  @tally_after(movers, to, room, night).left()
+}
+
+pub fn Ledger.tally_after(
+  self,
+  movers: [Int],
+  to: Destination,
+  room: Placement,
+  night: Int,
+) -> Tally {
+  proved require are_bookings(@situation, movers)
+  claim result.is_of(@situation, moved(@situation, @placed, movers, to), room, night)
+
+  var tally = @tally_on(room, night)
   prove moved(@situation, @placed, movers[..0], to) == @placed
   for done, mover in movers {
-    invariant left
-      == rooms_left(@situation, moved(@situation, @placed, movers[..done], to), room, night)
+    invariant tally.is_of(@situation, moved(@situation, @placed, movers[..done], to), room, night)
 
     stay = @situation.stays[mover]
     spec before = moved(@situation, @placed, movers[..done], to)
@@ -135,15 +239,13 @@ pub fn Ledger.left_after(self, movers: [Int], to: Destination, room: Placement, 
     prove moved(@situation, @placed, movers[..done + 1], to)
       == before.with_item_at(mover, room_at(to, stay))
     proof one_moves(@situation, before, mover, room_at(to, stay), room, night)
-    if not @is_staying(mover, night) { continue }
-    if @placed[mover] == room { left += 1 }
-    if leads_to(to, stay, room) { left -= 1 }
+    if @is_staying(mover, night) { tally.move(room, stay, @placed[mover], to) }
   }
 
-  left
+  tally
 }
 
-// A booking that moves frees a room of one type and takes one of another, on each of its nights.
+// A booking that moves leaves one placement and joins another, on each of its nights.
 pub proof fn one_moves(
   situation: Situation,
   placed: [Placement],
@@ -153,13 +255,18 @@ pub proof fn one_moves(
   night: Int,
 ) {
   require 0 <= mover < placed.size, placed.size == situation.stays.size
-  claim rooms_left(situation, placed.with_item_at(mover, to), room, night)
-    == rooms_left(situation, placed, room, night)
-      + if needs_room(situation, situation.stays[mover], night) {
-        Int(placed[mover] == room) - Int(to == room)
-      } else {
-        0
-      }
+
+  spec after = placed.with_item_at(mover, to)
+  spec is_guest = needs_room(situation, situation.stays[mover], night)
+  spec resides = is_guest and is_resident(situation.stays[mover], room)
+  spec arriving = Int(to == room) - Int(placed[mover] == room)
+  claim guests(situation, after, room, night)
+    == guests(situation, placed, room, night) + if is_guest { arriving } else { 0 }
+  claim residents(situation, after, room, room, night)
+    == residents(situation, placed, room, room, night) + if resides { arriving } else { 0 }
+  claim residents(situation, after, room, :unresolved, night)
+    == residents(situation, placed, room, :unresolved, night)
+      + if resides { Int(to is :unresolved) - Int(placed[mover] is :unresolved) } else { 0 }
 }
 
 pub fn leads_to(destination: Destination, stay: Stay, room: Placement) -> Bool {
@@ -192,40 +299,124 @@ pub fn all_rooms(situation: Situation) -> List<Placement> {
 // The nights from today on when a stay, a closure or a run of spare rooms begins or has just ended.
 // Any other night is like the one before it.
 fn turning_nights(situation: Situation) -> List<Int> {
+  claim has_turning_nights(situation, result)
+
   today = situation.today.day_number()
-  var nights = Set<Int>()
-  nights.add(today)
-  for stay in situation.stays {
-    nights.extend([stay.arrival.day_number(), stay.departure.day_number()])
+  closures = situation.room_types.flat_map(room_type => room_type.closures)
+  spares = situation.nearby.flat_map(hotel => hotel.offers).flat_map(offer => offer.spare)
+  nights = [today]
+    + situation.stays.map(stay => stay.arrival.day_number())
+    + situation.stays.map(stay => stay.departure.day_number())
+    + closures.map(closure => closure.first_night.day_number())
+    + closures.map(closure => closure.last_night.day_number() + 1)
+    + spares.map(spare => spare.first_night.day_number())
+    + spares.map(spare => spare.last_night.day_number() + 1)
+
+  prove every room_type in situation.room_types {
+    every closure in room_type.closures { closures.has(closure) }
   }
 
-  for closure in situation.room_types.flat_map(room_type => room_type.closures) {
-    nights.extend([closure.first_night.day_number(), closure.last_night.day_number() + 1])
+  prove every night: Int {
+    if is_turning(situation, night) { nights.has(night) }
   }
 
-  for spare in situation.nearby.flat_map(hotel => hotel.offers).flat_map(offer => offer.spare) {
-    nights.extend([spare.first_night.day_number(), spare.last_night.day_number() + 1])
-  }
-
-  nights.keys().filter(night => night >= today).sorted()
+  Set.of(nights).keys().filter(night => night >= today).sorted()
 }
 
-fn count_left(
+// Whether the list has every night from today on that may differ, here, from the one before.
+spec fn has_turning_nights(situation: Situation, nights: [Int]) -> Bool {
+  every night: Int {
+    if situation.today.day_number() <= night and is_turning(situation, night) { nights.has(night) }
+  }
+}
+
+spec fn is_turning(situation: Situation, night: Int) -> Bool {
+  night == situation.today.day_number()
+    or (any stay in situation.stays {
+      night == stay.arrival.day_number() or night == stay.departure.day_number()
+    })
+    or any room_type in situation.room_types {
+      any closure in room_type.closures {
+        night == closure.first_night.day_number() or night == closure.last_night.day_number() + 1
+      }
+    }
+}
+
+proof fn lasts_between_turns(
+  situation: Situation,
+  placed: [Placement],
+  nights: [Int],
+  room: Placement,
+  night: Int,
+) {
+  require has_turning_nights(situation, nights)
+  require every turn in nights { rooms_left(situation, placed, room, turn) >= 0 }
+  require room is :housed(_), situation.today.day_number() <= night
+  decreases night - situation.today.day_number()
+  claim rooms_left(situation, placed, room, night) >= 0
+
+  if not is_turning(situation, night) {
+    lasts_between_turns(situation, placed, nights, room, night - 1)
+    prove rooms_open(situation, room, night) == rooms_open(situation, room, night - 1)
+    prove guests(situation, placed, room, night) == guests(situation, placed, room, night - 1)
+    prove every placement: Placement {
+      residents(situation, placed, room, placement, night)
+        == residents(situation, placed, room, placement, night - 1)
+    }
+  }
+}
+
+fn count_rooms(
   situation: Situation,
   placed: [Placement],
   room: Placement,
   nights: [Int],
-) -> Map<Int, Int> {
+) -> Map<Int, Tally> {
   require placed.size == situation.stays.size
-  claim every night, count in result { count == rooms_left(situation, placed, room, night) }
+  claim every night, tally in result { tally.is_of(situation, placed, room, night) }
 
-  uses = capacity.stays_in(situation, placed, room)
-  var by_night = Map<Int, Int>()
+  taken = capacity.stays_in(situation, placed, room)
+  housed = stays_of_residents(situation, placed, room, room)
+  held = stays_of_residents(situation, placed, room, :unresolved)
+  var by_night = Map<Int, Tally>()
   for night in nights {
-    by_night[night] = count_open(situation, room, night) - uses.sum(use => use.rooms_on(night))
+    by_night[night] = Tally {
+      open: count_open(situation, room, night),
+      guests: taken.sum(use => use.rooms_on(night)),
+      housed_residents: housed.sum(use => use.rooms_on(night)),
+      holders: held.sum(use => use.rooms_on(night)),
+    }
   }
 
   by_night
+}
+
+fn stays_of_residents(
+  situation: Situation,
+  placed: [Placement],
+  room: Placement,
+  placement: Placement,
+) -> List<Use> {
+  require placed.size == situation.stays.size
+  claim every night: Int {
+    in_use(result, night) == residents(situation, placed, room, placement, night)
+  }
+
+  var uses = List<Use>()
+  for at, stay in situation.stays {
+    invariant every night: Int {
+      in_use(uses, night) == range_list(0, at).count(done => {
+        sleeps(situation, placed, done, placement, night)
+          and is_resident(situation.stays[done], room)
+      })
+    }
+
+    if stay.checked_in and placed[at] == placement and leads_to(:as_booked, stay, room) {
+      uses.push(capacity.use_by(situation, stay))
+    }
+  }
+
+  uses
 }
 
 fn count_open(situation: Situation, room: Placement, night: Int) -> Int {

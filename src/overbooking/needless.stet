@@ -1,12 +1,12 @@
 // The part of "nobody is moved without need" that holds at every size, and its check: nobody is
 // relocated or unresolved if moving at most one other booking would make room for them.
-import ./capacity
+import ./capacity { sleeps }
 import ./ledger {
-  Destination, Ledger, all_rooms, are_bookings, leads_to, moved, one_moves, rooms_left,
+  Destination, Ledger, all_rooms, are_bookings, is_resident, leads_to, moved, one_moves, rooms_left,
 }
 import ./options { Shortage, may_go, overfills_a_room }
 import ./parties { Companions, companions, lists_companions }
-import ./plan { Placement }
+import ./plan { OwnRoom, Placement }
 import ./ranks { outranks }
 import ./rules { respects_guest }
 import ./situation { Situation, Stay }
@@ -154,12 +154,16 @@ fn needs_more_moves(ledger: Ledger, trial: Trial) -> Bool {
   }
 
   shortages = options.shortages(ledger, trial.movers, trial.to)
-  first = shortages.first() else return false
+  if shortages.is_empty() { return false }
+  prove overfills_a_room(ledger.situation, trial.placed(ledger)) by {
+    prove shortages[0].lacking > 0
+  }
+
   rooms = all_rooms(ledger.situation)
   for other in 0..ledger.placed.size {
     invariant every done in 0..other { trial.is_no_help(ledger, done) }
 
-    if shortages.first_where(each => not would_end(ledger, trial, other, each)) is some(lasting) {
+    if shortages.first_where(each => not might_end(ledger, trial, other, each)) is some(lasting) {
       prove every room: Placement {
         rooms_left(
           ledger.situation,
@@ -168,18 +172,26 @@ fn needs_more_moves(ledger: Ledger, trial: Trial) -> Bool {
           lasting.night,
         ) < 0
       } by {
-        one_moves(ledger.situation, trial.placed(ledger), other, room, lasting.room, lasting.night)
+        frees_at_most_one(
+          ledger.situation,
+          trial.placed(ledger),
+          other,
+          room,
+          lasting.room,
+          lasting.night,
+        )
       }
 
       continue
     }
 
+    now = trial.placement_of(ledger, other)
     for at, room in rooms {
       invariant every done in rooms[..at] {
         if may_make_way(
           ledger.situation,
           ledger.situation.stays[other],
-          first.room,
+          now,
           done,
           trial.movers,
           trial.are_unresolved,
@@ -188,13 +200,8 @@ fn needs_more_moves(ledger: Ledger, trial: Trial) -> Bool {
         }
       }
 
-      if room == first.room {
-        prove trial.placed(ledger).with_item_at(other, room) == trial.placed(ledger)
-        continue
-      }
-
-      if may_move(ledger.situation, trial, ledger.situation.stays[other], first.room, room)
-          and not is_full_for(ledger, trial, other, room) {
+      if may_move(ledger.situation, trial, ledger.situation.stays[other], now, room)
+          and not still_overfills(ledger, trial, shortages, other, room) {
         return false
       }
     }
@@ -203,26 +210,62 @@ fn needs_more_moves(ledger: Ledger, trial: Trial) -> Bool {
   true
 }
 
-// Whether the shortage would be over if this booking left.
-fn would_end(ledger: Ledger, trial: Trial, other: Int, shortage: Shortage) -> Bool {
+fn Trial.placement_of(self, ledger: Ledger, at: Int) -> Placement {
+  require 0 <= at < ledger.placed.size
+  claim result == @placed(ledger)[at]
+
+  if not @movers.has(at) { return ledger.placed[at] }
+  if @to is :all_in(room) { return room }
+  :housed(OwnRoom { room_type: ledger.situation.stays[at].room_type })
+}
+
+// Whether the shortage might be over if this booking left.
+fn might_end(ledger: Ledger, trial: Trial, other: Int, shortage: Shortage) -> Bool {
   require 0 <= other < ledger.placed.size
-  claim result
-    == (shortage.lacking == 1
-      and capacity.sleeps(
+  claim if shortage.lacking == 1
+      and has_or_holds(
         ledger.situation,
         trial.placed(ledger),
         other,
         shortage.room,
         shortage.night,
-      ))
+      ) {
+    result
+  }
 
   if shortage.lacking != 1 or not ledger.is_staying(other, shortage.night) { return false }
+  stay = ledger.situation.stays[other]
+  if stay.checked_in and leads_to(:as_booked, stay, shortage.room) { return true }
+  if trial.movers.has(other) { return leads_to(trial.to, stay, shortage.room) }
+  ledger.placed[other] == shortage.room
+}
 
-  if trial.movers.has(other) {
-    leads_to(trial.to, ledger.situation.stays[other], shortage.room)
-  } else {
-    ledger.placed[other] == shortage.room
-  }
+spec fn has_or_holds(
+  situation: Situation,
+  placed: [Placement],
+  at: Int,
+  room: Placement,
+  night: Int,
+) -> Bool {
+  sleeps(situation, placed, at, room, night)
+    or (sleeps(situation, placed, at, :unresolved, night)
+      and is_resident(situation.stays[at], room))
+}
+
+proof fn frees_at_most_one(
+  situation: Situation,
+  placed: [Placement],
+  mover: Int,
+  to: Placement,
+  room: Placement,
+  night: Int,
+) {
+  require 0 <= mover < placed.size, placed.size == situation.stays.size
+  claim rooms_left(situation, placed.with_item_at(mover, to), room, night)
+    <= rooms_left(situation, placed, room, night)
+      + Int(has_or_holds(situation, placed, mover, room, night))
+
+  one_moves(situation, placed, mover, to, room, night)
 }
 
 fn may_move(
@@ -248,17 +291,49 @@ fn may_move(
           or trial.movers.any(mover => ranks.is_above(situation.stays[mover], stay)))))
 }
 
-fn is_full_for(ledger: Ledger, trial: Trial, other: Int, room: Placement) -> Bool {
+// Whether one of the trial's shortages lasts once this booking has moved, or its new room is short.
+fn still_overfills(
+  ledger: Ledger,
+  trial: Trial,
+  shortages: [Shortage],
+  other: Int,
+  room: Placement,
+) -> Bool {
   require 0 <= other < ledger.placed.size
-  proved require are_bookings(ledger.situation, trial.movers), trial.placed(ledger)[other] != room
+  proved require are_bookings(ledger.situation, trial.movers)
   claim if result {
     overfills_a_room(ledger.situation, trial.placed(ledger).with_item_at(other, room))
   }
 
-  night = ledger.nights_of([other]).first_where(each => {
-    ledger.is_staying(other, each) and ledger.left_after(trial.movers, trial.to, room, each) <= 0
-  }) else return false
+  for night in ledger.nights_of([other]) {
+    if left_after_both(ledger, trial, other, room, room, night) < 0 { return true }
+  }
 
-  proof one_moves(ledger.situation, trial.placed(ledger), other, room, room, night)
-  true
+  for each in shortages {
+    if left_after_both(ledger, trial, other, room, each.room, each.night) < 0 { return true }
+  }
+
+  false
+}
+
+fn left_after_both(
+  ledger: Ledger,
+  trial: Trial,
+  other: Int,
+  to: Placement,
+  room: Placement,
+  night: Int,
+) -> Int {
+  require 0 <= other < ledger.placed.size
+  proved require are_bookings(ledger.situation, trial.movers)
+  claim result
+    == rooms_left(ledger.situation, trial.placed(ledger).with_item_at(other, to), room, night)
+
+  var tally = ledger.tally_after(trial.movers, trial.to, room, night)
+  proof one_moves(ledger.situation, trial.placed(ledger), other, to, room, night)
+  if ledger.is_staying(other, night) {
+    tally.move(room, ledger.situation.stays[other], trial.placement_of(ledger, other), :all_in(to))
+  }
+
+  tally.left()
 }

@@ -1,7 +1,10 @@
 // The rule that nobody goes without a room that guests of lower rank are keeping, and its check.
-import ./capacity { needs_room, sleeps }
-import ./ledger { Destination, Ledger, are_bookings, booked_room, moved, rooms_left, rooms_open }
-import ./options { Shortage, may_go, overfills_a_room }
+import ./capacity { needs_room }
+import ./ledger {
+  Destination, Ledger, all_rooms, are_bookings, booked_room, leads_to, moved, one_moves, residents,
+  rooms_left, rooms_open,
+}
+import ./options { may_go, overfills_a_room }
 import ./parties { Companions, companions, lists_companions }
 import ./plan { Placement }
 import ./situation { Situation, Stay }
@@ -18,30 +21,72 @@ pub spec fn are_respected(situation: Situation, placed: [Placement]) -> Bool {
   }
 }
 
-// These guests wouldn't fit anywhere, even if everybody of lower rank gave up their room.
+// Which guests of lower rank give up their rooms. One who has checked in then holds the type that
+// they booked. If they had been upgraded, that alone may overfill it, so both ways are tried.
+type Clearing = everybody | sparing_upgraded_residents
+
+// These guests wouldn't fit anywhere, even if those of lower rank gave up their rooms.
 spec fn have_no_room(situation: Situation, placed: [Placement], movers: [Int]) -> Bool {
+  require placed.size == situation.stays.size
+
+  gain_nothing(situation, placed, movers, :everybody)
+    and gain_nothing(situation, placed, movers, :sparing_upgraded_residents)
+}
+
+spec fn gain_nothing(
+  situation: Situation,
+  placed: [Placement],
+  movers: [Int],
+  clearing: Clearing,
+) -> Bool {
   require placed.size == situation.stays.size
 
   every to: Destination {
     if may_go(situation, movers, to) {
       overfills_a_room(
         situation,
-        moved(situation, cleared_for(situation, placed, movers), movers, to),
+        moved(situation, cleared_for(situation, placed, movers, clearing), movers, to),
       )
     }
   }
 }
 
-spec fn cleared_for(situation: Situation, placed: [Placement], movers: [Int]) -> [Placement] {
+spec fn cleared_for(
+  situation: Situation,
+  placed: [Placement],
+  movers: [Int],
+  clearing: Clearing,
+) -> [Placement] {
   require placed.size == situation.stays.size
 
-  range_list(0, placed.size)
-    .map(at => if gives_way(situation, at, movers) { Placement.unresolved } else { placed[at] })
+  range_list(0, placed.size).map(at => {
+    if gives_way(situation, placed, at, movers, clearing) {
+      Placement.unresolved
+    } else {
+      placed[at]
+    }
+  })
+}
+
+spec fn gives_way(
+  situation: Situation,
+  placed: [Placement],
+  at: Int,
+  movers: [Int],
+  clearing: Clearing,
+) -> Bool {
+  0 <= at < min(placed.size, situation.stays.size)
+    and (clearing is :everybody
+      or not situation.stays[at].checked_in
+      or placed[at] == booked_room(situation.stays[at]))
+    and ranks_below(situation, at, movers)
 }
 
 // A party ranks as its highest member does.
-spec fn gives_way(situation: Situation, at: Int, movers: [Int]) -> Bool {
-  0 <= at < situation.stays.size and any mover in movers {
+spec fn ranks_below(situation: Situation, at: Int, movers: [Int]) -> Bool {
+  require 0 <= at < situation.stays.size
+
+  any mover in movers {
     0 <= mover < situation.stays.size and every other in companions(situation, at) {
       0 <= other < situation.stays.size and outranks(situation.stays[mover], situation.stays[other])
     }
@@ -63,7 +108,8 @@ pub fn pass(ledger: Ledger, lists: Companions) -> Bool {
     // A party is checked once, at its first member.
     if placement is :unresolved
         and lists[at][0] == at
-        and not fit_nowhere(ledger, lists, lists[at]) {
+        and not (fit_nowhere(ledger, lists, lists[at], :everybody)
+          and fit_nowhere(ledger, lists, lists[at], :sparing_upgraded_residents)) {
       return false
     }
   }
@@ -75,36 +121,77 @@ pub fn pass(ledger: Ledger, lists: Companions) -> Bool {
   true
 }
 
-fn fit_nowhere(ledger: Ledger, lists: Companions, movers: [Int]) -> Bool {
+fn fit_nowhere(ledger: Ledger, lists: Companions, movers: [Int], clearing: Clearing) -> Bool {
   require not movers.is_empty()
   proved require lists_companions(ledger.situation, lists), are_bookings(ledger.situation, movers)
-  claim if result { have_no_room(ledger.situation, ledger.placed, movers) }
+  claim if result {
+    gain_nothing(ledger.situation, ledger.placed, movers, clearing)
+  }
 
-  highest = highest_of(ledger.situation, movers)
+  leavers = list_giving_way(ledger, lists, movers, clearing)
   for to in options.destinations(ledger.situation, movers) {
-    shortage = options.shortages(ledger, movers, to)
-        .first_where(each => count_giving_way(ledger, lists, highest, each) < each.lacking)
-      else return false
-    proof clearing_frees(
-      ledger.situation, ledger.placed, movers, to, highest, shortage.room, shortage.night,
-    )
+    if not still_overfills(ledger, leavers, movers, to) { return false }
+    prove moved(
+      ledger.situation,
+      cleared_for(ledger.situation, ledger.placed, movers, clearing),
+      movers,
+      to,
+    ) == exchanged(ledger.situation, ledger.placed, leavers, movers, to)
   }
 
   true
 }
 
-pub fn highest_of(situation: Situation, movers: [Int]) -> read Stay {
-  from situation
+fn list_giving_way(
+  ledger: Ledger,
+  lists: Companions,
+  movers: [Int],
+  clearing: Clearing,
+) -> List<Int> {
+  require not movers.is_empty()
+  proved require lists_companions(ledger.situation, lists), are_bookings(ledger.situation, movers)
+  claim are_bookings(ledger.situation, result)
+  claim every at in 0..ledger.placed.size {
+    result.has(at)
+      == (gives_way(ledger.situation, ledger.placed, at, movers, clearing) and not movers.has(at))
+  }
+
+  stays = ledger.situation.stays
+  highest = stays[highest_of(ledger.situation, movers)]
+  var leavers = List<Int>()
+  for at, stay in stays {
+    invariant are_bookings(ledger.situation, leavers) and every each in leavers { each < at }
+    invariant every done in 0..at {
+      leavers.has(done)
+        == (gives_way(ledger.situation, ledger.placed, done, movers, clearing)
+          and not movers.has(done))
+    }
+
+    is_spared = clearing is :sparing_upgraded_residents
+      and stay.checked_in
+      and not leads_to(:as_booked, stay, ledger.placed[at])
+    is_below = lists[at].all(other => is_above(highest, stays[other]))
+    prove is_below == ranks_below(ledger.situation, at, movers)
+    if is_below and not is_spared and not movers.has(at) { leavers.push(at) }
+  }
+
+  leavers
+}
+
+fn highest_of(situation: Situation, movers: [Int]) -> Int {
   require not movers.is_empty()
   proved require are_bookings(situation, movers)
-  claim every mover in movers { not outranks(situation.stays[mover], result) }
+  claim movers.has(result)
+  claim every mover in movers {
+    not outranks(situation.stays[mover], situation.stays[result])
+  }
 
   var highest = movers[0]
   for mover in movers {
     if is_above(situation.stays[mover], situation.stays[highest]) { highest = mover }
   }
 
-  situation.stays[highest]
+  highest
 }
 
 pub fn is_above(stay: Stay, other: Stay) -> Bool {
@@ -114,100 +201,111 @@ pub fn is_above(stay: Stay, other: Stay) -> Bool {
     > (other.checked_in, other.needs_accessible, other.priority)
 }
 
-spec fn would_free(
+// The plan in which the leavers are unresolved, and the movers have moved.
+spec fn exchanged(
   situation: Situation,
   placed: [Placement],
-  highest: Stay,
-  at: Int,
-  room: Placement,
-  night: Int,
-) -> Bool {
-  sleeps(situation, placed, at, room, night) and every other in companions(situation, at) {
-    0 <= other < situation.stays.size and outranks(highest, situation.stays[other])
-  }
+  leavers: [Int],
+  movers: [Int],
+  to: Destination,
+) -> [Placement] {
+  require placed.size == situation.stays.size
+
+  moved(situation, moved(situation, placed, leavers, :all_in(:unresolved)), movers, to)
 }
 
-fn count_giving_way(ledger: Ledger, lists: Companions, highest: Stay, shortage: Shortage) -> Int {
-  proved require lists_companions(ledger.situation, lists)
-  claim result == range_list(0, ledger.placed.size).count(
-    at => would_free(ledger.situation, ledger.placed, highest, at, shortage.room, shortage.night)
-  )
-
-  situation = ledger.situation
-  var count = 0
-  for at, placement in ledger.placed {
-    invariant count == range_list(0, at).count(
-      done => would_free(situation, ledger.placed, highest, done, shortage.room, shortage.night)
+fn still_overfills(ledger: Ledger, leavers: [Int], movers: [Int], to: Destination) -> Bool {
+  proved require are_bookings(ledger.situation, leavers), are_bookings(ledger.situation, movers)
+  proved require every each in leavers { not movers.has(each) }
+  claim if result {
+    overfills_a_room(
+      ledger.situation,
+      exchanged(ledger.situation, ledger.placed, leavers, movers, to),
     )
+  }
 
-    if ledger.is_staying(at, shortage.night)
-        and placement == shortage.room
-        and lists[at].all(other => is_above(highest, situation.stays[other])) {
-      count += 1
+  for each in options.shortages(ledger, movers, to) {
+    if left_after_exchange(ledger, leavers, movers, to, each.room, each.night) < 0 { return true }
+  }
+
+  // Seldom, the only shortage is of a room that a leaver now holds.
+  for room in all_rooms(ledger.situation) {
+    for night in ledger.nights {
+      if left_after_exchange(ledger, leavers, movers, to, room, night) < 0 { return true }
     }
   }
 
-  count
+  false
 }
 
-// Clearing a room type frees no more rooms than it has guests of lower rank.
-proof fn clearing_frees(
-  situation: Situation,
-  placed: [Placement],
+fn left_after_exchange(
+  ledger: Ledger,
+  leavers: [Int],
   movers: [Int],
   to: Destination,
-  highest: Stay,
   room: Placement,
   night: Int,
-) {
-  require placed.size == situation.stays.size, are_bookings(situation, movers)
-  require every mover in movers { not outranks(situation.stays[mover], highest) }
-  claim rooms_left(
-    situation,
-    moved(situation, cleared_for(situation, placed, movers), movers, to),
+) -> Int {
+  proved require are_bookings(ledger.situation, leavers), are_bookings(ledger.situation, movers)
+  proved require every each in leavers { not movers.has(each) }
+  claim result == rooms_left(
+    ledger.situation,
+    exchanged(ledger.situation, ledger.placed, leavers, movers, to),
     room,
     night,
   )
-    <= rooms_left(situation, moved(situation, placed, movers, to), room, night)
-      + range_list(0, placed.size)
-        .count(at => would_free(situation, placed, highest, at, room, night))
 
-  before = moved(situation, placed, movers, to)
-  after = moved(situation, cleared_for(situation, placed, movers), movers, to)
-  prove every at in 0..placed.size {
-    if sleeps(situation, before, at, room, night) {
-      sleeps(situation, after, at, room, night)
-        or would_free(situation, placed, highest, at, room, night)
+  situation = ledger.situation
+  placed = ledger.placed
+  var tally = ledger.tally_after(movers, to, room, night)
+  prove exchanged(situation, placed, leavers[..0], movers, to)
+    == moved(situation, placed, movers, to)
+  for done, leaver in leavers {
+    invariant tally.is_of(
+      situation,
+      exchanged(situation, placed, leavers[..done], movers, to),
+      room,
+      night,
+    )
+
+    spec before = exchanged(situation, placed, leavers[..done], movers, to)
+    prove not leavers[..done].has(leaver)
+    prove before[leaver] == placed[leaver]
+    prove exchanged(situation, placed, leavers[..done + 1], movers, to)
+      == before.with_item_at(leaver, :unresolved)
+    proof one_moves(situation, before, leaver, :unresolved, room, night)
+    if ledger.is_staying(leaver, night) {
+      tally.move(room, situation.stays[leaver], placed[leaver], :all_in(:unresolved))
     }
   }
+
+  tally.left()
 }
 
-// Whether this is one of the stay's nights, and guests who have checked in fill its booked type.
+// Whether this is one of the stay's nights, and its booked type is filled by guests who booked that
+// type too and have checked in.
 pub spec fn is_full_of_checked_in_guests(
   situation: Situation,
   placed: [Placement],
   stay: Stay,
   night: Int,
 ) -> Bool {
+  room = booked_room(stay)
   needs_room(situation, stay, night)
-    and rooms_open(situation, booked_room(stay), night)
-      <= range_list(0, placed.size).count(other => {
-        sleeps(situation, placed, other, booked_room(stay), night)
-          and situation.stays[other].checked_in
-      })
+    and rooms_open(situation, room, night) <= residents(situation, placed, room, room, night)
 }
 
 pub proof fn only_yields_to_checked_in_guests(situation: Situation, placed: [Placement], at: Int) {
-  require are_respected(situation, placed), not overfills_a_room(situation, placed)
+  require placed.size == situation.stays.size, not overfills_a_room(situation, placed)
   require 0 <= at < placed.size, situation.stays[at].checked_in, placed[at] is :unresolved
+  require overfills_a_room(situation, moved(situation, placed, [at], :as_booked))
   claim any night: Int {
     is_full_of_checked_in_guests(situation, placed, situation.stays[at], night)
   }
 
   stay = situation.stays[at]
-  cleared = cleared_for(situation, placed, [at])
-  trial = moved(situation, cleared, [at], :as_booked)
-  prove trial == cleared.with_item_at(at, booked_room(stay))
+  trial = moved(situation, placed, [at], :as_booked)
+  prove trial == placed.with_item_at(at, booked_room(stay))
   prove every room: Placement {
     every night: Int {
       if rooms_left(situation, trial, room, night) < 0 {
@@ -215,30 +313,7 @@ pub proof fn only_yields_to_checked_in_guests(situation: Situation, placed: [Pla
       }
     }
   } by {
-    ledger.one_moves(situation, cleared, at, booked_room(stay), room, night)
-    clearing_leaves_checked_in_guests(situation, placed, at, room, night)
-  }
-}
-
-proof fn clearing_leaves_checked_in_guests(
-  situation: Situation,
-  placed: [Placement],
-  at: Int,
-  room: Placement,
-  night: Int,
-) {
-  require placed.size == situation.stays.size, 0 <= at < placed.size, situation.stays[at].checked_in
-
-  spec staying = range_list(0, placed.size).count(
-    other => sleeps(situation, placed, other, room, night) and situation.stays[other].checked_in
-  )
-  claim if room is not :unresolved {
-    capacity.guests(situation, cleared_for(situation, placed, [at]), room, night)
-      <= staying
-      <= capacity.guests(situation, placed, room, night)
-  }
-
-  prove every other, stay in situation.stays {
-    stay.checked_in or gives_way(situation, other, [at])
+    one_moves(situation, placed, at, booked_room(stay), room, night)
+    prove rooms_left(situation, placed, room, night) >= 0
   }
 }
