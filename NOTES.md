@@ -8,7 +8,6 @@
 - **May a guest who has checked in be upgraded, or unresolved?** Upgraded, yes, since their own floor may be the one that closes. Unresolved only if the guests who have checked in don't fit even by themselves.
 - **Does priority outweigh numbers?** Yes: any number of guests move before one of higher priority does. But anybody who may be relocated is, if that saves another guest from having no room at all.
 - **May a stay be split?** No: a booking has one room type in one hotel for all the nights that it has left.
-- **Does an unresolved guest who has checked in keep their room until the night that's short?** No: an unresolved booking holds no room on any night. So the plan may give tonight's arrival a room that's still occupied. Holding it would send that arrival nearby.
 - **May a guest be checked in before the day that they arrive?** Yes: `checked_in` is believed, so they're never relocated. It could be refused as a mistake instead.
 
 ## Rules that must always hold
@@ -24,6 +23,7 @@
    - Nobody is relocated or unresolved if a room is free for them, or if moving one other booking would free one. README.md lists the moves that count.
 8. Nobody is unresolved who would have a room if the guests of lower rank gave up theirs. A party ranks as its highest member, and has room if it fits as booked or all in one room type.
 9. Every booking that's moved has a change, and no other has. Each cost is the listed price, and the total is their sum.
+10. The room of an unresolved guest who has checked in is never given to an arrival, or as an upgrade. They hold a room of the type that they booked on every night that they have left, and only another checked-in guest who booked that type may be housed in their place. In rules 7 and 8 a held room counts as taken, except against those guests and its holder.
 
 ## Other rules
 - Upgrades don't add up: permitting standard to superior and superior to suite doesn't let a standard guest have a suite. It lets a superior guest move up to make room.
@@ -31,7 +31,7 @@
 - A change costs its price for each night that's left. No refund or lost revenue is counted, and an unresolved booking costs nothing.
 - Rooms are counted by type. Room numbers aren't assigned.
 - A guest who doesn't need an accessible room may have one, but yields it to one who does, unless they've checked in.
-- The night that forced a change is one on which the booked type has too few rooms left in the final plan. If there are several, it's the earliest of those that explain most: with no upgrade free either, and then oversold. For a guest who only moves with their party, it's another member's night.
+- The night that forced a change is one on which the booked type has too few rooms left in the final plan. If there are several, it's the earliest of those that explain most: with no upgrade free either, and then oversold. A checked-in guest's is one that's short even without the held rooms, if there is one. For a guest who only moves with their party, it's another member's night.
 - Closures that overlap add up.
 - The whole input is refused for an unknown or repeated field, a repeated name, an unknown room type, an upgrade to the same type, more rooms closed than exist, two entries of spare rooms for one night, a guest who needs an accessible room but booked another kind, or prices so large that a total could overflow.
 - Prices are in one currency, with at most two decimal places. Names are compared exactly.

@@ -57,6 +57,7 @@ Rooms and guests:
 
 - No room type, here or nearby, holds more bookings than it has rooms open or spare, on any night from `today` on.
 - A guest who has checked in is never relocated.
+- A guest who has checked in but is unresolved *holds* a room of the type that they booked, on every night that they have left. Only another checked-in guest who booked that type may be housed in their place. Anybody else gets the type only if a room is open beyond those that are taken or held. Below, a room that's held isn't free, and giving it away counts as overfilling its type.
 - A guest who needs an accessible room is never given another kind.
 - Every booking appears exactly once, as housed, relocated or unresolved.
 - If one member of a party is relocated, all who have a night left go to the same hotel. Until one of those has checked in, they're also only unresolved together.
@@ -74,11 +75,12 @@ Who moves:
 - If everybody fits in the room that they booked, nobody moves.
 - Nobody is relocated if a room that they may have is free here for their whole stay, or would be once **one** other booking had moved. That booking may take another permitted room here. If it has no party and is of lower rank, it may also go nearby.
 - Nobody is unresolved if such a room is free here or nearby, or would be once one other booking had moved: within its hotel, or to another hotel if it has no party, whatever its rank.
-- Nobody is unresolved who would fit, here or nearby, if all the guests of lower rank gave up their rooms. So a guest who has checked in is only unresolved if, on one of their nights, others who have checked in fill the type that they booked.
+- Nobody is unresolved who would fit, here or nearby, if all the guests of lower rank gave up their rooms, or all but the upgraded ones who have checked in. Those who have checked in would still hold the type that they booked.
+- A guest who has checked in is only unresolved if, on one of their nights, the type that they booked is filled by others who booked it and have checked in.
 
 Nearby rooms don't count for a guest who has checked in, or whose party has begun to.
 
-In the last three rules, a party that hasn't begun to check in counts as one guest, with the rank of its highest member. It fits if its members all fit in the types that they booked, or all in one type, and the one other booking may be a member. The proof stops there: it doesn't cover other mixes of rooms for a party, or chains that move two or more other bookings.
+In the rules on who is relocated or unresolved, a party that hasn't begun to check in counts as one guest, with the rank of its highest member. It fits if its members all fit in the types that they booked, or all in one type, and the one other booking may be a member. The proof stops there: it doesn't cover other mixes of rooms for a party, or chains that move two or more other bookings.
 
 The rest is **only tested**:
 

@@ -131,8 +131,18 @@ def with_too_few_rooms_nearby_the_lowest_ranks_go_without():
         assert stay["priority"] == 0, stay
 
 
+def occupied_rooms_are_held_when_most_of_the_hotel_closes():
+    situation = full_hotel(rooms=200, nights=10, undersold_share=0.1)
+    standard, superior = situation["room_types"][:2]
+    standard["closures"] = [{"rooms": 85, "first_night": day(1), "last_night": day(2)}]
+    superior["closures"] = [{"rooms": 40, "first_night": day(0), "last_night": day(1)}]
+    unresolved = with_status(situation, checked_plan(situation, exit_code=1), "unresolved")
+    assert sum(stay["checked_in"] for stay in unresolved) >= 10
+
+
 chains_of_upgrades_keep_everybody()
 small_hotels_with_no_room_to_spare_keep_everybody()
 a_closed_floor_moves_guests_of_low_priority_and_no_more_than_it_must()
 a_conference_moves_as_one_party()
 with_too_few_rooms_nearby_the_lowest_ranks_go_without()
+occupied_rooms_are_held_when_most_of_the_hotel_closes()

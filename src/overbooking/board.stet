@@ -1,4 +1,5 @@
 // A plan in the making. It may overfill cells for a while, and its moves can be undone.
+// ledger.stet says who a room type's residents and holders are.
 import ./harm { Harm }
 import ./problem { Booking, Choice, Problem, Site }
 
@@ -8,8 +9,9 @@ pub type Move =
 
 pub type Board {
   pub readonly chosen: List<Int>,  // For each booking, which of its choices it has.
-  pub readonly free: List<Int>,  // For each cell. It's negative if the cell is overfull.
-  pub readonly overfull: List<Int> = [],  // Those cells, in no order.
+  pub readonly free: List<Int>,  // For each cell, the rooms that are neither taken nor held.
+  pub readonly overfull: List<Int> = [],  // The cells where that's negative, in no order.
+  residencies: List<Residency>,  // For each cell.
   pub readonly harm: Harm = Harm.zero(),  // What the moves since the last `keep` have added.
   pub readonly version: Int = 0,  // How many times a change has been kept.
   changed_at: List<Int>,  // For each period, the last version that moved one of its bookings.
@@ -19,34 +21,67 @@ pub type Board {
 
 data Step { booking: Int, former_choice: Int }
 
+// A cell's rooms, and the residents who want them.
+data Residency { rooms: Int, housed: Int = 0, holders: Int = 0 }
+
+// Holders only have the rooms that the housed residents leave.
+fn Residency.held(self) -> Int { min(@holders, max(@rooms - @housed, 0)) }
+
 // Begins with every booking unresolved.
 pub fn Board.new(problem: Problem) -> Board {
-  Board {
+  var board = Board {
     chosen: problem.bookings.map(booking => booking.choices.size - 1),
     free: problem.rooms,
+    residencies: problem.rooms.map(rooms => Residency { rooms }),
     changed_at: List.filled(problem.periods.size, 0),
   }
+
+  for booking in problem.bookings {
+    if booking.checked_in {
+      board.count_resident(problem, booking, booking.choices.size - 1, 1)
+    }
+  }
+
+  board
 }
 
 pub fn Board.choice_of(self, problem: Problem, booking: Int) -> read Choice {
   problem.bookings[booking].choices[@chosen[booking]]
 }
 
+pub fn Board.is_holder(self, problem: Problem, booking: Int) -> Bool {
+  problem.bookings[booking].checked_in and @choice_of(problem, booking).site is :nowhere
+}
+
+pub fn Board.rooms_held(self, cell: Int) -> Int { @residencies[cell].held() }
+
+// The bookings that could make room in a cell by leaving it. That includes its holders, unless the
+// residents who are housed overfill it by themselves.
 pub fn Board.occupants(self, problem: Problem, cell: Int) -> List<Int> {
   pool = problem.pool_of(cell)
   present = problem.periods[problem.period_of(cell)].bookings
-  present.filter(booking => @choice_of(problem, booking).pool == pool)
+  var found = present.filter(booking => @choice_of(problem, booking).pool == pool)
+  residency = @residencies[cell]
+  if residency.holders > 0 and residency.housed <= residency.rooms {
+    for at in present {
+      if @is_holder(problem, at) and problem.bookings[at].booked_pool() == pool { found.push(at) }
+    }
+  }
+
+  found
 }
 
 pub fn Board.site_of(self, problem: Problem, group: Int) -> Site {
   @choice_of(problem, problem.groups[group].members[0]).site
 }
 
+// The booking's moves to another room type in the same hotel. A holder's are to its upgrades.
 pub fn Board.shifts_of(self, problem: Problem, booking: Int) -> List<Move> {
   var moves = List<Move>()
-  site = @choice_of(problem, booking).site
-  for at, choice in problem.bookings[booking].choices {
-    if choice.site == site and at != @chosen[booking] { moves.push(:shift(booking, at)) }
+  present = if @is_holder(problem, booking) { 0 } else { @chosen[booking] }
+  choices = problem.bookings[booking].choices
+  for at, choice in choices {
+    if choice.site == choices[present].site and at != present { moves.push(:shift(booking, at)) }
   }
 
   moves
@@ -104,11 +139,15 @@ pub fn Board.has_changed_around(self, booking: Booking, since_version: Int) -> B
 
 fn Board.place(edit self, problem: Problem, at: Int, choice: Int) {
   booking = problem.bookings[at]
-  if booking.choices[@chosen[at]].pool is some(pool) {
+  if booking.resides_by(@chosen[at]) {
+    @count_resident(problem, booking, @chosen[at], -1)
+  } else if booking.choices[@chosen[at]].pool is some(pool) {
     for period in booking.first_period..booking.end_period { @vacate(problem.cell(pool, period)) }
   }
 
-  if booking.choices[choice].pool is some(pool) {
+  if booking.resides_by(choice) {
+    @count_resident(problem, booking, choice, 1)
+  } else if booking.choices[choice].pool is some(pool) {
     for period in booking.first_period..booking.end_period { @occupy(problem.cell(pool, period)) }
   }
 
@@ -116,6 +155,20 @@ fn Board.place(edit self, problem: Problem, at: Int, choice: Int) {
   @harm.add(problem, booking, choice, 1)
   @chosen[at] = choice
   @work += 1
+}
+
+// Counts a resident who is housed as booked or holds their room, or takes them away if `times`
+// is -1.
+fn Board.count_resident(edit self, problem: Problem, booking: Booking, choice: Int, times: Int) {
+  pool = booking.booked_pool()
+  for period in booking.first_period..booking.end_period {
+    cell = problem.cell(pool, period)
+    edit residency = @residencies[cell]
+    before = residency.housed + residency.held()
+    if choice == 0 { residency.housed += times } else { residency.holders += times }
+    after = residency.housed + residency.held()
+    if after > before { @occupy(cell) } else if after < before { @vacate(cell) }
+  }
 }
 
 fn Board.occupy(edit self, cell: Int) {

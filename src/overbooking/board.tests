@@ -1,4 +1,7 @@
-import ./samples { hotel_with, inn, rooms, stay, upgrade }
+import ./drawn { occupied_hotel }
+import ./explain
+import ./model
+import ./samples { hotel_with, housed, inn, rooms, stay, upgrade }
 
 fn small_problem() -> Problem {
   Problem(
@@ -43,4 +46,24 @@ test "the counts follow any moves, and undoing them restores the board" (picks: 
   board.undo_to(problem, 0)
   expect board.chosen == Board(problem).chosen and board.free == problem.rooms
   expect not board.harm.is_less_than(Harm.zero()) and not Harm.zero().is_less_than(board.harm)
+}
+
+test "a cell is overfull just if the model says so, as guests hold rooms" (
+  seed: u32,
+  picks: [(u8, u8)],
+) {
+  situation = occupied_hotel(seed, 8, 2)
+  problem = Problem(situation)
+  var board = Board(problem)
+  for (booking, pick) in picks {
+    board.choose(problem, booking % 8, Int(pick) % problem.bookings[booking % 8].choices.size)
+  }
+
+  placed = explain.placements(situation, problem, board)
+  for pool, room_type in situation.room_types {
+    for at, period in problem.periods {
+      expect board.overfull.has(problem.cell(pool, at))
+        == model.is_overfilled(situation, placed, housed(room_type.name), period.first_night)
+    }
+  }
 }

@@ -79,7 +79,7 @@ fn Search.try_moves(edit self, problem: Problem, edit board: Board, booking: Int
   @has_final_site[group] = true
   for move in moves {
     // A guest who is sent takes a hotel's cheapest room, and may yet be shifted to another there.
-    @has_final_room[booking] = move is :shift(_, _)
+    @has_final_room[booking] = move is not :send(_, :nearby(_))
     board.play(problem, move)
     @work += board.mark() - mark
     @explore(problem, edit board, depth + 1)

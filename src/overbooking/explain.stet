@@ -11,10 +11,11 @@ pub fn outcomes(situation: Situation, problem: Problem, board: Board) -> List<Ou
     outcomes.push(Outcome { booking: situation.stays[at].id, placement, change: none })
   }
 
-  sold = rooms_booked(problem, List.filled_by(problem.bookings.size, at => at))
+  sold = rooms_sold(problem)
+  var trial = copy board
   for moved in moved_together(problem, board) {
-    needed = rooms_booked(problem, moved)
-    shortages = moved.map(at => shortage_for(problem, board, problem.bookings[at], sold, needed))
+    overfull = overfilled_by_return(problem, edit trial, moved)
+    shortages = moved.map(at => shortage_for(problem, board, problem.bookings[at], sold, overfull))
     first_shortage = shortages.filter_map(shortage => shortage).min()
       else panic("the search leaves nobody out of a booked room that's free")
 
@@ -74,11 +75,19 @@ fn moved_together(problem: Problem, board: Board) -> List<List<Int>> {
   sets
 }
 
-// How many rooms these bookings booked in each cell.
-fn rooms_booked(problem: Problem, bookings: [Int]) -> Map<Int, Int> {
+// The cells that would be overfull if these bookings went back to the rooms that they booked.
+fn overfilled_by_return(problem: Problem, edit board: Board, bookings: [Int]) -> Set<Int> {
+  mark = board.mark()
+  for booking in bookings { board.choose(problem, booking, 0) }
+  cells = Set.of(board.overfull)
+  board.undo_to(problem, mark)
+  cells
+}
+
+// How many rooms were booked in each cell.
+fn rooms_sold(problem: Problem) -> Map<Int, Int> {
   var counts = Map<Int, Int>()
-  for at in bookings {
-    booking = problem.bookings[at]
+  for booking in problem.bookings {
     for period in booking.first_period..booking.end_period {
       counts.increment(problem.cell(booking.booked_pool(), period))
     }
@@ -91,23 +100,25 @@ fn is_oversold(problem: Problem, sold: Map<Int, Int>, cell: Int) -> Bool {
   (sold.get(cell) else 0) > problem.rooms[cell]
 }
 
-// A cell of the booked room that has fewer rooms free than are needed. If there are several, a
-// night on which no upgrade is free either explains the most, and then one that's oversold.
+// A cell of the booked room that would be overfull. If there are several, a night on which no
+// upgrade is free either explains the most, and then one that's oversold. A held room doesn't count
+// against a resident, so a night that has one is only named for them if there's no other.
 fn shortage_for(
   problem: Problem,
   board: Board,
   booking: Booking,
   sold: Map<Int, Int>,
-  needed: Map<Int, Int>,
+  overfull: Set<Int>,
 ) -> Int? {
   var cells = List<Int>()
   for period in booking.first_period..booking.end_period {
     cell = problem.cell(booking.booked_pool(), period)
-    if board.free[cell] < (needed.get(cell) else 0) { cells.push(cell) }
+    if overfull.has(cell) { cells.push(cell) }
   }
 
   cells.min_by(
     cell => (
+      booking.checked_in and board.rooms_held(cell) > 0,
       has_free_upgrade(problem, board, booking, problem.period_of(cell)),
       not is_oversold(problem, sold, cell),
     )

@@ -1,4 +1,4 @@
-import ./drawn { some_board, some_situation }
+import ./drawn { Sort, some_board }
 import ./explain
 import ./model
 import ./problem { Problem }
@@ -58,9 +58,10 @@ test "nobody is unresolved if a guest of any priority could be relocated for the
 
 test "the check agrees with the model on careless plans" {
   set_time_limit(120s)
+  sort = each(Sort.all)
   var allowed = 0
   for seed in 0..600 {
-    situation = some_situation(u32(seed), 7, 2)
+    situation = sort.draw(u32(seed), 7, 2)
     problem = Problem(situation)
     placed = explain.placements(situation, problem, some_board(problem, u32(seed)))
     expect allows(situation, placed) == not model.overlooks_a_way_back(situation, placed)

@@ -53,6 +53,11 @@ pub fn Booking.booked_pool(self) -> Int {
   @choices[0].pool else panic("the first choice is the booked room")
 }
 
+// Whether the guest has checked in, and this choice has or holds the room that they booked.
+pub fn Booking.resides_by(self, choice: Int) -> Bool {
+  @checked_in and (choice == 0 or choice == @choices.size - 1)
+}
+
 pub fn Booking.first_choice_at(self, site: Site) -> Int {
   @choices.find_where(choice => choice.site == site)
     else panic("a group's site has a choice for each member")

@@ -23,7 +23,7 @@ pub spec fn are_respected(situation: Situation, placed: [Placement]) -> Bool {
 
 // Which guests of lower rank give up their rooms. One who has checked in then holds the type that
 // they booked. If they had been upgraded, that alone may overfill it, so both ways are tried.
-type Clearing = everybody | sparing_upgraded_residents
+pub type Clearing = sparing_upgraded_residents | everybody
 
 // These guests wouldn't fit anywhere, even if those of lower rank gave up their rooms.
 spec fn have_no_room(situation: Situation, placed: [Placement], movers: [Int]) -> Bool {

@@ -1,4 +1,4 @@
-import ./drawn { some_board, some_situation }
+import ./drawn { Sort, some_board }
 import ./explain
 import ./model
 import ./problem { Problem }
@@ -65,9 +65,10 @@ test "a nearby room is given up too, but not to a guest who has to stay here" {
 
 test "the check agrees with the model on careless plans" {
   set_time_limit(120s)
+  sort = each(Sort.all)
   var allowed = 0
   for seed in 0..300 {
-    situation = some_situation(u32(seed), 7, 2)
+    situation = sort.draw(u32(seed), 7, 2)
     problem = Problem(situation)
     placed = explain.placements(situation, problem, some_board(problem, u32(seed)))
     expect allows(situation, placed) == not model.ignores_rank(situation, placed)

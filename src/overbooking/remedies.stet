@@ -3,25 +3,31 @@
 import ./board { Board }
 import ./harm { Harm }
 import ./problem { Group, Problem }
+import ./ranks { Clearing }
 
 // Returns whether it has lessened the harm.
 pub fn improve(problem: Problem, edit board: Board) -> Bool {
   version = board.version
-  ranks = List.filled_by(problem.groups.size, group => problem.rank_of(group))
+  group_ranks = List.filled_by(problem.groups.size, group => problem.rank_of(group))
   for group in 0..problem.groups.size {
-    if board.site_of(problem, group) is not :here { remedy(problem, edit board, ranks, group) }
+    if board.site_of(problem, group) is not :here {
+      remedy(problem, edit board, group_ranks, group)
+    }
   }
 
   board.version != version
 }
 
-fn remedy(problem: Problem, edit board: Board, ranks: [Int], group: Int) {
+fn remedy(problem: Problem, edit board: Board, group_ranks: [Int], group: Int) {
   is_unresolved = board.site_of(problem, group) is :nowhere
   for choices in ways_back(problem, problem.groups[group], is_unresolved) {
     for at, member in problem.groups[group].members { board.choose(problem, member, choices[at]) }
     if board.overfull.is_empty()
         or move_one_aside(problem, edit board)
-        or (is_unresolved and turn_out_lower_ranks(problem, edit board, ranks, group)) {
+        or (is_unresolved
+          and Clearing.all.any(
+            clearing => turn_out_lower_ranks(problem, edit board, group_ranks, group, clearing)
+          )) {
       // The search would never end if a remedy could undo another.
       if not board.harm.is_less_than(Harm.zero()) { panic("a remedy lessens the harm") }
       board.keep(problem)
@@ -68,14 +74,34 @@ fn move_one_aside(problem: Problem, edit board: Board) -> Bool {
 }
 
 // Leaves groups that rank below this one unresolved, the lowest first, until everybody else fits.
-// Returns false if that isn't enough.
-fn turn_out_lower_ranks(problem: Problem, edit board: Board, ranks: [Int], group: Int) -> Bool {
+// If that isn't enough, it changes nothing and returns false.
+fn turn_out_lower_ranks(
+  problem: Problem,
+  edit board: Board,
+  group_ranks: [Int],
+  group: Int,
+  clearing: Clearing,
+) -> Bool {
+  mark = board.mark()
   while board.overfull.min() is some(cell) {
-    present = board.occupants(problem, cell).map(occupant => problem.bookings[occupant].group)
-    lowest = present.max_by(each => ranks[each]) else panic("an overfull cell has an occupant")
-    if ranks[lowest] <= ranks[group] { return false }
+    lowest = board.occupants(problem, cell)
+        .filter(occupant => may_give_way(problem, board, occupant, clearing))
+        .map(occupant => problem.bookings[occupant].group)
+        .filter(each => group_ranks[each] > group_ranks[group])
+        .max_by(each => group_ranks[each]) else {
+      board.undo_to(problem, mark)
+      return false
+    }
+
     board.play(problem, :send(lowest, :nowhere))
   }
 
   true
+}
+
+fn may_give_way(problem: Problem, board: Board, booking: Int, clearing: Clearing) -> Bool {
+  is_spared = clearing is :sparing_upgraded_residents
+    and problem.bookings[booking].checked_in
+    and board.chosen[booking] != 0
+  not is_spared and not board.is_holder(problem, booking)
 }

@@ -1,4 +1,4 @@
-import ./drawn { some_board, some_situation }
+import ./drawn { Sort, some_board }
 import ./explain
 import ./ledger { Ledger }
 import ./model
@@ -12,7 +12,7 @@ import ./situation { Hotel, Offer }
 // search seldom leaves them any work, so this starts from a careless plan.
 test "the remedies make any plan less harmful until the audit accepts it" (seed: u32) {
   set_time_limit(120s)
-  situation = some_situation(seed, 4 + Int(seed % 37), 2 + Int(seed % 4))
+  situation = each(Sort.all).draw(seed, 4 + Int(seed % 37), 2 + Int(seed % 4))
   problem = Problem(situation)
   var board = some_board(problem, seed)
   var placed = explain.placements(situation, problem, board)

@@ -46,7 +46,12 @@ fn limited_search(problem: Problem, max_work: Int = usual_max_work) -> Search {
     max_work,
   }
 
-  for at in 0..search.order.size { _ = search.fit_in(problem, search.order[at], :here) }
+  for at in 0..search.order.size {
+    // A chain may have upgraded a holder already.
+    group = search.order[at]
+    if search.board.site_of(problem, group) is :nowhere { _ = search.fit_in(problem, group, :here) }
+  }
+
   search.refine(problem)
   for _ in 0..rounds_of_pairs {
     if search.board.work > max_work or not pairs.improve(problem, edit search.board) { break }

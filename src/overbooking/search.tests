@@ -1,7 +1,7 @@
 // These try the limited search alone, since the exhaustive search and the remedies would cover for
 // its slips in a hotel that's small enough to test.
 import random
-import ./drawn { full_hotel, some_situation, stranded_party }
+import ./drawn { Sort, full_hotel, some_situation, stranded_party }
 import ./explain
 import ./model
 import ./plan { OwnRoom, Placement }
@@ -78,9 +78,10 @@ test "a search that's out of work relocates a party before lower ranks take its 
 // The limits are what it achieves today, so that a change which makes it worse is noticed.
 test "the limited search nearly always finds the best plan" {
   set_time_limit(120s)
+  sort = each(Sort.all)
   var worse = List<Int>(), worse_losses = List<Int>()
   for seed in 0..500 {
-    situation = some_situation(u32(seed), 6, 2)
+    situation = sort.draw(u32(seed), 6, 2)
     best = model.least_badness(situation) else panic("everybody can be unresolved")
     found = model.badness(situation, placements(situation))
     losses = 2 * situation.stays.size  // The unresolved and the relocated, by rank.
@@ -162,7 +163,7 @@ fn is_housed(placement: Placement) -> Bool { placement is :housed(_) }
 
 fn has_room(situation: Situation, placed: [Placement], at: Int) -> Bool {
   model.nights_left(situation, situation.stays[at])
-    .all(night => model.rooms_left(situation, placed, placed[at], night) >= 0)
+    .all(night => not model.is_overfilled(situation, placed, placed[at], night))
 }
 
 test "on one night, guests are housed and then relocated strictly in order of rank" {

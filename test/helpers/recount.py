@@ -45,6 +45,10 @@ def cells(situation, stay, placement=None):
     return [(*room, night) for night in nights_left(situation, stay)]
 
 
+def has_checked_into(stay, cell):
+    return stay["checked_in"] and cell[:2] == (None, stay["room_type"])
+
+
 def companions(situation, stay):
     """The stays that can only be housed together with this one."""
     staying = (each for each in situation["stays"] if each["departure"] > situation["today"])
@@ -73,6 +77,17 @@ def check_plan(situation, plan):
     )
     assert all(count <= rooms[cell] for cell, count in taken.items())
 
+    # An unresolved guest who has checked in holds a room, against all who didn't check into its type.
+    held, has_newcomer = collections.Counter(), set()
+    for stay in stays:
+        placement = placed[stay["id"]]
+        if stay["checked_in"] and placement["status"] == "unresolved":
+            held.update(booked[stay["id"]])
+        has_newcomer.update(
+            cell for cell in cells(situation, stay, placement) if not has_checked_into(stay, cell)
+        )
+    assert all(taken[cell] + held[cell] <= rooms[cell] for cell in has_newcomer)
+
     total = 0
     for stay, outcome in zip(stays, outcomes):
         placement, change = outcome["placement"], outcome.get("change")
@@ -89,6 +104,8 @@ def check_plan(situation, plan):
 
         named = None, change["full_room_type"], change["night"]
         needed = sum(named in booked[each["id"]] for each in returning)
+        if not has_checked_into(stay, named) or (placement["status"] == "housed" and named in has_newcomer):
+            needed += held[named]
         assert taken[named] + needed > rooms[named], outcome
         if named in booked[stay["id"]]:
             assert change["cause"] == ("oversold" if sold[named] > rooms[named] else "chain"), outcome
