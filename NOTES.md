@@ -1,14 +1,7 @@
 # Notes
 
 ## Open questions about the spec
-- **How far must the search go before it relocates a guest?** Ruling out every chain of upgrades can take too long in a large hotel. So rules 7 and 8 say what has to hold at every size. Beyond that the search does its best, here and in the answers below, and `is_surely_best` says whether it ruled out every better plan. In a hotel that's full on every night, it does sometimes relocate a guest who could stay, or leave one unresolved who could have a room (REVIEWS.md).
-- **Is a guest's room worth minutes of waiting?** Yes: the search for upgrades has no overall limit. With one, the slowest hotels would take about a minute in place of three, and now and then one more guest would be relocated.
-- **May a required accessible room be lost when there is none to give?** If no accessible room can be found here or nearby, the booking is unresolved. It's never put in another kind of room. A guest who has checked in isn't turned out to free one, even if they don't need it.
-- **May part of a party be unresolved?** No: a party is housed, relocated or unresolved as a whole, even if that leaves rooms empty, as when one member can't get an accessible room. But once a member has checked in, the party stays here, and only the members who don't fit are unresolved, even if they arrive after the others have left and there's room nearby.
-- **May a guest who has checked in be upgraded, or unresolved?** Upgraded, yes, since their own floor may be the one that closes. Unresolved only if the guests who have checked in don't fit even by themselves.
-- **Does priority outweigh numbers?** Yes: any number of guests move before one of higher priority does. But anybody who may be relocated is, if that saves another guest from having no room at all.
-- **May a stay be split?** No: a booking has one room type in one hotel for all the nights that it has left.
-- **May a guest be checked in before the day that they arrive?** Yes: `checked_in` is believed, so they're never relocated. It could be refused as a mistake instead.
+- **May part of a party be unresolved?** No: a party is housed, relocated or unresolved as a whole, even if that leaves rooms empty, as when one member can't get an accessible room.
 
 ## Rules that must always hold
 1. No room type, here or nearby, holds more bookings than it has rooms on any night.
@@ -26,6 +19,14 @@
 10. The room of an unresolved guest who has checked in is never given to an arrival, or as an upgrade. They hold a room of the type that they booked on every night that they have left, and only another checked-in guest who booked that type may be housed in their place. In rules 7 and 8 a held room counts as taken, except against those guests and its holder.
 
 ## Other rules
+- The search is limited in a large hotel. Rules 7 and 8 say what holds at every size. Beyond that it does its best, and `is_surely_best` says whether it ruled out every better plan.
+- A guest's room is worth minutes of waiting, so the search for upgrades has no overall limit.
+- If no accessible room can be found here or nearby, the booking that needs one is unresolved. A guest who has checked in isn't turned out to free one, even if they don't need it.
+- A guest who has checked in may be upgraded, since their own floor may be the one that closes. They're only unresolved if the guests who have checked in don't fit even by themselves.
+- Priority outweighs numbers: any number of guests move before one of higher priority does. But anybody who may be relocated is, if that saves another guest from having no room at all.
+- A booking has one room type in one hotel for all the nights that it has left.
+- `checked_in` is believed even before the day of arrival, so that guest is never relocated.
+- Once a member of a party has checked in, the party stays here, even the members who arrive after the others have left.
 - Upgrades don't add up: permitting standard to superior and superior to suite doesn't let a standard guest have a suite. It lets a superior guest move up to make room.
 - Nights before `today` need no room and cost nothing. A stay that's over is listed as housed, unchanged, and no longer counts as part of its party.
 - A change costs its price for each night that's left. No refund or lost revenue is counted, and an unresolved booking costs nothing.

@@ -31,6 +31,8 @@ The input is JSON, as in [the example](examples/floor-closure.json). Fields in b
 | an offer | `room_type`, `spare`, [`accessible`], [`replaces`] (which of our room types, all by default) |
 | spare rooms | `rooms`, `first_night`, `last_night`, `price_per_night` |
 
+Once a member of a party has checked in, nobody in that party is relocated, whatever their dates. To free a later arrival to go nearby, leave out its `party`.
+
 ## The library
 
 In your own project, run `stet add THIS_FOLDER/src hotel/overbooking`, and write `import hotel/overbooking`. That one module names all the types.

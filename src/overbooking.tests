@@ -86,6 +86,24 @@ test "a party stays here once a member has checked in" {
     == ["a unresolved 0.00: 1 single oversold"]
 }
 
+test "a later arrival is kept here by its party, and freed by leaving that out" {
+  (party, expected): (Str?, Str) = each(("p", "unresolved 0.00"), (none, "Inn/double 10.00"))
+  stays = [
+    stay("a", "single", 0, 2, party: "p", checked_in: true),
+    stay("b", "single", 20, 21, party: party),
+  ]
+
+  room_types = [rooms("single", 1, closures: [closed(1, 20, 20)])]
+  expect changes(hotel_with(room_types, stays, [inn("Inn", 2, 10)]))
+    == ["b {expected}: 20 single oversold"]
+}
+
+test "a guest who has checked in before their arrival isn't relocated" {
+  stays = [stay("a", "single", 5, 6, checked_in: true)]
+  expect changes(hotel_with([rooms("single", 0)], stays, [inn("Inn", 1, 10)]))
+    == ["a unresolved 0.00: 5 single oversold"]
+}
+
 test "a relocation names the night on which an upgrade couldn't help" {
   room_types = [rooms("single", 0, [upgrade("suite")]), rooms("suite", 1, [], [closed(1, 3, 3)])]
   expect changes(hotel_with(room_types, [stay("a", "single", 1, 5)], [inn("Inn", 1, 10)]))
