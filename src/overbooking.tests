@@ -67,13 +67,13 @@ test "an accessible room is replaced by another, or the booking is unresolved" {
     == ["a unresolved 0.00: 1 step-free oversold"]
 }
 
-test "a party goes to a hotel that has room for all of it, or is unresolved as a whole" {
+test "a party goes to a hotel that has room for all of it, or else stays here" {
   room_types = [rooms("single", 1, closures: [closed(1, 2, 2)]), rooms("suite", 1)]
   stays = [stay("a", "single", 1, 3, party: "p"), stay("b", "suite", 1, 2, party: "p")]
   expect changes(hotel_with(room_types, stays, [inn("Inn", 1, 10), inn("Lodge", 2, 90)]))
     == ["a Lodge/double 180.00: 2 single oversold", "b Lodge/double 90.00: 2 single party"]
   expect changes(hotel_with(room_types, stays, [inn("Inn", 1, 10)]))
-    == ["a unresolved 0.00: 2 single oversold", "b unresolved 0.00: 2 single party"]
+    == ["a unresolved 0.00: 2 single oversold"]
 }
 
 test "a party stays here once a member has checked in" {
@@ -288,4 +288,67 @@ test "a held room isn't an upgrade even for a checked-in guest of higher priorit
 
   expect changes(hotel_with(room_types, stays, [inn("Inn", 1, 100)]))
     == ["A unresolved 0.00: 2 standard oversold", "B unresolved 0.00: 7 suite oversold"]
+}
+
+test "one missing room leaves only one member of a party unresolved" {
+  room_types = [
+    rooms("standard", 3),
+    rooms("step-free", 1, closures: [closed(1, 3, 3)], accessible: true),
+  ]
+  stays = [
+    stay("T1", "standard", 2, 4, party: "tour"),
+    stay("T2", "standard", 2, 4, party: "tour"),
+    stay("T3", "standard", 2, 4, party: "tour"),
+    stay("T4", "step-free", 2, 4, party: "tour", needs_accessible: true),
+    stay("S", "standard", 2, 3),
+  ]
+
+  expect changes(hotel_with(room_types, stays, [inn("Inn", 1, 100)]))
+    == ["T4 unresolved 0.00: 3 step-free oversold", "S Inn/double 100.00: 2 standard oversold"]
+}
+
+test "a party that fits in no hotel loses its lowest member, who isn't relocated alone" {
+  stays = [
+    stay("T1", "standard", 1, 3, priority: 1, party: "tour"),
+    stay("T2", "standard", 1, 3, party: "tour"),
+    stay("T3", "standard", 1, 3, priority: 1, party: "tour"),
+  ]
+
+  expect changes(hotel_with([rooms("standard", 2)], stays, [inn("Inn", 2, 100)]))
+    == ["T2 unresolved 0.00: 1 standard oversold"]
+}
+
+test "each member of a party counts at their own rank in who is unresolved" {
+  stays = [
+    stay("T1", "standard", 1, 3, priority: 2, party: "tour"),
+    stay("T2", "standard", 1, 3, party: "tour"),
+    stay("S", "standard", 2, 3, priority: 1),
+  ]
+
+  expect changes(hotel_with([rooms("standard", 2)], stays))
+    == ["T2 unresolved 0.00: 2 standard oversold"]
+}
+
+test "a guest with no party is unresolved before a party of the same rank is divided" {
+  room_types = [rooms("standard", 1, [upgrade("suite", 20)]), rooms("suite", 1)]
+  stays = [
+    stay("S", "standard", 1, 2),
+    stay("T1", "standard", 1, 4, party: "tour"),
+    stay("T2", "standard", 1, 3, party: "tour"),
+  ]
+
+  expect changes(hotel_with(room_types, stays))
+    == ["S unresolved 0.00: 1 standard oversold", "T2 suite 40.00: 1 standard oversold"]
+}
+
+test "a party that has begun to check in isn't divided to save a relocation" {
+  stays = [
+    stay("T1", "standard", 0, 2, party: "tour", checked_in: true),
+    stay("T2", "standard", 2, 4, party: "tour"),
+    stay("S", "standard", 2, 3),
+    stay("long", "standard", 3, 40),
+  ]
+
+  expect changes(hotel_with([rooms("standard", 1)], stays, [inn("Inn", 1, 100)]))
+    == ["S Inn/double 100.00: 2 standard oversold", "long unresolved 0.00: 3 standard oversold"]
 }
