@@ -46,14 +46,9 @@ fn expect_sound(situation: Situation, plan: Plan) {
     full: Placement = :housed(OwnRoom { room_type: change.full_room_type })
     var restored = copy placed
     restored[at] = model.as_booked(guest)
-    is_pinned = situation.stays.any(
-      other => other.checked_in and model.travel_together(situation, guest, other)
-    )
-    for other_at, other in situation.stays {
-      if placed[at] is not :housed(_)
-          and not is_pinned
-          and model.travel_together(situation, guest, other) {
-        restored[other_at] = model.as_booked(other)
+    if placed[at] is :relocated(_) {
+      for other in model.bound_to(situation, at) {
+        restored[other] = model.as_booked(situation.stays[other])
       }
     }
 
@@ -62,7 +57,7 @@ fn expect_sound(situation: Situation, plan: Plan) {
       .filter(night => model.is_overfilled(situation, restored, model.as_booked(guest), night))
     expect (change.cause is :party) == short_nights.is_empty()
     if change.cause is :party {
-      expect guest.party is not none
+      expect guest.party is not none and placed[at] is :relocated(_)
       continue
     }
 

@@ -64,12 +64,23 @@ pub fn occupied_hotel(seed: u32, stay_count: Int, size: Int) -> Situation {
   situation
 }
 
-pub type Sort = usual | occupied
+// A hotel in which most guests travel in parties of a few.
+fn touring_hotel(seed: u32, stay_count: Int, size: Int) -> Situation {
+  var situation = some_situation(seed, stay_count, size), rng = random.new(~seed)
+  for edit guest in situation.stays {
+    if rng.chance(0.7) { guest.party = "p{rng.below(1 + stay_count / 4)}" }
+  }
+
+  situation
+}
+
+pub type Sort = usual | occupied | touring
 
 pub fn Sort.draw(self, seed: u32, stay_count: Int, size: Int) -> Situation {
   match self {
     :usual => some_situation(seed, stay_count, size)
     :occupied => occupied_hotel(seed, stay_count, size)
+    :touring => touring_hotel(seed, stay_count, size)
   }
 }
 

@@ -134,6 +134,10 @@ fn whereabouts(placement: Placement) -> Text {
   }
 }
 
+fn nearby_hotel(placement: Placement) -> Text? {
+  if placement is :relocated(room) { room.hotel } else { none }
+}
+
 // Whether the next stay may have a placement, once those before it have theirs.
 pub fn may_add(situation: Situation, placed: [Placement], placement: Placement) -> Bool {
   stay = situation.stays[placed.size]
@@ -142,7 +146,7 @@ pub fn may_add(situation: Situation, placed: [Placement], placement: Placement) 
   } else {
     for at, other in placed {
       is_together = travel_together(situation, stay, situation.stays[at])
-      if is_together and whereabouts(other) != whereabouts(placement) { return false }
+      if is_together and nearby_hotel(other) != nearby_hotel(placement) { return false }
     }
   }
 
@@ -174,7 +178,22 @@ pub fn badness(situation: Situation, placed: [Placement]) -> List<Int> {
     }
   }
 
-  unresolved + relocated + [repacking, cents, upgrades, passed_over]
+  unresolved
+    + [divided_parties(situation, placed)]
+    + relocated
+    + [repacking, cents, upgrades, passed_over]
+}
+
+fn divided_parties(situation: Situation, placed: [Placement]) -> Int {
+  var housed = Set<Text>(), unresolved = Set<Text>()
+  for at, stay in situation.stays {
+    if stay.departure <= situation.today { continue }
+    party = stay.party else continue
+    if placed[at] is :housed(_) { housed.add(party) }
+    if placed[at] is :unresolved { unresolved.add(party) }
+  }
+
+  housed.intersection(unresolved).size
 }
 
 // The badness of the best plan that begins with `placed`, if there's one.
@@ -192,27 +211,37 @@ pub fn is_possible(situation: Situation, placed: [Placement]) -> Bool {
 
 fn positions(situation: Situation) -> List<Int> { List.filled_by(situation.stays.size, at => at) }
 
-// The stays that can only have a room, or lose it, together with this one.
+// The stays that can only be relocated, or come back, together with this one.
 pub fn bound_to(situation: Situation, at: Int) -> List<Int> {
   stays = situation.stays
   party = positions(situation).filter(other => travel_together(situation, stays[at], stays[other]))
   if party.is_empty() or party.any(member => stays[member].checked_in) { [at] } else { party }
 }
 
-fn top_standing(situation: Situation, at: Int) -> (Bool, Bool, Int) {
-  stays = bound_to(situation, at).map(member => situation.stays[member])
+fn top_standing(situation: Situation, members: [Int]) -> (Bool, Bool, Int) {
+  stays = members.map(member => situation.stays[member])
   stays.map(stay => (stay.checked_in, stay.needs_accessible, stay.priority)).max()
-    else panic("a stay is bound to itself")
+    else panic("there's a member")
 }
 
-// The plans in which a stay and those bound to it get what they booked, or all get one room type.
-// They may not be possible.
+// The plans in which a stay gets another room, alone or with those bound to it. They may not be
+// possible.
 fn offers_to(situation: Situation, placed: [Placement], at: Int) -> List<List<Placement>> {
-  members = bound_to(situation, at)
+  together = offers_to_all(situation, placed, bound_to(situation, at))
+  if placed[at] is :relocated(_) { return together }
+  together + offers_to_all(situation, placed, [at]).filter(plan => plan[at] is :housed(_))
+}
+
+// They get what they booked, or all get one room type.
+fn offers_to_all(
+  situation: Situation,
+  placed: [Placement],
+  members: [Int],
+) -> List<List<Placement>> {
   var as_they_booked = copy placed
   for member in members { as_they_booked[member] = as_booked(situation.stays[member]) }
   var plans: List<List<Placement>> = [as_they_booked]
-  for (room, _) in options(situation, situation.stays[at]) {
+  for (room, _) in options(situation, situation.stays[members[0]]) {
     suits_all =
       members.all(member => options(situation, situation.stays[member]).any(each => each.0 == room))
     if room is :unresolved or not suits_all { continue }
@@ -226,7 +255,13 @@ fn offers_to(situation: Situation, placed: [Placement], at: Int) -> List<List<Pl
 // Whether somebody is unresolved who would fit if the guests of lower rank were turned out: all of
 // them, or all but the upgraded ones who have checked in, and so would hold another room.
 pub fn ignores_rank(situation: Situation, placed: [Placement]) -> Bool {
-  standings = positions(situation).map(at => top_standing(situation, at))
+  standings = positions(situation).map(at => {
+    top_standing(
+      situation,
+      if placed[at] is :relocated(_) { bound_to(situation, at) } else { [at] },
+    )
+  })
+
   for at in positions(situation).filter(each => placed[each] is :unresolved) {
     for spares_upgraded in [false, true] {
       var cleared = copy placed
@@ -250,7 +285,8 @@ pub fn overlooks_a_way_back(situation: Situation, placed: [Placement]) -> Bool {
       if placement is :relocated(_) and plan[at] is :relocated(_) { continue }
       if is_possible(situation, plan) { return true }
       for other, stay in situation.stays {
-        is_outranked = top_standing(situation, other) < top_standing(situation, at)
+        is_outranked =
+          top_standing(situation, [other]) < top_standing(situation, bound_to(situation, at))
         may_leave = stay.party is none and (placement is :unresolved or is_outranked)
         for (room, _) in options(situation, stay) {
           if room is :unresolved { continue }
