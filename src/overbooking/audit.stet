@@ -1,14 +1,15 @@
 // All that a plan has to pass before it's returned. Each rule is stated in the module that checks
 // it.
+import ./capacity { needs_room }
 import ./costs
 import ./forced
 import ./holds
-import ./ledger { Ledger }
+import ./ledger { Ledger, rooms_left }
 import ./mistakes
 import ./needless
 import ./options
 import ./parties
-import ./plan { Plan }
+import ./plan { Placement, Plan }
 import ./ranks
 import ./rules
 import ./situation { Situation }
@@ -18,7 +19,6 @@ pub spec fn is_sound(situation: Situation, plan: Plan) -> Bool {
   rules.keeps_the_rules(situation, plan.outcomes)
     and holds.are_honored(situation, placed)
     and costs.are_right(situation, plan)
-    and parties.fare_alike(situation, placed)
     and forced.explains_each_change(situation, plan.outcomes)
     and forced.only_changes_if_oversold(situation, plan.outcomes)
     and ranks.are_respected(situation, placed)
@@ -33,7 +33,6 @@ pub fn confirm(situation: Situation, plan: Plan) {
   if not costs.pass(situation, plan) { panic("a change is missing, or has the wrong cost") }
   placed = plan.outcomes.map(outcome => outcome.placement)
   companions = parties.list_companions(situation)
-  if not parties.pass(situation, placed, companions) { panic("a party is divided") }
   ledger = Ledger(situation, placed)
   if not holds.pass(ledger) { panic("an occupied room is given away") }
   if not forced.pass(ledger, plan.outcomes, companions) {
@@ -49,6 +48,15 @@ pub fn confirm(situation: Situation, plan: Plan) {
 pub proof fn no_room_is_overfilled(situation: Situation, plan: Plan) {
   require mistakes.names_are_distinct(situation), is_sound(situation, plan)
   claim not options.overfills_a_room(situation, plan.outcomes.map(outcome => outcome.placement))
+
+  placed = plan.outcomes.map(outcome => outcome.placement)
+  prove every room: Placement {
+    every night: Int { rooms_left(situation, placed, room, night) >= 0 }
+  } by {
+    prove capacity.guests(situation, placed, room, night)
+      <= ledger.rooms_open(situation, room, night)
+    holds.leave_enough(situation, placed, room, night)
+  }
 }
 
 // A guest who has checked in only loses their room to others who have checked in too.
@@ -64,4 +72,21 @@ pub proof fn checked_in_guests_come_first(situation: Situation, plan: Plan, at: 
 
   no_room_is_overfilled(situation, plan)
   ranks.only_yields_to_checked_in_guests(situation, placed, at)
+}
+
+// Whether or not they have a party, nobody is unresolved while a room that they may have is free
+// here for their whole stay.
+pub proof fn no_free_room_is_withheld(situation: Situation, plan: Plan, at: Int, room: Placement) {
+  require mistakes.names_are_distinct(situation), is_sound(situation, plan)
+  require 0 <= at < situation.stays.size, plan.outcomes[at].placement is :unresolved
+  require room is :housed(_), rules.respects_guest(situation, situation.stays[at], room)
+
+  spec placed = plan.outcomes.map(outcome => outcome.placement)
+  claim any night: Int {
+    needs_room(situation, situation.stays[at], night)
+      and rooms_left(situation, placed, room, night) <= 0
+  }
+
+  no_room_is_overfilled(situation, plan)
+  needless.finds_no_free_room(situation, placed, at, room)
 }

@@ -2,7 +2,7 @@
 import ./capacity { needs_room }
 import ./ledger { Ledger, all_rooms, booked_room, moved, rooms_left }
 import ./options { overfills_a_room }
-import ./parties { Companions, companions, lists_companions }
+import ./parties { Companions, lists_companions, moving_with }
 import ./plan { Change, Outcome, OwnRoom, Placement }
 import ./situation { Situation }
 
@@ -20,13 +20,12 @@ pub spec fn only_changes_if_oversold(situation: Situation, outcomes: [Outcome]) 
 }
 
 // Taking the change back would overfill the room type that it names, on the night that it names.
-// A guest who isn't housed could only come back with their companions.
 spec fn explains(situation: Situation, placed: [Placement], at: Int, change: Change) -> Bool {
   require 0 <= at < placed.size, placed.size == situation.stays.size
 
   night = change.night.day_number()
   full: Placement = :housed(OwnRoom { room_type: change.full_room_type })
-  returning = if placed[at] is :housed(_) { [at] } else { companions(situation, at) }
+  returning = moving_with(situation, placed, at)
   was_oversold = rooms_left(situation, situation.stays.map(booked_room), full, night) < 0
   rooms_left(situation, moved(situation, placed, returning, :as_booked), full, night) < 0
     and match change.cause {
@@ -77,7 +76,7 @@ fn is_explained(ledger: Ledger, sold: Ledger, lists: Companions, at: Int, change
   night = change.night.day_number()
   full: Placement = :housed(OwnRoom { room_type: change.full_room_type })
   alone = [at]
-  returning: [Int] = if ledger.placed[at] is :housed(_) { alone[..] } else { lists[at][..] }
+  returning: [Int] = if ledger.placed[at] is :relocated(_) { lists[at][..] } else { alone[..] }
   if ledger.left_after(returning, :as_booked, full, night) >= 0 { return false }
   if change.cause is :party {
     return returning.any(other => other != at and is_named(ledger, other, change))

@@ -48,6 +48,7 @@ test "a guest who moves with their party names another member's night" {
   change = any_change()
   expect allows(situation, placed, 0, change) == names(change, 2, "single", :oversold)
   expect allows(situation, placed, 1, change) == names(change, 2, "single", :party)
+  expect not allows(situation, [:unresolved, :unresolved], 1, change)
 }
 
 test "no night explains a change if the booked room is free" {

@@ -52,3 +52,18 @@ proof fn holds_unless_short(situation: Situation, placed: [Placement], at: Int, 
     prove residents(situation, placed, room, room, night) < guests(situation, placed, room, night)
   }
 }
+
+pub proof fn leave_enough(situation: Situation, placed: [Placement], room: Placement, night: Int) {
+  require are_honored(situation, placed)
+  claim if guests(situation, placed, room, night) <= rooms_open(situation, room, night) {
+    rooms_left(situation, placed, room, night) >= 0
+  }
+
+  if room is not :housed(_) {
+    prove residents(situation, placed, room, :unresolved, night) == 0
+  } else if every at, stay in situation.stays {
+    if sleeps(situation, placed, at, room, night) { is_resident(stay, room) }
+  } {
+    prove residents(situation, placed, room, room, night) == guests(situation, placed, room, night)
+  }
+}

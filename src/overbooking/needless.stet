@@ -1,6 +1,6 @@
 // The part of "nobody is moved without need" that holds at every size, and its check: nobody is
 // relocated or unresolved if moving at most one other booking would make room for them.
-import ./capacity { sleeps }
+import ./capacity { needs_room, sleeps }
 import ./ledger {
   Destination, Ledger, all_rooms, are_bookings, is_resident, leads_to, moved, one_moves, rooms_left,
 }
@@ -13,14 +13,17 @@ import ./situation { Situation, Stay }
 
 pub spec fn sends_nobody_away_lightly(situation: Situation, placed: [Placement]) -> Bool {
   placed.size == situation.stays.size and every at, placement in placed {
-    if placement is not :housed(_) {
-      have_no_way_back(situation, placed, companions(situation, at), placement is :unresolved)
+    match placement {
+      :housed(_) => true
+      :relocated(_) => have_no_way_back(situation, placed, companions(situation, at), false)
+      :unresolved => have_no_way_back(situation, placed, [at], true)
+        and have_no_way_back(situation, placed, companions(situation, at), true)
     }
   }
 }
 
-// Guests who are relocated can't be housed here, and guests who are unresolved can't be placed
-// anywhere, either as things stand or after one more move.
+// Guests who are relocated can't be housed here, and guests of whom any are unresolved can't be
+// placed anywhere, either as things stand or after one more move.
 spec fn have_no_way_back(
   situation: Situation,
   placed: [Placement],
@@ -79,44 +82,69 @@ spec fn share_a_hotel(a: Placement, b: Placement) -> Bool {
 
 pub fn pass(ledger: Ledger, lists: Companions) -> Bool {
   proved require lists_companions(ledger.situation, lists)
-  proved require parties.fare_alike(ledger.situation, ledger.placed)
   claim if result { sends_nobody_away_lightly(ledger.situation, ledger.placed) }
 
-  for at, placement in ledger.placed {
+  situation = ledger.situation
+  placed = ledger.placed
+  for at, list in lists {
     invariant every done in 0..at {
-      if ledger.placed[done] is not :housed(_) and lists[done][0] == done {
-        have_no_way_back(
-          ledger.situation,
-          ledger.placed,
-          lists[done],
-          ledger.placed[done] is :unresolved,
-        )
+      if lists[done].size > 1 and placed[done] is :unresolved {
+        have_no_way_back(situation, placed, [done], true)
       }
     }
 
-    // A party is checked once, at its first member.
-    if placement is :housed(_) or lists[at][0] != at { continue }
-    if not cannot_return(ledger, lists[at], placement is :unresolved) { return false }
+    invariant every done in 0..at {
+      if lists[done][0] == done { cannot_return_together(situation, placed, lists[done]) }
+    }
+
+    if list.size > 1
+        and placed[at] is :unresolved
+        and not cannot_return(ledger, lists, [at], true) {
+      return false
+    }
+
+    // A whole party is checked once, at its first member.
+    if list[0] != at { continue }
+    if list.any(each => placed[each] is :relocated(_))
+        and not cannot_return(ledger, lists, list, false) {
+      return false
+    }
+
+    if list.any(each => placed[each] is :unresolved)
+        and not cannot_return(ledger, lists, list, true) {
+      return false
+    }
   }
 
-  prove every at, list in lists { lists[list[0]] == list } by {
-    parties.are_mutual(ledger.situation, at)
+  prove every at, list in lists { lists[list[0]] == list } by { parties.are_mutual(situation, at) }
+  prove every at, list in lists {
+    if list.size <= 1 { list == [at] }
   }
 
   true
 }
 
+spec fn cannot_return_together(situation: Situation, placed: [Placement], movers: [Int]) -> Bool {
+  require placed.size == situation.stays.size
+
+  every at, placement in placed {
+    if movers.has(at) and placement is not :housed(_) {
+      have_no_way_back(situation, placed, movers, placement is :unresolved)
+    }
+  }
+}
+
 // A move that's being tried for guests who aren't housed.
 data Trial { movers: [Int], to: read Destination, are_unresolved: Bool }
 
-fn cannot_return(ledger: Ledger, movers: [Int], are_unresolved: Bool) -> Bool {
+fn cannot_return(ledger: Ledger, lists: Companions, movers: [Int], are_unresolved: Bool) -> Bool {
   require not movers.is_empty()
-  proved require are_bookings(ledger.situation, movers)
+  proved require lists_companions(ledger.situation, lists), are_bookings(ledger.situation, movers)
   claim if result {
     have_no_way_back(ledger.situation, ledger.placed, movers, are_unresolved)
   }
 
-  for to in options.destinations(ledger.situation, movers) {
+  for to in options.destinations(ledger.situation, lists, movers) {
     if not are_unresolved and to is :all_in(:relocated(_)) { continue }
     if not needs_more_moves(ledger, Trial { movers, to, are_unresolved }) { return false }
   }
@@ -336,4 +364,35 @@ fn left_after_both(
   }
 
   tally.left()
+}
+
+pub proof fn finds_no_free_room(
+  situation: Situation,
+  placed: [Placement],
+  at: Int,
+  room: Placement,
+) {
+  require sends_nobody_away_lightly(situation, placed), not overfills_a_room(situation, placed)
+  require 0 <= at < placed.size, placed[at] is :unresolved
+  require room is :housed(_), respects_guest(situation, situation.stays[at], room)
+  claim any night: Int {
+    needs_room(situation, situation.stays[at], night)
+      and rooms_left(situation, placed, room, night) <= 0
+  }
+
+  trial = moved(situation, placed, [at], :all_in(room))
+  prove trial == placed.with_item_at(at, room)
+  prove may_go(situation, [at], :all_in(room))
+  prove overfills_a_room(situation, trial)
+  prove every short: Placement {
+    every night: Int {
+      if rooms_left(situation, trial, short, night) < 0 {
+        needs_room(situation, situation.stays[at], night)
+          and rooms_left(situation, placed, room, night) <= 0
+      }
+    }
+  } by {
+    one_moves(situation, placed, at, room, short, night)
+    prove rooms_left(situation, placed, short, night) >= 0
+  }
 }

@@ -56,6 +56,20 @@ test "nobody is unresolved if a guest of any priority could be relocated for the
   expect allows(situation, [:unresolved, housed("single")]) == checked_in
 }
 
+test "a member of a party isn't unresolved while their room is free" {
+  stays = [stay("a", "single", 1, 4, party: "p"), stay("b", "suite", 1, 4, party: "p")]
+  singles = each(0, 1)
+  situation = hotel_with([rooms("single", u32(singles)), rooms("suite", 0)], stays)
+  expect allows(situation, [:unresolved, :unresolved]) == (singles == 0)
+}
+
+test "a member isn't unresolved if the whole party could be relocated" {
+  spare_rooms = each(1, 2)
+  stays = [stay("a", "single", 1, 4, party: "p"), stay("b", "single", 1, 4, party: "p")]
+  situation = hotel_with([rooms("single", 1)], stays, [inn("Inn", u32(spare_rooms), 80)])
+  expect allows(situation, [housed("single"), :unresolved]) == (spare_rooms == 1)
+}
+
 test "the check agrees with the model on careless plans" {
   set_time_limit(120s)
   sort = each(Sort.all)

@@ -1,17 +1,21 @@
 // Where guests who have lost their room might go instead, and what would be short if they did.
 import ./ledger { Destination, Ledger, are_bookings, moved, rooms_left }
-import ./parties
+import ./parties { Companions, companions, is_held_here, lists_companions }
 import ./plan { OwnRoom, Placement }
 import ./rules { respects_guest }
 import ./situation { Situation }
 
 // They may always have the rooms that they booked, or else all one type that's permitted to each.
+// They may only go nearby with all their companions.
 pub spec fn may_go(situation: Situation, movers: [Int], to: Destination) -> Bool {
   if to is :all_in(room) {
     room is not :unresolved and every mover in movers {
       0 <= mover < situation.stays.size
         and respects_guest(situation, situation.stays[mover], room)
-        and not (room is :relocated(_) and parties.is_held_here(situation, situation.stays[mover]))
+        and if room is :relocated(_) {
+          not is_held_here(situation, situation.stays[mover])
+            and companions(situation, mover) == movers
+        }
     }
   }
 }
@@ -22,15 +26,16 @@ pub spec fn overfills_a_room(situation: Situation, placed: [Placement]) -> Bool 
   }
 }
 
-// The movers have to be one booking's companions.
-pub fn destinations(situation: Situation, movers: [Int]) -> List<Destination> {
+// The movers have to be one booking, or its companions.
+pub fn destinations(situation: Situation, lists: Companions, movers: [Int]) -> List<Destination> {
   require not movers.is_empty()
-  proved require are_bookings(situation, movers)
+  proved require lists_companions(situation, lists), are_bookings(situation, movers)
   claim every to: Destination {
     if may_go(situation, movers, to) { result.has(to) }
   }
 
-  is_held = parties.must_stay(situation, situation.stays[movers[0]])
+  must_stay =
+    lists[movers[0]].size != movers.size or parties.must_stay(situation, situation.stays[movers[0]])
   rooms = ledger.all_rooms(situation)
   var found: List<Destination> = [:as_booked]
   for at, room in rooms {
@@ -39,7 +44,7 @@ pub fn destinations(situation: Situation, movers: [Int]) -> List<Destination> {
       if may_go(situation, movers, :all_in(done)) { found.has(:all_in(done)) }
     }
 
-    if is_held and room is :relocated(_) { continue }
+    if must_stay and room is :relocated(_) { continue }
     if movers.all(mover => rules.suits(situation, situation.stays[mover], room)) {
       found.push(:all_in(room))
     }

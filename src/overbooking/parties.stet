@@ -1,10 +1,10 @@
-// Which bookings move as one, and the rule that they're housed, relocated or unresolved as one.
+// Which bookings are relocated as one.
 import ./ledger { are_bookings }
 import ./plan { Placement }
 import ./situation { Situation, Stay }
 
-// The bookings that come and go with the one at this position, including itself. Once a member of
-// a party has checked in, the party stays here, and each member has a room or not on their own.
+// The bookings that can only be relocated together with the one at this position, including itself.
+// Once a member of a party has checked in, the party stays here.
 pub spec fn companions(situation: Situation, at: Int) -> [Int] {
   require 0 <= at < situation.stays.size
 
@@ -45,14 +45,12 @@ spec fn belongs(situation: Situation, stay: Stay, party: Text) -> Bool {
   stay.party == party and situation.today < stay.departure
 }
 
-pub spec fn fare_alike(situation: Situation, placed: [Placement]) -> Bool {
-  placed.size == situation.stays.size and every at, placement in placed {
-    every other in companions(situation, at) {
-      0 <= other < placed.size
-        and (placed[other] is :unresolved) == (placement is :unresolved)
-        and (placed[other] is :housed(_)) == (placement is :housed(_))
-    }
-  }
+// A relocated guest can only come back, or give up their room, with their companions. Anybody else
+// has a room or not by themselves.
+pub spec fn moving_with(situation: Situation, placed: [Placement], at: Int) -> [Int] {
+  require 0 <= at < placed.size, placed.size == situation.stays.size
+
+  if placed[at] is :relocated(_) { companions(situation, at) } else { [at] }
 }
 
 // The members of a party share one list.
@@ -105,20 +103,6 @@ pub fn list_companions(situation: Situation) -> Companions {
   }
 
   lists
-}
-
-pub fn pass(situation: Situation, placed: [Placement], lists: Companions) -> Bool {
-  require placed.size == situation.stays.size
-  proved require lists_companions(situation, lists)
-  claim if result { fare_alike(situation, placed) }
-
-  for at, placement in placed {
-    first = placed[lists[at][0]]
-    if (placement is :unresolved) != (first is :unresolved) { return false }
-    if (placement is :housed(_)) != (first is :housed(_)) { return false }
-  }
-
-  true
 }
 
 pub proof fn are_mutual(situation: Situation, at: Int) {

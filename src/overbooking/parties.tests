@@ -1,9 +1,4 @@
-import ./samples { hotel_with, housed, rooms, stay }
-
-fn allows(stays: [Stay], placed: [Placement]) -> Bool {
-  situation = hotel_with([rooms("single", 9)], stays)
-  pass(situation, placed, list_companions(situation))
-}
+import ./samples { hotel_with, rooms, stay }
 
 test "a party moves as one, apart from members who have left, until one checks in" {
   stays = [
@@ -17,16 +12,4 @@ test "a party moves as one, apart from members who have left, until one checks i
 
   expect list_companions(hotel_with([rooms("single", 9)], stays)).map(list => copy list[..])
     == [[0, 3], [1], [2], [0, 3], [4], [5]]
-}
-
-test "part of a party can only be unresolved once a member has checked in" {
-  checked_in = each(false, true)
-  stays = [
-    stay("a", "single", 1, 2, party: "p", checked_in: checked_in),
-    stay("b", "single", 1, 2, party: "p"),
-  ]
-  expect allows(stays, [:unresolved, :unresolved])
-  expect allows(stays, [housed("single"), housed("single")])
-  expect allows(stays, [housed("single"), :unresolved]) == checked_in
-  expect allows(stays, [:unresolved, housed("single")]) == checked_in
 }

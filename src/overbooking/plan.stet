@@ -26,7 +26,7 @@ pub data Change { cost: Money, night: Date, full_room_type: Text, cause: Cause }
 pub type Cause =
   | oversold  // More rooms of the guest's type were sold than are open.
   | chain     // The guest makes room for somebody who's upgraded into their type.
-  | party     // The guest's own room is free, but not that of another member of their party.
+  | party     // The guest is relocated with their party, though their own room is free.
 
 pub Placement is Json { tag = :member("status") }
 Plan is Json

@@ -5,7 +5,7 @@ import ./ledger {
   rooms_left, rooms_open,
 }
 import ./options { may_go, overfills_a_room }
-import ./parties { Companions, companions, lists_companions }
+import ./parties { Companions, companions, lists_companions, moving_with }
 import ./plan { Placement }
 import ./situation { Situation, Stay }
 
@@ -17,7 +17,10 @@ pub spec fn outranks(stay: Stay, other: Stay) -> Bool {
 
 pub spec fn are_respected(situation: Situation, placed: [Placement]) -> Bool {
   placed.size == situation.stays.size and every at, placement in placed {
-    if placement is :unresolved { have_no_room(situation, placed, companions(situation, at)) }
+    if placement is :unresolved {
+      have_no_room(situation, placed, [at])
+        and have_no_room(situation, placed, companions(situation, at))
+    }
   }
 }
 
@@ -75,61 +78,87 @@ spec fn gives_way(
   movers: [Int],
   clearing: Clearing,
 ) -> Bool {
-  0 <= at < min(placed.size, situation.stays.size)
+  0 <= at < placed.size
+    and placed.size == situation.stays.size
     and (clearing is :everybody
       or not situation.stays[at].checked_in
       or placed[at] == booked_room(situation.stays[at]))
-    and ranks_below(situation, at, movers)
+    and ranks_below(situation, placed, at, movers)
 }
 
-// A party ranks as its highest member does.
-spec fn ranks_below(situation: Situation, at: Int, movers: [Int]) -> Bool {
-  require 0 <= at < situation.stays.size
+// The movers rank as the highest of them who is unresolved, and a relocated party as its highest
+// member.
+spec fn ranks_below(situation: Situation, placed: [Placement], at: Int, movers: [Int]) -> Bool {
+  require 0 <= at < placed.size, placed.size == situation.stays.size
 
   any mover in movers {
-    0 <= mover < situation.stays.size and every other in companions(situation, at) {
-      0 <= other < situation.stays.size and outranks(situation.stays[mover], situation.stays[other])
-    }
+    0 <= mover < placed.size
+      and placed[mover] is :unresolved
+      and every other in moving_with(situation, placed, at) {
+        0 <= other < placed.size and outranks(situation.stays[mover], situation.stays[other])
+      }
   }
 }
 
 pub fn pass(ledger: Ledger, lists: Companions) -> Bool {
   proved require lists_companions(ledger.situation, lists)
-  proved require parties.fare_alike(ledger.situation, ledger.placed)
   claim if result { are_respected(ledger.situation, ledger.placed) }
 
-  for at, placement in ledger.placed {
+  situation = ledger.situation
+  placed = ledger.placed
+  for at, list in lists {
     invariant every done in 0..at {
-      if ledger.placed[done] is :unresolved and lists[done][0] == done {
-        have_no_room(ledger.situation, ledger.placed, lists[done])
+      if lists[done].size > 1 and placed[done] is :unresolved {
+        have_no_room(situation, placed, [done])
       }
     }
 
-    // A party is checked once, at its first member.
-    if placement is :unresolved
-        and lists[at][0] == at
-        and not (fit_nowhere(ledger, lists, lists[at], :everybody)
-          and fit_nowhere(ledger, lists, lists[at], :sparing_upgraded_residents)) {
-      return false
+    invariant every done in 0..at {
+      if lists[done][0] == done and any each in lists[done] { placed[each] is :unresolved } {
+        have_no_room(situation, placed, lists[done])
+      }
     }
+
+    if list.size > 1 and not are_served_in_turn(ledger, lists, [at]) { return false }
+
+    // A whole party is checked once, at its first member.
+    if list[0] == at and not are_served_in_turn(ledger, lists, list) { return false }
   }
 
-  prove every at, list in lists { lists[list[0]] == list } by {
-    parties.are_mutual(ledger.situation, at)
+  prove every at, list in lists { lists[list[0]] == list } by { parties.are_mutual(situation, at) }
+  prove every at, list in lists {
+    if list.size <= 1 { list == [at] }
   }
 
   true
 }
 
-fn fit_nowhere(ledger: Ledger, lists: Companions, movers: [Int], clearing: Clearing) -> Bool {
-  require not movers.is_empty()
+fn are_served_in_turn(ledger: Ledger, lists: Companions, movers: [Int]) -> Bool {
+  proved require lists_companions(ledger.situation, lists), are_bookings(ledger.situation, movers)
+  claim if result and any mover in movers { ledger.placed[mover] is :unresolved } {
+    have_no_room(ledger.situation, ledger.placed, movers)
+  }
+
+  highest = highest_unresolved(ledger, movers) else return true
+  fit_nowhere(ledger, lists, movers, highest, :everybody)
+    and fit_nowhere(ledger, lists, movers, highest, :sparing_upgraded_residents)
+}
+
+fn fit_nowhere(
+  ledger: Ledger,
+  lists: Companions,
+  movers: [Int],
+  highest: Int,
+  clearing: Clearing,
+) -> Bool {
+  proved require is_highest_unresolved(ledger, movers, highest)
   proved require lists_companions(ledger.situation, lists), are_bookings(ledger.situation, movers)
   claim if result {
     gain_nothing(ledger.situation, ledger.placed, movers, clearing)
   }
 
-  leavers = list_giving_way(ledger, lists, movers, clearing)
-  for to in options.destinations(ledger.situation, movers) {
+  leavers = list_giving_way(ledger, lists, movers, highest, clearing)
+  for to in options.destinations(ledger.situation, lists, movers) {
     if not still_overfills(ledger, leavers, movers, to) { return false }
     prove moved(
       ledger.situation,
@@ -146,9 +175,10 @@ fn list_giving_way(
   ledger: Ledger,
   lists: Companions,
   movers: [Int],
+  highest: Int,
   clearing: Clearing,
 ) -> List<Int> {
-  require not movers.is_empty()
+  proved require is_highest_unresolved(ledger, movers, highest)
   proved require lists_companions(ledger.situation, lists), are_bookings(ledger.situation, movers)
   claim are_bookings(ledger.situation, result)
   claim every at in 0..ledger.placed.size {
@@ -157,7 +187,6 @@ fn list_giving_way(
   }
 
   stays = ledger.situation.stays
-  highest = stays[highest_of(ledger.situation, movers)]
   var leavers = List<Int>()
   for at, stay in stays {
     invariant are_bookings(ledger.situation, leavers) and every each in leavers { each < at }
@@ -170,25 +199,44 @@ fn list_giving_way(
     is_spared = clearing is :sparing_upgraded_residents
       and stay.checked_in
       and not leads_to(:as_booked, stay, ledger.placed[at])
-    is_below = lists[at].all(other => is_above(highest, stays[other]))
-    prove is_below == ranks_below(ledger.situation, at, movers)
+    is_below = if ledger.placed[at] is :relocated(_) {
+      lists[at].all(other => is_above(stays[highest], stays[other]))
+    } else {
+      is_above(stays[highest], stay)
+    }
+
+    prove is_below == ranks_below(ledger.situation, ledger.placed, at, movers)
     if is_below and not is_spared and not movers.has(at) { leavers.push(at) }
   }
 
   leavers
 }
 
-fn highest_of(situation: Situation, movers: [Int]) -> Int {
-  require not movers.is_empty()
-  proved require are_bookings(situation, movers)
-  claim movers.has(result)
-  claim every mover in movers {
-    not outranks(situation.stays[mover], situation.stays[result])
+spec fn is_highest_unresolved(ledger: Ledger, movers: [Int], at: Int) -> Bool {
+  are_bookings(ledger.situation, movers)
+    and movers.has(at)
+    and ledger.placed[at] is :unresolved
+    and every mover in movers {
+      if ledger.placed[mover] is :unresolved {
+        not outranks(ledger.situation.stays[mover], ledger.situation.stays[at])
+      }
+    }
+}
+
+fn highest_unresolved(ledger: Ledger, movers: [Int]) -> Int? {
+  proved require are_bookings(ledger.situation, movers)
+  claim if result is some(at) {
+    is_highest_unresolved(ledger, movers, at)
+  } else {
+    every mover in movers { ledger.placed[mover] is not :unresolved }
   }
 
-  var highest = movers[0]
+  stays = ledger.situation.stays
+  var highest = try movers.first_where(mover => ledger.placed[mover] is :unresolved)
   for mover in movers {
-    if is_above(situation.stays[mover], situation.stays[highest]) { highest = mover }
+    if ledger.placed[mover] is :unresolved and is_above(stays[mover], stays[highest]) {
+      highest = mover
+    }
   }
 
   highest

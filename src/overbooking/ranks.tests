@@ -37,18 +37,42 @@ test "checking in outranks needing an accessible room, and that outranks any pri
   expect allows(situation, [housed("step-free"), :unresolved]) == (keeps <= loses)
 }
 
-test "any number of guests give way, unless one travels with somebody of as high a rank" {
-  priority = each(0, 1)
+test "any number of guests give way, even one who travels with somebody of as high a rank" {
+  (own, companions) = (each(0, 1), each(0, 1))
   stays = [
     stay("long", "single", 1, 4, priority: 1),
     stay("a", "single", 1, 2),
     stay("b", "single", 2, 3),
-    stay("c", "single", 3, 4, party: "p"),
-    stay("d", "single", 8, 9, priority, party: "p"),
+    stay("c", "single", 3, 4, own, party: "p"),
+    stay("d", "single", 8, 9, companions, party: "p"),
   ]
 
   placed = [Placement.unresolved] + List.filled(4, housed("single"))
-  expect allows(hotel_with([rooms("single", 1)], stays), placed) == (priority == 1)
+  expect allows(hotel_with([rooms("single", 1)], stays), placed) == (own == 1)
+}
+
+test "a relocated party only gives way as a whole, at the rank of its highest member" {
+  priority = each(0, 1)
+  stays = [
+    stay("a", "single", 1, 2, priority: 1),
+    stay("b", "single", 1, 2, party: "p"),
+    stay("c", "single", 8, 9, priority, party: "p"),
+  ]
+
+  situation = hotel_with([rooms("single", 0)], stays, [inn("Inn", 1, 80)])
+  expect allows(situation, [:unresolved, sent_to("Inn"), sent_to("Inn")]) == (priority == 1)
+}
+
+test "a whole party takes the nearby rooms of those who rank below its unresolved member" {
+  priority = each(0, 1)
+  stays = [
+    stay("a", "single", 1, 2, priority: 9, party: "p"),
+    stay("b", "single", 1, 2, priority, party: "p"),
+    stay("c", "single", 1, 2),
+  ]
+
+  situation = hotel_with([rooms("single", 1)], stays, [inn("Inn", 2, 80)])
+  expect allows(situation, [housed("single"), :unresolved, sent_to("Inn")]) == (priority == 0)
 }
 
 test "a nearby room is given up too, but not to a guest who has to stay here" {
