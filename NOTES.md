@@ -1,20 +1,21 @@
 # Notes
 
 ## Open questions about the spec
-- **May part of a party be unresolved?** No: a party is housed, relocated or unresolved as a whole, even if that leaves rooms empty, as when one member can't get an accessible room.
+- **Is a party relocated even if that leaves somebody else unresolved?** Only if that leaves fewer unresolved by rank, or as many and fewer parties divided. So a party's lowest member may be unresolved while a guest of higher rank has one of the nearby rooms that the party would need.
+- **May a checked-in guest be upgraded although they could have a holder's room?** Yes, if that gives an arrival a room. Every checked-in guest of the type, housed or holding, counts before an arrival gets one, so the arrival can't have it while both are there. That upgrade names a night that's only short with the held room counted.
 
 ## Rules that must always hold
 1. No room type, here or nearby, holds more bookings than it has rooms on any night.
 2. A guest who has checked in is never sent to another hotel.
 3. A guest who needs an accessible room is never given any other kind.
 4. Every booking appears exactly once, as housed, relocated or unresolved.
-5. A party is never split between hotels, and is only unresolved in part once a member has checked in.
+5. If one member of a party is relocated, all who have a night left go to the same hotel. Otherwise each is housed or unresolved by themselves, and none is unresolved while a room that they may have is free here for their whole stay.
 6. A guest only gets the room type that they booked, or one that staff permitted in its place.
 7. Nobody is moved without need: chains of upgrades are tried first, and each change names a night that forced it. At every size:
    - Nobody moves if everybody fits as booked.
    - Taking any change back would overfill the room type that it names, on the night that it names.
    - Nobody is relocated or unresolved if a room is free for them, or if moving one other booking would free one. README.md lists the moves that count.
-8. Nobody is unresolved who would have a room if the guests of lower rank gave up theirs. A party ranks as its highest member, and has room if it fits as booked or all in one room type.
+8. Nobody is unresolved who would have a room if the guests of lower rank gave up theirs. Each member of a party counts at their own rank, but a relocated party only gives up its rooms whole, as its highest member. A member also has room if the whole party fits as booked or all in one room type, here or nearby.
 9. Every booking that's moved has a change, and no other has. Each cost is the listed price, and the total is their sum.
 10. The room of an unresolved guest who has checked in is never given to an arrival, or as an upgrade. They hold a room of the type that they booked on every night that they have left, and only another checked-in guest who booked that type may be housed in their place. In rules 7 and 8 a held room counts as taken, except against those guests and its holder.
 
@@ -32,7 +33,8 @@
 - A change costs its price for each night that's left. No refund or lost revenue is counted, and an unresolved booking costs nothing.
 - Rooms are counted by type. Room numbers aren't assigned.
 - A guest who doesn't need an accessible room may have one, but yields it to one who does, unless they've checked in.
-- The night that forced a change is one on which the booked type has too few rooms left in the final plan. If there are several, it's the earliest of those that explain most: with no upgrade free either, and then oversold. A checked-in guest's is one that's short even without the held rooms, if there is one. For a guest who only moves with their party, it's another member's night.
+- The night that forced a change is one on which the booked type has too few rooms left in the final plan. If there are several, it's the earliest of those that explain most: with no upgrade free either, and then oversold. A checked-in guest's is one that's short even without the held rooms, if there is one. For a guest who is only relocated with their party, it's another member's night.
+- A party that has begun to check in counts like any other among those that are partly housed and partly unresolved.
 - Closures that overlap add up.
 - The whole input is refused for an unknown or repeated field, a repeated name, an unknown room type, an upgrade to the same type, more rooms closed than exist, two entries of spare rooms for one night, a guest who needs an accessible room but booked another kind, or prices so large that a total could overflow.
 - Prices are in one currency, with at most two decimal places. Names are compared exactly.

@@ -43,11 +43,12 @@ In your own project, run `stet add THIS_FOLDER/src hotel/overbooking`, and write
 
 Guests are ranked by whether they've checked in, then by whether they need an accessible room, and then by priority. Each line outweighs all those below it.
 
-1. The fewest unresolved bookings of the highest rank, then of the next rank, and so on.
-2. The fewest relocated bookings, by rank in the same way.
-3. The fewest upgrades of guests who have checked in, since they'd have to repack.
-4. The lowest cost.
-5. The fewest upgrades, given to the guests of highest priority.
+1. The fewest unresolved bookings of the highest rank, then of the next rank, and so on. Each member of a party counts at their own rank.
+2. The fewest parties that are partly housed and partly unresolved.
+3. The fewest relocated bookings, by rank in the same way.
+4. The fewest upgrades of guests who have checked in, since they'd have to repack.
+5. The lowest cost.
+6. The fewest upgrades, given to the guests of highest priority.
 
 If only a few guests have to move, it rules out every better plan. Otherwise its search is limited, and the output says so (`is_surely_best` is false): a better plan may exist, even one that moves fewer guests, though never by one of the simple moves below. With a floor closed, 200 rooms over two weeks take a few seconds, 500 rooms over a month about ten, and 3,000 rooms over a week about half a minute. Closures that move from one room type to the next are much slower, and can take 500 rooms about three minutes.
 
@@ -62,34 +63,38 @@ Rooms and guests:
 - A guest who has checked in but is unresolved *holds* a room of the type that they booked, on every night that they have left. Only another checked-in guest who booked that type may be housed in their place. Anybody else gets the type only if a room is open beyond those that are taken or held. Below, a room that's held isn't free, and giving it away counts as overfilling its type.
 - A guest who needs an accessible room is never given another kind.
 - Every booking appears exactly once, as housed, relocated or unresolved.
-- If one member of a party is relocated, all who have a night left go to the same hotel. Until one of those has checked in, they're also only unresolved together.
+- If one member of a party is relocated, all who have a night left go to the same hotel.
 - A guest only gets the type that they booked, a permitted upgrade, or a nearby room that may replace it.
 
 The changes:
 
 - A booking has a change exactly if it isn't housed in the type that was booked.
 - Each cost is the listed price for the nights that are left, or nothing if the booking is unresolved. `total_cost` is their sum.
-- Taking a change back would overfill the room type that it names, on the night that it names. A party that was sent away is taken back together.
-- If the cause is `oversold` or `chain`, those are the guest's own type and night, and it's `oversold` exactly if more of that type were sold than are open. If it's `party`, they're another member's.
+- Taking a change back would overfill the room type that it names, on the night that it names. A party that was relocated is taken back together, and anybody else alone.
+- If the cause is `oversold` or `chain`, those are the guest's own type and night, and it's `oversold` exactly if more of that type were sold than are open. If it's `party`, the guest is relocated, and they're another member's.
 
 Who moves:
 
 - If everybody fits in the room that they booked, nobody moves.
 - Nobody is relocated if a room that they may have is free here for their whole stay, or would be once **one** other booking had moved. That booking may take another permitted room here. If it has no party and is of lower rank, it may also go nearby.
-- Nobody is unresolved if such a room is free here or nearby, or would be once one other booking had moved: within its hotel, or to another hotel if it has no party, whatever its rank.
+- Nobody, in a party or not, is unresolved while a room that they may have is free here for their whole stay.
+- Nobody is unresolved if such a room is free nearby, or if one here or nearby would be once one other booking had moved: within its hotel, or to another hotel if it has no party, whatever its rank.
 - Nobody is unresolved who would fit, here or nearby, if all the guests of lower rank gave up their rooms, or all but the upgraded ones who have checked in. Those who have checked in would still hold the type that they booked.
 - A guest who has checked in is only unresolved if, on one of their nights, the type that they booked is filled by others who booked it and have checked in.
 
 Nearby rooms don't count for a guest who has checked in, or whose party has begun to.
 
-In the rules on who is relocated or unresolved, a party that hasn't begun to check in counts as one guest, with the rank of its highest member. It fits if its members all fit in the types that they booked, or all in one type, and the one other booking may be a member. The proof stops there: it doesn't cover other mixes of rooms for a party, or chains that move two or more other bookings.
+A party that hasn't begun to check in only goes nearby, or comes back, as a whole. Once it's relocated, it counts as one guest with the rank of its highest member. Otherwise the rules hold for each unresolved member alone, at their own rank, with the rooms here. They also hold for the whole party, here or nearby, at the rank of its highest unresolved member. So a party is relocated if those moves would save a member from being unresolved.
+
+A whole party fits if its members all fit in the types that they booked, or all in one type, and the one other booking may be a member. The proof stops there: it doesn't cover other mixes of rooms for a party, or chains that move two or more other bookings.
 
 The rest is **only tested**:
 
 - That valid input gets a plan, with no panic. The search ends by trying each of the moves above, and that step is tested from careless plans of random hotels. The checks on who moves are also compared with a night-by-night model.
 - Longer chains of upgrades, on 170 small hotels that are full on every night and on one of 500 rooms, in all of which everybody can be kept. The search for these is limited, so it may miss one elsewhere.
-- That a party is relocated if it only fits in a mix of a nearby hotel's room types, on 300 parties of up to 69 bookings.
+- That a party is relocated if it only fits in a mix of a nearby hotel's room types, on 300 parties of up to 69 bookings, and on 60 of them when some members could be housed here.
 - That the plan is the best when `is_surely_best` says so, by comparing it with every possible plan for random hotels of six stays.
-- The order of ranks in the limited search that large hotels rely on, run by itself. It keeps just the right guests in hotels of 150 to 200 stays where no two have the same rank, and that have one night or no upgrades. It finds the best plan for 498 of 500 hotels of six stays.
+- The order of ranks in the limited search that large hotels rely on, run by itself. It keeps just the right guests in hotels of 150 to 200 stays where no two have the same rank, and that have one night or no upgrades. It finds the best plan for at least 498 of 500 hotels of six stays, of each of three sorts: mixed, mostly checked in and mostly parties.
+- That few parties are divided. The limited search divides none in hotels of 125 stays where enough guests of the same rank travel alone, but elsewhere it may divide more than it must.
 - Which night is named if several are short, and that a `party` guest's own room is free.
 - Reading the input, refusing mistakes in it, and printing the plan. test/large.py works out each printed change again for hotels of up to about 5,000 bookings.

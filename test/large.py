@@ -98,15 +98,28 @@ def a_closed_floor_moves_guests_of_low_priority_and_no_more_than_it_must():
     assert run(situation).endswith("There were too many to try them all.\n")
 
 
-def a_conference_moves_as_one_party():
+def conference(rooms_nearby):
+    """Every arrival is in one party, and 25 rooms close for a night."""
     situation = full_hotel(rooms=300, nights=7, undersold_share=0)
     situation["room_types"][0]["closures"] = [
         {"rooms": 25, "first_night": day(6), "last_night": day(6)}
     ]
-    situation["nearby"][1]["offers"][0]["spare"][0]["rooms"] = 300
+    situation["nearby"][1]["offers"][0]["spare"][0]["rooms"] = rooms_nearby
     for stay in situation["stays"]:
         stay["party"] = None if stay["checked_in"] else "conference"
+    return situation
+
+
+def a_conference_moves_as_one_party():
+    situation = conference(rooms_nearby=300)
     assert relocated(situation) == [stay for stay in situation["stays"] if stay["party"]]
+
+
+def a_conference_that_fits_in_no_hotel_loses_just_the_rooms_that_close():
+    situation = conference(rooms_nearby=299)
+    plan = checked_plan(situation, exit_code=1)
+    assert with_status(situation, plan, "relocated") == []
+    assert [stay["priority"] for stay in with_status(situation, plan, "unresolved")] == [0] * 25
 
 
 def with_too_few_rooms_nearby_the_lowest_ranks_go_without():
@@ -144,5 +157,6 @@ chains_of_upgrades_keep_everybody()
 small_hotels_with_no_room_to_spare_keep_everybody()
 a_closed_floor_moves_guests_of_low_priority_and_no_more_than_it_must()
 a_conference_moves_as_one_party()
+a_conference_that_fits_in_no_hotel_loses_just_the_rooms_that_close()
 with_too_few_rooms_nearby_the_lowest_ranks_go_without()
 occupied_rooms_are_held_when_most_of_the_hotel_closes()

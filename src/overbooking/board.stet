@@ -4,13 +4,14 @@ import ./harm { Harm }
 import ./problem { Booking, Choice, Problem, Site }
 
 pub type Move =
-  | shift(booking: Int, choice: Int)  // To another room at the same site.
-  | send(group: Int, site: Site)      // Each member takes their first choice at the site.
+  | shift(booking: Int, choice: Int)  // One booking moves by itself.
+  | send(group: Int, site: Site)  // Each member who is elsewhere takes their first choice there.
 
 pub type Board {
   pub readonly chosen: List<Int>,  // For each booking, which of its choices it has.
   pub readonly free: List<Int>,  // For each cell, the rooms that are neither taken nor held.
   pub readonly overfull: List<Int> = [],  // The cells where that's negative, in no order.
+  unresolved_members: List<Int>,  // For each party.
   residencies: List<Residency>,  // For each cell.
   pub readonly harm: Harm = Harm.zero(),  // What the moves since the last `keep` have added.
   pub readonly version: Int = 0,  // How many times a change has been kept.
@@ -30,15 +31,16 @@ fn Residency.held(self) -> Int { min(@holders, max(@rooms - @housed, 0)) }
 // Begins with every booking unresolved.
 pub fn Board.new(problem: Problem) -> Board {
   var board = Board {
-    chosen: problem.bookings.map(booking => booking.choices.size - 1),
+    chosen: problem.bookings.map(booking => booking.unresolved_choice()),
     free: problem.rooms,
+    unresolved_members: problem.parties.map(members => members.size),
     residencies: problem.rooms.map(rooms => Residency { rooms }),
     changed_at: List.filled(problem.periods.size, 0),
   }
 
   for booking in problem.bookings {
     if booking.checked_in {
-      board.count_resident(problem, booking, booking.choices.size - 1, 1)
+      board.count_resident(problem, booking, booking.unresolved_choice(), 1)
     }
   }
 
@@ -49,8 +51,12 @@ pub fn Board.choice_of(self, problem: Problem, booking: Int) -> read Choice {
   problem.bookings[booking].choices[@chosen[booking]]
 }
 
+pub fn Board.is_unresolved(self, problem: Problem, booking: Int) -> Bool {
+  @choice_of(problem, booking).site is :nowhere
+}
+
 pub fn Board.is_holder(self, problem: Problem, booking: Int) -> Bool {
-  problem.bookings[booking].checked_in and @choice_of(problem, booking).site is :nowhere
+  problem.bookings[booking].checked_in and @is_unresolved(problem, booking)
 }
 
 pub fn Board.rooms_held(self, cell: Int) -> Int { @residencies[cell].held() }
@@ -71,8 +77,11 @@ pub fn Board.occupants(self, problem: Problem, cell: Int) -> List<Int> {
   found
 }
 
+// It's nowhere if any of the members is unresolved.
 pub fn Board.site_of(self, problem: Problem, group: Int) -> Site {
-  @choice_of(problem, problem.groups[group].members[0]).site
+  members = problem.groups[group].members
+  if members.any(member => @is_unresolved(problem, member)) { return :nowhere }
+  @choice_of(problem, members[0]).site
 }
 
 // The booking's moves to another room type in the same hotel. A holder's are to its upgrades.
@@ -87,19 +96,25 @@ pub fn Board.shifts_of(self, problem: Problem, booking: Int) -> List<Move> {
   moves
 }
 
-pub fn Board.sends_of(self, problem: Problem, group: Int) -> List<Move> {
-  present_site = @site_of(problem, group)
-  problem.groups[group].sites.filter_map(site => if site == present_site {
+// The moves that take a whole group to another site.
+pub fn sends_from(problem: Problem, group: Int, site: Site) -> List<Move> {
+  problem.groups[group].sites.filter_map(other => if other == site {
     none
   } else {
-    Move.send(group, site)
+    Move.send(group, other)
   })
+}
+
+// Leaves a booking that's housed here unresolved, whatever becomes of its party.
+pub fn turning_out(problem: Problem, booking: Int) -> Move {
+  :shift(booking, problem.bookings[booking].unresolved_choice())
 }
 
 pub fn Board.play(edit self, problem: Problem, move: Move) {
   match move {
     :shift(booking, choice) => @choose(problem, booking, choice)
     :send(group, site) => for member in problem.groups[group].members {
+      if @choice_of(problem, member).site == site { continue }
       @choose(problem, member, problem.bookings[member].first_choice_at(site))
     }
   }
@@ -108,6 +123,12 @@ pub fn Board.play(edit self, problem: Problem, move: Move) {
 pub fn Board.choose(edit self, problem: Problem, booking: Int, choice: Int) {
   @history.push(Step { booking, former_choice: @chosen[booking] })
   @place(problem, booking, choice)
+}
+
+pub fn Board.choose_all(edit self, problem: Problem, chosen: [Int]) {
+  for booking, choice in chosen {
+    if choice != @chosen[booking] { @choose(problem, booking, choice) }
+  }
 }
 
 // The present state, for `undo_to`.
@@ -153,8 +174,25 @@ fn Board.place(edit self, problem: Problem, at: Int, choice: Int) {
 
   @harm.add(problem, booking, @chosen[at], -1)
   @harm.add(problem, booking, choice, 1)
+  if booking.party is some(party) {
+    unresolved = booking.unresolved_choice()
+    @count_unresolved(problem, party, Int(choice == unresolved) - Int(@chosen[at] == unresolved))
+  }
+
   @chosen[at] = choice
   @work += 1
+}
+
+fn Board.count_unresolved(edit self, problem: Problem, party: Int, members: Int) {
+  was_divided = @is_divided(problem, party)
+  @unresolved_members[party] += members
+  if @is_divided(problem, party) != was_divided {
+    @harm.add_divided_party(problem, if was_divided { -1 } else { 1 })
+  }
+}
+
+fn Board.is_divided(self, problem: Problem, party: Int) -> Bool {
+  0 < @unresolved_members[party] < problem.parties[party].size
 }
 
 // Counts a resident who is housed as booked or holds their room, or takes them away if `times`

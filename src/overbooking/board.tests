@@ -1,4 +1,4 @@
-import ./drawn { occupied_hotel }
+import ./drawn { moves_of, occupied_hotel }
 import ./explain
 import ./model
 import ./samples { hotel_with, housed, inn, rooms, stay, upgrade }
@@ -23,7 +23,7 @@ test "a party is sent as one, and its members are upgraded one by one" {
   board.play(problem, :send(0, :here))
   expect board.overfull == [problem.cell(0, 1)]
   expect board.shifts_of(problem, 1) == [:shift(1, 1)]
-  expect board.sends_of(problem, 0) == [:send(0, :nearby(0)), :send(0, :nowhere)]
+  expect sends_from(problem, 0, :here) == [:send(0, :nearby(0)), :send(0, :nowhere)]
 
   board.play(problem, :shift(1, 1))
   expect board.overfull.is_empty() and board.harm.is_less_than(Harm.zero())
@@ -33,8 +33,7 @@ test "the counts follow any moves, and undoing them restores the board" (picks: 
   problem = small_problem()
   var board = Board(problem)
   for (booking, pick) in picks {
-    moves = board.shifts_of(problem, booking % 3)
-      + board.sends_of(problem, problem.bookings[booking % 3].group)
+    moves = moves_of(problem, board, booking % 3)
     board.play(problem, moves[Int(pick) % moves.size])
     for cell, free in board.free {
       present = problem.periods[problem.period_of(cell)].bookings

@@ -1,12 +1,13 @@
 // Follows a move that overfills a room type with more moves, until everybody fits again.
 import splitmix
-import ./board { Board, Move }
+import ./board { Board, Move, sends_from, turning_out }
 import ./harm { Harm }
 import ./problem { Problem }
 
 pub data Reach {
   steps: Int,  // How many unfinished chains to extend, beyond two for each room that's lacking.
   may_relocate: Bool,
+  may_divide: Bool = false,  // Whether one member of a group may be left unresolved.
 }
 
 // Once a chain fits, the search only looks a little further for a better one.
@@ -19,6 +20,9 @@ data Link { move: Move, previous: Int? }
 data Chain { last_link: Int, lacking: Int, harm: Harm }
 
 type Search {
+  // The bookings that the opening shifted. A chain that left one of two unresolved again would
+  // crowd out those that house them both.
+  newcomers: List<Int>,
   links: List<Link> = [],
   unfinished: Heap<Chain> = Heap(),
   least_harm_by_shortage: Map<u64, Harm> = Map(),
@@ -32,7 +36,8 @@ pub type Attempt = improved | hopeless | not_found
 pub fn try_opening(problem: Problem, edit board: Board, opening: [Move], reach: Reach) -> Attempt {
   require not opening.is_empty()
 
-  var search = Search {}, previous: Int? = none
+  newcomers = opening.filter_map(move => if move is :shift(booking, _) { booking } else { none })
+  var search = Search { newcomers }, previous: Int? = none
   for move in opening[..opening.size - 1] { previous = search.add_link(Link { move, previous }) }
   for move in opening { board.play(problem, move) }
   if not is_worth_following(problem, board, reach) {
@@ -109,18 +114,28 @@ fn Search.extend(edit self, problem: Problem, edit board: Board, chain: Chain, r
   @replay(problem, edit board, chain.last_link)
   mark = board.mark()
   cell = board.overfull.min() else panic("an unfinished chain overfills a cell")
+  site = problem.pools[problem.pool_of(cell)].site
   var kinds_tried = Set<Int>(), groups_sent = Set<Int>()
   for occupant in board.occupants(problem, cell) {
     booking = problem.bookings[occupant]
     if not kinds_tried.add(booking.kind) { continue }
     var moves = board.shifts_of(problem, occupant)
-    if reach.may_relocate and groups_sent.add(booking.group) {
-      moves.append(board.sends_of(problem, booking.group))
+    if reach.may_relocate
+        and not board.is_holder(problem, occupant)
+        and groups_sent.add(booking.group) {
+      moves.append(sends_from(problem, booking.group, site))
+    }
+
+    if reach.may_divide and site is :here and problem.groups[booking.group].members.size > 1 {
+      moves.push(turning_out(problem, occupant))
     }
 
     for move in moves {
       board.play(problem, move)
-      @consider(board, Link { move, previous: chain.last_link })
+      if not @newcomers.any(each => board.is_unresolved(problem, each)) {
+        @consider(board, Link { move, previous: chain.last_link })
+      }
+
       board.undo_to(problem, mark)
     }
   }

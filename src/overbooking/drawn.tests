@@ -1,6 +1,6 @@
 // Hotels and plans that are drawn at random.
 import random { Rng }
-import ./board { Board }
+import ./board { Board, Move, sends_from }
 import ./problem { Problem }
 import ./samples { closed, day, inn, rooms, spare, stay, upgrade }
 import ./situation { Hotel, Offer, Price, RoomType, Situation, Stay }
@@ -134,13 +134,24 @@ pub fn stranded_party(seed: u32, size: Int) -> Situation {
   Situation { today: day(1), room_types: [rooms("single", 0)], stays, nearby }
 }
 
+// Each way that a booking may move, by itself or with its group.
+pub fn moves_of(problem: Problem, board: Board, booking: Int) -> List<Move> {
+  group = problem.bookings[booking].group
+  var moves = board.shifts_of(problem, booking)
+    + sends_from(problem, group, board.choice_of(problem, booking).site)
+  if board.is_unresolved(problem, booking) and problem.groups[group].members.size > 1 {
+    moves.push(:shift(booking, 0))
+  }
+
+  moves
+}
+
 // A plan that overfills nothing, but is made with no regard for harm.
 pub fn some_board(problem: Problem, seed: u32) -> Board {
   var rng = random.new(seed), board = Board(problem)
   for _ in 0..8 * problem.bookings.size {
     booking = rng.below(problem.bookings.size)
-    moves =
-      board.shifts_of(problem, booking) + board.sends_of(problem, problem.bookings[booking].group)
+    moves = moves_of(problem, board, booking)
     move = moves[rng.below(moves.size)]
     if move is :send(_, :nowhere) { continue }
     board.play(problem, move)

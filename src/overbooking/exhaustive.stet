@@ -1,7 +1,7 @@
 // Tries every plan that could beat the one on the board, which is only practical if few guests have
 // to move. It starts with everybody in the room that they booked, and branches on who leaves an
 // overfull cell. From there, no move lessens the harm, so a branch ends once it's no better.
-import ./board { Board, Move }
+import ./board { Board, Move, sends_from, turning_out }
 import ./harm { Harm }
 import ./problem { Problem }
 
@@ -11,7 +11,7 @@ const max_moves = 200
 
 type Search {
   has_final_room: List<Bool>,  // For each booking.
-  has_final_site: List<Bool>,  // For each group.
+  has_final_site: List<Bool>,  // For each group, whether it may no longer be relocated.
   best: List<Int>,
   best_harm: Harm = Harm.zero(),
   work: Int = 0,
@@ -31,10 +31,7 @@ pub fn improve(problem: Problem, edit board: Board) -> Bool {
   var is_complete = true
   search.explore(problem, edit board, 0) catch _ { is_complete = false }
   board.undo_to(problem, 0)
-  for booking, choice in search.best {
-    if choice != board.chosen[booking] { board.choose(problem, booking, choice) }
-  }
-
+  board.choose_all(problem, search.best)
   board.keep(problem)
   is_complete
 }
@@ -74,12 +71,16 @@ fn Search.try_moves(edit self, problem: Problem, edit board: Board, booking: Int
     fails GaveUp {
   group = problem.bookings[booking].group
   var moves = board.shifts_of(problem, booking)
-  if not @has_final_site[group] { moves.append(board.sends_of(problem, group)) }
+  if not @has_final_site[group] {
+    moves.append(sends_from(problem, group, :here).filter(move => move is :send(_, :nearby(_))))
+  }
+
+  if board.choice_of(problem, booking).site is :here { moves.push(turning_out(problem, booking)) }
   mark = board.mark()
   @has_final_site[group] = true
   for move in moves {
     // A guest who is sent takes a hotel's cheapest room, and may yet be shifted to another there.
-    @has_final_room[booking] = move is not :send(_, :nearby(_))
+    @has_final_room[booking] = move is :shift(_, _)
     board.play(problem, move)
     @work += board.mark() - mark
     @explore(problem, edit board, depth + 1)

@@ -62,7 +62,7 @@ fn placement_of(situation: Situation, problem: Problem, choice: Choice) -> Place
 fn moved_together(problem: Problem, board: Board) -> List<List<Int>> {
   var sets = List<List<Int>>()
   for at, group in problem.groups {
-    if board.site_of(problem, at) is not :here {
+    if board.site_of(problem, at) is :nearby(_) {
       sets.push(group.members)
       continue
     }

@@ -3,8 +3,9 @@
 import ./problem { Booking, Problem }
 
 pub type Harm {
-  // Guests who lose their room, by tier: the unresolved of each rank, and then the relocated. It's
-  // in order, and leaves out zeros, since there can be as many ranks as guests.
+  // By tier: the unresolved guests of each rank, the parties that are divided, and the relocated
+  // guests of each rank. It's in order, and leaves out zeros, since there can be a rank for each
+  // guest.
   losses: List<Loss> = [],
   checked_in_upgrades: Int = 0,
   cents: Int = 0,
@@ -12,7 +13,7 @@ pub type Harm {
   priorities_passed_over: Int = 0,  // So that upgrades go to the guests of highest priority.
 }
 
-data Loss { tier: Int, guests: Int }
+data Loss { tier: Int, count: Int }
 
 pub fn Harm.zero() -> Harm { Harm {} }
 
@@ -22,7 +23,7 @@ pub fn Harm.add(edit self, problem: Problem, booking: Booking, choice: Int, time
   @cents += times * booking.choices[choice].cents
   match booking.choices[choice].site {
     :nowhere => @add_loss(booking.rank, times)
-    :nearby(_) => @add_loss(problem.rank_count + booking.rank, times)
+    :nearby(_) => @add_loss(problem.rank_count + 1 + booking.rank, times)
     :here => {
       if booking.checked_in { @checked_in_upgrades += times }
       @upgrades += times
@@ -31,26 +32,31 @@ pub fn Harm.add(edit self, problem: Problem, booking: Booking, choice: Int, time
   }
 }
 
-fn Harm.add_loss(edit self, tier: Int, guests: Int) {
+// Adds a party that's partly housed and partly unresolved, or takes one away if `times` is -1.
+pub fn Harm.add_divided_party(edit self, problem: Problem, times: Int) {
+  @add_loss(problem.rank_count, times)
+}
+
+fn Harm.add_loss(edit self, tier: Int, count: Int) {
   at = @losses.partition_point(loss => loss.tier < tier)
   if at == @losses.size or @losses[at].tier != tier {
-    @losses.insert(at, Loss { tier, guests })
+    @losses.insert(at, Loss { tier, count })
     return
   }
 
-  @losses[at].guests += guests
-  if @losses[at].guests == 0 { _ = @losses.remove(at) }
+  @losses[at].count += count
+  if @losses[at].count == 0 { _ = @losses.remove(at) }
 }
 
 pub fn Harm.is_less_than(self, other: Harm) -> Bool {
   for at, loss in @losses {
-    rival = other.losses.get(at) else return loss.guests < 0
-    if loss.tier < rival.tier { return loss.guests < 0 }
-    if rival.tier < loss.tier { return rival.guests > 0 }
-    if loss.guests != rival.guests { return loss.guests < rival.guests }
+    rival = other.losses.get(at) else return loss.count < 0
+    if loss.tier < rival.tier { return loss.count < 0 }
+    if rival.tier < loss.tier { return rival.count > 0 }
+    if loss.count != rival.count { return loss.count < rival.count }
   }
 
-  if other.losses.get(@losses.size) is some(rival) { return rival.guests > 0 }
+  if other.losses.get(@losses.size) is some(rival) { return rival.count > 0 }
   @lesser_measures() < other.lesser_measures()
 }
 

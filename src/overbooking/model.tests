@@ -184,7 +184,7 @@ pub fn badness(situation: Situation, placed: [Placement]) -> List<Int> {
     + [repacking, cents, upgrades, passed_over]
 }
 
-fn divided_parties(situation: Situation, placed: [Placement]) -> Int {
+pub fn divided_parties(situation: Situation, placed: [Placement]) -> Int {
   var housed = Set<Text>(), unresolved = Set<Text>()
   for at, stay in situation.stays {
     if stay.departure <= situation.today { continue }

@@ -16,7 +16,7 @@ test "one long stay moves in place of two short ones" {
   for booking, choice in [away, away, 0] { board.choose(problem, booking, choice) }
   board.keep(problem)
 
-  expect improve(problem, edit board)
+  expect improve(problem, edit board, false)
   expect board.chosen == [0, 0, away]
-  expect not improve(problem, edit board)
+  expect not improve(problem, edit board, false)
 }

@@ -13,6 +13,7 @@ pub data Problem {
   rooms: List<Int>,         // For each cell.
   bookings: List<Booking>,  // For each stay, in the same order.
   groups: List<Group>,
+  parties: List<List<Int>>,  // The bookings of each party that has several with a night left.
   rank_count: Int,
 }
 
@@ -23,6 +24,7 @@ pub data Booking {
   first_period: Int,
   end_period: Int,
   group: Int,
+  party: Int? = none,
   kind: Int,  // Bookings of one kind can stand in for each other, so only one has to be tried.
   rank: Int,  // Rank 0 is the last to lose a room.
   priorities_above: Int,  // How many different priorities are higher than the guest's.
@@ -34,7 +36,8 @@ pub data Booking {
 
 pub data Choice { site: Site, pool: Int?, cents: Int }
 
-// Bookings that are always at the same site, and the sites that have a choice for all of them.
+// Bookings that are only relocated together, and the sites that have a choice for all of them.
+// Unless they're relocated, each of them is here or nowhere.
 pub data Group { members: List<Int>, sites: List<Site> }
 
 pub fn Problem.cell(self, pool: Int, period: Int) -> Int { period * @pools.size + pool }
@@ -55,8 +58,10 @@ pub fn Booking.booked_pool(self) -> Int {
 
 // Whether the guest has checked in, and this choice has or holds the room that they booked.
 pub fn Booking.resides_by(self, choice: Int) -> Bool {
-  @checked_in and (choice == 0 or choice == @choices.size - 1)
+  @checked_in and (choice == 0 or choice == @unresolved_choice())
 }
+
+pub fn Booking.unresolved_choice(self) -> Int { @choices.size - 1 }
 
 pub fn Booking.first_choice_at(self, site: Site) -> Int {
   @choices.find_where(choice => choice.site == site)
@@ -71,6 +76,7 @@ pub fn Problem.new(situation: Situation) -> Problem {
     rooms: [],
     bookings: [],
     groups: [],
+    parties: [],
     rank_count: 0,
   }
 
@@ -88,6 +94,7 @@ pub fn Problem.new(situation: Situation) -> Problem {
   }
 
   problem.add_bookings(situation, offers)
+  problem.find_parties(situation)
   problem.find_kinds()
   problem
 }
@@ -171,14 +178,20 @@ fn Problem.add_bookings(edit self, situation: Situation, offers: [Offer]) {
   }
 }
 
-// What two bookings of one kind have in common.
-data Traits {
-  booked_pool: Int,
-  periods: (Int, Int),
-  rank: Int,
-  choice_count: Int,  // This sets apart a guest whose party keeps them here.
-  shared_group: Int?,
+fn Problem.find_parties(edit self, situation: Situation) {
+  var by_name = Map<Text, List<Int>>()
+  for at, stay in situation.stays {
+    if stay.party_on(situation.today) is some(name) { by_name.get_or_insert(name, []).push(at) }
+  }
+
+  @parties = by_name.values().filter(members => members.size > 1)
+  for party, members in @parties {
+    for member in members { @bookings[member].party = party }
+  }
 }
+
+// What two bookings of one kind have in common.
+data Traits { booked_pool: Int, periods: (Int, Int), rank: Int, party: Int? }
 
 // A kind is named after its first booking.
 fn Problem.find_kinds(edit self) {
@@ -189,8 +202,7 @@ fn Problem.find_kinds(edit self) {
       booked_pool: booking.booked_pool(),
       periods: (booking.first_period, booking.end_period),
       rank: booking.rank,
-      choice_count: booking.choices.size,
-      shared_group: if @groups[booking.group].members.size > 1 { booking.group } else { none },
+      party: booking.party,
     }
 
     booking.kind = kinds.get_or_insert(traits, at)

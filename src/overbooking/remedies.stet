@@ -1,6 +1,6 @@
 // The simple ways to give guests a room back. The rest of the search gives up after so many steps,
 // but these are always tried in full, since the audit refuses a plan that leaves one of them open.
-import ./board { Board }
+import ./board { Board, Move, turning_out }
 import ./harm { Harm }
 import ./problem { Group, Problem }
 import ./ranks { Clearing }
@@ -9,24 +9,29 @@ import ./ranks { Clearing }
 pub fn improve(problem: Problem, edit board: Board) -> Bool {
   version = board.version
   group_ranks = List.filled_by(problem.groups.size, group => problem.rank_of(group))
-  for group in 0..problem.groups.size {
-    if board.site_of(problem, group) is not :here {
-      remedy(problem, edit board, group_ranks, group)
+  for at, group in problem.groups {
+    if board.site_of(problem, at) is :here { continue }
+    remedy(problem, edit board, group_ranks, group)
+    if group.members.size == 1 { continue }
+    for member in group.members {
+      alone = Group { members: [member], sites: [:here] }
+      if board.is_unresolved(problem, member) { remedy(problem, edit board, group_ranks, alone) }
     }
   }
 
   board.version != version
 }
 
-fn remedy(problem: Problem, edit board: Board, group_ranks: [Int], group: Int) {
-  is_unresolved = board.site_of(problem, group) is :nowhere
-  for choices in ways_back(problem, problem.groups[group], is_unresolved) {
-    for at, member in problem.groups[group].members { board.choose(problem, member, choices[at]) }
+fn remedy(problem: Problem, edit board: Board, group_ranks: [Int], group: Group) {
+  unresolved = group.members.filter(member => board.is_unresolved(problem, member))
+  highest = unresolved.map(member => problem.bookings[member].rank).min()
+  for choices in ways_back(problem, group, not unresolved.is_empty()) {
+    for at, member in group.members { board.choose(problem, member, choices[at]) }
     if board.overfull.is_empty()
         or move_one_aside(problem, edit board)
-        or (is_unresolved
+        or (highest is some(rank)
           and Clearing.all.any(
-            clearing => turn_out_lower_ranks(problem, edit board, group_ranks, group, clearing)
+            clearing => turn_out_lower_ranks(problem, edit board, group_ranks, rank, clearing)
           )) {
       // The search would never end if a remedy could undo another.
       if not board.harm.is_less_than(Harm.zero()) { panic("a remedy lessens the harm") }
@@ -73,27 +78,37 @@ fn move_one_aside(problem: Problem, edit board: Board) -> Bool {
   false
 }
 
-// Leaves groups that rank below this one unresolved, the lowest first, until everybody else fits.
+// Leaves guests of a lower rank unresolved, the lowest first, until everybody else fits.
 // If that isn't enough, it changes nothing and returns false.
 fn turn_out_lower_ranks(
   problem: Problem,
   edit board: Board,
   group_ranks: [Int],
-  group: Int,
+  rank: Int,
   clearing: Clearing,
 ) -> Bool {
   mark = board.mark()
   while board.overfull.min() is some(cell) {
+    // A party that's relocated can only give up its rooms together.
+    is_here = problem.pools[problem.pool_of(cell)].site is :here
     lowest = board.occupants(problem, cell)
-        .filter(occupant => may_give_way(problem, board, occupant, clearing))
-        .map(occupant => problem.bookings[occupant].group)
-        .filter(each => group_ranks[each] > group_ranks[group])
-        .max_by(each => group_ranks[each]) else {
+      .filter(occupant => may_give_way(problem, board, occupant, clearing))
+      .map(occupant => {
+        booking = problem.bookings[occupant]
+        if is_here {
+          (booking.rank, turning_out(problem, occupant))
+        } else {
+          (group_ranks[booking.group], Move.send(booking.group, :nowhere))
+        }
+      })
+      .max_by(each => each.0)
+
+    if lowest is some((lowest_rank, move)) and lowest_rank > rank {
+      board.play(problem, move)
+    } else {
       board.undo_to(problem, mark)
       return false
     }
-
-    board.play(problem, :send(lowest, :nowhere))
   }
 
   true

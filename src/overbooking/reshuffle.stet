@@ -1,18 +1,18 @@
-// A second way to make room for a group, for when the search for chains gives up. In a hotel that's
+// A second way to make room for guests, for when the search for chains gives up. In a hotel that's
 // full on every night, a way in can take dozens of moves, and there are too many chains that long.
 //
 // This follows just one, and never goes back. To get out of a dead end, it counts a cell for more
 // each time that it works on it, and now and then makes a move at random.
 import random
 import ./board { Board, Move }
-import ./problem { Problem, Site }
+import ./problem { Problem }
 
 const max_steps = 3000
 const share_of_random_moves = 0.25
 
-// Sends the group to a hotel, if moving guests between its room types makes everybody fit.
-pub fn try_fitting(problem: Problem, edit board: Board, group: Int, site: Site) -> Bool {
-  board.play(problem, :send(group, site))
+// Brings guests into a hotel, if moving guests between its room types makes everybody fit.
+pub fn try_fitting(problem: Problem, edit board: Board, arrival: Move) -> Bool {
+  board.play(problem, arrival)
   walk(problem, edit board)
   if not board.overfull.is_empty() {
     board.undo_to(problem, 0)

@@ -1,10 +1,12 @@
 // Looks for the plan that does the least harm. It houses all the guests that chains of upgrades
-// can, and only then relocates the rest and refines the plan.
-import ./board { Board, Move }
+// can, and only then relocates the rest and refines the plan. Parties are kept whole until all that
+// has been tried, so that one which fits nearby gets there before other guests take its rooms.
+import ./board { Board, Move, sends_from, turning_out }
 import ./chains { Reach }
 import ./exhaustive
+import ./harm { Harm }
 import ./pairs
-import ./problem { Problem, Site }
+import ./problem { Problem }
 import ./remedies
 import ./reshuffle
 
@@ -25,6 +27,7 @@ type Search {
   order: List<Int>,
   tried_at: List<Int>,  // For each group, the board's version when it was last tried.
   max_work: Int,
+  may_divide: Bool = false,
 }
 
 // Once the board's work passes `max_work`, the plan is only refined by short chains. The search
@@ -49,18 +52,63 @@ fn limited_search(problem: Problem, max_work: Int = usual_max_work) -> Search {
   for at in 0..search.order.size {
     // A chain may have upgraded a holder already.
     group = search.order[at]
-    if search.board.site_of(problem, group) is :nowhere { _ = search.fit_in(problem, group, :here) }
+    if search.board.site_of(problem, group) is :nowhere {
+      _ = search.fit_in(problem, :send(group, :here))
+    }
   }
 
-  search.refine(problem)
-  for _ in 0..rounds_of_pairs {
-    if search.board.work > max_work or not pairs.improve(problem, edit search.board) { break }
-    search.refine(problem)
-  }
-
-  for at in 0..search.order.size { search.rescue(problem, search.order[at]) }
-  search.refine(problem)
+  search.polish(problem)
+  search.divide_parties(problem)
   search
+}
+
+fn Search.polish(edit self, problem: Problem) {
+  @refine(problem)
+  for _ in 0..rounds_of_pairs {
+    if @board.work > @max_work or not pairs.improve(problem, edit @board, @may_divide) { break }
+    @refine(problem)
+  }
+
+  for at in 0..@order.size { @rescue(problem, @order[at]) }
+  @refine(problem)
+}
+
+// From here on, a member of a party may be housed or unresolved without the others.
+fn Search.divide_parties(edit self, problem: Problem) {
+  @may_divide = true
+  unresolved = @order.filter(group => @board.site_of(problem, group) is :nowhere)
+  if unresolved.is_empty() or problem.groups.all(group => group.members.size == 1) { return }
+  parties =
+    unresolved.map(group => problem.groups[group].members).filter(members => members.size > 1)
+  @house_one_by_one(problem, parties.flat_map(members => members))
+  @try_housing_afresh(problem)
+  for group in unresolved { @tried_at[group] = -1 }
+  @polish(problem)
+}
+
+fn Search.house_one_by_one(edit self, problem: Problem, bookings: [Int]) {
+  in_order = bookings.sorted_by(at => (problem.bookings[at].rank, problem.bookings[at].end_period))
+  for booking in in_order { _ = @fit_in(problem, :shift(booking, 0)) }
+}
+
+// Filling the gaps between whole parties divides few of them, but more guests may fit if all the
+// arrivals who aren't relocated are housed again with no regard for their parties.
+fn Search.try_housing_afresh(edit self, problem: Problem) {
+  arrivals = @order
+    .filter(group => @board.site_of(problem, group) is not :nearby(_))
+    .flat_map(group => problem.groups[group].members)
+    .filter(booking => not problem.bookings[booking].checked_in)
+
+  var trial = copy self
+  for booking in arrivals { trial.board.play(problem, turning_out(problem, booking)) }
+  trial.board.keep(problem)
+  trial.house_one_by_one(problem, arrivals)
+  @board.choose_all(problem, trial.board.chosen)
+  if @board.harm.is_less_than(Harm.zero()) {
+    @board.keep(problem)
+  } else {
+    @board.undo_to(problem, 0)
+  }
 }
 
 // Within a rank, taking the earliest departures first leaves room for the most guests.
@@ -78,20 +126,20 @@ fn precedence(problem: Problem, group: Int) -> (Int, Int) {
   (problem.rank_of(group), end_period)
 }
 
-// Brings a group into a hotel, if moves between that hotel's room types can make room for it.
-fn Search.fit_in(edit self, problem: Problem, group: Int, site: Site) -> Bool {
-  match chains.try_opening(problem, edit @board, [:send(group, site)], keeping_a_guest) {
+// Brings guests into a hotel, if moves between that hotel's room types can make room for them.
+fn Search.fit_in(edit self, problem: Problem, arrival: Move) -> Bool {
+  match chains.try_opening(problem, edit @board, [arrival], keeping_a_guest) {
     :improved => true
     :hopeless => false
-    :not_found => reshuffle.try_fitting(problem, edit @board, group, site)
+    :not_found => reshuffle.try_fitting(problem, edit @board, arrival)
   }
 }
 
-// If the group is unresolved, looks as far for room in each nearby hotel as for room here.
+// If a member is unresolved, looks as far for room in each nearby hotel as for room here.
 fn Search.rescue(edit self, problem: Problem, group: Int) {
   if @board.site_of(problem, group) is not :nowhere { return }
   for site in problem.groups[group].sites {
-    if site is :nearby(_) and @fit_in(problem, group, site) { return }
+    if site is :nearby(_) and @fit_in(problem, :send(group, site)) { return }
   }
 }
 
@@ -116,22 +164,46 @@ fn Search.is_worth_trying(self, problem: Problem, group: Int) -> Bool {
 fn Search.improve(edit self, problem: Problem, group: Int) {
   @tried_at[group] = @board.version
   site = @board.site_of(problem, group)
-  if site is not :here and not @fit_in(problem, group, :here) {
+  if site is not :here and not @fit_in(problem, :send(group, :here)) {
     reach = if site is :nowhere { finding_any_room } else { choosing_who_leaves }
-    @try_until_better(problem, @board.sends_of(problem, group), reach)
+    @try_until_better(problem, sends_from(problem, group, site), reach)
   }
 
   // Short chains can't spread a party over a hotel, and by the end lower ranks may have its rooms.
   if @board.work > @max_work and problem.groups[group].members.size > 1 { @rescue(problem, group) }
 
   for member in problem.groups[group].members {
+    if @board.is_unresolved(problem, member) { @house_member(problem, member) }
     @try_until_better(problem, @board.shifts_of(problem, member), saving_money)
   }
 }
 
-fn Search.try_until_better(edit self, problem: Problem, openings: [Move], full_reach: Reach) {
-  reach = if @board.work > @max_work { Reach { ..full_reach, steps: 0 } } else { full_reach }
-  for opening in openings {
-    if chains.try_opening(problem, edit @board, [opening], reach) is :improved { return }
+// Tries what the group's moves don't: one of its members alone, or all of a party that has begun to
+// check in, whose members each have their own group.
+fn Search.house_member(edit self, problem: Problem, member: Int) {
+  party = problem.bookings[member].party else return
+  if problem.groups[problem.bookings[member].group].members.size == 1 {
+    unresolved = problem.parties[party].filter(each => @board.is_unresolved(problem, each))
+    if unresolved.size > 1 and unresolved[0] == member {
+      _ = @try_opening(problem, unresolved.map(each => Move.shift(each, 0)), finding_any_room)
+    }
+  } else if @may_divide and not @fit_in(problem, :shift(member, 0)) {
+    _ = @try_opening(problem, [:shift(member, 0)], finding_any_room)
   }
+}
+
+fn Search.try_until_better(edit self, problem: Problem, openings: [Move], reach: Reach) {
+  for opening in openings {
+    if @try_opening(problem, [opening], reach) { return }
+  }
+}
+
+fn Search.try_opening(edit self, problem: Problem, opening: [Move], full_reach: Reach) -> Bool {
+  reach = Reach {
+    ..full_reach,
+    steps: if @board.work > @max_work { 0 } else { full_reach.steps },
+    may_divide: @may_divide and full_reach.may_relocate,
+  }
+
+  chains.try_opening(problem, edit @board, opening, reach) is :improved
 }

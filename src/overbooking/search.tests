@@ -67,6 +67,54 @@ test "a party that just fits in a nearby hotel goes there, however much work is 
   expect unresolved == []
 }
 
+test "a party that just fits nearby goes there, although some of it could be housed" {
+  set_time_limit(120s)
+  (seed, max_work) = (each(0..60), each(usual_max_work, 0))
+  var situation = stranded_party(u32(seed), 10 + seed)
+  situation.room_types[0].rooms = u32(situation.stays.size / 8)
+  problem = Problem(situation)
+  expect limited_search(problem, max_work).board.site_of(problem, 0) == :nearby(0)
+}
+
+// With one room type and one rank, serving the earliest departures first houses the most guests.
+test "parties are divided if that houses more guests" {
+  set_time_limit(120s)
+  var rng = random.new(u32(each(0..12)))
+  stays = List.filled_by(100, at => {
+    arrival = 1 + rng.below(8)
+    stay("g{at}", "single", arrival, arrival + 1 + rng.below(4), party: "p{rng.below(30)}")
+  })
+
+  situation = hotel_with([rooms("single", 15)], stays)
+  var best = List.filled(stays.size, Placement.unresolved)
+  for at in List.filled_by(stays.size, each => each).sorted_by(each => stays[each].departure) {
+    best[at] = model.as_booked(stays[at])
+    if not has_room(situation, best, at) { best[at] = :unresolved }
+  }
+
+  expect placements(situation).count(is_housed) == best.count(is_housed)
+}
+
+test "no party is divided while enough guests of its rank travel alone" {
+  set_time_limit(120s)
+  (seed, have_arrived) = (each(0..8), each(false, true))
+  var rng = random.new(u32(seed))
+  var stays = List.filled_by(25, at => stay("alone{at}", "single", 2, 3))
+  for at in 0..80 {
+    stays.push(stay("g{at}", "single", 2, 3, party: "p{at % 20}"))
+  }
+
+  for at in 0..20 {
+    stays.push(stay("leader{at}", "single", 1, 2, party: "p{at}", checked_in: have_arrived))
+  }
+
+  rng.shuffle(edit stays)
+  situation = hotel_with([rooms("single", u32(80 + 3 * seed))], stays)
+  found = placements(situation)
+  expect found.count(placement => placement is :unresolved) == 25 - 3 * seed
+  expect model.divided_parties(situation, found) == 0
+}
+
 test "a search that's out of work relocates a party before lower ranks take its rooms" {
   seed = each(23, 55, 58, 97, 101)
   var situation = stranded_party(u32(seed), 10 + seed % 60)
@@ -146,11 +194,13 @@ test "with no upgrades, guests and parties keep their rooms strictly in order of
     if guest.checked_in { guest.party = none }
   }
 
-  situation.nearby = [inn("Inn", each(0, 200), 80, accessible: true)]
+  // With no room nearby, the members of a party are served one by one.
+  has_inn = each(false, true)
+  situation.nearby = [inn("Inn", if has_inn { 200 } else { 0 }, 80, accessible: true)]
   var expected = List.filled(situation.stays.size, Placement.unresolved)
   for at in highest_first(situation.stays) {
     var with_them = copy expected
-    members = model.bound_to(situation, at)
+    members: List<Int> = if has_inn { model.bound_to(situation, at) } else { [at] }
     for member in members { with_them[member] = model.as_booked(situation.stays[member]) }
     if members.all(member => has_room(situation, with_them, member)) { expected = with_them }
   }

@@ -50,7 +50,7 @@ def has_checked_into(stay, cell):
 
 
 def companions(situation, stay):
-    """The stays that can only be housed together with this one."""
+    """The stays that can only be relocated together with this one."""
     staying = (each for each in situation["stays"] if each["departure"] > situation["today"])
     party = [each for each in staying if each["party"] == stay["party"]] if stay["party"] else []
     return [stay] if not party or any(each["checked_in"] for each in party) else party
@@ -98,9 +98,8 @@ def check_plan(situation, plan):
 
         assert change["cost"] == cost_of(situation, prices, stay, placement), outcome
         total += change["cost"]
-        returning = [stay] if placement["status"] == "housed" else companions(situation, stay)
-        hotels = {(placed[each["id"]]["status"], placed[each["id"]].get("hotel")) for each in returning}
-        assert len(hotels) == 1, outcome
+        returning = companions(situation, stay) if placement["status"] == "relocated" else [stay]
+        assert len({placed[each["id"]].get("hotel") for each in returning}) == 1, outcome
 
         named = None, change["full_room_type"], change["night"]
         needed = sum(named in booked[each["id"]] for each in returning)
