@@ -352,3 +352,33 @@ test "a party that has begun to check in isn't divided to save a relocation" {
   expect changes(hotel_with([rooms("standard", 1)], stays, [inn("Inn", 1, 100)]))
     == ["S Inn/double 100.00: 2 standard oversold", "long unresolved 0.00: 3 standard oversold"]
 }
+
+test "a checked-in guest is upgraded so that an arrival has a room beyond the one that's held" {
+  room_types = [
+    rooms("step-free", 2, [upgrade("suite")], [closed(2, 5, 5)], accessible: true),
+    rooms("suite", 1, closures: [closed(1, 5, 5)]),
+  ]
+
+  stays = [
+    stay("holder", "step-free", 0, 7, checked_in: true),
+    stay("resident", "step-free", 0, 3, checked_in: true),
+    stay("arrival", "step-free", 2, 3, needs_accessible: true),
+  ]
+
+  expect changes(hotel_with(room_types, stays))
+    == ["holder unresolved 0.00: 5 step-free oversold", "resident suite 0.00: 2 step-free oversold"]
+}
+
+test "a party is only relocated at the cost of a guest who ranks below its unresolved member" {
+  (priority, expected): (Int, Str) = each((1, "low"), (-1, "other"))
+  room_types = [rooms("single", 1), rooms("suite", 0)]
+  stays = [
+    stay("high", "single", 1, 2, priority: 2, party: "p"),
+    stay("low", "single", 1, 2, party: "p"),
+    stay("other", "suite", 1, 2, priority),
+  ]
+
+  outcomes = resolve(hotel_with(room_types, stays, [inn("Inn", 2, 80)])).outcomes
+  expect outcomes.filter(each => each.placement is :unresolved).map(each => each.booking)
+    == [expected]
+}
