@@ -64,6 +64,7 @@ pub proof fn leave_enough(situation: Situation, placed: [Placement], room: Place
   } else if every at, stay in situation.stays {
     if sleeps(situation, placed, at, room, night) { is_resident(stay, room) }
   } {
+    // With only residents housed, the holders just have the rooms that are left over.
     prove residents(situation, placed, room, room, night) == guests(situation, placed, room, night)
   }
 }

@@ -234,7 +234,6 @@ pub fn Ledger.tally_after(
 
     stay = @situation.stays[mover]
     spec before = moved(@situation, @placed, movers[..done], to)
-    prove not movers[..done].has(mover)
     prove before[mover] == @placed[mover]
     prove moved(@situation, @placed, movers[..done + 1], to)
       == before.with_item_at(mover, room_at(to, stay))
@@ -357,7 +356,6 @@ proof fn lasts_between_turns(
 
   if not is_turning(situation, night) {
     lasts_between_turns(situation, placed, nights, room, night - 1)
-    prove rooms_open(situation, room, night) == rooms_open(situation, room, night - 1)
     prove guests(situation, placed, room, night) == guests(situation, placed, room, night - 1)
     prove every placement: Placement {
       residents(situation, placed, room, placement, night)

@@ -183,9 +183,6 @@ fn needs_more_moves(ledger: Ledger, trial: Trial) -> Bool {
 
   shortages = options.shortages(ledger, trial.movers, trial.to)
   if shortages.is_empty() { return false }
-  prove overfills_a_room(ledger.situation, trial.placed(ledger)) by {
-    prove shortages[0].lacking > 0
-  }
 
   rooms = all_rooms(ledger.situation)
   for other in 0..ledger.placed.size {
@@ -382,8 +379,6 @@ pub proof fn finds_no_free_room(
 
   trial = moved(situation, placed, [at], :all_in(room))
   prove trial == placed.with_item_at(at, room)
-  prove may_go(situation, [at], :all_in(room))
-  prove overfills_a_room(situation, trial)
   prove every short: Placement {
     every night: Int {
       if rooms_left(situation, trial, short, night) < 0 {

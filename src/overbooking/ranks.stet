@@ -126,9 +126,6 @@ pub fn pass(ledger: Ledger, lists: Companions) -> Bool {
   }
 
   prove every at, list in lists { lists[list[0]] == list } by { parties.are_mutual(situation, at) }
-  prove every at, list in lists {
-    if list.size <= 1 { list == [at] }
-  }
 
   true
 }
@@ -362,6 +359,5 @@ pub proof fn only_yields_to_checked_in_guests(situation: Situation, placed: [Pla
     }
   } by {
     one_moves(situation, placed, at, booked_room(stay), room, night)
-    prove rooms_left(situation, placed, room, night) >= 0
   }
 }
