@@ -50,7 +50,7 @@ Guests are ranked by whether they've checked in, then by whether they need an ac
 5. The lowest cost.
 6. The fewest upgrades, given to the guests of highest priority.
 
-If only a few guests have to move, it rules out every better plan. Otherwise its search is limited, and the output says so (`is_surely_best` is false): a better plan may exist, even one that moves fewer guests, though never by one of the simple moves below. With a floor closed, 200 rooms over two weeks take a few seconds, 500 rooms over a month about ten, and 3,000 rooms over a week about half a minute. Closures that move from one room type to the next are much slower, and can take 500 rooms about three minutes.
+If only a few guests have to move, it rules out every better plan. Otherwise its search is limited, and the output says so (`is_surely_best` is false): a better plan may exist, even one that moves fewer guests, though never by one of the simple moves below. With a floor closed, 200 rooms over two weeks take a few seconds, 500 rooms over a month about ten, and 3,000 rooms over a week about half a minute. Closures that move from one room type to the next are much slower, and can take 500 rooms three to five minutes. A hotel that has to hold rooms or divide parties can take several times as long as one that doesn't.
 
 ## What's proved, and what's tested
 

@@ -7,7 +7,7 @@
 2. **No other project could use the library.** `stet add` refused it.
 
 ### Gaps for the owner
-Each has a question in NOTES.md.
+The owner has since had the third and fourth mended, and accepted the rest as the rules in NOTES.md.
 - **The search is limited.** Hotels were built with every room taken on every night, so that a plan for everybody was known. With 50 rooms and stays of up to three weeks, 4 of 20 relocated a guest whom upgrades could keep. With 25 rooms and the nearby hotels full too, 4 of 40 left a guest unresolved who could have a room.
 - **Repairs that go floor by floor are slow.** 500 rooms over a month took 150 to 190 s, with 75 rooms of another type closed every three nights. A trial that cut repeated searches short took 63 s, but relocated 586 guests in place of 585, so it was left out.
 - **An occupied room can be given away.** With one room that closes on a checked-in guest's seventh night, that guest is unresolved, and a guest who arrives tonight is housed in it, although there's room nearby.
