@@ -84,6 +84,17 @@ test "bad input is refused, with where and why" with scenarios {
   })
 }
 
+test "the cost of a return is checked like any other price" with scenarios {
+  with_tool(() => {
+    expect run_changed(`"today"`, `"return_cost": 0, "today"`).exit_code == 0
+    expect run_changed(`"today"`, `"return_cost": -1, "today"`)
+      == refusal(`"return_cost": can't be negative`)
+    expect run_changed(`"today"`, `"return_cost": 0.001, "today"`).exit_code == 2
+    expect run_changed(`"today"`, `"return_cost": 90000000000000000, "today"`)
+      == refusal("the prices are too large to add up")
+  })
+}
+
 test "damaged input is refused or planned, and never panics" (position: u16, new_byte: u8?) {
   var input = copy two_for_one.bytes
   index = Int(position) % input.size

@@ -112,9 +112,11 @@ fn check_hotel(situation: Situation, hotel: Hotel) {
   }
 }
 
-// No total can overflow if every night that's booked could be paid for at the highest price.
+// No total can overflow if every night that's booked could be paid for at the highest price, and
+// every booking fetched back as well.
 fn check_prices(situation: Situation) {
-  var highest: Money = 0
+  return_cost: Money = situation.return_cost else 0
+  var highest = return_cost
   for room_type in situation.room_types {
     for upgrade in room_type.upgrades { highest = max(highest, upgrade.cost_per_night) }
   }
@@ -126,5 +128,7 @@ fn check_prices(situation: Situation) {
   }
 
   nights = situation.stays.sum(stay => time.days_between(stay.arrival, stay.departure))
-  if highest.units.checked_mul(nights) is none { fail Mistake.prices_too_large }
+  for_nights = highest.units.checked_mul(nights) else fail Mistake.prices_too_large
+  for_returns = return_cost.units * situation.stays.size
+  if for_nights.checked_add(for_returns) is none { fail Mistake.prices_too_large }
 }

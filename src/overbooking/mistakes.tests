@@ -71,3 +71,11 @@ test "prices that could overflow a total are refused" {
     hotel_with([rooms("single", 0)], [stay("a", "single", 1, 3)], dear)
   ) fails :prices_too_large
 }
+
+test "the cost of a return counts towards a total that could overflow" {
+  half = Money.units(Int.max_value() / 2)
+  situation = hotel_with([rooms("single", 0)], [stay("a", "single", 1, 3)], [inn("Inn", 1, half)])
+  check(Situation { ..situation, return_cost: 0.01 })
+  expect check(Situation { ..situation, return_cost: 0.02 }) fails :prices_too_large
+  expect check(Situation { ..situation, nearby: [], return_cost: half }) fails :prices_too_large
+}

@@ -12,6 +12,7 @@ pub data Situation {
   room_types: List<RoomType>,
   stays: List<Stay>,
   nearby: List<Hotel> = [],
+  return_cost: Price? = none,  // For fetching one booking back. Without it, nobody returns.
 }
 
 pub data RoomType {
@@ -39,6 +40,7 @@ pub data Stay {
   party: Name? = none,
   checked_in: Bool = false,
   needs_accessible: Bool = false,
+  no_return: Bool = false,  // The guest won't change hotels midway.
 } where arrival < departure, "departure must be after arrival"
 
 pub data Hotel { name: Name, offers: List<Offer> }
