@@ -27,6 +27,7 @@ pub type Outcome = plan.Outcome
 pub type Placement = plan.Placement
 pub type OwnRoom = plan.OwnRoom
 pub type NearbyRoom = plan.NearbyRoom
+pub type Back = plan.Back
 pub type Change = plan.Change
 pub type Cause = plan.Cause
 

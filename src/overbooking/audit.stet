@@ -4,6 +4,7 @@ import ./capacity { needs_room }
 import ./costs
 import ./forced
 import ./holds
+import ./itinerary { itinerary_of }
 import ./ledger { Ledger, rooms_left }
 import ./mistakes
 import ./needless
@@ -15,7 +16,7 @@ import ./rules
 import ./situation { Situation }
 
 pub spec fn is_sound(situation: Situation, plan: Plan) -> Bool {
-  placed = plan.outcomes.map(outcome => outcome.placement)
+  placed = plan.outcomes.map(itinerary_of)
   rules.keeps_the_rules(situation, plan.outcomes)
     and holds.are_honored(situation, placed)
     and costs.are_right(situation, plan)
@@ -31,7 +32,7 @@ pub fn confirm(situation: Situation, plan: Plan) {
 
   if not rules.passes(situation, plan.outcomes) { panic("the plan breaks a rule") }
   if not costs.pass(situation, plan) { panic("a change is missing, or has the wrong cost") }
-  placed = plan.outcomes.map(outcome => outcome.placement)
+  placed = plan.outcomes.map(itinerary_of)
   companions = parties.list_companions(situation)
   ledger = Ledger(situation, placed)
   if not holds.pass(ledger) { panic("an occupied room is given away") }
@@ -47,9 +48,9 @@ pub fn confirm(situation: Situation, plan: Plan) {
 // mean nothing if it were also true of the plan itself.
 pub proof fn no_room_is_overfilled(situation: Situation, plan: Plan) {
   require mistakes.names_are_distinct(situation), is_sound(situation, plan)
-  claim not options.overfills_a_room(situation, plan.outcomes.map(outcome => outcome.placement))
+  claim not options.overfills_a_room(situation, plan.outcomes.map(itinerary_of))
 
-  placed = plan.outcomes.map(outcome => outcome.placement)
+  placed = plan.outcomes.map(itinerary_of)
   prove every room: Placement {
     every night: Int { rooms_left(situation, placed, room, night) >= 0 }
   } by {
@@ -65,7 +66,7 @@ pub proof fn checked_in_guests_come_first(situation: Situation, plan: Plan, at: 
   require 0 <= at < situation.stays.size
   require situation.stays[at].checked_in, plan.outcomes[at].placement is not :housed(_)
 
-  spec placed = plan.outcomes.map(outcome => outcome.placement)
+  spec placed = plan.outcomes.map(itinerary_of)
   claim any night: Int {
     ranks.is_full_of_checked_in_guests(situation, placed, situation.stays[at], night)
   }
@@ -81,7 +82,7 @@ pub proof fn no_free_room_is_withheld(situation: Situation, plan: Plan, at: Int,
   require 0 <= at < situation.stays.size, plan.outcomes[at].placement is :unresolved
   require room is :housed(_), rules.respects_guest(situation, situation.stays[at], room)
 
-  spec placed = plan.outcomes.map(outcome => outcome.placement)
+  spec placed = plan.outcomes.map(itinerary_of)
   claim any night: Int {
     needs_room(situation, situation.stays[at], night)
       and rooms_left(situation, placed, room, night) <= 0

@@ -1,9 +1,10 @@
 // The rule that no room type is overfilled, and its check. Nights are day numbers here, and
-// `placed` has a placement for each stay.
+// `placed` has an itinerary for each stay.
+import ./itinerary { Itinerary, room_on_return }
 import ./plan { Placement }
 import ./situation { Closure, Offer, RoomType, Situation, Spare, Stay }
 
-pub spec fn overfills_nothing(situation: Situation, placed: [Placement]) -> Bool {
+pub spec fn overfills_nothing(situation: Situation, placed: [Itinerary]) -> Bool {
   placed.size == situation.stays.size
     and every room_type in situation.room_types { fits_here(situation, placed, room_type) }
     and every hotel in situation.nearby {
@@ -11,14 +12,14 @@ pub spec fn overfills_nothing(situation: Situation, placed: [Placement]) -> Bool
     }
 }
 
-spec fn fits_here(situation: Situation, placed: [Placement], room_type: RoomType) -> Bool {
+spec fn fits_here(situation: Situation, placed: [Itinerary], room_type: RoomType) -> Bool {
   every night: Int {
     guests(situation, placed, :housed(plan.OwnRoom { room_type: room_type.name }), night)
       <= room_type.rooms - room_type.closures.sum(closure => closed_rooms(closure, night))
   }
 }
 
-spec fn fits_nearby(situation: Situation, placed: [Placement], hotel: Text, offer: Offer) -> Bool {
+spec fn fits_nearby(situation: Situation, placed: [Itinerary], hotel: Text, offer: Offer) -> Bool {
   every night: Int {
     guests(
       situation,
@@ -32,7 +33,7 @@ spec fn fits_nearby(situation: Situation, placed: [Placement], hotel: Text, offe
 // How many bookings have this placement on this night.
 pub spec fn guests(
   situation: Situation,
-  placed: [Placement],
+  placed: [Itinerary],
   placement: Placement,
   night: Int,
 ) -> Int {
@@ -41,13 +42,13 @@ pub spec fn guests(
 
 pub spec fn sleeps(
   situation: Situation,
-  placed: [Placement],
+  placed: [Itinerary],
   at: Int,
   placement: Placement,
   night: Int,
 ) -> Bool {
   0 <= at < min(placed.size, situation.stays.size)
-    and placed[at] == placement
+    and placed[at].on(night) == placement
     and needs_room(situation, situation.stays[at], night)
 }
 
@@ -72,7 +73,7 @@ pub spec fn spare_rooms(spare: Spare, night: Int) -> Int {
   }
 }
 
-pub fn has_room_for_all(situation: Situation, placed: [Placement]) -> Bool {
+pub fn has_room_for_all(situation: Situation, placed: [Itinerary]) -> Bool {
   require placed.size == situation.stays.size
   claim if result { overfills_nothing(situation, placed) }
 
@@ -82,7 +83,7 @@ pub fn has_room_for_all(situation: Situation, placed: [Placement]) -> Bool {
     })
 }
 
-fn has_room_here(situation: Situation, placed: [Placement], room_type: RoomType) -> Bool {
+fn has_room_here(situation: Situation, placed: [Itinerary], room_type: RoomType) -> Bool {
   require placed.size == situation.stays.size
   claim if result { fits_here(situation, placed, room_type) }
 
@@ -104,7 +105,7 @@ fn has_room_here(situation: Situation, placed: [Placement], room_type: RoomType)
   never_exceeds(uses, room_type.rooms)
 }
 
-fn has_room_nearby(situation: Situation, placed: [Placement], hotel: Text, offer: Offer) -> Bool {
+fn has_room_nearby(situation: Situation, placed: [Itinerary], hotel: Text, offer: Offer) -> Bool {
   require placed.size == situation.stays.size
   claim if result { fits_nearby(situation, placed, hotel, offer) }
 
@@ -138,7 +139,7 @@ pub spec fn in_use(uses: [Use], night: Int) -> Int {
   uses.sum(use => if use.from <= night < use.until { use.rooms } else { 0 })
 }
 
-pub fn stays_in(situation: Situation, placed: [Placement], placement: Placement) -> List<Use> {
+pub fn stays_in(situation: Situation, placed: [Itinerary], placement: Placement) -> List<Use> {
   require placed.size == situation.stays.size
   claim every night: Int {
     in_use(result, night) == guests(situation, placed, placement, night)
@@ -151,15 +152,35 @@ pub fn stays_in(situation: Situation, placed: [Placement], placement: Placement)
         == range_list(0, at).count(done => sleeps(situation, placed, done, placement, night))
     }
 
-    if placed[at] == placement { uses.push(use_by(situation, stay)) }
+    add_uses(edit uses, situation, stay, placed[at], placement)
   }
 
   uses
 }
 
-pub fn use_by(situation: Situation, stay: Stay) -> Use {
+// Adds the nights on which the guest sleeps in this room type.
+pub fn add_uses(
+  edit uses: List<Use>,
+  situation: Situation,
+  stay: Stay,
+  itinerary: Itinerary,
+  room: Placement,
+) {
+  claim every night: Int {
+    in_use(uses, night)
+      == in_use(old uses, night)
+        + Int(itinerary.on(night) == room and needs_room(situation, stay, night))
+  }
+
   from = max(situation.today.day_number(), stay.arrival.day_number())
-  Use { from, until: stay.departure.day_number(), rooms: 1 }
+  var until: Int = stay.departure.day_number()
+  if itinerary.back is some(back) {
+    date = back.date.day_number()
+    if room_on_return(back) == room { uses.push(Use { from: max(from, date), until, rooms: 1 }) }
+    until = min(until, date)
+  }
+
+  if itinerary.placement == room { uses.push(Use { from, until, rooms: 1 }) }
 }
 
 // Only looks at the nights on which something begins or ends, so a long stay costs no extra time.

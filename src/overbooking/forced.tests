@@ -5,7 +5,7 @@ import ./samples { closed, day, hotel_with, housed, inn, rooms, sent_to, stay, u
 fn allows(situation: Situation, placed: [Placement], at: Int, change: Change) -> Bool {
   var outcomes = placed.map(placement => Outcome { booking: "", placement, change: none })
   outcomes[at].change = change
-  pass(Ledger(situation, placed), outcomes, parties.list_companions(situation))
+  pass(Ledger(situation, placed.map(throughout)), outcomes, parties.list_companions(situation))
 }
 
 fn any_change() -> Change {

@@ -1,9 +1,10 @@
-import ./samples { hotel_with, housed, rooms, stay }
+import ./itinerary { throughout }
+import ./samples { back_on, hotel_with, housed, inn, rooms, stay }
 import ./situation { Stay }
 
 fn allows(suites: u32, stays: [Stay], placed: [Placement]) -> Bool {
   situation = hotel_with([rooms("single", 9), rooms("suite", suites)], stays)
-  pass(Ledger(situation, placed))
+  pass(Ledger(situation, placed.map(throughout)))
 }
 
 test "a held room only goes to a guest who has checked in and booked its type" {
@@ -26,4 +27,11 @@ test "a room is held on each night that's left, and only by a guest who has chec
 
   expect allows(1, stays, [:unresolved, housed("suite")]) == not (checked_in and 1 <= night <= 3)
   expect allows(1, stays, [housed("single"), housed("suite")])
+}
+
+test "a guest can't return to a held room" {
+  date = each(2..7)
+  stays = [stay("holder", "suite", 0, 4, checked_in: true), stay("other", "suite", 1, 8)]
+  situation = hotel_with([rooms("suite", 1)], stays, [inn("Inn", 1, 80)])
+  expect pass(Ledger(situation, [throughout(:unresolved), back_on(date, "suite")])) == (date >= 4)
 }

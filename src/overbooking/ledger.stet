@@ -4,6 +4,7 @@
 // A room type's *residents* are the guests who booked it and have checked in. One who is unresolved
 // is a *holder*: they still hold a room, which only another resident may have in their place.
 import ./capacity { Use, closed_rooms, guests, in_use, needs_room, sleeps, spare_rooms }
+import ./itinerary { Itinerary, throughout }
 import ./plan { NearbyRoom, OwnRoom, Placement }
 import ./situation { Closure, Situation, Spare, Stay }
 
@@ -11,7 +12,7 @@ import ./situation { Closure, Situation, Spare, Stay }
 // is if a held room has been given away.
 pub spec fn rooms_left(
   situation: Situation,
-  placed: [Placement],
+  placed: [Itinerary],
   room: Placement,
   night: Int,
 ) -> Int {
@@ -21,7 +22,7 @@ pub spec fn rooms_left(
 }
 
 // Each holder has a room, for as long as the residents who are housed leave any open.
-spec fn rooms_held(situation: Situation, placed: [Placement], room: Placement, night: Int) -> Int {
+spec fn rooms_held(situation: Situation, placed: [Itinerary], room: Placement, night: Int) -> Int {
   min(
     residents(situation, placed, room, :unresolved, night),
     max(rooms_open(situation, room, night) - residents(situation, placed, room, room, night), 0),
@@ -31,7 +32,7 @@ spec fn rooms_held(situation: Situation, placed: [Placement], room: Placement, n
 // How many of a room type's residents have this placement on this night.
 pub spec fn residents(
   situation: Situation,
-  placed: [Placement],
+  placed: [Itinerary],
   room: Placement,
   placement: Placement,
   night: Int,
@@ -62,7 +63,11 @@ pub spec fn rooms_open(situation: Situation, room: Placement, night: Int) -> Int
 
 pub spec fn booked_room(stay: Stay) -> Placement { :housed(OwnRoom { room_type: stay.room_type }) }
 
-// Where some guests might move to.
+pub spec fn all_as_booked(situation: Situation) -> [Itinerary] {
+  situation.stays.map(stay => throughout(booked_room(stay)))
+}
+
+// Where some guests might move to, for their whole stay.
 pub type Destination = as_booked | all_in(Placement)
 
 pub spec fn room_at(destination: Destination, stay: Stay) -> Placement {
@@ -72,14 +77,17 @@ pub spec fn room_at(destination: Destination, stay: Stay) -> Placement {
 // The plan after the bookings at the positions `movers` have moved, and no others.
 pub spec fn moved(
   situation: Situation,
-  placed: [Placement],
+  placed: [Itinerary],
   movers: [Int],
   to: Destination,
-) -> [Placement] {
+) -> [Itinerary] {
   require placed.size == situation.stays.size
 
-  range_list(0, placed.size)
-    .map(at => if movers.has(at) { room_at(to, situation.stays[at]) } else { placed[at] })
+  range_list(0, placed.size).map(at => if movers.has(at) {
+    throughout(room_at(to, situation.stays[at]))
+  } else {
+    placed[at]
+  })
 }
 
 // Whether these are positions of stays, in ascending order.
@@ -98,7 +106,7 @@ pub data Tally { open: Int, guests: Int, housed_residents: Int, holders: Int }
 pub spec fn Tally.is_of(
   self,
   situation: Situation,
-  placed: [Placement],
+  placed: [Itinerary],
   room: Placement,
   night: Int,
 ) -> Bool {
@@ -113,18 +121,25 @@ pub fn Tally.left(self) -> Int {
 }
 
 // Counts a move by a guest who is staying on the tally's night.
-pub fn Tally.move(edit self, room: Placement, stay: Stay, now: Placement, to: Destination) {
-  arriving = Int(leads_to(to, stay, room)) - Int(now == room)
+pub fn Tally.move(
+  edit self,
+  room: Placement,
+  night: Int,
+  stay: Stay,
+  now: Itinerary,
+  to: Destination,
+) {
+  arriving = Int(leads_to(to, stay, room)) - Int(now.is_in(room, night))
   @guests += arriving
   if stay.checked_in and leads_to(:as_booked, stay, room) {
     @housed_residents += arriving
-    @holders += Int(to is :all_in(:unresolved)) - Int(now is :unresolved)
+    @holders += Int(to is :all_in(:unresolved)) - Int(now.is_in(:unresolved, night))
   }
 }
 
 pub type Ledger {
   pub readonly situation: read Situation,
-  pub readonly placed: [Placement],
+  pub readonly placed: [Itinerary],
   spans: List<Span>,                         // For each stay.
   pub readonly nights: List<Int>,            // The turning nights, in order.
   tallies: Map<Placement, Map<Int, Tally>>,  // For each room type, on those nights.
@@ -138,13 +153,13 @@ pub type Ledger {
   claim every room, by_night in @tallies {
     every night, tally in by_night { tally.is_of(@situation, @placed, room, night) }
   }
-  claim has_turning_nights(@situation, @nights)
+  claim has_turning_nights(@situation, @placed, @nights)
 
-pub fn Ledger.new(situation: Situation, placed: [Placement]) -> Ledger {
+pub fn Ledger.new(situation: Situation, placed: [Itinerary]) -> Ledger {
   require placed.size == situation.stays.size
   claim result.situation == situation and result.placed == placed
 
-  nights = turning_nights(situation)
+  nights = turning_nights(situation, placed)
   var tallies = Map<Placement, Map<Int, Tally>>()
   for room in all_rooms(situation) { tallies[room] = count_rooms(situation, placed, room, nights) }
   today = situation.today.day_number()
@@ -236,9 +251,9 @@ pub fn Ledger.tally_after(
     spec before = moved(@situation, @placed, movers[..done], to)
     prove before[mover] == @placed[mover]
     prove moved(@situation, @placed, movers[..done + 1], to)
-      == before.with_item_at(mover, room_at(to, stay))
-    proof one_moves(@situation, before, mover, room_at(to, stay), room, night)
-    if @is_staying(mover, night) { tally.move(room, stay, @placed[mover], to) }
+      == before.with_item_at(mover, throughout(room_at(to, stay)))
+    proof one_moves(@situation, before, mover, throughout(room_at(to, stay)), room, night)
+    if @is_staying(mover, night) { tally.move(room, night, stay, @placed[mover], to) }
   }
 
   tally
@@ -247,9 +262,9 @@ pub fn Ledger.tally_after(
 // A booking that moves leaves one placement and joins another, on each of its nights.
 pub proof fn one_moves(
   situation: Situation,
-  placed: [Placement],
+  placed: [Itinerary],
   mover: Int,
-  to: Placement,
+  to: Itinerary,
   room: Placement,
   night: Int,
 ) {
@@ -258,14 +273,18 @@ pub proof fn one_moves(
   spec after = placed.with_item_at(mover, to)
   spec is_guest = needs_room(situation, situation.stays[mover], night)
   spec resides = is_guest and is_resident(situation.stays[mover], room)
-  spec arriving = Int(to == room) - Int(placed[mover] == room)
+  spec arriving = Int(to.on(night) == room) - Int(placed[mover].on(night) == room)
   claim guests(situation, after, room, night)
     == guests(situation, placed, room, night) + if is_guest { arriving } else { 0 }
   claim residents(situation, after, room, room, night)
     == residents(situation, placed, room, room, night) + if resides { arriving } else { 0 }
   claim residents(situation, after, room, :unresolved, night)
     == residents(situation, placed, room, :unresolved, night)
-      + if resides { Int(to is :unresolved) - Int(placed[mover] is :unresolved) } else { 0 }
+      + if resides {
+        Int(to.on(night) is :unresolved) - Int(placed[mover].on(night) is :unresolved)
+      } else {
+        0
+      }
 }
 
 pub fn leads_to(destination: Destination, stay: Stay, room: Placement) -> Bool {
@@ -295,10 +314,10 @@ pub fn all_rooms(situation: Situation) -> List<Placement> {
   rooms
 }
 
-// The nights from today on when a stay, a closure or a run of spare rooms begins or has just ended.
-// Any other night is like the one before it.
-fn turning_nights(situation: Situation) -> List<Int> {
-  claim has_turning_nights(situation, result)
+// The nights from today on when a stay, a closure or a run of spare rooms begins or has just ended,
+// or a guest returns. Any other night is like the one before it.
+fn turning_nights(situation: Situation, placed: [Itinerary]) -> List<Int> {
+  claim has_turning_nights(situation, placed, result)
 
   today = situation.today.day_number()
   closures = situation.room_types.flat_map(room_type => room_type.closures)
@@ -310,27 +329,31 @@ fn turning_nights(situation: Situation) -> List<Int> {
     + closures.map(closure => closure.last_night.day_number() + 1)
     + spares.map(spare => spare.first_night.day_number())
     + spares.map(spare => spare.last_night.day_number() + 1)
+    + placed.filter_map(each => each.back).map(back => back.date.day_number())
 
   prove every room_type in situation.room_types {
     every closure in room_type.closures { closures.has(closure) }
   }
 
   prove every night: Int {
-    if is_turning(situation, night) { nights.has(night) }
+    if is_turning(situation, placed, night) { nights.has(night) }
   }
 
   Set.of(nights).keys().filter(night => night >= today).sorted()
 }
 
 // Whether the list has every night from today on that may differ, here, from the one before.
-spec fn has_turning_nights(situation: Situation, nights: [Int]) -> Bool {
+spec fn has_turning_nights(situation: Situation, placed: [Itinerary], nights: [Int]) -> Bool {
   every night: Int {
-    if situation.today.day_number() <= night and is_turning(situation, night) { nights.has(night) }
+    if situation.today.day_number() <= night and is_turning(situation, placed, night) {
+      nights.has(night)
+    }
   }
 }
 
-spec fn is_turning(situation: Situation, night: Int) -> Bool {
+spec fn is_turning(situation: Situation, placed: [Itinerary], night: Int) -> Bool {
   night == situation.today.day_number()
+    or (any each in placed { each.back is some(back) and night == back.date.day_number() })
     or (any stay in situation.stays {
       night == stay.arrival.day_number() or night == stay.departure.day_number()
     })
@@ -343,18 +366,18 @@ spec fn is_turning(situation: Situation, night: Int) -> Bool {
 
 proof fn lasts_between_turns(
   situation: Situation,
-  placed: [Placement],
+  placed: [Itinerary],
   nights: [Int],
   room: Placement,
   night: Int,
 ) {
-  require has_turning_nights(situation, nights)
+  require has_turning_nights(situation, placed, nights)
   require every turn in nights { rooms_left(situation, placed, room, turn) >= 0 }
   require room is :housed(_), situation.today.day_number() <= night
   decreases night - situation.today.day_number()
   claim rooms_left(situation, placed, room, night) >= 0
 
-  if not is_turning(situation, night) {
+  if not is_turning(situation, placed, night) {
     lasts_between_turns(situation, placed, nights, room, night - 1)
     prove guests(situation, placed, room, night) == guests(situation, placed, room, night - 1)
     prove every placement: Placement {
@@ -366,7 +389,7 @@ proof fn lasts_between_turns(
 
 fn count_rooms(
   situation: Situation,
-  placed: [Placement],
+  placed: [Itinerary],
   room: Placement,
   nights: [Int],
 ) -> Map<Int, Tally> {
@@ -391,7 +414,7 @@ fn count_rooms(
 
 fn stays_of_residents(
   situation: Situation,
-  placed: [Placement],
+  placed: [Itinerary],
   room: Placement,
   placement: Placement,
 ) -> List<Use> {
@@ -409,8 +432,8 @@ fn stays_of_residents(
       })
     }
 
-    if stay.checked_in and placed[at] == placement and leads_to(:as_booked, stay, room) {
-      uses.push(capacity.use_by(situation, stay))
+    if stay.checked_in and leads_to(:as_booked, stay, room) {
+      capacity.add_uses(edit uses, situation, stay, placed[at], placement)
     }
   }
 

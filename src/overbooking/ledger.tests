@@ -1,4 +1,4 @@
-import ./samples { closed, day, hotel_with, housed, inn, rooms, sent_to, stay }
+import ./samples { back_on, closed, day, hotel_with, housed, inn, rooms, sent_to, stay }
 
 fn two_guests() -> Situation {
   hotel_with(
@@ -12,7 +12,7 @@ fn nights() -> List<Int> { List.filled_by(10, number => day(number).day_number()
 
 test "rooms are counted on any night, whether or not something changes on it" {
   situation = two_guests()
-  placed = [housed("single"), sent_to("Inn")]
+  placed = [housed("single"), sent_to("Inn")].map(throughout)
   ledger = Ledger(situation, placed)
   expect nights().map(night => ledger.left_on(housed("single"), night))
     == [2, 1, 1, 0, 1, 1, 1, 2, 2, 2]
@@ -22,7 +22,7 @@ test "rooms are counted on any night, whether or not something changes on it" {
 
 test "guests who move free their rooms and take others" {
   situation = two_guests()
-  placed = [housed("single"), sent_to("Inn")]
+  placed = [housed("single"), sent_to("Inn")].map(throughout)
   ledger = Ledger(situation, placed)
   expect nights().map(night => ledger.left_after([1], :as_booked, housed("single"), night))
     == [2, 1, 0, -1, 0, 0, 0, 1, 1, 2]
@@ -33,8 +33,19 @@ test "guests who move free their rooms and take others" {
 
 // A check that missed one of these nights would refuse a sound plan.
 test "the turning nights are today, and each later one on which something begins or has ended" {
-  expect turning_nights(Situation { ..two_guests(), nearby: [] })
+  expect turning_nights(Situation { ..two_guests(), nearby: [] }, [])
     == [1, 2, 3, 4, 7, 9].map(number => day(number).day_number())
-  expect turning_nights(Situation { ..two_guests(), today: day(0), stays: [] })
+  expect turning_nights(Situation { ..two_guests(), today: day(0), stays: [] }, [])
     == [0, 1, 3, 7, 32].map(number => day(number).day_number())
+}
+
+test "a guest who returns only takes each room on its own nights" {
+  situation = two_guests()
+  placed = [throughout(:unresolved), back_on(5, "single")]
+  ledger = Ledger(situation, placed)
+  expect ledger.nights.has(day(5).day_number())
+  expect nights().map(night => ledger.left_on(housed("single"), night))
+    == [2, 2, 2, 1, 1, 0, 0, 1, 1, 2]
+  expect nights().map(night => ledger.left_on(sent_to("Inn"), night))
+    == [0, 1, 0, 0, 0, 1, 1, 1, 1, 1]
 }

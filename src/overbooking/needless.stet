@@ -1,19 +1,20 @@
 // The part of "nobody is moved without need" that holds at every size, and its check: nobody is
 // relocated or unresolved if moving at most one other booking would make room for them.
 import ./capacity { needs_room, sleeps }
+import ./itinerary { Itinerary, room_on_return, throughout }
 import ./ledger {
   Destination, Ledger, all_rooms, are_bookings, is_resident, leads_to, moved, one_moves, rooms_left,
 }
 import ./options { Shortage, may_go, overfills_a_room }
 import ./parties { Companions, companions, lists_companions }
-import ./plan { OwnRoom, Placement }
+import ./plan { Back, OwnRoom, Placement }
 import ./ranks { outranks }
 import ./rules { respects_guest }
 import ./situation { Situation, Stay }
 
-pub spec fn sends_nobody_away_lightly(situation: Situation, placed: [Placement]) -> Bool {
-  placed.size == situation.stays.size and every at, placement in placed {
-    match placement {
+pub spec fn sends_nobody_away_lightly(situation: Situation, placed: [Itinerary]) -> Bool {
+  placed.size == situation.stays.size and every at, each in placed {
+    match each.placement {
       :housed(_) => true
       :relocated(_) => have_no_way_back(situation, placed, companions(situation, at), false)
       :unresolved => have_no_way_back(situation, placed, [at], true)
@@ -26,7 +27,7 @@ pub spec fn sends_nobody_away_lightly(situation: Situation, placed: [Placement])
 // placed anywhere, either as things stand or after one more move.
 spec fn have_no_way_back(
   situation: Situation,
-  placed: [Placement],
+  placed: [Itinerary],
   movers: [Int],
   are_unresolved: Bool,
 ) -> Bool {
@@ -41,28 +42,29 @@ spec fn have_no_way_back(
 
 spec fn is_beyond_one_move(
   situation: Situation,
-  trial: [Placement],
+  trial: [Itinerary],
   movers: [Int],
   are_unresolved: Bool,
 ) -> Bool {
   require trial.size == situation.stays.size
 
   overfills_a_room(situation, trial) and every other, stay in situation.stays {
-    every room: Placement {
-      if may_make_way(situation, stay, trial[other], room, movers, are_unresolved) {
-        overfills_a_room(situation, trial.with_item_at(other, room))
+    every next: Itinerary {
+      if may_make_way(situation, stay, trial[other], next, movers, are_unresolved) {
+        overfills_a_room(situation, trial.with_item_at(other, next))
       }
     }
   }
 }
 
-// Anybody may be given another permitted room in the same hotel. A guest with no party may also be
-// sent to another hotel, for guests who outrank them or who would otherwise have no room.
+// Anybody may be given another permitted room in the same hotel, on one side of any return. A guest
+// with no party may also be sent to another hotel for their whole stay, if they were to return, or
+// for guests who outrank them or who would otherwise have no room.
 spec fn may_make_way(
   situation: Situation,
   stay: Stay,
-  now: Placement,
-  room: Placement,
+  now: Itinerary,
+  next: Itinerary,
   movers: [Int],
   are_unresolved: Bool,
 ) -> Bool {
@@ -70,9 +72,23 @@ spec fn may_make_way(
     0 <= mover < situation.stays.size and outranks(situation.stays[mover], stay)
   }
 
-  room is not :unresolved
-    and respects_guest(situation, stay, room)
-    and (share_a_hotel(now, room) or (stay.party is none and (are_unresolved or is_outranked)))
+  may_leave = stay.party is none and (now.back is not none or are_unresolved or is_outranked)
+  next.placement is not :unresolved
+    and respects_guest(situation, stay, next.placement)
+    and if next.back is some(back) {
+      respects_guest(situation, stay, room_on_return(back)) and switches_one_room(now, next)
+    } else {
+      (now.back is none and share_a_hotel(now.placement, next.placement)) or may_leave
+    }
+}
+
+spec fn switches_one_room(now: Itinerary, next: Itinerary) -> Bool {
+  now.back is some(before)
+    and next.back is some(after)
+    and before.date == after.date
+    and next.placement is :relocated(_)
+    and share_a_hotel(now.placement, next.placement)
+    and (before == after or now.placement == next.placement)
 }
 
 spec fn share_a_hotel(a: Placement, b: Placement) -> Bool {
@@ -88,7 +104,7 @@ pub fn pass(ledger: Ledger, lists: Companions) -> Bool {
   placed = ledger.placed
   for at, list in lists {
     invariant every done in 0..at {
-      if lists[done].size > 1 and placed[done] is :unresolved {
+      if lists[done].size > 1 and placed[done].placement is :unresolved {
         have_no_way_back(situation, placed, [done], true)
       }
     }
@@ -98,19 +114,19 @@ pub fn pass(ledger: Ledger, lists: Companions) -> Bool {
     }
 
     if list.size > 1
-        and placed[at] is :unresolved
+        and placed[at].placement is :unresolved
         and not cannot_return(ledger, lists, [at], true) {
       return false
     }
 
     // A whole party is checked once, at its first member.
     if list[0] != at { continue }
-    if list.any(each => placed[each] is :relocated(_))
+    if list.any(each => placed[each].placement is :relocated(_))
         and not cannot_return(ledger, lists, list, false) {
       return false
     }
 
-    if list.any(each => placed[each] is :unresolved)
+    if list.any(each => placed[each].placement is :unresolved)
         and not cannot_return(ledger, lists, list, true) {
       return false
     }
@@ -124,12 +140,12 @@ pub fn pass(ledger: Ledger, lists: Companions) -> Bool {
   true
 }
 
-spec fn cannot_return_together(situation: Situation, placed: [Placement], movers: [Int]) -> Bool {
+spec fn cannot_return_together(situation: Situation, placed: [Itinerary], movers: [Int]) -> Bool {
   require placed.size == situation.stays.size
 
-  every at, placement in placed {
-    if movers.has(at) and placement is not :housed(_) {
-      have_no_way_back(situation, placed, movers, placement is :unresolved)
+  every at, each in placed {
+    if movers.has(at) and each.placement is not :housed(_) {
+      have_no_way_back(situation, placed, movers, each.placement is :unresolved)
     }
   }
 }
@@ -152,7 +168,7 @@ fn cannot_return(ledger: Ledger, lists: Companions, movers: [Int], are_unresolve
   true
 }
 
-spec fn Trial.placed(self, ledger: Ledger) -> [Placement] {
+spec fn Trial.placed(self, ledger: Ledger) -> [Itinerary] {
   moved(ledger.situation, ledger.placed, @movers, @to)
 }
 
@@ -160,17 +176,21 @@ spec fn Trial.placed(self, ledger: Ledger) -> [Placement] {
 spec fn Trial.is_no_help(self, ledger: Ledger, other: Int) -> Bool {
   require 0 <= other < ledger.placed.size
 
-  every room: Placement {
-    if may_make_way(
-      ledger.situation,
-      ledger.situation.stays[other],
-      @placed(ledger)[other],
-      room,
-      @movers,
-      @are_unresolved,
-    ) {
-      overfills_a_room(ledger.situation, @placed(ledger).with_item_at(other, room))
-    }
+  every next: Itinerary { @fails_with(ledger, other, next) }
+}
+
+spec fn Trial.fails_with(self, ledger: Ledger, other: Int, next: Itinerary) -> Bool {
+  require 0 <= other < ledger.placed.size
+
+  if may_make_way(
+    ledger.situation,
+    ledger.situation.stays[other],
+    @placed(ledger)[other],
+    next,
+    @movers,
+    @are_unresolved,
+  ) {
+    overfills_a_room(ledger.situation, @placed(ledger).with_item_at(other, next))
   }
 }
 
@@ -185,14 +205,15 @@ fn needs_more_moves(ledger: Ledger, trial: Trial) -> Bool {
   if shortages.is_empty() { return false }
 
   rooms = all_rooms(ledger.situation)
+  whole_stays = rooms.map(throughout)
   for other in 0..ledger.placed.size {
     invariant every done in 0..other { trial.is_no_help(ledger, done) }
 
     if shortages.first_where(each => not might_end(ledger, trial, other, each)) is some(lasting) {
-      prove every room: Placement {
+      prove every next: Itinerary {
         rooms_left(
           ledger.situation,
-          trial.placed(ledger).with_item_at(other, room),
+          trial.placed(ledger).with_item_at(other, next),
           lasting.room,
           lasting.night,
         ) < 0
@@ -201,7 +222,7 @@ fn needs_more_moves(ledger: Ledger, trial: Trial) -> Bool {
           ledger.situation,
           trial.placed(ledger),
           other,
-          room,
+          next,
           lasting.room,
           lasting.night,
         )
@@ -210,38 +231,66 @@ fn needs_more_moves(ledger: Ledger, trial: Trial) -> Bool {
       continue
     }
 
-    now = trial.placement_of(ledger, other)
-    for at, room in rooms {
-      invariant every done in rooms[..at] {
-        if may_make_way(
-          ledger.situation,
-          ledger.situation.stays[other],
-          now,
-          done,
-          trial.movers,
-          trial.are_unresolved,
-        ) {
-          overfills_a_room(ledger.situation, trial.placed(ledger).with_item_at(other, done))
-        }
-      }
+    if not all_fail(ledger, trial, shortages, other, whole_stays) { return false }
+    switches = switches_of(trial.itinerary_of(ledger, other), rooms)
+    if not all_fail(ledger, trial, shortages, other, switches) { return false }
+  }
 
-      if may_move(ledger.situation, trial, ledger.situation.stays[other], now, room)
-          and not still_overfills(ledger, trial, shortages, other, room) {
-        return false
-      }
+  true
+}
+
+// If the guest returns, each room in place of the one that they have on its side of the return.
+fn switches_of(now: Itinerary, rooms: [Placement]) -> List<Itinerary> {
+  claim every next: Itinerary {
+    if switches_one_room(now, next)
+        and rooms.has(next.placement)
+        and next.back is some(back)
+        and rooms.has(room_on_return(back)) {
+      result.has(next)
+    }
+  }
+
+  back = now.back else return []
+  rooms.map(room => if room is :housed(own) {
+    Itinerary { ..now, back: Back { date: back.date, room_type: own.room_type } }
+  } else {
+    Itinerary { ..now, placement: room }
+  })
+}
+
+fn all_fail(
+  ledger: Ledger,
+  trial: Trial,
+  shortages: [Shortage],
+  other: Int,
+  ways: [Itinerary],
+) -> Bool {
+  require 0 <= other < ledger.placed.size
+  proved require are_bookings(ledger.situation, trial.movers)
+  claim if result {
+    every next in ways { trial.fails_with(ledger, other, next) }
+  }
+
+  now = trial.itinerary_of(ledger, other)
+  for at, next in ways {
+    invariant every done in ways[..at] { trial.fails_with(ledger, other, done) }
+
+    if may_move(ledger.situation, trial, ledger.situation.stays[other], now, next)
+        and not still_overfills(ledger, trial, shortages, other, next) {
+      return false
     }
   }
 
   true
 }
 
-fn Trial.placement_of(self, ledger: Ledger, at: Int) -> Placement {
+fn Trial.itinerary_of(self, ledger: Ledger, at: Int) -> Itinerary {
   require 0 <= at < ledger.placed.size
   claim result == @placed(ledger)[at]
 
   if not @movers.has(at) { return ledger.placed[at] }
-  if @to is :all_in(room) { return room }
-  :housed(OwnRoom { room_type: ledger.situation.stays[at].room_type })
+  if @to is :all_in(room) { return throughout(room) }
+  throughout(:housed(OwnRoom { room_type: ledger.situation.stays[at].room_type }))
 }
 
 // Whether the shortage might be over if this booking left.
@@ -262,12 +311,12 @@ fn might_end(ledger: Ledger, trial: Trial, other: Int, shortage: Shortage) -> Bo
   stay = ledger.situation.stays[other]
   if stay.checked_in and leads_to(:as_booked, stay, shortage.room) { return true }
   if trial.movers.has(other) { return leads_to(trial.to, stay, shortage.room) }
-  ledger.placed[other] == shortage.room
+  ledger.placed[other].is_in(shortage.room, shortage.night)
 }
 
 spec fn has_or_holds(
   situation: Situation,
-  placed: [Placement],
+  placed: [Itinerary],
   at: Int,
   room: Placement,
   night: Int,
@@ -279,9 +328,9 @@ spec fn has_or_holds(
 
 proof fn frees_at_most_one(
   situation: Situation,
-  placed: [Placement],
+  placed: [Itinerary],
   mover: Int,
-  to: Placement,
+  to: Itinerary,
   room: Placement,
   night: Int,
 ) {
@@ -297,23 +346,33 @@ fn may_move(
   situation: Situation,
   trial: Trial,
   stay: Stay,
-  now: Placement,
-  room: Placement,
+  now: Itinerary,
+  next: Itinerary,
 ) -> Bool {
   proved require are_bookings(situation, trial.movers)
-  claim result == may_make_way(situation, stay, now, room, trial.movers, trial.are_unresolved)
+  claim result == may_make_way(situation, stay, now, next, trial.movers, trial.are_unresolved)
 
-  is_same_hotel = match room {
-    :housed(_) => now is :housed(_)
-    :relocated(other) => now is :relocated(present) and present.hotel == other.hotel
+  is_same_hotel = match next.placement {
+    :housed(_) => now.placement is :housed(_)
+    :relocated(other) => now.placement is :relocated(present) and present.hotel == other.hotel
     :unresolved => return false
   }
 
-  rules.suits(situation, stay, room)
-    and (is_same_hotel
-      or (stay.party is none
-        and (trial.are_unresolved
-          or trial.movers.any(mover => ranks.is_above(situation.stays[mover], stay)))))
+  if not rules.suits(situation, stay, next.placement) { return false }
+  if next.back is some(after) {
+    before = now.back else return false
+    return is_same_hotel
+      and next.placement is :relocated(_)
+      and before.date == after.date
+      and (before == after or now.placement == next.placement)
+      and rules.suits(situation, stay, room_on_return(after))
+  }
+
+  if now.back is not none { return stay.party is none }
+  is_same_hotel
+    or (stay.party is none
+      and (trial.are_unresolved
+        or trial.movers.any(mover => ranks.is_above(situation.stays[mover], stay))))
 }
 
 // Whether one of the trial's shortages lasts once this booking has moved, or its new room is short.
@@ -322,20 +381,20 @@ fn still_overfills(
   trial: Trial,
   shortages: [Shortage],
   other: Int,
-  room: Placement,
+  next: Itinerary,
 ) -> Bool {
   require 0 <= other < ledger.placed.size
   proved require are_bookings(ledger.situation, trial.movers)
   claim if result {
-    overfills_a_room(ledger.situation, trial.placed(ledger).with_item_at(other, room))
+    overfills_a_room(ledger.situation, trial.placed(ledger).with_item_at(other, next))
   }
 
   for night in ledger.nights_of([other]) {
-    if left_after_both(ledger, trial, other, room, room, night) < 0 { return true }
+    if left_after_both(ledger, trial, other, next, next.room_on(night), night) < 0 { return true }
   }
 
   for each in shortages {
-    if left_after_both(ledger, trial, other, room, each.room, each.night) < 0 { return true }
+    if left_after_both(ledger, trial, other, next, each.room, each.night) < 0 { return true }
   }
 
   false
@@ -345,7 +404,7 @@ fn left_after_both(
   ledger: Ledger,
   trial: Trial,
   other: Int,
-  to: Placement,
+  to: Itinerary,
   room: Placement,
   night: Int,
 ) -> Int {
@@ -357,7 +416,8 @@ fn left_after_both(
   var tally = ledger.tally_after(trial.movers, trial.to, room, night)
   proof one_moves(ledger.situation, trial.placed(ledger), other, to, room, night)
   if ledger.is_staying(other, night) {
-    tally.move(room, ledger.situation.stays[other], trial.placement_of(ledger, other), :all_in(to))
+    now = trial.itinerary_of(ledger, other)
+    tally.move(room, night, ledger.situation.stays[other], now, :all_in(to.room_on(night)))
   }
 
   tally.left()
@@ -365,12 +425,12 @@ fn left_after_both(
 
 pub proof fn finds_no_free_room(
   situation: Situation,
-  placed: [Placement],
+  placed: [Itinerary],
   at: Int,
   room: Placement,
 ) {
   require sends_nobody_away_lightly(situation, placed), not overfills_a_room(situation, placed)
-  require 0 <= at < placed.size, placed[at] is :unresolved
+  require 0 <= at < placed.size, placed[at] == throughout(:unresolved)
   require room is :housed(_), respects_guest(situation, situation.stays[at], room)
   claim any night: Int {
     needs_room(situation, situation.stays[at], night)
@@ -378,7 +438,7 @@ pub proof fn finds_no_free_room(
   }
 
   trial = moved(situation, placed, [at], :all_in(room))
-  prove trial == placed.with_item_at(at, room)
+  prove trial == placed.with_item_at(at, throughout(room))
   prove every short: Placement {
     every night: Int {
       if rooms_left(situation, trial, short, night) < 0 {
@@ -387,7 +447,7 @@ pub proof fn finds_no_free_room(
       }
     }
   } by {
-    one_moves(situation, placed, at, room, short, night)
+    one_moves(situation, placed, at, throughout(room), short, night)
     prove rooms_left(situation, placed, short, night) >= 0
   }
 }

@@ -2,10 +2,10 @@ import ./drawn { Sort, some_board }
 import ./explain
 import ./model
 import ./problem { Problem }
-import ./samples { closed, hotel_with, housed, inn, rooms, sent_to, stay, upgrade }
+import ./samples { back_on, closed, hotel_with, housed, inn, rooms, sent_to, stay, upgrade }
 
 fn allows(situation: Situation, placed: [Placement]) -> Bool {
-  pass(Ledger(situation, placed), parties.list_companions(situation))
+  pass(Ledger(situation, placed.map(throughout)), parties.list_companions(situation))
 }
 
 test "nobody is relocated while an upgrade is free on all their nights" {
@@ -83,4 +83,18 @@ test "the check agrees with the model on careless plans" {
   }
 
   expect 100 < allowed < 500
+}
+
+test "nobody is relocated if a guest who returns could have another room, or stay away" {
+  (suites, party): (Int, Str?) = (each(0, 1), each(none, "p"))
+  room_types = [
+    rooms("single", 1, [upgrade("suite")], [closed(1, 1, 1)]),
+    rooms("suite", u32(suites), [], [closed(u32(suites), 1, 1), closed(u32(suites), 6, 6)]),
+  ]
+
+  stays = [stay("a", "single", 1, 5, priority: 1, party: party), stay("b", "single", 3, 7)]
+  situation = hotel_with(room_types, stays, [inn("Inn", 2, 80)])
+  placed = [back_on(2, "single"), throughout(sent_to("Inn"))]
+  expect pass(Ledger(situation, placed), parties.list_companions(situation))
+    == (suites == 0 and party is not none)
 }

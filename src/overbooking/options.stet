@@ -1,4 +1,5 @@
 // Where guests who have lost their room might go instead, and what would be short if they did.
+import ./itinerary { Itinerary }
 import ./ledger { Destination, Ledger, are_bookings, moved, rooms_left }
 import ./parties { Companions, companions, is_held_here, lists_companions }
 import ./plan { OwnRoom, Placement }
@@ -20,7 +21,7 @@ pub spec fn may_go(situation: Situation, movers: [Int], to: Destination) -> Bool
   }
 }
 
-pub spec fn overfills_a_room(situation: Situation, placed: [Placement]) -> Bool {
+pub spec fn overfills_a_room(situation: Situation, placed: [Itinerary]) -> Bool {
   any room: Placement {
     any night: Int { rooms_left(situation, placed, room, night) < 0 }
   }

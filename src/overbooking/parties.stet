@@ -1,6 +1,6 @@
 // Which bookings are relocated as one.
+import ./itinerary { Itinerary }
 import ./ledger { are_bookings }
-import ./plan { Placement }
 import ./situation { Situation, Stay }
 
 // The bookings that can only be relocated together with the one at this position, including itself.
@@ -47,10 +47,10 @@ spec fn belongs(situation: Situation, stay: Stay, party: Text) -> Bool {
 
 // A relocated guest can only come back, or give up their room, with their companions. Anybody else
 // has a room or not by themselves.
-pub spec fn moving_with(situation: Situation, placed: [Placement], at: Int) -> [Int] {
+pub spec fn moving_with(situation: Situation, placed: [Itinerary], at: Int) -> [Int] {
   require 0 <= at < placed.size, placed.size == situation.stays.size
 
-  if placed[at] is :relocated(_) { companions(situation, at) } else { [at] }
+  if placed[at].placement is :relocated(_) { companions(situation, at) } else { [at] }
 }
 
 // The members of a party share one list.

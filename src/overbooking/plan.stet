@@ -12,13 +12,17 @@ pub data Plan {
 pub data Outcome {
   booking: Text,
   placement: Placement,
-  change: Change?,  // This is none if the guest keeps what they booked.
+  back: Back? = none,  // When a relocated guest returns, if they do.
+  change: Change?,     // This is none if the guest keeps what they booked.
 }
 
 pub type Placement = housed(OwnRoom) | relocated(NearbyRoom) | unresolved
 
 pub data OwnRoom { room_type: Text }
 pub data NearbyRoom { hotel: Text, room_type: Text }
+
+// A guest's first night here, and the room type that they have from then on.
+pub data Back { date: Date, room_type: Text }
 
 // What a change costs, and the night that forced it, on which `full_room_type` has no room left.
 pub data Change { cost: Money, night: Date, full_room_type: Text, cause: Cause }

@@ -1,5 +1,6 @@
 // The rule that nobody goes without a room that guests of lower rank are keeping, and its check.
 import ./capacity { needs_room }
+import ./itinerary { Itinerary, throughout }
 import ./ledger {
   Destination, Ledger, all_rooms, are_bookings, booked_room, leads_to, moved, one_moves, residents,
   rooms_left, rooms_open,
@@ -15,9 +16,9 @@ pub spec fn outranks(stay: Stay, other: Stay) -> Bool {
   stay.priority > other.priority
 }
 
-pub spec fn are_respected(situation: Situation, placed: [Placement]) -> Bool {
-  placed.size == situation.stays.size and every at, placement in placed {
-    if placement is :unresolved {
+pub spec fn are_respected(situation: Situation, placed: [Itinerary]) -> Bool {
+  placed.size == situation.stays.size and every at, each in placed {
+    if each.placement is :unresolved {
       have_no_room(situation, placed, [at])
         and have_no_room(situation, placed, companions(situation, at))
     }
@@ -29,7 +30,7 @@ pub spec fn are_respected(situation: Situation, placed: [Placement]) -> Bool {
 pub type Clearing = sparing_upgraded_residents | everybody
 
 // These guests wouldn't fit anywhere, even if those of lower rank gave up their rooms.
-spec fn have_no_room(situation: Situation, placed: [Placement], movers: [Int]) -> Bool {
+spec fn have_no_room(situation: Situation, placed: [Itinerary], movers: [Int]) -> Bool {
   require placed.size == situation.stays.size
 
   gain_nothing(situation, placed, movers, :everybody)
@@ -38,7 +39,7 @@ spec fn have_no_room(situation: Situation, placed: [Placement], movers: [Int]) -
 
 spec fn gain_nothing(
   situation: Situation,
-  placed: [Placement],
+  placed: [Itinerary],
   movers: [Int],
   clearing: Clearing,
 ) -> Bool {
@@ -56,15 +57,15 @@ spec fn gain_nothing(
 
 spec fn cleared_for(
   situation: Situation,
-  placed: [Placement],
+  placed: [Itinerary],
   movers: [Int],
   clearing: Clearing,
-) -> [Placement] {
+) -> [Itinerary] {
   require placed.size == situation.stays.size
 
   range_list(0, placed.size).map(at => {
     if gives_way(situation, placed, at, movers, clearing) {
-      Placement.unresolved
+      throughout(:unresolved)
     } else {
       placed[at]
     }
@@ -73,7 +74,7 @@ spec fn cleared_for(
 
 spec fn gives_way(
   situation: Situation,
-  placed: [Placement],
+  placed: [Itinerary],
   at: Int,
   movers: [Int],
   clearing: Clearing,
@@ -82,18 +83,18 @@ spec fn gives_way(
     and placed.size == situation.stays.size
     and (clearing is :everybody
       or not situation.stays[at].checked_in
-      or placed[at] == booked_room(situation.stays[at]))
+      or placed[at].placement == booked_room(situation.stays[at]))
     and ranks_below(situation, placed, at, movers)
 }
 
 // The movers rank as the highest of them who is unresolved, and a relocated party as its highest
 // member.
-spec fn ranks_below(situation: Situation, placed: [Placement], at: Int, movers: [Int]) -> Bool {
+spec fn ranks_below(situation: Situation, placed: [Itinerary], at: Int, movers: [Int]) -> Bool {
   require 0 <= at < placed.size, placed.size == situation.stays.size
 
   any mover in movers {
     0 <= mover < placed.size
-      and placed[mover] is :unresolved
+      and placed[mover].placement is :unresolved
       and every other in moving_with(situation, placed, at) {
         0 <= other < placed.size and outranks(situation.stays[mover], situation.stays[other])
       }
@@ -108,13 +109,14 @@ pub fn pass(ledger: Ledger, lists: Companions) -> Bool {
   placed = ledger.placed
   for at, list in lists {
     invariant every done in 0..at {
-      if lists[done].size > 1 and placed[done] is :unresolved {
+      if lists[done].size > 1 and placed[done].placement is :unresolved {
         have_no_room(situation, placed, [done])
       }
     }
 
     invariant every done in 0..at {
-      if lists[done][0] == done and any each in lists[done] { placed[each] is :unresolved } {
+      if lists[done][0] == done
+          and any each in lists[done] { placed[each].placement is :unresolved } {
         have_no_room(situation, placed, lists[done])
       }
     }
@@ -132,7 +134,7 @@ pub fn pass(ledger: Ledger, lists: Companions) -> Bool {
 
 fn are_served_in_turn(ledger: Ledger, lists: Companions, movers: [Int]) -> Bool {
   proved require lists_companions(ledger.situation, lists), are_bookings(ledger.situation, movers)
-  claim if result and any mover in movers { ledger.placed[mover] is :unresolved } {
+  claim if result and any mover in movers { ledger.placed[mover].placement is :unresolved } {
     have_no_room(ledger.situation, ledger.placed, movers)
   }
 
@@ -195,8 +197,8 @@ fn list_giving_way(
 
     is_spared = clearing is :sparing_upgraded_residents
       and stay.checked_in
-      and not leads_to(:as_booked, stay, ledger.placed[at])
-    is_below = if ledger.placed[at] is :relocated(_) {
+      and not leads_to(:as_booked, stay, ledger.placed[at].placement)
+    is_below = if ledger.placed[at].placement is :relocated(_) {
       lists[at].all(other => is_above(stays[highest], stays[other]))
     } else {
       is_above(stays[highest], stay)
@@ -212,9 +214,9 @@ fn list_giving_way(
 spec fn is_highest_unresolved(ledger: Ledger, movers: [Int], at: Int) -> Bool {
   are_bookings(ledger.situation, movers)
     and movers.has(at)
-    and ledger.placed[at] is :unresolved
+    and ledger.placed[at].placement is :unresolved
     and every mover in movers {
-      if ledger.placed[mover] is :unresolved {
+      if ledger.placed[mover].placement is :unresolved {
         not outranks(ledger.situation.stays[mover], ledger.situation.stays[at])
       }
     }
@@ -225,13 +227,13 @@ fn highest_unresolved(ledger: Ledger, movers: [Int]) -> Int? {
   claim if result is some(at) {
     is_highest_unresolved(ledger, movers, at)
   } else {
-    every mover in movers { ledger.placed[mover] is not :unresolved }
+    every mover in movers { ledger.placed[mover].placement is not :unresolved }
   }
 
   stays = ledger.situation.stays
-  var highest = try movers.first_where(mover => ledger.placed[mover] is :unresolved)
+  var highest = try movers.first_where(mover => ledger.placed[mover].placement is :unresolved)
   for mover in movers {
-    if ledger.placed[mover] is :unresolved and is_above(stays[mover], stays[highest]) {
+    if ledger.placed[mover].placement is :unresolved and is_above(stays[mover], stays[highest]) {
       highest = mover
     }
   }
@@ -249,11 +251,11 @@ pub fn is_above(stay: Stay, other: Stay) -> Bool {
 // The plan in which the leavers are unresolved, and the movers have moved.
 spec fn exchanged(
   situation: Situation,
-  placed: [Placement],
+  placed: [Itinerary],
   leavers: [Int],
   movers: [Int],
   to: Destination,
-) -> [Placement] {
+) -> [Itinerary] {
   require placed.size == situation.stays.size
 
   moved(situation, moved(situation, placed, leavers, :all_in(:unresolved)), movers, to)
@@ -317,10 +319,10 @@ fn left_after_exchange(
     prove not leavers[..done].has(leaver)
     prove before[leaver] == placed[leaver]
     prove exchanged(situation, placed, leavers[..done + 1], movers, to)
-      == before.with_item_at(leaver, :unresolved)
-    proof one_moves(situation, before, leaver, :unresolved, room, night)
+      == before.with_item_at(leaver, throughout(:unresolved))
+    proof one_moves(situation, before, leaver, throughout(:unresolved), room, night)
     if ledger.is_staying(leaver, night) {
-      tally.move(room, situation.stays[leaver], placed[leaver], :all_in(:unresolved))
+      tally.move(room, night, situation.stays[leaver], placed[leaver], :all_in(:unresolved))
     }
   }
 
@@ -331,7 +333,7 @@ fn left_after_exchange(
 // type too and have checked in.
 pub spec fn is_full_of_checked_in_guests(
   situation: Situation,
-  placed: [Placement],
+  placed: [Itinerary],
   stay: Stay,
   night: Int,
 ) -> Bool {
@@ -340,9 +342,11 @@ pub spec fn is_full_of_checked_in_guests(
     and rooms_open(situation, room, night) <= residents(situation, placed, room, room, night)
 }
 
-pub proof fn only_yields_to_checked_in_guests(situation: Situation, placed: [Placement], at: Int) {
+pub proof fn only_yields_to_checked_in_guests(situation: Situation, placed: [Itinerary], at: Int) {
   require placed.size == situation.stays.size, not overfills_a_room(situation, placed)
-  require 0 <= at < placed.size, situation.stays[at].checked_in, placed[at] is :unresolved
+  require 0 <= at < placed.size,
+    situation.stays[at].checked_in,
+    placed[at] == throughout(:unresolved)
   require overfills_a_room(situation, moved(situation, placed, [at], :as_booked))
   claim any night: Int {
     is_full_of_checked_in_guests(situation, placed, situation.stays[at], night)
@@ -350,7 +354,7 @@ pub proof fn only_yields_to_checked_in_guests(situation: Situation, placed: [Pla
 
   stay = situation.stays[at]
   trial = moved(situation, placed, [at], :as_booked)
-  prove trial == placed.with_item_at(at, booked_room(stay))
+  prove trial == placed.with_item_at(at, throughout(booked_room(stay)))
   prove every room: Placement {
     every night: Int {
       if rooms_left(situation, trial, room, night) < 0 {
@@ -358,6 +362,6 @@ pub proof fn only_yields_to_checked_in_guests(situation: Situation, placed: [Pla
       }
     }
   } by {
-    one_moves(situation, placed, at, booked_room(stay), room, night)
+    one_moves(situation, placed, at, throughout(booked_room(stay)), room, night)
   }
 }

@@ -2,10 +2,11 @@ import ./drawn { Sort, some_board }
 import ./explain
 import ./model
 import ./problem { Problem }
-import ./samples { hotel_with, housed, inn, rooms, sent_to, stay, upgrade }
+import ./samples { back_on, closed, hotel_with, housed, inn, rooms, sent_to, spare, stay, upgrade }
+import ./situation { Hotel, Offer }
 
 fn allows(situation: Situation, placed: [Placement]) -> Bool {
-  pass(Ledger(situation, placed), parties.list_companions(situation))
+  pass(Ledger(situation, placed.map(throughout)), parties.list_companions(situation))
 }
 
 test "nobody is unresolved while a room that they may have is free" {
@@ -100,4 +101,14 @@ test "the check agrees with the model on careless plans" {
   }
 
   expect 50 < allowed < 250
+}
+
+test "a guest who returns gives up their room on either side of the return" {
+  (night, priority) = (each(1, 2), each(0, 1))
+  offer = Offer { room_type: "double", spare: [spare(1, 1, 1, 80)] }
+  stays = [stay("a", "single", night, night + 1, priority), stay("b", "single", 1, 3)]
+  room_types = [rooms("single", 1, closures: [closed(1, 1, 1)])]
+  situation = hotel_with(room_types, stays, [Hotel { name: "Inn", offers: [offer] }])
+  placed = [throughout(:unresolved), back_on(2, "single")]
+  expect pass(Ledger(situation, placed), parties.list_companions(situation)) == (priority == 0)
 }

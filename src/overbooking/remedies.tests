@@ -1,5 +1,6 @@
 import ./drawn { Sort, some_board }
 import ./explain
+import ./itinerary { throughout }
 import ./ledger { Ledger }
 import ./model
 import ./needless
@@ -22,7 +23,7 @@ test "the remedies make any plan less harmful until the audit accepts it" (seed:
   }
 
   expect model.is_possible(situation, placed)
-  ledger = Ledger(situation, placed)
+  ledger = Ledger(situation, placed.map(throughout))
   companions = parties.list_companions(situation)
   expect ranks.pass(ledger, companions)
   expect needless.pass(ledger, companions)

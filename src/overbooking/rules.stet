@@ -1,6 +1,7 @@
 // The rules that every plan keeps, and the check that a plan has to pass before it's returned.
 // They're stated on the names and dates that staff see, and share nothing with the search.
 import ./capacity
+import ./itinerary { itinerary_of }
 import ./plan { Outcome, Placement }
 import ./situation { Hotel, Offer, RoomType, Situation, Stay }
 
@@ -55,7 +56,7 @@ pub spec fn keeps_the_rules(situation: Situation, outcomes: [Outcome]) -> Bool {
       respects_guest(situation, stay, outcomes[at].placement)
     }
     and keeps_parties_together(situation, outcomes)
-    and capacity.overfills_nothing(situation, outcomes.map(outcome => outcome.placement))
+    and capacity.overfills_nothing(situation, outcomes.map(itinerary_of))
 }
 
 pub fn passes(situation: Situation, outcomes: [Outcome]) -> Bool {
@@ -67,7 +68,7 @@ pub fn passes(situation: Situation, outcomes: [Outcome]) -> Bool {
   }
 
   has_parties_together(situation, outcomes)
-    and capacity.has_room_for_all(situation, outcomes.map(outcome => outcome.placement))
+    and capacity.has_room_for_all(situation, outcomes.map(itinerary_of))
 }
 
 fn has_each_booking_once(situation: Situation, outcomes: [Outcome]) -> Bool {

@@ -1,6 +1,7 @@
 // Short ways to write a situation in a test. Day 1 is March 1, 2027.
 import time { Date }
-import ./plan { NearbyRoom, OwnRoom, Placement }
+import ./itinerary { Itinerary }
+import ./plan { Back, NearbyRoom, OwnRoom, Placement }
 import ./situation { Closure, Hotel, Offer, Price, RoomType, Situation, Spare, Stay, Upgrade }
 
 pub fn day(number: Int) -> Date {
@@ -64,3 +65,8 @@ pub fn inn(name: Str, count: u32, price: Price, accessible: Bool = false) -> Hot
 pub fn housed(room_type: Str) -> Placement { :housed(OwnRoom { room_type }) }
 
 pub fn sent_to(hotel: Str) -> Placement { :relocated(NearbyRoom { hotel, room_type: "double" }) }
+
+// The guest is at the Inn, and then here from this day on.
+pub fn back_on(number: Int, room_type: Str) -> Itinerary {
+  Itinerary { placement: sent_to("Inn"), back: Back { date: day(number), room_type } }
+}
