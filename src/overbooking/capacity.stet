@@ -57,6 +57,11 @@ pub spec fn needs_room(situation: Situation, stay: Stay, night: Int) -> Bool {
     and stay.arrival.day_number() <= night < stay.departure.day_number()
 }
 
+// The first night on which a stay still needs a room, unless it's over.
+pub spec fn first_night(situation: Situation, stay: Stay) -> Int {
+  max(situation.today.day_number(), stay.arrival.day_number())
+}
+
 pub spec fn closed_rooms(closure: Closure, night: Int) -> Int {
   if closure.first_night.day_number() <= night <= closure.last_night.day_number() {
     closure.rooms

@@ -1,6 +1,8 @@
 // The rule that a plan lists just the bookings that move, each at the right cost, and its check.
 // The prices are worked out afresh from what staff supplied, and not taken from the search.
-import ./plan { Outcome, Placement, Plan }
+import ./capacity { first_night }
+import ./itinerary { room_on_return }
+import ./plan { Back, Outcome, Placement, Plan }
 import ./situation { Situation, Spare, Stay }
 
 pub spec fn are_right(situation: Situation, plan: Plan) -> Bool {
@@ -17,25 +19,53 @@ spec fn cents_in(outcome: Outcome) -> Int {
 spec fn is_priced(situation: Situation, stay: Stay, outcome: Outcome) -> Bool {
   is_as_booked = outcome.placement is :housed(room) and room.room_type == stay.room_type
   change = outcome.change else return is_as_booked
-  not is_as_booked and is_price_of(situation, stay, outcome.placement, change.cost.units)
+  first = first_night(situation, stay)
+  last = stay.departure.day_number() - 1
+  not is_as_booked
+    and if outcome.back is some(back) {
+      is_price_of_return(situation, stay, outcome.placement, back, change.cost.units)
+    } else {
+      price_for(situation, stay, outcome.placement, first, last) == change.cost.units
+    }
 }
 
-spec fn is_price_of(situation: Situation, stay: Stay, placement: Placement, cents: Int) -> Bool {
-  first = max(situation.today.day_number(), stay.arrival.day_number())
+// The nights away, the return itself, and any upgrade for the nights here.
+pub spec fn is_price_of_return(
+  situation: Situation,
+  stay: Stay,
+  from: Placement,
+  back: Back,
+  cents: Int,
+) -> Bool {
+  date = back.date.day_number()
   last = stay.departure.day_number() - 1
-  match placement {
-    :housed(room) => any booked in situation.room_types {
-      booked.name == stay.room_type and any upgrade in booked.upgrades {
-        upgrade.to == room.room_type and cents == upgrade.cost_per_night.units * nights(first, last)
-      }
+  price_for(situation, stay, from, first_night(situation, stay), date - 1) is some(away)
+    and situation.return_cost is some(fetching)
+    and price_for(situation, stay, room_on_return(back), date, last) is some(here)
+    and cents == away + fetching.units + here
+}
+
+// What a room costs from the first night to the last, or none if staff listed no such room.
+pub spec fn price_for(
+  situation: Situation,
+  stay: Stay,
+  room: Placement,
+  first: Int,
+  last: Int,
+) -> Int? {
+  match room {
+    :housed(own) => {
+      if own.room_type == stay.room_type { return 0 }
+      booked = try situation.room_types.first_where(each => each.name == stay.room_type)
+      upgrade = try booked.upgrades.first_where(each => each.to == own.room_type)
+      upgrade.cost_per_night.units * nights(first, last)
     }
-    :relocated(room) => any hotel in situation.nearby {
-      hotel.name == room.hotel and any offer in hotel.offers {
-        offer.room_type == room.room_type
-          and cents == offer.spare.sum(spare => cents_within(spare, first, last))
-      }
+    :relocated(other) => {
+      hotel = try situation.nearby.first_where(each => each.name == other.hotel)
+      offer = try hotel.offers.first_where(each => each.room_type == other.room_type)
+      offer.spare.sum(spare => cents_within(spare, first, last))
     }
-    :unresolved => cents == 0
+    :unresolved => 0
   }
 }
 
@@ -65,17 +95,32 @@ fn has_its_price(situation: Situation, stay: Stay, outcome: Outcome) -> Bool {
   }
 
   change = outcome.change else return false
-  price_of(situation, stay, outcome.placement) == change.cost.units
+  if outcome.back is some(back) {
+    return price_of_return(situation, stay, outcome.placement, back) == change.cost.units
+  }
+
+  from = max(situation.today.day_number(), stay.arrival.day_number())
+  price_of(situation, stay, outcome.placement, from, stay.departure.day_number())
+    == change.cost.units
+}
+
+fn price_of_return(situation: Situation, stay: Stay, away: Placement, back: Back) -> Int? {
+  claim if result is some(cents) { is_price_of_return(situation, stay, away, back, cents) }
+
+  from = max(situation.today.day_number(), stay.arrival.day_number())
+  date = back.date.day_number()
+  before = try price_of(situation, stay, away, from, date)
+  after = try price_of(situation, stay, room_on_return(back), date, stay.departure.day_number())
+  before + (try situation.return_cost).units + after
 }
 
 // Returns the price in cents, or none if staff listed no such upgrade or nearby room.
-fn price_of(situation: Situation, stay: Stay, placement: Placement) -> Int? {
-  claim if result is some(cents) { is_price_of(situation, stay, placement, cents) }
+fn price_of(situation: Situation, stay: Stay, placement: Placement, from: Int, until: Int) -> Int? {
+  claim result == price_for(situation, stay, placement, from, until - 1)
 
-  from = max(situation.today.day_number(), stay.arrival.day_number())
-  until = stay.departure.day_number()
   match placement {
     :housed(room) => {
+      if room.room_type == stay.room_type { return 0 }
       booked = try situation.room_types.first_where(each => each.name == stay.room_type)
       upgrade = try booked.upgrades.first_where(each => each.to == room.room_type)
       upgrade.cost_per_night.units * max(until - from, 0)

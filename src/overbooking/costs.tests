@@ -1,5 +1,5 @@
 import ./plan { Change }
-import ./samples { day, hotel_with, housed, rooms, sent_to, spare, stay, upgrade }
+import ./samples { back_on, day, hotel_with, housed, rooms, sent_to, spare, stay, upgrade }
 import ./situation { Hotel, Money, Offer }
 
 // The guest has days 1, 2 and 3 left.
@@ -40,4 +40,12 @@ test "a change costs the price of each night that's left, to the cent" {
 test "the total is the sum of the changes" {
   plan = plan_with(housed("suite"), 45)
   expect not pass(one_guest(), Plan { ..plan, total_cost: Money.units(each(0, 4499, 4501)) })
+}
+
+test "a return costs the nights away, the return and any upgrade's nights, to the cent" {
+  error = each(-1, 0, 1)
+  (date, room_type, cents) = each((2, "single", 10725), (3, "single", 17775), (2, "suite", 13725))
+  var plan = plan_with(sent_to("Inn"), Money.units(cents + error))
+  plan.outcomes[0].back = back_on(date, room_type).back
+  expect pass(Situation { ..one_guest(), return_cost: 7.25 }, plan) == (error == 0)
 }

@@ -28,7 +28,11 @@ pub fn pass(ledger: Ledger) -> Bool {
   claim if result { are_honored(ledger.situation, ledger.placed) }
 
   var rooms = Set<Placement>()
-  for each in ledger.placed {
+  for at, each in ledger.placed {
+    invariant every done in ledger.placed[..at] {
+      every night: Int { rooms.has(done.on(night)) }
+    }
+
     rooms.add(each.placement)
     if each.back is some(back) { rooms.add(room_on_return(back)) }
   }

@@ -329,7 +329,7 @@ fn turning_nights(situation: Situation, placed: [Itinerary]) -> List<Int> {
     + closures.map(closure => closure.last_night.day_number() + 1)
     + spares.map(spare => spare.first_night.day_number())
     + spares.map(spare => spare.last_night.day_number() + 1)
-    + placed.filter_map(each => each.back).map(back => back.date.day_number())
+    + placed.map(each => each.back?.date.day_number() else today)
 
   prove every room_type in situation.room_types {
     every closure in room_type.closures { closures.has(closure) }
@@ -339,7 +339,15 @@ fn turning_nights(situation: Situation, placed: [Itinerary]) -> List<Int> {
     if is_turning(situation, placed, night) { nights.has(night) }
   }
 
-  Set.of(nights).keys().filter(night => night >= today).sorted()
+  in_order_from(today, nights)
+}
+
+fn in_order_from(first: Int, nights: [Int]) -> List<Int> {
+  claim every night in nights {
+    if first <= night { result.has(night) }
+  }
+
+  Set.of(nights).keys().filter(night => night >= first).sorted()
 }
 
 // Whether the list has every night from today on that may differ, here, from the one before.

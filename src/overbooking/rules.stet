@@ -1,8 +1,9 @@
 // The rules that every plan keeps, and the check that a plan has to pass before it's returned.
 // They're stated on the names and dates that staff see, and share nothing with the search.
-import ./capacity
-import ./itinerary { itinerary_of }
-import ./plan { Outcome, Placement }
+import time { Date }
+import ./capacity { first_night }
+import ./itinerary { itinerary_of, room_on_return }
+import ./plan { Back, Outcome, Placement }
 import ./situation { Hotel, Offer, RoomType, Situation, Stay }
 
 // Each booking has exactly one outcome.
@@ -35,6 +36,15 @@ pub spec fn respects_guest(situation: Situation, stay: Stay, placement: Placemen
   }
 }
 
+// A guest has at least one night away, and then at least one here in a room that they may have.
+pub spec fn may_come_back(situation: Situation, stay: Stay, from: Placement, back: Back) -> Bool {
+  situation.return_cost is not none
+    and not stay.no_return
+    and from is :relocated(_)
+    and first_night(situation, stay) < back.date.day_number() < stay.departure.day_number()
+    and respects_guest(situation, stay, room_on_return(back))
+}
+
 // If one member of a party is relocated, all those with a night left go to the same hotel.
 pub spec fn keeps_parties_together(situation: Situation, outcomes: [Outcome]) -> Bool {
   outcomes.size == situation.stays.size and every at, stay in situation.stays {
@@ -50,12 +60,32 @@ pub spec fn keeps_parties_together(situation: Situation, outcomes: [Outcome]) ->
   }
 }
 
+// If one member of a party returns, it's after the first night of each who has a night left, and
+// all who haven't left by that date return on it.
+pub spec fn returns_parties_together(situation: Situation, outcomes: [Outcome]) -> Bool {
+  outcomes.size == situation.stays.size and every at, stay in situation.stays {
+    every other_at, other in situation.stays {
+      if stay.party is not none
+          and stay.party == other.party
+          and situation.today < other.departure
+          and outcomes[at].back is some(back) {
+        first_night(situation, other) < back.date.day_number()
+          and (other.departure <= back.date or outcomes[other_at].back?.date == back.date)
+      }
+    }
+  }
+}
+
 pub spec fn keeps_the_rules(situation: Situation, outcomes: [Outcome]) -> Bool {
   lists_each_booking_once(situation, outcomes)
     and every at, stay in situation.stays {
       respects_guest(situation, stay, outcomes[at].placement)
+        and if outcomes[at].back is some(back) {
+          may_come_back(situation, stay, outcomes[at].placement, back)
+        }
     }
     and keeps_parties_together(situation, outcomes)
+    and returns_parties_together(situation, outcomes)
     and capacity.overfills_nothing(situation, outcomes.map(itinerary_of))
 }
 
@@ -65,9 +95,14 @@ pub fn passes(situation: Situation, outcomes: [Outcome]) -> Bool {
   if not has_each_booking_once(situation, outcomes) { return false }
   for at, stay in situation.stays {
     if not suits(situation, stay, outcomes[at].placement) { return false }
+    if outcomes[at].back is some(back)
+        and not permits_return(situation, stay, outcomes[at].placement, back) {
+      return false
+    }
   }
 
   has_parties_together(situation, outcomes)
+    and has_one_date_for_each_party(situation, outcomes)
     and capacity.has_room_for_all(situation, outcomes.map(itinerary_of))
 }
 
@@ -108,6 +143,21 @@ pub fn suits(situation: Situation, stay: Stay, placement: Placement) -> Bool {
   }
 }
 
+fn permits_return(situation: Situation, stay: Stay, from: Placement, back: Back) -> Bool {
+  claim result == may_come_back(situation, stay, from, back)
+
+  if situation.return_cost is none or stay.no_return or from is not :relocated(_) { return false }
+  has_night_before(situation, stay, back.date)
+    and back.date < stay.departure
+    and suits(situation, stay, room_on_return(back))
+}
+
+fn has_night_before(situation: Situation, stay: Stay, date: Date) -> Bool {
+  claim result == (first_night(situation, stay) < date.day_number())
+
+  situation.today < date and stay.arrival < date
+}
+
 fn has_parties_together(situation: Situation, outcomes: [Outcome]) -> Bool {
   require outcomes.size == situation.stays.size
   claim if result { keeps_parties_together(situation, outcomes) }
@@ -129,6 +179,34 @@ fn has_parties_together(situation: Situation, outcomes: [Outcome]) -> Bool {
     party = stay.party_on(situation.today) else continue
     hotel = hotels.get(party) else continue
     if not (outcomes[at].placement is :relocated(room) and room.hotel == hotel) { return false }
+  }
+
+  true
+}
+
+fn has_one_date_for_each_party(situation: Situation, outcomes: [Outcome]) -> Bool {
+  require outcomes.size == situation.stays.size
+  claim if result { returns_parties_together(situation, outcomes) }
+
+  var dates = Map<Text, Date>()
+  for at, stay in situation.stays {
+    invariant every done in 0..at {
+      if situation.stays[done].party is some(party) and outcomes[done].back is some(back) {
+        dates.get(party) == back.date
+      }
+    }
+
+    party = stay.party else continue
+    back = outcomes[at].back else continue
+    if dates.get(party) is some(date) and date != back.date { return false }
+    dates[party] = back.date
+  }
+
+  for at, stay in situation.stays {
+    party = stay.party_on(situation.today) else continue
+    date = dates.get(party) else continue
+    if not has_night_before(situation, stay, date) { return false }
+    if date < stay.departure and outcomes[at].back is none { return false }
   }
 
   true

@@ -1,4 +1,7 @@
-import ./samples { closed, day, hotel_with, housed, inn, rooms, sent_to, spare, stay, upgrade }
+import ./itinerary { Itinerary, throughout }
+import ./samples {
+  back_on, closed, day, hotel_with, housed, inn, rooms, sent_to, spare, stay, upgrade,
+}
 
 fn outcome(booking: Str, placement: Placement) -> Outcome {
   Outcome { booking, placement, change: none }
@@ -87,4 +90,46 @@ test "a nearby room has to be spare on every night of the stay" {
   situation = hotel_with([rooms("single", 0)], [guest], [Hotel { name: "Inn", offers: [offer] }])
   expect allows(situation, [sent_to("Inn")])
     == ((arrival, nights) is (1, 1) | (1, 2) | (2, 1) | (4, 1) | (4, 2) | (5, 1))
+}
+
+fn allows_returns(situation: Situation, placed: [Itinerary]) -> Bool {
+  passes(situation, List.filled_by(placed.size, at => Outcome {
+    ..outcome(situation.stays[at].id, placed[at].placement),
+    back: placed[at].back,
+  }))
+}
+
+fn fetching(stays: [Stay]) -> Situation { Situation { ..roomy(stays), return_cost: 0 } }
+
+test "a guest returns after a night away, counting from today, and before their last is over" {
+  (arrival, date) = (each(-1, 2), each(0..7))
+  expect allows_returns(fetching([stay("a", "single", arrival, 5)]), [back_on(date, "single")])
+    == (max(arrival, 1) < date < 5)
+}
+
+test "a guest only returns from nearby, to a permitted room, if they and the staff allow it" {
+  guest = stay("a", "single", 1, 5)
+  expect allows_returns(fetching([guest]), [back_on(2, "double")])
+  expect not allows_returns(fetching([guest]), [back_on(2, "suite")])
+  expect not allows_returns(roomy([guest]), [back_on(2, "double")])
+  expect not allows_returns(fetching([Stay { ..guest, no_return: true }]), [back_on(2, "double")])
+  placement = each(housed("single"), Placement.unresolved)
+  expect not allows_returns(fetching([guest]), [Itinerary { ..back_on(2, "double"), placement }])
+}
+
+test "a party returns on one date, after each first night, with all who haven't left" {
+  stays = [stay("a", "single", 1, 7, party: "p"), stay("b", "single", 2, 5, party: "p")]
+  (date, other_date): (Int, Int?) = (each(2..7), each(none, 3, 4))
+  other = other_date.map(number => back_on(number, "double")) else throughout(sent_to("Inn"))
+  expect allows_returns(fetching(stays), [back_on(date, "single"), other])
+    == if other_date is none { date >= 5 } else { other_date == date }
+}
+
+test "no room type is overfilled on either side of a return" {
+  date = each(2..7)
+  offer = Offer { room_type: "double", spare: [spare(1, 1, 3, 80)] }
+  room_types = [rooms("single", 1, closures: [closed(1, 2, 2)])]
+  nearby = [Hotel { name: "Inn", offers: [offer] }]
+  situation = Situation { ..fetching([stay("a", "single", 1, 7)]), room_types, nearby }
+  expect allows_returns(situation, [back_on(date, "single")]) == (3 <= date <= 4)
 }
