@@ -4,31 +4,34 @@ import ./overbooking
 import ./overbooking/audit
 import ./overbooking/drawn { Sort }
 import ./overbooking/explain
+import ./overbooking/itinerary { Itinerary }
 import ./overbooking/model
 import ./overbooking/plan { OwnRoom, Placement, Plan }
 import ./overbooking/problem { Problem }
 import ./overbooking/search
 import ./overbooking/situation { Situation, Stay }
 
-fn placements(plan: Plan) -> List<Placement> { plan.outcomes.map(outcome => outcome.placement) }
+fn placements(plan: Plan) -> List<Itinerary> {
+  plan.outcomes.map(each => Itinerary { placement: each.placement, back: each.back })
+}
 
 // How little a night explains, by the rule in NOTES.md.
 fn doubt(
   situation: Situation,
-  placed: [Placement],
+  placed: [Itinerary],
   guest: Stay,
   night: Date,
 ) -> (Bool, Bool, Bool, Date) {
   booked = model.as_booked(guest)
   is_only_held = guest.checked_in and model.rooms_left(situation, placed, booked, night) > 0
-  has_free_upgrade = model.options(situation, guest).any(((room, _)) => {
+  has_free_upgrade = model.rooms_permitted(situation, guest, [night]).any(((room, _)) => {
     room is :housed(_)
       and room != booked
       and model.rooms_left(situation, placed, room, night)
         > model.holders(situation, placed, room, night)
   })
 
-  unsold = model.rooms_left(situation, situation.stays.map(model.as_booked), booked, night)
+  unsold = model.rooms_left(situation, situation.stays.map(model.unchanged), booked, night)
   (is_only_held, has_free_upgrade, unsold >= 0, night)
 }
 
@@ -37,7 +40,7 @@ fn expect_sound(situation: Situation, plan: Plan) {
   var cents = 0
   for at, guest in situation.stays {
     expect model.may_add(situation, placed[..at], placed[at])
-    expect (plan.outcomes[at].change is none) == (placed[at] == model.as_booked(guest))
+    expect (plan.outcomes[at].change is none) == (placed[at] == model.unchanged(guest))
     change = plan.outcomes[at].change else continue
     expect change.cost.units == model.cents_for(situation, guest, placed[at])
     cents += change.cost.units
@@ -45,10 +48,10 @@ fn expect_sound(situation: Situation, plan: Plan) {
     // The guests who would have to come back together don't fit on the night that's named.
     full: Placement = :housed(OwnRoom { room_type: change.full_room_type })
     var restored = copy placed
-    restored[at] = model.as_booked(guest)
-    if placed[at] is :relocated(_) {
+    restored[at] = model.unchanged(guest)
+    if placed[at].placement is :relocated(_) {
       for other in model.bound_to(situation, at) {
-        restored[other] = model.as_booked(situation.stays[other])
+        restored[other] = model.unchanged(situation.stays[other])
       }
     }
 
@@ -57,13 +60,13 @@ fn expect_sound(situation: Situation, plan: Plan) {
       .filter(night => model.is_overfilled(situation, restored, model.as_booked(guest), night))
     expect (change.cause is :party) == short_nights.is_empty()
     if change.cause is :party {
-      expect guest.party is not none and placed[at] is :relocated(_)
+      expect guest.party is not none and placed[at].placement is :relocated(_)
       continue
     }
 
     expect full == model.as_booked(guest) and model.nights_left(situation, guest).has(change.night)
     expect change.night == short_nights.min_by(night => doubt(situation, placed, guest, night))
-    unsold = model.rooms_left(situation, situation.stays.map(model.as_booked), full, change.night)
+    unsold = model.rooms_left(situation, situation.stays.map(model.unchanged), full, change.night)
     expect (change.cause is :oversold) == (unsold < 0)
   }
 

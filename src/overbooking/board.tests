@@ -58,7 +58,7 @@ test "a cell is overfull just if the model says so, as guests hold rooms" (
     board.choose(problem, booking % 8, Int(pick) % problem.bookings[booking % 8].choices.size)
   }
 
-  placed = explain.placements(situation, problem, board)
+  placed = explain.itineraries(situation, problem, board)
   for pool, room_type in situation.room_types {
     for at, period in problem.periods {
       expect board.overfull.has(problem.cell(pool, at))

@@ -1,5 +1,6 @@
 // Turns a finished board into outcomes, and finds the night that forced each change.
 import ./board { Board }
+import ./itinerary { Itinerary }
 import ./plan { Cause, Change, NearbyRoom, Outcome, OwnRoom, Placement }
 import ./problem { Booking, Choice, Problem }
 import ./situation { Money, Situation }
@@ -7,8 +8,9 @@ import ./situation { Money, Situation }
 // Nobody on the board may be able to go straight back to the room that they booked.
 pub fn outcomes(situation: Situation, problem: Problem, board: Board) -> List<Outcome> {
   var outcomes = List<Outcome>()
-  for at, placement in placements(situation, problem, board) {
-    outcomes.push(Outcome { booking: situation.stays[at].id, placement, change: none })
+  for at, each in itineraries(situation, problem, board) {
+    booking = situation.stays[at].id
+    outcomes.push(Outcome { booking, placement: each.placement, back: each.back, change: none })
   }
 
   sold = rooms_sold(problem)
@@ -41,11 +43,10 @@ pub fn outcomes(situation: Situation, problem: Problem, board: Board) -> List<Ou
   outcomes
 }
 
-pub fn placements(situation: Situation, problem: Problem, board: Board) -> List<Placement> {
-  List.filled_by(
-    situation.stays.size,
-    at => placement_of(situation, problem, board.choice_of(problem, at)),
-  )
+pub fn itineraries(situation: Situation, problem: Problem, board: Board) -> List<Itinerary> {
+  List.filled_by(situation.stays.size, at => Itinerary {
+    placement: placement_of(situation, problem, board.choice_of(problem, at)),
+  })
 }
 
 fn placement_of(situation: Situation, problem: Problem, choice: Choice) -> Placement {

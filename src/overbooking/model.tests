@@ -1,6 +1,7 @@
 // A slow and obvious planner, which works night by night and calls nothing of the library's.
 import time { Date }
-import ./plan { NearbyRoom, OwnRoom, Placement }
+import ./itinerary { Itinerary }
+import ./plan { Back, NearbyRoom, OwnRoom, Placement }
 import ./situation { Situation, Stay }
 
 pub fn nights_left(situation: Situation, stay: Stay) -> List<Date> {
@@ -8,6 +9,18 @@ pub fn nights_left(situation: Situation, stay: Stay) -> List<Date> {
 }
 
 pub fn as_booked(stay: Stay) -> Placement { :housed(OwnRoom { room_type: stay.room_type }) }
+
+pub fn unchanged(stay: Stay) -> Itinerary { Itinerary { placement: as_booked(stay) } }
+
+pub const no_room = Itinerary { placement: :unresolved }
+
+fn room_on(itinerary: Itinerary, night: Date) -> Placement {
+  if itinerary.back is some(back) and back.date <= night {
+    :housed(OwnRoom { room_type: back.room_type })
+  } else {
+    itinerary.placement
+  }
+}
 
 // How many rooms a placement has on a night.
 pub fn rooms_for(situation: Situation, placement: Placement, night: Date) -> Int {
@@ -35,17 +48,17 @@ pub fn rooms_for(situation: Situation, placement: Placement, night: Date) -> Int
   total
 }
 
-// How many rooms are left on a night, once the first few stays have these placements.
+// How many rooms are left on a night, once the first few stays have these itineraries.
 pub fn rooms_left(
   situation: Situation,
-  placed: [Placement],
+  placed: [Itinerary],
   placement: Placement,
   night: Date,
 ) -> Int {
   var left = rooms_for(situation, placement, night)
   for at, other in placed {
     stay = situation.stays[at]
-    if stay.arrival <= night < stay.departure and other == placement { left -= 1 }
+    if stay.arrival <= night < stay.departure and room_on(other, night) == placement { left -= 1 }
   }
 
   left
@@ -56,12 +69,12 @@ pub fn has_checked_into(stay: Stay, room: Placement) -> Bool {
 }
 
 // How many unresolved guests hold a room of this type on a night.
-pub fn holders(situation: Situation, placed: [Placement], room: Placement, night: Date) -> Int {
+pub fn holders(situation: Situation, placed: [Itinerary], room: Placement, night: Date) -> Int {
   var count = 0
-  for at, placement in placed {
+  for at, each in placed {
     stay = situation.stays[at]
     is_staying = stay.arrival <= night < stay.departure
-    if placement is :unresolved and is_staying and has_checked_into(stay, room) { count += 1 }
+    if each.placement is :unresolved and is_staying and has_checked_into(stay, room) { count += 1 }
   }
 
   count
@@ -70,25 +83,26 @@ pub fn holders(situation: Situation, placed: [Placement], room: Placement, night
 // Whether there are too many guests, or one has a held room who didn't check into that type.
 pub fn is_overfilled(
   situation: Situation,
-  placed: [Placement],
+  placed: [Itinerary],
   room: Placement,
   night: Date,
 ) -> Bool {
   left = rooms_left(situation, placed, room, night)
   if left < 0 { return true }
   if left >= holders(situation, placed, room, night) { return false }
-  for at, placement in placed {
+  for at, each in placed {
     stay = situation.stays[at]
     is_staying = stay.arrival <= night < stay.departure
-    if placement == room and is_staying and not has_checked_into(stay, room) { return true }
+    if is_staying and room_on(each, night) == room and not has_checked_into(stay, room) {
+      return true
+    }
   }
 
   false
 }
 
-// Each placement that a guest may have, with its cost in cents.
-pub fn options(situation: Situation, stay: Stay) -> List<(Placement, Int)> {
-  nights = nights_left(situation, stay)
+// Each placement that a guest may have, with its cost in cents for these nights.
+pub fn rooms_permitted(situation: Situation, stay: Stay, nights: [Date]) -> List<(Placement, Int)> {
   var found: List<(Placement, Int)> = [(as_booked(stay), 0), (:unresolved, 0)]
   for booked in situation.room_types.filter(each => each.name == stay.room_type) {
     for upgrade in booked.upgrades {
@@ -117,8 +131,29 @@ pub fn options(situation: Situation, stay: Stay) -> List<(Placement, Int)> {
   found
 }
 
-pub fn cents_for(situation: Situation, stay: Stay, placement: Placement) -> Int {
-  (options(situation, stay).first_where(option => option.0 == placement)
+// Each itinerary that a guest may have, with its cost in cents.
+pub fn options(situation: Situation, stay: Stay) -> List<(Itinerary, Int)> {
+  nights = nights_left(situation, stay)
+  var found = rooms_permitted(situation, stay, nights)
+    .map(((placement, cents)) => (Itinerary { placement }, cents))
+  return_cost = situation.return_cost else return found
+  if stay.no_return { return found }
+  for away in 1..nights.size {
+    for (placement, before) in rooms_permitted(situation, stay, nights[..away]) {
+      if placement is not :relocated(_) { continue }
+      for (room, after) in rooms_permitted(situation, stay, nights[away..]) {
+        :housed(own) = room else continue
+        back = Back { date: nights[away], room_type: own.room_type }
+        found.push((Itinerary { placement, back }, before + return_cost.units + after))
+      }
+    }
+  }
+
+  found
+}
+
+pub fn cents_for(situation: Situation, stay: Stay, itinerary: Itinerary) -> Int {
+  (options(situation, stay).first_where(option => option.0 == itinerary)
     else panic("it's permitted")).1
 }
 
@@ -138,66 +173,86 @@ fn nearby_hotel(placement: Placement) -> Text? {
   if placement is :relocated(room) { room.hotel } else { none }
 }
 
-// Whether the next stay may have a placement, once those before it have theirs.
-pub fn may_add(situation: Situation, placed: [Placement], placement: Placement) -> Bool {
+// Whether a member of a party fits in with another's return, if that one returns.
+fn keeps_up_with(situation: Situation, stay: Stay, own: Itinerary, other: Itinerary) -> Bool {
+  date = other.back?.date else return true
+  nights = nights_left(situation, stay)
+  nights[0] < date and own.back?.date == if nights.has(date) { date } else { none }
+}
+
+// Whether the next stay may have an itinerary, once those before it have theirs.
+pub fn may_add(situation: Situation, placed: [Itinerary], next: Itinerary) -> Bool {
   stay = situation.stays[placed.size]
+  placement = next.placement
   if situation.stays.any(other => other.checked_in and travel_together(situation, stay, other)) {
     if placement is :relocated(_) { return false }
   } else {
     for at, other in placed {
-      is_together = travel_together(situation, stay, situation.stays[at])
-      if is_together and nearby_hotel(other) != nearby_hotel(placement) { return false }
+      if not travel_together(situation, stay, situation.stays[at]) { continue }
+      if nearby_hotel(other.placement) != nearby_hotel(placement)
+          or not keeps_up_with(situation, stay, next, other)
+          or not keeps_up_with(situation, situation.stays[at], other, next) {
+        return false
+      }
     }
   }
 
   if placement is :unresolved and not stay.checked_in { return true }
-  room = if placement is :unresolved { as_booked(stay) } else { placement }
-  after = placed + [placement]
-  not nights_left(situation, stay).any(night => is_overfilled(situation, after, room, night))
+  taken = if placement is :unresolved { unchanged(stay) } else { next }
+  after = placed + [next]
+  not nights_left(situation, stay)
+    .any(night => is_overfilled(situation, after, room_on(taken, night), night))
 }
 
 // The order of preference in README.md, as a list in which less is better.
-pub fn badness(situation: Situation, placed: [Placement]) -> List<Int> {
+pub fn badness(situation: Situation, placed: [Itinerary]) -> List<Int> {
   stays = situation.stays
   standings = stays.map(stay => (stay.checked_in, stay.needs_accessible, stay.priority))
   priorities = Set.of(stays.map(stay => stay.priority))
   var unresolved = List.filled(stays.size, 0), relocated = List.filled(stays.size, 0)
-  var repacking = 0, cents = 0, upgrades = 0, passed_over = 0
-  for at, placement in placed {
-    if placement == as_booked(stays[at]) { continue }
+  var repacking = 0, cents = 0, returns = 0, nights_away = 0, upgrades = 0, passed_over = 0
+  for at, each in placed {
+    if each == unchanged(stays[at]) { continue }
     ahead = standings.count(other => other > standings[at])
-    cents += cents_for(situation, stays[at], placement)
-    match placement {
+    cents += cents_for(situation, stays[at], each)
+    match each.placement {
       :unresolved => unresolved[ahead] += 1
       :relocated(_) => relocated[ahead] += 1
-      :housed(_) => {
-        if stays[at].checked_in { repacking += 1 }
-        upgrades += 1
-        passed_over += priorities.count(other => other > stays[at].priority)
-      }
+      :housed(_) => if stays[at].checked_in { repacking += 1 }
+    }
+
+    if each.back is some(back) {
+      returns += 1
+      nights_away += nights_left(situation, stays[at]).count(night => night < back.date)
+    }
+
+    last_room = room_on(each, stays[at].departure)
+    if last_room is :housed(_) and last_room != as_booked(stays[at]) {
+      upgrades += 1
+      passed_over += priorities.count(other => other > stays[at].priority)
     }
   }
 
   unresolved
     + [divided_parties(situation, placed)]
     + relocated
-    + [repacking, cents, upgrades, passed_over]
+    + [repacking, cents, returns, nights_away, upgrades, passed_over]
 }
 
-pub fn divided_parties(situation: Situation, placed: [Placement]) -> Int {
+pub fn divided_parties(situation: Situation, placed: [Itinerary]) -> Int {
   var housed = Set<Text>(), unresolved = Set<Text>()
   for at, stay in situation.stays {
     if stay.departure <= situation.today { continue }
     party = stay.party else continue
-    if placed[at] is :housed(_) { housed.add(party) }
-    if placed[at] is :unresolved { unresolved.add(party) }
+    if placed[at].placement is :housed(_) { housed.add(party) }
+    if placed[at].placement is :unresolved { unresolved.add(party) }
   }
 
   housed.intersection(unresolved).size
 }
 
 // The badness of the best plan that begins with `placed`, if there's one.
-pub fn least_badness(situation: Situation, placed: [Placement] = []) -> List<Int>? {
+pub fn least_badness(situation: Situation, placed: [Itinerary] = []) -> List<Int>? {
   stay = situation.stays.get(placed.size) else return badness(situation, placed)
   options(situation, stay)
     .filter(option => may_add(situation, placed, option.0))
@@ -205,7 +260,7 @@ pub fn least_badness(situation: Situation, placed: [Placement] = []) -> List<Int
     .min()
 }
 
-pub fn is_possible(situation: Situation, placed: [Placement]) -> Bool {
+pub fn is_possible(situation: Situation, placed: [Itinerary]) -> Bool {
   positions(situation).all(at => may_add(situation, placed[..at], placed[at]))
 }
 
@@ -226,25 +281,25 @@ fn top_standing(situation: Situation, members: [Int]) -> (Bool, Bool, Int) {
 
 // The plans in which a stay gets another room, alone or with those bound to it. They may not be
 // possible.
-fn offers_to(situation: Situation, placed: [Placement], at: Int) -> List<List<Placement>> {
+fn offers_to(situation: Situation, placed: [Itinerary], at: Int) -> List<List<Itinerary>> {
   together = offers_to_all(situation, placed, bound_to(situation, at))
-  if placed[at] is :relocated(_) { return together }
-  together + offers_to_all(situation, placed, [at]).filter(plan => plan[at] is :housed(_))
+  if placed[at].placement is :relocated(_) { return together }
+  together + offers_to_all(situation, placed, [at]).filter(plan => plan[at].placement is :housed(_))
 }
 
-// They get what they booked, or all get one room type.
+// They get what they booked, or all get one room type, for their whole stay.
 fn offers_to_all(
   situation: Situation,
-  placed: [Placement],
+  placed: [Itinerary],
   members: [Int],
-) -> List<List<Placement>> {
+) -> List<List<Itinerary>> {
   var as_they_booked = copy placed
-  for member in members { as_they_booked[member] = as_booked(situation.stays[member]) }
-  var plans: List<List<Placement>> = [as_they_booked]
+  for member in members { as_they_booked[member] = unchanged(situation.stays[member]) }
+  var plans: List<List<Itinerary>> = [as_they_booked]
   for (room, _) in options(situation, situation.stays[members[0]]) {
     suits_all =
       members.all(member => options(situation, situation.stays[member]).any(each => each.0 == room))
-    if room is :unresolved or not suits_all { continue }
+    if room.placement is :unresolved or room.back is not none or not suits_all { continue }
     plans.push(positions(situation)
       .map(each => if members.has(each) { room } else { placed[each] }))
   }
@@ -254,20 +309,20 @@ fn offers_to_all(
 
 // Whether somebody is unresolved who would fit if the guests of lower rank were turned out: all of
 // them, or all but the upgraded ones who have checked in, and so would hold another room.
-pub fn ignores_rank(situation: Situation, placed: [Placement]) -> Bool {
+pub fn ignores_rank(situation: Situation, placed: [Itinerary]) -> Bool {
   standings = positions(situation).map(at => {
     top_standing(
       situation,
-      if placed[at] is :relocated(_) { bound_to(situation, at) } else { [at] },
+      if placed[at].placement is :relocated(_) { bound_to(situation, at) } else { [at] },
     )
   })
 
-  for at in positions(situation).filter(each => placed[each] is :unresolved) {
+  for at in positions(situation).filter(each => placed[each].placement is :unresolved) {
     for spares_upgraded in [false, true] {
       var cleared = copy placed
       for other, stay in situation.stays {
-        if spares_upgraded and stay.checked_in and placed[other] != as_booked(stay) { continue }
-        if standings[other] < standings[at] { cleared[other] = :unresolved }
+        if spares_upgraded and stay.checked_in and placed[other] != unchanged(stay) { continue }
+        if standings[other] < standings[at] { cleared[other] = no_room }
       }
 
       if offers_to(situation, cleared, at).any(plan => is_possible(situation, plan)) { return true }
@@ -278,19 +333,24 @@ pub fn ignores_rank(situation: Situation, placed: [Placement]) -> Bool {
 }
 
 // Whether somebody who isn't housed would do better if they moved, and at most one other stay did.
-pub fn overlooks_a_way_back(situation: Situation, placed: [Placement]) -> Bool {
-  for at, placement in placed {
+pub fn overlooks_a_way_back(situation: Situation, placed: [Itinerary]) -> Bool {
+  for at, own in placed {
+    placement = own.placement
     if placement is :housed(_) { continue }
     for plan in offers_to(situation, placed, at) {
-      if placement is :relocated(_) and plan[at] is :relocated(_) { continue }
+      if placement is :relocated(_) and plan[at].placement is :relocated(_) { continue }
       if is_possible(situation, plan) { return true }
       for other, stay in situation.stays {
         is_outranked =
           top_standing(situation, [other]) < top_standing(situation, bound_to(situation, at))
-        may_leave = stay.party is none and (placement is :unresolved or is_outranked)
+        may_leave = stay.party is none
+          and (placement is :unresolved or is_outranked or plan[other].back is not none)
         for (room, _) in options(situation, stay) {
-          if room is :unresolved { continue }
-          if not may_leave and whereabouts(room) != whereabouts(plan[other]) { continue }
+          if room.placement is :unresolved { continue }
+          if not (may_leave and room.back is none) and not changes_one_room(plan[other], room) {
+            continue
+          }
+
           var changed = copy plan
           changed[other] = room
           if is_possible(situation, changed) { return true }
@@ -300,4 +360,11 @@ pub fn overlooks_a_way_back(situation: Situation, placed: [Placement]) -> Bool {
   }
 
   false
+}
+
+// Whether the guest keeps their hotels and dates, and at most one of their rooms is another.
+fn changes_one_room(before: Itinerary, after: Itinerary) -> Bool {
+  whereabouts(before.placement) == whereabouts(after.placement)
+    and before.back?.date == after.back?.date
+    and (before.placement == after.placement or before.back == after.back)
 }

@@ -5,7 +5,11 @@ import ./problem { Problem }
 import ./samples { back_on, closed, hotel_with, housed, inn, rooms, sent_to, stay, upgrade }
 
 fn allows(situation: Situation, placed: [Placement]) -> Bool {
-  pass(Ledger(situation, placed.map(throughout)), parties.list_companions(situation))
+  allows_plan(situation, placed.map(throughout))
+}
+
+fn allows_plan(situation: Situation, placed: [Itinerary]) -> Bool {
+  pass(Ledger(situation, placed), parties.list_companions(situation))
 }
 
 test "nobody is relocated while an upgrade is free on all their nights" {
@@ -77,9 +81,9 @@ test "the check agrees with the model on careless plans" {
   for seed in 0..600 {
     situation = sort.draw(u32(seed), 7, 2)
     problem = Problem(situation)
-    placed = explain.placements(situation, problem, some_board(problem, u32(seed)))
-    expect allows(situation, placed) == not model.overlooks_a_way_back(situation, placed)
-    if allows(situation, placed) { allowed += 1 }
+    placed = explain.itineraries(situation, problem, some_board(problem, u32(seed)))
+    expect allows_plan(situation, placed) == not model.overlooks_a_way_back(situation, placed)
+    if allows_plan(situation, placed) { allowed += 1 }
   }
 
   expect 100 < allowed < 500
@@ -95,6 +99,5 @@ test "nobody is relocated if a guest who returns could have another room, or sta
   stays = [stay("a", "single", 1, 5, priority: 1, party: party), stay("b", "single", 3, 7)]
   situation = hotel_with(room_types, stays, [inn("Inn", 2, 80)])
   placed = [back_on(2, "single"), throughout(sent_to("Inn"))]
-  expect pass(Ledger(situation, placed), parties.list_companions(situation))
-    == (suites == 0 and party is not none)
+  expect allows_plan(situation, placed) == (suites == 0 and party is not none)
 }

@@ -6,7 +6,11 @@ import ./samples { back_on, closed, hotel_with, housed, inn, rooms, sent_to, spa
 import ./situation { Hotel, Offer }
 
 fn allows(situation: Situation, placed: [Placement]) -> Bool {
-  pass(Ledger(situation, placed.map(throughout)), parties.list_companions(situation))
+  allows_plan(situation, placed.map(throughout))
+}
+
+fn allows_plan(situation: Situation, placed: [Itinerary]) -> Bool {
+  pass(Ledger(situation, placed), parties.list_companions(situation))
 }
 
 test "nobody is unresolved while a room that they may have is free" {
@@ -95,9 +99,9 @@ test "the check agrees with the model on careless plans" {
   for seed in 0..300 {
     situation = sort.draw(u32(seed), 7, 2)
     problem = Problem(situation)
-    placed = explain.placements(situation, problem, some_board(problem, u32(seed)))
-    expect allows(situation, placed) == not model.ignores_rank(situation, placed)
-    if allows(situation, placed) { allowed += 1 }
+    placed = explain.itineraries(situation, problem, some_board(problem, u32(seed)))
+    expect allows_plan(situation, placed) == not model.ignores_rank(situation, placed)
+    if allows_plan(situation, placed) { allowed += 1 }
   }
 
   expect 50 < allowed < 250
@@ -110,5 +114,5 @@ test "a guest who returns gives up their room on either side of the return" {
   room_types = [rooms("single", 1, closures: [closed(1, 1, 1)])]
   situation = hotel_with(room_types, stays, [Hotel { name: "Inn", offers: [offer] }])
   placed = [throughout(:unresolved), back_on(2, "single")]
-  expect pass(Ledger(situation, placed), parties.list_companions(situation)) == (priority == 0)
+  expect allows_plan(situation, placed) == (priority == 0)
 }

@@ -1,6 +1,5 @@
 import ./drawn { Sort, some_board }
 import ./explain
-import ./itinerary { throughout }
 import ./ledger { Ledger }
 import ./model
 import ./needless
@@ -16,14 +15,14 @@ test "the remedies make any plan less harmful until the audit accepts it" (seed:
   situation = each(Sort.all).draw(seed, 4 + Int(seed % 37), 2 + Int(seed % 4))
   problem = Problem(situation)
   var board = some_board(problem, seed)
-  var placed = explain.placements(situation, problem, board)
+  var placed = explain.itineraries(situation, problem, board)
   while improve(problem, edit board) {
-    before = replace(edit placed, explain.placements(situation, problem, board))
+    before = replace(edit placed, explain.itineraries(situation, problem, board))
     expect model.badness(situation, placed) < model.badness(situation, before)
   }
 
   expect model.is_possible(situation, placed)
-  ledger = Ledger(situation, placed.map(throughout))
+  ledger = Ledger(situation, placed)
   companions = parties.list_companions(situation)
   expect ranks.pass(ledger, companions)
   expect needless.pass(ledger, companions)

@@ -3,20 +3,21 @@
 import random
 import ./drawn { Sort, full_hotel, some_situation, stranded_party }
 import ./explain
-import ./model
+import ./itinerary { Itinerary }
+import ./model { no_room }
 import ./plan { OwnRoom, Placement }
 import ./samples { day, hotel_with, inn, rooms, spare, stay }
 import ./situation { Hotel, Offer, Price, Situation, Stay }
 
-fn placements(situation: Situation) -> List<Placement> {
+fn placements(situation: Situation) -> List<Itinerary> {
   problem = Problem(situation)
-  explain.placements(situation, problem, limited_search(problem).board)
+  explain.itineraries(situation, problem, limited_search(problem).board)
 }
 
 // Without reshuffle.stet, about one of these in thirty lost a guest.
 test "upgrades keep everybody in a hotel that's full on every night" {
   set_time_limit(120s)
-  expect placements(full_hotel(u32(each(0..150)))).all(placement => placement is :housed(_))
+  expect placements(full_hotel(u32(each(0..150)))).all(is_housed)
 }
 
 test "a search that's out of work still finds the one hotel that a tour fits in" {
@@ -86,10 +87,10 @@ test "parties are divided if that houses more guests" {
   })
 
   situation = hotel_with([rooms("single", 15)], stays)
-  var best = List.filled(stays.size, Placement.unresolved)
+  var best = List.filled(stays.size, no_room)
   for at in List.filled_by(stays.size, each => each).sorted_by(each => stays[each].departure) {
-    best[at] = model.as_booked(stays[at])
-    if not has_room(situation, best, at) { best[at] = :unresolved }
+    best[at] = model.unchanged(stays[at])
+    if not has_room(situation, best, at) { best[at] = no_room }
   }
 
   expect placements(situation).count(is_housed) == best.count(is_housed)
@@ -111,7 +112,7 @@ test "no party is divided while enough guests of its rank travel alone" {
   rng.shuffle(edit stays)
   situation = hotel_with([rooms("single", u32(80 + 3 * seed))], stays)
   found = placements(situation)
-  expect found.count(placement => placement is :unresolved) == 25 - 3 * seed
+  expect found.count(each => each == no_room) == 25 - 3 * seed
   expect model.divided_parties(situation, found) == 0
 }
 
@@ -197,23 +198,23 @@ test "with no upgrades, guests and parties keep their rooms strictly in order of
   // With no room nearby, the members of a party are served one by one.
   has_inn = each(false, true)
   situation.nearby = [inn("Inn", if has_inn { 200 } else { 0 }, 80, accessible: true)]
-  var expected = List.filled(situation.stays.size, Placement.unresolved)
+  var expected = List.filled(situation.stays.size, no_room)
   for at in highest_first(situation.stays) {
     var with_them = copy expected
     members: List<Int> = if has_inn { model.bound_to(situation, at) } else { [at] }
-    for member in members { with_them[member] = model.as_booked(situation.stays[member]) }
+    for member in members { with_them[member] = model.unchanged(situation.stays[member]) }
     if members.all(member => has_room(situation, with_them, member)) { expected = with_them }
   }
 
-  expect expected.has(:unresolved)
+  expect expected.has(no_room)
   expect placements(situation).map(is_housed) == expected.map(is_housed)
 }
 
-fn is_housed(placement: Placement) -> Bool { placement is :housed(_) }
+fn is_housed(itinerary: Itinerary) -> Bool { itinerary.placement is :housed(_) }
 
-fn has_room(situation: Situation, placed: [Placement], at: Int) -> Bool {
+fn has_room(situation: Situation, placed: [Itinerary], at: Int) -> Bool {
   model.nights_left(situation, situation.stays[at])
-    .all(night => not model.is_overfilled(situation, placed, placed[at], night))
+    .all(night => not model.is_overfilled(situation, placed, placed[at].placement, night))
 }
 
 test "on one night, guests are housed and then relocated strictly in order of rank" {
@@ -231,12 +232,12 @@ test "on one night, guests are housed and then relocated strictly in order of ra
     guest = situation.stays[at]
     if all_fit(situation, housed + [guest]) {
       housed.push(guest)
-      expect found[at] is :housed(_)
+      expect found[at].placement is :housed(_)
     } else if relocated < spare_rooms and not guest.checked_in {
       relocated += 1
-      expect found[at] is :relocated(_)
+      expect found[at].placement is :relocated(_)
     } else {
-      expect found[at] is :unresolved
+      expect found[at].placement is :unresolved
     }
   }
 }
@@ -250,7 +251,7 @@ fn all_fit(situation: Situation, guests: [Stay]) -> Bool {
   var sets: List<List<Placement>> = [[]]
   for room in types { sets.append(sets.map(set => set + [room])) }
   sets.all(set => {
-    permitted.count(mine => mine.all(room => set.has(room)))
+    permitted.count(mine => mine.all(room => set.has(room.placement)))
       <= set.sum(room => model.rooms_for(situation, room, day(1)))
   })
 }
