@@ -39,7 +39,7 @@ pub fn resolve(situation: Situation) -> Plan fails Mistake uses nothing {
   claim if succeeds { audit.is_sound(situation, result) }
 
   mistakes.check(situation)
-  problem = Problem(situation)
+  problem = Problem(Situation { ..situation, return_cost: none })
   solution = search.solve(problem)
   outcomes = explain.outcomes(situation, problem, solution.board)
   total_cost = outcomes.sum(outcome => outcome.change?.cost else 0)

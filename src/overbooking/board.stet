@@ -65,8 +65,9 @@ pub fn Board.rooms_held(self, cell: Int) -> Int { @residencies[cell].held() }
 // residents who are housed overfill it by themselves.
 pub fn Board.occupants(self, problem: Problem, cell: Int) -> List<Int> {
   pool = problem.pool_of(cell)
-  present = problem.periods[problem.period_of(cell)].bookings
-  var found = present.filter(booking => @choice_of(problem, booking).pool == pool)
+  period = problem.period_of(cell)
+  present = problem.periods[period].bookings
+  var found = present.filter(booking => @choice_of(problem, booking).pool_in(period) == pool)
   residency = @residencies[cell]
   if residency.holders > 0 and residency.housed <= residency.rooms {
     for at in present {
@@ -84,7 +85,7 @@ pub fn Board.site_of(self, problem: Problem, group: Int) -> Site {
   @choice_of(problem, members[0]).site
 }
 
-// The booking's moves to another room type in the same hotel. A holder's are to its upgrades.
+// The booking's moves to other room types at the same site. A holder's are to its upgrades.
 pub fn Board.shifts_of(self, problem: Problem, booking: Int) -> List<Move> {
   var moves = List<Move>()
   present = if @is_holder(problem, booking) { 0 } else { @chosen[booking] }
@@ -162,14 +163,14 @@ fn Board.place(edit self, problem: Problem, at: Int, choice: Int) {
   booking = problem.bookings[at]
   if booking.resides_by(@chosen[at]) {
     @count_resident(problem, booking, @chosen[at], -1)
-  } else if booking.choices[@chosen[at]].pool is some(pool) {
-    for period in booking.first_period..booking.end_period { @vacate(problem.cell(pool, period)) }
+  } else {
+    each_cell(problem, booking, @chosen[at], cell => @vacate(cell))
   }
 
   if booking.resides_by(choice) {
     @count_resident(problem, booking, choice, 1)
-  } else if booking.choices[choice].pool is some(pool) {
-    for period in booking.first_period..booking.end_period { @occupy(problem.cell(pool, period)) }
+  } else {
+    each_cell(problem, booking, choice, cell => @occupy(cell))
   }
 
   @harm.add(problem, booking, @chosen[at], -1)
@@ -181,6 +182,17 @@ fn Board.place(edit self, problem: Problem, at: Int, choice: Int) {
 
   @chosen[at] = choice
   @work += 1
+}
+
+fn each_cell(problem: Problem, booking: Booking, choice: Int, visit: fn(Int)) {
+  pool = booking.choices[choice].pool else return
+  var end_period = booking.end_period
+  if booking.choices[choice].back is some(back) {
+    for period in back.period..end_period { visit(problem.cell(back.pool, period)) }
+    end_period = back.period
+  }
+
+  for period in booking.first_period..end_period { visit(problem.cell(pool, period)) }
 }
 
 fn Board.count_unresolved(edit self, problem: Problem, party: Int, members: Int) {

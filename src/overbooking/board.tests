@@ -1,4 +1,4 @@
-import ./drawn { moves_of, occupied_hotel }
+import ./drawn { Sort, moves_of }
 import ./explain
 import ./model
 import ./samples { hotel_with, housed, inn, rooms, stay, upgrade }
@@ -47,11 +47,11 @@ test "the counts follow any moves, and undoing them restores the board" (picks: 
   expect not board.harm.is_less_than(Harm.zero()) and not Harm.zero().is_less_than(board.harm)
 }
 
-test "a cell is overfull just if the model says so, as guests hold rooms" (
+test "a cell is overfull just if the model says so, as guests hold rooms and return" (
   seed: u32,
   picks: [(u8, u8)],
 ) {
-  situation = occupied_hotel(seed, 8, 2)
+  situation = Sort.occupied.draw_either(seed, 8, 2, each(false, true))
   problem = Problem(situation)
   var board = Board(problem)
   for (booking, pick) in picks {

@@ -1,9 +1,10 @@
 // Hotels and plans that are drawn at random.
 import random { Rng }
+import time { Date }
 import ./board { Board, Move, sends_from }
 import ./problem { Problem }
 import ./samples { closed, day, inn, rooms, spare, stay, upgrade }
-import ./situation { Hotel, Offer, Price, RoomType, Situation, Stay }
+import ./situation { Closure, Hotel, Offer, Price, RoomType, Situation, Spare, Stay }
 
 fn some_price(edit rng: Rng) -> Price { Price.units(250 * rng.below(4)) }
 
@@ -74,6 +75,49 @@ fn touring_hotel(seed: u32, stay_count: Int, size: Int) -> Situation {
   situation
 }
 
+// Lets most guests return. Half of these hotels have each night drawn out to two, so that some
+// return dates are in the middle of a period.
+pub fn with_returns(take situation: Situation, seed: u32) -> Situation {
+  var rng = random.new(seed ^ 0x5555)
+  situation.return_cost = Price.units(100 * rng.below(3))
+  for edit guest in situation.stays { guest.no_return = rng.chance(0.15) }
+  if rng.chance(0.5) { drawn_out(situation) } else { situation }
+}
+
+fn drawn_out(take situation: Situation) -> Situation {
+  for edit guest in situation.stays {
+    guest = Stay { ..guest, arrival: doubled(guest.arrival), departure: doubled(guest.departure) }
+  }
+
+  for edit room_type in situation.room_types {
+    for edit each in room_type.closures {
+      each = Closure {
+        ..each,
+        first_night: doubled(each.first_night),
+        last_night: doubled(each.last_night, 1),
+      }
+    }
+  }
+
+  for edit hotel in situation.nearby {
+    for edit offer in hotel.offers {
+      for edit each in offer.spare {
+        each = Spare {
+          ..each,
+          first_night: doubled(each.first_night),
+          last_night: doubled(each.last_night, 1),
+        }
+      }
+    }
+  }
+
+  situation
+}
+
+fn doubled(date: Date, extra: Int = 0) -> Date {
+  day(1 + 2 * time.days_between(day(1), date) + extra)
+}
+
 pub type Sort = usual | occupied | touring
 
 pub fn Sort.draw(self, seed: u32, stay_count: Int, size: Int) -> Situation {
@@ -82,6 +126,17 @@ pub fn Sort.draw(self, seed: u32, stay_count: Int, size: Int) -> Situation {
     :occupied => occupied_hotel(seed, stay_count, size)
     :touring => touring_hotel(seed, stay_count, size)
   }
+}
+
+pub fn Sort.draw_either(
+  self,
+  seed: u32,
+  stay_count: Int,
+  size: Int,
+  may_return: Bool,
+) -> Situation {
+  situation = @draw(seed, stay_count, size)
+  if may_return { with_returns(situation, seed) } else { situation }
 }
 
 // Five types of five rooms, each upgradable to the next. Every room is taken on each of 14 nights,

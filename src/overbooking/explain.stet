@@ -1,7 +1,7 @@
 // Turns a finished board into outcomes, and finds the night that forced each change.
 import ./board { Board }
 import ./itinerary { Itinerary }
-import ./plan { Cause, Change, NearbyRoom, Outcome, OwnRoom, Placement }
+import ./plan { Back, Cause, Change, NearbyRoom, Outcome, OwnRoom, Placement }
 import ./problem { Booking, Choice, Problem }
 import ./situation { Money, Situation }
 
@@ -44,15 +44,25 @@ pub fn outcomes(situation: Situation, problem: Problem, board: Board) -> List<Ou
 }
 
 pub fn itineraries(situation: Situation, problem: Problem, board: Board) -> List<Itinerary> {
-  List.filled_by(situation.stays.size, at => Itinerary {
-    placement: placement_of(situation, problem, board.choice_of(problem, at)),
+  List.filled_by(
+    situation.stays.size,
+    at => itinerary_for(situation, problem, board.choice_of(problem, at)),
+  )
+}
+
+fn itinerary_for(situation: Situation, problem: Problem, choice: Choice) -> Itinerary {
+  back = choice.back.map(each => Back {
+    date: problem.periods[each.period].first_night,
+    room_type: problem.pools[each.pool].room_type,
   })
+
+  Itinerary { placement: placement_of(situation, problem, choice), back }
 }
 
 fn placement_of(situation: Situation, problem: Problem, choice: Choice) -> Placement {
   pool = choice.pool else return :unresolved
   room_type = problem.pools[pool].room_type
-  if choice.site is :nearby(hotel) {
+  if problem.pools[pool].site is :nearby(hotel) {
     :relocated(NearbyRoom { hotel: situation.nearby[hotel].name, room_type })
   } else {
     :housed(OwnRoom { room_type })
@@ -63,7 +73,7 @@ fn placement_of(situation: Situation, problem: Problem, choice: Choice) -> Place
 fn moved_together(problem: Problem, board: Board) -> List<List<Int>> {
   var sets = List<List<Int>>()
   for at, group in problem.groups {
-    if board.site_of(problem, at) is :nearby(_) {
+    if board.site_of(problem, at).is_away() {
       sets.push(group.members)
       continue
     }

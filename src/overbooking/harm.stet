@@ -9,6 +9,8 @@ pub type Harm {
   losses: List<Loss> = [],
   checked_in_upgrades: Int = 0,
   cents: Int = 0,
+  returns: Int = 0,
+  nights_away: Int = 0,  // Of the guests who return.
   upgrades: Int = 0,
   priorities_passed_over: Int = 0,  // So that upgrades go to the guests of highest priority.
 }
@@ -23,13 +25,23 @@ pub fn Harm.add(edit self, problem: Problem, booking: Booking, choice: Int, time
   @cents += times * booking.choices[choice].cents
   match booking.choices[choice].site {
     :nowhere => @add_loss(booking.rank, times)
-    :nearby(_) => @add_loss(problem.rank_count + 1 + booking.rank, times)
+    :nearby(_) | :returning(_, _) => @add_loss(problem.rank_count + 1 + booking.rank, times)
     :here => {
       if booking.checked_in { @checked_in_upgrades += times }
-      @upgrades += times
-      @priorities_passed_over += times * booking.priorities_above
+      @add_upgrade(booking, times)
     }
   }
+
+  if booking.choices[choice].back is some(back) {
+    @returns += times
+    @nights_away += times * back.nights_away
+    if back.pool != booking.booked_pool() { @add_upgrade(booking, times) }
+  }
+}
+
+fn Harm.add_upgrade(edit self, booking: Booking, times: Int) {
+  @upgrades += times
+  @priorities_passed_over += times * booking.priorities_above
 }
 
 // Adds a party that's partly housed and partly unresolved, or takes one away if `times` is -1.
@@ -60,6 +72,6 @@ pub fn Harm.is_less_than(self, other: Harm) -> Bool {
   @lesser_measures() < other.lesser_measures()
 }
 
-fn Harm.lesser_measures(self) -> (Int, Int, Int, Int) {
-  (@checked_in_upgrades, @cents, @upgrades, @priorities_passed_over)
+fn Harm.lesser_measures(self) -> (Int, Int, Int, Int, Int, Int) {
+  (@checked_in_upgrades, @cents, @returns, @nights_away, @upgrades, @priorities_passed_over)
 }

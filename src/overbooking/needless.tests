@@ -76,10 +76,10 @@ test "a member isn't unresolved if the whole party could be relocated" {
 
 test "the check agrees with the model on careless plans" {
   set_time_limit(120s)
-  sort = each(Sort.all)
+  (sort, may_return) = (each(Sort.all), each(false, true))
   var allowed = 0
   for seed in 0..600 {
-    situation = sort.draw(u32(seed), 7, 2)
+    situation = sort.draw_either(u32(seed), 7, 2, may_return)
     problem = Problem(situation)
     placed = explain.itineraries(situation, problem, some_board(problem, u32(seed)))
     expect allows_plan(situation, placed) == not model.overlooks_a_way_back(situation, placed)

@@ -45,7 +45,7 @@ fn try_pairs(problem: Problem, edit board: Board, bookings: [Int], reach: Reach)
 fn way_back(problem: Problem, board: Board, booking: Int, reach: Reach) -> Move {
   comes_alone = match board.choice_of(problem, booking).site {
     :here => true
-    :nearby(_) => false
+    :nearby(_) | :returning(_, _) => false
     :nowhere => reach.may_divide
   }
 

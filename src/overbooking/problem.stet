@@ -3,9 +3,13 @@
 // A *pool* is a room type, here or nearby. A *period* is a run of nights in which nothing begins or
 // ends, so that a long stay is no more work than a short one. A *cell* is one pool in one period.
 import time { Date }
-import ./situation { Offer, Situation, Stay }
+import ./situation { Offer, Price, Situation, Stay }
 
-pub type Site = here | nearby(hotel: Int) | nowhere
+pub type Site =
+  | here
+  | nearby(hotel: Int)
+  | returning(hotel: Int, period: Int)  // Nearby, and then here from that period on.
+  | nowhere
 
 pub data Problem {
   pools: List<Pool>,  // Our own room types come first, in the situation's order.
@@ -29,16 +33,27 @@ pub data Booking {
   rank: Int,  // Rank 0 is the last to lose a room.
   priorities_above: Int,  // How many different priorities are higher than the guest's.
   checked_in: Bool,
-  // The booked room comes first, and being unresolved last. Each nearby hotel's rooms are in order
-  // of their cost.
+  may_return: Bool,
+  // The booked room comes first, returns come after whole stays, and being unresolved is last. A
+  // site's choices are together, and those that are away are in order of their harm.
   choices: List<Choice>,
 }
 
-pub data Choice { site: Site, pool: Int?, cents: Int }
+// At a site that returns, a member of a party who has left by then has no `back`.
+pub data Choice { site: Site, pool: Int?, cents: Int, back: Return? = none }
+
+pub data Return { period: Int, pool: Int, nights_away: Int }
 
 // Bookings that are only relocated together, and the sites that have a choice for all of them.
 // Unless they're relocated, each of them is here or nowhere.
 pub data Group { members: List<Int>, sites: List<Site> }
+
+pub fn Site.is_away(self) -> Bool { self is :nearby(_) | :returning(_, _) }
+
+// The period has to be one of the booking's.
+pub fn Choice.pool_in(self, period: Int) -> Int? {
+  if @back is some(back) and back.period <= period { back.pool } else { @pool }
+}
 
 pub fn Problem.cell(self, pool: Int, period: Int) -> Int { period * @pools.size + pool }
 
@@ -94,6 +109,10 @@ pub fn Problem.new(situation: Situation) -> Problem {
   }
 
   problem.add_bookings(situation, offers)
+  if situation.return_cost is some(cost) {
+    for group in 0..problem.groups.size { problem.add_returns(situation, offers, group, cost) }
+  }
+
   problem.find_parties(situation)
   problem.find_kinds()
   problem
@@ -120,6 +139,13 @@ fn periods_of(situation: Situation) -> List<Period> {
 
   today = situation.today.day_number()
   days.add(today)
+
+  // A return needs a night away before it. Any other return in the middle of a period fits and
+  // costs no more on that night, or at one of the period's ends.
+  if situation.return_cost is not none {
+    for stay in situation.stays { days.add(max(today, stay.arrival.day_number()) + 1) }
+  }
+
   edges = days.keys().filter(day => today <= day <= last_departure).sorted()
   var periods = List<Period>()
   for at in 1..edges.size {
@@ -173,6 +199,7 @@ fn Problem.add_bookings(edit self, situation: Situation, offers: [Offer]) {
       rank: standings.partition_point(other => other > standing(stay)),
       priorities_above: priorities.partition_point(other => other > stay.priority),
       checked_in: stay.checked_in,
+      may_return: situation.return_cost is not none and not must_stay and not stay.no_return,
       choices,
     })
   }
@@ -191,7 +218,7 @@ fn Problem.find_parties(edit self, situation: Situation) {
 }
 
 // What two bookings of one kind have in common.
-data Traits { booked_pool: Int, periods: (Int, Int), rank: Int, party: Int? }
+data Traits { booked_pool: Int, periods: (Int, Int), rank: Int, party: Int?, may_return: Bool }
 
 // A kind is named after its first booking.
 fn Problem.find_kinds(edit self) {
@@ -203,6 +230,7 @@ fn Problem.find_kinds(edit self) {
       periods: (booking.first_period, booking.end_period),
       rank: booking.rank,
       party: booking.party,
+      may_return: booking.may_return,
     }
 
     booking.kind = kinds.get_or_insert(traits, at)
@@ -262,4 +290,74 @@ fn cost_of(offer: Offer, periods: [Period]) -> Int? {
   }
 
   cents
+}
+
+// A group returns after each member's first night, and after the last of any who won't return.
+fn Problem.add_returns(edit self, situation: Situation, offers: [Offer], group: Int, cost: Price) {
+  members = copy @groups[group].members
+  var earliest = 0, end = 0
+  for member in members {
+    booking = @bookings[member]
+    earliest =
+      max(earliest, if booking.may_return { booking.first_period + 1 } else { booking.end_period })
+    end = max(end, booking.end_period)
+  }
+
+  if earliest >= end { return }
+  var sites = List<Site>()
+  for at, member in members {
+    returns = @returns_of(situation, offers, member, (earliest, end), cost)
+    own_sites = Set.of(returns.map(choice => choice.site))
+    if at == 0 { sites = own_sites.keys() } else { sites.retain(site => own_sites.has(site)) }
+    edit choices = @bookings[member].choices
+    choices.append(returns + choices.split_off(choices.size - 1))
+  }
+
+  edit all_sites = @groups[group].sites
+  all_sites.append(sites + all_sites.split_off(all_sites.size - 1))
+}
+
+// A booking's choices if its group returns in one of the periods `earliest..end`.
+fn Problem.returns_of(
+  self,
+  situation: Situation,
+  offers: [Offer],
+  at: Int,
+  periods: (Int, Int),
+  cost: Price,
+) -> List<Choice> {
+  (earliest, end) = periods
+  (stay, booking) = (situation.stays[at], @bookings[at])
+  nights = @periods[booking.first_period..booking.end_period].sum(period => period.nights)
+  var found = List<Choice>(), away = @choices_nearby(offers, stay, []), nights_away = 0
+  for period in booking.first_period + 1..end {
+    if period <= booking.end_period {
+      away = away.filter_map(choice => @prolonged(offers, choice, period - 1))
+      nights_away += @periods[period - 1].nights
+    }
+
+    if period < earliest { continue }
+    here = choices_here(situation, stay, nights - nights_away)
+    for rooms in away.chunks_by(choice => choice.site) {
+      :nearby(hotel) = rooms[0].site else panic("these rooms are nearby")
+      var choices = rooms.map(room => Choice { ..room, site: :returning(hotel, period) })
+      if period < booking.end_period {
+        choices = here.flat_map(own => choices.map(room => Choice {
+          ..room,
+          cents: room.cents + cost.units + own.cents,
+          back: Return { period, pool: own.pool else panic("it's a room here"), nights_away },
+        }))
+      }
+
+      found.append(choices.sorted_by(choice => choice.cents))
+    }
+  }
+
+  found
+}
+
+// A nearby room for one more period, unless there's none to spare then.
+fn Problem.prolonged(self, offers: [Offer], choice: Choice, period: Int) -> Choice? {
+  offer = offers[(try choice.pool) - (@pools.size - offers.size)]
+  Choice { ..choice, cents: choice.cents + try cost_of(offer, @periods[period..period + 1]) }
 }

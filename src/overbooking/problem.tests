@@ -67,3 +67,39 @@ test "checking in ranks above an accessible room, and that above any priority" {
 
   expect problem.bookings.map(booking => booking.rank) == [3, 2, 1, 0]
 }
+
+test "a return costs the nights away, the return and any upgrade's nights" {
+  twin = Offer { room_type: "twin", spare: [spare(1, 1, 2, 100), spare(1, 3, 3, 70.50)] }
+  situation = hotel_with(
+    [rooms("single", 1, [upgrade("suite", 15)]), rooms("suite", 1)],
+    [stay("a", "single", -1, 9)],
+    [Hotel { name: "Inn", offers: [twin] }],
+  )
+
+  problem = Problem(Situation { ..situation, return_cost: 5 })
+  returns = problem.bookings[0].choices.filter_map(choice => {
+    back = try choice.back
+    (problem.periods[back.period].first_night.day, back.pool, choice.cents)
+  })
+
+  expect returns
+    == [(2, 0, 10500), (2, 1, 21000), (3, 0, 20500), (3, 1, 29500), (4, 0, 27550), (4, 1, 35050)]
+}
+
+test "a party returns after each first night, and not while a member who won't has a night left" {
+  no_return = each(false, true)
+  stays = [
+    stay("a", "single", 1, 6, party: "p"),
+    Stay { ..stay("b", "single", 2, 5, party: "p"), no_return },
+  ]
+
+  situation = hotel_with([rooms("single", 0)], stays, [inn("Inn", 2, 80)])
+  problem = Problem(Situation { ..situation, return_cost: 0 })
+  dates = problem.groups[0].sites.filter_map(site => {
+    :returning(_, period) = site else return none
+    problem.periods[period].first_night
+  })
+
+  expected: List<Int> = if no_return { [5] } else { [3, 5] }
+  expect dates == expected.map(day)
+}

@@ -94,10 +94,10 @@ test "a nearby room is given up too, but not to a guest who has to stay here" {
 
 test "the check agrees with the model on careless plans" {
   set_time_limit(120s)
-  sort = each(Sort.all)
+  (sort, may_return) = (each(Sort.all), each(false, true))
   var allowed = 0
   for seed in 0..300 {
-    situation = sort.draw(u32(seed), 7, 2)
+    situation = sort.draw_either(u32(seed), 7, 2, may_return)
     problem = Problem(situation)
     placed = explain.itineraries(situation, problem, some_board(problem, u32(seed)))
     expect allows_plan(situation, placed) == not model.ignores_rank(situation, placed)

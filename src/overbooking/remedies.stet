@@ -51,7 +51,7 @@ fn ways_back(problem: Problem, group: Group, may_be_nearby: Bool) -> List<List<I
     if pool.site is not :here and not (may_be_nearby and group.sites.has(pool.site)) { continue }
     ways.push_unique(group.members.map(member => {
       booking = problem.bookings[member]
-      booking.choices.find_where(choice => choice.pool == at)
+      booking.choices.find_where(choice => choice.pool == at and choice.site == pool.site)
         else booking.first_choice_at(pool.site)
     }))
   }
@@ -90,12 +90,11 @@ fn turn_out_lower_ranks(
   mark = board.mark()
   while board.overfull.min() is some(cell) {
     // A party that's relocated can only give up its rooms together.
-    is_here = problem.pools[problem.pool_of(cell)].site is :here
     lowest = board.occupants(problem, cell)
       .filter(occupant => may_give_way(problem, board, occupant, clearing))
       .map(occupant => {
         booking = problem.bookings[occupant]
-        if is_here {
+        if board.choice_of(problem, occupant).site is :here {
           (booking.rank, turning_out(problem, occupant))
         } else {
           (group_ranks[booking.group], Move.send(booking.group, :nowhere))

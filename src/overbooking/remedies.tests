@@ -12,7 +12,8 @@ import ./situation { Hotel, Offer }
 // search seldom leaves them any work, so this starts from a careless plan.
 test "the remedies make any plan less harmful until the audit accepts it" (seed: u32) {
   set_time_limit(120s)
-  situation = each(Sort.all).draw(seed, 4 + Int(seed % 37), 2 + Int(seed % 4))
+  situation =
+    each(Sort.all).draw_either(seed, 4 + Int(seed % 37), 2 + Int(seed % 4), each(false, true))
   problem = Problem(situation)
   var board = some_board(problem, seed)
   var placed = explain.itineraries(situation, problem, board)
