@@ -7,7 +7,6 @@ import ./overbooking/explain
 import ./overbooking/itinerary { Itinerary }
 import ./overbooking/model
 import ./overbooking/plan { OwnRoom, Placement, Plan }
-import ./overbooking/problem { Problem }
 import ./overbooking/search
 import ./overbooking/situation { Situation, Stay }
 
@@ -82,6 +81,15 @@ test "a small hotel gets the best plan there is" (seed: u32) {
   expect model.badness(situation, placements(plan)) == model.least_badness(situation)
 }
 
+test "a small hotel gets the best plan there is, with returns" (seed: u32) {
+  set_time_limit(120s)
+  situation = each(Sort.all).draw_either(seed, 5, 2, true)
+  plan = overbooking.resolve(situation)
+  expect_sound(situation, plan)
+  expect plan.is_surely_best
+  expect model.badness(situation, placements(plan)) == model.least_badness(situation)
+}
+
 test "a hotel with too many plans to try still gets a sound one" {
   set_time_limit(120s)
   situation = each(Sort.all).draw(u32(each(0..12)), 70, 9)
@@ -90,9 +98,9 @@ test "a hotel with too many plans to try still gets a sound one" {
 
 test "a search that has run out of work still ends with a sound plan" {
   set_time_limit(120s)
-  situation = each(Sort.all).draw(u32(each(0..6)), 70, 9)
-  problem = Problem(situation)
-  outcomes = explain.outcomes(situation, problem, search.solve(problem, max_work: 0).board)
+  situation = each(Sort.all).draw_either(u32(each(0..6)), 70, 9, each(false, true))
+  solution = search.solve(situation, max_work: 0)
+  outcomes = explain.outcomes(situation, solution.problem, solution.board)
   total_cost = outcomes.sum(outcome => outcome.change?.cost else 0)
   plan = Plan { outcomes, total_cost, is_surely_best: false }
   expect_sound(situation, plan)

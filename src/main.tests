@@ -103,3 +103,221 @@ test "damaged input is refused or planned, and never panics" (position: u16, new
   plan = overbooking.resolve(situation) catch _ { return }
   expect plan.outcomes.size == 2
 }
+
+fn expect_output(arguments: Str, input: Str, exit_code: u8, stdout: Str) {
+  with_tool(() => {
+    expect run_command(arguments, input: input) == CommandResult { exit_code, stdout }
+  })
+}
+
+test "a week's guest is only away for the night that's short" with scenarios {
+  input = `
+    {
+      "today": "2027-03-01",
+      "return_cost": 25,
+      "room_types": [{"name": "standard", "rooms": 1}],
+      "stays": [
+        {"id": "A", "room_type": "standard", "arrival": "2027-03-01", "departure": "2027-03-08"},
+        {"id": "B", "room_type": "standard", "arrival": "2027-03-01", "departure": "2027-03-02", "priority": 1}
+      ],
+      "nearby": [{"name": "Inn", "offers": [
+        {"room_type": "double", "spare": [{"rooms": 1, "first_night": "2027-03-01", "last_night": "2027-03-09", "price_per_night": 100}]}
+      ]}]
+    }
+    `
+  stdout = """
+    Booking  Booked    Now                                                       Cost  Forced by   Why
+    A        standard  relocated to Inn (double), back 2027-03-02 in standard  125.00  2027-03-01  standard is oversold
+
+    1 housed (0 upgraded), 1 relocated (1 returning), 0 unresolved. Total cost: 125.00
+
+    """
+  expect_output("", input, 0, stdout)
+}
+
+test "a guest isn't sent away after a night here, even for a bed" with scenarios {
+  input = `
+    {
+      "today": "2027-03-01",
+      "return_cost": 25,
+      "room_types": [{"name": "standard", "rooms": 2, "closures": [{"rooms": 2, "first_night": "2027-03-03", "last_night": "2027-03-03"}]}],
+      "stays": [
+        {"id": "A", "room_type": "standard", "arrival": "2027-03-01", "departure": "2027-03-04"},
+        {"id": "B", "room_type": "standard", "arrival": "2027-03-03", "departure": "2027-03-06"}
+      ],
+      "nearby": [{"name": "Inn", "offers": [
+        {"room_type": "double", "spare": [{"rooms": 2, "first_night": "2027-03-03", "last_night": "2027-03-03", "price_per_night": 100}]}
+      ]}]
+    }
+    `
+  stdout = """
+    Booking  Booked    Now                                                       Cost  Forced by   Why
+    A        standard  UNRESOLVED                                                0.00  2027-03-03  standard is oversold
+    B        standard  relocated to Inn (double), back 2027-03-04 in standard  125.00  2027-03-03  standard is oversold
+
+    0 housed (0 upgraded), 1 relocated (1 returning), 1 unresolved. Total cost: 125.00
+
+    """
+  expect_output("", input, 1, stdout)
+}
+
+test "the nights away come first, and a guest stays away if that's cheaper or they won't return"
+    with scenarios {
+  input = `
+    {
+      "today": "2027-03-01",
+      "return_cost": 100,
+      "room_types": [{"name": "standard", "rooms": 3, "closures": [{"rooms": 3, "first_night": "2027-03-03", "last_night": "2027-03-03"}]}],
+      "stays": [
+        {"id": "A", "room_type": "standard", "arrival": "2027-03-01", "departure": "2027-03-08"},
+        {"id": "B", "room_type": "standard", "arrival": "2027-03-03", "departure": "2027-03-05"},
+        {"id": "C", "room_type": "standard", "arrival": "2027-03-03", "departure": "2027-03-08", "no_return": true}
+      ],
+      "nearby": [{"name": "Inn", "offers": [
+        {"room_type": "double", "spare": [{"rooms": 3, "first_night": "2027-03-01", "last_night": "2027-03-09", "price_per_night": 100}]}
+      ]}]
+    }
+    `
+  stdout = """
+    Booking  Booked    Now                                                       Cost  Forced by   Why
+    A        standard  relocated to Inn (double), back 2027-03-04 in standard  400.00  2027-03-03  standard is oversold
+    B        standard  relocated to Inn (double)                               200.00  2027-03-03  standard is oversold
+    C        standard  relocated to Inn (double)                               500.00  2027-03-03  standard is oversold
+
+    0 housed (0 upgraded), 3 relocated (1 returning), 0 unresolved. Total cost: 1100.00
+
+    """
+  expect_output("", input, 0, stdout)
+}
+
+test "a guest returns to an upgrade, and pays for its nights" with scenarios {
+  input = `
+    {
+      "today": "2027-03-01",
+      "return_cost": 25,
+      "room_types": [
+        {"name": "standard", "rooms": 1, "closures": [{"rooms": 1, "first_night": "2027-03-01", "last_night": "2027-03-03"}], "upgrades": [{"to": "suite", "cost_per_night": 20}]},
+        {"name": "suite", "rooms": 1}
+      ],
+      "stays": [
+        {"id": "A", "room_type": "standard", "arrival": "2027-03-01", "departure": "2027-03-06"},
+        {"id": "B", "room_type": "suite", "arrival": "2027-02-28", "departure": "2027-03-02", "checked_in": true}
+      ],
+      "nearby": [{"name": "Inn", "offers": [
+        {"room_type": "double", "spare": [{"rooms": 1, "first_night": "2027-03-01", "last_night": "2027-03-09", "price_per_night": 100}]}
+      ]}]
+    }
+    `
+  stdout = """
+    Booking  Booked    Now                                                    Cost  Forced by   Why
+    A        standard  relocated to Inn (double), back 2027-03-02 in suite  205.00  2027-03-01  standard is oversold
+
+    1 housed (0 upgraded), 1 relocated (1 returning), 0 unresolved. Total cost: 205.00
+
+    """
+  expect_output("", input, 0, stdout)
+}
+
+test "a guest only returns once a held room is free" with scenarios {
+  input = `
+    {
+      "today": "2027-03-01",
+      "return_cost": 25,
+      "room_types": [{"name": "standard", "rooms": 1, "closures": [{"rooms": 1, "first_night": "2027-03-01", "last_night": "2027-03-01"}]}],
+      "stays": [
+        {"id": "A", "room_type": "standard", "arrival": "2027-02-28", "departure": "2027-03-05", "checked_in": true},
+        {"id": "B", "room_type": "standard", "arrival": "2027-03-02", "departure": "2027-03-08"}
+      ],
+      "nearby": [{"name": "Inn", "offers": [
+        {"room_type": "double", "spare": [{"rooms": 1, "first_night": "2027-03-01", "last_night": "2027-03-09", "price_per_night": 100}]}
+      ]}]
+    }
+    `
+  stdout = """
+    Booking  Booked    Now                                                       Cost  Forced by   Why
+    A        standard  UNRESOLVED                                                0.00  2027-03-01  standard is oversold
+    B        standard  relocated to Inn (double), back 2027-03-05 in standard  325.00  2027-03-02  standard is oversold
+
+    0 housed (0 upgraded), 1 relocated (1 returning), 1 unresolved. Total cost: 325.00
+
+    """
+  expect_output("", input, 1, stdout)
+}
+
+test "a party returns on one date, without those who have left" with scenarios {
+  input = `
+    {
+      "today": "2027-03-01",
+      "return_cost": 25,
+      "room_types": [{"name": "standard", "rooms": 3, "closures": [{"rooms": 2, "first_night": "2027-03-01", "last_night": "2027-03-01"}]}],
+      "stays": [
+        {"id": "T1", "room_type": "standard", "arrival": "2027-03-01", "departure": "2027-03-06", "party": "tour"},
+        {"id": "T2", "room_type": "standard", "arrival": "2027-03-02", "departure": "2027-03-06", "party": "tour"},
+        {"id": "T3", "room_type": "standard", "arrival": "2027-03-01", "departure": "2027-03-03", "party": "tour"}
+      ],
+      "nearby": [{"name": "Inn", "offers": [
+        {"room_type": "double", "spare": [{"rooms": 3, "first_night": "2027-03-01", "last_night": "2027-03-09", "price_per_night": 100}]}
+      ]}]
+    }
+    `
+  stdout = """
+    Booking  Booked    Now                                                       Cost  Forced by   Why
+    T1       standard  relocated to Inn (double), back 2027-03-03 in standard  225.00  2027-03-01  standard is oversold
+    T2       standard  relocated to Inn (double), back 2027-03-03 in standard  125.00  2027-03-01  its party is short of standard
+    T3       standard  relocated to Inn (double)                               200.00  2027-03-01  standard is oversold
+
+    0 housed (0 upgraded), 3 relocated (2 returning), 0 unresolved. Total cost: 550.00
+
+    """
+  expect_output("", input, 0, stdout)
+}
+
+test "an accessible room is kept on both sides of a return" with scenarios {
+  input = `
+    {
+      "today": "2027-03-01",
+      "return_cost": 0,
+      "room_types": [
+        {"name": "step-free", "rooms": 1, "accessible": true, "closures": [{"rooms": 1, "first_night": "2027-03-01", "last_night": "2027-03-02"}], "upgrades": [{"to": "suite", "cost_per_night": 0}]},
+        {"name": "suite", "rooms": 1}
+      ],
+      "stays": [{"id": "A", "room_type": "step-free", "arrival": "2027-03-01", "departure": "2027-03-05", "needs_accessible": true}],
+      "nearby": [{"name": "Inn", "offers": [
+        {"room_type": "double", "spare": [{"rooms": 1, "first_night": "2027-03-01", "last_night": "2027-03-09", "price_per_night": 100}]},
+        {"room_type": "roll-in", "accessible": true, "spare": [{"rooms": 1, "first_night": "2027-03-01", "last_night": "2027-03-02", "price_per_night": 140}]}
+      ]}]
+    }
+    `
+  stdout = """
+    Booking  Booked     Now                                                         Cost  Forced by   Why
+    A        step-free  relocated to Inn (roll-in), back 2027-03-03 in step-free  280.00  2027-03-01  step-free is oversold
+
+    0 housed (0 upgraded), 1 relocated (1 returning), 0 unresolved. Total cost: 280.00
+
+    """
+  expect_output("", input, 0, stdout)
+}
+
+test "JSON says when a guest is back, and a long stay goes in place of a short one" with scenarios {
+  input = `
+    {
+      "today": "2027-03-01",
+      "return_cost": 25.5,
+      "room_types": [{"name": "standard", "rooms": 1}],
+      "stays": [
+        {"id": "A", "room_type": "standard", "arrival": "2027-03-02", "departure": "2027-03-07"},
+        {"id": "B", "room_type": "standard", "arrival": "2027-03-01", "departure": "2027-03-03"}
+      ],
+      "nearby": [{"name": "Inn", "offers": [
+        {"room_type": "double", "spare": [{"rooms": 1, "first_night": "2027-03-01", "last_night": "2027-03-09", "price_per_night": 100}]}
+      ]}]
+    }
+    `
+  expected = `{"outcomes":[{"booking":"A",`
+    + `"placement":{"status":"relocated","hotel":"Inn","room_type":"double"},`
+    + `"back":{"date":"2027-03-03","room_type":"standard"},`
+    + `"change":{"cost":125.50,"night":"2027-03-02","full_room_type":"standard","cause":"oversold"}},`
+    + `{"booking":"B","placement":{"status":"housed","room_type":"standard"}}`
+    + `],"total_cost":125.50,"is_surely_best":true}`
+  expect_output("--json", input, 0, "{json.pretty(expected)}\n")
+}

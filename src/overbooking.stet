@@ -6,7 +6,6 @@ import ./overbooking/audit
 import ./overbooking/explain
 import ./overbooking/mistakes
 import ./overbooking/plan
-import ./overbooking/problem { Problem }
 import ./overbooking/search
 import ./overbooking/situation
 
@@ -39,9 +38,8 @@ pub fn resolve(situation: Situation) -> Plan fails Mistake uses nothing {
   claim if succeeds { audit.is_sound(situation, result) }
 
   mistakes.check(situation)
-  problem = Problem(Situation { ..situation, return_cost: none })
-  solution = search.solve(problem)
-  outcomes = explain.outcomes(situation, problem, solution.board)
+  solution = search.solve(situation)
+  outcomes = explain.outcomes(situation, solution.problem, solution.board)
   total_cost = outcomes.sum(outcome => outcome.change?.cost else 0)
   plan = Plan { outcomes, total_cost, is_surely_best: solution.is_surely_best }
   audit.confirm(situation, plan)

@@ -1,7 +1,7 @@
 // Writes a plan for staff to read.
 import printf
 import unicode
-import ./overbooking { Change, Placement, Plan, Situation }
+import ./overbooking { Change, Outcome, Plan, Situation }
 
 // A table of the changes, in the order of the stays, and then the totals.
 pub fn text(situation: Situation, plan: Plan) -> Text {
@@ -11,7 +11,7 @@ pub fn text(situation: Situation, plan: Plan) -> Text {
     row: List<Text> = [
       outcome.booking,
       situation.stays[at].room_type,
-      describe(outcome.placement),
+      describe(outcome),
       change.cost.text(),
       change.night.text(),
       reason(change),
@@ -24,10 +24,11 @@ pub fn text(situation: Situation, plan: Plan) -> Text {
   "{unicode.format_table(rows, [:left, :left, :left, :right, :left, :left])}\n{totals(plan)}"
 }
 
-fn describe(placement: Placement) -> Text {
-  match placement {
+fn describe(outcome: Outcome) -> Text {
+  back = outcome.back.map(each => ", back {each.date} in {each.room_type}") else ""
+  match outcome.placement {
     :housed(room) => "upgraded to {room.room_type}"
-    :relocated(room) => "relocated to {room.hotel} ({room.room_type})"
+    :relocated(room) => "relocated to {room.hotel} ({room.room_type}){back}"
     :unresolved => "UNRESOLVED"
   }
 }
@@ -44,7 +45,9 @@ fn totals(plan: Plan) -> Text {
   housed = plan.outcomes.count(outcome => outcome.placement is :housed(_))
   upgraded = plan.outcomes.count(each => each.placement is :housed(_) and each.change is not none)
   relocated = plan.outcomes.count(outcome => outcome.placement is :relocated(_))
-  counts = "{housed} housed ({upgraded} upgraded), {relocated} relocated"
+  returning = plan.outcomes.count(outcome => outcome.back is not none)
+  var counts = "{housed} housed ({upgraded} upgraded), {relocated} relocated"
+  if returning > 0 { counts.add(" ({returning} returning)") }
   var lines = "{counts}, {plan.unresolved_count()} unresolved. Total cost: {plan.total_cost}\n"
   if not plan.is_surely_best {
     lines.add("This is the best plan that was found. There were too many to try them all.\n")

@@ -89,9 +89,10 @@ pub fn Board.site_of(self, problem: Problem, group: Int) -> Site {
 pub fn Board.shifts_of(self, problem: Problem, booking: Int) -> List<Move> {
   var moves = List<Move>()
   present = if @is_holder(problem, booking) { 0 } else { @chosen[booking] }
-  choices = problem.bookings[booking].choices
-  for at, choice in choices {
-    if choice.site == choices[present].site and at != present { moves.push(:shift(booking, at)) }
+  (first, end) =
+    problem.bookings[booking].choices_at(problem.bookings[booking].choices[present].site)
+  for at in first..end {
+    if at != present { moves.push(:shift(booking, at)) }
   }
 
   moves

@@ -114,11 +114,11 @@ fn Search.extend(edit self, problem: Problem, edit board: Board, chain: Chain, r
   @replay(problem, edit board, chain.last_link)
   mark = board.mark()
   cell = board.overfull.min() else panic("an unfinished chain overfills a cell")
-  site = problem.pools[problem.pool_of(cell)].site
   var kinds_tried = Set<Int>(), groups_sent = Set<Int>()
   for occupant in board.occupants(problem, cell) {
     booking = problem.bookings[occupant]
     if not kinds_tried.add(booking.kind) { continue }
+    site = board.choice_of(problem, occupant).site
     var moves = board.shifts_of(problem, occupant)
     if reach.may_relocate
         and not board.is_holder(problem, occupant)

@@ -55,6 +55,10 @@ pub fn Choice.pool_in(self, period: Int) -> Int? {
   if @back is some(back) and back.period <= period { back.pool } else { @pool }
 }
 
+pub fn Choice.takes(self, problem: Problem, cell: Int) -> Bool {
+  @pool_in(problem.period_of(cell)) == problem.pool_of(cell)
+}
+
 pub fn Problem.cell(self, pool: Int, period: Int) -> Int { period * @pools.size + pool }
 
 pub fn Problem.pool_of(self, cell: Int) -> Int { cell % @pools.size }
@@ -79,8 +83,28 @@ pub fn Booking.resides_by(self, choice: Int) -> Bool {
 pub fn Booking.unresolved_choice(self) -> Int { @choices.size - 1 }
 
 pub fn Booking.first_choice_at(self, site: Site) -> Int {
-  @choices.find_where(choice => choice.site == site)
-    else panic("a group's site has a choice for each member")
+  // A long stay has thousands of returns, which are in order of period and then of hotel.
+  skipped = if site is :returning(hotel, period) {
+    @choices.partition_point(choice => match choice.site {
+      :here | :nearby(_) => true
+      :returning(other_hotel, other_period) => (other_period, other_hotel) < (period, hotel)
+      :nowhere => false
+    })
+  } else {
+    0
+  }
+
+  skipped
+    + (@choices[skipped..].find_where(choice => choice.site == site)
+      else panic("a group's site has a choice for each member"))
+}
+
+// The choices at a site are those in `first..end`.
+pub fn Booking.choices_at(self, site: Site) -> (Int, Int) {
+  first = @first_choice_at(site)
+  var end = first + 1
+  while end < @choices.size and @choices[end].site == site { end += 1 }
+  (first, end)
 }
 
 // The situation has to be free of mistakes.

@@ -4,14 +4,16 @@
 import ./board { Board, Move, sends_from, turning_out }
 import ./chains { Reach }
 import ./exhaustive
+import ./exhaustive_returns
 import ./harm { Harm }
 import ./pairs
 import ./problem { Problem }
 import ./remedies
 import ./reshuffle
+import ./situation { Situation }
 
 // On the board, no single move does less harm without overfilling a cell.
-pub data Solution { board: Board, is_surely_best: Bool }
+pub data Solution { problem: Problem, board: Board, is_surely_best: Bool }
 
 // The search looks furthest where a guest's room is at stake, and least where only money is.
 const keeping_a_guest = Reach { steps: 2000, may_relocate: false }
@@ -32,12 +34,44 @@ type Search {
 
 // Once the board's work passes `max_work`, the plan is only refined by short chains. The search
 // still looks as far as ever for a way to keep a guest here.
-pub fn solve(problem: Problem, max_work: Int = usual_max_work) -> Solution {
-  var search = limited_search(problem, max_work)
-  is_surely_best = exhaustive.improve(problem, edit search.board)
-  if not is_surely_best { search.refine(problem) }
-  while remedies.improve(problem, edit search.board) { search.refine(problem) }
-  Solution { board: search.board, is_surely_best }
+//
+// Returns are only tried once the plan without them is finished, so they can't lead to a worse one.
+pub fn solve(situation: Situation, max_work: Int = usual_max_work) -> Solution {
+  whole_stays = Problem(Situation { ..situation, return_cost: none })
+  var first = limited_search(whole_stays, max_work)
+  var is_surely_best = exhaustive.improve(whole_stays, edit first.board)
+  first.finish(whole_stays, is_surely_best)
+  if situation.return_cost is none or first.houses_everybody(whole_stays) {
+    return Solution { problem: whole_stays, board: first.board, is_surely_best }
+  }
+
+  problem = Problem(situation)
+  var second = first.with_returns(whole_stays, problem)
+  is_surely_best = exhaustive_returns.improve(problem, edit second.board)
+  second.finish(problem, is_surely_best)
+  Solution { problem, board: second.board, is_surely_best }
+}
+
+fn Search.finish(edit self, problem: Problem, is_surely_best: Bool) {
+  if not is_surely_best { @refine(problem) }
+  while remedies.improve(problem, edit @board) { @refine(problem) }
+}
+
+fn Search.houses_everybody(self, problem: Problem) -> Bool {
+  @order.all(group => @board.site_of(problem, group) is :here)
+}
+
+// The same plan, on a board that has returns as well. Only being unresolved has another number
+// there.
+fn Search.with_returns(self, whole_stays: Problem, problem: Problem) -> Search {
+  var board = Board(problem)
+  for booking, choice in @board.chosen {
+    if not @board.is_unresolved(whole_stays, booking) { board.choose(problem, booking, choice) }
+  }
+
+  board.keep(problem)
+  tried_at = List.filled(problem.groups.size, -1)
+  Search { board, order: @order, tried_at, max_work: @max_work, may_divide: true }
 }
 
 // The part of the search that a hotel of a real size relies on.

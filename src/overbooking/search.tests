@@ -50,8 +50,9 @@ test "a search that's out of work still finds the one hotel that a tour fits in"
   // These are too many for the exhaustive search, as in a large hotel.
   others = List.filled_by(300, at => stay("other{at}", "bunk", 1, 2))
   room_types = [rooms("bunk", 0), rooms("single", 1)]
-  problem = Problem(hotel_with(room_types, tour + others, [Hotel { name: "Inn", offers }]))
-  expect solve(problem, max_work: 0).board.site_of(problem, 0) == :nearby(0)
+  solution =
+    solve(hotel_with(room_types, tour + others, [Hotel { name: "Inn", offers }]), max_work: 0)
+  expect solution.board.site_of(solution.problem, 0) == :nearby(0)
 }
 
 test "a party that just fits in a nearby hotel goes there, however much work is left" {
