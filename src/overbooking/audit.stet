@@ -12,6 +12,7 @@ import ./options
 import ./parties
 import ./plan { Placement, Plan }
 import ./ranks
+import ./returns
 import ./rules
 import ./situation { Situation }
 
@@ -24,6 +25,7 @@ pub spec fn is_sound(situation: Situation, plan: Plan) -> Bool {
     and forced.only_changes_if_oversold(situation, plan.outcomes)
     and ranks.are_respected(situation, placed)
     and needless.sends_nobody_away_lightly(situation, placed)
+    and returns.overlook_none(situation, plan.outcomes)
 }
 
 // Panics if the plan isn't sound, which would be a bug in the search or in explain.stet.
@@ -42,6 +44,7 @@ pub fn confirm(situation: Situation, plan: Plan) {
 
   if not ranks.pass(ledger, companions) { panic("a guest is unresolved in favor of lower ranks") }
   if not needless.pass(ledger, companions) { panic("a guest is sent away without need") }
+  if not returns.pass(ledger, plan.outcomes) { panic("a return is overlooked") }
 }
 
 // The rules on ranks and needless moves say that another plan would overfill a room. That would

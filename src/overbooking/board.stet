@@ -61,6 +61,18 @@ pub fn Board.is_holder(self, problem: Problem, booking: Int) -> Bool {
 
 pub fn Board.rooms_held(self, cell: Int) -> Int { @residencies[cell].held() }
 
+// Whether each room of this choice is free, or the booking's already. It can't be a resident's.
+pub fn Board.has_room_for(self, problem: Problem, at: Int, choice: Int) -> Bool {
+  booking = problem.bookings[at]
+  for period in booking.first_period..booking.end_period {
+    pool = booking.choices[choice].pool_in(period) else continue
+    is_own = @choice_of(problem, at).pool_in(period) == pool
+    if not is_own and @free[problem.cell(pool, period)] <= 0 { return false }
+  }
+
+  true
+}
+
 // The bookings that could make room in a cell by leaving it. That includes its holders, unless the
 // residents who are housed overfill it by themselves.
 pub fn Board.occupants(self, problem: Problem, cell: Int) -> List<Int> {

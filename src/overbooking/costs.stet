@@ -2,7 +2,7 @@
 // The prices are worked out afresh from what staff supplied, and not taken from the search.
 import ./capacity { first_night }
 import ./itinerary { room_on_return }
-import ./plan { Back, Outcome, Placement, Plan }
+import ./plan { Back, NearbyRoom, Outcome, Placement, Plan }
 import ./situation { Situation, Spare, Stay }
 
 pub spec fn are_right(situation: Situation, plan: Plan) -> Bool {
@@ -11,7 +11,7 @@ pub spec fn are_right(situation: Situation, plan: Plan) -> Bool {
     and plan.total_cost.units == plan.outcomes.sum(outcome => cents_in(outcome))
 }
 
-spec fn cents_in(outcome: Outcome) -> Int {
+pub spec fn cents_in(outcome: Outcome) -> Int {
   if outcome.change is some(change) { change.cost.units } else { 0 }
 }
 
@@ -46,7 +46,7 @@ pub spec fn is_price_of_return(
 }
 
 // What a room costs from the first night to the last, or none if staff listed no such room.
-pub spec fn price_for(
+spec fn price_for(
   situation: Situation,
   stay: Stay,
   room: Placement,
@@ -140,4 +140,123 @@ fn price_within(spare: Spare, from: Int, until: Int) -> Int {
   start = max(from, spare.first_night.day_number())
   end = min(until, spare.last_night.day_number() + 1)
   spare.price_per_night.units * max(end - start, 0)
+}
+
+// Whether every return on the dates `earliest..=latest` costs at least `cost`. Only the dates on
+// which a price changes are tried, so a long stay costs no extra time.
+pub fn no_return_is_cheaper(
+  situation: Situation,
+  stay: Stay,
+  away: NearbyRoom,
+  here: Placement,
+  earliest: Int,
+  latest: Int,
+  cost: Int,
+) -> Bool {
+  require here is :housed(_), latest < stay.departure.day_number()
+  claim every back: Back {
+    every cents: Int {
+      if result
+          and room_on_return(back) == here
+          and earliest <= back.date.day_number() <= latest
+          and is_price_of_return(situation, stay, :relocated(away), back, cents) {
+        cost <= cents
+      }
+    }
+  }
+
+  hotel = situation.nearby.first_where(each => each.name == away.hotel) else return false
+  offer = hotel.offers.first_where(each => each.room_type == away.room_type) else return false
+  fetching = situation.return_cost else return false
+  prices = ReturnPrices {
+    spare: offer.spare,
+    upgrade: price_of(situation, stay, here, 0, 1) else return false,
+    from: max(situation.today.day_number(), stay.arrival.day_number()),
+    until: stay.departure.day_number(),
+  }
+
+  prove every back: Back {
+    every cents: Int {
+      if room_on_return(back) == here
+          and back.date.day_number() <= latest
+          and is_price_of_return(situation, stay, :relocated(away), back, cents) {
+        cents == prices.total(back.date.day_number()) + fetching.units
+      }
+    }
+  }
+
+  prices.are_at_least(cost - fetching.units, earliest, latest)
+}
+
+// The nightly prices on each side of a return, for a stay of the nights `from..until`.
+data ReturnPrices { spare: [Spare], upgrade: Int, from: Int, until: Int }
+
+spec fn ReturnPrices.total(self, date: Int) -> Int {
+  @spare.sum(spare => cents_within(spare, @from, date - 1)) + @upgrade * (@until - date)
+}
+
+spec fn ReturnPrices.change_on(self, date: Int) -> Bool {
+  date == @from or any spare in @spare {
+    date == spare.first_night.day_number() or date == spare.last_night.day_number() + 1
+  }
+}
+
+fn ReturnPrices.are_at_least(self, least: Int, earliest: Int, latest: Int) -> Bool {
+  claim if result {
+    every date in earliest..=latest { least <= @total(date) }
+  }
+
+  dates = [earliest, latest, @from]
+    + @spare.map(spare => Int(spare.first_night.day_number()))
+    + @spare.map(spare => spare.last_night.day_number() + 1)
+  for at, date in dates {
+    invariant every done in dates[..at] {
+      if earliest <= done <= latest { least <= @total(done) }
+    }
+
+    if not earliest <= date <= latest { continue }
+    away = @spare.sum(spare => price_within(spare, @from, date))
+    if away + @upgrade * (@until - date) < least { return false }
+  }
+
+  prove every date in earliest..=latest { least <= @total(date) } by {
+    is_straight(self, date)
+    step = if @total(date + 1) <= @total(date) { 1 } else { -1 }
+    falls_to_a_change(self, least, earliest, latest, date, step)
+  }
+
+  true
+}
+
+// Between the dates on which a price changes, each later return adds the same amount.
+proof fn is_straight(prices: ReturnPrices, date: Int) {
+  claim if not prices.change_on(date) {
+    prices.total(date - 1) + prices.total(date + 1) == 2 * prices.total(date)
+  }
+}
+
+// So going downhill from any date leads to one that was tried.
+proof fn falls_to_a_change(
+  prices: ReturnPrices,
+  least: Int,
+  earliest: Int,
+  latest: Int,
+  date: Int,
+  step: Int,
+) {
+  require earliest <= date <= latest, step == 1 or step == -1
+  require every tried in earliest..=latest {
+    if tried == earliest or tried == latest or prices.change_on(tried) {
+      least <= prices.total(tried)
+    }
+  }
+
+  require prices.change_on(date) or prices.total(date + step) <= prices.total(date)
+  decreases if step == 1 { latest - date } else { date - earliest }
+  claim least <= prices.total(date)
+
+  if earliest < date < latest and not prices.change_on(date) {
+    is_straight(prices, date + step)
+    falls_to_a_change(prices, least, earliest, latest, date + step, step)
+  }
 }

@@ -368,3 +368,20 @@ fn changes_one_room(before: Itinerary, after: Itinerary) -> Bool {
     and before.back?.date == after.back?.date
     and (before.placement == after.placement or before.back == after.back)
 }
+
+// Whether a guest with no party has a return that moves nobody else, and gives them a bed or costs
+// less.
+pub fn overlooks_a_return(situation: Situation, placed: [Itinerary]) -> Bool {
+  for at, stay in situation.stays {
+    if stay.party is not none or placed[at].placement is :housed(_) { continue }
+    cost = cents_for(situation, stay, placed[at])
+    for (offered, cents) in options(situation, stay) {
+      if offered.back is none or (placed[at] != no_room and cost <= cents) { continue }
+      var changed = copy placed
+      changed[at] = offered
+      if is_possible(situation, changed) { return true }
+    }
+  }
+
+  false
+}

@@ -10,6 +10,7 @@ pub fn improve(problem: Problem, edit board: Board) -> Bool {
   version = board.version
   group_ranks = List.filled_by(problem.groups.size, group => problem.rank_of(group))
   for at, group in problem.groups {
+    take_free_rooms(problem, edit board, group)
     if board.site_of(problem, at) is :here { continue }
     remedy(problem, edit board, group_ranks, group)
     if group.members.size == 1 { continue }
@@ -20,6 +21,25 @@ pub fn improve(problem: Problem, edit board: Board) -> Bool {
   }
 
   board.version != version
+}
+
+// Gives a guest who travels alone and may return the least harmful choice that moves nobody else.
+pub fn take_free_rooms(problem: Problem, edit board: Board, group: Group) {
+  [at] = group.members else return
+  booking = problem.bookings[at]
+  if not booking.may_return or board.choice_of(problem, at).site is :here { return }
+  var best = board.chosen[at], least_harm = Harm.zero()
+  for choice in 0..booking.unresolved_choice() {
+    if not board.has_room_for(problem, at, choice) { continue }
+    var harm = Harm.zero()
+    harm.add(problem, booking, choice, 1)
+    harm.add(problem, booking, board.chosen[at], -1)
+    if harm.is_less_than(least_harm) { (best, least_harm) = (choice, harm) }
+  }
+
+  if best == board.chosen[at] { return }
+  board.choose(problem, at, best)
+  board.keep(problem)
 }
 
 fn remedy(problem: Problem, edit board: Board, group_ranks: [Int], group: Group) {

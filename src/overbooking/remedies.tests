@@ -27,6 +27,7 @@ test "the remedies make any plan less harmful until the audit accepts it" (seed:
   companions = parties.list_companions(situation)
   expect ranks.pass(ledger, companions)
   expect needless.pass(ledger, companions)
+  expect not model.overlooks_a_return(situation, placed)
 }
 
 test "a party is relocated although one member can't have the room type that the others get" {
