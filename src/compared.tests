@@ -96,6 +96,15 @@ test "a hotel with too many plans to try still gets a sound one" {
   expect_sound(situation, overbooking.resolve(situation))
 }
 
+test "a hotel with too many plans to try gets a sound one with returns, and no worse a one" {
+  set_time_limit(120s)
+  situation = each(Sort.all).draw_either(u32(each(0..4)), 70, 9, true)
+  plan = overbooking.resolve(situation)
+  expect_sound(situation, plan)
+  without = overbooking.resolve(Situation { ..situation, return_cost: none })
+  expect model.badness(situation, placements(plan)) <= model.badness(situation, placements(without))
+}
+
 test "a search that has run out of work still ends with a sound plan" {
   set_time_limit(120s)
   situation = each(Sort.all).draw_either(u32(each(0..6)), 70, 9, each(false, true))

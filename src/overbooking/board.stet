@@ -59,6 +59,8 @@ pub fn Board.is_holder(self, problem: Problem, booking: Int) -> Bool {
   problem.bookings[booking].checked_in and @is_unresolved(problem, booking)
 }
 
+pub fn Board.rooms_lacking(self) -> Int { @overfull.sum(cell => -@free[cell]) }
+
 pub fn Board.rooms_held(self, cell: Int) -> Int { @residencies[cell].held() }
 
 // Whether each room of this choice is free, or the booking's already. It can't be a resident's.
@@ -97,17 +99,26 @@ pub fn Board.site_of(self, problem: Problem, group: Int) -> Site {
   @choice_of(problem, members[0]).site
 }
 
+// Two occupants of a cell who have the same likeness can stand in for each other.
+pub fn Board.likeness(self, problem: Problem, booking: Int) -> Int {
+  kind = problem.bookings[booking].kind
+  if @choice_of(problem, booking).site is not :returning(_, _) { return kind }
+  kind + @chosen[booking] * problem.bookings.size
+}
+
+// The choices `first..end` are at the booking's site. A holder's site is here.
+pub fn Board.choices_at_site(self, problem: Problem, at: Int) -> (Int, Int) {
+  problem.bookings[at].choices_beside(if @is_holder(problem, at) { 0 } else { @chosen[at] })
+}
+
 // The booking's moves to other room types at the same site. A holder's are to its upgrades.
 pub fn Board.shifts_of(self, problem: Problem, booking: Int) -> List<Move> {
-  var moves = List<Move>()
   present = if @is_holder(problem, booking) { 0 } else { @chosen[booking] }
-  (first, end) =
-    problem.bookings[booking].choices_at(problem.bookings[booking].choices[present].site)
-  for at in first..end {
-    if at != present { moves.push(:shift(booking, at)) }
-  }
-
-  moves
+  (first, end) = problem.bookings[booking].choices_beside(present)
+  List.filled_by(
+    end - first - 1,
+    at => Move.shift(booking, first + at + Int(first + at >= present)),
+  )
 }
 
 // The moves that take a whole group to another site.
@@ -197,7 +208,7 @@ fn Board.place(edit self, problem: Problem, at: Int, choice: Int) {
   @work += 1
 }
 
-fn each_cell(problem: Problem, booking: Booking, choice: Int, visit: fn(Int)) {
+inline fn each_cell(problem: Problem, booking: Booking, choice: Int, visit: fn(Int)) {
   pool = booking.choices[choice].pool else return
   var end_period = booking.end_period
   if booking.choices[choice].back is some(back) {
@@ -205,7 +216,11 @@ fn each_cell(problem: Problem, booking: Booking, choice: Int, visit: fn(Int)) {
     end_period = back.period
   }
 
-  for period in booking.first_period..end_period { visit(problem.cell(pool, period)) }
+  var cell = problem.cell(pool, booking.first_period)
+  for _ in booking.first_period..end_period {
+    visit(cell)
+    cell += problem.pools.size
+  }
 }
 
 fn Board.count_unresolved(edit self, problem: Problem, party: Int, members: Int) {

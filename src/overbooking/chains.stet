@@ -1,6 +1,7 @@
 // Follows a move that overfills a room type with more moves, until everybody fits again.
 import splitmix
-import ./board { Board, Move, sends_from, turning_out }
+import ./board { Board, Move, turning_out }
+import ./dates
 import ./harm { Harm }
 import ./problem { Problem }
 
@@ -46,7 +47,7 @@ pub fn try_opening(problem: Problem, edit board: Board, opening: [Move], reach: 
   }
 
   search.consider(board, Link { move: opening[opening.size - 1], previous })
-  var steps_left = reach.steps + 2 * rooms_lacking(board)
+  var steps_left = reach.steps + 2 * board.rooms_lacking()
   board.undo_to(problem, 0)
   while steps_left > 0 and search.next_chain() is some(chain) {
     search.extend(problem, edit board, chain, reach)
@@ -67,12 +68,12 @@ fn is_worth_following(problem: Problem, board: Board, reach: Reach) -> Bool {
 // Whether the pools that shifts could lead to from this cell have too few rooms between them.
 fn is_hopeless(problem: Problem, board: Board, cell: Int) -> Bool {
   period = problem.period_of(cell)
-  site = problem.pools[problem.pool_of(cell)].site
   var pools: List<Int> = [problem.pool_of(cell)], done = 0
   while done < pools.size {
     for occupant in board.occupants(problem, problem.cell(pools[done], period)) {
-      for choice in problem.bookings[occupant].choices {
-        if choice.site == site and choice.pool is some(pool) { pools.push_unique(pool) }
+      (first, end) = board.choices_at_site(problem, occupant)
+      for choice in problem.bookings[occupant].choices[first..end] {
+        if choice.pool_in(period) is some(pool) { pools.push_unique(pool) }
       }
     }
 
@@ -115,15 +116,17 @@ fn Search.extend(edit self, problem: Problem, edit board: Board, chain: Chain, r
   mark = board.mark()
   cell = board.overfull.min() else panic("an unfinished chain overfills a cell")
   var kinds_tried = Set<Int>(), groups_sent = Set<Int>()
-  for occupant in board.occupants(problem, cell) {
+  occupants = board.occupants(problem, cell)
+  kinds_tried.reserve(occupants.size)
+  for occupant in occupants {
     booking = problem.bookings[occupant]
-    if not kinds_tried.add(booking.kind) { continue }
+    if not kinds_tried.add(board.likeness(problem, occupant)) { continue }
     site = board.choice_of(problem, occupant).site
     var moves = board.shifts_of(problem, occupant)
     if reach.may_relocate
         and not board.is_holder(problem, occupant)
         and groups_sent.add(booking.group) {
-      moves.append(sends_from(problem, booking.group, site))
+      moves.append(dates.ways_out(problem, board, occupant, cell, @best_harm))
     }
 
     if reach.may_divide and site is :here and problem.groups[booking.group].members.size > 1 {
@@ -159,11 +162,14 @@ fn Search.consider(edit self, board: Board, last_link: Link) {
   }
 
   @least_harm_by_shortage[shortage] = board.harm
-  chain = Chain { last_link: @add_link(last_link), lacking: rooms_lacking(board), harm: board.harm }
+  chain = Chain {
+    last_link: @add_link(last_link),
+    lacking: board.rooms_lacking(),
+    harm: board.harm,
+  }
+
   @unfinished.push(chain, is_more_promising)
 }
-
-fn rooms_lacking(board: Board) -> Int { board.overfull.sum(cell => -board.free[cell]) }
 
 // A collision could only make the search overlook a chain.
 fn shortage_hash(board: Board) -> u64 {

@@ -112,7 +112,7 @@ fn Search.settle(edit self, problem: Problem, edit board: Board, group: Int) -> 
 // A member of a group that stays here is unresolved if the terms allow them no room.
 fn Search.best_at(self, problem: Problem, at: Int, site: Site) -> Int? {
   booking = problem.bookings[at]
-  (first, end) = booking.choices_at(site)
+  (first, end) = booking.choices_beside(booking.first_choice_at(site))
   var best: Int? = none
   for choice in first..end {
     if best is some(cheapest) and booking.choices[cheapest].cents <= booking.choices[choice].cents {

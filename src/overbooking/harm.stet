@@ -20,12 +20,12 @@ data Loss { tier: Int, count: Int }
 pub fn Harm.zero() -> Harm { Harm {} }
 
 // Adds the harm of a booking's choice, or takes it away if `times` is -1.
-pub fn Harm.add(edit self, problem: Problem, booking: Booking, choice: Int, times: Int) {
+pub inline fn Harm.add(edit self, problem: Problem, booking: Booking, choice: Int, times: Int) {
   if choice == 0 { return }
   @cents += times * booking.choices[choice].cents
   match booking.choices[choice].site {
     :nowhere => @add_loss(booking.rank, times)
-    :nearby(_) | :returning(_, _) => @add_loss(problem.rank_count + 1 + booking.rank, times)
+    :nearby(_) | :returning(_, _) => @add_relocation(problem, booking, times)
     :here => {
       if booking.checked_in { @checked_in_upgrades += times }
       @add_upgrade(booking, times)
@@ -37,6 +37,10 @@ pub fn Harm.add(edit self, problem: Problem, booking: Booking, choice: Int, time
     @nights_away += times * back.nights_away
     if back.pool != booking.booked_pool() { @add_upgrade(booking, times) }
   }
+}
+
+pub fn Harm.add_relocation(edit self, problem: Problem, booking: Booking, times: Int) {
+  @add_loss(problem.rank_count + 1 + booking.rank, times)
 }
 
 fn Harm.add_upgrade(edit self, booking: Booking, times: Int) {

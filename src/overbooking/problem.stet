@@ -46,7 +46,7 @@ pub data Return { period: Int, pool: Int, nights_away: Int }
 
 // Bookings that are only relocated together, and the sites that have a choice for all of them.
 // Unless they're relocated, each of them is here or nowhere.
-pub data Group { members: List<Int>, sites: List<Site> }
+pub data Group { members: List<Int>, sites: List<Site>, earliest_return: Int? = none }
 
 pub fn Site.is_away(self) -> Bool { self is :nearby(_) | :returning(_, _) }
 
@@ -83,26 +83,26 @@ pub fn Booking.resides_by(self, choice: Int) -> Bool {
 pub fn Booking.unresolved_choice(self) -> Int { @choices.size - 1 }
 
 pub fn Booking.first_choice_at(self, site: Site) -> Int {
-  // A long stay has thousands of returns, which are in order of period and then of hotel.
-  skipped = if site is :returning(hotel, period) {
-    @choices.partition_point(choice => match choice.site {
+  match site {
+    :here => 0
+    :nearby(_) => @choices.find_where(choice => choice.site == site)
+      else panic("a group's site has a choice for each member")
+
+    // A long stay has thousands of these, in order of period and then of hotel.
+    :returning(hotel, period) => @choices.partition_point(choice => match choice.site {
       :here | :nearby(_) => true
       :returning(other_hotel, other_period) => (other_period, other_hotel) < (period, hotel)
       :nowhere => false
     })
-  } else {
-    0
+    :nowhere => @unresolved_choice()
   }
-
-  skipped
-    + (@choices[skipped..].find_where(choice => choice.site == site)
-      else panic("a group's site has a choice for each member"))
 }
 
-// The choices at a site are those in `first..end`.
-pub fn Booking.choices_at(self, site: Site) -> (Int, Int) {
-  first = @first_choice_at(site)
-  var end = first + 1
+// The choices at the same site as this one are those in `first..end`.
+pub fn Booking.choices_beside(self, choice: Int) -> (Int, Int) {
+  site = @choices[choice].site
+  var first = choice, end = choice + 1
+  while first > 0 and @choices[first - 1].site == site { first -= 1 }
   while end < @choices.size and @choices[end].site == site { end += 1 }
   (first, end)
 }
@@ -328,6 +328,7 @@ fn Problem.add_returns(edit self, situation: Situation, offers: [Offer], group: 
   }
 
   if earliest >= end { return }
+  @groups[group].earliest_return = earliest
   var sites = List<Site>()
   for at, member in members {
     returns = @returns_of(situation, offers, member, (earliest, end), cost)

@@ -41,7 +41,9 @@ fn walk(problem: Problem, edit board: Board) {
 fn ways_out(problem: Problem, board: Board, cell: Int) -> List<Move> {
   var moves = List<Move>(), kinds = Set<Int>()
   for booking in board.occupants(problem, cell) {
-    if kinds.add(problem.bookings[booking].kind) { moves.append(board.shifts_of(problem, booking)) }
+    if kinds.add(board.likeness(problem, booking)) {
+      moves.append(board.shifts_of(problem, booking))
+    }
   }
 
   moves

@@ -1,8 +1,9 @@
 // Looks for the plan that does the least harm. It houses all the guests that chains of upgrades
 // can, and only then relocates the rest and refines the plan. Parties are kept whole until all that
 // has been tried, so that one which fits nearby gets there before other guests take its rooms.
-import ./board { Board, Move, sends_from, turning_out }
+import ./board { Board, Move, turning_out }
 import ./chains { Reach }
+import ./dates
 import ./exhaustive
 import ./exhaustive_returns
 import ./harm { Harm }
@@ -21,8 +22,12 @@ const finding_any_room = Reach { steps: 200, may_relocate: true }
 const choosing_who_leaves = Reach { steps: 40, may_relocate: true }
 const saving_money = Reach { steps: 10, may_relocate: false }
 
+// The long search for room has been made once already, without returns.
+const fitting_in_again = Reach { steps: 100, may_relocate: false }
+
 const rounds_of_pairs = 2           // Further rounds take as long, and gain little.
 const usual_max_work = 200_000_000  // This takes ten seconds or so.
+const share_for_returns = 10        // Returns get a tenth as much again.
 
 type Search {
   board: Board,
@@ -30,6 +35,7 @@ type Search {
   tried_at: List<Int>,  // For each group, the board's version when it was last tried.
   max_work: Int,
   may_divide: Bool = false,
+  has_returns: Bool = false,
 }
 
 // Once the board's work passes `max_work`, the plan is only refined by short chains. The search
@@ -47,9 +53,18 @@ pub fn solve(situation: Situation, max_work: Int = usual_max_work) -> Solution {
 
   problem = Problem(situation)
   var second = first.with_returns(whole_stays, problem)
+  second.add_returns(problem, max_work / share_for_returns)
   is_surely_best = exhaustive_returns.improve(problem, edit second.board)
   second.finish(problem, is_surely_best)
   Solution { problem, board: second.board, is_surely_best }
+}
+
+// Short chains find most of what returns can save, so every group has its turn at those first.
+fn Search.add_returns(edit self, problem: Problem, max_work: Int) {
+  @refine(problem)
+  @max_work = @board.work + max_work
+  @tried_at = List.filled(problem.groups.size, -1)
+  @polish(problem)
 }
 
 fn Search.finish(edit self, problem: Problem, is_surely_best: Bool) {
@@ -71,7 +86,7 @@ fn Search.with_returns(self, whole_stays: Problem, problem: Problem) -> Search {
 
   board.keep(problem)
   tried_at = List.filled(problem.groups.size, -1)
-  Search { board, order: @order, tried_at, max_work: @max_work, may_divide: true }
+  Search { board, order: @order, tried_at, max_work: 0, may_divide: true, has_returns: true }
 }
 
 // The part of the search that a hotel of a real size relies on.
@@ -162,6 +177,7 @@ fn precedence(problem: Problem, group: Int) -> (Int, Int) {
 
 // Brings guests into a hotel, if moves between that hotel's room types can make room for them.
 fn Search.fit_in(edit self, problem: Problem, arrival: Move) -> Bool {
+  if @has_returns { return @try_opening(problem, [arrival], fitting_in_again) }
   match chains.try_opening(problem, edit @board, [arrival], keeping_a_guest) {
     :improved => true
     :hopeless => false
@@ -173,7 +189,7 @@ fn Search.fit_in(edit self, problem: Problem, arrival: Move) -> Bool {
 fn Search.rescue(edit self, problem: Problem, group: Int) {
   if @board.site_of(problem, group) is not :nowhere { return }
   for site in problem.groups[group].sites {
-    if site is :nearby(_) and @fit_in(problem, :send(group, site)) { return }
+    if site.is_away() and @fit_in(problem, :send(group, site)) { return }
   }
 }
 
@@ -197,10 +213,11 @@ fn Search.is_worth_trying(self, problem: Problem, group: Int) -> Bool {
 
 fn Search.improve(edit self, problem: Problem, group: Int) {
   @tried_at[group] = @board.version
+  remedies.take_free_rooms(problem, edit @board, problem.groups[group])
   site = @board.site_of(problem, group)
   if site is not :here and not @fit_in(problem, :send(group, :here)) {
     reach = if site is :nowhere { finding_any_room } else { choosing_who_leaves }
-    @try_until_better(problem, sends_from(problem, group, site), reach)
+    @try_until_better(problem, dates.openings(problem, edit @board, group), reach)
   }
 
   // Short chains can't spread a party over a hotel, and by the end lower ranks may have its rooms.

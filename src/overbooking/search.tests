@@ -6,7 +6,7 @@ import ./explain
 import ./itinerary { Itinerary }
 import ./model { no_room }
 import ./plan { OwnRoom, Placement }
-import ./samples { day, hotel_with, inn, rooms, spare, stay }
+import ./samples { back_on, closed, day, hotel_with, inn, rooms, spare, stay }
 import ./situation { Hotel, Offer, Price, Situation, Stay }
 
 fn placements(situation: Situation) -> List<Itinerary> {
@@ -141,6 +141,53 @@ test "the limited search nearly always finds the best plan" {
 
   expect worse_losses.size <= 1
   expect worse.size <= 2
+}
+
+fn placements_with_returns(situation: Situation) -> List<Itinerary> {
+  whole_stays = Problem(Situation { ..situation, return_cost: none })
+  problem = Problem(situation)
+  var search = limited_search(whole_stays).with_returns(whole_stays, problem)
+  search.add_returns(problem, usual_max_work / share_for_returns)
+  explain.itineraries(situation, problem, search.board)
+}
+
+// The exhaustive search says what's best here, since the model is too slow for ten stays.
+test "the limited search nearly always finds the best plan with returns" {
+  set_time_limit(120s)
+  sort = each(Sort.all)
+  var worse = List<Int>(), with_a_return = 0
+  for seed in 0..300 {
+    situation = sort.draw_either(u32(seed), 10, 3, true)
+    solution = solve(situation)
+    expect solution.is_surely_best
+    best = explain.itineraries(situation, solution.problem, solution.board)
+    if best.any(each => each.back is not none) { with_a_return += 1 }
+    found = placements_with_returns(situation)
+    if model.badness(situation, found) != model.badness(situation, best) { worse.push(seed) }
+  }
+
+  expect with_a_return >= 15
+  expect worse.size <= 3
+}
+
+test "the limited search sends the guests whom a return suits, in place of shorter stays" {
+  // The inn only has day 2. The stays that begin on day 1 can't go there, and a night is cheaper
+  // than a night and a return.
+  var stays = List.filled_by(30, at => stay("early{at}", "single", 1, 3))
+  stays.append(List.filled_by(30, at => stay("week{at}", "single", 2, 5 + at % 5)))
+  stays.append(List.filled_by(5, at => stay("night{at}", "single", 2, 3)))
+  var rng = random.new(u32(each(0..3)))
+  rng.shuffle(edit stays)
+  offer = Offer { room_type: "double", spare: [spare(20, 2, each(2, 9), 100)] }
+  room_types = [rooms("single", 65, closures: [closed(20, 2, 2)])]
+  situation = Situation {
+    ..hotel_with(room_types, stays, [Hotel { name: "Inn", offers: [offer] }]),
+    return_cost: 25,
+  }
+
+  found = placements_with_returns(situation)
+  expect not found.has(no_room) and found.count(is_housed) == 45
+  expect found.count(each => each == back_on(3, "single")) == 15
 }
 
 test "guests are housed by their party's highest rank, and then by its last departure" {
