@@ -140,9 +140,22 @@ pub fn Board.play(edit self, problem: Problem, move: Move) {
     :shift(booking, choice) => @choose(problem, booking, choice)
     :send(group, site) => for member in problem.groups[group].members {
       if @choice_of(problem, member).site == site { continue }
-      @choose(problem, member, problem.bookings[member].first_choice_at(site))
+      first = problem.bookings[member].first_choice_at(site)
+      choice = if site is :returning(_, _) { @in_same_room(problem, member, first) } else { first }
+      @choose(problem, member, choice)
     }
   }
+}
+
+// A guest who only changes their return keeps their nearby room if they can, since a party may have
+// been hard to fit in.
+fn Board.in_same_room(self, problem: Problem, at: Int, first: Int) -> Int {
+  present = @choice_of(problem, at)
+  if not present.site.is_away() { return first }
+  (_, end) = problem.bookings[at].choices_beside(first)
+  first
+    + (problem.bookings[at].choices[first..end].find_where(each => each.pool == present.pool)
+      else 0)
 }
 
 pub fn Board.choose(edit self, problem: Problem, booking: Int, choice: Int) {

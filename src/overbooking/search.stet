@@ -177,7 +177,10 @@ fn precedence(problem: Problem, group: Int) -> (Int, Int) {
 
 // Brings guests into a hotel, if moves between that hotel's room types can make room for them.
 fn Search.fit_in(edit self, problem: Problem, arrival: Move) -> Bool {
-  if @has_returns { return @try_opening(problem, [arrival], fitting_in_again) }
+  // A party may only fit in one mix of a hotel's room types, and its returns haven't been tried
+  // yet.
+  is_new = arrival is :send(group, :returning(_, _)) and problem.groups[group].members.size > 1
+  if @has_returns and not is_new { return @try_opening(problem, [arrival], fitting_in_again) }
   match chains.try_opening(problem, edit @board, [arrival], keeping_a_guest) {
     :improved => true
     :hopeless => false

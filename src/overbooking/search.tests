@@ -143,11 +143,14 @@ test "the limited search nearly always finds the best plan" {
   expect worse.size <= 2
 }
 
-fn placements_with_returns(situation: Situation) -> List<Itinerary> {
+fn placements_with_returns(
+  situation: Situation,
+  max_work: Int = usual_max_work,
+) -> List<Itinerary> {
   whole_stays = Problem(Situation { ..situation, return_cost: none })
   problem = Problem(situation)
-  var search = limited_search(whole_stays).with_returns(whole_stays, problem)
-  search.add_returns(problem, usual_max_work / share_for_returns)
+  var search = limited_search(whole_stays, max_work).with_returns(whole_stays, problem)
+  search.add_returns(problem, max_work / share_for_returns)
   explain.itineraries(situation, problem, search.board)
 }
 
@@ -168,6 +171,25 @@ test "the limited search nearly always finds the best plan with returns" {
 
   expect with_a_return >= 15
   expect worse.size <= 3
+}
+
+// The party's own rooms open on day 7, for the last night of its longest stays.
+test "a party that just fits nearby until its rooms open goes there, and returns" {
+  set_time_limit(120s)
+  (seed, may_stay_away, max_work) = (each(0..60), each(false, true), each(usual_max_work, 0))
+  var situation = stranded_party(u32(seed), 10 + seed)
+  size = u32(situation.stays.size)
+  situation.room_types = [rooms("single", size, closures: [closed(size, 1, 6)])]
+  situation.return_cost = 0
+  for edit offer in situation.nearby[0].offers {
+    for edit nights in offer.spare { nights.price_per_night = 80 }
+    if not may_stay_away { offer.spare.retain(nights => nights.last_night < day(7)) }
+  }
+
+  for at, found in placements_with_returns(situation, max_work) {
+    expect found.placement is :relocated(_)
+    expect found.back?.date == if day(7) < situation.stays[at].departure { day(7) } else { none }
+  }
 }
 
 test "the limited search sends the guests whom a return suits, in place of shorter stays" {
