@@ -310,6 +310,31 @@ fn offers_to_all(
 // Whether somebody is unresolved who would fit if the guests of lower rank were turned out: all of
 // them, or all but the upgraded ones who have checked in, and so would hold another room.
 pub fn ignores_rank(situation: Situation, placed: [Itinerary]) -> Bool {
+  is_helped_by_clearing(situation, placed, (cleared, at) => offers_to(situation, cleared, at))
+}
+
+// The same, for a guest with no party who would fit by returning.
+pub fn ignores_rank_in_returns(situation: Situation, placed: [Itinerary]) -> Bool {
+  is_helped_by_clearing(situation, placed, (cleared, at) => returns_for(situation, cleared, at))
+}
+
+// The plans in which a guest with no party has one of their returns. They may not be possible.
+fn returns_for(situation: Situation, placed: [Itinerary], at: Int) -> List<List<Itinerary>> {
+  if situation.stays[at].party is not none { return [] }
+  options(situation, situation.stays[at])
+    .filter(option => option.0.back is not none)
+    .map(option => {
+      var changed = copy placed
+      changed[at] = option.0
+      changed
+    })
+}
+
+fn is_helped_by_clearing(
+  situation: Situation,
+  placed: [Itinerary],
+  offers: fn([Itinerary], Int) -> List<List<Itinerary>>,
+) -> Bool {
   standings = positions(situation).map(at => {
     top_standing(
       situation,
@@ -325,7 +350,7 @@ pub fn ignores_rank(situation: Situation, placed: [Itinerary]) -> Bool {
         if standings[other] < standings[at] { cleared[other] = no_room }
       }
 
-      if offers_to(situation, cleared, at).any(plan => is_possible(situation, plan)) { return true }
+      if offers(cleared, at).any(plan => is_possible(situation, plan)) { return true }
     }
   }
 
@@ -373,13 +398,11 @@ fn changes_one_room(before: Itinerary, after: Itinerary) -> Bool {
 // less.
 pub fn overlooks_a_return(situation: Situation, placed: [Itinerary]) -> Bool {
   for at, stay in situation.stays {
-    if stay.party is not none or placed[at].placement is :housed(_) { continue }
+    if placed[at].placement is :housed(_) { continue }
     cost = cents_for(situation, stay, placed[at])
-    for (offered, cents) in options(situation, stay) {
-      if offered.back is none or (placed[at] != no_room and cost <= cents) { continue }
-      var changed = copy placed
-      changed[at] = offered
-      if is_possible(situation, changed) { return true }
+    for plan in returns_for(situation, placed, at) {
+      is_better = placed[at] == no_room or cents_for(situation, stay, plan[at]) < cost
+      if is_better and is_possible(situation, plan) { return true }
     }
   }
 

@@ -2,7 +2,7 @@
 // but these are always tried in full, since the audit refuses a plan that leaves one of them open.
 import ./board { Board, Move, turning_out }
 import ./harm { Harm }
-import ./problem { Group, Problem }
+import ./problem { Booking, Choice, Group, Problem }
 import ./ranks { Clearing }
 
 // Returns whether it has lessened the harm.
@@ -45,7 +45,9 @@ pub fn take_free_rooms(problem: Problem, edit board: Board, group: Group) {
 fn remedy(problem: Problem, edit board: Board, group_ranks: [Int], group: Group) {
   unresolved = group.members.filter(member => board.is_unresolved(problem, member))
   highest = unresolved.map(member => problem.bookings[member].rank).min()
-  for choices in ways_back(problem, group, not unresolved.is_empty()) {
+  var ways = ways_back(problem, group, not unresolved.is_empty())
+  if not unresolved.is_empty() { ways.append(ways_to_return(problem, group)) }
+  for choices in ways {
     for at, member in group.members { board.choose(problem, member, choices[at]) }
     if board.overfull.is_empty()
         or move_one_aside(problem, edit board)
@@ -79,6 +81,34 @@ fn ways_back(problem: Problem, group: Group, may_be_nearby: Bool) -> List<List<I
   ways
 }
 
+// Each date and pair of rooms that the member who stays longest could return with. The others have
+// the same rooms if they can.
+fn ways_to_return(problem: Problem, group: Group) -> List<List<Int>> {
+  longest = problem.bookings[
+    group.members.max_by(member => problem.bookings[member].end_period)
+      else panic("a group has a member")
+  ]
+  var ways = List<List<Int>>()
+  for site in group.sites {
+    if site is not :returning(_, _) { continue }
+    (first, end) = longest.choices_beside(longest.first_choice_at(site))
+    for wanted in longest.choices[first..end] {
+      ways.push(group.members.map(member => choice_like(problem.bookings[member], wanted)))
+    }
+  }
+
+  ways
+}
+
+fn choice_like(booking: Booking, wanted: Choice) -> Int {
+  (first, end) = booking.choices_beside(booking.first_choice_at(wanted.site))
+  same = booking.choices[first..end].find_where(choice => {
+    choice.pool == wanted.pool and (choice.back is none or choice.back?.pool == wanted.back?.pool)
+  })
+
+  first + (same else 0)
+}
+
 // Gives one booking another room, if that makes everybody fit and leaves the harm less than it was.
 fn move_one_aside(problem: Problem, edit board: Board) -> Bool {
   if board.overfull.any(cell => board.free[cell] < -1) { return false }
@@ -86,6 +116,13 @@ fn move_one_aside(problem: Problem, edit board: Board) -> Bool {
   for occupant in board.occupants(problem, board.overfull[0]) {
     booking = problem.bookings[occupant]
     site = board.choice_of(problem, occupant).site
+
+    // A guest who may return has too many choices to try in vain.
+    if booking.may_return
+        and not board.overfull.all(cell => board.sleeps_in(problem, occupant, cell)) {
+      continue
+    }
+
     is_alone = problem.groups[booking.group].members.size == 1
     for at, choice in booking.choices {
       if choice.site is :nowhere or (choice.site != site and not is_alone) { continue }
