@@ -153,6 +153,51 @@ def occupied_rooms_are_held_when_most_of_the_hotel_closes():
     assert sum(stay["checked_in"] for stay in unresolved) >= 10
 
 
+def returning(plan):
+    return [outcome for outcome in plan["outcomes"] if "back" in outcome]
+
+
+def returns_give_beds_when_the_inns_only_have_the_short_nights():
+    situation = full_hotel(rooms=200, nights=14, undersold_share=0.1)
+    situation["room_types"][0]["closures"] = [
+        {"rooms": 30, "first_night": day(3), "last_night": day(5)}
+    ]
+    for hotel in situation["nearby"]:
+        hotel["offers"][0]["spare"][0].update(first_night=day(3), last_night=day(5))
+    for stay in situation["stays"][::7]:
+        stay["no_return"] = True
+
+    assert with_status(situation, checked_plan(situation, exit_code=1), "unresolved")
+    situation["return_cost"] = 25
+    plan = checked_plan(situation)
+    recount.check_table(situation, plan, run(situation))
+    assert len(returning(plan)) >= 10
+
+
+def returns_make_one_short_night_cheaper():
+    situation = full_hotel(rooms=300, nights=14, undersold_share=0)
+    situation["room_types"][0]["closures"] = [
+        {"rooms": 25, "first_night": day(4), "last_night": day(4)}
+    ]
+    situation["return_cost"] = 5
+    situation["nearby"][0]["offers"][0]["spare"][0]["price_per_night"] = 90
+    plan = checked_plan(situation)
+    assert [stay["priority"] for stay in with_status(situation, plan, "relocated")] == [0] * 25
+
+    # Enough guests of low priority arrive on that night, so nobody has to be away for another.
+    assert plan["total_cost"] <= 25 * (90 + 5)
+
+
+def a_conference_returns_as_one_party():
+    situation = conference(rooms_nearby=300)
+    del situation["nearby"][0]
+    situation["return_cost"] = 25
+    plan = checked_plan(situation)
+    assert [each["back"]["date"] for each in returning(plan)] == [
+        day(7) for stay in situation["stays"] if stay["party"] and stay["departure"] > day(7)
+    ]
+
+
 chains_of_upgrades_keep_everybody()
 small_hotels_with_no_room_to_spare_keep_everybody()
 a_closed_floor_moves_guests_of_low_priority_and_no_more_than_it_must()
@@ -160,3 +205,6 @@ a_conference_moves_as_one_party()
 a_conference_that_fits_in_no_hotel_loses_just_the_rooms_that_close()
 with_too_few_rooms_nearby_the_lowest_ranks_go_without()
 occupied_rooms_are_held_when_most_of_the_hotel_closes()
+returns_give_beds_when_the_inns_only_have_the_short_nights()
+returns_make_one_short_night_cheaper()
+a_conference_returns_as_one_party()

@@ -36,13 +36,17 @@ def rooms_and_prices(situation):
     return rooms, prices
 
 
-def cells(situation, stay, placement=None):
-    """The rooms that a stay takes in a placement, or as it was booked."""
-    placement = placement or {"status": "housed", "room_type": stay["room_type"]}
+def cells(situation, stay, outcome=None):
+    """The rooms that a stay takes in an outcome, or as it was booked."""
+    outcome = outcome or {"placement": {"status": "housed", "room_type": stay["room_type"]}}
+    placement, back = outcome["placement"], outcome.get("back")
     if placement["status"] == "unresolved":
         return []
     room = placement.get("hotel"), placement["room_type"]
-    return [(*room, night) for night in nights_left(situation, stay)]
+    return [
+        (None, back["room_type"], night) if back and back["date"] <= night else (*room, night)
+        for night in nights_left(situation, stay)
+    ]
 
 
 def has_checked_into(stay, cell):
@@ -56,19 +60,45 @@ def companions(situation, stay):
     return [stay] if not party or any(each["checked_in"] for each in party) else party
 
 
-def cost_of(situation, prices, stay, placement):
-    taken = cells(situation, stay, placement)
-    if placement["status"] != "housed":
-        return sum(prices[cell] for cell in taken)
+def prices_here(situation, stay):
+    """The nightly price of each room type that a guest is permitted here."""
     [booked] = [each for each in situation["room_types"] if each["name"] == stay["room_type"]]
-    [upgrade] = [each for each in booked["upgrades"] if each["to"] == placement["room_type"]]
-    return upgrade["cost_per_night"] * len(taken)
+    return {booked["name"]: 0} | {each["to"]: each["cost_per_night"] for each in booked["upgrades"]}
+
+
+def cost_of(situation, prices, stay, outcome):
+    here = prices_here(situation, stay)
+    nightly = [prices[cell] if cell[0] else here[cell[1]] for cell in cells(situation, stay, outcome)]
+    return sum(nightly) + (situation["return_cost"] if "back" in outcome else 0)
+
+
+def returns_of(situation, stay):
+    """Each outcome in which a guest would return, whether or not there's room."""
+    if "return_cost" not in situation or stay["checked_in"] or stay.get("no_return"):
+        return []
+
+    def suits(room):
+        return room.get("accessible") or not stay.get("needs_accessible")
+
+    here = prices_here(situation, stay)
+    return [
+        {
+            "placement": {"status": "relocated", "hotel": hotel["name"], "room_type": offer["room_type"]},
+            "back": {"date": date, "room_type": room_type["name"]},
+        }
+        for hotel in situation["nearby"]
+        for offer in hotel["offers"]
+        if suits(offer) and stay["room_type"] in offer.get("replaces", here)
+        for room_type in situation["room_types"]
+        if suits(room_type) and room_type["name"] in here
+        for date in nights_left(situation, stay)[1:]
+    ]
 
 
 def check_plan(situation, plan):
     stays, outcomes = situation["stays"], plan["outcomes"]
     assert [each["booking"] for each in outcomes] == [stay["id"] for stay in stays]
-    placed = {each["booking"]: each["placement"] for each in outcomes}
+    placed = {each["booking"]: each for each in outcomes}
     booked = {stay["id"]: cells(situation, stay) for stay in stays}
     rooms, prices = rooms_and_prices(situation)
     sold = collections.Counter(cell for each in booked.values() for cell in each)
@@ -80,13 +110,28 @@ def check_plan(situation, plan):
     # An unresolved guest who has checked in holds a room, against all who didn't check into its type.
     held, has_newcomer = collections.Counter(), set()
     for stay in stays:
-        placement = placed[stay["id"]]
-        if stay["checked_in"] and placement["status"] == "unresolved":
+        outcome = placed[stay["id"]]
+        if stay["checked_in"] and outcome["placement"]["status"] == "unresolved":
             held.update(booked[stay["id"]])
         has_newcomer.update(
-            cell for cell in cells(situation, stay, placement) if not has_checked_into(stay, cell)
+            cell for cell in cells(situation, stay, outcome) if not has_checked_into(stay, cell)
         )
     assert all(taken[cell] + held[cell] <= rooms[cell] for cell in has_newcomer)
+
+    hotels = collections.defaultdict(set)
+    for stay, outcome in zip(stays, outcomes):
+        own = cells(situation, stay, outcome)
+        if "back" in outcome:
+            assert {key: outcome[key] for key in ("placement", "back")} in returns_of(situation, stay), outcome
+        if stay["party"]:
+            for hotel, _, night in own:
+                hotels[stay["party"], night].add(hotel)
+        elif outcome["placement"]["status"] != "housed":
+            for offered in returns_of(situation, stay):
+                needed = set(cells(situation, stay, offered)) - set(own)
+                if all(taken[cell] + held[cell] < rooms[cell] for cell in needed):
+                    assert own and outcome["change"]["cost"] <= cost_of(situation, prices, stay, offered), outcome
+    assert all(len(each) == 1 for each in hotels.values())
 
     total = 0
     for stay, outcome in zip(stays, outcomes):
@@ -96,13 +141,14 @@ def check_plan(situation, plan):
         if is_as_booked:
             continue
 
-        assert change["cost"] == cost_of(situation, prices, stay, placement), outcome
+        assert change["cost"] == cost_of(situation, prices, stay, outcome), outcome
         total += change["cost"]
         returning = companions(situation, stay) if placement["status"] == "relocated" else [stay]
-        assert len({placed[each["id"]].get("hotel") for each in returning}) == 1, outcome
+        assert len({placed[each["id"]]["placement"].get("hotel") for each in returning}) == 1, outcome
 
         named = None, change["full_room_type"], change["night"]
         needed = sum(named in booked[each["id"]] for each in returning)
+        needed -= sum(named in cells(situation, each, placed[each["id"]]) for each in returning)
         if not has_checked_into(stay, named) or (placement["status"] == "housed" and named in has_newcomer):
             needed += held[named]
         assert taken[named] + needed > rooms[named], outcome
@@ -132,13 +178,17 @@ def check_table(situation, plan, text):
         if change:
             upgraded += placement["status"] == "housed"
             now = destinations[placement["status"]].format(**placement)
+            if "back" in outcome:
+                now += ", back {date} in {room_type}".format(**outcome["back"])
             why = reasons[change["cause"]].format(change["full_room_type"])
             rows.append([stay["id"], stay["room_type"], now, str(change["cost"]), change["night"], why])
 
     table, totals = text.split("\n\n")
     assert [re.split(" {2,}", line) for line in table.splitlines()[1:]] == rows
     count = collections.Counter(each["placement"]["status"] for each in plan["outcomes"])
+    backs = sum("back" in each for each in plan["outcomes"])
+    returning = f" ({backs} returning)" if backs else ""
     assert totals.splitlines()[0] == (
-        f"{count['housed']} housed ({upgraded} upgraded), {count['relocated']} relocated, "
+        f"{count['housed']} housed ({upgraded} upgraded), {count['relocated']} relocated{returning}, "
         f"{count['unresolved']} unresolved. Total cost: {plan['total_cost']}"
     )
