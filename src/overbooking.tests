@@ -1,3 +1,4 @@
+import time { Date }
 import ./overbooking/samples { closed, day, hotel_with, inn, rooms, spare, stay, upgrade }
 import ./overbooking/situation { Hotel, Offer, RoomType, Stay }
 
@@ -114,6 +115,18 @@ test "a stay of thousands of years is planned like any other" {
   room_types = [rooms("single", 1, [upgrade("suite", 1)], [closed(1, 9, 9)]), rooms("suite", 1)]
   expect changes(hotel_with(room_types, [stay("a", "single", 1, 2_900_001)]))
     == ["a suite 2900000.00: 9 single oversold"]
+}
+
+test "a closure or a spare room may last until the end of the calendar" {
+  last_night = Date.of(9999, 12, 31) else panic("that's a date")
+  var situation = hotel_with(
+    [rooms("single", 1, closures: [closed(1, 2, 2)])],
+    [stay("a", "single", 1, 3)],
+    [inn("Inn", 1, 10)],
+  )
+  situation.room_types[0].closures[0].last_night = last_night
+  situation.nearby[0].offers[0].spare[0].last_night = last_night
+  expect changes(situation) == ["a Inn/double 20.00: 2 single oversold"]
 }
 
 test "a chain of upgrades runs through any number of room types" {

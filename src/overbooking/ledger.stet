@@ -322,7 +322,7 @@ fn turning_nights(situation: Situation, placed: [Itinerary]) -> List<Int> {
   today = situation.today.day_number()
   closures = situation.room_types.flat_map(room_type => room_type.closures)
   spares = situation.nearby.flat_map(hotel => hotel.offers).flat_map(offer => offer.spare)
-  nights = [today]
+  nights: List<Int> = [today]
     + situation.stays.map(stay => stay.arrival.day_number())
     + situation.stays.map(stay => stay.departure.day_number())
     + closures.map(closure => closure.first_night.day_number())
