@@ -395,3 +395,34 @@ test "a party is only relocated at the cost of a guest who ranks below its unres
   expect outcomes.filter(each => each.placement is :unresolved).map(each => each.booking)
     == [expected]
 }
+
+test "every plan with returns is ruled out when a few of many long stays have to move" {
+  stays = List.filled_by(12, at => stay("g{at}", "single", 1, 5 + at))
+  room_types = [rooms("single", 12, closures: [closed(4, 1, 1)])]
+  situation = hotel_with(room_types, stays, [inn("Inn", 2, 100), inn("Lodge", 9, 120)])
+  plan = resolve(Situation { ..situation, return_cost: 25 })
+  expect plan.is_surely_best and plan.total_cost == 2 * 125 + 2 * 145
+}
+
+test "at the same cost a guest stays away, or else returns as early as they can" {
+  (return_cost, expected): (Price, Back?) =
+    each((150, none), (149.99, Back { date: day(2), room_type: "suite" }))
+
+  // Coming back on day 2 to a suite costs as much as on day 3 to a single.
+  room_types = [
+    rooms("single", 1, [upgrade("suite", 25)], [closed(1, 1, 2)]),
+    rooms("suite", 1, closures: [closed(1, 1, 1)]),
+  ]
+
+  situation = hotel_with(room_types, [stay("a", "single", 1, 5)], [inn("Inn", 1, 75)])
+  expect resolve(Situation { ..situation, return_cost }).outcomes[0].back == expected
+}
+
+test "a guest may return after thousands of years" {
+  room_types = [rooms("single", 1, closures: [closed(1, 9, 1_000_000)])]
+  spare_rooms = Offer { room_type: "double", spare: [spare(1, 1, 2_900_000, 1)] }
+  stays = [stay("a", "single", 1, 2_900_001)]
+  situation = hotel_with(room_types, stays, [Hotel { name: "Inn", offers: [spare_rooms] }])
+  plan = resolve(Situation { ..situation, return_cost: 5 })
+  expect plan.outcomes[0].back?.date == day(1_000_001) and plan.total_cost == 1_000_005
+}

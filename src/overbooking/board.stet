@@ -75,12 +75,6 @@ pub fn Board.has_room_for(self, problem: Problem, at: Int, choice: Int) -> Bool 
   true
 }
 
-pub fn Board.sleeps_in(self, problem: Problem, at: Int, cell: Int) -> Bool {
-  booking = problem.bookings[at]
-  booking.first_period <= problem.period_of(cell) < booking.end_period
-    and @choice_of(problem, at).takes(problem, cell)
-}
-
 // The bookings that could make room in a cell by leaving it. That includes its holders, unless the
 // residents who are housed overfill it by themselves.
 pub fn Board.occupants(self, problem: Problem, cell: Int) -> List<Int> {

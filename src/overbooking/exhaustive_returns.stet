@@ -8,7 +8,7 @@ import ./harm { Harm }
 import ./problem { Choice, Problem, Site }
 
 // The search gives up after looking at this many bookings, or at this many decisions in one plan.
-const max_work = 5_000_000
+const max_work = 25_000_000
 const max_decisions = 1000
 
 // The cells that a booking has been decided to leave, and to keep.
@@ -99,6 +99,9 @@ fn Search.settle(edit self, problem: Problem, edit board: Board, group: Int) -> 
     for at, member in members { harm.add(problem, problem.bookings[member], choices[at], 1) }
     if best is some((_, least)) and not harm.is_less_than(least) { continue }
     best = (choices, harm)
+
+    // Nothing nearby beats a room here for each member.
+    if site is :here and not harm.has_losses() { break }
   }
 
   (choices, _) = best else return false

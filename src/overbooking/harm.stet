@@ -64,6 +64,8 @@ fn Harm.add_loss(edit self, tier: Int, count: Int) {
   if @losses[at].count == 0 { _ = @losses.remove(at) }
 }
 
+pub fn Harm.has_losses(self) -> Bool { not @losses.is_empty() }
+
 pub fn Harm.is_less_than(self, other: Harm) -> Bool {
   for at, loss in @losses {
     rival = other.losses.get(at) else return loss.count < 0

@@ -134,7 +134,10 @@ pub fn Problem.new(situation: Situation) -> Problem {
 
   problem.add_bookings(situation, offers)
   if situation.return_cost is some(cost) {
-    for group in 0..problem.groups.size { problem.add_returns(situation, offers, group, cost) }
+    for group in 0..problem.groups.size {
+      problem.add_returns(situation, offers, group, cost)
+      problem.drop_small_sites(group)
+    }
   }
 
   problem.find_parties(situation)
@@ -385,4 +388,38 @@ fn Problem.returns_of(
 fn Problem.prolonged(self, offers: [Offer], choice: Choice, period: Int) -> Choice? {
   offer = offers[(try choice.pool) - (@pools.size - offers.size)]
   Choice { ..choice, cents: choice.cents + try cost_of(offer, @periods[period..period + 1]) }
+}
+
+// The search takes long to give up on a hotel that's too small for a large party, and it would do
+// so for each return date. Without returns it still tries, since its limits count that work.
+fn Problem.drop_small_sites(edit self, group: Int) {
+  if @groups[group].members.size == 1 { return }
+  var present = List.filled(@periods.size, 0)
+  for member in @groups[group].members {
+    booking = @bookings[member]
+    for period in booking.first_period..booking.end_period { present[period] += 1 }
+  }
+
+  sites = @groups[group].sites.filter(site => match site {
+    :here | :nowhere => true
+    :nearby(hotel) => @could_hold(hotel, present)
+    :returning(hotel, period) => @could_hold(hotel, present[..period])
+  })
+
+  @groups[group].sites = sites
+}
+
+// Whether an empty nearby hotel has a room for this many guests in each of the first periods.
+fn Problem.could_hold(self, hotel: Int, guests: [Int]) -> Bool {
+  for period, count in guests {
+    if count == 0 { continue }
+    var rooms = 0
+    for at, pool in @pools {
+      if pool.site == :nearby(hotel) { rooms += @rooms[@cell(at, period)] }
+    }
+
+    if rooms < count { return false }
+  }
+
+  true
 }

@@ -103,3 +103,15 @@ test "a party returns after each first night, and not while a member who won't h
   expected: List<Int> = if no_return { [5] } else { [3, 5] }
   expect dates == expected.map(day)
 }
+
+test "a party only returns from a hotel that could hold all who are away" {
+  stays = [stay("a", "single", 1, 6, party: "p"), stay("b", "single", 1, 6, party: "p")]
+  offer = Offer {
+    room_type: "twin",
+    spare: [spare(2, 1, 2, 80), spare(1, 3, 3, 80), spare(2, 4, 9, 80)],
+  }
+
+  situation = hotel_with([rooms("single", 0)], stays, [Hotel { name: "Inn", offers: [offer] }])
+  expect Problem(Situation { ..situation, return_cost: 0 }).groups[0].sites
+    == [:here, :returning(0, 1), :returning(0, 2), :nowhere]
+}

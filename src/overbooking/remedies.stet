@@ -46,11 +46,12 @@ fn remedy(problem: Problem, edit board: Board, group_ranks: [Int], group: Group)
   unresolved = group.members.filter(member => board.is_unresolved(problem, member))
   highest = unresolved.map(member => problem.bookings[member].rank).min()
   var ways = ways_back(problem, group, not unresolved.is_empty())
+  whole_stays = ways.size
   if not unresolved.is_empty() { ways.append(ways_to_return(problem, group)) }
-  for choices in ways {
+  for way, choices in ways {
     for at, member in group.members { board.choose(problem, member, choices[at]) }
     if board.overfull.is_empty()
-        or move_one_aside(problem, edit board)
+        or (way < whole_stays and move_one_aside(problem, edit board))
         or (highest is some(rank)
           and Clearing.all.any(
             clearing => turn_out_lower_ranks(problem, edit board, group_ranks, rank, clearing)
@@ -116,16 +117,17 @@ fn move_one_aside(problem: Problem, edit board: Board) -> Bool {
   for occupant in board.occupants(problem, board.overfull[0]) {
     booking = problem.bookings[occupant]
     site = board.choice_of(problem, occupant).site
-
-    // A guest who may return has too many choices to try in vain.
-    if booking.may_return
-        and not board.overfull.all(cell => board.sleeps_in(problem, occupant, cell)) {
-      continue
-    }
-
     is_alone = problem.groups[booking.group].members.size == 1
     for at, choice in booking.choices {
       if choice.site is :nowhere or (choice.site != site and not is_alone) { continue }
+
+      // There are too many returns to play each in vain.
+      if choice.back is not none
+          and (choice.takes(problem, board.overfull[0])
+            or not board.has_room_for(problem, occupant, at)) {
+        continue
+      }
+
       board.choose(problem, occupant, at)
       if board.overfull.is_empty() and board.harm.is_less_than(Harm.zero()) { return true }
       board.undo_to(problem, mark)
