@@ -94,3 +94,38 @@ pub proof fn no_free_room_is_withheld(situation: Situation, plan: Plan, at: Int,
   no_room_is_overfilled(situation, plan)
   needless.finds_no_free_room(situation, placed, at, room)
 }
+
+// A guest who isn't unresolved has a room on every night, and once it's here, it stays that room.
+pub proof fn nobody_is_sent_away_midway(
+  situation: Situation,
+  plan: Plan,
+  at: Int,
+  night: Int,
+  later: Int,
+) {
+  require is_sound(situation, plan), 0 <= at < situation.stays.size, night <= later
+
+  spec own = itinerary_of(plan.outcomes[at])
+  claim (own.on(night) is :unresolved) == (plan.outcomes[at].placement is :unresolved)
+  claim if own.on(night) is :housed(_) { own.on(later) == own.on(night) }
+}
+
+// On any night, the members of a party who have a room are all in one hotel.
+pub proof fn no_party_sleeps_apart(
+  situation: Situation,
+  plan: Plan,
+  at: Int,
+  other: Int,
+  night: Int,
+) {
+  require is_sound(situation, plan)
+  require 0 <= at < situation.stays.size, 0 <= other < situation.stays.size
+  require situation.stays[at].party is not none,
+    situation.stays[at].party == situation.stays[other].party
+  require needs_room(situation, situation.stays[at], night)
+  require needs_room(situation, situation.stays[other], night)
+  claim if itinerary_of(plan.outcomes[at]).on(night) is :relocated(room) {
+    itinerary_of(plan.outcomes[other]).on(night) is :relocated(other_room)
+      and other_room.hotel == room.hotel
+  }
+}
