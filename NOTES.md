@@ -29,6 +29,7 @@
 - A guest who has checked in may be upgraded, since their own floor may be the one that closes. They're only unresolved if the guests who have checked in don't fit even by themselves.
 - Priority outweighs numbers: any number of guests move before one of higher priority does. But anybody who may be relocated is, if that saves another guest from having no room at all.
 - A booking that doesn't return has one room type in one hotel for all the nights that it has left.
+- In rules 7 and 8, the room that a guest might have had is one for their whole stay. But an unresolved guest with no party also gets a return that fits once the guests of lower rank give up their rooms.
 - The nights away come first, even if the short night is late in the stay. A guest who returns is an arrival on that date, so they can't have a held room.
 - A party is only relocated at another guest's expense if that leaves fewer unresolved by rank, or as many and fewer parties divided. So its lowest member may be unresolved while a guest of higher rank has one of the nearby rooms that the party would need.
 - A checked-in guest may be upgraded although they could have a holder's room, if that gives an arrival a room. Every checked-in guest of the type, housed or holding, counts before an arrival gets one. That upgrade names a night that's only short with the held room counted.

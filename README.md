@@ -22,16 +22,33 @@ The input is JSON, as in [the example](examples/floor-closure.json). Fields in b
 
 | Object | Fields |
 |-|-|
-| the whole | `today` (the first night to plan), `room_types`, `stays`, [`nearby`] |
+| the whole | `today` (the first night to plan), `room_types`, `stays`, [`nearby`], [`return_cost`] |
 | a room type | `name`, `rooms`, [`accessible`], [`closures`], [`upgrades`] |
 | a closure | `rooms`, `first_night`, `last_night` |
 | an upgrade | `to`, [`cost_per_night`] |
-| a stay, for one room | `id`, `room_type`, `arrival`, `departure`, [`priority`] (higher is moved later, 0 by default), [`party`], [`checked_in`], [`needs_accessible`] |
+| a stay, for one room | `id`, `room_type`, `arrival`, `departure`, [`priority`] (higher is moved later, 0 by default), [`party`], [`checked_in`], [`needs_accessible`], [`no_return`] |
 | a nearby hotel | `name`, `offers` |
 | an offer | `room_type`, `spare`, [`accessible`], [`replaces`] (which of our room types, all by default) |
 | spare rooms | `rooms`, `first_night`, `last_night`, `price_per_night` |
 
 Once a member of a party has checked in, nobody in that party is relocated, whatever their dates. To free a later arrival to go nearby, leave out its `party`.
+
+## Bringing a guest back
+
+Give `return_cost`, the price of fetching one booking back, and a relocated guest may spend just their first nights nearby. They have all the rest here, in the type that they booked or a permitted upgrade. It may be 0, and without it nobody returns. A stay with `"no_return": true` never does.
+
+    tmp/overbooked examples/one-short-night.json
+
+```text
+Booking  Booked    Now                                                       Cost  Forced by   Why
+Abara    standard  relocated to Inn (double), back 2027-03-02 in standard  125.00  2027-03-01  standard is oversold
+
+2 housed (0 upgraded), 1 relocated (1 returning), 0 unresolved. Total cost: 125.00
+```
+
+In [that example](examples/one-short-night.json), Abara's week costs one night at the inn and the return. The date is their first night here. With `--json`, the placement is `relocated`, followed by `"back": {"date": "2027-03-02", "room_type": "standard"}`, and the library's Outcome has the same `back`.
+
+A party returns on one date, after every member's first night. Members who leave by then just stay nearby, and all the others return. So it can't return while a `no_return` member has a night left.
 
 ## The library
 
@@ -45,12 +62,15 @@ Guests are ranked by whether they've checked in, then by whether they need an ac
 
 1. The fewest unresolved bookings of the highest rank, then of the next rank, and so on. Each member of a party counts at their own rank.
 2. The fewest parties that are partly housed and partly unresolved.
-3. The fewest relocated bookings, by rank in the same way.
+3. The fewest relocated bookings, by rank in the same way. A guest who returns counts as one.
 4. The fewest upgrades of guests who have checked in, since they'd have to repack.
 5. The lowest cost.
-6. The fewest upgrades, given to the guests of highest priority.
+6. The fewest returning bookings, and then the fewest nights away among them.
+7. The fewest upgrades, given to the guests of highest priority. Returning to an upgrade counts as one.
 
 If only a few guests have to move, it rules out every better plan. Otherwise its search is limited, and the output says so (`is_surely_best` is false): a better plan may exist, even one that moves fewer guests, though never by one of the simple moves below. With a floor closed, 200 rooms over two weeks take a few seconds, 500 rooms over a month about ten, and 3,000 rooms over a week about half a minute. Closures that move from one room type to the next are much slower, and can take 500 rooms three to five minutes. A hotel that has to hold rooms or divide parties can take several times as long as one that doesn't.
+
+Returns are tried after the plan without them is finished, and only changes that improve it are kept. That adds up to about ten seconds to the times above, and more if stays last for months.
 
 ## What's proved, and what's tested
 
@@ -58,29 +78,35 @@ The rules below are **checked on every call**, at every size. It's proved that `
 
 Rooms and guests:
 
-- No room type, here or nearby, holds more bookings than it has rooms open or spare, on any night from `today` on.
+- No room type, here or nearby, holds more bookings than it has rooms open or spare, on any night from `today` on. A guest who returns counts nearby before the date, and here from it on.
 - A guest who has checked in is never relocated.
 - A guest who has checked in but is unresolved *holds* a room of the type that they booked, on every night that they have left. Only another checked-in guest who booked that type may be housed in their place. Anybody else gets the type only if a room is open beyond those that are taken or held. Below, a room that's held isn't free, and giving it away counts as overfilling its type.
 - A guest who needs an accessible room is never given another kind.
 - Every booking appears exactly once, as housed, relocated or unresolved.
 - If one member of a party is relocated, all who have a night left go to the same hotel.
 - A guest only gets the type that they booked, a permitted upgrade, or a nearby room that may replace it.
+- A guest who isn't unresolved has one room on each night that they have left, and is never sent away after a night here.
+- A guest only returns if `return_cost` is given and they don't have `no_return`. They have at least one night on each side of the date, and the rules above hold for both rooms.
+- A party returns on one date, after each member's first night, with all who haven't left by then. On any night, the members who have a room are all in one hotel.
 
 The changes:
 
 - A booking has a change exactly if it isn't housed in the type that was booked.
-- Each cost is the listed price for the nights that are left, or nothing if the booking is unresolved. `total_cost` is their sum.
+- Each cost is the listed price for the nights that are left, or nothing if the booking is unresolved. For a return it's the nearby price for the nights away, `return_cost`, and any upgrade's price for the nights here. `total_cost` is their sum.
 - Taking a change back would overfill the room type that it names, on the night that it names. A party that was relocated is taken back together, and anybody else alone.
 - If the cause is `oversold` or `chain`, those are the guest's own type and night, and it's `oversold` exactly if more of that type were sold than are open. If it's `party`, the guest is relocated, and they're another member's.
 
 Who moves:
 
 - If everybody fits in the room that they booked, nobody moves.
-- Nobody is relocated if a room that they may have is free here for their whole stay, or would be once **one** other booking had moved. That booking may take another permitted room here. If it has no party and is of lower rank, it may also go nearby.
+- Nobody is relocated if a room that they may have is free here for their whole stay, or would be once **one** other booking had moved. That booking may take another permitted room here. If it has no party and is of lower rank, it may also go nearby. If it returns, it may change the room on one side of its return, or stay away altogether if it has no party.
 - Nobody, in a party or not, is unresolved while a room that they may have is free here for their whole stay.
 - Nobody is unresolved if such a room is free nearby, or if one here or nearby would be once one other booking had moved: within its hotel, or to another hotel if it has no party, whatever its rank.
 - Nobody is unresolved who would fit, here or nearby, if all the guests of lower rank gave up their rooms, or all but the upgraded ones who have checked in. Those who have checked in would still hold the type that they booked.
 - A guest who has checked in is only unresolved if, on one of their nights, the type that they booked is filled by others who booked it and have checked in.
+- A guest with no party isn't unresolved if they have a permitted return that only uses free rooms, and isn't away at a higher cost than any such return.
+
+In the other rules on who moves, a guest who returns counts as relocated, and the room that somebody might have had is one for their whole stay.
 
 Nearby rooms don't count for a guest who has checked in, or whose party has begun to.
 
@@ -93,7 +119,10 @@ The rest is **only tested**:
 - That valid input gets a plan, with no panic. The search ends by trying each of the moves above, and that step is tested from careless plans of random hotels. The checks on who moves are also compared with a night-by-night model.
 - Longer chains of upgrades, on 170 small hotels that are full on every night and on one of 500 rooms, in all of which everybody can be kept. The search for these is limited, so it may miss one elsewhere.
 - That a party is relocated if it only fits in a mix of a nearby hotel's room types, on 300 parties of up to 69 bookings, and on 60 of them when some members could be housed here.
-- That the plan is the best when `is_surely_best` says so, by comparing it with every possible plan for random hotels of six stays.
+- That the plan is the best when `is_surely_best` says so, by comparing it with every possible plan for random hotels of six stays, and of five with returns.
+- That giving `return_cost` never gets a worse plan, on hotels of 70 stays.
+- That a guest with no party isn't unresolved if they could return once the guests of lower rank gave up their rooms. The search ends by trying that too, but the check doesn't look for it.
+- Returns in the limited search, run by itself. It finds the best plan for at least 297 of 300 hotels of ten stays, of each of the three sorts below, and returns 60 parties that only fit in a mix of a nearby hotel's room types.
 - The order of ranks in the limited search that large hotels rely on, run by itself. It keeps just the right guests in hotels of 150 to 200 stays where no two have the same rank, and that have one night or no upgrades. It finds the best plan for at least 498 of 500 hotels of six stays, of each of three sorts: mixed, mostly checked in and mostly parties.
 - That few parties are divided. The limited search divides none in hotels of 125 stays where enough guests of the same rank travel alone, but elsewhere it may divide more than it must.
 - Which night is named if several are short, and that a `party` guest's own room is free.
