@@ -5,7 +5,7 @@ import ./problem { Booking, Choice, Problem, Site }
 
 pub type Move =
   | shift(booking: Int, choice: Int)  // One booking moves by itself.
-  | send(group: Int, site: Site)  // Each member who is elsewhere takes a choice there.
+  | send(group: Int, site: Site)      // Each member who is elsewhere takes a choice there.
 
 pub type Board {
   pub readonly chosen: List<Int>,  // For each booking, which of its choices it has.

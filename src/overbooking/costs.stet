@@ -256,6 +256,7 @@ proof fn falls_to_a_change(
   claim least <= prices.total(date)
 
   if earliest < date < latest and not prices.change_on(date) {
+    // Unless a price changes on the next date, the slope beyond it is the same.
     is_straight(prices, date + step)
     falls_to_a_change(prices, least, earliest, latest, date + step, step)
   }

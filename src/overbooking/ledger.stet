@@ -331,10 +331,6 @@ fn turning_nights(situation: Situation, placed: [Itinerary]) -> List<Int> {
     + spares.map(spare => spare.last_night.day_number() + 1)
     + placed.map(each => each.back?.date.day_number() else today)
 
-  prove every room_type in situation.room_types {
-    every closure in room_type.closures { closures.has(closure) }
-  }
-
   prove every night: Int {
     if is_turning(situation, placed, night) { nights.has(night) }
   }

@@ -272,9 +272,7 @@ fn all_fail(
   }
 
   now = trial.itinerary_of(ledger, other)
-  for at, next in ways {
-    invariant every done in ways[..at] { trial.fails_with(ledger, other, done) }
-
+  for next in ways {
     if may_move(ledger.situation, trial, ledger.situation.stays[other], now, next)
         and not still_overfills(ledger, trial, shortages, other, next) {
       return false
