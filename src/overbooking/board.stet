@@ -11,6 +11,8 @@ pub type Board {
   pub readonly chosen: List<Int>,  // For each booking, which of its choices it has.
   pub readonly free: List<Int>,  // For each cell, the rooms that are neither taken nor held.
   pub readonly overfull: List<Int> = [],  // The cells where that's negative, in no order.
+  // For each booking that has a room. A large hotel's choices are slow to scan.
+  pools: List<Pools?>,
   unresolved_members: List<Int>,  // For each party.
   residencies: List<Residency>,  // For each cell.
   pub readonly harm: Harm = Harm.zero(),  // What the moves since the last `keep` have added.
@@ -21,6 +23,9 @@ pub type Board {
 }
 
 data Step { booking: Int, former_choice: Int }
+
+// A choice has its first pool before the period `until`, and its last from then on.
+data Pools { first: Int, until: Int, last: Int }
 
 // A cell's rooms, and the residents who want them.
 data Residency { rooms: Int, housed: Int = 0, holders: Int = 0 }
@@ -33,6 +38,7 @@ pub fn Board.new(problem: Problem) -> Board {
   var board = Board {
     chosen: problem.bookings.map(booking => booking.unresolved_choice()),
     free: problem.rooms,
+    pools: List.filled(problem.bookings.size, none),
     unresolved_members: problem.parties.map(members => members.size),
     residencies: problem.rooms.map(rooms => Residency { rooms }),
     changed_at: List.filled(problem.periods.size, 0),
@@ -81,7 +87,10 @@ pub fn Board.occupants(self, problem: Problem, cell: Int) -> List<Int> {
   pool = problem.pool_of(cell)
   period = problem.period_of(cell)
   present = problem.periods[period].bookings
-  var found = present.filter(booking => @choice_of(problem, booking).pool_in(period) == pool)
+  var found = present.filter(booking => {
+    @pools[booking] is some(own) and pool == if period < own.until { own.first } else { own.last }
+  })
+
   residency = @residencies[cell]
   if residency.holders > 0 and residency.housed <= residency.rooms {
     for at in present {
@@ -216,6 +225,13 @@ fn Board.place(edit self, problem: Problem, at: Int, choice: Int) {
     unresolved = booking.unresolved_choice()
     @count_unresolved(problem, party, Int(choice == unresolved) - Int(@chosen[at] == unresolved))
   }
+
+  back = booking.choices[choice].back
+  @pools[at] = booking.choices[choice].pool.map(first => Pools {
+    first,
+    until: back?.period else booking.end_period,
+    last: back?.pool else first,
+  })
 
   @chosen[at] = choice
   @work += 1
