@@ -1,8 +1,7 @@
 # Notes
 
 ## Open questions about the spec
-- **May a party return once its `no_return` member has left?** Yes, on that member's day of departure or later. The member just stays nearby, like any other who leaves by then.
-- **Has a guest who was due before `today`, but hasn't checked in, had a night here?** No. They may be relocated as before, and may return from the day after `today`.
+- **Does one member's yes speak for their party?** No. Each member counts by their own answer, and the party still only goes as a whole. So a volunteer stays if their party would take along somebody who didn't volunteer and needn't go.
 
 ## Rules that must always hold
 1. No room type, here or nearby, holds more bookings than it has rooms on any night, on either side of a return.
@@ -12,7 +11,7 @@
 5. If one member of a party is relocated, all who have a night left go to the same hotel. If it returns, it does so on one date, after every member's first night, with all who haven't left by then. So on any night, the members who have a room are in one hotel. If it isn't relocated, each is housed or unresolved by themselves, and none is unresolved while a room that they may have is free here for their whole stay.
 6. A guest only gets the room type that they booked, or one that staff permitted in its place.
 7. Nobody is moved without need: chains of upgrades are tried first, and each change names a night that forced it. At every size:
-   - Nobody moves if everybody fits as booked.
+   - Nobody moves if everybody fits as booked, and nobody goes just because they volunteered.
    - Taking any change back would overfill the room type that it names, on the night that it names.
    - Nobody is relocated or unresolved if a room is free for them, or if moving one other booking would free one. README.md lists the moves that count. A guest who returns counts as relocated.
 8. Nobody is unresolved who would have a room if the guests of lower rank gave up theirs. Each member of a party counts at their own rank, but a relocated party only gives up its rooms whole, on both sides of a return, as its highest member. A member also has room if the whole party fits as booked or all in one room type, here or nearby.
@@ -21,15 +20,20 @@
 11. A guest who isn't unresolved has exactly one room on each night that they have left, and is never sent away after a night here. One who returns has at least one night in one nearby room type, and then at least one in one room type here. Nobody returns without a `return_cost`, or with `no_return`.
 12. At every size, a guest with no party isn't left unresolved or away if a permitted return, using only free rooms, would give them a bed or cost less.
 13. Giving `return_cost` never gets a worse plan than leaving it out.
+14. At every size, a guest with no party who didn't volunteer isn't relocated if one volunteer could go in their place, freeing a room for their whole stay. That volunteer may go for their own whole stay or with a return.
 
 ## Other rules
-- The search is limited in a large hotel. Rules 7, 8, 12 and 13 say what holds at every size. Beyond that it does its best, and `is_surely_best` says whether it ruled out every better plan.
+- The search is limited in a large hotel. Rules 7, 8, 12, 13 and 14 say what holds at every size. Beyond that it does its best, and `is_surely_best` says whether it ruled out every better plan.
 - A guest's room is worth minutes of waiting, so the search for upgrades has no overall limit.
 - If no accessible room can be found here or nearby, the booking that needs one is unresolved. A guest who has checked in isn't turned out to free one, even if they don't need it.
 - A guest who has checked in may be upgraded, since their own floor may be the one that closes. They're only unresolved if the guests who have checked in don't fit even by themselves.
-- Priority outweighs numbers: any number of guests move before one of higher priority does. But anybody who may be relocated is, if that saves another guest from having no room at all.
+- When somebody has to go nearby, any number of volunteers go before one other guest does, whatever their rank or cost. Volunteers all count alike in that, and keep their rank for upgrades and for who is unresolved. Upgrades are still tried first, even those of guests who have checked in.
+- `volunteer` changes nothing for a guest who has checked in, or whose party has begun to.
+- Otherwise priority outweighs numbers: any number of guests move before one of higher priority does. But anybody who may be relocated is, if that saves another guest from having no room at all.
 - A booking that doesn't return has one room type in one hotel for all the nights that it has left.
 - In rules 7 and 8, the room that a guest might have had is one for their whole stay. But an unresolved guest with no party also gets a return that fits once the guests of lower rank give up their rooms.
+- A party may return once its `no_return` member has left, on that member's day of departure or later. The member just stays nearby, like any other who leaves by then.
+- A guest who was due before `today`, but hasn't checked in, hasn't had a night here. They may be relocated, and may return from the day after `today`.
 - The nights away come first, even if the short night is late in the stay. A guest who returns is an arrival on that date, so they can't have a held room.
 - A party is only relocated at another guest's expense if that leaves fewer unresolved by rank, or as many and fewer parties divided. So its lowest member may be unresolved while a guest of higher rank has one of the nearby rooms that the party would need.
 - A checked-in guest may be upgraded although they could have a holder's room, if that gives an arrival a room. Every checked-in guest of the type, housed or holding, counts before an arrival gets one. That upgrade names a night that's only short with the held room counted.
@@ -39,7 +43,7 @@
 - Nights before `today` need no room and cost nothing. A stay that's over is listed as housed, unchanged, and no longer counts as part of its party.
 - A change costs its price for each night that's left. A return costs the nearby price for the nights away, `return_cost` for each booking that comes back, and any upgrade's price for the nights here. No refund or lost revenue is counted, and an unresolved booking costs nothing.
 - Rooms are counted by type. Room numbers aren't assigned.
-- A guest who doesn't need an accessible room may have one, but yields it to one who does, unless they've checked in.
+- A guest who doesn't need an accessible room may have one, but yields it to one who does, unless they've checked in. A volunteer who needs one still goes first if there's an accessible room nearby.
 - The night that forced a change is one on which the booked type has too few rooms left in the final plan. If there are several, it's the earliest of those that explain most: with no upgrade free either, and then oversold. A checked-in guest's is one that's short even without the held rooms, if there is one. For a guest who is only relocated with their party, it's another member's night. For a guest who returns it's chosen over the whole stay, so it may be a night that they spend here in an upgrade.
 - A party that has begun to check in counts like any other among those that are partly housed and partly unresolved.
 - Closures that overlap add up.
