@@ -321,3 +321,50 @@ test "JSON says when a guest is back, and a long stay goes in place of a short o
     + `],"total_cost":125.50,"is_surely_best":true}`
   expect_output("--json", input, 0, "{json.pretty(expected)}\n")
 }
+
+test "volunteer has to be true or false" with scenarios {
+  with_tool(() => {
+    expect run_changed(`"priority": 1`, `"priority": 1, "volunteer": false`)
+      == run_command("in.json")
+    expect run_changed(`"priority": 1`, `"volunteer": "yes"`)
+      == refusal(`"stays[0].volunteer": must be true or false`)
+  })
+}
+
+test "only the table says who volunteered, and only of those who are relocated" with scenarios {
+  with_tool(() => {
+    input = two_for_one.replace(`"id": "b"`, `"id": "b", "volunteer": true`)
+    expect run_command("", input: input).stdout
+      == run_command("in.json").stdout.replace("oversold", "oversold, and they volunteered")
+    expect run_command("--json", input: input) == run_command("in.json --json")
+    expect run_command("", input: input.replace("2027-03-09", "2027-03-01"))
+      == run_changed("2027-03-09", "2027-03-01")
+  })
+}
+
+test "a volunteer is upgraded before anybody goes, at their usual rank" with scenarios {
+  input = `
+    {
+      "today": "2027-03-01",
+      "room_types": [
+        {"name": "standard", "rooms": 1, "upgrades": [{"to": "suite", "cost_per_night": 150}]},
+        {"name": "suite", "rooms": 1}
+      ],
+      "stays": [
+        {"id": "A", "room_type": "standard", "arrival": "2027-03-01", "departure": "2027-03-03"},
+        {"id": "B", "room_type": "standard", "arrival": "2027-03-01", "departure": "2027-03-03", "priority": 1, "volunteer": true}
+      ],
+      "nearby": [{"name": "Inn", "offers": [
+        {"room_type": "double", "spare": [{"rooms": 1, "first_night": "2027-03-01", "last_night": "2027-03-09", "price_per_night": 100}]}
+      ]}]
+    }
+    `
+  stdout = """
+    Booking  Booked    Now                  Cost  Forced by   Why
+    B        standard  upgraded to suite  300.00  2027-03-01  standard is oversold
+
+    2 housed (1 upgraded), 0 relocated, 0 unresolved. Total cost: 300.00
+
+    """
+  expect_output("", input, 0, stdout)
+}

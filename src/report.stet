@@ -8,13 +8,15 @@ pub fn text(situation: Situation, plan: Plan) -> Text {
   var rows: List<List<Text>> = [["Booking", "Booked", "Now", "Cost", "Forced by", "Why"]]
   for at, outcome in plan.outcomes {
     change = outcome.change else continue
+    stay = situation.stays[at]
+    volunteered = stay.volunteer and outcome.placement is :relocated(_)
     row: List<Text> = [
       outcome.booking,
-      situation.stays[at].room_type,
+      stay.room_type,
       describe(outcome),
       change.cost.text(),
       change.night.text(),
-      reason(change),
+      if volunteered { "{reason(change)}, and they volunteered" } else { reason(change) },
     ]
 
     rows.push(row.map(cell => printf.replace_control_chars(cell)))

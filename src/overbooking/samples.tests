@@ -37,6 +37,7 @@ pub fn stay(
   party: Str? = none,
   checked_in: Bool = false,
   needs_accessible: Bool = false,
+  volunteer: Bool = false,
 ) -> Stay {
   Stay {
     id,
@@ -47,6 +48,7 @@ pub fn stay(
     party,
     checked_in,
     needs_accessible,
+    volunteer,
   }
 }
 

@@ -41,6 +41,7 @@ pub data Stay {
   checked_in: Bool = false,
   needs_accessible: Bool = false,
   no_return: Bool = false,  // The guest won't change hotels midway.
+  volunteer: Bool = false,  // The guest wouldn't mind going nearby, and so goes before others.
 } where arrival < departure, "departure must be after arrival"
 
 pub data Hotel { name: Name, offers: List<Offer> }
