@@ -368,3 +368,159 @@ test "a volunteer is upgraded before anybody goes, at their usual rank" with sce
     """
   expect_output("", input, 0, stdout)
 }
+
+test "a volunteer goes first, whatever their priority and cost" with scenarios {
+  input = `
+    {
+      "today": "2027-03-01",
+      "room_types": [{"name": "standard", "rooms": 1}],
+      "stays": [
+        {"id": "A", "room_type": "standard", "arrival": "2027-03-01", "departure": "2027-03-04", "priority": 5, "volunteer": true},
+        {"id": "B", "room_type": "standard", "arrival": "2027-03-01", "departure": "2027-03-02", "volunteer": false}
+      ],
+      "nearby": [{"name": "Inn", "offers": [
+        {"room_type": "double", "spare": [{"rooms": 1, "first_night": "2027-03-01", "last_night": "2027-03-09", "price_per_night": 100}]}
+      ]}]
+    }
+    `
+  stdout = """
+    Booking  Booked    Now                          Cost  Forced by   Why
+    A        standard  relocated to Inn (double)  300.00  2027-03-01  standard is oversold, and they volunteered
+
+    1 housed (0 upgraded), 1 relocated, 0 unresolved. Total cost: 300.00
+
+    """
+  expect_output("", input, 0, stdout)
+}
+
+test "two volunteers go before one other guest does, and no more than must" with scenarios {
+  input = `
+    {
+      "today": "2027-03-01",
+      "room_types": [{"name": "standard", "rooms": 1}],
+      "stays": [
+        {"id": "A", "room_type": "standard", "arrival": "2027-03-02", "departure": "2027-03-04"},
+        {"id": "B", "room_type": "standard", "arrival": "2027-03-01", "departure": "2027-03-03", "volunteer": true},
+        {"id": "C", "room_type": "standard", "arrival": "2027-03-03", "departure": "2027-03-05", "volunteer": true},
+        {"id": "D", "room_type": "standard", "arrival": "2027-03-05", "departure": "2027-03-07", "volunteer": true}
+      ],
+      "nearby": [{"name": "Inn", "offers": [
+        {"room_type": "double", "spare": [{"rooms": 2, "first_night": "2027-03-01", "last_night": "2027-03-09", "price_per_night": 100}]}
+      ]}]
+    }
+    `
+  stdout = """
+    Booking  Booked    Now                          Cost  Forced by   Why
+    B        standard  relocated to Inn (double)  200.00  2027-03-02  standard is oversold, and they volunteered
+    C        standard  relocated to Inn (double)  200.00  2027-03-03  standard is oversold, and they volunteered
+
+    2 housed (0 upgraded), 2 relocated, 0 unresolved. Total cost: 400.00
+
+    """
+  expect_output("", input, 0, stdout)
+}
+
+test "volunteers count alike, so the cheaper one goes" with scenarios {
+  input = `
+    {
+      "today": "2027-03-01",
+      "room_types": [{"name": "standard", "rooms": 2}],
+      "stays": [
+        {"id": "A", "room_type": "standard", "arrival": "2027-03-01", "departure": "2027-03-05", "volunteer": true},
+        {"id": "B", "room_type": "standard", "arrival": "2027-03-01", "departure": "2027-03-03", "priority": 9, "volunteer": true},
+        {"id": "C", "room_type": "standard", "arrival": "2027-03-01", "departure": "2027-03-02"}
+      ],
+      "nearby": [{"name": "Inn", "offers": [
+        {"room_type": "double", "spare": [{"rooms": 1, "first_night": "2027-03-01", "last_night": "2027-03-09", "price_per_night": 100}]}
+      ]}]
+    }
+    `
+  stdout = """
+    Booking  Booked    Now                          Cost  Forced by   Why
+    B        standard  relocated to Inn (double)  200.00  2027-03-01  standard is oversold, and they volunteered
+
+    2 housed (0 upgraded), 1 relocated, 0 unresolved. Total cost: 200.00
+
+    """
+  expect_output("", input, 0, stdout)
+}
+
+test "a volunteer keeps their rank in who is unresolved" with scenarios {
+  input = `
+    {
+      "today": "2027-03-01",
+      "room_types": [{"name": "standard", "rooms": 1}],
+      "stays": [
+        {"id": "A", "room_type": "standard", "arrival": "2027-03-01", "departure": "2027-03-03", "priority": 2, "volunteer": true},
+        {"id": "B", "room_type": "standard", "arrival": "2027-03-01", "departure": "2027-03-03", "priority": 1},
+        {"id": "C", "room_type": "standard", "arrival": "2027-03-01", "departure": "2027-03-03"}
+      ],
+      "nearby": [{"name": "Inn", "offers": [
+        {"room_type": "double", "spare": [{"rooms": 1, "first_night": "2027-03-01", "last_night": "2027-03-09", "price_per_night": 100}]}
+      ]}]
+    }
+    `
+  stdout = """
+    Booking  Booked    Now                          Cost  Forced by   Why
+    A        standard  relocated to Inn (double)  200.00  2027-03-01  standard is oversold, and they volunteered
+    C        standard  UNRESOLVED                   0.00  2027-03-01  standard is oversold
+
+    1 housed (0 upgraded), 1 relocated, 1 unresolved. Total cost: 200.00
+
+    """
+  expect_output("", input, 1, stdout)
+}
+
+test "a volunteer goes to free an upgrade for another guest" with scenarios {
+  input = `
+    {
+      "today": "2027-03-01",
+      "room_types": [
+        {"name": "standard", "rooms": 1, "upgrades": [{"to": "suite", "cost_per_night": 20}]},
+        {"name": "suite", "rooms": 1}
+      ],
+      "stays": [
+        {"id": "A", "room_type": "standard", "arrival": "2027-03-01", "departure": "2027-03-03"},
+        {"id": "B", "room_type": "standard", "arrival": "2027-03-01", "departure": "2027-03-03", "priority": 1},
+        {"id": "C", "room_type": "suite", "arrival": "2027-03-01", "departure": "2027-03-03", "priority": 2, "volunteer": true}
+      ],
+      "nearby": [{"name": "Inn", "offers": [
+        {"room_type": "double", "spare": [{"rooms": 1, "first_night": "2027-03-01", "last_night": "2027-03-09", "price_per_night": 100}]}
+      ]}]
+    }
+    `
+  stdout = """
+    Booking  Booked    Now                          Cost  Forced by   Why
+    B        standard  upgraded to suite           40.00  2027-03-01  standard is oversold
+    C        suite     relocated to Inn (double)  200.00  2027-03-01  suite is needed for an upgrade, and they volunteered
+
+    2 housed (1 upgraded), 1 relocated, 0 unresolved. Total cost: 240.00
+
+    """
+  expect_output("", input, 0, stdout)
+}
+
+test "a volunteer returns like anybody else" with scenarios {
+  input = `
+    {
+      "today": "2027-03-01",
+      "return_cost": 25,
+      "room_types": [{"name": "standard", "rooms": 1}],
+      "stays": [
+        {"id": "A", "room_type": "standard", "arrival": "2027-03-01", "departure": "2027-03-08", "priority": 3, "volunteer": true},
+        {"id": "B", "room_type": "standard", "arrival": "2027-03-01", "departure": "2027-03-02"}
+      ],
+      "nearby": [{"name": "Inn", "offers": [
+        {"room_type": "double", "spare": [{"rooms": 1, "first_night": "2027-03-01", "last_night": "2027-03-09", "price_per_night": 100}]}
+      ]}]
+    }
+    `
+  stdout = """
+    Booking  Booked    Now                                                       Cost  Forced by   Why
+    A        standard  relocated to Inn (double), back 2027-03-02 in standard  125.00  2027-03-01  standard is oversold, and they volunteered
+
+    1 housed (0 upgraded), 1 relocated (1 returning), 0 unresolved. Total cost: 125.00
+
+    """
+  expect_output("", input, 0, stdout)
+}

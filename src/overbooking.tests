@@ -426,3 +426,51 @@ test "a guest may return after thousands of years" {
   plan = resolve(Situation { ..situation, return_cost: 5 })
   expect plan.outcomes[0].back?.date == day(1_000_001) and plan.total_cost == 1_000_005
 }
+
+test "nobody goes just because they volunteered" {
+  stays = [stay("a", "single", 1, 3, volunteer: true), stay("b", "single", 3, 5, volunteer: true)]
+  expect changes(hotel_with([rooms("single", 1)], stays, [inn("Inn", 2, 0)])).is_empty()
+}
+
+test "a volunteer stays if they or their party have checked in" {
+  has_checked_in = each(false, true)
+  stays = [
+    stay("a", "single", 1, 2, priority: 1, party: "p", checked_in: has_checked_in, volunteer: true),
+    stay("friend", "suite", 1, 2, party: "p", checked_in: not has_checked_in, volunteer: true),
+    stay("b", "single", 1, 2),
+  ]
+
+  expect changes(hotel_with([rooms("single", 1), rooms("suite", 1)], stays, [inn("Inn", 2, 80)]))
+    == ["b Inn/double 80.00: 1 single oversold"]
+}
+
+test "each member of a party counts by their own answer" {
+  volunteer = each(false, true)
+  stays = [
+    stay("a", "single", 1, 2, party: "p", volunteer: true),
+    stay("friend", "suite", 1, 2, priority: 1, party: "p", volunteer: volunteer),
+    stay("b", "single", 1, 2),
+  ]
+
+  expected: List<Text> = if volunteer {
+    ["a Inn/double 80.00: 1 single oversold", "friend Inn/double 80.00: 1 single party"]
+  } else {
+    ["b Inn/double 80.00: 1 single oversold"]
+  }
+
+  expect changes(hotel_with([rooms("single", 1), rooms("suite", 1)], stays, [inn("Inn", 2, 80)]))
+    == expected
+}
+
+test "a volunteer who needs an accessible room only goes to another" {
+  accessible = each(false, true)
+  stays = [
+    stay("a", "step-free", 1, 2, needs_accessible: true, volunteer: true),
+    stay("b", "step-free", 1, 2),
+  ]
+
+  room_types = [rooms("step-free", 1, accessible: true)]
+  goes = if accessible { "a" } else { "b" }
+  expect changes(hotel_with(room_types, stays, [inn("Inn", 1, 80, accessible)]))
+    == ["{goes} Inn/double 80.00: 1 step-free oversold"]
+}

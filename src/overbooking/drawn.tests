@@ -75,6 +75,15 @@ fn touring_hotel(seed: u32, stay_count: Int, size: Int) -> Situation {
   situation
 }
 
+// A hotel of one of the other sorts, in which many guests have volunteered.
+fn willing_hotel(seed: u32, stay_count: Int, size: Int) -> Situation {
+  var rng = random.new(seed ^ 0x3333)
+  sorts: [Sort; 4] = [:usual, :usual, :occupied, :touring]
+  var situation = sorts[rng.below(sorts.size)].draw(seed, stay_count, size)
+  for edit guest in situation.stays { guest.volunteer = rng.chance(0.4) }
+  situation
+}
+
 // Lets most guests return. Half of these hotels have each night drawn out to two, so that some
 // return dates are in the middle of a period.
 pub fn with_returns(take situation: Situation, seed: u32) -> Situation {
@@ -118,13 +127,14 @@ fn doubled(date: Date, extra: Int = 0) -> Date {
   day(1 + 2 * time.days_between(day(1), date) + extra)
 }
 
-pub type Sort = usual | occupied | touring
+pub type Sort = usual | occupied | touring | willing
 
 pub fn Sort.draw(self, seed: u32, stay_count: Int, size: Int) -> Situation {
   match self {
     :usual => some_situation(seed, stay_count, size)
     :occupied => occupied_hotel(seed, stay_count, size)
     :touring => touring_hotel(seed, stay_count, size)
+    :willing => willing_hotel(seed, stay_count, size)
   }
 }
 

@@ -3,9 +3,9 @@
 import ./problem { Booking, Problem }
 
 pub type Harm {
-  // By tier: the unresolved guests of each rank, the parties that are divided, and the relocated
-  // guests of each rank. It's in order, and leaves out zeros, since there can be a rank for each
-  // guest.
+  // By tier: the unresolved guests of each rank, the parties that are divided, the relocated guests
+  // of each rank who didn't volunteer, and the relocated volunteers. It's in order, and leaves out
+  // zeros, since there can be a rank for each guest.
   losses: List<Loss> = [],
   checked_in_upgrades: Int = 0,
   cents: Int = 0,
@@ -40,7 +40,8 @@ pub inline fn Harm.add(edit self, problem: Problem, booking: Booking, choice: In
 }
 
 pub fn Harm.add_relocation(edit self, problem: Problem, booking: Booking, times: Int) {
-  @add_loss(problem.rank_count + 1 + booking.rank, times)
+  rank = if booking.volunteer { problem.rank_count } else { booking.rank }
+  @add_loss(problem.rank_count + 1 + rank, times)
 }
 
 fn Harm.add_upgrade(edit self, booking: Booking, times: Int) {

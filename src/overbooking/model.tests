@@ -210,6 +210,7 @@ pub fn badness(situation: Situation, placed: [Itinerary]) -> List<Int> {
   standings = stays.map(stay => (stay.checked_in, stay.needs_accessible, stay.priority))
   priorities = Set.of(stays.map(stay => stay.priority))
   var unresolved = List.filled(stays.size, 0), relocated = List.filled(stays.size, 0)
+  var volunteers = 0
   var repacking = 0, cents = 0, returns = 0, nights_away = 0, upgrades = 0, passed_over = 0
   for at, each in placed {
     if each == unchanged(stays[at]) { continue }
@@ -217,6 +218,7 @@ pub fn badness(situation: Situation, placed: [Itinerary]) -> List<Int> {
     cents += cents_for(situation, stays[at], each)
     match each.placement {
       :unresolved => unresolved[ahead] += 1
+      :relocated(_) if stays[at].volunteer => volunteers += 1
       :relocated(_) => relocated[ahead] += 1
       :housed(_) => if stays[at].checked_in { repacking += 1 }
     }
@@ -236,7 +238,7 @@ pub fn badness(situation: Situation, placed: [Itinerary]) -> List<Int> {
   unresolved
     + [divided_parties(situation, placed)]
     + relocated
-    + [repacking, cents, returns, nights_away, upgrades, passed_over]
+    + [volunteers, repacking, cents, returns, nights_away, upgrades, passed_over]
 }
 
 pub fn divided_parties(situation: Situation, placed: [Itinerary]) -> Int {
@@ -362,12 +364,13 @@ pub fn overlooks_a_way_back(situation: Situation, placed: [Itinerary]) -> Bool {
   for at, own in placed {
     placement = own.placement
     if placement is :housed(_) { continue }
+    unwilling = bound_to(situation, at).filter(member => not situation.stays[member].volunteer)
     for plan in offers_to(situation, placed, at) {
       if placement is :relocated(_) and plan[at].placement is :relocated(_) { continue }
       if is_possible(situation, plan) { return true }
       for other, stay in situation.stays {
-        is_outranked =
-          top_standing(situation, [other]) < top_standing(situation, bound_to(situation, at))
+        is_outranked = not unwilling.is_empty()
+          and top_standing(situation, [other]) < top_standing(situation, unwilling)
         may_leave = stay.party is none
           and (placement is :unresolved or is_outranked or plan[other].back is not none)
         for (room, _) in options(situation, stay) {

@@ -59,7 +59,8 @@ spec fn is_beyond_one_move(
 
 // Anybody may be given another permitted room in the same hotel, on one side of any return. A guest
 // with no party may also be sent to another hotel for their whole stay, if they were to return, or
-// for guests who outrank them or who would otherwise have no room.
+// for a guest who outranks them and didn't volunteer, or for guests who would otherwise have no
+// room.
 spec fn may_make_way(
   situation: Situation,
   stay: Stay,
@@ -69,7 +70,9 @@ spec fn may_make_way(
   are_unresolved: Bool,
 ) -> Bool {
   is_outranked = any mover in movers {
-    0 <= mover < situation.stays.size and outranks(situation.stays[mover], stay)
+    0 <= mover < situation.stays.size
+      and not situation.stays[mover].volunteer
+      and outranks(situation.stays[mover], stay)
   }
 
   may_leave = stay.party is none and (now.back is not none or are_unresolved or is_outranked)
@@ -369,8 +372,9 @@ fn may_move(
   if now.back is not none { return stay.party is none }
   is_same_hotel
     or (stay.party is none
-      and (trial.are_unresolved
-        or trial.movers.any(mover => ranks.is_above(situation.stays[mover], stay))))
+      and (trial.are_unresolved or trial.movers.any(mover => {
+        not situation.stays[mover].volunteer and ranks.is_above(situation.stays[mover], stay)
+      })))
 }
 
 // Whether one of the trial's shortages lasts once this booking has moved, or its new room is short.

@@ -50,6 +50,16 @@ test "nobody is relocated if they could change places with a guest of lower rank
   expect allows(situation, [sent_to("Inn"), housed("single")]) == (priority >= 0)
 }
 
+test "a volunteer may be relocated although a guest of lower rank could go" {
+  stays = [
+    stay("a", "single", 1, 4, priority: 1, volunteer: true),
+    stay("b", "single", 1, 4, volunteer: each(false, true)),
+  ]
+
+  situation = hotel_with([rooms("single", 1)], stays, [inn("Inn", 1, 80)])
+  expect allows(situation, [sent_to("Inn"), housed("single")])
+}
+
 test "nobody is unresolved if a guest of any priority could be relocated for them" {
   checked_in = each(false, true)
   stays = [

@@ -34,6 +34,7 @@ pub data Booking {
   priorities_above: Int,  // How many different priorities are higher than the guest's.
   checked_in: Bool,
   may_return: Bool,
+  volunteer: Bool,
   // The booked room comes first, returns come after whole stays, and being unresolved is last. A
   // site's choices are together, and those that are away are in order of their harm.
   choices: List<Choice>,
@@ -227,6 +228,7 @@ fn Problem.add_bookings(edit self, situation: Situation, offers: [Offer]) {
       priorities_above: priorities.partition_point(other => other > stay.priority),
       checked_in: stay.checked_in,
       may_return: situation.return_cost is not none and not must_stay and not stay.no_return,
+      volunteer: stay.volunteer,
       choices,
     })
   }
@@ -245,7 +247,14 @@ fn Problem.find_parties(edit self, situation: Situation) {
 }
 
 // What two bookings of one kind have in common.
-data Traits { booked_pool: Int, periods: (Int, Int), rank: Int, party: Int?, may_return: Bool }
+data Traits {
+  booked_pool: Int,
+  periods: (Int, Int),
+  rank: Int,
+  party: Int?,
+  may_return: Bool,
+  volunteer: Bool,
+}
 
 // A kind is named after its first booking.
 fn Problem.find_kinds(edit self) {
@@ -258,6 +267,7 @@ fn Problem.find_kinds(edit self) {
       rank: booking.rank,
       party: booking.party,
       may_return: booking.may_return,
+      volunteer: booking.volunteer,
     }
 
     booking.kind = kinds.get_or_insert(traits, at)

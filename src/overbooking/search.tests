@@ -134,7 +134,7 @@ test "the limited search nearly always finds the best plan" {
     situation = sort.draw(u32(seed), 6, 2)
     best = model.least_badness(situation) else panic("everybody can be unresolved")
     found = model.badness(situation, placements(situation))
-    losses = 2 * situation.stays.size + 1  // The unresolved, divided parties and the relocated.
+    losses = 2 * situation.stays.size + 2  // The unresolved, divided parties and the relocated.
     if found != best { worse.push(seed) }
     if found[..losses] != best[..losses] { worse_losses.push(seed) }
   }
