@@ -4,7 +4,7 @@ import ./capacity { needs_room }
 import ./costs
 import ./forced
 import ./holds
-import ./itinerary { itinerary_of }
+import ./itinerary { Itinerary, itinerary_of, throughout }
 import ./ledger { Ledger, rooms_left }
 import ./mistakes
 import ./needless
@@ -93,6 +93,36 @@ pub proof fn no_free_room_is_withheld(situation: Situation, plan: Plan, at: Int,
 
   no_room_is_overfilled(situation, plan)
   needless.finds_no_free_room(situation, placed, at, room)
+}
+
+// A guest with no party who didn't volunteer is only relocated if no one volunteer could go in
+// their place, with or without a return, and so free a room here for their whole stay.
+pub proof fn volunteers_go_first(
+  situation: Situation,
+  plan: Plan,
+  at: Int,
+  room: Placement,
+  other: Int,
+  next: Itinerary,
+) {
+  require is_sound(situation, plan)
+  require 0 <= at < situation.stays.size, plan.outcomes[at].placement is :relocated(_)
+  require situation.stays[at].party is none, not situation.stays[at].volunteer
+  require room is :housed(_), rules.respects_guest(situation, situation.stays[at], room)
+  require 0 <= other < situation.stays.size, situation.stays[other].volunteer
+  require parties.travels_alone(situation, situation.stays[other])
+  require needless.may_leave_for(situation, situation.stays[other], next)
+
+  spec placed = plan.outcomes.map(itinerary_of)
+  claim options.overfills_a_room(
+    situation,
+    placed.with_item_at(at, throughout(room)).with_item_at(other, next),
+  )
+
+  prove parties.companions(situation, at) == [at]
+  prove options.may_go(situation, [at], :all_in(room))
+  prove ledger.moved(situation, placed, [at], :all_in(room))
+    == placed.with_item_at(at, throughout(room))
 }
 
 // A guest who isn't unresolved has a room on every night, and once it's here, it stays that room.

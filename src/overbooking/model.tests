@@ -373,9 +373,15 @@ pub fn overlooks_a_way_back(situation: Situation, placed: [Itinerary]) -> Bool {
           and top_standing(situation, [other]) < top_standing(situation, unwilling)
         may_leave = stay.party is none
           and (placement is :unresolved or is_outranked or plan[other].back is not none)
+        goes_first = placement is :relocated(_)
+          and stay.volunteer
+          and situation.stays.count(each => travel_together(situation, stay, each)) <= 1
+          and (not unwilling.is_empty() or bound_to(situation, at).size > 1)
         for (room, _) in options(situation, stay) {
           if room.placement is :unresolved { continue }
-          if not (may_leave and room.back is none) and not changes_one_room(plan[other], room) {
+          if not (may_leave and room.back is none)
+              and not (goes_first and room.placement is :relocated(_))
+              and not changes_one_room(plan[other], room) {
             continue
           }
 

@@ -6,10 +6,10 @@ import ./ledger {
   Destination, Ledger, all_rooms, are_bookings, is_resident, leads_to, moved, one_moves, rooms_left,
 }
 import ./options { Shortage, may_go, overfills_a_room }
-import ./parties { Companions, companions, lists_companions }
+import ./parties { Companions, companions, lists_companions, travels_alone }
 import ./plan { Back, OwnRoom, Placement }
 import ./ranks { outranks }
-import ./rules { respects_guest }
+import ./rules { may_come_back, respects_guest }
 import ./situation { Situation, Stay }
 
 pub spec fn sends_nobody_away_lightly(situation: Situation, placed: [Itinerary]) -> Bool {
@@ -50,7 +50,10 @@ spec fn is_beyond_one_move(
 
   overfills_a_room(situation, trial) and every other, stay in situation.stays {
     every next: Itinerary {
-      if may_make_way(situation, stay, trial[other], next, movers, are_unresolved) {
+      if may_make_way(situation, stay, trial[other], next, movers, are_unresolved)
+          or (not are_unresolved
+            and goes_before(situation, stay, movers)
+            and may_leave_for(situation, stay, next)) {
         overfills_a_room(situation, trial.with_item_at(other, next))
       }
     }
@@ -83,6 +86,22 @@ spec fn may_make_way(
     } else {
       (now.back is none and share_a_hotel(now.placement, next.placement)) or may_leave
     }
+}
+
+// A volunteer who travels alone goes in place of a guest who didn't volunteer, or of a whole party.
+spec fn goes_before(situation: Situation, stay: Stay, movers: [Int]) -> Bool {
+  stay.volunteer
+    and travels_alone(situation, stay)
+    and (movers.size > 1 or any mover in movers {
+      0 <= mover < situation.stays.size and not situation.stays[mover].volunteer
+    })
+}
+
+// The guest may have this nearby room, for their whole stay or until they return.
+pub spec fn may_leave_for(situation: Situation, stay: Stay, next: Itinerary) -> Bool {
+  next.placement is :relocated(_)
+    and respects_guest(situation, stay, next.placement)
+    and if next.back is some(back) { may_come_back(situation, stay, next.placement, back) }
 }
 
 spec fn switches_one_room(now: Itinerary, next: Itinerary) -> Bool {
@@ -180,6 +199,19 @@ spec fn Trial.is_no_help(self, ledger: Ledger, other: Int) -> Bool {
   require 0 <= other < ledger.placed.size
 
   every next: Itinerary { @fails_with(ledger, other, next) }
+    and if not @are_unresolved
+        and goes_before(ledger.situation, ledger.situation.stays[other], @movers) {
+          every next: Itinerary { @fails_without(ledger, other, next) }
+        }
+}
+
+// Whether the trial overfills a room although this booking goes nearby, if it may.
+spec fn Trial.fails_without(self, ledger: Ledger, other: Int, next: Itinerary) -> Bool {
+  require 0 <= other < ledger.placed.size
+
+  if may_leave_for(ledger.situation, ledger.situation.stays[other], next) {
+    overfills_a_room(ledger.situation, @placed(ledger).with_item_at(other, next))
+  }
 }
 
 spec fn Trial.fails_with(self, ledger: Ledger, other: Int, next: Itinerary) -> Bool {
@@ -237,9 +269,104 @@ fn needs_more_moves(ledger: Ledger, trial: Trial) -> Bool {
     if not all_fail(ledger, trial, shortages, other, whole_stays) { return false }
     switches = switches_of(trial.itinerary_of(ledger, other), rooms)
     if not all_fail(ledger, trial, shortages, other, switches) { return false }
+    if is_sent_first(ledger.situation, trial, ledger.situation.stays[other])
+        and not has_nowhere_to_go(ledger, trial, other, rooms) {
+      return false
+    }
   }
 
   true
+}
+
+fn is_sent_first(situation: Situation, trial: Trial, stay: Stay) -> Bool {
+  proved require are_bookings(situation, trial.movers)
+  claim result == (not trial.are_unresolved and goes_before(situation, stay, trial.movers))
+
+  stay.volunteer
+    and not trial.are_unresolved
+    and (trial.movers.size > 1 or trial.movers.any(mover => not situation.stays[mover].volunteer))
+    and parties.is_alone(situation, stay)
+}
+
+// Whether each nearby room is short on one of the booking's nights, before they could be back here.
+fn has_nowhere_to_go(ledger: Ledger, trial: Trial, other: Int, rooms: [Placement]) -> Bool {
+  require 0 <= other < ledger.placed.size
+  proved require are_bookings(ledger.situation, trial.movers)
+  claim every next: Itinerary {
+    if result
+        and rooms.has(next.placement)
+        and if next.back is some(back) { rooms.has(room_on_return(back)) } {
+      trial.fails_without(ledger, other, next)
+    }
+  }
+
+  stay = ledger.situation.stays[other]
+  nights = ledger.nights_of([other])
+  for away in rooms {
+    if away is not :relocated(_) or not rules.suits(ledger.situation, stay, away) { continue }
+    latest =
+      nights.first_where(night => is_short(ledger, trial, other, away, night)) else return false
+    if not cannot_be_back(ledger, trial, other, rooms, latest) { return false }
+  }
+
+  true
+}
+
+// Whether each return on the date `latest` or before it is forbidden, or overfills its room here.
+fn cannot_be_back(
+  ledger: Ledger,
+  trial: Trial,
+  other: Int,
+  rooms: [Placement],
+  latest: Int,
+) -> Bool {
+  require 0 <= other < ledger.placed.size
+  proved require are_bookings(ledger.situation, trial.movers)
+  claim every next: Itinerary {
+    if result
+        and next.back is some(back)
+        and back.date.day_number() <= latest
+        and rooms.has(room_on_return(back)) {
+      trial.fails_without(ledger, other, next)
+    }
+  }
+
+  stay = ledger.situation.stays[other]
+  if ledger.situation.return_cost is none or stay.no_return { return true }
+  if latest <= max(ledger.situation.today.day_number(), stay.arrival.day_number()) { return true }
+  nights = ledger.nights_of([other])
+  for here in rooms {
+    if here is not :housed(_) or not rules.suits(ledger.situation, stay, here) { continue }
+    if not nights.any(night => latest <= night and is_short(ledger, trial, other, here, night)) {
+      return false
+    }
+  }
+
+  true
+}
+
+// Whether the trial would overfill the room type if this booking had it on that night.
+fn is_short(ledger: Ledger, trial: Trial, other: Int, room: Placement, night: Int) -> Bool {
+  require 0 <= other < ledger.placed.size
+  proved require are_bookings(ledger.situation, trial.movers)
+  claim every next: Itinerary {
+    if result and next.on(night) == room {
+      overfills_a_room(ledger.situation, trial.placed(ledger).with_item_at(other, next))
+    }
+  }
+
+  left = left_after_both(ledger, trial, other, throughout(room), room, night)
+  prove every next: Itinerary {
+    if next.on(night) == room {
+      rooms_left(ledger.situation, trial.placed(ledger).with_item_at(other, next), room, night)
+        == left
+    }
+  } by {
+    one_moves(ledger.situation, trial.placed(ledger), other, throughout(room), room, night)
+    one_moves(ledger.situation, trial.placed(ledger), other, next, room, night)
+  }
+
+  left < 0
 }
 
 // If the guest returns, each room in place of the one that they have on its side of the return.

@@ -2,7 +2,8 @@ import ./drawn { Sort, some_board }
 import ./explain
 import ./model
 import ./problem { Problem }
-import ./samples { back_on, closed, hotel_with, housed, inn, rooms, sent_to, stay, upgrade }
+import ./samples { back_on, closed, hotel_with, housed, inn, rooms, sent_to, spare, stay, upgrade }
+import ./situation { Hotel, Offer, Price }
 
 fn allows(situation: Situation, placed: [Placement]) -> Bool {
   allows_plan(situation, placed.map(throughout))
@@ -58,6 +59,54 @@ test "a volunteer may be relocated although a guest of lower rank could go" {
 
   situation = hotel_with([rooms("single", 1)], stays, [inn("Inn", 1, 80)])
   expect allows(situation, [sent_to("Inn"), housed("single")])
+}
+
+test "nobody else is relocated if a volunteer of any rank could go without a party" {
+  (party, friend_leaves): (Str?, Int) = (each(none, "p"), each(1, 2))
+  stays = [
+    stay("a", "single", 1, 4),
+    stay("b", "single", 1, 4, priority: 9, party: party, volunteer: true),
+    stay("friend", "suite", 0, friend_leaves, party: "p"),
+  ]
+
+  situation = hotel_with([rooms("single", 1), rooms("suite", 1)], stays, [inn("Inn", 1, 80)])
+  expect allows(situation, [sent_to("Inn"), housed("single"), housed("suite")])
+    == (party is not none and friend_leaves == 2)
+}
+
+test "a party of volunteers isn't relocated if one volunteer could go in its place" {
+  volunteer = each(false, true)
+  stays = [
+    stay("a", "single", 1, 2, party: "p", volunteer: true),
+    stay("b", "single", 2, 3, party: "p", volunteer: true),
+    stay("c", "single", 1, 3, volunteer: volunteer),
+  ]
+
+  situation = hotel_with([rooms("single", 1)], stays, [inn("Inn", 1, 80)])
+  expect allows(situation, [sent_to("Inn"), sent_to("Inn"), housed("single")]) == not volunteer
+}
+
+test "nobody else is relocated if a volunteer could go until the room is free, and then return" {
+  (first, last, no_return) = (each(1, 2), each(3, 4, 5), each(false, true))
+  return_cost: Price? = each(none, 25)
+  stays = [
+    stay("a", "single", 3, 5),
+    Stay { ..stay("b", "single", 1, 9, volunteer: true), no_return },
+  ]
+
+  // Only a may stay at the Inn, and the Lodge never has all of b's nights.
+  var nearby: List<Hotel> = [
+    inn("Inn", 1, 80),
+    Hotel {
+      name: "Lodge",
+      offers: [Offer { room_type: "twin", spare: [spare(1, first, last, 80)] }],
+    },
+  ]
+
+  nearby[0].offers[0].spare = [spare(1, 3, 4, 80)]
+  situation = Situation { ..hotel_with([rooms("single", 1)], stays, nearby), return_cost }
+  could_go = first == 1 and last >= 4 and not no_return and return_cost is not none
+  expect allows(situation, [sent_to("Inn"), housed("single")]) == not could_go
 }
 
 test "nobody is unresolved if a guest of any priority could be relocated for them" {

@@ -29,6 +29,20 @@ pub fn must_stay(situation: Situation, stay: Stay) -> Bool {
   )
 }
 
+// The guest has no party, or no two of its members have a night left.
+pub spec fn travels_alone(situation: Situation, stay: Stay) -> Bool {
+  if stay.party is some(party) {
+    situation.stays.count(other => belongs(situation, other, party)) <= 1
+  }
+}
+
+pub fn is_alone(situation: Situation, stay: Stay) -> Bool {
+  claim result == travels_alone(situation, stay)
+
+  party = stay.party else return true
+  situation.stays.count(other => other.party == party and not other.is_over(situation.today)) <= 1
+}
+
 spec fn has_arrived(situation: Situation, party: Text) -> Bool {
   any stay in situation.stays { stay.checked_in and belongs(situation, stay, party) }
 }
