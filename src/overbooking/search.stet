@@ -90,10 +90,24 @@ fn Search.with_returns(self, whole_stays: Problem, problem: Problem) -> Search {
 }
 
 // The part of the search that a hotel of a real size relies on.
+//
+// Housing the volunteers last relocates fewer other guests, but can leave more unresolved if the
+// nearby rooms run out. So both orders are tried.
 fn limited_search(problem: Problem, max_work: Int = usual_max_work) -> Search {
+  var search = search_in_order(problem, housing_order(problem), max_work)
+  if search.houses_everybody(problem) { return search }
+  other_order = volunteers_last(problem, search.order)
+  if other_order != search.order {
+    search.adopt_if_better(problem, search_in_order(problem, other_order, max_work).board)
+  }
+
+  search
+}
+
+fn search_in_order(problem: Problem, take order: List<Int>, max_work: Int) -> Search {
   var search = Search {
     board: Board(problem),
-    order: housing_order(problem),
+    order,
     tried_at: List.filled(problem.groups.size, -1),
     max_work,
   }
@@ -152,7 +166,11 @@ fn Search.try_housing_afresh(edit self, problem: Problem) {
   for booking in arrivals { trial.board.play(problem, turning_out(problem, booking)) }
   trial.board.keep(problem)
   trial.house_one_by_one(problem, arrivals)
-  @board.choose_all(problem, trial.board.chosen)
+  @adopt_if_better(problem, trial.board)
+}
+
+fn Search.adopt_if_better(edit self, problem: Problem, other: Board) {
+  @board.choose_all(problem, other.chosen)
   if @board.harm.is_less_than(Harm.zero()) {
     @board.keep(problem)
   } else {
@@ -173,6 +191,18 @@ fn precedence(problem: Problem, group: Int) -> (Int, Int) {
   }
 
   (problem.rank_of(group), end_period)
+}
+
+// A group that may go nearby only ranks by its members who didn't volunteer.
+fn volunteers_last(problem: Problem, order: [Int]) -> List<Int> {
+  order.sorted_by(at => {
+    (rank, end_period) = precedence(problem, at)
+    group = problem.groups[at]
+    if not group.sites.any(site => site.is_away()) { return (rank, end_period) }
+    unwilling = group.members.filter(member => not problem.bookings[member].volunteer)
+    highest = unwilling.map(member => problem.bookings[member].rank).min()
+    (highest else problem.rank_count, end_period)
+  })
 }
 
 // Brings guests into a hotel, if moves between that hotel's room types can make room for them.

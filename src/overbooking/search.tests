@@ -280,6 +280,49 @@ test "with no upgrades, guests and parties keep their rooms strictly in order of
   expect placements(situation).map(is_housed) == expected.map(is_housed)
 }
 
+// Volunteers can always make way, so the others are housed as if there were none.
+test "with room nearby, volunteers cost no other guest their room" {
+  set_time_limit(120s)
+  seed = u32(each(0..8))
+  var situation = full_hotel(seed), rng = random.new(seed)
+  situation.nearby = [inn("Inn", 99, 80)]
+
+  // Upgrades can keep everybody but these.
+  for at in 0..60 {
+    arrival = 1 + rng.below(14)
+    situation.stays.push(
+      stay("v{at}", "t{rng.below(5)}", arrival, arrival + 1 + rng.below(3), 9, volunteer: true)
+    )
+  }
+
+  for at, found in placements(situation) {
+    expect is_housed(found) or (situation.stays[at].volunteer and found != no_room)
+  }
+}
+
+test "on one night, volunteers go first, but keep their rank in who is unresolved" {
+  set_time_limit(120s)
+  (seed, spare_rooms) = (each(0..4), each(10, 40, 90))
+  var rng = random.new(u32(seed))
+  var stays =
+    List.filled_by(150, at => stay("g{at}", "single", 1, 2, at, volunteer: rng.chance(0.2)))
+  rng.shuffle(edit stays)
+  found = placements(hotel_with([rooms("single", 90)], stays, [inn("Inn", u32(spare_rooms), 80)]))
+
+  without_a_bed = max(60 - spare_rooms, 0)
+  leaving = stays
+    .filter(guest => guest.priority >= without_a_bed)
+    .sorted_by(guest => (not guest.volunteer, guest.priority))[..60 - without_a_bed]
+  for at, guest in stays {
+    expect (found[at] == no_room) == (guest.priority < without_a_bed)
+    if not guest.volunteer {
+      expect (found[at].placement is :relocated(_)) == leaving.has(guest)
+    }
+  }
+
+  expect found.count(is_housed) == 90
+}
+
 fn is_housed(itinerary: Itinerary) -> Bool { itinerary.placement is :housed(_) }
 
 fn has_room(situation: Situation, placed: [Itinerary], at: Int) -> Bool {
