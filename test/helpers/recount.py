@@ -72,27 +72,59 @@ def cost_of(situation, prices, stay, outcome):
     return sum(nightly) + (situation["return_cost"] if "back" in outcome else 0)
 
 
-def returns_of(situation, stay):
-    """Each outcome in which a guest would return, whether or not there's room."""
-    if "return_cost" not in situation or stay["checked_in"] or stay.get("no_return"):
-        return []
+def suits(stay, room):
+    return room.get("accessible") or not stay.get("needs_accessible")
 
-    def suits(room):
-        return room.get("accessible") or not stay.get("needs_accessible")
 
+def rooms_here(situation, stay):
     here = prices_here(situation, stay)
+    return [each["name"] for each in situation["room_types"] if suits(stay, each) and each["name"] in here]
+
+
+def relocations_of(situation, stay):
+    """Each outcome in which a guest would stay away, whether or not there's room."""
     return [
-        {
-            "placement": {"status": "relocated", "hotel": hotel["name"], "room_type": offer["room_type"]},
-            "back": {"date": date, "room_type": room_type["name"]},
-        }
+        {"placement": {"status": "relocated", "hotel": hotel["name"], "room_type": offer["room_type"]}}
         for hotel in situation["nearby"]
         for offer in hotel["offers"]
-        if suits(offer) and stay["room_type"] in offer.get("replaces", here)
-        for room_type in situation["room_types"]
-        if suits(room_type) and room_type["name"] in here
+        if not stay["checked_in"] and suits(stay, offer)
+        if stay["room_type"] in offer.get("replaces", [stay["room_type"]])
+    ]
+
+
+def returns_of(situation, stay):
+    """Each outcome in which a guest would return, whether or not there's room."""
+    if "return_cost" not in situation or stay.get("no_return"):
+        return []
+
+    return [
+        {**away, "back": {"date": date, "room_type": room_type}}
+        for away in relocations_of(situation, stay)
+        for room_type in rooms_here(situation, stay)
         for date in nights_left(situation, stay)[1:]
     ]
+
+
+def check_volunteers_went_first(situation, placed, free):
+    """No guest who travels alone and didn't volunteer could change places with one volunteer."""
+    alone = [stay for stay in situation["stays"] if not stay["party"]]
+    offers = [
+        (stay, set(cells(situation, stay, placed[stay["id"]])), set(cells(situation, stay, offered)))
+        for stay in alone
+        if stay.get("volunteer")
+        for offered in relocations_of(situation, stay) + returns_of(situation, stay)
+    ]
+    for stay in alone:
+        if stay.get("volunteer") or placed[stay["id"]]["placement"]["status"] != "relocated":
+            continue
+        own = set(cells(situation, stay, placed[stay["id"]]))
+        for room_type in rooms_here(situation, stay):
+            wanted = {(None, room_type, night) for night in nights_left(situation, stay)}
+            for volunteer, vacated, offered in offers:
+                assert any(
+                    free[cell] + (cell in own) + (cell in vacated) < (cell in wanted) + (cell in offered)
+                    for cell in wanted | offered
+                ), (stay, volunteer)
 
 
 def check_plan(situation, plan):
@@ -132,6 +164,7 @@ def check_plan(situation, plan):
                 if all(taken[cell] + held[cell] < rooms[cell] for cell in needed):
                     assert own and outcome["change"]["cost"] <= cost_of(situation, prices, stay, offered), outcome
     assert all(len(each) == 1 for each in hotels.values())
+    check_volunteers_went_first(situation, placed, rooms - taken - held)
 
     total = 0
     for stay, outcome in zip(stays, outcomes):
@@ -181,6 +214,8 @@ def check_table(situation, plan, text):
             if "back" in outcome:
                 now += ", back {date} in {room_type}".format(**outcome["back"])
             why = reasons[change["cause"]].format(change["full_room_type"])
+            if stay.get("volunteer") and placement["status"] == "relocated":
+                why += ", and they volunteered"
             rows.append([stay["id"], stay["room_type"], now, str(change["cost"]), change["night"], why])
 
     table, totals = text.split("\n\n")
