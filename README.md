@@ -26,7 +26,7 @@ The input is JSON, as in [the example](examples/floor-closure.json). Fields in b
 | a room type | `name`, `rooms`, [`accessible`], [`closures`], [`upgrades`] |
 | a closure | `rooms`, `first_night`, `last_night` |
 | an upgrade | `to`, [`cost_per_night`] |
-| a stay, for one room | `id`, `room_type`, `arrival`, `departure`, [`priority`] (higher is moved later, 0 by default), [`party`], [`checked_in`], [`needs_accessible`], [`no_return`] |
+| a stay, for one room | `id`, `room_type`, `arrival`, `departure`, [`priority`] (higher is moved later, 0 by default), [`party`], [`checked_in`], [`needs_accessible`], [`no_return`], [`volunteer`] |
 | a nearby hotel | `name`, `offers` |
 | an offer | `room_type`, `spare`, [`accessible`], [`replaces`] (which of our room types, all by default) |
 | spare rooms | `rooms`, `first_night`, `last_night`, `price_per_night` |
@@ -50,6 +50,23 @@ In [that example](examples/one-short-night.json), Abara's week costs one night a
 
 A party returns on one date, after every member's first night. Members who leave by then just stay nearby, and all the others return. So it can't return while a `no_return` member has a night left.
 
+## Sending volunteers first
+
+Give a stay `"volunteer": true` if the guest wouldn't mind going nearby. When somebody has to go, volunteers go first, whatever their priority or cost, and two go before one other guest does.
+
+    tmp/overbooked examples/volunteer.json
+
+```text
+Booking  Booked    Now                          Cost  Forced by   Why
+Abara    standard  relocated to Inn (double)  300.00  2027-03-01  standard is oversold, and they volunteered
+
+1 housed (0 upgraded), 1 relocated, 0 unresolved. Total cost: 300.00
+```
+
+In [that example](examples/volunteer.json), Abara goes although Berg has a lower priority and would cost less. Only the table mentions that they volunteered, and `--json` doesn't.
+
+Upgrades are still tried before a volunteer goes, and a volunteer keeps their usual rank for upgrades and for who is left unresolved. They cost the same as anybody else, and may return in the same way. Each member of a party counts by their own answer, and the party still only goes as a whole. A volunteer who has checked in is never relocated.
+
 ## The library
 
 In your own project, run `stet add THIS_FOLDER/src hotel/overbooking`, and write `import hotel/overbooking`. That one module names all the types.
@@ -62,15 +79,18 @@ Guests are ranked by whether they've checked in, then by whether they need an ac
 
 1. The fewest unresolved bookings of the highest rank, then of the next rank, and so on. Each member of a party counts at their own rank.
 2. The fewest parties that are partly housed and partly unresolved.
-3. The fewest relocated bookings, by rank in the same way. A guest who returns counts as one.
-4. The fewest upgrades of guests who have checked in, since they'd have to repack.
-5. The lowest cost.
-6. The fewest returning bookings, and then the fewest nights away among them.
-7. The fewest upgrades, given to the guests of highest priority. Returning to an upgrade counts as one.
+3. The fewest relocated bookings that didn't volunteer, by rank in the same way. A guest who returns counts as one.
+4. The fewest relocated volunteers, all counted alike, whether or not they return.
+5. The fewest upgrades of guests who have checked in, since they'd have to repack.
+6. The lowest cost.
+7. The fewest returning bookings, and then the fewest nights away among them.
+8. The fewest upgrades, given to the guests of highest priority. Returning to an upgrade counts as one.
 
 If only a few guests have to move, it rules out every better plan. Otherwise its search is limited, and the output says so (`is_surely_best` is false): a better plan may exist, even one that moves fewer guests, though never by one of the simple moves below. With a floor closed, 200 rooms over two weeks take a few seconds, 500 rooms over a month about ten, and 3,000 rooms over a week about half a minute. Closures that move from one room type to the next are much slower, and can take 500 rooms three to five minutes. A hotel that has to hold rooms or divide parties can take several times as long as one that doesn't.
 
 Returns are tried after the plan without them is finished, and only changes that improve it are kept. That adds up to about ten seconds to the times above, and more if stays last for months.
+
+With volunteers, the limited search runs twice, and the better plan is kept: once housing guests in order of rank, and once with the volunteers last. So 500 rooms over a month, or 3,000 over a week, take up to about a minute.
 
 ## What's proved, and what's tested
 
@@ -98,8 +118,9 @@ The changes:
 
 Who moves:
 
-- If everybody fits in the room that they booked, nobody moves.
-- Nobody is relocated if a room that they may have is free here for their whole stay, or would be once **one** other booking had moved. That booking may take another permitted room here. If it has no party and is of lower rank, it may also go nearby. If it returns, it may change the room on one side of its return, or stay away altogether if it has no party.
+- If everybody fits in the room that they booked, nobody moves, whoever volunteered.
+- Nobody is relocated if a room that they may have is free here for their whole stay, or would be once **one** other booking had moved. That booking may take another permitted room here. If it has no party and is of lower rank, it may also go nearby, unless the relocated guest volunteered. If it returns, it may change the room on one side of its return, or stay away altogether if it has no party.
+- A guest who didn't volunteer isn't relocated if **one** volunteer could go nearby in their place, and so free a room here for their whole stay. That volunteer may be of any rank, and may stay away or have any permitted return. They have no party, or are the only one in it with a night left.
 - Nobody, in a party or not, is unresolved while a room that they may have is free here for their whole stay.
 - Nobody is unresolved if such a room is free nearby, or if one here or nearby would be once one other booking had moved: within its hotel, or to another hotel if it has no party, whatever its rank.
 - Nobody is unresolved who would fit, here or nearby, if all the guests of lower rank gave up their rooms, or all but the upgraded ones who have checked in. Those who have checked in would still hold the type that they booked.
@@ -110,7 +131,7 @@ In the other rules on who moves, a guest who returns counts as relocated, and th
 
 Nearby rooms don't count for a guest who has checked in, or whose party has begun to.
 
-A party that hasn't begun to check in only goes nearby, or comes back, as a whole. Once it's relocated, it counts as one guest with the rank of its highest member. Otherwise the rules hold for each unresolved member alone, at their own rank, with the rooms here. They also hold for the whole party, here or nearby, at the rank of its highest unresolved member. So a party is relocated if those moves would save a member from being unresolved.
+A party that hasn't begun to check in only goes nearby, or comes back, as a whole. Once it's relocated, it counts as one guest with the rank of its highest member. But to send a guest of lower rank nearby in its place, it only ranks by the members who didn't volunteer. One volunteer goes in place of any party of two or more. If a party isn't relocated, the rules hold for each unresolved member alone, at their own rank, with the rooms here. They also hold for the whole party, here or nearby, at the rank of its highest unresolved member. So a party is relocated if those moves would save a member from being unresolved.
 
 A whole party fits if its members all fit in the types that they booked, or all in one type, and the one other booking may be a member. The proof stops there: it doesn't cover other mixes of rooms for a party, or chains that move two or more other bookings.
 
@@ -122,8 +143,9 @@ The rest is **only tested**:
 - That the plan is the best when `is_surely_best` says so, by comparing it with every possible plan for random hotels of six stays, and of five with returns.
 - That giving `return_cost` never gets a worse plan, on hotels of 70 stays.
 - That a guest with no party isn't unresolved if they could return once the guests of lower rank gave up their rooms. The search ends by trying that too, but the check doesn't look for it.
-- Returns in the limited search, run by itself. It finds the best plan for at least 297 of 300 hotels of ten stays, of each of the three sorts below, and returns 60 parties that only fit in a mix of a nearby hotel's room types.
-- The order of ranks in the limited search that large hotels rely on, run by itself. It keeps just the right guests in hotels of 150 to 200 stays where no two have the same rank, and that have one night or no upgrades. It finds the best plan for at least 498 of 500 hotels of six stays, of each of three sorts: mixed, mostly checked in and mostly parties.
+- Returns in the limited search, run by itself. It finds the best plan for at least 297 of 300 hotels of ten stays, of each of the four sorts below, and returns 60 parties that only fit in a mix of a nearby hotel's room types.
+- The order of ranks in the limited search that large hotels rely on, run by itself. It keeps just the right guests in hotels of 150 to 200 stays where no two have the same rank, and that have one night or no upgrades. It finds the best plan for at least 498 of 500 hotels of six stays, of each of four sorts: mixed, mostly checked in, mostly parties and with many volunteers.
+- That several volunteers, or a party of them, go before one other guest does, and that no more go than must. Besides the small hotels above, that's tried on hotels of up to 300 rooms. The limited search may miss such a plan elsewhere.
 - That few parties are divided. The limited search divides none in hotels of 125 stays where enough guests of the same rank travel alone, but elsewhere it may divide more than it must.
 - Which night is named if several are short, and that a `party` guest's own room is free.
-- Reading the input, refusing mistakes in it, and printing the plan. test/large.py works out each printed change again for hotels of up to about 5,000 bookings.
+- Reading the input, refusing mistakes in it, and printing the plan. test/large.py and test/volunteers.py work out each printed change again for hotels of up to about 5,000 bookings.

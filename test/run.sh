@@ -24,6 +24,9 @@ expect_text out '0 unresolved'
 expect_exit 0 "$PROGRAM" "$(dirname "$0")/../examples/one-short-night.json"
 expect_text out '1 relocated (1 returning), 0 unresolved. Total cost: 125.00'
 
+expect_exit 0 "$PROGRAM" "$(dirname "$0")/../examples/volunteer.json"
+expect_text out 'standard is oversold, and they volunteered'
+
 expect_exit 2 "$PROGRAM" missing
 expect_text err 'no such file or folder'
 
