@@ -131,7 +131,7 @@ In the other rules on who moves, a guest who returns counts as relocated, and th
 
 Nearby rooms don't count for a guest who has checked in, or whose party has begun to.
 
-A party that hasn't begun to check in only goes nearby, or comes back, as a whole. Once it's relocated, it counts as one guest with the rank of its highest member. But to send a guest of lower rank nearby in its place, it only ranks by the members who didn't volunteer. One volunteer goes in place of any party of two or more. If a party isn't relocated, the rules hold for each unresolved member alone, at their own rank, with the rooms here. They also hold for the whole party, here or nearby, at the rank of its highest unresolved member. So a party is relocated if those moves would save a member from being unresolved.
+A party that hasn't begun to check in only goes nearby, or comes back, as a whole. Once it's relocated, it counts as one guest with the rank of its highest member. But to send a guest of lower rank nearby in its place, it only ranks by the members who didn't volunteer. The rule on one volunteer holds for a party of two or more too, even if they all volunteered. If a party isn't relocated, the rules hold for each unresolved member alone, at their own rank, with the rooms here. They also hold for the whole party, here or nearby, at the rank of its highest unresolved member. So a party is relocated if those moves would save a member from being unresolved.
 
 A whole party fits if its members all fit in the types that they booked, or all in one type, and the one other booking may be a member. The proof stops there: it doesn't cover other mixes of rooms for a party, or chains that move two or more other bookings.
 
