@@ -22,3 +22,65 @@ They'd allow a panic on any input, the dearest nearby hotel, relocating a high r
 - 12,000 random hotels of 5 to 10 stays got the best plan, by a separate brute-force search. 3,000 of 20 to 89 stays got a plan with no panic.
 - In 4,000 random hotels and 180 full ones, no checked-in guest was unresolved when those guests had a plan by themselves.
 - Extreme dates, prices and priorities, control characters, damaged JSON, a folder as input, a full disk and a closed pipe.
+
+## 2027-01-07
+
+### Bugs, worst first
+In each, one party could go nearby and everybody else could keep the room that they booked, but other guests lose theirs. The output does say that a better plan may exist. They're listed as bugs because staff would see the right plan at a glance. README.md also says that every better plan is ruled out if only a few guests have to move, and the second has been seen with just two rooms short.
+
+Save this as hotels.py. `python3 hotels.py 1 | tmp/main` shows the first bug, and so on.
+
+```python
+import json, sys
+
+def hotel(rooms, nights, party, party_nights, volunteer, short, offers, last_night, **more):
+    def stay(id, room_type, nights, **more):
+        return dict(id=id, room_type=room_type, arrival="2027-03-01", departure=f"2027-03-0{1 + nights}", **more)
+
+    types = ["standard", "superior", "suite"]
+    alone = [(t, i) for t in types for i in range(rooms - (party - short) * (t == "standard"))]
+    spare = dict(first_night="2027-03-01", last_night=last_night, price_per_night=80)
+    return dict(
+        today="2027-03-01",
+        room_types=[dict(name=t, rooms=rooms, upgrades=[dict(to=u) for u in types[i + 1 : i + 2]]) for i, t in enumerate(types)],
+        stays=[stay(f"g{n}", t, nights(n), priority=i % 3) for n, (t, i) in enumerate(alone)]
+        + [stay(f"p{n}", "standard", party_nights, party="p", volunteer=volunteer) for n in range(party)],
+        nearby=[dict(name="Inn", offers=[dict(room_type=f"type{i}", spare=[dict(rooms=n, **spare)]) for i, n in enumerate(offers)])],
+        **more,
+    )
+
+print(json.dumps({
+    "1": hotel(50, lambda n: 1 if n < 20 else 2 + n % 3, 40, 1, False, 40, [40], "2027-03-01"),
+    "2": hotel(50, lambda n: 1 + n % 4, 10, 1, True, 5, [5, 5], "2027-03-09"),
+    "3": hotel(30, lambda n: 1 + n % 4, 8, 2, True, 8, [8], "2027-03-01", return_cost=25),
+}[sys.argv[1]]))
+```
+
+1. **Guests are left with no bed, although sending one party nearby would house everybody.**
+   - Input: 150 rooms are full, and a tour of 40 has booked one night on top of that. The inn has 40 rooms of one type, for that night only. Nobody volunteered.
+   - Right answer: the tour goes to the inn for 3,200.00, and nobody is unresolved. The fewest unresolved is the first line of README.md's order.
+   - What it did: it keeps the tour, relocates 20 others and leaves **20 unresolved**, while 20 of the inn's rooms stay empty. With the upgrades taken out of the input, it gives the right answer.
+   - Also seen: 5 unresolved in 90 rooms with a tour of 20 that volunteered, and 21 in 200 rooms with stays of mixed dates.
+2. **A party of volunteers stays and other guests are sent away, if the party needs two of the inn's room types.**
+   - Input: 150 rooms are 5 short for one night. A party of 10, staying that night, have all volunteered. The inn has 5 rooms of each of two types.
+   - Right answer: the party goes, for 800.00, and nobody else moves. The ticket says that volunteers go first, and NOTES.md that any number of them go before one other guest does.
+   - What it did: it keeps the party, and **relocates 5 guests who didn't volunteer**. With the inn's 10 rooms as one type, it gives the right answer.
+   - Also seen: a family of 4, in 10 of 10 hotels of 100 rooms over a week that were 2 short. A party of the lowest priority that didn't volunteer is kept in the same way, at the expense of higher ranks.
+3. **A party of volunteers stays and other guests are sent away, if the party could only go with a return.**
+   - Input: 90 rooms are 8 short for one night. A party of 8, staying two nights, have all volunteered. The inn has 8 rooms of one type, for the short night only, and `return_cost` is 25.
+   - Right answer: the party goes for one night and returns, for 840.00, and nobody else moves, for the same reasons.
+   - What it did: it keeps the party, and **relocates 8 guests who didn't volunteer**. With the upgrades taken out of the input, it gives the right answer.
+   - Also seen: 22 of 240 hotels of 30 to 200 rooms, with up to three parties that had to return, sent the wrong guests. Each had parties of 4 or 8, and 3 of them left 2 to 6 guests unresolved.
+
+### Gaps for the owner
+- **Recording volunteers can cost somebody their bed.** In 8 of 400 hotels with parties, the plan with volunteers was worse in who is unresolved than the plan for the same hotel without them. Four had one more guest unresolved, such as 9 in place of 8 in 60 rooms. Nothing rules this out, as rule 13 does for `return_cost`. Should it be a rule?
+- **Several volunteers can be missed when the nearby rooms only just suffice.** Hotels were built so that the volunteers fit nearby and everybody else fit as booked. All 307 with ample rooms nearby sent only volunteers. Of 293 with just enough, 27 sent other guests too. 25 of those had parties of volunteers, and may be the bugs above, but in two every volunteer travelled alone.
+- **A small hotel can take a minute.** 200 rooms over a week took 62 s, with many couples, volunteers, returns and only 6 rooms nearby.
+
+### What the claims permit
+No claim ever asks for a party to be sent nearby to make room for somebody else, even to save them from having no bed. All three bugs are in that gap, which README.md now names.
+
+### Tried, with no fault found
+- 78,000 random hotels of 3 to 9 stays got the best plan, by a separate brute-force search of every line of the order, with volunteers, returns on every date, parties and held rooms. 1,600 of 15 to 70 stays got a plan with no panic, no overfilled room and the right total.
+- 200 rooms with a priority for each guest, 12 room types, 8 inns with nightly prices or stays of 90 nights, and 100 rooms over a year, each took under 25 s. 500 rooms with too few nearby took up to 82 s.
+- A `volunteer` that's null, a number, text or given twice, odd prices and dates, a byte-order mark, wide and control characters, two documents in one input, a link, a pipe, and the program's own output as its input.
