@@ -116,36 +116,39 @@ The changes:
 - Taking a change back would overfill the room type that it names, on the night that it names. A party that was relocated is taken back together, and anybody else alone.
 - If the cause is `oversold` or `chain`, those are the guest's own type and night, and it's `oversold` exactly if more of that type were sold than are open. If it's `party`, the guest is relocated, and they're another member's.
 
-Who moves:
+Who moves. Here a guest *has room* if one room type that they may have is free for their whole stay, and a guest who returns counts as relocated. Nearby rooms don't count for a guest who has checked in, or whose party has begun to.
 
 - If everybody fits in the room that they booked, nobody moves, whoever volunteered.
-- Nobody is relocated if a room that they may have is free here for their whole stay, or would be once **one** other booking had moved. That booking may take another permitted room here. If it has no party and is of lower rank, it may also go nearby, unless the relocated guest volunteered. If it returns, it may change the room on one side of its return, or stay away altogether if it has no party.
-- A guest who didn't volunteer isn't relocated if **one** volunteer could go nearby in their place, and so free a room here for their whole stay. That volunteer may be of any rank, and may stay away or have any permitted return. They have no party, or are the only one in it with a night left.
-- Nobody, in a party or not, is unresolved while a room that they may have is free here for their whole stay.
-- Nobody is unresolved if such a room is free nearby, or if one here or nearby would be once one other booking had moved: within its hotel, or to another hotel if it has no party, whatever its rank.
-- Nobody is unresolved who would fit, here or nearby, if all the guests of lower rank gave up their rooms, or all but the upgraded ones who have checked in. Those who have checked in would still hold the type that they booked.
+- Nobody is relocated who has room here, or would have after **one** of these moves:
+  - Another guest here takes another permitted room type.
+  - A guest with no party and of lower rank goes nearby. This doesn't count if the relocated guest volunteered.
+  - A volunteer of any rank goes nearby, with or without a return. That volunteer has no party, or is the only one in it with a night left. This doesn't count if the relocated guest volunteered too.
+  - A guest who returns changes their room type on one side of the return, or has no party and stays away altogether.
+- Nobody, in a party or not, is unresolved while they have room here.
+- Nobody is unresolved who has room nearby, or would have room here or nearby after **one** other booking had moved. That booking may change room type within its hotel. If it has no party, it may also change hotels, whatever its rank.
+- Nobody is unresolved who would have room, here or nearby, if the guests of lower rank gave up theirs. A checked-in guest who did so would still hold the type that they booked, so this is checked both with and without those who were upgraded.
 - A guest who has checked in is only unresolved if, on one of their nights, the type that they booked is filled by others who booked it and have checked in.
 - A guest with no party isn't unresolved if they have a permitted return that only uses free rooms, and isn't away at a higher cost than any such return.
 
-In the other rules on who moves, a guest who returns counts as relocated, and the room that somebody might have had is one for their whole stay.
+A party that hasn't begun to check in only goes nearby, or comes back, as a whole. So those rules apply to it like this:
 
-Nearby rooms don't count for a guest who has checked in, or whose party has begun to.
+- The party has room if its members all fit in the types that they booked, or all in one type. The one booking that moves may be a member.
+- A relocated party counts as one guest, with the rank of its highest member. To send a guest of lower rank nearby in its place, it only ranks by the members who didn't volunteer. One volunteer goes before a party of two or more, even if they all volunteered.
+- If a member is unresolved, the rules hold for that member alone, at their own rank, with the rooms here. They also hold for the whole party, here or nearby, at the rank of its highest unresolved member.
 
-A party that hasn't begun to check in only goes nearby, or comes back, as a whole. Once it's relocated, it counts as one guest with the rank of its highest member. But to send a guest of lower rank nearby in its place, it only ranks by the members who didn't volunteer. The rule on one volunteer holds for a party of two or more too, even if they all volunteered. If a party isn't relocated, the rules hold for each unresolved member alone, at their own rank, with the rooms here. They also hold for the whole party, here or nearby, at the rank of its highest unresolved member. So a party is relocated if those moves would save a member from being unresolved.
-
-A whole party fits if its members all fit in the types that they booked, or all in one type, and the one other booking may be a member. The proof stops there: it doesn't cover other mixes of rooms for a party, or chains that move two or more other bookings.
+**The proof stops there.** It doesn't cover the lowest cost, other mixes of rooms for a party, or chains that move two or more other bookings. Nor does it cover sending a party nearby to make room for somebody else, even a party of volunteers. So a guest may be relocated, or even unresolved, although a party could have gone instead.
 
 The rest is **only tested**:
 
 - That valid input gets a plan, with no panic. The search ends by trying each of the moves above, and that step is tested from careless plans of random hotels. The checks on who moves are also compared with a night-by-night model.
 - Longer chains of upgrades, on 170 small hotels that are full on every night and on one of 500 rooms, in all of which everybody can be kept. The search for these is limited, so it may miss one elsewhere.
-- That a party is relocated if it only fits in a mix of a nearby hotel's room types, on 300 parties of up to 69 bookings, and on 60 of them when some members could be housed here.
+- That a party that lacks rooms here is relocated if it only fits in a mix of a nearby hotel's room types, on 300 parties of up to 69 bookings, and on 60 of them when some members could be housed here.
 - That the plan is the best when `is_surely_best` says so, by comparing it with every possible plan for random hotels of six stays, and of five with returns.
 - That giving `return_cost` never gets a worse plan, on hotels of 70 stays.
 - That a guest with no party isn't unresolved if they could return once the guests of lower rank gave up their rooms. The search ends by trying that too, but the check doesn't look for it.
 - Returns in the limited search, run by itself. It finds the best plan for at least 297 of 300 hotels of ten stays, of each of the four sorts below, and returns 60 parties that only fit in a mix of a nearby hotel's room types.
 - The order of ranks in the limited search that large hotels rely on, run by itself. It keeps just the right guests in hotels of 150 to 200 stays where no two have the same rank, and that have one night or no upgrades. It finds the best plan for at least 498 of 500 hotels of six stays, of each of four sorts: mixed, mostly checked in, mostly parties and with many volunteers.
-- That several volunteers, or a party of them, go before one other guest does, and that no more go than must. Besides the small hotels above, that's tried on hotels of up to 300 rooms. The limited search may miss such a plan elsewhere.
+- That several volunteers, or a party of them, go before one other guest does, and that no more go than must. Besides the small hotels above, that's tried on hotels of up to 300 rooms. The limited search does miss some such plans, as when the party needs two nearby room types or a return. [REVIEWS.md](REVIEWS.md) has examples.
 - That few parties are divided. The limited search divides none in hotels of 125 stays where enough guests of the same rank travel alone, but elsewhere it may divide more than it must.
 - Which night is named if several are short, and that a `party` guest's own room is free.
 - Reading the input, refusing mistakes in it, and printing the plan. test/large.py and test/volunteers.py work out each printed change again for hotels of up to about 5,000 bookings.
