@@ -84,3 +84,68 @@ No claim ever asks for a party to be sent nearby to make room for somebody else,
 - 78,000 random hotels of 3 to 9 stays got the best plan, by a separate brute-force search of every line of the order, with volunteers, returns on every date, parties and held rooms. 1,600 of 15 to 70 stays got a plan with no panic, no overfilled room and the right total.
 - 200 rooms with a priority for each guest, 12 room types, 8 inns with nightly prices or stays of 90 nights, and 100 rooms over a year, each took under 25 s. 500 rooms with too few nearby took up to 82 s.
 - A `volunteer` that's null, a number, text or given twice, odd prices and dates, a byte-order mark, wide and control characters, two documents in one input, a link, a pipe, and the program's own output as its input.
+
+## 2027-01-07, second review
+
+The code hasn't changed since the review above, so its three bugs are still open. This one looked at how good the plans are in hotels with no parties, volunteers or returns.
+
+### Bugs, worst first
+In each, the output says that a better plan may exist, and no proved rule is broken. They're listed as bugs because staff would see the right plan at a glance, and the program finds as good a one itself when given only part of the input. Each also happens with five or fewer guests to move, where README.md says that every better plan is ruled out.
+
+Save this as closure.py. It makes a full hotel of 100 rooms in April, and `python3 closure.py 3 | tmp/main` closes 3 standard rooms for three nights. The word `may` after the number adds four bookings in May. They share no night, room type or nearby room with those in April.
+
+```python
+import json, sys
+
+def stay(id, room_type, arrival, departure, month=4, **more):
+    return dict(id=id, room_type=room_type, arrival=f"2027-0{month}-{arrival:02}", departure=f"2027-0{month}-{departure:02}", **more)
+
+def rooms(count, first, last, **more):
+    return dict(rooms=count, first_night=f"2027-{first}", last_night=f"2027-{last}", **more)
+
+types = [
+    dict(name="standard", rooms=60, upgrades=[dict(to="superior", cost_per_night=20)], closures=[rooms(int(sys.argv[1]), "04-01", "04-03")]),
+    dict(name="superior", rooms=30, upgrades=[dict(to="suite", cost_per_night=20)]),
+    dict(name="suite", rooms=10),
+]
+turnovers = [[1, 2, 4], [1, 3, 5], [1, 5], [1, 2, 3, 6]]
+stays = [
+    stay(f"{t['name']}{i}-{arrival}", t["name"], arrival, departure)
+    for t in types for i in range(t["rooms"]) for arrival, departure in zip(turnovers[i % 4], turnovers[i % 4][1:])
+]
+spare = [rooms(50, "04-01", "04-09", price_per_night=80)]
+if "may" in sys.argv:
+    types += [dict(name="family", rooms=1), dict(name="studio", rooms=1)]
+    stays += [stay("Abara", "studio", 1, 10, 5), stay("Berg", "studio", 7, 13, 5)]
+    stays += [stay("Chen", "family", 1, 7, 5, priority=1), stay("Diaz", "family", 4, 13, 5)]
+    spare += [rooms(1, "05-01", "05-08", price_per_night=50), rooms(2, "05-09", "05-15", price_per_night=120)]
+print(json.dumps(dict(today="2027-04-01", room_types=types, stays=stays, nearby=[dict(name="Inn", offers=[dict(room_type="double", spare=spare)])])))
+```
+
+1. **A small conflict in one month spoils the plan for another: up to twice as many guests are sent away, or one has no bed.**
+   - Input: `closure.py 2 may`. Two rooms close in April, and two other rooms are double-booked in May.
+   - Right answer: 4 are relocated, for 1,520.00. The months have nothing in common, so each should get the plan that it gets alone. `closure.py 2` relocates 2, `closure.py 0 may` relocates 2, and both are reported as surely the best.
+   - What it did: it **relocates 6**. In April it sends two short stays away for each closed room, where one long stay would do. `closure.py 10 may` **relocates 20 where 12 would do**.
+   - With `closure.py 20 may`, it's May that suffers: **Diaz is unresolved**, although everybody has a bed if Berg and Chen go to the inn, as they do in `closure.py 0 may`.
+   - Also seen: the same four bookings were added to 100 random full hotels of 30 to 200 rooms. In 88 of them, more of the other guests were relocated, at worst 42 in place of 20, and in one Diaz was unresolved. Conflicts that do this may be rare: it depends on the dates of the four, and even on their order in the input.
+2. **Guests are upgraded for nothing, and guests of a type that isn't short are sent away to make room for them.**
+   - Input: `closure.py 3`. Only standard rooms are short, everybody has the same priority, and the inn has plenty of room.
+   - Right answer: three standard guests go to the inn for 960.00, and nobody else moves. No upgrade can save a relocation, since the hotel is full. README.md's order then asks for the lowest cost, and rule 7 says that nobody is moved without need.
+   - What it did: it **upgrades 8 guests and still relocates 3, for 1,220.00**. Those who go had booked two superior rooms and a suite. With the upgrades taken out of the input, it gives the right answer.
+   - `closure.py 10` makes 22 such upgrades, and costs 3,860.00 in place of 3,200.00. With `nearby` taken out, it still pays for the 22, and leaves superior and suite guests with no bed, without housing one guest more.
+   - Also seen: this one is common. 76 of 300 random full hotels of 30 to 200 rooms, with a tenth of the rooms closed, got a dearer plan than with no upgrades permitted, and kept nobody more. They had up to 38 such upgrades, and cost up to 20% more. 67 of them were among the 194 in which all guests had one priority.
+
+### Gaps for the owner
+- **Many bookings with the same dates can double the number with no bed.** Take 10 standard rooms that may be upgraded to 10 superior ones, and nothing nearby. Ten bookings want standard for the nights of March 1–2, and ten for March 1. At a higher priority, ten want superior for March 2–5, and ten for March 1–2. The plan leaves 20 unresolved. Giving up the superior stays of March 1–2 would leave 10. With nine of everything, the program finds that plan. Of 20,000 small hotels that were multiplied by 30, 12 did worse in who is unresolved than 30 copies of the small plan, and 12 in who is relocated. Is that within the limited search that you accepted?
+- **Groups that stay for weeks are slow with returns.** 80 rooms over three months took two minutes.
+
+### What the claims permit
+A change counts as needed if taking it back alone would overfill a room. So any number of changes pass if they're only needed because of each other, as in the second bug. Nothing claims that one long stay goes in place of two short ones, as in the first.
+
+### Tried, with no fault found
+- 1,000 hotels of one room type and 20 to 200 rooms lost just as many guests of each rank as an exact minimum-cost flow does.
+- 12,000 hotels of 10 to 60 stays got a plan with no panic. They had circular upgrades, types with no rooms, `replaces`, held rooms, parties, volunteers and returns. Shuffling every list in 3,000 smaller ones never beat a plan that was called surely the best.
+- In 300 hotels of checked-in guests who only fit through chains of upgrades, nobody was unresolved.
+- With no volunteers, 500 hotels printed the same as the program did before that ticket. In 1,100, `volunteer` changed nothing for guests who had checked in, or whose party had.
+- 48,000 stays over a year, 30,000 past stays, a whole hotel closed for a night, a party of 250 and 30 nearby hotels each took under 5 s.
+- Empty lists, the largest room counts, a stay from year 1 to 9999, prices with exponents or near the limit, and one name used for a hotel and a room type.
