@@ -1,7 +1,7 @@
 # Notes
 
 ## Open questions about the spec
-- **Does one member's yes speak for their party?** No. Each member counts by their own answer, and the party still only goes as a whole. So a volunteer stays if their party would take along somebody who didn't volunteer and needn't go.
+None.
 
 ## Rules that must always hold
 1. No room type, here or nearby, holds more bookings than it has rooms on any night, on either side of a return.
@@ -28,6 +28,7 @@
 - If no accessible room can be found here or nearby, the booking that needs one is unresolved. A guest who has checked in isn't turned out to free one, even if they don't need it.
 - A guest who has checked in may be upgraded, since their own floor may be the one that closes. They're only unresolved if the guests who have checked in don't fit even by themselves.
 - When somebody has to go nearby, any number of volunteers go before one other guest does, whatever their rank or cost. Volunteers all count alike in that, and keep their rank for upgrades and for who is unresolved. Upgrades are still tried first, even those of guests who have checked in.
+- One member's yes doesn't speak for their party. Each member counts by their own answer, and the party still only goes as a whole. So a volunteer stays if their party would take along somebody who didn't volunteer and needn't go.
 - `volunteer` changes nothing for a guest who has checked in, or whose party has begun to.
 - Otherwise priority outweighs numbers: any number of guests move before one of higher priority does. But anybody who may be relocated is, if that saves another guest from having no room at all.
 - A booking that doesn't return has one room type in one hotel for all the nights that it has left.
