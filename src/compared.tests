@@ -2,7 +2,7 @@
 import time { Date }
 import ./overbooking
 import ./overbooking/audit
-import ./overbooking/drawn { Sort }
+import ./overbooking/drawn { Sort, joined, postponed }
 import ./overbooking/explain
 import ./overbooking/itinerary { Itinerary }
 import ./overbooking/model
@@ -114,4 +114,23 @@ test "a search that has run out of work still ends with a sound plan" {
   plan = Plan { outcomes, total_cost, is_surely_best: false }
   expect_sound(situation, plan)
   audit.confirm(situation, plan)
+}
+
+test "bookings that share no night and no party get as good a plan as they would alone" {
+  set_time_limit(120s)
+  (sort, seed, may_return) = (each(Sort.all), u32(each(0..2)), each(false, true))
+  drawn = sort.draw_either(seed, 12 * 16, 3, may_return)
+  months = List.filled_by(12, month => {
+    postponed(Situation { ..drawn, stays: drawn.stays[16 * month..16 * (month + 1)] }, 30 * month)
+  })
+
+  var year = copy months[0]
+  for month in months[1..] { year = joined(year, month) }
+  plan = overbooking.resolve(year)
+  expect_sound(year, plan)
+  for at, month in months {
+    alone = Situation { ..year, stays: month.stays }
+    expect model.badness(alone, placements(plan)[16 * at..16 * (at + 1)])
+      <= model.badness(alone, placements(overbooking.resolve(alone)))
+  }
 }

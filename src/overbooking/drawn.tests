@@ -127,6 +127,55 @@ fn doubled(date: Date, extra: Int = 0) -> Date {
   day(1 + 2 * time.days_between(day(1), date) + extra)
 }
 
+// The same stays, closures and spare rooms, so many days later and for other parties.
+pub fn postponed(take situation: Situation, days: Int) -> Situation {
+  for edit guest in situation.stays {
+    guest = Stay {
+      ..guest,
+      id: "{guest.id}+{days}",
+      party: guest.party.map(name => "{name}+{days}"),
+      arrival: later(guest.arrival, days),
+      departure: later(guest.departure, days),
+    }
+  }
+
+  for edit room_type in situation.room_types {
+    room_type.closures = room_type.closures.map(each => Closure {
+      ..each,
+      first_night: later(each.first_night, days),
+      last_night: later(each.last_night, days),
+    })
+  }
+
+  for edit hotel in situation.nearby {
+    for edit offer in hotel.offers {
+      offer.spare = offer.spare.map(each => Spare {
+        ..each,
+        first_night: later(each.first_night, days),
+        last_night: later(each.last_night, days),
+      })
+    }
+  }
+
+  situation
+}
+
+fn later(date: Date, days: Int) -> Date { date.plus_days(days) else panic("it's a date in 2027") }
+
+// One hotel over both stretches of time. They have to have the same room types and offers.
+pub fn joined(take situation: Situation, other: Situation) -> Situation {
+  situation.stays.extend(other.stays)
+  for at, room_type in other.room_types {
+    situation.room_types[at].closures.extend(room_type.closures)
+  }
+
+  for at, hotel in other.nearby {
+    for each, offer in hotel.offers { situation.nearby[at].offers[each].spare.extend(offer.spare) }
+  }
+
+  situation
+}
+
 pub type Sort = usual | occupied | touring | willing
 
 pub fn Sort.draw(self, seed: u32, stay_count: Int, size: Int) -> Situation {
