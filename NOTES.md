@@ -21,9 +21,10 @@ None.
 12. At every size, a guest with no party isn't left unresolved or away if a permitted return, using only free rooms, would give them a bed or cost less.
 13. Giving `return_cost` never gets a worse plan than leaving it out.
 14. At every size, a guest with no party who didn't volunteer isn't relocated if one volunteer could go in their place, freeing a room for their whole stay. That volunteer may go for their own whole stay or with a return.
+15. Sets of bookings that share no night and no party each get as good a plan as they would alone.
 
 ## Other rules
-- The search is limited in a large hotel. Rules 7, 8, 12, 13 and 14 say what holds at every size. Beyond that it does its best, and `is_surely_best` says whether it ruled out every better plan.
+- The search is limited in a large hotel. Rules 7, 8, 12, 13, 14 and 15 say what holds at every size. Beyond that it does its best, and `is_surely_best` says whether it ruled out every better plan.
 - A guest's room is worth minutes of waiting, so the search for upgrades has no overall limit.
 - If no accessible room can be found here or nearby, the booking that needs one is unresolved. A guest who has checked in isn't turned out to free one, even if they don't need it.
 - A guest who has checked in may be upgraded, since their own floor may be the one that closes. They're only unresolved if the guests who have checked in don't fit even by themselves.

@@ -3,10 +3,9 @@
 pub module
 
 import ./overbooking/audit
-import ./overbooking/explain
 import ./overbooking/mistakes
 import ./overbooking/plan
-import ./overbooking/search
+import ./overbooking/separate
 import ./overbooking/situation
 
 pub type Situation = situation.Situation
@@ -38,10 +37,7 @@ pub fn resolve(situation: Situation) -> Plan fails Mistake uses nothing {
   claim if succeeds { audit.is_sound(situation, result) }
 
   mistakes.check(situation)
-  solution = search.solve(situation)
-  outcomes = explain.outcomes(situation, solution.problem, solution.board)
-  total_cost = outcomes.sum(outcome => outcome.change?.cost else 0)
-  plan = Plan { outcomes, total_cost, is_surely_best: solution.is_surely_best }
+  plan = separate.plan_each_set(situation)
   audit.confirm(situation, plan)
   plan
 }
