@@ -70,3 +70,62 @@ test "a clash in April sends no more guests away in March" {
   expect changes(situation) == sent_from_rooms(58, 60) + sent_in_april
   expect overbooking.resolve(situation).is_surely_best
 }
+
+// The guests have booked these many rooms of each type, and each may be upgraded for nothing.
+fn with_party(
+  rooms_each: u32,
+  booked: [Int],
+  nights: fn(Int) -> Int,
+  party: [Stay],
+  offers: [Offer],
+) -> Situation {
+  room_types = [
+    rooms("standard", rooms_each, [upgrade("superior")]),
+    rooms("superior", rooms_each, [upgrade("suite")]),
+    rooms("suite", rooms_each),
+  ]
+
+  var stays = List<Stay>()
+  for level, count in booked {
+    for at in 0..count {
+      number = stays.size
+      stays.push(stay("g{number}", room_types[level].name, 1, 1 + nights(number), at % 3))
+    }
+  }
+
+  hotel_with(room_types, stays + party, [Hotel { name: "Inn", offers }])
+}
+
+test "a tour goes to the inn, so that everybody has a bed" {
+  tour = List.filled_by(40, at => stay("p{at}", "standard", 1, 2, party: "tour"))
+  offer = Offer { room_type: "double", spare: [spare(40, 1, 1, 80)] }
+  situation =
+    with_party(50, [50, 50, 50], at => if at < 20 { 1 } else { 2 + at % 3 }, tour, [offer])
+  expect changes(situation) == tour.map(member => "{member.id} Inn/double 80.00")
+}
+
+test "a party of volunteers goes before other guests, although it needs two room types" {
+  club = List.filled_by(
+    10,
+    at => stay("p{at}", "standard", 1, 2 + at / 5, party: "club", volunteer: true),
+  )
+  offers = [
+    Offer { room_type: "double", spare: [spare(5, 1, 9, 80)] },
+    Offer { room_type: "twin", spare: [spare(5, 1, 9, 70)] },
+  ]
+
+  expect changes(with_party(50, [45, 50, 50], at => 1 + at % 4, club, offers))
+    == List.filled_by(10, at => if at < 5 {
+      "p{at} Inn/double 80.00"
+    } else {
+      "p{at} Inn/twin 140.00"
+    })
+}
+
+test "a party of volunteers goes before other guests, although it has to return" {
+  club = List.filled_by(8, at => stay("p{at}", "standard", 1, 3, party: "club", volunteer: true))
+  offer = Offer { room_type: "double", spare: [spare(8, 1, 1, 80)] }
+  situation = with_party(30, [30, 30, 30], at => 1 + at % 4, club, [offer])
+  expect changes(Situation { ..situation, return_cost: 25 })
+    == club.map(member => "{member.id} Inn/double 105.00")
+}
