@@ -2,7 +2,7 @@
 import time { Date }
 import ./overbooking
 import ./overbooking/audit
-import ./overbooking/drawn { Sort, joined, postponed }
+import ./overbooking/drawn { Sort, crowding_party, joined, postponed }
 import ./overbooking/explain
 import ./overbooking/itinerary { Itinerary }
 import ./overbooking/model
@@ -133,4 +133,16 @@ test "bookings that share no night and no party get as good a plan as they would
     expect model.badness(alone, placements(plan)[16 * at..16 * (at + 1)])
       <= model.badness(alone, placements(overbooking.resolve(alone)))
   }
+}
+
+test "no plan is worse than one in which a party goes nearby, and nobody else moves" (seed: u32) {
+  set_time_limit(120s)
+  (situation, party_away) = crowding_party(seed, 2 + Int(seed % 40), each(false, true))
+  expect model.is_possible(situation, party_away)
+
+  // The rule holds however little work the limited search may do.
+  solution = search.solve(situation, max_work: 0)
+  found = explain.itineraries(situation, solution.problem, solution.board)
+  expect model.is_possible(situation, found)
+  expect model.badness(situation, found) <= model.badness(situation, party_away)
 }

@@ -2,6 +2,8 @@
 import random { Rng }
 import time { Date }
 import ./board { Board, Move, sends_from }
+import ./itinerary { Itinerary }
+import ./plan { Back, NearbyRoom, OwnRoom }
 import ./problem { Problem }
 import ./samples { closed, day, inn, rooms, spare, stay, upgrade }
 import ./situation { Closure, Hotel, Offer, Price, RoomType, Situation, Spare, Stay }
@@ -246,6 +248,61 @@ pub fn stranded_party(seed: u32, size: Int) -> Situation {
 
   nearby = [Hotel { name: "Inn", offers }]
   Situation { today: day(1), room_types: [rooms("single", 0)], stays, nearby }
+}
+
+// A full hotel with a party on top, and a plan in which only the party moves. Each member was dealt
+// one of a nearby hotel's three room types, and perhaps a room here from day 3 on. Those rooms are
+// the only ones that are free. The party ranks lowest or has volunteered, so that plan is hard to
+// beat.
+pub fn crowding_party(seed: u32, size: Int, returns: Bool) -> (Situation, List<Itinerary>) {
+  var rng = random.new(seed), stays = List<Stay>()
+  for room in 0..30 {
+    var arrival = 1
+    while arrival < 7 {
+      departure = min(arrival + 1 + rng.below(4), 7)
+      stays.push(stay("g{stays.size}", "t{room % 3}", arrival, departure, rng.below(3)))
+      arrival = departure
+    }
+  }
+
+  var placed = stays.map(guest => Itinerary {
+    placement: :housed(OwnRoom { room_type: guest.room_type }),
+  })
+
+  var away = List.filled(3, List.filled(7, u32(0))), here = List.filled(3, List.filled(7, u32(0)))
+  volunteer = rng.chance(0.5)
+  for number in 0..size {
+    (level, offer, arrival) = (rng.below(3), rng.below(3), 1 + rng.below(2))
+    departure = arrival + 1 + rng.below(4)
+    priority = if volunteer { rng.below(3) } else { -1 }
+    stays.push(stay("p{number}", "t{level}", arrival, departure, priority, "p", volunteer: volunteer))
+    back_level = min(level + rng.below(2), 2)
+    for night in arrival..departure {
+      if returns and night >= 3 { here[back_level][night] += 1 } else { away[offer][night] += 1 }
+    }
+
+    back = Back { date: day(3), room_type: "t{back_level}" }
+    placed.push(Itinerary {
+      placement: :relocated(NearbyRoom { hotel: "Inn", room_type: "t{offer}" }),
+      back: if returns and departure > 3 { back } else { none },
+    })
+  }
+
+  room_types = List.filled_by(3, level => rooms(
+    "t{level}",
+    u32(10 + size),
+    if level < 2 { [upgrade("t{level + 1}", some_price(edit rng))] } else { [] },
+    List.filled_by(7, night => closed(u32(size) - here[level][night], night, night)),
+  ))
+
+  offers = List.filled_by(3, offer => Offer {
+    room_type: "t{offer}",
+    spare: List.filled_by(7, night => spare(away[offer][night], night, night, some_price(edit rng))),
+  })
+
+  nearby = [Hotel { name: "Inn", offers }]
+  return_cost: Price? = if returns { some_price(edit rng) } else { none }
+  (Situation { today: day(1), room_types, stays, nearby, return_cost }, placed)
 }
 
 // Each way that a booking may move, by itself or with its group.
