@@ -265,9 +265,8 @@ pub fn crowding_party(seed: u32, size: Int, returns: Bool) -> (Situation, List<I
     }
   }
 
-  var placed = stays.map(guest => Itinerary {
-    placement: :housed(OwnRoom { room_type: guest.room_type }),
-  })
+  var placed =
+    stays.map(guest => Itinerary { placement: :housed(OwnRoom { room_type: guest.room_type }) })
 
   var away = List.filled(3, List.filled(7, u32(0))), here = List.filled(3, List.filled(7, u32(0)))
   volunteer = rng.chance(0.5)
@@ -275,7 +274,9 @@ pub fn crowding_party(seed: u32, size: Int, returns: Bool) -> (Situation, List<I
     (level, offer, arrival) = (rng.below(3), rng.below(3), 1 + rng.below(2))
     departure = arrival + 1 + rng.below(4)
     priority = if volunteer { rng.below(3) } else { -1 }
-    stays.push(stay("p{number}", "t{level}", arrival, departure, priority, "p", volunteer: volunteer))
+    stays.push(
+      stay("p{number}", "t{level}", arrival, departure, priority, "p", volunteer: volunteer)
+    )
     back_level = min(level + rng.below(2), 2)
     for night in arrival..departure {
       if returns and night >= 3 { here[back_level][night] += 1 } else { away[offer][night] += 1 }
@@ -288,16 +289,22 @@ pub fn crowding_party(seed: u32, size: Int, returns: Bool) -> (Situation, List<I
     })
   }
 
-  room_types = List.filled_by(3, level => rooms(
-    "t{level}",
-    u32(10 + size),
-    if level < 2 { [upgrade("t{level + 1}", some_price(edit rng))] } else { [] },
-    List.filled_by(7, night => closed(u32(size) - here[level][night], night, night)),
-  ))
+  room_types = List.filled_by(
+    3,
+    level => rooms(
+      "t{level}",
+      u32(10 + size),
+      if level < 2 { [upgrade("t{level + 1}", some_price(edit rng))] } else { [] },
+      List.filled_by(7, night => closed(u32(size) - here[level][night], night, night)),
+    ),
+  )
 
   offers = List.filled_by(3, offer => Offer {
     room_type: "t{offer}",
-    spare: List.filled_by(7, night => spare(away[offer][night], night, night, some_price(edit rng))),
+    spare: List.filled_by(
+      7,
+      night => spare(away[offer][night], night, night, some_price(edit rng)),
+    ),
   })
 
   nearby = [Hotel { name: "Inn", offers }]

@@ -44,6 +44,8 @@ pub fn Harm.add_relocation(edit self, problem: Problem, booking: Booking, times:
   @add_loss(problem.rank_count + 1 + rank, times)
 }
 
+pub fn Harm.add_cents(edit self, cents: Int) { @cents += cents }
+
 fn Harm.add_upgrade(edit self, booking: Booking, times: Int) {
   @upgrades += times
   @priorities_passed_over += times * booking.priorities_above
@@ -78,6 +80,18 @@ pub fn Harm.is_less_than(self, other: Harm) -> Bool {
   if other.losses.get(@losses.size) is some(rival) { return rival.count > 0 }
   @lesser_measures() < other.lesser_measures()
 }
+
+// Each measure's place in the order, and its amount. The losses that are zero are left out.
+pub fn Harm.measures(self, problem: Problem) -> List<(Int, Int)> {
+  var measures = @losses.map(loss => (loss.tier, loss.count))
+  (a, b, c, d, e, f) = @lesser_measures()
+  for at, amount in [a, b, c, d, e, f] { measures.push((tier_count(problem) + at, amount)) }
+  measures
+}
+
+pub fn measure_count(problem: Problem) -> Int { tier_count(problem) + 6 }
+
+fn tier_count(problem: Problem) -> Int { 2 * problem.rank_count + 2 }
 
 fn Harm.lesser_measures(self) -> (Int, Int, Int, Int, Int, Int) {
   (@checked_in_upgrades, @cents, @returns, @nights_away, @upgrades, @priorities_passed_over)

@@ -262,6 +262,22 @@ pub fn least_badness(situation: Situation, placed: [Itinerary] = []) -> List<Int
     .min()
 }
 
+// The same, of the plans in which these stays go nearby and no other moves.
+pub fn least_badness_sending(
+  situation: Situation,
+  members: [Int],
+  placed: [Itinerary] = [],
+) -> List<Int>? {
+  stay = situation.stays.get(placed.size) else return badness(situation, placed)
+  goes = members.has(placed.size)
+  options(situation, stay)
+    .map(option => option.0)
+    .filter(own => if goes { own.placement is :relocated(_) } else { own == unchanged(stay) })
+    .filter(own => may_add(situation, placed, own))
+    .filter_map(own => least_badness_sending(situation, members, placed + [own]))
+    .min()
+}
+
 pub fn is_possible(situation: Situation, placed: [Itinerary]) -> Bool {
   positions(situation).all(at => may_add(situation, placed[..at], placed[at]))
 }

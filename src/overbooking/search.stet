@@ -3,6 +3,7 @@
 // has been tried, so that one which fits nearby gets there before other guests take its rooms.
 import ./board { Board, Move, turning_out }
 import ./chains { Reach }
+import ./counts
 import ./dates
 import ./exhaustive
 import ./exhaustive_returns
@@ -68,7 +69,11 @@ fn Search.add_returns(edit self, problem: Problem, max_work: Int) {
 }
 
 fn Search.finish(edit self, problem: Problem, is_surely_best: Bool) {
-  if not is_surely_best { @refine(problem) }
+  if not is_surely_best {
+    counts.try_sending_one_group(problem, edit @board)
+    @refine(problem)
+  }
+
   while remedies.improve(problem, edit @board) { @refine(problem) }
 }
 

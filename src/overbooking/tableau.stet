@@ -99,14 +99,15 @@ fn Tableau.may_cost_less(self, limit: [Int]) -> Bool {
 
 pub fn Equation.is_whole(self) -> Bool { @scale == 1 or @total % @scale == 0 }
 
-// A long equation tends to be put right by a small step, and so counts for less.
+// An equation counts for less the more multiples of the first ones it's made of ("steepest edge").
 fn Tableau.most_negative(self) -> Int? {
   var worst: Int? = none, most = 0.0
   for at in @cost_count..@equations.size {
     equation = @equations[at]
     if equation.total >= 0 { continue }
-    value = F64(equation.total) / F64(equation.scale)
-    weight = value * value / F64(equation.terms.size)
+    brought =
+      equation.terms[equation.terms.partition_point(term => term.variable < @variable_count)..]
+    weight = F64(equation.total).powi(2) / brought.sum(term => F64(term.times).powi(2))
     if weight > most { (worst, most) = (at, weight) }
   }
 
@@ -190,7 +191,10 @@ fn Equation.without(self, other: Equation, times: Int) -> Equation fails GaveUp 
     if sum != 0 { terms.push(Term { ..term, times: fitted(sum) }) }
   }
 
-  for term in @terms[next..] { terms.push(Term { ..term, times: fitted(i128(term.times) * own) }) }
+  for term in @terms[next..] {
+    terms.push(Term { ..term, times: fitted(i128(term.times) * own) })
+  }
+
   total = fitted(i128(@total) * own + i128(other.total) * theirs)
   Equation { basic: @basic, scale: fitted(i128(@scale) * own), total, terms }.in_lowest_terms()
 }

@@ -10,9 +10,11 @@ pub type Puzzle {
 
 data Limit { terms: List<Term>, most: Int }
 
+pub data Solution { values: List<Int>, costs: List<Int> }
+
 pub data Answer {
-  values: List<Int>?,  // For each variable, in the cheapest solution that was found.
-  is_complete: Bool,   // Whether there's surely none that's cheaper.
+  best: Solution?,
+  is_complete: Bool,  // Whether there's surely none that's cheaper.
 }
 
 pub fn Puzzle.new(cost_count: Int) -> Puzzle { Puzzle { costs: List.filled(cost_count, []) } }
@@ -41,10 +43,10 @@ pub fn Puzzle.solve(self, limit: [Int], max_work: Int) -> Answer {
   for each in @limits { search.tableau.add(each.terms, each.most) }
   var is_complete = true
   search.explore(self) catch _ { is_complete = false }
-  Answer { values: search.best, is_complete }
+  Answer { best: search.best, is_complete }
 }
 
-type Search { tableau: Tableau, limit: List<Int>, best: List<Int>? = none }
+type Search { tableau: Tableau, limit: List<Int>, best: Solution? = none }
 
 fn Search.explore(edit self, puzzle: Puzzle) fails GaveUp {
   if not @tableau.settle(@limit) { return }
@@ -81,5 +83,5 @@ fn Search.keep(edit self, puzzle: Puzzle) {
     if equation.basic < values.size { values[equation.basic] = value }
   }
 
-  @best = values
+  @best = Solution { values, costs: @limit }
 }

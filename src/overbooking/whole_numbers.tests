@@ -35,12 +35,11 @@ test "no whole numbers cost less than those that are found" (seed: u32) {
     .min()
 
   answer = puzzle.solve([99, 0, 0], 1_000_000)
-  expect answer.is_complete and (answer.values is none) == (least is none)
-  values = answer.values else return
-  costs = costs_of(puzzle, values) else panic("a limit is broken")
-  expect costs == least
-  expect puzzle.solve(costs, 1_000_000) == Answer { values: none, is_complete: true }
-  expect puzzle.solve([costs[0], costs[1], costs[2] + 1], 1_000_000).values is not none
+  expect answer.is_complete and (answer.best is none) == (least is none)
+  Solution { values, costs } = answer.best else return
+  expect costs == least and costs_of(puzzle, values) == least
+  expect puzzle.solve(costs, 1_000_000) == Answer { best: none, is_complete: true }
+  expect puzzle.solve([costs[0], costs[1], costs[2] + 1], 1_000_000).best is not none
 }
 
 test "it says so if it runs out of work, or its numbers grow too large" {
@@ -48,5 +47,5 @@ test "it says so if it runs out of work, or its numbers grow too large" {
   var puzzle = Puzzle(2)
   variable = puzzle.add_variable([(1, price)])
   puzzle.at_most([Term { variable, times: -1 }], -2)
-  expect puzzle.solve([1, 0], max_work) == Answer { values: none, is_complete: false }
+  expect puzzle.solve([1, 0], max_work) == Answer { best: none, is_complete: false }
 }
