@@ -45,6 +45,17 @@ fn sent_from_rooms(first: Int, end: Int) -> List<Text> {
   List.filled_by(end - first, at => "standard{first + at}-1 Inn/double 240.00")
 }
 
+test "nobody is upgraded if that keeps no guest here" {
+  expect changes(with_closure(3)) == sent_from_rooms(57, 60)
+}
+
+test "one upgrade is made if just one keeps a guest here" {
+  var situation = with_closure(10)
+  situation.room_types[1].rooms = 31
+  for edit guest in situation.stays { guest.priority = Int(guest.id == "standard59-1") }
+  expect changes(situation) == sent_from_rooms(50, 59) + ["standard59-1 superior 60.00"]
+}
+
 // Day 32 is April 1.
 fn with_clash_in_april(take situation: Situation) -> Situation {
   situation.room_types.append([rooms("family", 1), rooms("studio", 1)])
@@ -62,7 +73,7 @@ fn with_clash_in_april(take situation: Situation) -> Situation {
 const sent_in_april: List<Text> = ["Berg Inn/double 580.00", "Chen Inn/double 300.00"]
 
 test "a closure in March costs nobody their bed in April" {
-  expect changes(with_clash_in_april(with_closure(20))).last_items(2) == sent_in_april
+  expect changes(with_clash_in_april(with_closure(20))) == sent_from_rooms(40, 60) + sent_in_april
 }
 
 test "a clash in April sends no more guests away in March" {
