@@ -2,13 +2,13 @@
 import time { Date }
 import ./overbooking
 import ./overbooking/audit
-import ./overbooking/drawn { Sort, crowding_party, joined, postponed }
+import ./overbooking/drawn { Sort, closed_floor, crowding_party, joined, postponed }
 import ./overbooking/explain
 import ./overbooking/itinerary { Itinerary }
 import ./overbooking/model
 import ./overbooking/plan { OwnRoom, Placement, Plan }
 import ./overbooking/search
-import ./overbooking/situation { Situation, Stay }
+import ./overbooking/situation { Price, Situation, Stay }
 
 fn placements(plan: Plan) -> List<Itinerary> {
   plan.outcomes.map(each => Itinerary { placement: each.placement, back: each.back })
@@ -141,8 +141,25 @@ test "no plan is worse than one in which a party goes nearby, and nobody else mo
   expect model.is_possible(situation, party_away)
 
   // The rule holds however little work the limited search may do.
-  solution = search.solve(situation, max_work: 0)
-  found = explain.itineraries(situation, solution.problem, solution.board)
+  found = solved(situation, max_work: 0)
   expect model.is_possible(situation, found)
   expect model.badness(situation, found) <= model.badness(situation, party_away)
+}
+
+fn solved(situation: Situation, max_work: Int) -> List<Itinerary> {
+  solution = search.solve(situation, max_work)
+  explain.itineraries(situation, solution.problem, solution.board)
+}
+
+// The rule holds however little work the limited search may do.
+test "permitting upgrades never gets a worse plan than permitting none" {
+  set_time_limit(120s)
+  (seed, max_work) = (u32(each(0..6)), each(0, 100_000))
+  return_cost: Price? = each(none, 25)
+  situation = Situation { ..closed_floor(seed), return_cost }
+  var without = copy situation
+  for edit room_type in without.room_types { room_type.upgrades.clear() }
+  found = solved(situation, max_work)
+  expect model.is_possible(situation, found)
+  expect model.badness(situation, found) <= model.badness(situation, solved(without, max_work))
 }

@@ -226,6 +226,29 @@ pub fn full_hotel(seed: u32) -> Situation {
   Situation { today: day(1), room_types, stays, nearby: [inn("Inn", 5, 80)] }
 }
 
+// A full hotel in which nobody needs an upgrade until eight of the lowest rooms close. The guests have
+// one priority, and some are in parties or have volunteered.
+pub fn closed_floor(seed: u32) -> Situation {
+  var rng = random.new(seed), room_types = List<RoomType>(), stays = List<Stay>()
+  for level, count in [30, 15, 5] {
+    room_types.push(rooms("t{level}", u32(count)))
+    if level < 2 { room_types[level].upgrades.push(upgrade("t{level + 1}", 20)) }
+    for _ in 0..count {
+      var arrival = 1
+      while arrival < 7 {
+        var guest = stay("g{stays.size}", "t{level}", arrival, arrival + 1 + rng.below(4))
+        if rng.chance(0.1) { guest.party = "p{arrival}" }
+        guest.volunteer = rng.chance(0.02)
+        arrival += time.days_between(guest.arrival, guest.departure)
+        stays.push(guest)
+      }
+    }
+  }
+
+  room_types[0].closures.push(closed(8, 2, 4))
+  Situation { today: day(1), room_types, stays, nearby: [inn("Inn", u32(6 + rng.below(9)), 80)] }
+}
+
 // A party whose rooms here are all closed. Each member was dealt one of a nearby hotel's four room
 // types, and that hotel has just those rooms to spare. So they can all be relocated.
 pub fn stranded_party(seed: u32, size: Int) -> Situation {
