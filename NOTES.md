@@ -23,9 +23,10 @@ None.
 14. At every size, a guest with no party who didn't volunteer isn't relocated if one volunteer could go in their place, freeing a room for their whole stay. That volunteer may go for their own whole stay or with a return.
 15. Sets of bookings that share no night and no party each get as good a plan as they would alone.
 16. If everybody else fits as booked once one party goes nearby, in any rooms that it may have, with or without a return, the plan is no worse than that one. A guest who travels alone counts as a party.
+17. Permitting upgrades never gets a worse plan than permitting none.
 
 ## Other rules
-- The search is limited in a large hotel. Rules 7, 8, 12, 13, 14, 15 and 16 say what holds at every size. Beyond that it does its best, and `is_surely_best` says whether it ruled out every better plan.
+- The search is limited in a large hotel. Rules 7, 8 and 12 to 17 say what holds at every size. Beyond that it does its best, and `is_surely_best` says whether it ruled out every better plan.
 - A guest's room is worth minutes of waiting, so the search for upgrades has no overall limit, and nor has that for rule 16.
 - If no accessible room can be found here or nearby, the booking that needs one is unresolved. A guest who has checked in isn't turned out to free one, even if they don't need it.
 - A guest who has checked in may be upgraded, since their own floor may be the one that closes. They're only unresolved if the guests who have checked in don't fit even by themselves.

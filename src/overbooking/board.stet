@@ -61,6 +61,14 @@ pub fn Board.is_unresolved(self, problem: Problem, booking: Int) -> Bool {
   @choice_of(problem, booking).site is :nowhere
 }
 
+pub fn Board.houses_everybody(self, problem: Problem) -> Bool {
+  for booking in 0..problem.bookings.size {
+    if @choice_of(problem, booking).site is not :here { return false }
+  }
+
+  true
+}
+
 pub fn Board.is_holder(self, problem: Problem, booking: Int) -> Bool {
   problem.bookings[booking].checked_in and @is_unresolved(problem, booking)
 }
@@ -176,6 +184,11 @@ pub fn Board.choose_all(edit self, problem: Problem, chosen: [Int]) {
   for booking, choice in chosen {
     if choice != @chosen[booking] { @choose(problem, booking, choice) }
   }
+}
+
+pub fn Board.adopt_if_better(edit self, problem: Problem, other: Board) {
+  @choose_all(problem, other.chosen)
+  if @harm.is_less_than(Harm.zero()) { @keep(problem) } else { @undo_to(problem, 0) }
 }
 
 // The present state, for `undo_to`.

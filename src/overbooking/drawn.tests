@@ -226,8 +226,8 @@ pub fn full_hotel(seed: u32) -> Situation {
   Situation { today: day(1), room_types, stays, nearby: [inn("Inn", 5, 80)] }
 }
 
-// A full hotel in which nobody needs an upgrade until eight of the lowest rooms close. The guests have
-// one priority, and some are in parties or have volunteered.
+// A full hotel in which nobody needs an upgrade until eight of the lowest rooms close. The guests
+// have one priority, and some are in parties or have volunteered.
 pub fn closed_floor(seed: u32) -> Situation {
   var rng = random.new(seed), room_types = List<RoomType>(), stays = List<Stay>()
   for level, count in [30, 15, 5] {

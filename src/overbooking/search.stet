@@ -7,7 +7,6 @@ import ./counts
 import ./dates
 import ./exhaustive
 import ./exhaustive_returns
-import ./harm { Harm }
 import ./pairs
 import ./problem { Problem }
 import ./remedies
@@ -23,12 +22,12 @@ const finding_any_room = Reach { steps: 200, may_relocate: true }
 const choosing_who_leaves = Reach { steps: 40, may_relocate: true }
 const saving_money = Reach { steps: 10, may_relocate: false }
 
-// The long search for room has been made once already, without returns.
+// The long search for room is only made for the first plan.
 const fitting_in_again = Reach { steps: 100, may_relocate: false }
 
 const rounds_of_pairs = 2           // Further rounds take as long, and gain little.
 const usual_max_work = 200_000_000  // This takes ten seconds or so.
-const share_for_returns = 10        // Returns get a tenth as much again.
+const share_when_resumed = 10       // Going on from a finished plan gets a tenth as much again.
 
 type Search {
   board: Board,
@@ -36,32 +35,89 @@ type Search {
   tried_at: List<Int>,  // For each group, the board's version when it was last tried.
   max_work: Int,
   may_divide: Bool = false,
-  has_returns: Bool = false,
+  is_resumed: Bool = false,
 }
 
 // Once the board's work passes `max_work`, the plan is only refined by short chains. The search
 // still looks as far as ever for a way to keep a guest here.
 //
 // Returns are only tried once the plan without them is finished, so they can't lead to a worse one.
+// Nor can upgrades, since each plan is compared with the one that's found without them.
 pub fn solve(situation: Situation, max_work: Int = usual_max_work) -> Solution {
-  whole_stays = Problem(Situation { ..situation, return_cost: none })
-  var first = limited_search(whole_stays, max_work)
-  var is_surely_best = exhaustive.improve(whole_stays, edit first.board)
-  first.finish(whole_stays, is_surely_best)
-  if situation.return_cost is none or first.houses_everybody(whole_stays) {
-    return Solution { problem: whole_stays, board: first.board, is_surely_best }
+  var solution = solve_whole_stays(situation, max_work), plain: Solution? = none
+  if solution.might_lose_by_upgrades(situation) {
+    rival = solve_whole_stays(without_upgrades(situation), max_work)
+    solution.compare_with(rival, max_work)
+    plain = rival
   }
 
-  problem = Problem(situation)
-  var second = first.with_returns(whole_stays, problem)
-  second.add_returns(problem, max_work / share_for_returns)
-  is_surely_best = exhaustive_returns.improve(problem, edit second.board)
-  second.finish(problem, is_surely_best)
-  Solution { problem, board: second.board, is_surely_best }
+  if situation.return_cost is none or solution.houses_everybody() { return solution }
+  solution = solution.with_returns(situation, max_work)
+  if solution.might_lose_by_upgrades(situation) {
+    rival = plain else solve_whole_stays(without_upgrades(situation), max_work)
+    solution.compare_with(rival.with_returns(without_upgrades(situation), max_work), max_work)
+  }
+
+  solution
 }
 
-// Short chains find most of what returns can save, so every group has its turn at those first.
-fn Search.add_returns(edit self, problem: Problem, max_work: Int) {
+fn solve_whole_stays(situation: Situation, max_work: Int) -> Solution {
+  problem = Problem(Situation { ..situation, return_cost: none })
+  var search = limited_search(problem, max_work)
+  is_surely_best = exhaustive.improve(problem, edit search.board)
+  search.finish(problem, is_surely_best)
+  Solution { problem, board: search.board, is_surely_best }
+}
+
+fn Solution.with_returns(self, situation: Situation, max_work: Int) -> Solution {
+  problem = Problem(situation)
+  var search = resumed(@problem, @board, problem)
+  search.go_on(problem, max_work / share_when_resumed)
+  is_surely_best = exhaustive_returns.improve(problem, edit search.board)
+  search.finish(problem, is_surely_best)
+  Solution { problem, board: search.board, is_surely_best }
+}
+
+fn without_upgrades(take situation: Situation) -> Situation {
+  for edit room_type in situation.room_types { room_type.upgrades.clear() }
+  situation
+}
+
+fn Solution.might_lose_by_upgrades(self, situation: Situation) -> Bool {
+  not @is_surely_best
+    and not @houses_everybody()
+    and situation.room_types.any(room_type => not room_type.upgrades.is_empty())
+}
+
+// Adds the upgrades that help to a plan that has none, and takes that one if it's better. Housing
+// guests by upgrades first can leave many in place that only make room for each other.
+fn Solution.compare_with(edit self, plain: Solution, max_work: Int) {
+  var rival = resumed(plain.problem, plain.board, @problem)
+  rival.go_on(@problem, max_work / share_when_resumed)
+  rival.remedy(@problem)
+  @board.adopt_if_better(@problem, rival.board)
+}
+
+fn Solution.houses_everybody(self) -> Bool { @board.houses_everybody(@problem) }
+
+// A search that begins with a finished plan, in a problem that has all its choices and more.
+fn resumed(former: Problem, finished: Board, problem: Problem) -> Search {
+  var board = Board(problem)
+  for at, booking in problem.bookings {
+    choice = booking.choices.find(finished.choice_of(former, at))
+      else panic("returns and upgrades only add choices")
+    board.choose(problem, at, choice)
+  }
+
+  board.keep(problem)
+  order = housing_order(problem)
+  tried_at = List.filled(problem.groups.size, -1)
+  Search { board, order, tried_at, max_work: 0, may_divide: true, is_resumed: true }
+}
+
+// Short chains find most of what the new choices can save, so every group has its turn at those
+// first.
+fn Search.go_on(edit self, problem: Problem, max_work: Int) {
   @refine(problem)
   @max_work = @board.work + max_work
   @tried_at = List.filled(problem.groups.size, -1)
@@ -74,24 +130,11 @@ fn Search.finish(edit self, problem: Problem, is_surely_best: Bool) {
     @refine(problem)
   }
 
+  @remedy(problem)
+}
+
+fn Search.remedy(edit self, problem: Problem) {
   while remedies.improve(problem, edit @board) { @refine(problem) }
-}
-
-fn Search.houses_everybody(self, problem: Problem) -> Bool {
-  @order.all(group => @board.site_of(problem, group) is :here)
-}
-
-// The same plan, on a board that has returns as well. Only being unresolved has another number
-// there.
-fn Search.with_returns(self, whole_stays: Problem, problem: Problem) -> Search {
-  var board = Board(problem)
-  for booking, choice in @board.chosen {
-    if not @board.is_unresolved(whole_stays, booking) { board.choose(problem, booking, choice) }
-  }
-
-  board.keep(problem)
-  tried_at = List.filled(problem.groups.size, -1)
-  Search { board, order: @order, tried_at, max_work: 0, may_divide: true, has_returns: true }
 }
 
 // The part of the search that a hotel of a real size relies on.
@@ -100,10 +143,10 @@ fn Search.with_returns(self, whole_stays: Problem, problem: Problem) -> Search {
 // nearby rooms run out. So both orders are tried.
 fn limited_search(problem: Problem, max_work: Int = usual_max_work) -> Search {
   var search = search_in_order(problem, housing_order(problem), max_work)
-  if search.houses_everybody(problem) { return search }
+  if search.board.houses_everybody(problem) { return search }
   other_order = volunteers_last(problem, search.order)
   if other_order != search.order {
-    search.adopt_if_better(problem, search_in_order(problem, other_order, max_work).board)
+    search.board.adopt_if_better(problem, search_in_order(problem, other_order, max_work).board)
   }
 
   search
@@ -171,16 +214,7 @@ fn Search.try_housing_afresh(edit self, problem: Problem) {
   for booking in arrivals { trial.board.play(problem, turning_out(problem, booking)) }
   trial.board.keep(problem)
   trial.house_one_by_one(problem, arrivals)
-  @adopt_if_better(problem, trial.board)
-}
-
-fn Search.adopt_if_better(edit self, problem: Problem, other: Board) {
-  @board.choose_all(problem, other.chosen)
-  if @board.harm.is_less_than(Harm.zero()) {
-    @board.keep(problem)
-  } else {
-    @board.undo_to(problem, 0)
-  }
+  @board.adopt_if_better(problem, trial.board)
 }
 
 // Within a rank, taking the earliest departures first leaves room for the most guests.
@@ -215,7 +249,7 @@ fn Search.fit_in(edit self, problem: Problem, arrival: Move) -> Bool {
   // A party may only fit in one mix of a hotel's room types, and its returns haven't been tried
   // yet.
   is_new = arrival is :send(group, :returning(_, _)) and problem.groups[group].members.size > 1
-  if @has_returns and not is_new { return @try_opening(problem, [arrival], fitting_in_again) }
+  if @is_resumed and not is_new { return @try_opening(problem, [arrival], fitting_in_again) }
   match chains.try_opening(problem, edit @board, [arrival], keeping_a_guest) {
     :improved => true
     :hopeless => false

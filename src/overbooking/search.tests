@@ -149,8 +149,8 @@ fn placements_with_returns(
 ) -> List<Itinerary> {
   whole_stays = Problem(Situation { ..situation, return_cost: none })
   problem = Problem(situation)
-  var search = limited_search(whole_stays, max_work).with_returns(whole_stays, problem)
-  search.add_returns(problem, max_work / share_for_returns)
+  var search = resumed(whole_stays, limited_search(whole_stays, max_work).board, problem)
+  search.go_on(problem, max_work / share_when_resumed)
   explain.itineraries(situation, problem, search.board)
 }
 
