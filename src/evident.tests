@@ -140,3 +140,19 @@ test "a party of volunteers goes before other guests, although it has to return"
   expect changes(Situation { ..situation, return_cost: 25 })
     == club.map(member => "{member.id} Inn/double 105.00")
 }
+
+test "with many bookings of four kinds, as few have no bed as with one of each" {
+  count = each(9, 10, 12, 20, 50)
+  stays = List.filled_by(count, at => stay("A{at}", "standard", 1, 3))
+    + List.filled_by(count, at => stay("B{at}", "standard", 1, 2))
+    + List.filled_by(count, at => stay("C{at}", "superior", 2, 6, priority: 1))
+    + List.filled_by(count, at => stay("D{at}", "superior", 1, 3, priority: 1))
+
+  room_types = [
+    rooms("standard", u32(count), [upgrade("superior", 20)]),
+    rooms("superior", u32(count)),
+  ]
+  expect changes(hotel_with(room_types, stays))
+    == List.filled_by(count, at => "B{at} superior 20.00")
+      + List.filled_by(count, at => "D{at} unresolved 0.00")
+}
