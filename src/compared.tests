@@ -2,7 +2,7 @@
 import time { Date }
 import ./overbooking
 import ./overbooking/audit
-import ./overbooking/drawn { Sort, closed_floor, crowding_party, joined, postponed }
+import ./overbooking/drawn { Sort, closed_floor, crowding_party, joined, multiplied, postponed }
 import ./overbooking/explain
 import ./overbooking/itinerary { Itinerary }
 import ./overbooking/model
@@ -162,4 +162,18 @@ test "permitting upgrades never gets a worse plan than permitting none" {
   found = solved(situation, max_work)
   expect model.is_possible(situation, found)
   expect model.badness(situation, found) <= model.badness(situation, solved(without, max_work))
+}
+
+// Each copy could do just as the small hotel does.
+test "a hotel with many times the rooms and stays of a small one does no worse for each" {
+  set_time_limit(120s)
+  (sort, may_return) = (each(Sort.all), each(false, true))
+  for seed in 0..100 {
+    small = sort.draw_either(u32(seed), 8, 2, may_return)
+    large = multiplied(small, 12)
+    best = placements(overbooking.resolve(small))
+    found = placements(overbooking.resolve(large))
+    copied = List.filled_by(large.stays.size, at => best[at % best.size])
+    expect model.badness(large, found) <= model.badness(large, copied)
+  }
 }

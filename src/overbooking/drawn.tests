@@ -178,6 +178,29 @@ pub fn joined(take situation: Situation, other: Situation) -> Situation {
   situation
 }
 
+// So many of every room and every stay, as one whole set of stays after another. Each set has its
+// own parties.
+pub fn multiplied(take situation: Situation, times: u32) -> Situation {
+  situation.stays = List.filled_by(times, at => at).flat_map(at => situation.stays.map(guest => Stay {
+    ..guest,
+    id: "{guest.id}*{at}",
+    party: guest.party.map(name => "{name}*{at}"),
+  }))
+
+  for edit room_type in situation.room_types {
+    room_type.rooms *= times
+    for edit closure in room_type.closures { closure.rooms *= times }
+  }
+
+  for edit hotel in situation.nearby {
+    for edit offer in hotel.offers {
+      for edit nights in offer.spare { nights.rooms *= times }
+    }
+  }
+
+  situation
+}
+
 pub type Sort = usual | occupied | touring | willing
 
 pub fn Sort.draw(self, seed: u32, stay_count: Int, size: Int) -> Situation {
