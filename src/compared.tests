@@ -90,6 +90,16 @@ test "a small hotel gets the best plan there is, with returns" (seed: u32) {
   expect model.badness(situation, placements(plan)) == model.least_badness(situation)
 }
 
+// With no work to spend, counting is skipped, and only the exhaustive searches can rule plans out.
+test "counting and trying every plan agree on the best" (seed: u32) {
+  set_time_limit(120s)
+  situation = each(Sort.all).draw_either(seed, 9, 3, each(false, true))
+  (counted, tried) = (overbooking.resolve(situation), search.solve(situation, max_work: 0))
+  expect counted.is_surely_best and tried.is_surely_best
+  expect model.badness(situation, placements(counted))
+    == model.badness(situation, explain.itineraries(situation, tried.problem, tried.board))
+}
+
 test "a hotel with too many plans to try still gets a sound one" {
   set_time_limit(120s)
   situation = each(Sort.all).draw(u32(each(0..12)), 70, 9)

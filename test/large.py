@@ -26,7 +26,22 @@ def a_closed_floor_moves_guests_of_low_priority_and_no_more_than_it_must():
     ]
     moved = relocated(situation)
     assert collections.Counter(stay["priority"] for stay in moved) == {0: 25}, moved
-    assert run(situation).endswith("There were too many to try them all.\n")
+    assert checked_plan(situation)["is_surely_best"]
+
+
+def a_hotel_with_too_many_plans_to_rule_out_says_so():
+    """No two bookings are alike, since each has its own priority."""
+    situation = full_hotel(rooms=300, nights=14, undersold_share=0.1)
+    situation["room_types"][0]["closures"] = [
+        {"rooms": 30, "first_night": day(3), "last_night": day(7)}
+    ]
+    for at, stay in enumerate(situation["stays"]):
+        stay["priority"] = at
+
+    plan = checked_plan(situation)
+    table = run(situation)
+    recount.check_table(situation, plan, table)
+    assert not plan["is_surely_best"] and table.endswith("There were too many to try them all.\n")
 
 
 def conference(rooms_nearby):
@@ -128,6 +143,7 @@ def a_conference_returns_as_one_party():
 chains_of_upgrades_keep_everybody()
 small_hotels_with_no_room_to_spare_keep_everybody()
 a_closed_floor_moves_guests_of_low_priority_and_no_more_than_it_must()
+a_hotel_with_too_many_plans_to_rule_out_says_so()
 a_conference_moves_as_one_party()
 a_conference_that_fits_in_no_hotel_loses_just_the_rooms_that_close()
 with_too_few_rooms_nearby_the_lowest_ranks_go_without()

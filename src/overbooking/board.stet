@@ -75,6 +75,10 @@ pub fn Board.is_holder(self, problem: Problem, booking: Int) -> Bool {
 
 pub fn Board.rooms_lacking(self) -> Int { @overfull.sum(cell => -@free[cell]) }
 
+pub fn Board.residents(self, cell: Int) -> Int {
+  @residencies[cell].housed + @residencies[cell].holders
+}
+
 pub fn Board.rooms_held(self, cell: Int) -> Int { @residencies[cell].held() }
 
 // Whether each room of this choice is free, or the booking's already. It can't be a resident's.

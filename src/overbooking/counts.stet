@@ -1,47 +1,67 @@
 // Finds a best plan by counting how many bookings of each kind take each choice. The searches that
 // move one booking at a time get lost among many that are alike, but this is no harder for them.
 import ./board { Board }
+import ./census { Census }
 import ./harm { Harm }
 import ./problem { Problem, Site }
-import ./tableau { Term }
-import ./whole_numbers { Puzzle }
 
 const unlimited = Int.max_value()
 
-// Bookings of one kind. A variable counts those that take each choice, and the rest stay as booked.
-data Batch { bookings: List<Int>, counts: List<Count> }
-data Count { choice: Int, variable: Int }
+// An input may have hundreds of small sets of bookings, so each only gets its share of the time.
+const work_per_booking = 100_000  // This takes a millisecond or so.
 
-type Tally {
-  free: List<Int>,       // For each cell, if everybody had the room that they booked.
-  oversold: List<Int>,   // The cells where that's negative.
+// It isn't even begun without this much work for each period of each choice.
+const least_work_per_term = 20
+
+type Search {
+  as_booked: Board,
   best: List<Int>,       // Each booking's choice in the best plan so far.
   best_harm: List<Int>,  // That plan's, for each measure.
 }
 
+// Leaves the best plan that it finds on the board, and returns whether there's surely none better.
+pub fn improve(problem: Problem, edit board: Board, most_work: Int) -> Bool {
+  max_work = min(most_work, work_per_booking * problem.bookings.size)
+  if term_count(problem) * least_work_per_term >= max_work { return false }
+  var search = Search(problem, board)
+  is_complete = search.solve(problem, census.of_everybody(problem, search.as_booked), max_work)
+  board.choose_all(problem, search.best)
+  board.keep(problem)
+  is_complete
+}
+
 // Makes the plan no worse than any in which one group goes nearby, and nobody else moves.
 pub fn try_sending_one_group(problem: Problem, edit board: Board) {
-  var tally = Tally(problem, edit board), kinds_tried = Set<Int>()
+  var search = Search(problem, board), kinds_tried = Set<Int>()
   for group in problem.groups {
     is_new = kinds_tried.add(problem.bookings[group.members[0]].kind)
-    if not is_new or not tally.is_relieved_by(problem, group.members) { continue }
+    if not is_new or not search.is_relieved_by(problem, group.members) { continue }
     for site in group.sites {
-      if site.is_away() and tally.might_gain(problem, group.members, site) {
-        tally.improve(problem, group.members, site)
-      }
+      if not site.is_away() or not search.might_gain(problem, group.members, site) { continue }
+      plans = census.of_sending(problem, search.as_booked, group.members, site)
+      _ = search.solve(problem, plans, unlimited)
     }
   }
 
-  board.choose_all(problem, tally.best)
+  board.choose_all(problem, search.best)
   board.keep(problem)
 }
 
-fn Tally.new(problem: Problem, edit board: Board) -> Tally {
-  for booking in 0..problem.bookings.size { board.choose(problem, booking, 0) }
-  (free, oversold) = (copy board.free, copy board.overfull)
-  best_harm = amounts(problem, board.harm).map(amount => -amount)
-  board.undo_to(problem, 0)
-  Tally { free, oversold, best: board.chosen, best_harm }
+fn term_count(problem: Problem) -> Int {
+  var count = 0
+  for at, booking in problem.bookings {
+    if booking.kind != at { continue }
+    count += booking.choices.size * (booking.end_period - booking.first_period)
+  }
+
+  count
+}
+
+fn Search.new(problem: Problem, board: Board) -> Search {
+  var as_booked = copy board
+  for booking in 0..problem.bookings.size { as_booked.choose(problem, booking, 0) }
+  best_harm = amounts(problem, as_booked.harm).map(amount => -amount)
+  Search { as_booked, best: board.chosen, best_harm }
 }
 
 fn amounts(problem: Problem, added: Harm) -> List<Int> {
@@ -50,10 +70,21 @@ fn amounts(problem: Problem, added: Harm) -> List<Int> {
   amounts
 }
 
+// Returns whether none of the plans is better than the best so far, after this.
+fn Search.solve(edit self, problem: Problem, plans: Census, max_work: Int) -> Bool {
+  answer = plans.puzzle.solve(@best_harm, max_work)
+  if answer.best is some(solution) {
+    @best = plans.choices_for(problem, solution.values)
+    @best_harm = solution.costs
+  }
+
+  answer.is_complete
+}
+
 // Whether everybody else would fit as booked without these bookings.
-fn Tally.is_relieved_by(self, problem: Problem, bookings: [Int]) -> Bool {
-  @oversold.all(cell => {
-    -@free[cell] <= bookings.count(at => {
+fn Search.is_relieved_by(self, problem: Problem, bookings: [Int]) -> Bool {
+  @as_booked.overfull.all(cell => {
+    -@as_booked.free[cell] <= bookings.count(at => {
       booking = problem.bookings[at]
       booking.booked_pool() == problem.pool_of(cell)
         and booking.first_period <= problem.period_of(cell) < booking.end_period
@@ -62,7 +93,7 @@ fn Tally.is_relieved_by(self, problem: Problem, bookings: [Int]) -> Bool {
 }
 
 // Whether it would be a better plan if each of them could have their cheapest choice at the site.
-fn Tally.might_gain(self, problem: Problem, bookings: [Int], site: Site) -> Bool {
+fn Search.might_gain(self, problem: Problem, bookings: [Int], site: Site) -> Bool {
   var least = Harm.zero()
   for at in bookings {
     booking = problem.bookings[at]
@@ -71,58 +102,4 @@ fn Tally.might_gain(self, problem: Problem, bookings: [Int], site: Site) -> Bool
   }
 
   amounts(problem, least) < @best_harm
-}
-
-// Looks for a better plan in which these bookings are at the site, and the rest as booked.
-fn Tally.improve(edit self, problem: Problem, bookings: [Int], site: Site) {
-  var puzzle = Puzzle(harm.measure_count(problem)), batches = List<Batch>()
-  for _, alike in bookings.group_by(at => problem.bookings[at].kind) {
-    booking = problem.bookings[alike[0]]
-    (first, end) = booking.choices_beside(booking.first_choice_at(site))
-    counts = List.filled_by(end - first, at => {
-      var added = Harm.zero()
-      added.add(problem, booking, first + at, 1)
-      Count { choice: first + at, variable: puzzle.add_variable(added.measures(problem)) }
-    })
-
-    puzzle.at_most(counts.map(count => Term { variable: count.variable, times: 1 }), alike.size)
-    puzzle.at_most(counts.map(count => Term { variable: count.variable, times: -1 }), -alike.size)
-    batches.push(Batch { bookings: alike, counts })
-  }
-
-  @limit_rooms(problem, edit puzzle, batches)
-  if puzzle.solve(@best_harm, unlimited).best is some(solution) {
-    @best = choices_for(problem, batches, solution.values)
-    @best_harm = solution.costs
-  }
-}
-
-fn Tally.limit_rooms(self, problem: Problem, edit puzzle: Puzzle, batches: [Batch]) {
-  var changes = Map.of(@oversold, cell => (cell, List<Term>()))
-  for batch in batches {
-    booking = problem.bookings[batch.bookings[0]]
-    booked = booking.booked_pool()
-    for Count { choice, variable } in batch.counts {
-      for period in booking.first_period..booking.end_period {
-        pool = booking.choices[choice].pool_in(period)
-        if pool == booked { continue }
-        changes.get_or_insert(problem.cell(booked, period), []).push(Term { variable, times: -1 })
-        if pool is some(other) {
-          changes.get_or_insert(problem.cell(other, period), []).push(Term { variable, times: 1 })
-        }
-      }
-    }
-  }
-
-  for cell, terms in changes { puzzle.at_most(terms, @free[cell]) }
-}
-
-fn choices_for(problem: Problem, batches: [Batch], values: [Int]) -> List<Int> {
-  var chosen = List.filled(problem.bookings.size, 0)
-  for batch in batches {
-    choices = batch.counts.flat_map(count => List.filled(values[count.variable], count.choice))
-    for at, choice in choices { chosen[batch.bookings[at]] = choice }
-  }
-
-  chosen
 }

@@ -181,11 +181,13 @@ pub fn joined(take situation: Situation, other: Situation) -> Situation {
 // So many of every room and every stay, as one whole set of stays after another. Each set has its
 // own parties.
 pub fn multiplied(take situation: Situation, times: u32) -> Situation {
-  situation.stays = List.filled_by(times, at => at).flat_map(at => situation.stays.map(guest => Stay {
-    ..guest,
-    id: "{guest.id}*{at}",
-    party: guest.party.map(name => "{name}*{at}"),
-  }))
+  situation.stays = List
+    .filled_by(times, at => at)
+    .flat_map(at => situation.stays.map(guest => Stay {
+      ..guest,
+      id: "{guest.id}*{at}",
+      party: guest.party.map(name => "{name}*{at}"),
+    }))
 
   for edit room_type in situation.room_types {
     room_type.rooms *= times

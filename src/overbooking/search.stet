@@ -63,7 +63,13 @@ pub fn solve(situation: Situation, max_work: Int = usual_max_work) -> Solution {
 
 fn solve_whole_stays(situation: Situation, max_work: Int) -> Solution {
   problem = Problem(Situation { ..situation, return_cost: none })
+  var counted = Board(problem)
+  if counts.improve(problem, edit counted, max_work) {
+    return Solution { problem, board: counted, is_surely_best: true }
+  }
+
   var search = limited_search(problem, max_work)
+  search.board.adopt_if_better(problem, counted)
   is_surely_best = exhaustive.improve(problem, edit search.board)
   search.finish(problem, is_surely_best)
   Solution { problem, board: search.board, is_surely_best }
@@ -71,8 +77,13 @@ fn solve_whole_stays(situation: Situation, max_work: Int) -> Solution {
 
 fn Solution.with_returns(self, situation: Situation, max_work: Int) -> Solution {
   problem = Problem(situation)
-  var search = resumed(@problem, @board, problem)
+  var search = resumed(@problem, @board, problem), counted = copy search.board
+  if counts.improve(problem, edit counted, max_work) {
+    return Solution { problem, board: counted, is_surely_best: true }
+  }
+
   search.go_on(problem, max_work / share_when_resumed)
+  search.board.adopt_if_better(problem, counted)
   is_surely_best = exhaustive_returns.improve(problem, edit search.board)
   search.finish(problem, is_surely_best)
   Solution { problem, board: search.board, is_surely_best }

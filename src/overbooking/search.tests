@@ -154,7 +154,7 @@ fn placements_with_returns(
   explain.itineraries(situation, problem, search.board)
 }
 
-// The exhaustive search says what's best here, since the model is too slow for ten stays.
+// The whole search says what's best here, since the model is too slow for ten stays.
 test "the limited search nearly always finds the best plan with returns" {
   set_time_limit(120s)
   sort = each(Sort.all)

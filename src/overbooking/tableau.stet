@@ -120,7 +120,7 @@ fn Tableau.cheapest_to_raise(edit self, equation: Equation) -> Int? {
   for cost in @equations[..@cost_count] {
     if candidates.size <= 1 { break }
     if cost.terms.size == 1 { continue }
-    @work_left -= 4 * candidates.size
+    @work_left -= candidates.size
     var cheapest = List<Term>(), least = 0
     for term in candidates {
       price = cost.times(term.variable)

@@ -20,6 +20,7 @@ pub data Answer {
 pub fn Puzzle.new(cost_count: Int) -> Puzzle { Puzzle { costs: List.filled(cost_count, []) } }
 
 // Adds a number that's 0 or more. Each of its prices says which cost it adds to, and how much.
+// Those that are added last are rounded first, so they should be the ones that decide the most.
 pub fn Puzzle.add_variable(edit self, prices: [(Int, Int)]) -> Int {
   require prices.all(price => price.1 >= 0)
 
@@ -34,7 +35,10 @@ pub fn Puzzle.add_variable(edit self, prices: [(Int, Int)]) -> Int {
 
 // A variable may only be in the sum once.
 pub fn Puzzle.at_most(edit self, terms: [Term], most: Int) {
-  @limits.push(Limit { terms: terms.sorted_by(term => term.variable), most })
+  @limits.push(Limit {
+    terms: terms.filter(term => term.times != 0).sorted_by(term => term.variable),
+    most,
+  })
 }
 
 // Only looks for solutions that cost less than `limit`, which has an amount for each cost.
@@ -69,10 +73,16 @@ fn Search.to_round(self, puzzle: Puzzle) -> (Int, Bool)? {
     return (at, true)
   }
 
-  at = try equations.find_min_by(each => (each.is_whole(), each.basic))
-  first = equations[at]
-  if first.is_whole() or first.basic >= puzzle.variable_count { return none }
-  (at, first.total % first.scale >= first.scale - first.total % first.scale)
+  var last: Int? = none
+  for at, each in equations {
+    if each.basic >= puzzle.variable_count or each.is_whole() { continue }
+    if last is some(other) and each.basic < equations[other].basic { continue }
+    last = at
+  }
+
+  at = try last
+  remainder = equations[at].total % equations[at].scale
+  (at, remainder >= equations[at].scale - remainder)
 }
 
 fn Search.keep(edit self, puzzle: Puzzle) {
