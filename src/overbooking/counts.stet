@@ -20,14 +20,19 @@ type Search {
 }
 
 // Leaves the best plan that it finds on the board, and returns whether there's surely none better.
-pub fn improve(problem: Problem, edit board: Board, most_work: Int) -> Bool {
-  max_work = min(most_work, work_per_booking * problem.bookings.size)
-  if term_count(problem) * least_work_per_term >= max_work { return false }
+pub fn improve(problem: Problem, edit board: Board, max_work: Int) -> Bool {
   var search = Search(problem, board)
-  is_complete = search.solve(problem, census.of_everybody(problem, search.as_booked), max_work)
+  is_complete = search.solve_all(problem, max_work)
   board.choose_all(problem, search.best)
   board.keep(problem)
   is_complete
+}
+
+// Whether it's sure that no plan for `other`, which has the same bookings, beats the board's.
+pub fn rules_out(other: Problem, problem: Problem, board: Board, max_work: Int) -> Bool {
+  own_harm = Search(problem, board).best_harm
+  var search = Search { ..Search(other, Board(other)), best_harm: own_harm }
+  search.solve_all(other, max_work) and search.best_harm == own_harm
 }
 
 // Makes the plan no worse than any in which one group goes nearby, and nobody else moves.
@@ -68,6 +73,12 @@ fn amounts(problem: Problem, added: Harm) -> List<Int> {
   var amounts = List.filled(harm.measure_count(problem), 0)
   for (at, amount) in added.measures(problem) { amounts[at] = amount }
   amounts
+}
+
+fn Search.solve_all(edit self, problem: Problem, max_work: Int) -> Bool {
+  share = min(max_work, work_per_booking * problem.bookings.size)
+  term_count(problem) * least_work_per_term < share
+    and @solve(problem, census.of_everybody(problem, @as_booked), share)
 }
 
 // Returns whether none of the plans is better than the best so far, after this.

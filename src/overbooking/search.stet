@@ -44,17 +44,18 @@ type Search {
 // Returns are only tried once the plan without them is finished, so they can't lead to a worse one.
 // Nor can upgrades, since each plan is compared with the one that's found without them.
 pub fn solve(situation: Situation, max_work: Int = usual_max_work) -> Solution {
-  var solution = solve_whole_stays(situation, max_work), plain: Solution? = none
-  if solution.might_lose_by_upgrades(situation) {
-    rival = solve_whole_stays(without_upgrades(situation), max_work)
+  whole_stays = Situation { ..situation, return_cost: none }
+  var solution = solve_whole_stays(whole_stays, max_work), plain: Solution? = none
+  if solution.might_lose_by_upgrades(whole_stays, max_work) {
+    rival = solve_whole_stays(without_upgrades(whole_stays), max_work)
     solution.compare_with(rival, max_work)
     plain = rival
   }
 
   if situation.return_cost is none or solution.houses_everybody() { return solution }
   solution = solution.with_returns(situation, max_work)
-  if solution.might_lose_by_upgrades(situation) {
-    rival = plain else solve_whole_stays(without_upgrades(situation), max_work)
+  if solution.might_lose_by_upgrades(situation, max_work) {
+    rival = plain else solve_whole_stays(without_upgrades(whole_stays), max_work)
     solution.compare_with(rival.with_returns(without_upgrades(situation), max_work), max_work)
   }
 
@@ -62,7 +63,7 @@ pub fn solve(situation: Situation, max_work: Int = usual_max_work) -> Solution {
 }
 
 fn solve_whole_stays(situation: Situation, max_work: Int) -> Solution {
-  problem = Problem(Situation { ..situation, return_cost: none })
+  problem = Problem(situation)
   var counted = Board(problem)
   if counts.improve(problem, edit counted, max_work) {
     return Solution { problem, board: counted, is_surely_best: true }
@@ -94,10 +95,11 @@ fn without_upgrades(take situation: Situation) -> Situation {
   situation
 }
 
-fn Solution.might_lose_by_upgrades(self, situation: Situation) -> Bool {
+fn Solution.might_lose_by_upgrades(self, situation: Situation, max_work: Int) -> Bool {
   not @is_surely_best
     and not @houses_everybody()
     and situation.room_types.any(room_type => not room_type.upgrades.is_empty())
+    and not counts.rules_out(Problem(without_upgrades(situation)), @problem, @board, max_work)
 }
 
 // Adds the upgrades that help to a plan that has none, and takes that one if it's better. Housing
