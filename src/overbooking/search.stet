@@ -1,6 +1,7 @@
 // Looks for the plan that does the least harm. It houses all the guests that chains of upgrades
 // can, and only then relocates the rest and refines the plan. Parties are kept whole until all that
 // has been tried, so that one which fits nearby gets there before other guests take its rooms.
+import parallel
 import ./board { Board, Move, turning_out }
 import ./chains { Reach }
 import ./counts
@@ -11,7 +12,7 @@ import ./pairs
 import ./problem { Problem }
 import ./remedies
 import ./reshuffle
-import ./situation { Situation }
+import ./situation { RoomType, Situation }
 
 // On the board, no single move does less harm without overfilling a cell.
 pub data Solution { problem: Problem, board: Board, is_surely_best: Bool }
@@ -53,10 +54,15 @@ pub fn solve(situation: Situation, max_work: Int = usual_max_work) -> Solution {
   }
 
   if situation.return_cost is none or solution.houses_everybody() { return solution }
-  solution = solution.with_returns(situation, max_work)
+
+  // If the plan without upgrades was needed once, it's likely to be again, so it's begun at once.
+  (solution, plain) = parallel.both_complete(
+    () => solution.with_returns(situation, max_work),
+    () => plain.map(each => each.with_returns(without_upgrades(situation), max_work)),
+  )
+
   if solution.might_lose_by_upgrades(situation, max_work) {
-    rival = plain else solve_whole_stays(without_upgrades(whole_stays), max_work)
-    solution.compare_with(rival.with_returns(without_upgrades(situation), max_work), max_work)
+    solution.compare_with(plain else solve(without_upgrades(situation), max_work), max_work)
   }
 
   solution
@@ -90,9 +96,9 @@ fn Solution.with_returns(self, situation: Situation, max_work: Int) -> Solution 
   Solution { problem, board: search.board, is_surely_best }
 }
 
-fn without_upgrades(take situation: Situation) -> Situation {
-  for edit room_type in situation.room_types { room_type.upgrades.clear() }
-  situation
+fn without_upgrades(situation: Situation) -> Situation {
+  room_types = situation.room_types.map(each => RoomType { ..each, upgrades: [] })
+  Situation { ..situation, room_types }
 }
 
 fn Solution.might_lose_by_upgrades(self, situation: Situation, max_work: Int) -> Bool {
@@ -155,13 +161,15 @@ fn Search.remedy(edit self, problem: Problem) {
 // Housing the volunteers last relocates fewer other guests, but can leave more unresolved if the
 // nearby rooms run out. So both orders are tried.
 fn limited_search(problem: Problem, max_work: Int = usual_max_work) -> Search {
-  var search = search_in_order(problem, housing_order(problem), max_work)
-  if search.board.houses_everybody(problem) { return search }
-  other_order = volunteers_last(problem, search.order)
-  if other_order != search.order {
-    search.board.adopt_if_better(problem, search_in_order(problem, other_order, max_work).board)
-  }
+  order = housing_order(problem)
+  other_order = volunteers_last(problem, order)
+  if other_order == order { return search_in_order(problem, order, max_work) }
+  var (search, other) = parallel.both_complete(
+    () => search_in_order(problem, order, max_work),
+    () => search_in_order(problem, other_order, max_work),
+  )
 
+  search.board.adopt_if_better(problem, other.board)
   search
 }
 

@@ -1,25 +1,33 @@
 // Plans each set of bookings by itself, if it shares no night and no party with the rest. The
 // search is limited, so a set that's hard would otherwise use up the work that another one needs.
 import graph { UnionFind }
+import parallel
 import ./explain
 import ./plan { Outcome, Plan }
 import ./search
 import ./situation { Situation, Stay }
 
 pub fn plan_each_set(situation: Situation) -> Plan {
-  var placed = List<(Int, Outcome)>(), is_surely_best = true
-  for set in sets_of(situation) {
-    alone = with_only(situation, set.map(at => situation.stays[at]))
-    solution = search.solve(alone)
-    if not solution.is_surely_best { is_surely_best = false }
-    for at, outcome in explain.outcomes(alone, solution.problem, solution.board) {
-      placed.push((set[at], outcome))
-    }
+  sets = sets_of(situation)
+  plans =
+    parallel.map(sets, set => plan_for(with_only(situation, set.map(at => situation.stays[at]))))
+  var placed = List<(Int, Outcome)>()
+  for set, plan in plans {
+    for at, outcome in plan.outcomes { placed.push((sets[set][at], outcome)) }
   }
 
-  outcomes = placed.sorted_by(each => each.0).map(each => each.1)
+  Plan {
+    outcomes: placed.sorted_by(each => each.0).map(each => each.1),
+    total_cost: plans.sum(plan => plan.total_cost),
+    is_surely_best: plans.all(plan => plan.is_surely_best),
+  }
+}
+
+fn plan_for(situation: Situation) -> Plan {
+  solution = search.solve(situation)
+  outcomes = explain.outcomes(situation, solution.problem, solution.board)
   total_cost = outcomes.sum(outcome => outcome.change?.cost else 0)
-  Plan { outcomes, total_cost, is_surely_best }
+  Plan { outcomes, total_cost, is_surely_best: solution.is_surely_best }
 }
 
 // The positions of each set's stays. Those that are over need no plan, and so are all in one.
