@@ -7,6 +7,9 @@ import ./problem { Problem, Site }
 
 const unlimited = Int.max_value()
 
+// Cuts help to choose which parties go, but only slow down choosing the rooms for one.
+const usual_max_cuts = 100
+
 // An input may have hundreds of small sets of bookings, so each only gets its share of the time.
 const work_per_booking = 100_000  // This takes a millisecond or so.
 
@@ -44,7 +47,7 @@ pub fn try_sending_one_group(problem: Problem, edit board: Board) {
     for site in group.sites {
       if not site.is_away() or not search.might_gain(problem, group.members, site) { continue }
       plans = census.of_sending(problem, search.as_booked, group.members, site)
-      _ = search.solve(problem, plans, unlimited)
+      _ = search.solve(problem, plans, unlimited, max_cuts: 0)
     }
   }
 
@@ -78,12 +81,12 @@ fn amounts(problem: Problem, added: Harm) -> List<Int> {
 fn Search.solve_all(edit self, problem: Problem, max_work: Int) -> Bool {
   share = min(max_work, work_per_booking * problem.bookings.size)
   term_count(problem) * least_work_per_term < share
-    and @solve(problem, census.of_everybody(problem, @as_booked), share)
+    and @solve(problem, census.of_everybody(problem, @as_booked), share, usual_max_cuts)
 }
 
 // Returns whether none of the plans is better than the best so far, after this.
-fn Search.solve(edit self, problem: Problem, plans: Census, max_work: Int) -> Bool {
-  answer = plans.puzzle.solve(@best_harm, max_work)
+fn Search.solve(edit self, problem: Problem, plans: Census, max_work: Int, max_cuts: Int) -> Bool {
+  answer = plans.puzzle.solve(@best_harm, max_work, max_cuts)
   if answer.best is some(solution) {
     @best = plans.choices_for(problem, solution.values)
     @best_harm = solution.costs

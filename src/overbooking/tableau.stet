@@ -60,6 +60,16 @@ pub fn Tableau.bound(edit self, equation: Int, times: Int, total: Int) fails Gav
   @equations[last] = @equations[last].without(@equations[equation], times)
 }
 
+// Rules out the present fraction of an equation's basic variable, but no solution in whole numbers.
+// This is Gomory's cut: the equation, with each of its numbers rounded down.
+pub fn Tableau.cut(edit self, at: Int) fails GaveUp {
+  equation = copy @equations[at]
+  terms = equation.terms.map(term => Term { ..term, times: term.times.floor_div(equation.scale) })
+  @add(terms.filter(term => term.times != 0), equation.total.floor_div(equation.scale))
+  last = @equations.size - 1
+  @equations[last] = @equations[last].without(equation, 1)
+}
+
 // The present state, for `undo_to`.
 pub fn Tableau.mark(self) -> Int { @history.size }
 

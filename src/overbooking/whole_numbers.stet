@@ -2,6 +2,8 @@
 // then tries rounding one of them each way, for as long as that could cost less.
 import ./tableau { GaveUp, Tableau, Term }
 
+const max_scale_to_cut = 1000  // Cutting finer fractions makes the numbers grow quickly.
+
 pub type Puzzle {
   costs: List<List<Term>>,  // Each outweighs any amount of those after it.
   limits: List<Limit> = [],
@@ -42,19 +44,33 @@ pub fn Puzzle.at_most(edit self, terms: [Term], most: Int) {
 }
 
 // Only looks for solutions that cost less than `limit`, which has an amount for each cost.
-pub fn Puzzle.solve(self, limit: [Int], max_work: Int) -> Answer {
-  var search = Search { tableau: Tableau(@variable_count, @costs, max_work), limit }
+//
+// A cut shows at once that, say, couples can't fill three rooms, where rounding would try each
+// couple in turn. But it makes the equations longer.
+pub fn Puzzle.solve(self, limit: [Int], max_work: Int, max_cuts: Int = 0) -> Answer {
+  var search = Search {
+    tableau: Tableau(@variable_count, @costs, max_work),
+    limit,
+    cuts_left: max_cuts,
+  }
+
   for each in @limits { search.tableau.add(each.terms, each.most) }
   var is_complete = true
   search.explore(self) catch _ { is_complete = false }
   Answer { best: search.best, is_complete }
 }
 
-type Search { tableau: Tableau, limit: List<Int>, best: Solution? = none }
+type Search { tableau: Tableau, limit: List<Int>, cuts_left: Int, best: Solution? = none }
 
 fn Search.explore(edit self, puzzle: Puzzle) fails GaveUp {
   if not @tableau.settle(@limit) { return }
   (at, is_up_first) = @to_round(puzzle) else return @keep(puzzle)
+  if @cuts_left > 0 and @tableau.equations[at].scale <= max_scale_to_cut {
+    @cuts_left -= 1
+    @tableau.cut(at)
+    return @explore(puzzle)
+  }
+
   below = @tableau.equations[at].total.floor_div(@tableau.equations[at].scale)
   mark = @tableau.mark()
   for is_up in [is_up_first, not is_up_first] {

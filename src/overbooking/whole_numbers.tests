@@ -34,12 +34,23 @@ test "no whole numbers cost less than those that are found" (seed: u32) {
     .filter_map(values => costs_of(puzzle, values))
     .min()
 
-  answer = puzzle.solve([99, 0, 0], 1_000_000)
+  answer = puzzle.solve([99, 0, 0], 1_000_000, max_cuts: each(0, 2, 100))
   expect answer.is_complete and (answer.best is none) == (least is none)
   Solution { values, costs } = answer.best else return
   expect costs == least and costs_of(puzzle, values) == least
   expect puzzle.solve(costs, 1_000_000) == Answer { best: none, is_complete: true }
   expect puzzle.solve([costs[0], costs[1], costs[2] + 1], 1_000_000).best is not none
+}
+
+test "forty couples aren't tried in turn to see that they can't fill an odd number of rooms" {
+  var puzzle = Puzzle(1)
+  couples = List.filled_by(40, _ => puzzle.add_variable([(0, 3)]))
+  for variable in couples { puzzle.at_most([Term { variable, times: 1 }], 1) }
+  for sign in [1, -1] {
+    puzzle.at_most(couples.map(variable => Term { variable, times: 2 * sign }), 21 * sign)
+  }
+
+  expect puzzle.solve([999], 1_000_000, max_cuts: 100) == Answer { best: none, is_complete: true }
 }
 
 test "it says so if it runs out of work, or its numbers grow too large" {
