@@ -30,18 +30,30 @@ def a_closed_floor_moves_guests_of_low_priority_and_no_more_than_it_must():
 
 
 def a_hotel_with_too_many_plans_to_rule_out_says_so():
-    """No two bookings are alike, since each has its own priority."""
-    situation = full_hotel(rooms=300, nights=14, undersold_share=0.1)
+    """Every arrival is in a party of six, and the inns have five rooms each."""
+    situation = full_hotel(rooms=100, nights=5, undersold_share=0.1)
     situation["room_types"][0]["closures"] = [
-        {"rooms": 30, "first_night": day(3), "last_night": day(7)}
+        {"rooms": 15, "first_night": day(1), "last_night": day(3)}
+    ]
+    for hotel in situation["nearby"]:
+        hotel["offers"][0]["spare"][0]["rooms"] = 5
+    for at, stay in enumerate(sorted(situation["stays"], key=lambda stay: stay["arrival"])):
+        stay["party"] = None if stay["checked_in"] else f"p{at // 6}"
+
+    plan = checked_plan(situation, exit_code=1)
+    table = run(situation, exit_code=1)
+    recount.check_table(situation, plan, table)
+    assert not plan["is_surely_best"] and table.endswith("There were too many to try them all.\n")
+
+
+def a_hotel_with_a_priority_for_each_guest_gets_the_best_plan():
+    situation = full_hotel(rooms=500, nights=14, undersold_share=0.1)
+    situation["room_types"][0]["closures"] = [
+        {"rooms": 50, "first_night": day(3), "last_night": day(7)}
     ]
     for at, stay in enumerate(situation["stays"]):
         stay["priority"] = at
-
-    plan = checked_plan(situation)
-    table = run(situation)
-    recount.check_table(situation, plan, table)
-    assert not plan["is_surely_best"] and table.endswith("There were too many to try them all.\n")
+    assert checked_plan(situation)["is_surely_best"]
 
 
 def conference(rooms_nearby):
@@ -144,6 +156,7 @@ chains_of_upgrades_keep_everybody()
 small_hotels_with_no_room_to_spare_keep_everybody()
 a_closed_floor_moves_guests_of_low_priority_and_no_more_than_it_must()
 a_hotel_with_too_many_plans_to_rule_out_says_so()
+a_hotel_with_a_priority_for_each_guest_gets_the_best_plan()
 a_conference_moves_as_one_party()
 a_conference_that_fits_in_no_hotel_loses_just_the_rooms_that_close()
 with_too_few_rooms_nearby_the_lowest_ranks_go_without()

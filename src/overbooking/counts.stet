@@ -13,6 +13,9 @@ const usual_max_cuts = 100
 // An input may have hundreds of small sets of bookings, so each only gets its share of the time.
 const work_per_booking = 100_000  // This takes a millisecond or so.
 
+// Showing that a plan can't be beaten only saves time, so it gets a quarter as much.
+const share_for_ruling_out = 4
+
 // It isn't even begun without this much work for each period of each choice.
 const least_work_per_term = 20
 
@@ -25,7 +28,7 @@ type Search {
 // Leaves the best plan that it finds on the board, and returns whether there's surely none better.
 pub fn improve(problem: Problem, edit board: Board, max_work: Int) -> Bool {
   var search = Search(problem, board)
-  is_complete = search.solve_all(problem, max_work)
+  is_complete = search.solve_all(problem, share_of(problem, max_work))
   board.choose_all(problem, search.best)
   board.keep(problem)
   is_complete
@@ -35,7 +38,8 @@ pub fn improve(problem: Problem, edit board: Board, max_work: Int) -> Bool {
 pub fn rules_out(other: Problem, problem: Problem, board: Board, max_work: Int) -> Bool {
   own_harm = Search(problem, board).best_harm
   var search = Search { ..Search(other, Board(other)), best_harm: own_harm }
-  search.solve_all(other, max_work) and search.best_harm == own_harm
+  search.solve_all(other, share_of(other, max_work) / share_for_ruling_out)
+    and search.best_harm == own_harm
 }
 
 // Makes the plan no worse than any in which one group goes nearby, and nobody else moves.
@@ -53,6 +57,10 @@ pub fn try_sending_one_group(problem: Problem, edit board: Board) {
 
   board.choose_all(problem, search.best)
   board.keep(problem)
+}
+
+fn share_of(problem: Problem, max_work: Int) -> Int {
+  min(max_work, work_per_booking * problem.bookings.size)
 }
 
 fn term_count(problem: Problem) -> Int {
@@ -79,9 +87,8 @@ fn amounts(problem: Problem, added: Harm) -> List<Int> {
 }
 
 fn Search.solve_all(edit self, problem: Problem, max_work: Int) -> Bool {
-  share = min(max_work, work_per_booking * problem.bookings.size)
-  term_count(problem) * least_work_per_term < share
-    and @solve(problem, census.of_everybody(problem, @as_booked), share, usual_max_cuts)
+  term_count(problem) * least_work_per_term < max_work
+    and @solve(problem, census.of_everybody(problem, @as_booked), max_work, usual_max_cuts)
 }
 
 // Returns whether none of the plans is better than the best so far, after this.

@@ -126,43 +126,61 @@ fn Tableau.most_negative(self) -> Int? {
 
 // The variable that raises an equation's basic one for the least cost.
 fn Tableau.cheapest_to_raise(edit self, equation: Equation) -> Int? {
-  var candidates = equation.terms.filter(term => term.times < 0)
+  raising = equation.terms.filter(term => term.times < 0)
+  var rates = Map.of(raising, term => (term.variable, -term.times))
   for cost in @equations[..@cost_count] {
-    if candidates.size <= 1 { break }
-    if cost.terms.size == 1 { continue }
-    @work_left -= candidates.size
-    var cheapest = List<Term>(), least = 0
-    for term in candidates {
-      price = cost.times(term.variable)
-      if cheapest.first() is some(rival) {
-        (own, other) = (i128(price) * rival.times, i128(least) * term.times)
-        if own > other { continue }
-        if own < other { cheapest.clear() }
-      }
-
-      if cheapest.is_empty() { least = price }
-      cheapest.push(term)
-    }
-
-    candidates = cheapest
+    if rates.size <= 1 { break }
+    @work_left -= min(cost.terms.size, rates.size)
+    keep_cheapest(edit rates, cost)
   }
 
-  candidates.first()?.variable
+  rates.keys().min()
+}
+
+// `rates` says how much each variable raises the basic one. There can be a cost for each guest, so
+// this is quick for a cost that has few of them.
+fn keep_cheapest(edit rates: Map<Int, Int>, cost: Equation) {
+  prices = if cost.terms.size < rates.size {
+    cost.terms.filter(term => rates.has(term.variable))
+  } else {
+    rates.map((variable, _) => Term { variable, times: cost.times(variable) })
+  }
+
+  // A term that's negative adds to the cost, and the variables that have none are free.
+  if prices.size < rates.size and prices.all(price => price.times < 0) {
+    for price in prices { _ = rates.swap_remove(price.variable) }
+    return
+  }
+
+  var cheapest = List<(Int, Int)>(), least = 0
+  for price in prices {
+    rate = rates[price.variable]
+    if cheapest.first() is some((_, rival_rate)) {
+      (own, rival) = (i128(-price.times) * rival_rate, i128(least) * rate)
+      if own > rival { continue }
+      if own < rival { cheapest.clear() }
+    }
+
+    if cheapest.is_empty() { least = -price.times }
+    cheapest.push((price.variable, rate))
+  }
+
+  rates = Map.of_pairs(cheapest)
 }
 
 // Makes a variable the basic one of an equation.
 fn Tableau.pivot(edit self, at: Int, variable: Int) fails GaveUp {
   solved = @equations[at].solved_for(variable)
-  @work_left -= 2 * @equations.size
+  @work_left -= 3 * @equations.size
   for other, edit equation in @equations {
     times = equation.times(variable)
     if times == 0 or other == at { continue }
     @work_left -= equation.terms.size + solved.terms.size
+    if @work_left < 0 { fail GaveUp {} }
     equation = equation.without(solved, times)
   }
 
   @equations[at] = solved
-  if @work_left < 0 { fail GaveUp {} }
 }
 
 fn Equation.times(self, variable: Int) -> Int {
