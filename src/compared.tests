@@ -115,6 +115,14 @@ test "a hotel with too many plans to try gets a sound one with returns, and no w
   expect model.badness(situation, placements(plan)) <= model.badness(situation, placements(without))
 }
 
+test "giving return_cost gets no worse a plan, even with no work to spend" {
+  set_time_limit(120s)
+  situation = closed_floor(u32(each(0..3)))
+  found = solved(Situation { ..situation, return_cost: 25 }, max_work: 0)
+  expect model.badness(Situation { ..situation, return_cost: 25 }, found)
+    <= model.badness(situation, solved(situation, max_work: 0))
+}
+
 test "a search that has run out of work still ends with a sound plan" {
   set_time_limit(120s)
   situation = each(Sort.all).draw_either(u32(each(0..6)), 70, 9, each(false, true))
