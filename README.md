@@ -86,11 +86,26 @@ Guests are ranked by whether they've checked in, then by whether they need an ac
 7. The fewest returning bookings, and then the fewest nights away among them.
 8. The fewest upgrades, given to the guests of highest priority. Returning to an upgrade counts as one.
 
-If only a few guests have to move, it rules out every better plan. Otherwise its search is limited, and the output says so (`is_surely_best` is false): a better plan may exist, even one that moves fewer guests, though never by one of the simple moves below. With a floor closed, 200 rooms over two weeks take a few seconds, 500 rooms over a month about ten, and 3,000 rooms over a week about half a minute. Closures that move from one room type to the next are much slower, and can take 500 rooms three to five minutes. A hotel that has to hold rooms or divide parties can take several times as long as one that doesn't.
+## How far it searches
 
-Returns are tried after the plan without them is finished, and only changes that improve it are kept. That adds up to about ten seconds to the times above, and more if stays last for months.
+Bookings that share no night and no party are planned separately. For each set, it first counts how many bookings of each kind should take each choice. That usually finds the best plan and rules out every better one: with a floor closed, 500 rooms over a month or 3,000 over a week take about a second, even with returns.
 
-With volunteers, the limited search runs twice, and the better plan is kept: once housing guests in order of rank, and once with the volunteers last. So 500 rooms over a month, or 3,000 over a week, take up to about a minute.
+Counting has a limit on its work. How many guests have to move doesn't decide whether that's enough. It tends to run out if most guests are in parties and nearby rooms are scarce, if one party has hundreds of bookings, or if returns are allowed and the stays last for weeks. A limited search then moves guests a few at a time. That takes a few seconds for 200 rooms and a minute or more for 500, and each such set of bookings takes its own time.
+
+Unless every better plan was ruled out, the output says so (`is_surely_best` is false). These hold even then:
+
+- No plan is better by one of the simple moves below.
+- If everybody else fits as booked once one party goes nearby, in any rooms that it may have, with or without a return, the plan is no worse than that one. That search has no limit on its work. It only gives up if its sums outgrow 64 bits, which prices in the trillions could cause.
+- Sets of bookings that share no night and no party each get as good a plan as they would alone.
+- Permitting upgrades never gets a worse plan than permitting none, and giving `return_cost` never gets a worse one than leaving it out.
+
+And these limits remain:
+
+- A better plan may exist, even one that leaves fewer guests unresolved or relocates fewer.
+- A party may stay although it should go, if somebody else would have to move as well. So may several volunteers.
+- Some upgrades may only make room for each other, if the plan still beats the one that's found with none.
+- More parties may be divided than must be.
+- Recording volunteers can change how many guests are unresolved when nearby rooms run out, for better or worse.
 
 ## What's proved, and what's tested
 
@@ -136,19 +151,23 @@ A party that hasn't begun to check in only goes nearby, or comes back, as a whol
 - A relocated party counts as one guest, with the rank of its highest member. To send a guest of lower rank nearby in its place, it only ranks by the members who didn't volunteer. One volunteer goes before a party of two or more, even if they all volunteered.
 - If a member is unresolved, the rules hold for that member alone, at their own rank, with the rooms here. They also hold for the whole party, here or nearby, at the rank of its highest unresolved member.
 
-**The proof stops there.** It doesn't cover the lowest cost, other mixes of rooms for a party, or chains that move two or more other bookings. Nor does it cover sending a party nearby to make room for somebody else, even a party of volunteers. So a guest may be relocated, or even unresolved, although a party could have gone instead.
+**The proof stops there.** It doesn't cover the lowest cost, other mixes of rooms for a party, or chains that move two or more other bookings. Nor does it cover sending a party nearby to make room for somebody else, even a party of volunteers. Nor does it compare the plan with that for any other input.
 
 The rest is **only tested**:
 
 - That valid input gets a plan, with no panic. The search ends by trying each of the moves above, and that step is tested from careless plans of random hotels. The checks on who moves are also compared with a night-by-night model.
-- Longer chains of upgrades, on 170 small hotels that are full on every night and on one of 500 rooms, in all of which everybody can be kept. The search for these is limited, so it may miss one elsewhere.
+- Longer chains of upgrades, on 170 small hotels that are full on every night and on one of 500 rooms, in all of which everybody can be kept. The limited search may miss one elsewhere.
 - That a party that lacks rooms here is relocated if it only fits in a mix of a nearby hotel's room types, on 300 parties of up to 69 bookings, and on 60 of them when some members could be housed here.
-- That the plan is the best when `is_surely_best` says so, by comparing it with every possible plan for random hotels of six stays, and of five with returns.
-- That giving `return_cost` never gets a worse plan, on hotels of 70 stays.
+- That the plan is the best when `is_surely_best` says so, by comparing it with every possible plan for random hotels of six stays, and of five with returns. Counting is also compared with the search that tries every plan, on hotels of nine stays, and its arithmetic with trying every number.
+- That the plan is no worse than sending one party nearby, on full hotels with a party of up to 41 that just fits in three room types. For parties of four and hotels of six stays, its rooms are compared with every other mix.
+- That separate sets of bookings get as good a plan as alone, on years of twelve separate months.
+- That permitting upgrades never gets a worse plan, on full hotels of 50 rooms, with too little work allowed for counting.
+- That giving `return_cost` never gets a worse plan, on hotels of 70 stays, and on three of 50 rooms with counting turned off.
+- That many bookings with the same dates do no harm: 800 small hotels, multiplied by twelve, do no worse than twelve copies of their own plans.
 - That a guest with no party isn't unresolved if they could return once the guests of lower rank gave up their rooms. The search ends by trying that too, but the check doesn't look for it.
 - Returns in the limited search, run by itself. It finds the best plan for at least 297 of 300 hotels of ten stays, of each of the four sorts below, and returns 60 parties that only fit in a mix of a nearby hotel's room types.
-- The order of ranks in the limited search that large hotels rely on, run by itself. It keeps just the right guests in hotels of 150 to 200 stays where no two have the same rank, and that have one night or no upgrades. It finds the best plan for at least 498 of 500 hotels of six stays, of each of four sorts: mixed, mostly checked in, mostly parties and with many volunteers.
-- That several volunteers, or a party of them, go before one other guest does, and that no more go than must. Besides the small hotels above, that's tried on hotels of up to 300 rooms. The limited search does miss some such plans, as when the party needs two nearby room types or a return. [REVIEWS.md](REVIEWS.md) has examples.
+- The order of ranks in the limited search, run by itself. It keeps just the right guests in hotels of 150 to 200 stays where no two have the same rank, and that have one night or no upgrades. It finds the best plan for at least 498 of 500 hotels of six stays, of each of four sorts: mixed, mostly checked in, mostly parties and with many volunteers.
+- That several volunteers, or a party of them, go before one other guest does, and that no more go than must. Besides the small hotels above, that's tried on hotels of up to 300 rooms.
 - That few parties are divided. The limited search divides none in hotels of 125 stays where enough guests of the same rank travel alone, but elsewhere it may divide more than it must.
 - Which night is named if several are short, and that a `party` guest's own room is free.
 - Reading the input, refusing mistakes in it, and printing the plan. test/large.py and test/volunteers.py work out each printed change again for hotels of up to about 5,000 bookings.

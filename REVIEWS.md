@@ -25,7 +25,7 @@ They'd allow a panic on any input, the dearest nearby hotel, relocating a high r
 
 ## 2027-01-07
 
-### Bugs, worst first
+### Bugs, worst first, all since fixed
 In each, one party could go nearby and everybody else could keep the room that they booked, but other guests lose theirs. The output does say that a better plan may exist. They're listed as bugs because staff would see the right plan at a glance. README.md also says that every better plan is ruled out if only a few guests have to move, and the second has been seen with just two rooms short.
 
 Save this as hotels.py. `python3 hotels.py 1 | tmp/main` shows the first bug, and so on.
@@ -87,9 +87,9 @@ No claim ever asks for a party to be sent nearby to make room for somebody else,
 
 ## 2027-01-07, second review
 
-The code hasn't changed since the review above, so its three bugs are still open. This one looked at how good the plans are in hotels with no parties, volunteers or returns.
+The code hadn't changed since the review above. This one looked at how good the plans are in hotels with no parties, volunteers or returns.
 
-### Bugs, worst first
+### Bugs, worst first, both since fixed
 In each, the output says that a better plan may exist, and no proved rule is broken. They're listed as bugs because staff would see the right plan at a glance, and the program finds as good a one itself when given only part of the input. Each also happens with five or fewer guests to move, where README.md says that every better plan is ruled out.
 
 Save this as closure.py. It makes a full hotel of 100 rooms in April, and `python3 closure.py 3 | tmp/main` closes 3 standard rooms for three nights. The word `may` after the number adds four bookings in May. They share no night, room type or nearby room with those in April.
@@ -136,6 +136,7 @@ print(json.dumps(dict(today="2027-04-01", room_types=types, stays=stays, nearby=
    - Also seen: this one is common. 76 of 300 random full hotels of 30 to 200 rooms, with a tenth of the rooms closed, got a dearer plan than with no upgrades permitted, and kept nobody more. They had up to 38 such upgrades, and cost up to 20% more. 67 of them were among the 194 in which all guests had one priority.
 
 ### Gaps for the owner
+The owner has since had the first mended.
 - **Many bookings with the same dates can double the number with no bed.** Take 10 standard rooms that may be upgraded to 10 superior ones, and nothing nearby. Ten bookings want standard for the nights of March 1–2, and ten for March 1. At a higher priority, ten want superior for March 2–5, and ten for March 1–2. The plan leaves 20 unresolved. Giving up the superior stays of March 1–2 would leave 10. With nine of everything, the program finds that plan. Of 20,000 small hotels that were multiplied by 30, 12 did worse in who is unresolved than 30 copies of the small plan, and 12 in who is relocated. Is that within the limited search that you accepted?
 - **Groups that stay for weeks are slow with returns.** 80 rooms over three months took two minutes.
 

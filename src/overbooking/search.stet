@@ -1,6 +1,9 @@
-// Looks for the plan that does the least harm. It houses all the guests that chains of upgrades
-// can, and only then relocates the rest and refines the plan. Parties are kept whole until all that
-// has been tried, so that one which fits nearby gets there before other guests take its rooms.
+// Looks for the plan that does the least harm. counts.stet usually finds it, and the rest of this
+// is for when that runs out of work.
+//
+// The limited search houses all the guests that chains of upgrades can, and only then relocates the
+// rest and refines the plan. Parties are kept whole until all that has been tried, so that one
+// which fits nearby gets there before other guests take its rooms.
 import parallel
 import ./board { Board, Move, turning_out }
 import ./chains { Reach }
@@ -40,10 +43,10 @@ type Search {
 }
 
 // Once the board's work passes `max_work`, the plan is only refined by short chains. The search
-// still looks as far as ever for a way to keep a guest here.
+// still looks as far as ever for a way to keep a guest here. Counting has that limit too.
 //
 // Returns are only tried once the plan without them is finished, so they can't lead to a worse one.
-// Nor can upgrades, since each plan is compared with the one that's found without them.
+// Nor can upgrades, since each plan is compared with the *plain* one, which is found without them.
 pub fn solve(situation: Situation, max_work: Int = usual_max_work) -> Solution {
   whole_stays = Situation { ..situation, return_cost: none }
   var solution = solve_whole_stays(whole_stays, max_work), plain: Solution? = none
@@ -156,7 +159,7 @@ fn Search.remedy(edit self, problem: Problem) {
   while remedies.improve(problem, edit @board) { @refine(problem) }
 }
 
-// The part of the search that a hotel of a real size relies on.
+// The part of the search that a hotel relies on if it has too many plans to count or to try.
 //
 // Housing the volunteers last relocates fewer other guests, but can leave more unresolved if the
 // nearby rooms run out. So both orders are tried.
