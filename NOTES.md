@@ -1,8 +1,5 @@
 # Notes
 
-## Open questions about the spec
-- **Which gives way if rule 15 or 16 would make a run take more than twice as long as it did?** The time does. Each set of bookings gets the work that it would get alone, so many hard sets take many times as long as one. A hundred weekends in which every guest is in a couple, with returns and three rooms at each inn, take 24 s on four cores and took 8 s before. Finding a party's best rooms has no limit, so a party of 250 that only just fits in eight room types can take a little over twice as long as before.
-
 ## Rules that must always hold
 1. No room type, here or nearby, holds more bookings than it has rooms on any night, on either side of a return.
 2. A guest who has checked in is never sent to another hotel.
@@ -27,7 +24,7 @@
 
 ## Other rules
 - The search is limited in a hotel with too many plans to rule out. Rules 7, 8 and 12 to 17 say what holds at every size. Beyond that it does its best, and `is_surely_best` says whether it ruled out every better plan.
-- A guest's room is worth minutes of waiting, so the search for upgrades has no overall limit, and nor has that for rule 16.
+- Time gives way to rules 15 and 16, and a guest's room is worth minutes of waiting. So each set of bookings gets the work that it would get alone, and the searches for upgrades and for a party's rooms have no overall limit.
 - If no accessible room can be found here or nearby, the booking that needs one is unresolved. A guest who has checked in isn't turned out to free one, even if they don't need it.
 - A guest who has checked in may be upgraded, since their own floor may be the one that closes. They're only unresolved if the guests who have checked in don't fit even by themselves.
 - When somebody has to go nearby, any number of volunteers go before one other guest does, whatever their rank or cost. Volunteers all count alike in that, and keep their rank for upgrades and for who is unresolved. Upgrades are still tried first, even those of guests who have checked in.

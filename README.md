@@ -101,6 +101,7 @@ Unless every better plan was ruled out, the output says so (`is_surely_best` is 
 
 And these limits remain:
 
+- Many hard sets of bookings, or a very large party, take longer.
 - A better plan may exist, even one that leaves fewer guests unresolved or relocates fewer.
 - A party may stay although it should go, if somebody else would have to move as well. So may several volunteers.
 - Some upgrades may only make room for each other, if the plan still beats the one that's found with none.
