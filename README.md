@@ -110,7 +110,7 @@ And these limits remain:
 
 ## What's proved, and what's tested
 
-The rules below are **checked on every call**, at every size. It's proved that `resolve` only returns a plan that passed [the check](src/overbooking/audit.stet), and that such a plan keeps them. The search itself isn't proved: if it broke one, `resolve` would panic.
+The rules below are **checked on every call**, at every size. It's proved that `resolve` only returns a plan that passed [the check](src/overbooking/checks/audit.stet), and that such a plan keeps them. The search itself isn't proved: if it broke one, `resolve` would panic.
 
 Rooms and guests:
 

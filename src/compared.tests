@@ -1,14 +1,16 @@
 // Compares the library with the model, on small hotels that are made at random.
 import time { Date }
 import ./overbooking
-import ./overbooking/audit
-import ./overbooking/drawn { Sort, closed_floor, crowding_party, joined, multiplied, postponed }
-import ./overbooking/explain
+import ./overbooking/checks/audit
 import ./overbooking/itinerary { Itinerary }
-import ./overbooking/model
 import ./overbooking/plan { OwnRoom, Placement, Plan }
-import ./overbooking/search
+import ./overbooking/search/explain
+import ./overbooking/search/search
 import ./overbooking/situation { Price, Situation, Stay }
+import ./overbooking/testing/drawn {
+  Sort, closed_floor, crowding_party, joined, multiplied, postponed,
+}
+import ./overbooking/testing/model
 
 fn placements(plan: Plan) -> List<Itinerary> {
   plan.outcomes.map(each => Itinerary { placement: each.placement, back: each.back })

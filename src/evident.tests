@@ -1,6 +1,6 @@
 // Hotels with too many plans to try one by one, in which staff see the best at a glance.
 import ./overbooking { Hotel, Offer, Situation, Stay }
-import ./overbooking/samples { closed, hotel_with, rooms, spare, stay, upgrade }
+import ./overbooking/testing/samples { closed, hotel_with, rooms, spare, stay, upgrade }
 
 // Each change, as "booking destination cost".
 fn changes(situation: Situation) -> List<Text> {

@@ -2,10 +2,10 @@
 // overbooking/situation has the types that go in, and overbooking/plan those that come out.
 pub module
 
-import ./overbooking/audit
+import ./overbooking/checks/audit
 import ./overbooking/mistakes
 import ./overbooking/plan
-import ./overbooking/separate
+import ./overbooking/search/separate
 import ./overbooking/situation
 
 pub type Situation = situation.Situation

@@ -1,6 +1,6 @@
 import time { Date }
-import ./overbooking/samples { closed, day, hotel_with, inn, rooms, spare, stay, upgrade }
 import ./overbooking/situation { Hotel, Offer, RoomType, Stay }
+import ./overbooking/testing/samples { closed, day, hotel_with, inn, rooms, spare, stay, upgrade }
 
 // Each change, as "booking destination cost", with the day, room type and cause that forced it.
 fn changes(situation: Situation) -> List<Text> {

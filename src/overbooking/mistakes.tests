@@ -1,5 +1,5 @@
-import ./samples { closed, day, hotel_with, inn, rooms, spare, stay, upgrade }
 import ./situation { Offer }
+import ./testing/samples { closed, day, hotel_with, inn, rooms, spare, stay, upgrade }
 
 fn with_offers(offers: [Offer]) -> Situation {
   hotel_with([rooms("single", 1)], [], [Hotel { name: "Inn", offers }])
