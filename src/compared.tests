@@ -46,7 +46,7 @@ fn expect_sound(situation: Situation, plan: Plan) {
     expect change.cost.units == model.cents_for(situation, guest, placed[at])
     cents += change.cost.units
 
-    // The guests who would have to come back together don't fit on the night that's named.
+    // The guests whose changes could only be undone together don't fit on the night that's named.
     full: Placement = :housed(OwnRoom { room_type: change.full_room_type })
     var restored = copy placed
     restored[at] = model.unchanged(guest)

@@ -26,13 +26,13 @@ spec fn explains(situation: Situation, placed: [Itinerary], at: Int, change: Cha
 
   night = change.night.day_number()
   full: Placement = :housed(OwnRoom { room_type: change.full_room_type })
-  returning = moving_with(situation, placed, at)
+  movers = moving_with(situation, placed, at)
   was_oversold = rooms_left(situation, all_as_booked(situation), full, night) < 0
-  rooms_left(situation, moved(situation, placed, returning, :as_booked), full, night) < 0
+  rooms_left(situation, moved(situation, placed, movers, :as_booked), full, night) < 0
     and match change.cause {
       :oversold => booked_that(situation, at, change) and was_oversold
       :chain => booked_that(situation, at, change) and not was_oversold
-      :party => any other in returning { other != at and booked_that(situation, other, change) }
+      :party => any other in movers { other != at and booked_that(situation, other, change) }
     }
 }
 
@@ -77,15 +77,15 @@ fn is_explained(ledger: Ledger, sold: Ledger, lists: Companions, at: Int, change
   night = change.night.day_number()
   full: Placement = :housed(OwnRoom { room_type: change.full_room_type })
   alone = [at]
-  returning: [Int] = if ledger.placed[at].placement is :relocated(_) {
+  movers: [Int] = if ledger.placed[at].placement is :relocated(_) {
     lists[at][..]
   } else {
     alone[..]
   }
 
-  if ledger.left_after(returning, :as_booked, full, night) >= 0 { return false }
+  if ledger.left_after(movers, :as_booked, full, night) >= 0 { return false }
   if change.cause is :party {
-    return returning.any(other => other != at and is_named(ledger, other, change))
+    return movers.any(other => other != at and is_named(ledger, other, change))
   }
 
   is_named(ledger, at, change) and (change.cause is :oversold) == (sold.left_on(full, night) < 0)

@@ -16,16 +16,16 @@ pub spec fn sends_nobody_away_lightly(situation: Situation, placed: [Itinerary])
   placed.size == situation.stays.size and every at, each in placed {
     match each.placement {
       :housed(_) => true
-      :relocated(_) => have_no_way_back(situation, placed, companions(situation, at), false)
-      :unresolved => have_no_way_back(situation, placed, [at], true)
-        and have_no_way_back(situation, placed, companions(situation, at), true)
+      :relocated(_) => have_no_way_in(situation, placed, companions(situation, at), false)
+      :unresolved => have_no_way_in(situation, placed, [at], true)
+        and have_no_way_in(situation, placed, companions(situation, at), true)
     }
   }
 }
 
-// Guests who are relocated can't be housed here, and guests of whom any are unresolved can't be
-// placed anywhere, either as things stand or after one more move.
-spec fn have_no_way_back(
+// A *way in* is a room for the whole stay. Guests who are relocated have none here, and guests of
+// whom any are unresolved have none anywhere, either as things stand or after one more move.
+spec fn have_no_way_in(
   situation: Situation,
   placed: [Itinerary],
   movers: [Int],
@@ -127,29 +127,29 @@ pub fn pass(ledger: Ledger, lists: Companions) -> Bool {
   for at, list in lists {
     invariant every done in 0..at {
       if lists[done].size > 1 and placed[done].placement is :unresolved {
-        have_no_way_back(situation, placed, [done], true)
+        have_no_way_in(situation, placed, [done], true)
       }
     }
 
     invariant every done in 0..at {
-      if lists[done][0] == done { cannot_return_together(situation, placed, lists[done]) }
+      if lists[done][0] == done { have_no_way_in_together(situation, placed, lists[done]) }
     }
 
     if list.size > 1
         and placed[at].placement is :unresolved
-        and not cannot_return(ledger, lists, [at], true) {
+        and not cannot_get_in(ledger, lists, [at], true) {
       return false
     }
 
     // A whole party is checked once, at its first member.
     if list[0] != at { continue }
     if list.any(each => placed[each].placement is :relocated(_))
-        and not cannot_return(ledger, lists, list, false) {
+        and not cannot_get_in(ledger, lists, list, false) {
       return false
     }
 
     if list.any(each => placed[each].placement is :unresolved)
-        and not cannot_return(ledger, lists, list, true) {
+        and not cannot_get_in(ledger, lists, list, true) {
       return false
     }
   }
@@ -162,12 +162,12 @@ pub fn pass(ledger: Ledger, lists: Companions) -> Bool {
   true
 }
 
-spec fn cannot_return_together(situation: Situation, placed: [Itinerary], movers: [Int]) -> Bool {
+spec fn have_no_way_in_together(situation: Situation, placed: [Itinerary], movers: [Int]) -> Bool {
   require placed.size == situation.stays.size
 
   every at, each in placed {
     if movers.has(at) and each.placement is not :housed(_) {
-      have_no_way_back(situation, placed, movers, each.placement is :unresolved)
+      have_no_way_in(situation, placed, movers, each.placement is :unresolved)
     }
   }
 }
@@ -175,11 +175,11 @@ spec fn cannot_return_together(situation: Situation, placed: [Itinerary], movers
 // A move that's being tried for guests who aren't housed.
 data Trial { movers: [Int], to: read Destination, are_unresolved: Bool }
 
-fn cannot_return(ledger: Ledger, lists: Companions, movers: [Int], are_unresolved: Bool) -> Bool {
+fn cannot_get_in(ledger: Ledger, lists: Companions, movers: [Int], are_unresolved: Bool) -> Bool {
   require not movers.is_empty()
   proved require lists_companions(ledger.situation, lists), are_bookings(ledger.situation, movers)
   claim if result {
-    have_no_way_back(ledger.situation, ledger.placed, movers, are_unresolved)
+    have_no_way_in(ledger.situation, ledger.placed, movers, are_unresolved)
   }
 
   for to in options.destinations(ledger.situation, lists, movers) {

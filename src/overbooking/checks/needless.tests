@@ -143,7 +143,7 @@ test "the check agrees with the model on careless plans" {
     situation = sort.draw_either(u32(seed), 7, 2, may_return)
     problem = Problem(situation)
     placed = explain.itineraries(situation, problem, some_board(problem, u32(seed)))
-    expect allows_plan(situation, placed) == not model.overlooks_a_way_back(situation, placed)
+    expect allows_plan(situation, placed) == not model.overlooks_a_way_in(situation, placed)
     if allows_plan(situation, placed) { allowed += 1 }
   }
 

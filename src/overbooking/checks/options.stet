@@ -3,7 +3,7 @@ import ../itinerary { Itinerary }
 import ../plan { OwnRoom, Placement }
 import ../situation { Situation }
 import ./ledger { Destination, Ledger, are_bookings, moved, rooms_left }
-import ./parties { Companions, companions, is_held_here, lists_companions }
+import ./parties { Companions, companions, is_in_arrived_party, lists_companions }
 import ./rules { respects_guest }
 
 // They may always have the rooms that they booked, or else all one type that's permitted to each.
@@ -14,7 +14,7 @@ pub spec fn may_go(situation: Situation, movers: [Int], to: Destination) -> Bool
       0 <= mover < situation.stays.size
         and respects_guest(situation, situation.stays[mover], room)
         and if room is :relocated(_) {
-          not is_held_here(situation, situation.stays[mover])
+          not is_in_arrived_party(situation, situation.stays[mover])
             and companions(situation, mover) == movers
         }
     }

@@ -16,12 +16,13 @@ pub spec fn companions(situation: Situation, at: Int) -> [Int] {
   members(situation, party, situation.stays.size)
 }
 
-pub spec fn is_held_here(situation: Situation, stay: Stay) -> Bool {
+// A member of the guest's party has checked in, so the guest can't be relocated.
+pub spec fn is_in_arrived_party(situation: Situation, stay: Stay) -> Bool {
   stay.party is some(party) and belongs(situation, stay, party) and has_arrived(situation, party)
 }
 
 pub fn must_stay(situation: Situation, stay: Stay) -> Bool {
-  claim result == is_held_here(situation, stay)
+  claim result == is_in_arrived_party(situation, stay)
 
   party = stay.party_on(situation.today) else return false
   situation.stays.any(
@@ -59,8 +60,8 @@ spec fn belongs(situation: Situation, stay: Stay, party: Text) -> Bool {
   stay.party == party and situation.today < stay.departure
 }
 
-// A relocated guest can only come back, or give up their room, with their companions. Anybody else
-// has a room or not by themselves.
+// A relocated guest can only be housed here, or give up their room, with their companions. Anybody
+// else has a room or not by themselves.
 pub spec fn moving_with(situation: Situation, placed: [Itinerary], at: Int) -> [Int] {
   require 0 <= at < placed.size, placed.size == situation.stays.size
 

@@ -1,9 +1,9 @@
 // Follows a move that overfills a room type with more moves, until everybody fits again.
 import splitmix
 import ./board { Board, Move, turning_out }
-import ./dates
 import ./harm { Harm }
 import ./problem { Problem }
+import ./sends
 
 pub data Reach {
   steps: Int,  // How many unfinished chains to extend, beyond two for each room that's lacking.
@@ -126,7 +126,7 @@ fn Search.extend(edit self, problem: Problem, edit board: Board, chain: Chain, r
     if reach.may_relocate
         and not board.is_holder(problem, occupant)
         and groups_sent.add(booking.group) {
-      moves.append(dates.ways_out(problem, board, occupant, cell, @best_harm))
+      moves.append(sends.ways_out(problem, board, occupant, cell, @best_harm))
     }
 
     if reach.may_divide and site is :here and problem.groups[booking.group].members.size > 1 {

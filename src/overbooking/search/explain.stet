@@ -5,7 +5,7 @@ import ../situation { Money, Situation }
 import ./board { Board }
 import ./problem { Booking, Choice, Problem }
 
-// Nobody on the board may be able to go straight back to the room that they booked.
+// Nobody on the board may be able to move straight into the room that they booked.
 pub fn outcomes(situation: Situation, problem: Problem, board: Board) -> List<Outcome> {
   var outcomes = List<Outcome>()
   for at, each in itineraries(situation, problem, board) {
@@ -16,7 +16,7 @@ pub fn outcomes(situation: Situation, problem: Problem, board: Board) -> List<Ou
   sold = rooms_sold(problem)
   var trial = copy board
   for moved in moved_together(problem, board) {
-    overfull = overfilled_by_return(problem, edit trial, moved)
+    overfull = overfilled_as_booked(problem, edit trial, moved)
     shortages = moved.map(at => shortage_for(problem, board, problem.bookings[at], sold, overfull))
     first_shortage = shortages.filter_map(shortage => shortage).min()
       else panic("the search leaves nobody out of a booked room that's free")
@@ -69,7 +69,7 @@ fn placement_of(situation: Situation, problem: Problem, choice: Choice) -> Place
   }
 }
 
-// The bookings that have changed, in the sets that would have to change back together.
+// The bookings that have changed, in the sets whose changes could only be undone together.
 fn moved_together(problem: Problem, board: Board) -> List<List<Int>> {
   var sets = List<List<Int>>()
   for at, group in problem.groups {
@@ -86,8 +86,8 @@ fn moved_together(problem: Problem, board: Board) -> List<List<Int>> {
   sets
 }
 
-// The cells that would be overfull if these bookings went back to the rooms that they booked.
-fn overfilled_by_return(problem: Problem, edit board: Board, bookings: [Int]) -> Set<Int> {
+// The cells that would be overfull if these bookings had the rooms that they booked.
+fn overfilled_as_booked(problem: Problem, edit board: Board, bookings: [Int]) -> Set<Int> {
   mark = board.mark()
   for booking in bookings { board.choose(problem, booking, 0) }
   cells = Set.of(board.overfull)

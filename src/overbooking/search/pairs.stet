@@ -36,13 +36,13 @@ fn try_pairs(problem: Problem, edit board: Board, bookings: [Int], reach: Reach)
     later = by_arrival.partition_point(at => problem.bookings[at].first_period < end_period)
     for second in by_arrival[later..].first_items(partners_to_try) {
       if board.chosen[first] == 0 or board.chosen[second] == 0 { continue }
-      opening = [way_back(problem, board, first, reach), way_back(problem, board, second, reach)]
+      opening = [way_in(problem, board, first, reach), way_in(problem, board, second, reach)]
       _ = chains.try_opening(problem, edit board, opening, reach)
     }
   }
 }
 
-fn way_back(problem: Problem, board: Board, booking: Int, reach: Reach) -> Move {
+fn way_in(problem: Problem, board: Board, booking: Int, reach: Reach) -> Move {
   comes_alone = match board.choice_of(problem, booking).site {
     :here => true
     :nearby(_) | :returning(_, _) => false

@@ -1,5 +1,6 @@
-// The simple ways to give guests a room back. The rest of the search gives up after so many steps,
-// but these are always tried in full, since the audit refuses a plan that leaves one of them open.
+// The simple ways to give guests a room after all. The rest of the search gives up after so many
+// steps, but these are always tried in full, since the audit refuses a plan that leaves one of them
+// open.
 import ../checks/ranks { Clearing }
 import ./board { Board, Move, turning_out }
 import ./harm { Harm }
@@ -45,7 +46,7 @@ pub fn take_free_rooms(problem: Problem, edit board: Board, group: Group) {
 fn remedy(problem: Problem, edit board: Board, group_ranks: [Int], group: Group) {
   unresolved = group.members.filter(member => board.is_unresolved(problem, member))
   highest = unresolved.map(member => problem.bookings[member].rank).min()
-  var ways = ways_back(problem, group, not unresolved.is_empty())
+  var ways = ways_for_whole_stay(problem, group, not unresolved.is_empty())
   whole_stays = ways.size
   if not unresolved.is_empty() { ways.append(ways_to_return(problem, group)) }
   for way, choices in ways {
@@ -68,7 +69,7 @@ fn remedy(problem: Problem, edit board: Board, group_ranks: [Int], group: Group)
 
 // Each way has a choice for each member: the rooms that they booked, or else one pool for them all.
 // A member who can't have that pool takes their first choice at its site.
-fn ways_back(problem: Problem, group: Group, may_be_nearby: Bool) -> List<List<Int>> {
+fn ways_for_whole_stay(problem: Problem, group: Group, may_be_nearby: Bool) -> List<List<Int>> {
   var ways: List<List<Int>> = [List.filled(group.members.size, 0)]
   for at, pool in problem.pools {
     if pool.site is not :here and not (may_be_nearby and group.sites.has(pool.site)) { continue }

@@ -9,13 +9,13 @@ import ../situation { RoomType, Situation }
 import ./board { Board, Move, turning_out }
 import ./chains { Reach }
 import ./counts
-import ./dates
 import ./exhaustive
 import ./exhaustive_returns
 import ./pairs
 import ./problem { Problem }
 import ./remedies
 import ./reshuffle
+import ./sends
 
 // On the board, no single move does less harm without overfilling a cell.
 pub data Solution { problem: Problem, board: Board, is_surely_best: Bool }
@@ -313,7 +313,7 @@ fn Search.improve(edit self, problem: Problem, group: Int) {
   site = @board.site_of(problem, group)
   if site is not :here and not @fit_in(problem, :send(group, :here)) {
     reach = if site is :nowhere { finding_any_room } else { choosing_who_leaves }
-    @try_until_better(problem, dates.openings(problem, edit @board, group), reach)
+    @try_until_better(problem, sends.openings(problem, edit @board, group), reach)
   }
 
   // Short chains can't spread a party over a hotel, and by the end lower ranks may have its rooms.

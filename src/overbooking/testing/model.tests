@@ -284,7 +284,7 @@ pub fn is_possible(situation: Situation, placed: [Itinerary]) -> Bool {
 
 fn positions(situation: Situation) -> List<Int> { List.filled_by(situation.stays.size, at => at) }
 
-// The stays that can only be relocated, or come back, together with this one.
+// The stays that can only be relocated, or housed here instead, together with this one.
 pub fn bound_to(situation: Situation, at: Int) -> List<Int> {
   stays = situation.stays
   party = positions(situation).filter(other => travel_together(situation, stays[at], stays[other]))
@@ -376,7 +376,7 @@ fn is_helped_by_clearing(
 }
 
 // Whether somebody who isn't housed would do better if they moved, and at most one other stay did.
-pub fn overlooks_a_way_back(situation: Situation, placed: [Itinerary]) -> Bool {
+pub fn overlooks_a_way_in(situation: Situation, placed: [Itinerary]) -> Bool {
   for at, own in placed {
     placement = own.placement
     if placement is :housed(_) { continue }

@@ -41,7 +41,7 @@ pub fn ways_out(
 
   pool = problem.pool_of(cell)
   period = problem.period_of(cell)
-  (date, other_date) = if problem.pools[pool].site is :here {
+  (back_in, or_back_in) = if problem.pools[pool].site is :here {
     last_short = board.overfull.filter(each => problem.pool_of(each) == pool).max()
       else panic("the cell is overfull")
     (max(period + 1, earliest), problem.period_of(last_short) + 1)
@@ -51,7 +51,7 @@ pub fn ways_out(
 
   sends_from(problem, group, site).filter(send => {
     :send(_, :returning(_, each)) = send else return true
-    each == date or each == other_date
+    each == back_in or each == or_back_in
   })
 }
 
