@@ -5,7 +5,7 @@ import ./overbooking/checks/audit
 import ./overbooking/itinerary { Itinerary }
 import ./overbooking/plan { OwnRoom, Placement, Plan }
 import ./overbooking/search/explain
-import ./overbooking/search/search
+import ./overbooking/search/strategy
 import ./overbooking/situation { Price, Situation, Stay }
 import ./overbooking/testing/drawn {
   Sort, closed_floor, crowding_party, joined, multiplied, postponed,
@@ -96,7 +96,7 @@ test "a small hotel gets the best plan there is, with returns" (seed: u32) {
 test "counting and trying every plan agree on the best" (seed: u32) {
   set_time_limit(120s)
   situation = each(Sort.all).draw_either(seed, 9, 3, each(false, true))
-  (counted, tried) = (overbooking.resolve(situation), search.solve(situation, max_work: 0))
+  (counted, tried) = (overbooking.resolve(situation), strategy.solve(situation, max_work: 0))
   expect counted.is_surely_best and tried.is_surely_best
   expect model.badness(situation, placements(counted))
     == model.badness(situation, explain.itineraries(situation, tried.problem, tried.board))
@@ -128,7 +128,7 @@ test "giving return_cost gets no worse a plan, even with no work to spend" {
 test "a search that has run out of work still ends with a sound plan" {
   set_time_limit(120s)
   situation = each(Sort.all).draw_either(u32(each(0..6)), 70, 9, each(false, true))
-  solution = search.solve(situation, max_work: 0)
+  solution = strategy.solve(situation, max_work: 0)
   outcomes = explain.outcomes(situation, solution.problem, solution.board)
   total_cost = outcomes.sum(outcome => outcome.change?.cost else 0)
   plan = Plan { outcomes, total_cost, is_surely_best: false }
@@ -167,7 +167,7 @@ test "no plan is worse than one in which a party goes nearby, and nobody else mo
 }
 
 fn solved(situation: Situation, max_work: Int) -> List<Itinerary> {
-  solution = search.solve(situation, max_work)
+  solution = strategy.solve(situation, max_work)
   explain.itineraries(situation, solution.problem, solution.board)
 }
 

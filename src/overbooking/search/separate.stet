@@ -5,7 +5,7 @@ import parallel
 import ../plan { Outcome, Plan }
 import ../situation { Situation, Stay }
 import ./explain
-import ./search
+import ./strategy
 
 pub fn plan_each_set(situation: Situation) -> Plan {
   sets = sets_of(situation)
@@ -24,7 +24,7 @@ pub fn plan_each_set(situation: Situation) -> Plan {
 }
 
 fn plan_for(situation: Situation) -> Plan {
-  solution = search.solve(situation)
+  solution = strategy.solve(situation)
   outcomes = explain.outcomes(situation, solution.problem, solution.board)
   total_cost = outcomes.sum(outcome => outcome.change?.cost else 0)
   Plan { outcomes, total_cost, is_surely_best: solution.is_surely_best }

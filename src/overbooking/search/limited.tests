@@ -8,10 +8,11 @@ import ../testing/drawn { Sort, full_hotel, some_situation, stranded_party }
 import ../testing/model { no_room }
 import ../testing/samples { back_on, closed, day, hotel_with, inn, rooms, spare, stay }
 import ./explain
+import ./strategy { Solution, solve, usual_max_work }
 
 fn placements(situation: Situation) -> List<Itinerary> {
   problem = Problem(situation)
-  explain.itineraries(situation, problem, limited_search(problem).board)
+  explain.itineraries(situation, problem, from_scratch(problem, usual_max_work).board)
 }
 
 // Without reshuffle.stet, about one of these in thirty lost a guest.
@@ -61,7 +62,7 @@ test "a party that just fits in a nearby hotel goes there, however much work is 
   var unresolved = List<Int>()
   for seed in 0..300 {
     problem = Problem(stranded_party(u32(seed), 10 + seed % 60))
-    if limited_search(problem, max_work).board.site_of(problem, 0) != :nearby(0) {
+    if from_scratch(problem, max_work).board.site_of(problem, 0) != :nearby(0) {
       unresolved.push(seed)
     }
   }
@@ -75,7 +76,7 @@ test "a party that just fits nearby goes there, although some of it could be hou
   var situation = stranded_party(u32(seed), 10 + seed)
   situation.room_types[0].rooms = u32(situation.stays.size / 8)
   problem = Problem(situation)
-  expect limited_search(problem, max_work).board.site_of(problem, 0) == :nearby(0)
+  expect from_scratch(problem, max_work).board.site_of(problem, 0) == :nearby(0)
 }
 
 // With one room type and one rank, serving the earliest departures first houses the most guests.
@@ -122,7 +123,7 @@ test "a search that's out of work relocates a party before lower ranks take its 
   var situation = stranded_party(u32(seed), 10 + seed % 60)
   situation.stays.push(stay("low", "single", 3, 4, priority: -1))
   problem = Problem(situation)
-  expect limited_search(problem, max_work: 0).board.site_of(problem, 0) == :nearby(0)
+  expect from_scratch(problem, max_work: 0).board.site_of(problem, 0) == :nearby(0)
 }
 
 // The limits are what it achieves today, so that a change which makes it worse is noticed.
@@ -149,8 +150,9 @@ fn placements_with_returns(
 ) -> List<Itinerary> {
   whole_stays = Problem(Situation { ..situation, return_cost: none })
   problem = Problem(situation)
-  var search = resumed(whole_stays, limited_search(whole_stays, max_work).board, problem)
-  search.go_on(problem, max_work / share_when_resumed)
+  board = from_scratch(whole_stays, max_work).board
+  first = Solution { problem: whole_stays, board, is_surely_best: false }
+  search = resume(problem, first.board_for(problem), max_work)
   explain.itineraries(situation, problem, search.board)
 }
 
@@ -235,7 +237,7 @@ test "a relocated guest changes places with one of the same rank who costs less 
   for booking, choice in [1, 0] { board.choose(problem, booking, choice) }
   board.keep(problem)
 
-  var search = Search { board, order: [0, 1], tried_at: [-1, -1], max_work: usual_max_work }
+  var search = LimitedSearch { board, order: [0, 1], tried_at: [-1, -1], max_work: usual_max_work }
   search.refine(problem)
   expect search.board.chosen == [0, 1]
 }
