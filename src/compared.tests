@@ -5,12 +5,13 @@ import ./overbooking/checks/audit
 import ./overbooking/itinerary { Itinerary }
 import ./overbooking/plan { OwnRoom, Placement, Plan }
 import ./overbooking/search/explain
-import ./overbooking/search/strategy
+import ./overbooking/search/strategy { Effort }
 import ./overbooking/situation { Price, Situation, Stay }
 import ./overbooking/testing/drawn {
   Sort, closed_floor, crowding_party, joined, multiplied, postponed,
 }
 import ./overbooking/testing/model
+import ./overbooking/testing/plans { least_effort }
 
 fn placements(plan: Plan) -> List<Itinerary> {
   plan.outcomes.map(each => Itinerary { placement: each.placement, back: each.back })
@@ -92,11 +93,11 @@ test "a small hotel gets the best plan there is, with returns" (seed: u32) {
   expect model.badness(situation, placements(plan)) == model.least_badness(situation)
 }
 
-// With no work to spend, counting is skipped, and only the exhaustive searches can rule plans out.
+// Without counting, only the exhaustive searches can rule plans out.
 test "counting and trying every plan agree on the best" (seed: u32) {
   set_time_limit(120s)
   situation = each(Sort.all).draw_either(seed, 9, 3, each(false, true))
-  (counted, tried) = (overbooking.resolve(situation), strategy.solve(situation, max_work: 0))
+  (counted, tried) = (overbooking.resolve(situation), strategy.solve(situation, least_effort))
   expect counted.is_surely_best and tried.is_surely_best
   expect model.badness(situation, placements(counted))
     == model.badness(situation, explain.itineraries(situation, tried.problem, tried.board))
@@ -120,15 +121,15 @@ test "a hotel with too many plans to try gets a sound one with returns, and no w
 test "giving return_cost gets no worse a plan, even with no work to spend" {
   set_time_limit(120s)
   situation = closed_floor(u32(each(0..3)))
-  found = solved(Situation { ..situation, return_cost: 25 }, max_work: 0)
+  found = solved(Situation { ..situation, return_cost: 25 }, least_effort)
   expect model.badness(Situation { ..situation, return_cost: 25 }, found)
-    <= model.badness(situation, solved(situation, max_work: 0))
+    <= model.badness(situation, solved(situation, least_effort))
 }
 
 test "a search that has run out of work still ends with a sound plan" {
   set_time_limit(120s)
   situation = each(Sort.all).draw_either(u32(each(0..6)), 70, 9, each(false, true))
-  solution = strategy.solve(situation, max_work: 0)
+  solution = strategy.solve(situation, least_effort)
   outcomes = explain.outcomes(situation, solution.problem, solution.board)
   total_cost = outcomes.sum(outcome => outcome.change?.cost else 0)
   plan = Plan { outcomes, total_cost, is_surely_best: false }
@@ -161,27 +162,28 @@ test "no plan is worse than one in which a party goes nearby, and nobody else mo
   expect model.is_possible(situation, party_away)
 
   // The rule holds however little work the limited search may do.
-  found = solved(situation, max_work: 0)
+  found = solved(situation, least_effort)
   expect model.is_possible(situation, found)
   expect model.badness(situation, found) <= model.badness(situation, party_away)
 }
 
-fn solved(situation: Situation, max_work: Int) -> List<Itinerary> {
-  solution = strategy.solve(situation, max_work)
+fn solved(situation: Situation, effort: Effort) -> List<Itinerary> {
+  solution = strategy.solve(situation, effort)
   explain.itineraries(situation, solution.problem, solution.board)
 }
 
 // The rule holds however little work the limited search may do.
 test "permitting upgrades never gets a worse plan than permitting none" {
   set_time_limit(120s)
-  (seed, max_work) = (u32(each(0..6)), each(0, 100_000))
+  seed = u32(each(0..6))
+  effort = each(least_effort, Effort { counting: 100_000, refining: 100_000 })
   return_cost: Price? = each(none, 25)
   situation = Situation { ..closed_floor(seed), return_cost }
   var without = copy situation
   for edit room_type in without.room_types { room_type.upgrades.clear() }
-  found = solved(situation, max_work)
+  found = solved(situation, effort)
   expect model.is_possible(situation, found)
-  expect model.badness(situation, found) <= model.badness(situation, solved(without, max_work))
+  expect model.badness(situation, found) <= model.badness(situation, solved(without, effort))
 }
 
 // Each copy could do just as the small hotel does.

@@ -5,6 +5,7 @@ import ./census { Census }
 import ./harm { Harm }
 import ./problem { Problem, Site }
 
+pub const usual_max_work = 200_000_000
 const unlimited = Int.max_value()
 
 // Cuts help to choose which parties go, but only slow down choosing the rooms for one.

@@ -22,6 +22,8 @@ const saving_money = Reach { steps: 10, may_relocate: false }
 // The long search for room is only made for the first plan.
 const fitting_in_again = Reach { steps: 100, may_relocate: false }
 
+pub const usual_max_work = 200_000_000  // This takes ten seconds or so.
+
 const rounds_of_pairs = 2      // Further rounds take as long, and gain little.
 const share_when_resumed = 10  // Going on from a finished plan gets a tenth as much again.
 

@@ -15,16 +15,20 @@ import ./problem { Problem }
 // On the board, no single move does less harm without overfilling a cell.
 pub data Solution { problem: Problem, board: Board, is_surely_best: Bool }
 
-pub const usual_max_work = 200_000_000  // This takes ten seconds or so.
+// How much work two of the methods may do. Each has its own unit of work.
+pub data Effort {
+  counting: Int? = counts.usual_max_work,  // With none, the plans aren't counted at all.
+  refining: Int = limited.usual_max_work,
+}
 
 // Returns are only tried once the plan without them is finished, so they can't lead to a worse one.
 // Nor can upgrades, since each plan is compared with the *plain* one, which is found without them.
-pub fn solve(situation: Situation, max_work: Int = usual_max_work) -> Solution {
+pub fn solve(situation: Situation, effort: Effort = Effort {}) -> Solution {
   whole_stays = Situation { ..situation, return_cost: none }
-  var solution = try_each_method(whole_stays, max_work), plain: Solution? = none
-  if solution.might_lose_by_upgrades(whole_stays, max_work) {
-    rival = try_each_method(without_upgrades(whole_stays), max_work)
-    solution.compare_with(rival, max_work)
+  var solution = try_each_method(whole_stays, effort), plain: Solution? = none
+  if solution.might_lose_by_upgrades(whole_stays, effort) {
+    rival = try_each_method(without_upgrades(whole_stays), effort)
+    solution.compare_with(rival, effort)
     plain = rival
   }
 
@@ -32,14 +36,14 @@ pub fn solve(situation: Situation, max_work: Int = usual_max_work) -> Solution {
 
   // If the plan without upgrades was needed once, it's likely to be again, so it's begun at once.
   (solution, plain) = parallel.both_complete(
-    () => try_each_method(situation, max_work, without_returns: solution),
+    () => try_each_method(situation, effort, without_returns: solution),
     () => plain.map(each => {
-      try_each_method(without_upgrades(situation), max_work, without_returns: each)
+      try_each_method(without_upgrades(situation), effort, without_returns: each)
     }),
   )
 
-  if solution.might_lose_by_upgrades(situation, max_work) {
-    solution.compare_with(plain else solve(without_upgrades(situation), max_work), max_work)
+  if solution.might_lose_by_upgrades(situation, effort) {
+    solution.compare_with(plain else solve(without_upgrades(situation), effort), effort)
   }
 
   solution
@@ -48,7 +52,7 @@ pub fn solve(situation: Situation, max_work: Int = usual_max_work) -> Solution {
 // If guests may return, each method goes on from the plan that was found without returns.
 fn try_each_method(
   situation: Situation,
-  max_work: Int,
+  effort: Effort,
   without_returns: read Solution? = none,
 ) -> Solution {
   require (situation.return_cost is none) == (without_returns is none)
@@ -56,13 +60,13 @@ fn try_each_method(
   problem = Problem(situation)
   start = without_returns.map(former => former.board_for(problem))
   var counted = start else Board(problem)
-  if counts.improve(problem, edit counted, max_work) {
+  if effort.counting is some(max_work) and counts.improve(problem, edit counted, max_work) {
     return Solution { problem, board: counted, is_surely_best: true }
   }
 
   var search = match take start {
-    none => limited.from_scratch(problem, max_work)
-    some(board) => limited.resume(problem, board, max_work)
+    none => limited.from_scratch(problem, effort.refining)
+    some(board) => limited.resume(problem, board, effort.refining)
   }
 
   search.board.adopt_if_better(problem, counted)
@@ -86,17 +90,17 @@ fn without_upgrades(situation: Situation) -> Situation {
   Situation { ..situation, room_types }
 }
 
-fn Solution.might_lose_by_upgrades(self, situation: Situation, max_work: Int) -> Bool {
-  not @is_surely_best
-    and not @houses_everybody()
-    and situation.room_types.any(room_type => not room_type.upgrades.is_empty())
-    and not counts.rules_out(Problem(without_upgrades(situation)), @problem, @board, max_work)
+fn Solution.might_lose_by_upgrades(self, situation: Situation, effort: Effort) -> Bool {
+  if @is_surely_best or @houses_everybody() { return false }
+  if situation.room_types.all(room_type => room_type.upgrades.is_empty()) { return false }
+  max_work = effort.counting else return true
+  not counts.rules_out(Problem(without_upgrades(situation)), @problem, @board, max_work)
 }
 
 // Adds the upgrades that help to a plan that has none, and takes that one if it's better. Housing
 // guests by upgrades first can leave many in place that only make room for each other.
-fn Solution.compare_with(edit self, plain: Solution, max_work: Int) {
-  var rival = limited.resume(@problem, plain.board_for(@problem), max_work)
+fn Solution.compare_with(edit self, plain: Solution, effort: Effort) {
+  var rival = limited.resume(@problem, plain.board_for(@problem), effort.refining)
   rival.remedy(@problem)
   @board.adopt_if_better(@problem, rival.board)
 }
