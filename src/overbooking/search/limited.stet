@@ -18,14 +18,16 @@ const keeping_a_guest = Reach { steps: 2000, may_relocate: false }
 const finding_any_room = Reach { steps: 200, may_relocate: true }
 const choosing_who_leaves = Reach { steps: 40, may_relocate: true }
 const saving_money = Reach { steps: 10, may_relocate: false }
-
-// The long search for room is only made for the first plan.
 const fitting_in_again = Reach { steps: 100, may_relocate: false }
 
 pub const usual_max_work = 200_000_000  // This takes ten seconds or so.
 
 const rounds_of_pairs = 2      // Further rounds take as long, and gain little.
 const share_when_resumed = 10  // Going on from a finished plan gets a tenth as much again.
+
+// How far to look for room in a hotel. The thorough way is slow, so it isn't repeated for a plan
+// that has had it already.
+type Fitting = thorough | brief
 
 pub type LimitedSearch {
   pub board: Board,
@@ -35,7 +37,7 @@ pub type LimitedSearch {
   // looks as far as ever for a way to keep a guest here.
   max_work: Int,
   may_divide: Bool = false,
-  is_resumed: Bool = false,
+  fitting: Fitting = :thorough,
 }
 
 // Makes a first plan, for a problem that has no returns.
@@ -63,7 +65,7 @@ pub fn resume(problem: Problem, take board: Board, max_work: Int) -> LimitedSear
     tried_at: List.filled(problem.groups.size, -1),
     max_work: 0,
     may_divide: true,
-    is_resumed: true,
+    fitting: :brief,
   }
 
   // Short chains find most of what the new choices can save, so every group has its turn at those
@@ -92,7 +94,7 @@ fn search_in_order(problem: Problem, take order: List<Int>, max_work: Int) -> Li
     // A chain may have upgraded a holder already.
     group = search.order[at]
     if search.board.site_of(problem, group) is :nowhere {
-      _ = search.fit_in(problem, :send(group, :here))
+      _ = search.fit_in(problem, :send(group, :here), :thorough)
     }
   }
 
@@ -127,7 +129,7 @@ fn LimitedSearch.divide_parties(edit self, problem: Problem) {
 
 fn LimitedSearch.house_one_by_one(edit self, problem: Problem, bookings: [Int]) {
   in_order = bookings.sorted_by(at => (problem.bookings[at].rank, problem.bookings[at].end_period))
-  for booking in in_order { _ = @fit_in(problem, :shift(booking, 0)) }
+  for booking in in_order { _ = @fit_in(problem, :shift(booking, 0), @fitting) }
 }
 
 // Filling the gaps between whole parties divides few of them, but more guests may fit if all the
@@ -173,15 +175,14 @@ fn volunteers_last(problem: Problem, order: [Int]) -> List<Int> {
 }
 
 // Brings guests into a hotel, if moves between that hotel's room types can make room for them.
-fn LimitedSearch.fit_in(edit self, problem: Problem, arrival: Move) -> Bool {
-  // A party may only fit in one mix of a hotel's room types, and its returns haven't been tried
-  // yet.
-  is_new = arrival is :send(group, :returning(_, _)) and problem.groups[group].members.size > 1
-  if @is_resumed and not is_new { return @try_opening(problem, [arrival], fitting_in_again) }
-  match chains.try_opening(problem, edit @board, [arrival], keeping_a_guest) {
-    :improved => true
-    :hopeless => false
-    :not_found => reshuffle.try_fitting(problem, edit @board, arrival)
+fn LimitedSearch.fit_in(edit self, problem: Problem, arrival: Move, fitting: Fitting) -> Bool {
+  match fitting {
+    :brief => @try_opening(problem, [arrival], fitting_in_again)
+    :thorough => match chains.try_opening(problem, edit @board, [arrival], keeping_a_guest) {
+      :improved => true
+      :hopeless => false
+      :not_found => reshuffle.try_fitting(problem, edit @board, arrival)
+    }
   }
 }
 
@@ -189,7 +190,10 @@ fn LimitedSearch.fit_in(edit self, problem: Problem, arrival: Move) -> Bool {
 fn LimitedSearch.rescue(edit self, problem: Problem, group: Int) {
   if @board.site_of(problem, group) is not :nowhere { return }
   for site in problem.groups[group].sites {
-    if site.is_away() and @fit_in(problem, :send(group, site)) { return }
+    // A party may only fit in one mix of a hotel's room types, and no first plan tried its returns.
+    is_party_return = site is :returning(_, _) and problem.groups[group].members.size > 1
+    fitting: Fitting = if is_party_return { :thorough } else { @fitting }
+    if site.is_away() and @fit_in(problem, :send(group, site), fitting) { return }
   }
 }
 
@@ -215,7 +219,7 @@ fn LimitedSearch.improve(edit self, problem: Problem, group: Int) {
   @tried_at[group] = @board.version
   remedies.take_free_rooms(problem, edit @board, problem.groups[group])
   site = @board.site_of(problem, group)
-  if site is not :here and not @fit_in(problem, :send(group, :here)) {
+  if site is not :here and not @fit_in(problem, :send(group, :here), @fitting) {
     reach = if site is :nowhere { finding_any_room } else { choosing_who_leaves }
     @try_until_better(problem, sends.openings(problem, edit @board, group), reach)
   }
@@ -238,7 +242,7 @@ fn LimitedSearch.house_member(edit self, problem: Problem, member: Int) {
     if unresolved.size > 1 and unresolved[0] == member {
       _ = @try_opening(problem, unresolved.map(each => Move.shift(each, 0)), finding_any_room)
     }
-  } else if @may_divide and not @fit_in(problem, :shift(member, 0)) {
+  } else if @may_divide and not @fit_in(problem, :shift(member, 0), @fitting) {
     _ = @try_opening(problem, [:shift(member, 0)], finding_any_room)
   }
 }
