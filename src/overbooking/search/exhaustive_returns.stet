@@ -1,50 +1,39 @@
-// Tries every plan that could beat the one on the board, where guests may return. exhaustive.stet
-// branches on where each guest goes, and with a site for each date there are too many of those.
+// The exhaustive search for a problem with returns, which only runs once counting has given up.
+// exhaustive_stays.stet branches on where each guest goes, and with a site for each date there are
+// too many of those.
 //
 // This only branches on who leaves an overfull cell. Each group then takes the least harmful
 // choices that keep to what's been decided, so no decision lessens the harm.
 import ./board { Board }
+import ./exhaustive { GaveUp, Limits, Progress }
 import ./harm { Harm }
 import ./problem { Choice, Problem, Site }
 
-// The search gives up after looking at this many bookings, or at this many decisions in one plan.
-const max_work = 25_000_000
-const max_decisions = 1000
+const limits = Limits { max_work: 25_000_000, max_depth: 1000 }
 
 // The cells that a booking has been decided to leave, and to keep.
 data Terms { leaves: List<Int> = [], keeps: List<Int> = [] }
 
-type Search {
+type Decisions {
   terms: List<Terms>,  // For each booking.
-  best: List<Int>,
-  best_harm: Harm = Harm.zero(),
-  work: Int = 0,
 }
-
-data GaveUp {}
 
 // Leaves the best plan that it finds on the board, and returns whether there's surely none better.
 pub fn improve(problem: Problem, edit board: Board) -> Bool {
-  var search = Search { terms: List.filled(problem.bookings.size, Terms {}), best: board.chosen }
-  for booking in 0..problem.bookings.size { board.choose(problem, booking, 0) }
-  var is_complete = true
-  search.explore(problem, edit board, 0) catch _ { is_complete = false }
-  board.undo_to(problem, 0)
-  board.choose_all(problem, search.best)
-  board.keep(problem)
-  is_complete
+  var decisions = Decisions { terms: List.filled(problem.bookings.size, Terms {}) }
+  exhaustive.improve(problem, edit board, limits, (edit trial, edit progress) => {
+    decisions.explore(problem, edit trial, edit progress, 0)
+  })
 }
 
-fn Search.explore(edit self, problem: Problem, edit board: Board, depth: Int) fails GaveUp {
-  if not board.harm.is_less_than(@best_harm) { return }
-  cell = board.overfull.min() else {
-    @best = board.chosen
-    @best_harm = board.harm
-    return
-  }
-
-  @work += problem.periods[problem.period_of(cell)].bookings.size
-  if @work > max_work or depth > max_decisions { fail GaveUp {} }
+fn Decisions.explore(
+  edit self,
+  problem: Problem,
+  edit board: Board,
+  edit progress: Progress,
+  depth: Int,
+) fails GaveUp {
+  cell = progress.visit(problem, board, depth) else return
 
   // A holder has nowhere else to go, or they'd be there.
   candidates = board.occupants(problem, cell).filter(booking => {
@@ -59,8 +48,8 @@ fn Search.explore(edit self, problem: Problem, edit board: Board, depth: Int) fa
         and tried.add((problem.bookings[booking].kind, @terms[booking])) {
       @terms[booking].leaves.push(cell)
       mark = board.mark()
-      if @settle(problem, edit board, problem.bookings[booking].group) {
-        @explore(problem, edit board, depth + 1)
+      if @settle(problem, edit board, edit progress, problem.bookings[booking].group) {
+        @explore(problem, edit board, edit progress, depth + 1)
       }
 
       board.undo_to(problem, mark)
@@ -88,11 +77,17 @@ fn Terms.allow(self, problem: Problem, choice: Choice) -> Bool {
 }
 
 // Gives the group the least harmful choices that its terms allow, if there are any.
-fn Search.settle(edit self, problem: Problem, edit board: Board, group: Int) -> Bool {
+fn Decisions.settle(
+  self,
+  problem: Problem,
+  edit board: Board,
+  edit progress: Progress,
+  group: Int,
+) -> Bool {
   members = problem.groups[group].members
   var best: (List<Int>, Harm)? = none
   for site in problem.groups[group].sites {
-    @work += members.size
+    progress.add_work(members.size)
     choices = members.filter_map(member => @best_at(problem, member, site))
     if choices.size < members.size { continue }
     var harm = Harm.zero()
@@ -113,7 +108,7 @@ fn Search.settle(edit self, problem: Problem, edit board: Board, group: Int) -> 
 }
 
 // A member of a group that stays here is unresolved if the terms allow them no room.
-fn Search.best_at(self, problem: Problem, at: Int, site: Site) -> Int? {
+fn Decisions.best_at(self, problem: Problem, at: Int, site: Site) -> Int? {
   booking = problem.bookings[at]
   (first, end) = booking.choices_beside(booking.first_choice_at(site))
   var best: Int? = none

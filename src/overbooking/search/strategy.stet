@@ -7,8 +7,8 @@ import parallel
 import ../situation { RoomType, Situation }
 import ./board { Board }
 import ./counts
-import ./exhaustive
 import ./exhaustive_returns
+import ./exhaustive_stays
 import ./limited
 import ./problem { Problem }
 
@@ -71,7 +71,7 @@ fn try_each_method(
 
   search.board.adopt_if_better(problem, counted)
   is_surely_best = if situation.return_cost is none {
-    exhaustive.improve(problem, edit search.board)
+    exhaustive_stays.improve(problem, edit search.board)
   } else {
     exhaustive_returns.improve(problem, edit search.board)
   }
