@@ -20,7 +20,7 @@ data Link { move: Move, previous: Int? }
 // Moves that lessen the harm, but leave cells short of `lacking` rooms in all.
 data Chain { last_link: Int, lacking: Int, harm: Harm }
 
-type Search {
+type ChainSearch {
   // The bookings that the opening shifted. A chain that left one of two unresolved again would
   // crowd out those that house them both.
   newcomers: List<Int>,
@@ -38,7 +38,7 @@ pub fn try_opening(problem: Problem, edit board: Board, opening: [Move], reach: 
   require not opening.is_empty()
 
   newcomers = opening.filter_map(move => if move is :shift(booking, _) { booking } else { none })
-  var search = Search { newcomers }, previous: Int? = none
+  var search = ChainSearch { newcomers }, previous: Int? = none
   for move in opening[..opening.size - 1] { previous = search.add_link(Link { move, previous }) }
   for move in opening { board.play(problem, move) }
   if not is_worth_following(problem, board, reach) {
@@ -87,7 +87,7 @@ fn is_more_promising(a: Chain, b: Chain) -> Bool {
   if a.lacking != b.lacking { a.lacking < b.lacking } else { a.harm.is_less_than(b.harm) }
 }
 
-fn Search.next_chain(edit self) -> Chain? {
+fn ChainSearch.next_chain(edit self) -> Chain? {
   while @unfinished.pop(is_more_promising) is some(chain) {
     if chain.harm.is_less_than(@best_harm) { return chain }
   }
@@ -95,12 +95,12 @@ fn Search.next_chain(edit self) -> Chain? {
   none
 }
 
-fn Search.add_link(edit self, link: Link) -> Int {
+fn ChainSearch.add_link(edit self, link: Link) -> Int {
   @links.push(link)
   @links.size - 1
 }
 
-fn Search.replay(self, problem: Problem, edit board: Board, last_link: Int) {
+fn ChainSearch.replay(self, problem: Problem, edit board: Board, last_link: Int) {
   var moves = List<Move>(), next: Int? = last_link
   while next is some(at) {
     moves.push(@links[at].move)
@@ -111,7 +111,7 @@ fn Search.replay(self, problem: Problem, edit board: Board, last_link: Int) {
 }
 
 // Somebody has to leave the earliest overfull cell, so this tries each way that anybody can.
-fn Search.extend(edit self, problem: Problem, edit board: Board, chain: Chain, reach: Reach) {
+fn ChainSearch.extend(edit self, problem: Problem, edit board: Board, chain: Chain, reach: Reach) {
   @replay(problem, edit board, chain.last_link)
   mark = board.mark()
   cell = board.overfull.min() else panic("an unfinished chain overfills a cell")
@@ -148,7 +148,7 @@ fn Search.extend(edit self, problem: Problem, edit board: Board, chain: Chain, r
 
 // Notes the chain that's on the board. Of those that leave the same shortage, only the least
 // harmful is followed. That keeps the search small, though another might free more useful rooms.
-fn Search.consider(edit self, board: Board, last_link: Link) {
+fn ChainSearch.consider(edit self, board: Board, last_link: Link) {
   if not board.harm.is_less_than(@best_harm) { return }
   if board.overfull.is_empty() {
     @best_last_link = @add_link(last_link)

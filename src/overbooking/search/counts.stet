@@ -20,7 +20,7 @@ const share_for_ruling_out = 4
 // It isn't even begun without this much work for each period of each choice.
 const least_work_per_term = 20
 
-type Search {
+type Counting {
   as_booked: Board,
   best: List<Int>,       // Each booking's choice in the best plan so far.
   best_harm: List<Int>,  // That plan's, for each measure.
@@ -28,35 +28,35 @@ type Search {
 
 // Leaves the best plan that it finds on the board, and returns whether there's surely none better.
 pub fn improve(problem: Problem, edit board: Board, max_work: Int) -> Bool {
-  var search = Search(problem, board)
-  is_complete = search.solve_all(problem, share_of(problem, max_work))
-  board.choose_all(problem, search.best)
+  var counting = Counting(problem, board)
+  is_complete = counting.solve_all(problem, share_of(problem, max_work))
+  board.choose_all(problem, counting.best)
   board.keep(problem)
   is_complete
 }
 
 // Whether it's sure that no plan for `other`, which has the same bookings, beats the board's.
 pub fn rules_out(other: Problem, problem: Problem, board: Board, max_work: Int) -> Bool {
-  own_harm = Search(problem, board).best_harm
-  var search = Search { ..Search(other, Board(other)), best_harm: own_harm }
-  search.solve_all(other, share_of(other, max_work) / share_for_ruling_out)
-    and search.best_harm == own_harm
+  own_harm = Counting(problem, board).best_harm
+  var counting = Counting { ..Counting(other, Board(other)), best_harm: own_harm }
+  counting.solve_all(other, share_of(other, max_work) / share_for_ruling_out)
+    and counting.best_harm == own_harm
 }
 
 // Makes the plan no worse than any in which one group goes nearby, and nobody else moves.
 pub fn try_sending_one_group(problem: Problem, edit board: Board) {
-  var search = Search(problem, board), kinds_tried = Set<Int>()
+  var counting = Counting(problem, board), kinds_tried = Set<Int>()
   for group in problem.groups {
     is_new = kinds_tried.add(problem.bookings[group.members[0]].kind)
-    if not is_new or not search.is_relieved_by(problem, group.members) { continue }
+    if not is_new or not counting.is_relieved_by(problem, group.members) { continue }
     for site in group.sites {
-      if not site.is_away() or not search.might_gain(problem, group.members, site) { continue }
-      plans = census.of_sending(problem, search.as_booked, group.members, site)
-      _ = search.solve(problem, plans, unlimited, max_cuts: 0)
+      if not site.is_away() or not counting.might_gain(problem, group.members, site) { continue }
+      plans = census.of_sending(problem, counting.as_booked, group.members, site)
+      _ = counting.solve(problem, plans, unlimited, max_cuts: 0)
     }
   }
 
-  board.choose_all(problem, search.best)
+  board.choose_all(problem, counting.best)
   board.keep(problem)
 }
 
@@ -74,11 +74,11 @@ fn term_count(problem: Problem) -> Int {
   count
 }
 
-fn Search.new(problem: Problem, board: Board) -> Search {
+fn Counting.new(problem: Problem, board: Board) -> Counting {
   var as_booked = copy board
   for booking in 0..problem.bookings.size { as_booked.choose(problem, booking, 0) }
   best_harm = amounts(problem, as_booked.harm).map(amount => -amount)
-  Search { as_booked, best: board.chosen, best_harm }
+  Counting { as_booked, best: board.chosen, best_harm }
 }
 
 fn amounts(problem: Problem, added: Harm) -> List<Int> {
@@ -87,13 +87,19 @@ fn amounts(problem: Problem, added: Harm) -> List<Int> {
   amounts
 }
 
-fn Search.solve_all(edit self, problem: Problem, max_work: Int) -> Bool {
+fn Counting.solve_all(edit self, problem: Problem, max_work: Int) -> Bool {
   term_count(problem) * least_work_per_term < max_work
     and @solve(problem, census.of_everybody(problem, @as_booked), max_work, usual_max_cuts)
 }
 
 // Returns whether none of the plans is better than the best so far, after this.
-fn Search.solve(edit self, problem: Problem, plans: Census, max_work: Int, max_cuts: Int) -> Bool {
+fn Counting.solve(
+  edit self,
+  problem: Problem,
+  plans: Census,
+  max_work: Int,
+  max_cuts: Int,
+) -> Bool {
   answer = plans.puzzle.solve(@best_harm, max_work, max_cuts)
   if answer.best is some(solution) {
     @best = plans.choices_for(problem, solution.values)
@@ -104,7 +110,7 @@ fn Search.solve(edit self, problem: Problem, plans: Census, max_work: Int, max_c
 }
 
 // Whether everybody else would fit as booked without these bookings.
-fn Search.is_relieved_by(self, problem: Problem, bookings: [Int]) -> Bool {
+fn Counting.is_relieved_by(self, problem: Problem, bookings: [Int]) -> Bool {
   @as_booked.overfull.all(cell => {
     -@as_booked.free[cell] <= bookings.count(at => {
       booking = problem.bookings[at]
@@ -115,7 +121,7 @@ fn Search.is_relieved_by(self, problem: Problem, bookings: [Int]) -> Bool {
 }
 
 // Whether it would be a better plan if each of them could have their cheapest choice at the site.
-fn Search.might_gain(self, problem: Problem, bookings: [Int], site: Site) -> Bool {
+fn Counting.might_gain(self, problem: Problem, bookings: [Int], site: Site) -> Bool {
   var least = Harm.zero()
   for at in bookings {
     booking = problem.bookings[at]

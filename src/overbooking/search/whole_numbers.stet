@@ -48,21 +48,21 @@ pub fn Puzzle.at_most(edit self, terms: [Term], most: Int) {
 // A cut shows at once that, say, couples can't fill three rooms, where rounding would try each
 // couple in turn. But it makes the equations longer.
 pub fn Puzzle.solve(self, limit: [Int], max_work: Int, max_cuts: Int = 0) -> Answer {
-  var search = Search {
+  var rounding = Rounding {
     tableau: Tableau(@variable_count, @costs, max_work),
     limit,
     cuts_left: max_cuts,
   }
 
-  for each in @limits { search.tableau.add(each.terms, each.most) }
+  for each in @limits { rounding.tableau.add(each.terms, each.most) }
   var is_complete = true
-  search.explore(self) catch _ { is_complete = false }
-  Answer { best: search.best, is_complete }
+  rounding.explore(self) catch _ { is_complete = false }
+  Answer { best: rounding.best, is_complete }
 }
 
-type Search { tableau: Tableau, limit: List<Int>, cuts_left: Int, best: Solution? = none }
+type Rounding { tableau: Tableau, limit: List<Int>, cuts_left: Int, best: Solution? = none }
 
-fn Search.explore(edit self, puzzle: Puzzle) fails GaveUp {
+fn Rounding.explore(edit self, puzzle: Puzzle) fails GaveUp {
   if not @tableau.settle(@limit) { return }
   (at, is_up_first) = @to_round(puzzle) else return @keep(puzzle)
   if @cuts_left > 0 and @tableau.equations[at].scale <= max_scale_to_cut {
@@ -82,7 +82,7 @@ fn Search.explore(edit self, puzzle: Puzzle) fails GaveUp {
 
 // The equation whose fraction to round next, and whether to try rounding it up first. If a cost
 // counts things, rounding it up at once saves trying each way to get half of one.
-fn Search.to_round(self, puzzle: Puzzle) -> (Int, Bool)? {
+fn Rounding.to_round(self, puzzle: Puzzle) -> (Int, Bool)? {
   equations = @tableau.equations
   if equations[..puzzle.costs.size].find_where(cost => not cost.is_whole()) is some(at)
       and puzzle.costs[at].all(term => term.times == 1) {
@@ -101,7 +101,7 @@ fn Search.to_round(self, puzzle: Puzzle) -> (Int, Bool)? {
   (at, remainder >= equations[at].scale - remainder)
 }
 
-fn Search.keep(edit self, puzzle: Puzzle) {
+fn Rounding.keep(edit self, puzzle: Puzzle) {
   var values = List.filled(puzzle.variable_count, 0)
   for at, equation in @tableau.equations {
     value = equation.total / equation.scale
