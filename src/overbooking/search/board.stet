@@ -69,6 +69,17 @@ pub fn Board.houses_everybody(self, problem: Problem) -> Bool {
   true
 }
 
+// The harm of the whole plan, where the field `harm` only has what the latest moves have added.
+pub fn Board.total_harm(self, problem: Problem) -> Harm {
+  var total = Harm.zero()
+  for at, booking in problem.bookings { total.add(problem, booking, @chosen[at], 1) }
+  for party in 0..problem.parties.size {
+    if @is_divided(problem, party) { total.add_divided_party(problem, 1) }
+  }
+
+  total
+}
+
 pub fn Board.is_holder(self, problem: Problem, booking: Int) -> Bool {
   problem.bookings[booking].checked_in and @is_unresolved(problem, booking)
 }

@@ -22,8 +22,8 @@ const least_work_per_term = 20
 
 type Counting {
   as_booked: Board,
-  best: List<Int>,       // Each booking's choice in the best plan so far.
-  best_harm: List<Int>,  // That plan's, for each measure.
+  best: List<Int>,  // Each booking's choice in the best plan so far.
+  best_harm: Harm,
 }
 
 // Leaves the best plan that it finds on the board, and returns whether there's surely none better.
@@ -37,7 +37,7 @@ pub fn improve(problem: Problem, edit board: Board, max_work: Int) -> Bool {
 
 // Whether it's sure that no plan for `other`, which has the same bookings, beats the board's.
 pub fn rules_out(other: Problem, problem: Problem, board: Board, max_work: Int) -> Bool {
-  own_harm = Counting(problem, board).best_harm
+  own_harm = board.total_harm(problem)
   var counting = Counting { ..Counting(other, Board(other)), best_harm: own_harm }
   counting.solve_all(other, share_of(other, max_work) / share_for_ruling_out)
     and counting.best_harm == own_harm
@@ -77,14 +77,7 @@ fn term_count(problem: Problem) -> Int {
 fn Counting.new(problem: Problem, board: Board) -> Counting {
   var as_booked = copy board
   for booking in 0..problem.bookings.size { as_booked.choose(problem, booking, 0) }
-  best_harm = amounts(problem, as_booked.harm).map(amount => -amount)
-  Counting { as_booked, best: board.chosen, best_harm }
-}
-
-fn amounts(problem: Problem, added: Harm) -> List<Int> {
-  var amounts = List.filled(harm.measure_count(problem), 0)
-  for (at, amount) in added.measures(problem) { amounts[at] = amount }
-  amounts
+  Counting { as_booked, best: board.chosen, best_harm: board.total_harm(problem) }
 }
 
 fn Counting.solve_all(edit self, problem: Problem, max_work: Int) -> Bool {
@@ -100,10 +93,10 @@ fn Counting.solve(
   max_work: Int,
   max_cuts: Int,
 ) -> Bool {
-  answer = plans.puzzle.solve(@best_harm, max_work, max_cuts)
+  answer = plans.puzzle.solve(@best_harm.amounts(problem), max_work, max_cuts)
   if answer.best is some(solution) {
     @best = plans.choices_for(problem, solution.values)
-    @best_harm = solution.costs
+    @best_harm = Harm.of_amounts(problem, solution.costs)
   }
 
   answer.is_complete
@@ -129,5 +122,5 @@ fn Counting.might_gain(self, problem: Problem, bookings: [Int], site: Site) -> B
     least.add_cents(booking.choices[booking.first_choice_at(site)].cents)
   }
 
-  amounts(problem, least) < @best_harm
+  least.is_less_than(@best_harm)
 }
