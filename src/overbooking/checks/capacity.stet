@@ -62,6 +62,12 @@ pub spec fn first_night(situation: Situation, stay: Stay) -> Int {
   max(situation.today.day_number(), stay.arrival.day_number())
 }
 
+pub fn first_night_left(situation: Situation, stay: Stay) -> Int {
+  claim result == first_night(situation, stay)
+
+  max(situation.today, stay.arrival).day_number()
+}
+
 pub spec fn closed_rooms(closure: Closure, night: Int) -> Int {
   if closure.first_night.day_number() <= night <= closure.last_night.day_number() {
     closure.rooms
@@ -177,7 +183,7 @@ pub fn add_uses(
         + Int(itinerary.on(night) == room and needs_room(situation, stay, night))
   }
 
-  from = max(situation.today.day_number(), stay.arrival.day_number())
+  from = first_night_left(situation, stay)
   var until: Int = stay.departure.day_number()
   if itinerary.back is some(back) {
     date = back.date.day_number()

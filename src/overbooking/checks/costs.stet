@@ -3,7 +3,7 @@
 import ../itinerary { room_on_return }
 import ../plan { Back, NearbyRoom, Outcome, Placement, Plan }
 import ../situation { Situation, Spare, Stay }
-import ./capacity { first_night }
+import ./capacity { first_night, first_night_left }
 
 pub spec fn are_right(situation: Situation, plan: Plan) -> Bool {
   plan.outcomes.size == situation.stays.size
@@ -99,7 +99,7 @@ fn has_its_price(situation: Situation, stay: Stay, outcome: Outcome) -> Bool {
     return price_of_return(situation, stay, outcome.placement, back) == change.cost.units
   }
 
-  from = max(situation.today.day_number(), stay.arrival.day_number())
+  from = first_night_left(situation, stay)
   price_of(situation, stay, outcome.placement, from, stay.departure.day_number())
     == change.cost.units
 }
@@ -107,7 +107,7 @@ fn has_its_price(situation: Situation, stay: Stay, outcome: Outcome) -> Bool {
 fn price_of_return(situation: Situation, stay: Stay, away: Placement, back: Back) -> Int? {
   claim if result is some(cents) { is_price_of_return(situation, stay, away, back, cents) }
 
-  from = max(situation.today.day_number(), stay.arrival.day_number())
+  from = first_night_left(situation, stay)
   date = back.date.day_number()
   before = try price_of(situation, stay, away, from, date)
   after = try price_of(situation, stay, room_on_return(back), date, stay.departure.day_number())
@@ -171,7 +171,7 @@ pub fn no_return_is_cheaper(
   prices = ReturnPrices {
     spare: offer.spare,
     upgrade: price_of(situation, stay, here, 0, 1) else return false,
-    from: max(situation.today.day_number(), stay.arrival.day_number()),
+    from: first_night_left(situation, stay),
     until: stay.departure.day_number(),
   }
 

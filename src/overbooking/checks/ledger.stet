@@ -6,7 +6,9 @@
 import ../itinerary { Itinerary, throughout }
 import ../plan { NearbyRoom, OwnRoom, Placement }
 import ../situation { Closure, Situation, Spare, Stay }
-import ./capacity { Use, closed_rooms, guests, in_use, needs_room, sleeps, spare_rooms }
+import ./capacity {
+  Use, closed_rooms, first_night_left, guests, in_use, needs_room, sleeps, spare_rooms,
+}
 
 // The rooms that are neither taken nor held. This is negative if the room type is overfilled, as it
 // is if a held room has been given away.
@@ -162,9 +164,8 @@ pub fn Ledger.new(situation: Situation, placed: [Itinerary]) -> Ledger {
   nights = turning_nights(situation, placed)
   var tallies = Map<Placement, Map<Int, Tally>>()
   for room in all_rooms(situation) { tallies[room] = count_rooms(situation, placed, room, nights) }
-  today = situation.today.day_number()
   spans = situation.stays.map(stay => Span {
-    from: max(today, stay.arrival.day_number()),
+    from: first_night_left(situation, stay),
     until: stay.departure.day_number(),
   })
 

@@ -3,7 +3,7 @@
 import ../itinerary { Itinerary, room_on_return, throughout }
 import ../plan { Back, OwnRoom, Placement }
 import ../situation { Situation, Stay }
-import ./capacity { needs_room, sleeps }
+import ./capacity { first_night_left, needs_room, sleeps }
 import ./ledger {
   Destination, Ledger, all_rooms, are_bookings, is_resident, leads_to, moved, one_moves, rooms_left,
 }
@@ -333,7 +333,7 @@ fn cannot_be_back(
 
   stay = ledger.situation.stays[other]
   if ledger.situation.return_cost is none or stay.no_return { return true }
-  if latest <= max(ledger.situation.today.day_number(), stay.arrival.day_number()) { return true }
+  if latest <= first_night_left(ledger.situation, stay) { return true }
   nights = ledger.nights_of([other])
   for here in rooms {
     if here is not :housed(_) or not rules.suits(ledger.situation, stay, here) { continue }

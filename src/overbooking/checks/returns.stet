@@ -2,7 +2,7 @@
 import ../itinerary { Itinerary, itinerary_of, room_on_return }
 import ../plan { Back, Outcome, Placement }
 import ../situation { Situation }
-import ./capacity { first_night, needs_room }
+import ./capacity { first_night, first_night_left, needs_room }
 import ./costs { cents_in, is_price_of_return }
 import ./ledger { Ledger, all_rooms, rooms_left }
 import ./rules { may_come_back, respects_guest }
@@ -181,7 +181,7 @@ fn earliest_return(ledger: Ledger, at: Int, here: Placement) -> Int {
     date = night
   }
 
-  max(ledger.situation.today.day_number(), stay.arrival.day_number()) + 1
+  first_night_left(ledger.situation, stay) + 1
 }
 
 // No return can be later, since it would have no night here or the room nearby would be taken.
