@@ -4,18 +4,14 @@ import ./overbooking
 import ./overbooking/checks/audit
 import ./overbooking/itinerary { Itinerary }
 import ./overbooking/plan { OwnRoom, Placement, Plan }
-import ./overbooking/search/explain
+import ./overbooking/search/separate { plan_for }
 import ./overbooking/search/strategy { Effort }
 import ./overbooking/situation { Price, Situation, Stay }
 import ./overbooking/testing/drawn {
   Sort, closed_floor, crowding_party, joined, multiplied, postponed,
 }
 import ./overbooking/testing/model
-import ./overbooking/testing/plans { least_effort }
-
-fn placements(plan: Plan) -> List<Itinerary> {
-  plan.outcomes.map(each => Itinerary { placement: each.placement, back: each.back })
-}
+import ./overbooking/testing/plans { least_effort, placements }
 
 // How little a night explains, by the rule in NOTES.md.
 fn doubt(
@@ -97,10 +93,10 @@ test "a small hotel gets the best plan there is, with returns" (seed: u32) {
 test "counting and trying every plan agree on the best" (seed: u32) {
   set_time_limit(120s)
   situation = each(Sort.all).draw_either(seed, 9, 3, each(false, true))
-  (counted, tried) = (overbooking.resolve(situation), strategy.solve(situation, least_effort))
+  (counted, tried) = (overbooking.resolve(situation), plan_for(situation, least_effort))
   expect counted.is_surely_best and tried.is_surely_best
   expect model.badness(situation, placements(counted))
-    == model.badness(situation, explain.itineraries(situation, tried.problem, tried.board))
+    == model.badness(situation, placements(tried))
 }
 
 test "a hotel with too many plans to try still gets a sound one" {
@@ -121,18 +117,15 @@ test "a hotel with too many plans to try gets a sound one with returns, and no w
 test "giving return_cost gets no worse a plan, even with no work to spend" {
   set_time_limit(120s)
   situation = closed_floor(u32(each(0..3)))
-  found = solved(Situation { ..situation, return_cost: 25 }, least_effort)
+  found = placements(plan_for(Situation { ..situation, return_cost: 25 }, least_effort))
   expect model.badness(Situation { ..situation, return_cost: 25 }, found)
-    <= model.badness(situation, solved(situation, least_effort))
+    <= model.badness(situation, placements(plan_for(situation, least_effort)))
 }
 
 test "a search that has run out of work still ends with a sound plan" {
   set_time_limit(120s)
   situation = each(Sort.all).draw_either(u32(each(0..6)), 70, 9, each(false, true))
-  solution = strategy.solve(situation, least_effort)
-  outcomes = explain.outcomes(situation, solution.problem, solution.board)
-  total_cost = outcomes.sum(outcome => outcome.change?.cost else 0)
-  plan = Plan { outcomes, total_cost, is_surely_best: false }
+  plan = plan_for(situation, least_effort)
   expect_sound(situation, plan)
   audit.confirm(situation, plan)
 }
@@ -162,14 +155,9 @@ test "no plan is worse than one in which a party goes nearby, and nobody else mo
   expect model.is_possible(situation, party_away)
 
   // The rule holds however little work the limited search may do.
-  found = solved(situation, least_effort)
+  found = placements(plan_for(situation, least_effort))
   expect model.is_possible(situation, found)
   expect model.badness(situation, found) <= model.badness(situation, party_away)
-}
-
-fn solved(situation: Situation, effort: Effort) -> List<Itinerary> {
-  solution = strategy.solve(situation, effort)
-  explain.itineraries(situation, solution.problem, solution.board)
 }
 
 // The rule holds however little work the limited search may do.
@@ -181,9 +169,10 @@ test "permitting upgrades never gets a worse plan than permitting none" {
   situation = Situation { ..closed_floor(seed), return_cost }
   var without = copy situation
   for edit room_type in without.room_types { room_type.upgrades.clear() }
-  found = solved(situation, effort)
+  found = placements(plan_for(situation, effort))
   expect model.is_possible(situation, found)
-  expect model.badness(situation, found) <= model.badness(situation, solved(without, effort))
+  expect model.badness(situation, found)
+    <= model.badness(situation, placements(plan_for(without, effort)))
 }
 
 // Each copy could do just as the small hotel does.

@@ -1,20 +1,7 @@
 // Hotels with too many plans to try one by one, in which staff see the best at a glance.
 import ./overbooking { Hotel, Offer, Situation, Stay }
+import ./overbooking/testing/plans { moves }
 import ./overbooking/testing/samples { closed, hotel_with, rooms, spare, stay, upgrade }
-
-// Each change, as "booking destination cost".
-fn changes(situation: Situation) -> List<Text> {
-  overbooking.resolve(situation).outcomes.filter_map(outcome => {
-    change = try outcome.change
-    destination = match outcome.placement {
-      :housed(room) => room.room_type
-      :relocated(room) => "{room.hotel}/{room.room_type}"
-      :unresolved => "unresolved"
-    }
-
-    "{outcome.booking} {destination} {change.cost}"
-  })
-}
 
 // Every room is taken on days 1 to 3, when some of the standard rooms close. Just as many standard
 // guests stay for exactly those nights.
@@ -46,14 +33,14 @@ fn sent_from_rooms(first: Int, end: Int) -> List<Text> {
 }
 
 test "nobody is upgraded if that keeps no guest here" {
-  expect changes(with_closure(3)) == sent_from_rooms(57, 60)
+  expect moves(with_closure(3)) == sent_from_rooms(57, 60)
 }
 
 test "one upgrade is made if just one keeps a guest here" {
   var situation = with_closure(10)
   situation.room_types[1].rooms = 31
   for edit guest in situation.stays { guest.priority = Int(guest.id == "standard59-1") }
-  expect changes(situation) == sent_from_rooms(50, 59) + ["standard59-1 superior 60.00"]
+  expect moves(situation) == sent_from_rooms(50, 59) + ["standard59-1 superior 60.00"]
 }
 
 // Day 32 is April 1.
@@ -73,12 +60,12 @@ fn with_clash_in_april(take situation: Situation) -> Situation {
 const sent_in_april: List<Text> = ["Berg Inn/double 580.00", "Chen Inn/double 300.00"]
 
 test "a closure in March costs nobody their bed in April" {
-  expect changes(with_clash_in_april(with_closure(20))) == sent_from_rooms(40, 60) + sent_in_april
+  expect moves(with_clash_in_april(with_closure(20))) == sent_from_rooms(40, 60) + sent_in_april
 }
 
 test "a clash in April sends no more guests away in March" {
   situation = with_clash_in_april(with_closure(2))
-  expect changes(situation) == sent_from_rooms(58, 60) + sent_in_april
+  expect moves(situation) == sent_from_rooms(58, 60) + sent_in_april
   expect overbooking.resolve(situation).is_surely_best
 }
 
@@ -112,7 +99,7 @@ test "a tour goes to the inn, so that everybody has a bed" {
   offer = Offer { room_type: "double", spare: [spare(40, 1, 1, 80)] }
   situation =
     with_party(50, [50, 50, 50], at => if at < 20 { 1 } else { 2 + at % 3 }, tour, [offer])
-  expect changes(situation) == tour.map(member => "{member.id} Inn/double 80.00")
+  expect moves(situation) == tour.map(member => "{member.id} Inn/double 80.00")
 }
 
 test "a party of volunteers goes before other guests, although it needs two room types" {
@@ -125,7 +112,7 @@ test "a party of volunteers goes before other guests, although it needs two room
     Offer { room_type: "twin", spare: [spare(5, 1, 9, 70)] },
   ]
 
-  expect changes(with_party(50, [45, 50, 50], at => 1 + at % 4, club, offers))
+  expect moves(with_party(50, [45, 50, 50], at => 1 + at % 4, club, offers))
     == List.filled_by(10, at => if at < 5 {
       "p{at} Inn/double 80.00"
     } else {
@@ -137,7 +124,7 @@ test "a party of volunteers goes before other guests, although it has to return"
   club = List.filled_by(8, at => stay("p{at}", "standard", 1, 3, party: "club", volunteer: true))
   offer = Offer { room_type: "double", spare: [spare(8, 1, 1, 80)] }
   situation = with_party(30, [30, 30, 30], at => 1 + at % 4, club, [offer])
-  expect changes(Situation { ..situation, return_cost: 25 })
+  expect moves(Situation { ..situation, return_cost: 25 })
     == club.map(member => "{member.id} Inn/double 105.00")
 }
 
@@ -152,7 +139,7 @@ test "with many bookings of four kinds, as few have no bed as with one of each" 
     rooms("standard", u32(count), [upgrade("superior", 20)]),
     rooms("superior", u32(count)),
   ]
-  expect changes(hotel_with(room_types, stays))
+  expect moves(hotel_with(room_types, stays))
     == List.filled_by(count, at => "B{at} superior 20.00")
       + List.filled_by(count, at => "D{at} unresolved 0.00")
 }

@@ -1,21 +1,7 @@
 import time { Date }
 import ./overbooking/situation { Hotel, Offer, RoomType, Stay }
+import ./overbooking/testing/plans { changes }
 import ./overbooking/testing/samples { closed, day, hotel_with, inn, rooms, spare, stay, upgrade }
-
-// Each change, as "booking destination cost", with the day, room type and cause that forced it.
-fn changes(situation: Situation) -> List<Text> {
-  resolve(situation).outcomes.filter_map(outcome => {
-    change = try outcome.change
-    destination = match outcome.placement {
-      :housed(room) => room.room_type
-      :relocated(room) => "{room.hotel}/{room.room_type}"
-      :unresolved => "unresolved"
-    }
-
-    forced_by = "{change.night.day} {change.full_room_type} {change.cause.name}"
-    "{outcome.booking} {destination} {change.cost}: {forced_by}"
-  })
-}
 
 test "nothing changes if everybody fits" {
   expect resolve(hotel_with([], [])).outcomes.is_empty()

@@ -1,7 +1,5 @@
-import ../search/explain
-import ../search/problem { Problem }
 import ../situation { Hotel, Offer, Price }
-import ../testing/drawn { Sort, some_board }
+import ../testing/drawn { Sort, careless_plan }
 import ../testing/model
 import ../testing/samples {
   back_on, closed, hotel_with, housed, inn, rooms, sent_to, spare, stay, upgrade,
@@ -141,8 +139,7 @@ test "the check agrees with the model on careless plans" {
   var allowed = 0
   for seed in 0..600 {
     situation = sort.draw_either(u32(seed), 7, 2, may_return)
-    problem = Problem(situation)
-    placed = explain.itineraries(situation, problem, some_board(problem, u32(seed)))
+    placed = careless_plan(situation, u32(seed))
     expect allows_plan(situation, placed) == not model.overlooks_a_way_in(situation, placed)
     if allows_plan(situation, placed) { allowed += 1 }
   }

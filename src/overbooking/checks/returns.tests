@@ -1,9 +1,7 @@
 import ../itinerary { throughout }
 import ../plan { Change }
-import ../search/explain
-import ../search/problem { Problem }
 import ../situation { Hotel, Money, Offer, Price }
-import ../testing/drawn { Sort, some_board }
+import ../testing/drawn { Sort, careless_plan }
 import ../testing/model
 import ../testing/samples {
   back_on, closed, day, hotel_with, inn, rooms, sent_to, spare, stay, upgrade,
@@ -64,8 +62,7 @@ test "the check agrees with the model on careless plans" {
   var refused = 0
   for seed in 0..1000 {
     situation = sort.draw_either(u32(seed), 7, 3, true)
-    problem = Problem(situation)
-    placed = explain.itineraries(situation, problem, some_board(problem, u32(seed)))
+    placed = careless_plan(situation, u32(seed))
     expect allows(situation, placed) == not model.overlooks_a_return(situation, placed)
     if not allows(situation, placed) { refused += 1 }
   }

@@ -6,19 +6,26 @@ import ../plan { OwnRoom, Placement }
 import ../situation { Hotel, Offer, Price, Situation, Stay }
 import ../testing/drawn { Sort, full_hotel, some_situation, stranded_party }
 import ../testing/model { no_room }
+import ../testing/plans { placements }
 import ../testing/samples { back_on, closed, day, hotel_with, inn, rooms, spare, stay }
 import ./explain
-import ./strategy { Solution, solve }
+import ./separate { plan_for }
+import ./strategy { Solution }
 
-fn placements(situation: Situation) -> List<Itinerary> {
+// What the limited search makes of a hotel, with no other method's help.
+fn searched(situation: Situation, max_work: Int = usual_max_work) -> List<Itinerary> {
+  whole_stays = Problem(Situation { ..situation, return_cost: none })
+  board = from_scratch(whole_stays, max_work).board
+  if situation.return_cost is none { return explain.itineraries(situation, whole_stays, board) }
   problem = Problem(situation)
-  explain.itineraries(situation, problem, from_scratch(problem, usual_max_work).board)
+  first = Solution { problem: whole_stays, board, is_surely_best: false }
+  explain.itineraries(situation, problem, resume(problem, first.board_for(problem), max_work).board)
 }
 
 // Without reshuffle.stet, about one of these in thirty lost a guest.
 test "upgrades keep everybody in a hotel that's full on every night" {
   set_time_limit(120s)
-  expect placements(full_hotel(u32(each(0..150)))).all(is_housed)
+  expect searched(full_hotel(u32(each(0..150)))).all(is_housed)
 }
 
 test "a party that just fits in a nearby hotel goes there, however much work is left" {
@@ -60,7 +67,7 @@ test "parties are divided if that houses more guests" {
     if not has_room(situation, best, at) { best[at] = no_room }
   }
 
-  expect placements(situation).count(is_housed) == best.count(is_housed)
+  expect searched(situation).count(is_housed) == best.count(is_housed)
 }
 
 test "no party is divided while enough guests of its rank travel alone" {
@@ -78,7 +85,7 @@ test "no party is divided while enough guests of its rank travel alone" {
 
   rng.shuffle(edit stays)
   situation = hotel_with([rooms("single", u32(80 + 3 * seed))], stays)
-  found = placements(situation)
+  found = searched(situation)
   expect found.count(each => each == no_room) == 25 - 3 * seed
   expect model.divided_parties(situation, found) == 0
 }
@@ -99,7 +106,7 @@ test "the limited search nearly always finds the best plan" {
   for seed in 0..500 {
     situation = sort.draw(u32(seed), 6, 2)
     best = model.least_badness(situation) else panic("everybody can be unresolved")
-    found = model.badness(situation, placements(situation))
+    found = model.badness(situation, searched(situation))
     losses = 2 * situation.stays.size + 2  // The unresolved, divided parties and the relocated.
     if found != best { worse.push(seed) }
     if found[..losses] != best[..losses] { worse_losses.push(seed) }
@@ -109,18 +116,6 @@ test "the limited search nearly always finds the best plan" {
   expect worse.size <= 2
 }
 
-fn placements_with_returns(
-  situation: Situation,
-  max_work: Int = usual_max_work,
-) -> List<Itinerary> {
-  whole_stays = Problem(Situation { ..situation, return_cost: none })
-  problem = Problem(situation)
-  board = from_scratch(whole_stays, max_work).board
-  first = Solution { problem: whole_stays, board, is_surely_best: false }
-  search = resume(problem, first.board_for(problem), max_work)
-  explain.itineraries(situation, problem, search.board)
-}
-
 // The whole search says what's best here, since the model is too slow for ten stays.
 test "the limited search nearly always finds the best plan with returns" {
   set_time_limit(120s)
@@ -128,11 +123,11 @@ test "the limited search nearly always finds the best plan with returns" {
   var worse = List<Int>(), with_a_return = 0
   for seed in 0..300 {
     situation = sort.draw_either(u32(seed), 10, 3, true)
-    solution = solve(situation)
-    expect solution.is_surely_best
-    best = explain.itineraries(situation, solution.problem, solution.board)
+    plan = plan_for(situation)
+    expect plan.is_surely_best
+    best = placements(plan)
     if best.any(each => each.back is not none) { with_a_return += 1 }
-    found = placements_with_returns(situation)
+    found = searched(situation)
     if model.badness(situation, found) != model.badness(situation, best) { worse.push(seed) }
   }
 
@@ -153,7 +148,7 @@ test "a party that just fits nearby until its rooms open goes there, and returns
     if not may_stay_away { offer.spare.retain(nights => nights.last_night < day(7)) }
   }
 
-  for at, found in placements_with_returns(situation, max_work) {
+  for at, found in searched(situation, max_work) {
     expect found.placement is :relocated(_)
     expect found.back?.date == if day(7) < situation.stays[at].departure { day(7) } else { none }
   }
@@ -174,7 +169,7 @@ test "the limited search sends the guests whom a return suits, in place of short
     return_cost: 25,
   }
 
-  found = placements_with_returns(situation)
+  found = searched(situation)
   expect not found.has(no_room) and found.count(is_housed) == 45
   expect found.count(each => each == back_on(3, "single")) == 15
 }
@@ -244,7 +239,7 @@ test "with no upgrades, guests and parties keep their rooms strictly in order of
   }
 
   expect expected.has(no_room)
-  expect placements(situation).map(is_housed) == expected.map(is_housed)
+  expect searched(situation).map(is_housed) == expected.map(is_housed)
 }
 
 // Volunteers can always make way, so the others are housed as if there were none.
@@ -262,7 +257,7 @@ test "with room nearby, volunteers cost no other guest their room" {
     )
   }
 
-  for at, found in placements(situation) {
+  for at, found in searched(situation) {
     expect is_housed(found) or (situation.stays[at].volunteer and found != no_room)
   }
 }
@@ -274,7 +269,7 @@ test "on one night, volunteers go first, but keep their rank in who is unresolve
   var stays =
     List.filled_by(150, at => stay("g{at}", "single", 1, 2, at, volunteer: rng.chance(0.2)))
   rng.shuffle(edit stays)
-  found = placements(hotel_with([rooms("single", 90)], stays, [inn("Inn", u32(spare_rooms), 80)]))
+  found = searched(hotel_with([rooms("single", 90)], stays, [inn("Inn", u32(spare_rooms), 80)]))
 
   without_a_bed = max(60 - spare_rooms, 0)
   leaving = stays
@@ -307,7 +302,7 @@ test "on one night, guests are housed and then relocated strictly in order of ra
   spare_rooms = each(0, 20)
   situation.nearby = [inn("Inn", u32(spare_rooms), 80, accessible: true)]
   var housed = List<Stay>(), relocated = 0
-  found = placements(situation)
+  found = searched(situation)
   for at in highest_first(situation.stays) {
     guest = situation.stays[at]
     if all_fit(situation, housed + [guest]) {

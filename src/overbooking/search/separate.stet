@@ -5,7 +5,7 @@ import parallel
 import ../plan { Outcome, Plan }
 import ../situation { Situation, Stay }
 import ./explain
-import ./strategy
+import ./strategy { Effort }
 
 pub fn plan_each_set(situation: Situation) -> Plan {
   sets = sets_of(situation)
@@ -23,8 +23,9 @@ pub fn plan_each_set(situation: Situation) -> Plan {
   }
 }
 
-fn plan_for(situation: Situation) -> Plan {
-  solution = strategy.solve(situation)
+// Plans all the stays as one set.
+pub fn plan_for(situation: Situation, effort: Effort = Effort {}) -> Plan {
+  solution = strategy.solve(situation, effort)
   outcomes = explain.outcomes(situation, solution.problem, solution.board)
   total_cost = outcomes.sum(outcome => outcome.change?.cost else 0)
   Plan { outcomes, total_cost, is_surely_best: solution.is_surely_best }

@@ -4,6 +4,7 @@ import time { Date }
 import ../itinerary { Itinerary }
 import ../plan { Back, NearbyRoom, OwnRoom }
 import ../search/board { Board, Move, sends_from }
+import ../search/explain
 import ../search/problem { Problem }
 import ../situation { Closure, Hotel, Offer, Price, RoomType, Situation, Spare, Stay }
 import ./samples { closed, day, inn, rooms, spare, stay, upgrade }
@@ -92,70 +93,40 @@ pub fn with_returns(take situation: Situation, seed: u32) -> Situation {
   var rng = random.new(seed ^ 0x5555)
   situation.return_cost = Price.units(100 * rng.below(3))
   for edit guest in situation.stays { guest.no_return = rng.chance(0.15) }
-  if rng.chance(0.5) { drawn_out(situation) } else { situation }
+  if rng.chance(0.5) { with_dates(situation, doubled) } else { situation }
 }
 
-fn drawn_out(take situation: Situation) -> Situation {
+fn doubled(date: Date) -> Date { day(1 + 2 * time.days_between(day(1), date)) }
+
+// The same stays, closures and spare rooms, so many days later and for other parties.
+pub fn postponed(take situation: Situation, days: Int) -> Situation {
   for edit guest in situation.stays {
-    guest = Stay { ..guest, arrival: doubled(guest.arrival), departure: doubled(guest.departure) }
+    guest.id = "{guest.id}+{days}"
+    guest.party = guest.party.map(name => "{name}+{days}")
+  }
+
+  with_dates(situation, date => later(date, days))
+}
+
+// Moves each date on which a stay, a closure or a run of spare rooms begins or has just ended.
+fn with_dates(take situation: Situation, moved: fn(Date) -> Date) -> Situation {
+  for edit guest in situation.stays {
+    guest = Stay { ..guest, arrival: moved(guest.arrival), departure: moved(guest.departure) }
   }
 
   for edit room_type in situation.room_types {
     for edit each in room_type.closures {
-      each = Closure {
-        ..each,
-        first_night: doubled(each.first_night),
-        last_night: doubled(each.last_night, 1),
-      }
+      last_night = later(moved(later(each.last_night, 1)), -1)
+      each = Closure { ..each, first_night: moved(each.first_night), last_night }
     }
   }
 
   for edit hotel in situation.nearby {
     for edit offer in hotel.offers {
       for edit each in offer.spare {
-        each = Spare {
-          ..each,
-          first_night: doubled(each.first_night),
-          last_night: doubled(each.last_night, 1),
-        }
+        last_night = later(moved(later(each.last_night, 1)), -1)
+        each = Spare { ..each, first_night: moved(each.first_night), last_night }
       }
-    }
-  }
-
-  situation
-}
-
-fn doubled(date: Date, extra: Int = 0) -> Date {
-  day(1 + 2 * time.days_between(day(1), date) + extra)
-}
-
-// The same stays, closures and spare rooms, so many days later and for other parties.
-pub fn postponed(take situation: Situation, days: Int) -> Situation {
-  for edit guest in situation.stays {
-    guest = Stay {
-      ..guest,
-      id: "{guest.id}+{days}",
-      party: guest.party.map(name => "{name}+{days}"),
-      arrival: later(guest.arrival, days),
-      departure: later(guest.departure, days),
-    }
-  }
-
-  for edit room_type in situation.room_types {
-    room_type.closures = room_type.closures.map(each => Closure {
-      ..each,
-      first_night: later(each.first_night, days),
-      last_night: later(each.last_night, days),
-    })
-  }
-
-  for edit hotel in situation.nearby {
-    for edit offer in hotel.offers {
-      offer.spare = offer.spare.map(each => Spare {
-        ..each,
-        first_night: later(each.first_night, days),
-        last_night: later(each.last_night, days),
-      })
     }
   }
 
@@ -385,4 +356,9 @@ pub fn some_board(problem: Problem, seed: u32) -> Board {
   }
 
   board
+}
+
+pub fn careless_plan(situation: Situation, seed: u32) -> List<Itinerary> {
+  problem = Problem(situation)
+  explain.itineraries(situation, problem, some_board(problem, seed))
 }
