@@ -1,5 +1,7 @@
 // These tests run the real main on a simulated machine.
 import server/scenarios { CommandResult, run_command }
+import ./overbooking { Hotel, Offer, Stay }
+import ./overbooking/testing/samples { closed, hotel_with, rooms, spare, stay, upgrade }
 
 const two_for_one = `
   {
@@ -104,27 +106,57 @@ test "damaged input is refused or planned, and never panics" (position: u16, new
   expect plan.outcomes.size == 2
 }
 
-fn expect_output(arguments: Str, input: Str, exit_code: u8, stdout: Str) {
-  with_tool(() => {
-    expect run_command(arguments, input: input) == CommandResult { exit_code, stdout }
-  })
-}
-
-test "a week's guest is only away for the night that's short" with scenarios {
+// The hotels below are written out by the JSON encoder, so this is what pins the fields' names.
+test "each field is read by its name, and has its default if it's left out" {
   input = `
     {
       "today": "2027-03-01",
-      "return_cost": 25,
-      "room_types": [{"name": "standard", "rooms": 1}],
+      "return_cost": 25.5,
+      "room_types": [
+        {"name": "step-free", "rooms": 2, "accessible": true, "upgrades": [{"to": "suite", "cost_per_night": 20}],
+          "closures": [{"rooms": 1, "first_night": "2027-03-02", "last_night": "2027-03-03"}]},
+        {"name": "suite", "rooms": 1}
+      ],
       "stays": [
-        {"id": "A", "room_type": "standard", "arrival": "2027-03-01", "departure": "2027-03-08"},
-        {"id": "B", "room_type": "standard", "arrival": "2027-03-01", "departure": "2027-03-02", "priority": 1}
+        {"id": "A", "room_type": "step-free", "arrival": "2027-02-28", "departure": "2027-03-04", "priority": 5,
+          "party": "tour", "checked_in": true, "needs_accessible": true, "no_return": true, "volunteer": true},
+        {"id": "B", "room_type": "suite", "arrival": "2027-03-01", "departure": "2027-03-02"}
       ],
       "nearby": [{"name": "Inn", "offers": [
-        {"room_type": "double", "spare": [{"rooms": 1, "first_night": "2027-03-01", "last_night": "2027-03-09", "price_per_night": 100}]}
+        {"room_type": "roll-in", "accessible": true, "replaces": ["step-free"], "spare": []},
+        {"room_type": "double", "spare": [{"rooms": 3, "first_night": "2027-03-01", "last_night": "2027-03-09", "price_per_night": 100}]}
       ]}]
     }
     `
+  room_types = [
+    rooms("step-free", 2, [upgrade("suite", 20)], [closed(1, 2, 3)], accessible: true),
+    rooms("suite", 1),
+  ]
+
+  first = stay("A", "step-free", 0, 4, 5, "tour", checked_in: true, needs_accessible: true)
+  stays = [Stay { ..first, no_return: true, volunteer: true }, stay("B", "suite", 1, 2)]
+  roll_in = Offer { room_type: "roll-in", accessible: true, replaces: ["step-free"], spare: [] }
+  nearby = inn_with([roll_in, doubles(3)])
+  expect json.decode_strict<Situation>(input)
+    == hotel_with(room_types, stays, nearby, return_cost: 25.5)
+}
+
+fn expect_output(arguments: Str, situation: Situation, exit_code: u8, stdout: Str) {
+  with_tool(() => {
+    expect run_command(arguments, input: json.encode(situation))
+      == CommandResult { exit_code, stdout }
+  })
+}
+
+fn inn_with(offers: [Offer]) -> List<Hotel> { [Hotel { name: "Inn", offers }] }
+
+fn doubles(count: u32, first: Int = 1, last: Int = 9) -> Offer {
+  Offer { room_type: "double", spare: [spare(count, first, last, 100)] }
+}
+
+test "a week's guest is only away for the night that's short" with scenarios {
+  stays = [stay("A", "standard", 1, 8), stay("B", "standard", 1, 2, priority: 1)]
+  situation = hotel_with([rooms("standard", 1)], stays, inn_with([doubles(1)]), return_cost: 25)
   stdout = """
     Booking  Booked    Now                                                       Cost  Forced by   Why
     A        standard  relocated to Inn (double), back 2027-03-02 in standard  125.00  2027-03-01  standard is oversold
@@ -132,24 +164,13 @@ test "a week's guest is only away for the night that's short" with scenarios {
     1 housed (0 upgraded), 1 relocated (1 returning), 0 unresolved. Total cost: 125.00
 
     """
-  expect_output("", input, 0, stdout)
+  expect_output("", situation, 0, stdout)
 }
 
 test "a guest isn't sent away after a night here, even for a bed" with scenarios {
-  input = `
-    {
-      "today": "2027-03-01",
-      "return_cost": 25,
-      "room_types": [{"name": "standard", "rooms": 2, "closures": [{"rooms": 2, "first_night": "2027-03-03", "last_night": "2027-03-03"}]}],
-      "stays": [
-        {"id": "A", "room_type": "standard", "arrival": "2027-03-01", "departure": "2027-03-04"},
-        {"id": "B", "room_type": "standard", "arrival": "2027-03-03", "departure": "2027-03-06"}
-      ],
-      "nearby": [{"name": "Inn", "offers": [
-        {"room_type": "double", "spare": [{"rooms": 2, "first_night": "2027-03-03", "last_night": "2027-03-03", "price_per_night": 100}]}
-      ]}]
-    }
-    `
+  room_types = [rooms("standard", 2, closures: [closed(2, 3, 3)])]
+  stays = [stay("A", "standard", 1, 4), stay("B", "standard", 3, 6)]
+  situation = hotel_with(room_types, stays, inn_with([doubles(2, 3, 3)]), return_cost: 25)
   stdout = """
     Booking  Booked    Now                                                       Cost  Forced by   Why
     A        standard  UNRESOLVED                                                0.00  2027-03-03  standard is oversold
@@ -158,26 +179,19 @@ test "a guest isn't sent away after a night here, even for a bed" with scenarios
     0 housed (0 upgraded), 1 relocated (1 returning), 1 unresolved. Total cost: 125.00
 
     """
-  expect_output("", input, 1, stdout)
+  expect_output("", situation, 1, stdout)
 }
 
 test "the nights away come first, and a guest stays away if that's cheaper or they won't return"
     with scenarios {
-  input = `
-    {
-      "today": "2027-03-01",
-      "return_cost": 100,
-      "room_types": [{"name": "standard", "rooms": 3, "closures": [{"rooms": 3, "first_night": "2027-03-03", "last_night": "2027-03-03"}]}],
-      "stays": [
-        {"id": "A", "room_type": "standard", "arrival": "2027-03-01", "departure": "2027-03-08"},
-        {"id": "B", "room_type": "standard", "arrival": "2027-03-03", "departure": "2027-03-05"},
-        {"id": "C", "room_type": "standard", "arrival": "2027-03-03", "departure": "2027-03-08", "no_return": true}
-      ],
-      "nearby": [{"name": "Inn", "offers": [
-        {"room_type": "double", "spare": [{"rooms": 3, "first_night": "2027-03-01", "last_night": "2027-03-09", "price_per_night": 100}]}
-      ]}]
-    }
-    `
+  room_types = [rooms("standard", 3, closures: [closed(3, 3, 3)])]
+  stays = [
+    stay("A", "standard", 1, 8),
+    stay("B", "standard", 3, 5),
+    Stay { ..stay("C", "standard", 3, 8), no_return: true },
+  ]
+
+  situation = hotel_with(room_types, stays, inn_with([doubles(3)]), return_cost: 100)
   stdout = """
     Booking  Booked    Now                                                       Cost  Forced by   Why
     A        standard  relocated to Inn (double), back 2027-03-04 in standard  400.00  2027-03-03  standard is oversold
@@ -187,27 +201,13 @@ test "the nights away come first, and a guest stays away if that's cheaper or th
     0 housed (0 upgraded), 3 relocated (1 returning), 0 unresolved. Total cost: 1100.00
 
     """
-  expect_output("", input, 0, stdout)
+  expect_output("", situation, 0, stdout)
 }
 
 test "a guest returns to an upgrade, and pays for its nights" with scenarios {
-  input = `
-    {
-      "today": "2027-03-01",
-      "return_cost": 25,
-      "room_types": [
-        {"name": "standard", "rooms": 1, "closures": [{"rooms": 1, "first_night": "2027-03-01", "last_night": "2027-03-03"}], "upgrades": [{"to": "suite", "cost_per_night": 20}]},
-        {"name": "suite", "rooms": 1}
-      ],
-      "stays": [
-        {"id": "A", "room_type": "standard", "arrival": "2027-03-01", "departure": "2027-03-06"},
-        {"id": "B", "room_type": "suite", "arrival": "2027-02-28", "departure": "2027-03-02", "checked_in": true}
-      ],
-      "nearby": [{"name": "Inn", "offers": [
-        {"room_type": "double", "spare": [{"rooms": 1, "first_night": "2027-03-01", "last_night": "2027-03-09", "price_per_night": 100}]}
-      ]}]
-    }
-    `
+  room_types = [rooms("standard", 1, [upgrade("suite", 20)], [closed(1, 1, 3)]), rooms("suite", 1)]
+  stays = [stay("A", "standard", 1, 6), stay("B", "suite", 0, 2, checked_in: true)]
+  situation = hotel_with(room_types, stays, inn_with([doubles(1)]), return_cost: 25)
   stdout = """
     Booking  Booked    Now                                                    Cost  Forced by   Why
     A        standard  relocated to Inn (double), back 2027-03-02 in suite  205.00  2027-03-01  standard is oversold
@@ -215,24 +215,13 @@ test "a guest returns to an upgrade, and pays for its nights" with scenarios {
     1 housed (0 upgraded), 1 relocated (1 returning), 0 unresolved. Total cost: 205.00
 
     """
-  expect_output("", input, 0, stdout)
+  expect_output("", situation, 0, stdout)
 }
 
 test "a guest only returns once a held room is free" with scenarios {
-  input = `
-    {
-      "today": "2027-03-01",
-      "return_cost": 25,
-      "room_types": [{"name": "standard", "rooms": 1, "closures": [{"rooms": 1, "first_night": "2027-03-01", "last_night": "2027-03-01"}]}],
-      "stays": [
-        {"id": "A", "room_type": "standard", "arrival": "2027-02-28", "departure": "2027-03-05", "checked_in": true},
-        {"id": "B", "room_type": "standard", "arrival": "2027-03-02", "departure": "2027-03-08"}
-      ],
-      "nearby": [{"name": "Inn", "offers": [
-        {"room_type": "double", "spare": [{"rooms": 1, "first_night": "2027-03-01", "last_night": "2027-03-09", "price_per_night": 100}]}
-      ]}]
-    }
-    `
+  room_types = [rooms("standard", 1, closures: [closed(1, 1, 1)])]
+  stays = [stay("A", "standard", 0, 5, checked_in: true), stay("B", "standard", 2, 8)]
+  situation = hotel_with(room_types, stays, inn_with([doubles(1)]), return_cost: 25)
   stdout = """
     Booking  Booked    Now                                                       Cost  Forced by   Why
     A        standard  UNRESOLVED                                                0.00  2027-03-01  standard is oversold
@@ -241,25 +230,18 @@ test "a guest only returns once a held room is free" with scenarios {
     0 housed (0 upgraded), 1 relocated (1 returning), 1 unresolved. Total cost: 325.00
 
     """
-  expect_output("", input, 1, stdout)
+  expect_output("", situation, 1, stdout)
 }
 
 test "a party returns on one date, without those who have left" with scenarios {
-  input = `
-    {
-      "today": "2027-03-01",
-      "return_cost": 25,
-      "room_types": [{"name": "standard", "rooms": 3, "closures": [{"rooms": 2, "first_night": "2027-03-01", "last_night": "2027-03-01"}]}],
-      "stays": [
-        {"id": "T1", "room_type": "standard", "arrival": "2027-03-01", "departure": "2027-03-06", "party": "tour"},
-        {"id": "T2", "room_type": "standard", "arrival": "2027-03-02", "departure": "2027-03-06", "party": "tour"},
-        {"id": "T3", "room_type": "standard", "arrival": "2027-03-01", "departure": "2027-03-03", "party": "tour"}
-      ],
-      "nearby": [{"name": "Inn", "offers": [
-        {"room_type": "double", "spare": [{"rooms": 3, "first_night": "2027-03-01", "last_night": "2027-03-09", "price_per_night": 100}]}
-      ]}]
-    }
-    `
+  room_types = [rooms("standard", 3, closures: [closed(2, 1, 1)])]
+  stays = [
+    stay("T1", "standard", 1, 6, party: "tour"),
+    stay("T2", "standard", 2, 6, party: "tour"),
+    stay("T3", "standard", 1, 3, party: "tour"),
+  ]
+
+  situation = hotel_with(room_types, stays, inn_with([doubles(3)]), return_cost: 25)
   stdout = """
     Booking  Booked    Now                                                       Cost  Forced by   Why
     T1       standard  relocated to Inn (double), back 2027-03-03 in standard  225.00  2027-03-01  standard is oversold
@@ -269,25 +251,19 @@ test "a party returns on one date, without those who have left" with scenarios {
     0 housed (0 upgraded), 3 relocated (2 returning), 0 unresolved. Total cost: 550.00
 
     """
-  expect_output("", input, 0, stdout)
+  expect_output("", situation, 0, stdout)
 }
 
 test "an accessible room is kept on both sides of a return" with scenarios {
-  input = `
-    {
-      "today": "2027-03-01",
-      "return_cost": 0,
-      "room_types": [
-        {"name": "step-free", "rooms": 1, "accessible": true, "closures": [{"rooms": 1, "first_night": "2027-03-01", "last_night": "2027-03-02"}], "upgrades": [{"to": "suite", "cost_per_night": 0}]},
-        {"name": "suite", "rooms": 1}
-      ],
-      "stays": [{"id": "A", "room_type": "step-free", "arrival": "2027-03-01", "departure": "2027-03-05", "needs_accessible": true}],
-      "nearby": [{"name": "Inn", "offers": [
-        {"room_type": "double", "spare": [{"rooms": 1, "first_night": "2027-03-01", "last_night": "2027-03-09", "price_per_night": 100}]},
-        {"room_type": "roll-in", "accessible": true, "spare": [{"rooms": 1, "first_night": "2027-03-01", "last_night": "2027-03-02", "price_per_night": 140}]}
-      ]}]
-    }
-    `
+  room_types = [
+    rooms("step-free", 1, [upgrade("suite", 0)], [closed(1, 1, 2)], accessible: true),
+    rooms("suite", 1),
+  ]
+
+  stays = [stay("A", "step-free", 1, 5, needs_accessible: true)]
+  roll_in = Offer { room_type: "roll-in", accessible: true, spare: [spare(1, 1, 2, 140)] }
+  nearby = inn_with([doubles(1), roll_in])
+  situation = hotel_with(room_types, stays, nearby, return_cost: 0)
   stdout = """
     Booking  Booked     Now                                                         Cost  Forced by   Why
     A        step-free  relocated to Inn (roll-in), back 2027-03-03 in step-free  280.00  2027-03-01  step-free is oversold
@@ -295,31 +271,19 @@ test "an accessible room is kept on both sides of a return" with scenarios {
     0 housed (0 upgraded), 1 relocated (1 returning), 0 unresolved. Total cost: 280.00
 
     """
-  expect_output("", input, 0, stdout)
+  expect_output("", situation, 0, stdout)
 }
 
 test "JSON says when a guest is back, and a long stay goes in place of a short one" with scenarios {
-  input = `
-    {
-      "today": "2027-03-01",
-      "return_cost": 25.5,
-      "room_types": [{"name": "standard", "rooms": 1}],
-      "stays": [
-        {"id": "A", "room_type": "standard", "arrival": "2027-03-02", "departure": "2027-03-07"},
-        {"id": "B", "room_type": "standard", "arrival": "2027-03-01", "departure": "2027-03-03"}
-      ],
-      "nearby": [{"name": "Inn", "offers": [
-        {"room_type": "double", "spare": [{"rooms": 1, "first_night": "2027-03-01", "last_night": "2027-03-09", "price_per_night": 100}]}
-      ]}]
-    }
-    `
+  stays = [stay("A", "standard", 2, 7), stay("B", "standard", 1, 3)]
+  situation = hotel_with([rooms("standard", 1)], stays, inn_with([doubles(1)]), return_cost: 25.5)
   expected = `{"outcomes":[{"booking":"A",`
     + `"placement":{"status":"relocated","hotel":"Inn","room_type":"double"},`
     + `"back":{"date":"2027-03-03","room_type":"standard"},`
     + `"change":{"cost":125.50,"night":"2027-03-02","full_room_type":"standard","cause":"oversold"}},`
     + `{"booking":"B","placement":{"status":"housed","room_type":"standard"}}`
     + `],"total_cost":125.50,"is_surely_best":true}`
-  expect_output("--json", input, 0, "{json.pretty(expected)}\n")
+  expect_output("--json", situation, 0, "{json.pretty(expected)}\n")
 }
 
 test "volunteer has to be true or false" with scenarios {
@@ -343,22 +307,9 @@ test "only the table says who volunteered, and only of those who are relocated" 
 }
 
 test "a volunteer is upgraded before anybody goes, at their usual rank" with scenarios {
-  input = `
-    {
-      "today": "2027-03-01",
-      "room_types": [
-        {"name": "standard", "rooms": 1, "upgrades": [{"to": "suite", "cost_per_night": 150}]},
-        {"name": "suite", "rooms": 1}
-      ],
-      "stays": [
-        {"id": "A", "room_type": "standard", "arrival": "2027-03-01", "departure": "2027-03-03"},
-        {"id": "B", "room_type": "standard", "arrival": "2027-03-01", "departure": "2027-03-03", "priority": 1, "volunteer": true}
-      ],
-      "nearby": [{"name": "Inn", "offers": [
-        {"room_type": "double", "spare": [{"rooms": 1, "first_night": "2027-03-01", "last_night": "2027-03-09", "price_per_night": 100}]}
-      ]}]
-    }
-    `
+  room_types = [rooms("standard", 1, [upgrade("suite", 150)]), rooms("suite", 1)]
+  stays = [stay("A", "standard", 1, 3), stay("B", "standard", 1, 3, priority: 1, volunteer: true)]
+  situation = hotel_with(room_types, stays, inn_with([doubles(1)]))
   stdout = """
     Booking  Booked    Now                  Cost  Forced by   Why
     B        standard  upgraded to suite  300.00  2027-03-01  standard is oversold
@@ -366,23 +317,12 @@ test "a volunteer is upgraded before anybody goes, at their usual rank" with sce
     2 housed (1 upgraded), 0 relocated, 0 unresolved. Total cost: 300.00
 
     """
-  expect_output("", input, 0, stdout)
+  expect_output("", situation, 0, stdout)
 }
 
 test "a volunteer goes first, whatever their priority and cost" with scenarios {
-  input = `
-    {
-      "today": "2027-03-01",
-      "room_types": [{"name": "standard", "rooms": 1}],
-      "stays": [
-        {"id": "A", "room_type": "standard", "arrival": "2027-03-01", "departure": "2027-03-04", "priority": 5, "volunteer": true},
-        {"id": "B", "room_type": "standard", "arrival": "2027-03-01", "departure": "2027-03-02", "volunteer": false}
-      ],
-      "nearby": [{"name": "Inn", "offers": [
-        {"room_type": "double", "spare": [{"rooms": 1, "first_night": "2027-03-01", "last_night": "2027-03-09", "price_per_night": 100}]}
-      ]}]
-    }
-    `
+  stays = [stay("A", "standard", 1, 4, priority: 5, volunteer: true), stay("B", "standard", 1, 2)]
+  situation = hotel_with([rooms("standard", 1)], stays, inn_with([doubles(1)]))
   stdout = """
     Booking  Booked    Now                          Cost  Forced by   Why
     A        standard  relocated to Inn (double)  300.00  2027-03-01  standard is oversold, and they volunteered
@@ -390,25 +330,18 @@ test "a volunteer goes first, whatever their priority and cost" with scenarios {
     1 housed (0 upgraded), 1 relocated, 0 unresolved. Total cost: 300.00
 
     """
-  expect_output("", input, 0, stdout)
+  expect_output("", situation, 0, stdout)
 }
 
 test "two volunteers go before one other guest does, and no more than must" with scenarios {
-  input = `
-    {
-      "today": "2027-03-01",
-      "room_types": [{"name": "standard", "rooms": 1}],
-      "stays": [
-        {"id": "A", "room_type": "standard", "arrival": "2027-03-02", "departure": "2027-03-04"},
-        {"id": "B", "room_type": "standard", "arrival": "2027-03-01", "departure": "2027-03-03", "volunteer": true},
-        {"id": "C", "room_type": "standard", "arrival": "2027-03-03", "departure": "2027-03-05", "volunteer": true},
-        {"id": "D", "room_type": "standard", "arrival": "2027-03-05", "departure": "2027-03-07", "volunteer": true}
-      ],
-      "nearby": [{"name": "Inn", "offers": [
-        {"room_type": "double", "spare": [{"rooms": 2, "first_night": "2027-03-01", "last_night": "2027-03-09", "price_per_night": 100}]}
-      ]}]
-    }
-    `
+  stays = [
+    stay("A", "standard", 2, 4),
+    stay("B", "standard", 1, 3, volunteer: true),
+    stay("C", "standard", 3, 5, volunteer: true),
+    stay("D", "standard", 5, 7, volunteer: true),
+  ]
+
+  situation = hotel_with([rooms("standard", 1)], stays, inn_with([doubles(2)]))
   stdout = """
     Booking  Booked    Now                          Cost  Forced by   Why
     B        standard  relocated to Inn (double)  200.00  2027-03-02  standard is oversold, and they volunteered
@@ -417,24 +350,17 @@ test "two volunteers go before one other guest does, and no more than must" with
     2 housed (0 upgraded), 2 relocated, 0 unresolved. Total cost: 400.00
 
     """
-  expect_output("", input, 0, stdout)
+  expect_output("", situation, 0, stdout)
 }
 
 test "volunteers count alike, so the cheaper one goes" with scenarios {
-  input = `
-    {
-      "today": "2027-03-01",
-      "room_types": [{"name": "standard", "rooms": 2}],
-      "stays": [
-        {"id": "A", "room_type": "standard", "arrival": "2027-03-01", "departure": "2027-03-05", "volunteer": true},
-        {"id": "B", "room_type": "standard", "arrival": "2027-03-01", "departure": "2027-03-03", "priority": 9, "volunteer": true},
-        {"id": "C", "room_type": "standard", "arrival": "2027-03-01", "departure": "2027-03-02"}
-      ],
-      "nearby": [{"name": "Inn", "offers": [
-        {"room_type": "double", "spare": [{"rooms": 1, "first_night": "2027-03-01", "last_night": "2027-03-09", "price_per_night": 100}]}
-      ]}]
-    }
-    `
+  stays = [
+    stay("A", "standard", 1, 5, volunteer: true),
+    stay("B", "standard", 1, 3, priority: 9, volunteer: true),
+    stay("C", "standard", 1, 2),
+  ]
+
+  situation = hotel_with([rooms("standard", 2)], stays, inn_with([doubles(1)]))
   stdout = """
     Booking  Booked    Now                          Cost  Forced by   Why
     B        standard  relocated to Inn (double)  200.00  2027-03-01  standard is oversold, and they volunteered
@@ -442,24 +368,17 @@ test "volunteers count alike, so the cheaper one goes" with scenarios {
     2 housed (0 upgraded), 1 relocated, 0 unresolved. Total cost: 200.00
 
     """
-  expect_output("", input, 0, stdout)
+  expect_output("", situation, 0, stdout)
 }
 
 test "a volunteer keeps their rank in who is unresolved" with scenarios {
-  input = `
-    {
-      "today": "2027-03-01",
-      "room_types": [{"name": "standard", "rooms": 1}],
-      "stays": [
-        {"id": "A", "room_type": "standard", "arrival": "2027-03-01", "departure": "2027-03-03", "priority": 2, "volunteer": true},
-        {"id": "B", "room_type": "standard", "arrival": "2027-03-01", "departure": "2027-03-03", "priority": 1},
-        {"id": "C", "room_type": "standard", "arrival": "2027-03-01", "departure": "2027-03-03"}
-      ],
-      "nearby": [{"name": "Inn", "offers": [
-        {"room_type": "double", "spare": [{"rooms": 1, "first_night": "2027-03-01", "last_night": "2027-03-09", "price_per_night": 100}]}
-      ]}]
-    }
-    `
+  stays = [
+    stay("A", "standard", 1, 3, priority: 2, volunteer: true),
+    stay("B", "standard", 1, 3, priority: 1),
+    stay("C", "standard", 1, 3),
+  ]
+
+  situation = hotel_with([rooms("standard", 1)], stays, inn_with([doubles(1)]))
   stdout = """
     Booking  Booked    Now                          Cost  Forced by   Why
     A        standard  relocated to Inn (double)  200.00  2027-03-01  standard is oversold, and they volunteered
@@ -468,27 +387,18 @@ test "a volunteer keeps their rank in who is unresolved" with scenarios {
     1 housed (0 upgraded), 1 relocated, 1 unresolved. Total cost: 200.00
 
     """
-  expect_output("", input, 1, stdout)
+  expect_output("", situation, 1, stdout)
 }
 
 test "a volunteer goes to free an upgrade for another guest" with scenarios {
-  input = `
-    {
-      "today": "2027-03-01",
-      "room_types": [
-        {"name": "standard", "rooms": 1, "upgrades": [{"to": "suite", "cost_per_night": 20}]},
-        {"name": "suite", "rooms": 1}
-      ],
-      "stays": [
-        {"id": "A", "room_type": "standard", "arrival": "2027-03-01", "departure": "2027-03-03"},
-        {"id": "B", "room_type": "standard", "arrival": "2027-03-01", "departure": "2027-03-03", "priority": 1},
-        {"id": "C", "room_type": "suite", "arrival": "2027-03-01", "departure": "2027-03-03", "priority": 2, "volunteer": true}
-      ],
-      "nearby": [{"name": "Inn", "offers": [
-        {"room_type": "double", "spare": [{"rooms": 1, "first_night": "2027-03-01", "last_night": "2027-03-09", "price_per_night": 100}]}
-      ]}]
-    }
-    `
+  room_types = [rooms("standard", 1, [upgrade("suite", 20)]), rooms("suite", 1)]
+  stays = [
+    stay("A", "standard", 1, 3),
+    stay("B", "standard", 1, 3, priority: 1),
+    stay("C", "suite", 1, 3, priority: 2, volunteer: true),
+  ]
+
+  situation = hotel_with(room_types, stays, inn_with([doubles(1)]))
   stdout = """
     Booking  Booked    Now                          Cost  Forced by   Why
     B        standard  upgraded to suite           40.00  2027-03-01  standard is oversold
@@ -497,24 +407,12 @@ test "a volunteer goes to free an upgrade for another guest" with scenarios {
     2 housed (1 upgraded), 1 relocated, 0 unresolved. Total cost: 240.00
 
     """
-  expect_output("", input, 0, stdout)
+  expect_output("", situation, 0, stdout)
 }
 
 test "a volunteer returns like anybody else" with scenarios {
-  input = `
-    {
-      "today": "2027-03-01",
-      "return_cost": 25,
-      "room_types": [{"name": "standard", "rooms": 1}],
-      "stays": [
-        {"id": "A", "room_type": "standard", "arrival": "2027-03-01", "departure": "2027-03-08", "priority": 3, "volunteer": true},
-        {"id": "B", "room_type": "standard", "arrival": "2027-03-01", "departure": "2027-03-02"}
-      ],
-      "nearby": [{"name": "Inn", "offers": [
-        {"room_type": "double", "spare": [{"rooms": 1, "first_night": "2027-03-01", "last_night": "2027-03-09", "price_per_night": 100}]}
-      ]}]
-    }
-    `
+  stays = [stay("A", "standard", 1, 8, priority: 3, volunteer: true), stay("B", "standard", 1, 2)]
+  situation = hotel_with([rooms("standard", 1)], stays, inn_with([doubles(1)]), return_cost: 25)
   stdout = """
     Booking  Booked    Now                                                       Cost  Forced by   Why
     A        standard  relocated to Inn (double), back 2027-03-02 in standard  125.00  2027-03-01  standard is oversold, and they volunteered
@@ -522,5 +420,5 @@ test "a volunteer returns like anybody else" with scenarios {
     1 housed (0 upgraded), 1 relocated (1 returning), 0 unresolved. Total cost: 125.00
 
     """
-  expect_output("", input, 0, stdout)
+  expect_output("", situation, 0, stdout)
 }

@@ -8,8 +8,13 @@ pub fn day(number: Int) -> Date {
   Date.of(2027, 3, 1)?.plus_days(number - 1) else panic("a test names a real date")
 }
 
-pub fn hotel_with(room_types: [RoomType], stays: [Stay], nearby: [Hotel] = []) -> Situation {
-  Situation { today: day(1), room_types, stays, nearby }
+pub fn hotel_with(
+  room_types: [RoomType],
+  stays: [Stay],
+  nearby: [Hotel] = [],
+  return_cost: Price? = none,
+) -> Situation {
+  Situation { today: day(1), room_types, stays, nearby, return_cost }
 }
 
 pub fn rooms(
