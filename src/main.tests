@@ -1,6 +1,6 @@
 // These tests run the real main on a simulated machine.
 import server/scenarios { CommandResult, run_command }
-import ./overbooking { Hotel, Offer, Stay }
+import ./overbooking { Hotel, Offer, Price, Stay }
 import ./overbooking/testing/samples { closed, hotel_with, rooms, spare, stay, upgrade }
 
 const two_for_one = `
@@ -421,4 +421,166 @@ test "a volunteer returns like anybody else" with scenarios {
 
     """
   expect_output("", situation, 0, stdout)
+}
+
+test "nights before today are never short" with scenarios {
+  room_types = [rooms("standard", 1, closures: [closed(1, -3, 0)])]
+  stays = [
+    stay("A", "standard", -4, 0),
+    stay("B", "standard", -1, 1, checked_in: true),
+    stay("C", "standard", 0, 3, checked_in: true),
+    stay("D", "standard", 3, 5, volunteer: true),
+  ]
+
+  situation = hotel_with(room_types, stays, inn_with([doubles(1)]))
+  stdout = """
+    No changes are needed.
+    4 housed (0 upgraded), 0 relocated, 0 unresolved. Total cost: 0.00
+
+    """
+  expect_output("", situation, 0, stdout)
+}
+
+test "JSON names each cause, and a booking that's unresolved" with scenarios {
+  room_types = [
+    rooms("standard", 1, [upgrade("superior", 15)], [closed(1, 2, 2)]),
+    rooms("superior", 1, [upgrade("suite", 40)]),
+    rooms("suite", 1),
+    rooms("family", 1, closures: [closed(1, 5, 5)]),
+    rooms("studio", 1),
+  ]
+
+  stays = [
+    stay("A", "standard", 1, 3),
+    stay("B", "superior", 2, 4),
+    stay("P1", "family", 5, 6, party: "pair"),
+    stay("P2", "studio", 5, 7, party: "pair"),
+    stay("Z", "family", 20, 21),
+    stay("Y", "family", 20, 22, priority: 1),
+  ]
+
+  situation = hotel_with(room_types, stays, inn_with([doubles(2)]))
+  expected = `{"outcomes":[{"booking":"A","placement":{"status":"housed","room_type":"superior"},`
+    + `"change":{"cost":30.00,"night":"2027-03-02","full_room_type":"standard","cause":"oversold"}},`
+    + `{"booking":"B","placement":{"status":"housed","room_type":"suite"},`
+    + `"change":{"cost":80.00,"night":"2027-03-02","full_room_type":"superior","cause":"chain"}},`
+    + `{"booking":"P1","placement":{"status":"relocated","hotel":"Inn","room_type":"double"},`
+    + `"change":{"cost":100.00,"night":"2027-03-05","full_room_type":"family","cause":"oversold"}},`
+    + `{"booking":"P2","placement":{"status":"relocated","hotel":"Inn","room_type":"double"},`
+    + `"change":{"cost":200.00,"night":"2027-03-05","full_room_type":"family","cause":"party"}},`
+    + `{"booking":"Z","placement":{"status":"unresolved"},`
+    + `"change":{"cost":0.00,"night":"2027-03-20","full_room_type":"family","cause":"oversold"}},`
+    + `{"booking":"Y","placement":{"status":"housed","room_type":"family"}}`
+    + `],"total_cost":410.00,"is_surely_best":true}`
+  expect_output("--json", situation, 1, "{json.pretty(expected)}\n")
+}
+
+test "each guest gets the cheapest nearby room that may replace theirs, over all their nights"
+    with scenarios {
+  room_types = [
+    rooms("standard", 2, closures: [closed(1, 1, 2), closed(1, 2, 4)]),
+    rooms("suite", 1, closures: [closed(1, 2, 2)]),
+  ]
+
+  twin = Offer { room_type: "twin", replaces: ["standard"], spare: [spare(2, 1, 9, 40)] }
+  double = Offer { room_type: "double", spare: [spare(1, 1, 1, 90), spare(1, 2, 9, 150.5)] }
+  king = Offer { room_type: "king", spare: [spare(1, 1, 9, 110.25)] }
+  nearby = [
+    Hotel { name: "Hostel", offers: [twin] },
+    Hotel { name: "Inn", offers: [double] },
+    Hotel { name: "Lodge", offers: [king] },
+  ]
+
+  stays = [stay("A", "standard", 2, 4), stay("B", "suite", 1, 3)]
+  stdout = """
+    Booking  Booked    Now                           Cost  Forced by   Why
+    A        standard  relocated to Hostel (twin)   80.00  2027-03-02  standard is oversold
+    B        suite     relocated to Lodge (king)   220.50  2027-03-02  suite is oversold
+
+    0 housed (0 upgraded), 2 relocated, 0 unresolved. Total cost: 300.50
+
+    """
+  expect_output("", hotel_with(room_types, stays, nearby), 0, stdout)
+}
+
+test "a volunteer stays if they or their party have checked in, or a member didn't volunteer"
+    with scenarios {
+  stays = [
+    stay("A", "standard", 0, 3, checked_in: true, volunteer: true),
+    stay("B", "standard", 1, 3, party: "in", volunteer: true),
+    stay("B2", "suite", 0, 3, party: "in", checked_in: true),
+    stay("C", "standard", 1, 3, party: "pair", volunteer: true),
+    stay("C2", "suite", 1, 3, priority: 2, party: "pair"),
+    stay("E", "standard", 1, 3, priority: 1),
+  ]
+
+  situation = hotel_with([rooms("standard", 3), rooms("suite", 2)], stays, inn_with([doubles(5)]))
+  stdout = """
+    Booking  Booked    Now                          Cost  Forced by   Why
+    E        standard  relocated to Inn (double)  200.00  2027-03-01  standard is oversold
+
+    5 housed (0 upgraded), 1 relocated, 0 unresolved. Total cost: 200.00
+
+    """
+  expect_output("", situation, 0, stdout)
+}
+
+test "a checked-in guest is only upgraded if no arrival can be, whatever that costs"
+    with scenarios {
+  room_types = [
+    rooms("standard", 1, [upgrade("suite", 20)]),
+    rooms("suite", 1),
+    rooms("single", 1, [upgrade("double", 5)], [closed(1, 2, 9)]),
+    rooms("double", 1),
+  ]
+
+  stays = [
+    stay("A", "standard", 0, 2, priority: 9, checked_in: true),
+    stay("B", "standard", 1, 5),
+    stay("C", "single", -4, 3, checked_in: true),
+  ]
+
+  stdout = """
+    Booking  Booked    Now                  Cost  Forced by   Why
+    B        standard  upgraded to suite   80.00  2027-03-01  standard is oversold
+    C        single    upgraded to double  10.00  2027-03-02  single is oversold
+
+    3 housed (2 upgraded), 0 relocated, 0 unresolved. Total cost: 90.00
+
+    """
+  expect_output("", hotel_with(room_types, stays), 0, stdout)
+}
+
+test "the table says so if there were too many plans to try" with scenarios {
+  set_time_limit(120s)
+  room_types = [rooms("standard", 60, closures: [closed(30, 2, 2)])]
+  stays = List.filled_by(60, at => stay("g{at}", "standard", 1 + at % 2, 10 + at))
+  prices: List<(Text, Price)> = [("double", 100), ("twin", 120), ("family", 140), ("studio", 160)]
+  offers = prices.map(((room_type, price)) => Offer { room_type, spare: [spare(60, 1, 90, price)] })
+  situation = hotel_with(room_types, stays, inn_with(offers), return_cost: 25)
+
+  var stdout = "Booking  Booked    Now                                                       Cost  Forced by   Why\n"
+  for at in 1..60 by 2 {
+    stdout.add("g{at}".pad_end(9))
+    stdout.add("standard  relocated to Inn (double), back 2027-03-03 in standard  125.00  ")
+    stdout.add("2027-03-02  standard is oversold\n")
+  }
+
+  stdout.add("\n30 housed (0 upgraded), 30 relocated (30 returning), 0 unresolved. ")
+  stdout.add("Total cost: 3750.00\n")
+  stdout.add("This is the best plan that was found. There were too many to try them all.\n")
+  expect_output("", situation, 0, stdout)
+}
+
+test "spare rooms or closures that can't be right are refused, with the night" with scenarios {
+  offer = Offer { room_type: "double", spare: [spare(1, 1, 3, 80), spare(2, 3, 5, 90)] }
+  twice = hotel_with([rooms("standard", 1)], [stay("A", "standard", 1, 3)], inn_with([offer]))
+  room_types = [rooms("standard", 2, closures: [closed(2, 1, 3), closed(1, 3, 4)])]
+  too_many = hotel_with(room_types, [stay("A", "standard", 8, 9)])
+  with_tool(() => {
+    expect run_command("", input: json.encode(twice))
+      == refusal("hotel 'Inn' lists spare 'double' rooms twice for 2027-03-03")
+    expect run_command("", input: json.encode(too_many))
+      == refusal("room type 'standard' has more rooms closed on 2027-03-03 than it has")
+  })
 }
