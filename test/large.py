@@ -6,7 +6,10 @@ import sys
 
 sys.path.insert(0, os.path.join(os.path.dirname(__file__), "helpers"))
 import recount
-from hotels import TYPES, checked_plan, day, full_hotel, relocated, returning, run, with_status
+from hotels import (
+    TYPES, checked_plan, closed_floor, closure, day, full_hotel, relocated, returning, run,
+    with_status,
+)
 
 
 def chains_of_upgrades_keep_everybody():
@@ -20,10 +23,7 @@ def small_hotels_with_no_room_to_spare_keep_everybody():
 
 
 def a_closed_floor_moves_guests_of_low_priority_and_no_more_than_it_must():
-    situation = full_hotel(rooms=300, nights=14, undersold_share=0)
-    situation["room_types"][0]["closures"] = [
-        {"rooms": 25, "first_night": day(4), "last_night": day(4)}
-    ]
+    situation = closed_floor(rooms=300, nights=14, closed=closure(25, 4, 4))
     moved = relocated(situation)
     assert collections.Counter(stay["priority"] for stay in moved) == {0: 25}, moved
     assert checked_plan(situation)["is_surely_best"]
@@ -31,10 +31,7 @@ def a_closed_floor_moves_guests_of_low_priority_and_no_more_than_it_must():
 
 def a_hotel_with_too_many_plans_to_rule_out_says_so():
     """Every arrival is in a party of six, and the inns have five rooms each."""
-    situation = full_hotel(rooms=100, nights=5, undersold_share=0.1)
-    situation["room_types"][0]["closures"] = [
-        {"rooms": 15, "first_night": day(1), "last_night": day(3)}
-    ]
+    situation = closed_floor(rooms=100, nights=5, closed=closure(15, 1, 3), undersold_share=0.1)
     for hotel in situation["nearby"]:
         hotel["offers"][0]["spare"][0]["rooms"] = 5
     for at, stay in enumerate(sorted(situation["stays"], key=lambda stay: stay["arrival"])):
@@ -47,10 +44,7 @@ def a_hotel_with_too_many_plans_to_rule_out_says_so():
 
 
 def a_hotel_with_a_priority_for_each_guest_gets_the_best_plan():
-    situation = full_hotel(rooms=500, nights=14, undersold_share=0.1)
-    situation["room_types"][0]["closures"] = [
-        {"rooms": 50, "first_night": day(3), "last_night": day(7)}
-    ]
+    situation = closed_floor(rooms=500, nights=14, closed=closure(50, 3, 7), undersold_share=0.1)
     for at, stay in enumerate(situation["stays"]):
         stay["priority"] = at
     assert checked_plan(situation)["is_surely_best"]
@@ -58,10 +52,7 @@ def a_hotel_with_a_priority_for_each_guest_gets_the_best_plan():
 
 def conference(rooms_nearby):
     """Every arrival is in one party, and 25 rooms close for a night."""
-    situation = full_hotel(rooms=300, nights=7, undersold_share=0)
-    situation["room_types"][0]["closures"] = [
-        {"rooms": 25, "first_night": day(6), "last_night": day(6)}
-    ]
+    situation = closed_floor(rooms=300, nights=7, closed=closure(25, 6, 6))
     situation["nearby"][1]["offers"][0]["spare"][0]["rooms"] = rooms_nearby
     for stay in situation["stays"]:
         stay["party"] = None if stay["checked_in"] else "conference"
@@ -81,10 +72,8 @@ def a_conference_that_fits_in_no_hotel_loses_just_the_rooms_that_close():
 
 
 def with_too_few_rooms_nearby_the_lowest_ranks_go_without():
-    situation = full_hotel(rooms=200, nights=10, undersold_share=0.1)
-    standard = situation["room_types"][0]
-    standard["accessible"] = True
-    standard["closures"] = [{"rooms": 30, "first_night": day(1), "last_night": day(5)}]
+    situation = closed_floor(rooms=200, nights=10, closed=closure(30, 1, 5), undersold_share=0.1)
+    situation["room_types"][0]["accessible"] = True
     for hotel in situation["nearby"]:
         spare = hotel["offers"][0]["spare"][0]
         hotel["offers"][0]["spare"] = [
@@ -103,19 +92,14 @@ def with_too_few_rooms_nearby_the_lowest_ranks_go_without():
 
 
 def occupied_rooms_are_held_when_most_of_the_hotel_closes():
-    situation = full_hotel(rooms=200, nights=10, undersold_share=0.1)
-    standard, superior = situation["room_types"][:2]
-    standard["closures"] = [{"rooms": 85, "first_night": day(1), "last_night": day(2)}]
-    superior["closures"] = [{"rooms": 40, "first_night": day(0), "last_night": day(1)}]
+    situation = closed_floor(rooms=200, nights=10, closed=closure(85, 1, 2), undersold_share=0.1)
+    situation["room_types"][1]["closures"] = [closure(40, 0, 1)]
     unresolved = with_status(situation, checked_plan(situation, exit_code=1), "unresolved")
     assert sum(stay["checked_in"] for stay in unresolved) >= 10
 
 
 def returns_give_beds_when_the_inns_only_have_the_short_nights():
-    situation = full_hotel(rooms=200, nights=14, undersold_share=0.1)
-    situation["room_types"][0]["closures"] = [
-        {"rooms": 30, "first_night": day(3), "last_night": day(5)}
-    ]
+    situation = closed_floor(rooms=200, nights=14, closed=closure(30, 3, 5), undersold_share=0.1)
     for hotel in situation["nearby"]:
         hotel["offers"][0]["spare"][0].update(first_night=day(3), last_night=day(5))
     for stay in situation["stays"][::7]:
@@ -129,10 +113,7 @@ def returns_give_beds_when_the_inns_only_have_the_short_nights():
 
 
 def returns_make_one_short_night_cheaper():
-    situation = full_hotel(rooms=300, nights=14, undersold_share=0)
-    situation["room_types"][0]["closures"] = [
-        {"rooms": 25, "first_night": day(4), "last_night": day(4)}
-    ]
+    situation = closed_floor(rooms=300, nights=14, closed=closure(25, 4, 4))
     situation["return_cost"] = 5
     situation["nearby"][0]["offers"][0]["spare"][0]["price_per_night"] = 90
     plan = checked_plan(situation)

@@ -6,7 +6,9 @@ import sys
 
 sys.path.insert(0, os.path.join(os.path.dirname(__file__), "helpers"))
 import recount
-from hotels import checked_plan, day, full_hotel, relocated, returning, run, with_status
+from hotels import (
+    checked_plan, closed_floor, closure, day, full_hotel, relocated, returning, run, with_status,
+)
 
 
 def with_volunteers(situation, share):
@@ -16,25 +18,19 @@ def with_volunteers(situation, share):
     return situation
 
 
-def closed_floor(rooms, closed, last_night, undersold_share=0):
-    situation = full_hotel(rooms, nights=14, undersold_share=undersold_share)
-    situation["room_types"][0]["closures"] = [
-        {"rooms": closed, "first_night": day(4), "last_night": day(last_night)}
-    ]
-    return situation
-
-
 def nobody_goes_if_upgrades_keep_everybody():
     assert relocated(with_volunteers(full_hotel(rooms=200, nights=14, undersold_share=0.3), 0.3)) == []
 
 
 def only_volunteers_go_if_there_are_enough():
-    moved = relocated(with_volunteers(closed_floor(rooms=300, closed=25, last_night=4), 0.4))
+    situation = closed_floor(rooms=300, nights=14, closed=closure(25, 4, 4))
+    moved = relocated(with_volunteers(situation, 0.4))
     assert len(moved) == 25 and all(stay["volunteer"] for stay in moved), moved
 
 
 def the_lowest_ranks_go_once_the_volunteers_have():
-    situation = with_volunteers(closed_floor(200, closed=30, last_night=8, undersold_share=0.1), 0.1)
+    situation = closed_floor(rooms=200, nights=14, closed=closure(30, 4, 8), undersold_share=0.1)
+    situation = with_volunteers(situation, 0.1)
     plan = checked_plan(situation)
     recount.check_table(situation, plan, run(situation))
     moved = with_status(situation, plan, "relocated")
@@ -43,7 +39,7 @@ def the_lowest_ranks_go_once_the_volunteers_have():
 
 
 def volunteers_keep_their_rank_when_nearby_rooms_run_out():
-    situation = with_volunteers(closed_floor(rooms=100, closed=25, last_night=6), 0.3)
+    situation = with_volunteers(closed_floor(rooms=100, nights=14, closed=closure(25, 4, 6)), 0.3)
     for hotel in situation["nearby"]:
         hotel["offers"][0]["spare"][0]["rooms"] = 4
     unresolved = with_status(situation, checked_plan(situation, exit_code=1), "unresolved")
@@ -52,7 +48,7 @@ def volunteers_keep_their_rank_when_nearby_rooms_run_out():
 
 def volunteers_go_first_although_they_could_only_go_with_a_return():
     """The inns only have the night that's short, and no volunteer leaves the next day."""
-    situation = closed_floor(rooms=200, closed=5, last_night=4)
+    situation = closed_floor(rooms=200, nights=14, closed=closure(5, 4, 4))
     situation["return_cost"] = 25
     for hotel in situation["nearby"]:
         hotel["offers"][0]["spare"][0]["last_night"] = day(4)

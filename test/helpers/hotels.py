@@ -50,6 +50,17 @@ def full_hotel(rooms, nights, undersold_share, shares=SHARES, seed=None):
     return {"today": day(0), "room_types": room_types, "stays": stays, "nearby": nearby}
 
 
+def closure(rooms, first, last):
+    return {"rooms": rooms, "first_night": day(first), "last_night": day(last)}
+
+
+def closed_floor(rooms, nights, closed, undersold_share=0):
+    """A full hotel, with a closure of its standard rooms."""
+    situation = full_hotel(rooms, nights, undersold_share)
+    situation["room_types"][0]["closures"] = [closed]
+    return situation
+
+
 def run(situation, *options, exit_code=0):
     started = time.monotonic()
     command = [os.environ["PROGRAM"], *options]
