@@ -11,7 +11,7 @@ import ./overbooking/testing/drawn {
   Sort, closed_floor, crowding_party, joined, multiplied, postponed,
 }
 import ./overbooking/testing/model
-import ./overbooking/testing/plans { least_effort, placements }
+import ./overbooking/testing/plans { least_effort, placements, without_counting }
 
 // How little a night explains, by the rule in NOTES.md.
 fn doubt(
@@ -99,18 +99,40 @@ test "counting and trying every plan agree on the best" (seed: u32) {
     == model.badness(situation, placements(tried))
 }
 
-test "a hotel with too many plans to try still gets a sound one" {
+test "a hotel of 70 stays gets a sound plan" {
   set_time_limit(120s)
   situation = each(Sort.all).draw(u32(each(0..12)), 70, 9)
   expect_sound(situation, overbooking.resolve(situation))
 }
 
-test "a hotel with too many plans to try gets a sound one with returns, and no worse a one" {
+test "a hotel of 70 stays gets a sound plan with returns, and no worse a one" {
   set_time_limit(120s)
   situation = each(Sort.all).draw_either(u32(each(0..4)), 70, 9, true)
   plan = overbooking.resolve(situation)
   expect_sound(situation, plan)
   without = overbooking.resolve(Situation { ..situation, return_cost: none })
+  expect model.badness(situation, placements(plan)) <= model.badness(situation, placements(without))
+}
+
+// Counting solves nearly all of those hotels, so the next two tests do without it. Seed 9 is left
+// out, since one of its hotels has few enough plans to try.
+test "a hotel with too many plans to try still gets a sound one" {
+  set_time_limit(120s)
+  situation = each(Sort.all).draw(each(0, 1, 2, 3, 4, 5, 6, 7, 8, 10, 11, 12), 70, 9)
+  plan = plan_for(situation, without_counting)
+  expect not plan.is_surely_best
+  expect_sound(situation, plan)
+  audit.confirm(situation, plan)
+}
+
+test "a hotel with too many plans to try gets a sound one with returns, and no worse a one" {
+  set_time_limit(120s)
+  situation = each(Sort.all).draw_either(u32(each(0..4)), 70, 9, true)
+  plan = plan_for(situation, without_counting)
+  expect not plan.is_surely_best
+  expect_sound(situation, plan)
+  audit.confirm(situation, plan)
+  without = plan_for(Situation { ..situation, return_cost: none }, without_counting)
   expect model.badness(situation, placements(plan)) <= model.badness(situation, placements(without))
 }
 

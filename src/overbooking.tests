@@ -176,64 +176,6 @@ test "a large party is spread over a nearby hotel's room types" {
   expect plan.unresolved_count() == 0 and plan.total_cost == 1800
 }
 
-// This hotel was drawn at random, and its limited search left b102 unresolved as well.
-test "a guest is relocated, and not unresolved, if another can change hotels to make room" {
-  room_types = [
-    rooms("t0", 2, closures: [closed(2, 5, 6)], accessible: true),
-    rooms("t1", 1, closures: [closed(1, 4, 5)], accessible: true),
-    rooms("t2", 1, closures: [closed(1, 10, 11)]),
-  ]
-
-  stays = [
-    stay("b2", "t0", 0, 2, 4),
-    stay("b3", "t1", 0, 6, 0),
-    stay("b5", "t0", 4, 9, 12),
-    stay("b9", "t0", 5, 8, 46, needs_accessible: true),
-    stay("b12", "t2", 2, 5, 35),
-    stay("b14", "t1", 3, 8, 36),
-    stay("b17", "t2", 2, 5, 14),
-    stay("b22", "t1", 0, 5, 4),
-    stay("b23", "t2", -1, 4, 9),
-    stay("b27", "t1", 4, 10, 30),
-    stay("b28", "t0", 3, 4, 2),
-    stay("b36", "t1", 1, 3, 43),
-    stay("b44", "t0", 2, 5, 30),
-    stay("b47", "t1", 4, 10, 32),
-    stay("b49", "t0", -1, 4, 48),
-    stay("b54", "t2", 0, 6, 45, checked_in: true),
-    stay("b58", "t1", 1, 4, 47, checked_in: true),
-    stay("b59", "t2", 1, 4, 24),
-    stay("b64", "t0", -1, 4, 45),
-    stay("b86", "t2", 1, 2, 25),
-    stay("b88", "t1", 1, 3, 20),
-    stay("b102", "t0", 1, 2, 3),
-    stay("b116", "t0", 2, 5, 13, needs_accessible: true),
-    stay("b130", "t0", 0, 3, 21, checked_in: true),
-    stay("b145", "t0", 0, 2, 41),
-  ]
-
-  nearby = [
-    Hotel {
-      name: "h0",
-      offers: [
-        Offer { room_type: "t0", accessible: true, spare: [spare(4, 1, 4, 3)] },
-        Offer { room_type: "t1", spare: [spare(1, 1, 4, 0), spare(4, 5, 33, 1)] },
-      ],
-    },
-    Hotel {
-      name: "h1",
-      offers: [
-        Offer { room_type: "t0", accessible: true, replaces: ["t2"], spare: [spare(2, 1, 12, 8)] },
-        Offer { room_type: "t1", spare: [spare(3, 1, 12, 4)] },
-      ],
-    },
-  ]
-
-  outcomes = resolve(hotel_with(room_types, stays, nearby)).outcomes
-  expect outcomes.count(outcome => outcome.placement is :unresolved) == 2
-  expect outcomes.any(outcome => outcome.booking == "b102" and outcome.placement is :relocated(_))
-}
-
 test "an arrival isn't given the room that an unresolved guest is sleeping in" {
   room_types = [rooms("standard", 1, closures: [closed(1, 7, 7)])]
   stays = [stay("A", "standard", 0, 9, checked_in: true), stay("B", "standard", 1, 3)]

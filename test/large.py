@@ -1,5 +1,9 @@
 #!/usr/bin/env python3
-"""Runs the built program on hotels of a real size, where it can't try every plan."""
+"""Runs the built program on hotels of a real size.
+
+Counting finds the best plan for most of them. It gives up on the parties of six and on the
+conference, so those are the ones that try the limited search.
+"""
 import collections
 import os
 import sys

@@ -5,6 +5,8 @@ import ../plan { Plan }
 import ../search/strategy { Effort }
 import ../situation { Situation }
 
+pub const without_counting = Effort { counting: none }
+
 // Nothing is counted, and the limited search is out of work from the start.
 pub const least_effort = Effort { counting: none, refining: 0 }
 
