@@ -32,3 +32,12 @@ expect_text err 'no such file or folder'
 
 expect_exit 0 "$PROGRAM" --help
 expect_text out usage
+
+# The example in README.md prints what's shown there. The program is built already.
+readme="$(dirname "$0")/../README.md"
+block() { sed -n "/^\`\`\`$1\$/,/^\`\`\`\$/p" "$readme" | grep -v '^```'; }
+mkdir tmp
+ln -s "$PROGRAM" tmp/overbooked
+block sh | grep -v '^stet build' > example.sh
+expect_exit 0 sh example.sh
+block text | diff - out
